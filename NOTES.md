@@ -1,0 +1,30 @@
+# Notes
+
+## Open questions
+The brief is silent on these. Each says what the app does today.
+
+- **Who counts as a former student?** Anyone can create an account and reply, but the reply counts only once a volunteer or the director has matched it to the school's list. Otherwise a stranger could sway the plan, and someone who was also phoned would count twice.
+- **Does someone who ticks nothing count as able to return?** Yes, under every plan. The plan says how many they are.
+- **What about an obstacle that isn't on the list?** A student can tick "Something else" and describe it. No plan removes that, so they never count as able to return.
+- **What if two plans tie on students and on cost?** The one with fewer changes wins, and then the one that does without the obstacle that was added last.
+- **May staff read what a student entered?** The director may. A volunteer sees only that the student has replied.
+
+## Rules that must always hold
+### Who may see and do what
+- A visitor can only join, sign in or reset a password.
+- A student sees the survey and their own reply, and nobody else's. They can change or delete it.
+- A volunteer also sees the list of former students, adds to it, records replies during calls, reads replies that were taken by phone, and matches newcomers to the list.
+- Only the director sees costs, the budget, the plan and the accounts, and reads what other people entered themselves.
+- Only the director changes the obstacles, their costs and the budget, or removes a student from the list.
+
+### Replies
+- Nobody but the student can change or delete a reply that they entered.
+- Once a student has replied themselves, nobody can record a call's answers for them, and only the director can change their entry on the list.
+- Nobody is counted twice. An entry on the list has at most one account, an account has at most one entry, and a student's own reply takes the place of one from a call.
+
+### The plan
+- The survey never has more than ten obstacles.
+- A student counts as able to return only when every obstacle they ticked is removed.
+- The plan never costs more than the budget.
+- No affordable combination frees more students than the plan does.
+- Ties between plans go to the cheaper one.
