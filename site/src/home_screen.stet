@@ -1,0 +1,17 @@
+// The first screen sends each person on to the one where they work.
+import router
+import ../../src/account
+import ./layout { Shell }
+
+view Home() at "/" in Shell {
+  live me = await Server.account.me()
+
+  task forward {
+    match @me.role {
+      :director => router.replace("/obstacles")
+      else => router.replace("/account")
+    }
+  }
+
+  <main></main>
+}

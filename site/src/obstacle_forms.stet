@@ -1,0 +1,42 @@
+// The dialogs in which the director describes an obstacle.
+import editing { Draft }
+import messages
+import widgets/dialog
+import ../../src/obstacles { Details }
+import ./parts { Field, SaveOrCancel }
+
+table Say       | text: Literal? {
+  new_obstacle  | `New obstacle`
+  obstacle      | `What keeps students away`
+  obstacle_hint | `Students tick these words.`
+  remedy        | `The change that removes it`
+  cost          | `Cost in reais`
+  cost_hint     | `For everyone, over the same period as the budget. While it's blank, no plan includes this change.`
+}
+
+Say is translated
+
+pub view NewObstacleDialog(on.close) {
+  var draft = Draft<Details>.blank()
+
+  <dialog.Dialog aria-label={say(:new_obstacle)} on.close={on.close()}>
+    <form
+      edits={edit @draft}
+      key={1}
+      on.submit={
+        _ = await Server.obstacles.add(form)
+        on.close()
+      }
+    >
+      <h2>{say(:new_obstacle)}</h2>
+      <ObstacleFields details={edit @draft} name_hint={say(:obstacle_hint)}/>
+      <SaveOrCancel on.cancel={on.close()}/>
+    </form>
+  </dialog.Dialog>
+}
+
+view ObstacleFields(edit details: Draft<Details>, name_hint: Str) {
+  <Field label={say(:obstacle)} hint={name_hint} value={edit @details.name} required/>
+  <Field label={say(:remedy)} value={edit @details.remedy} required/>
+  <Field label={say(:cost)} hint={say(:cost_hint)} inputmode="decimal" value={edit @details.cost}/>
+}

@@ -1,0 +1,32 @@
+// Small pieces that several screens use.
+import locale
+import messages
+import ../../share/survey { Reais }
+
+table Say | text: Literal? {
+  save    | `Save`
+  cancel  | `Cancel`
+}
+
+Say is translated
+
+// An input and its label. If what's typed is refused, Stet puts the reason after the label, inside
+// the div.
+pub view Field(label: Str, hint: Str = "", ...input) {
+  <div class="field">
+    <label>{label} <input .../></label>
+    if not hint.is_empty() { <small class="muted">{hint}</small> }
+  </div>
+}
+
+pub view SaveOrCancel(on.cancel) {
+  <footer>
+    <button type="button" on.click={on.cancel()}>{say(:cancel)}</button>
+    <button class="primary">{say(:save)}</button>
+  </footer>
+}
+
+// Centavos are only shown if there are any.
+pub fn reais(amount: Reais) -> Text {
+  locale.money(amount, "BRL", decimals: if amount.units % 100 == 0 { 0 } else { 2 })
+}

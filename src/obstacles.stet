@@ -1,0 +1,43 @@
+// The obstacles that the survey asks about, and what it would cost to remove each. All of this is
+// the director's.
+import calls
+import unicode
+import server/backend { Staff, Tx }
+import ../share/survey { Amount, max_obstacles }
+import ./access
+import ./state { Label, Obstacle, State }
+
+pub data Details { name: Label, remedy: Label, cost: Amount? }
+pub data Listed { key id: Text, details: Details }
+
+fn Details.new(saved: Obstacle) -> Details {
+  Details { name: saved.name, remedy: saved.remedy, cost: saved.cost }
+}
+
+export query list(staff: Staff, db: State) -> List<Listed> {
+  access.check_director(staff.role)
+  db.obstacles.all().map(row => Listed { id: row.key(), details: Details(row.value()) })
+}
+
+export mutation add(_: Staff, edit db: State, edit tx: Tx, details: Details) -> Text {
+  access.check_director(tx.role)
+  id = tx.new_id()
+  check_room(db)
+  check_name_is_free(db, id, details.name)
+  Details { name, remedy, cost } = details
+  db.obstacles.insert(id, Obstacle { name, remedy, cost })
+  id
+}
+
+fn check_room(db: State) {
+  if db.asked_count() >= max_obstacles {
+    fail calls.invalid("The survey already has ten obstacles. Take one off first.")
+  }
+}
+
+fn check_name_is_free(db: State, id: Str, name: Str) {
+  if db.obstacles.find(it => it.name, unicode.name_key(name)) is some((holder, _))
+      and holder != id {
+    fail calls.invalid("There's already an obstacle with that name.", field: "name")
+  }
+}
