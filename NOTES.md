@@ -28,3 +28,7 @@ The brief is silent on these. Each says what the app does today.
 - The plan never costs more than the budget.
 - No affordable combination frees more students than the plan does.
 - Ties between plans go to the cheaper one.
+
+## Other rules
+- An obstacle is never deleted. The director can take it off the survey and put it back. While it's off, no plan removes it, so those who ticked it don't count as able to return.
+- An obstacle with no cost yet is in no plan. A cost of zero means that it's free.

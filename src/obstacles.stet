@@ -1,6 +1,6 @@
 // The obstacles that the survey asks about, and what it would cost to remove each. All of this is
 // the director's.
-import calls
+import calls { Edit }
 import unicode
 import server/backend { Staff, Tx }
 import ../share/survey { Amount, max_obstacles }
@@ -8,7 +8,7 @@ import ./access
 import ./state { Label, Obstacle, State }
 
 pub data Details { name: Label, remedy: Label, cost: Amount? }
-pub data Listed { key id: Text, details: Details }
+pub data Listed { key id: Text, details: Details, is_asked: Bool }
 
 fn Details.new(saved: Obstacle) -> Details {
   Details { name: saved.name, remedy: saved.remedy, cost: saved.cost }
@@ -16,7 +16,11 @@ fn Details.new(saved: Obstacle) -> Details {
 
 export query list(staff: Staff, db: State) -> List<Listed> {
   access.check_director(staff.role)
-  db.obstacles.all().map(row => Listed { id: row.key(), details: Details(row.value()) })
+  db.obstacles.all().map(row => Listed {
+    id: row.key(),
+    details: Details(row.value()),
+    is_asked: row.value().is_asked,
+  })
 }
 
 export mutation add(_: Staff, edit db: State, edit tx: Tx, details: Details) -> Text {
@@ -27,6 +31,34 @@ export mutation add(_: Staff, edit db: State, edit tx: Tx, details: Details) -> 
   Details { name, remedy, cost } = details
   db.obstacles.insert(id, Obstacle { name, remedy, cost })
   id
+}
+
+export mutation update(
+  _: Staff,
+  edit db: State,
+  edit tx: Tx,
+  id: Text,
+  change: Edit<Details>,
+) -> Details {
+  access.check_director(tx.role)
+  saved = find(db, id)
+  details = change.over(Details(saved))
+  check_name_is_free(db, id, details.name)
+  Details { name, remedy, cost } = details
+  db.obstacles.put(id, Obstacle { ..saved, name, remedy, cost })
+  details
+}
+
+// Takes an obstacle off the survey, or puts it back.
+export mutation set_asked(_: Staff, edit db: State, edit tx: Tx, id: Text, is_asked: Bool) {
+  access.check_director(tx.role)
+  saved = find(db, id)
+  if is_asked and not saved.is_asked { check_room(db) }
+  db.obstacles.put(id, Obstacle { ..saved, is_asked })
+}
+
+fn find(db: State, id: Str) -> Obstacle {
+  db.obstacles.get(id) else fail calls.not_found("There's no such obstacle.")
 }
 
 fn check_room(db: State) {

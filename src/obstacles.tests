@@ -1,6 +1,6 @@
 import tasks
 import test_tabs { css }
-import server/scenarios { TestClient }
+import server/scenarios { TestClient, wait }
 import ./account { joined, signed_in }
 import ./main { play }
 import ./people { invited }
@@ -51,5 +51,57 @@ test "only the director sees costs, or changes an obstacle" {
     caller = if each(true, false) { joined("ana") } else { invited("vera", :volunteer).0 }
     expect caller.send(Server.obstacles.list()) fails e and e.kind is :forbidden
     expect add_obstacle(caller, "Rain", 1) fails e and e.kind is :forbidden
+
+    fare = add_obstacle(signed_in("director"), "Fare", 5)
+    change = Edit.of(priced("Fare", 5), priced("Fare", 1))
+    expect caller.send(Server.obstacles.update(fare, change)) fails e and e.kind is :forbidden
+    expect caller.send(Server.obstacles.set_asked(fare, false)) fails e and e.kind is :forbidden
+  })
+}
+
+test "a suggestion fills in the form, and isn't offered again" with test_tabs {
+  play(() => {
+    tab = signed_in("director").open_tab("/obstacles")
+    tab.click("The bus fare")
+    expect tab.value("The change that removes it") == "Give out bus passes"
+    tab.click("Save")
+    expect tab.texts(css(".obstacles strong")) == ["The bus fare"]
+    expect not tab.has_text(css(".suggestions"), "The bus fare")
+  })
+}
+
+test "a cost from a screen that's behind doesn't overwrite a newer one" with test_tabs {
+  play(() => {
+    director = signed_in("director")
+    fare = add_obstacle(director, "Fare", 100)
+    tab = director.open_tab("/obstacles")
+    tab.click("Edit Fare")
+    tab.type("Cost in reais", "300")
+    tab.click("Save")
+    stale = Edit.of(priced("Fare", 100), priced("Fare", 200))
+    expect director.send(Server.obstacles.update(fare, stale)) fails e
+      and e.code == "changed_elsewhere"
+    expect tab.texts(css(".obstacles .cost")) == ["R$300"]
+  })
+}
+
+test "taking an obstacle off makes room, and it only comes back while there's room" with test_tabs {
+  play(() => {
+    director = signed_in("director")
+    for i in 1..=10 { _ = add_obstacle(director, "No. {i}", 1) }
+    tab = director.open_tab("/obstacles")
+    expect tab.is_disabled("Add an obstacle")
+    for name in ["No. 3", "No. 4"] {
+      tab.click("Take {name} off the survey")
+      tab.click("Take it off")
+    }
+
+    expect tab.count(css(".obstacles li")) == 8
+    tab.click("Put No. 3 back")
+    _ = add_obstacle(director, "Rain", 1)
+    wait(2s)
+    tab.click("Put No. 4 back")
+    expect tab.has_text(css("body"), "The survey already has ten obstacles.")
+    expect tab.count(css(".obstacles li")) == 10
   })
 }

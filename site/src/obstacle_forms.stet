@@ -2,22 +2,25 @@
 import editing { Draft }
 import messages
 import widgets/dialog
-import ../../src/obstacles { Details }
+import ../../src/obstacles { Details, Listed }
 import ./parts { Field, SaveOrCancel }
 
-table Say       | text: Literal? {
-  new_obstacle  | `New obstacle`
-  obstacle      | `What keeps students away`
-  obstacle_hint | `Students tick these words.`
-  remedy        | `The change that removes it`
-  cost          | `Cost in reais`
-  cost_hint     | `For everyone, over the same period as the budget. While it's blank, no plan includes this change.`
+table Say        | text: Literal? {
+  new_obstacle   | `New obstacle`
+  obstacle       | `What keeps students away`
+  obstacle_hint  | `Students tick these words.`
+  remedy         | `The change that removes it`
+  cost           | `Cost in reais`
+  cost_hint      | `For everyone, over the same period as the budget. While it's blank, no plan includes this change.`
+  edit_obstacle  | `Edit obstacle`
+  rewording_hint | `Ticks stay with the obstacle, so keep its meaning the same.`
 }
 
 Say is translated
 
-pub view NewObstacleDialog(on.close) {
-  var draft = Draft<Details>.blank()
+pub view NewObstacleDialog(suggestion: Details?, on.close) {
+  var draft =
+    Draft<Details>.blank().preset((edit new) => if suggestion is some(details) { new.set(details) })
 
   <dialog.Dialog aria-label={say(:new_obstacle)} on.close={on.close()}>
     <form
@@ -30,6 +33,25 @@ pub view NewObstacleDialog(on.close) {
     >
       <h2>{say(:new_obstacle)}</h2>
       <ObstacleFields details={edit @draft} name_hint={say(:obstacle_hint)}/>
+      <SaveOrCancel on.cancel={on.close()}/>
+    </form>
+  </dialog.Dialog>
+}
+
+pub view EditObstacleDialog(obstacle: Listed, on.close) {
+  var draft = Draft.of(obstacle.details)
+
+  <dialog.Dialog aria-label={say(:edit_obstacle)} on.close={on.close()}>
+    <form
+      edits={edit @draft}
+      key={obstacle.id}
+      on.submit={
+        await Server.obstacles.update(obstacle.id, form)
+        on.close()
+      }
+    >
+      <h2>{say(:edit_obstacle)}</h2>
+      <ObstacleFields details={edit @draft} name_hint={say(:rewording_hint)}/>
       <SaveOrCancel on.cancel={on.close()}/>
     </form>
   </dialog.Dialog>
