@@ -1,0 +1,157 @@
+// Finds the changes that would let the most students return. Ten changes make only 1,024
+// combinations, so it tries them all. Picking the best change one at a time would miss a pair that
+// only works together.
+import ../share/survey { Answers, max_obstacles }
+
+pub type Centavos = Int where 0 <= it <= 100_000_000_000
+
+// A change that the school could pay for, and the obstacle that it removes.
+pub data Change { obstacle_id: Text, cost: Centavos }
+
+pub type Menu = List<Change> where it.size <= max_obstacles
+
+// Some of a menu's changes, with a bit for each position.
+pub type Combination = u16
+
+pub data Plan { chosen: Combination, cost: Int, freed: Int }
+
+pub fn includes(chosen: Combination, position: Int) -> Bool {
+  0 <= position < max_obstacles and (chosen >> position) & 1 == 1
+}
+
+// ## What a plan means
+
+// A student can return only when every obstacle that they ticked is removed.
+spec fn can_return(answers: Answers, menu: Menu, chosen: Combination) -> Bool {
+  answers.other.is_empty() and every id in answers.ticked {
+    position_of(menu, id) is some(position) and includes(chosen, position)
+  }
+}
+
+spec fn freed_by(replies: [Answers], menu: Menu, chosen: Combination) -> Int {
+  replies.count(answers => can_return(answers, menu, chosen))
+}
+
+spec fn price_of(menu: Menu, chosen: Combination) -> Int {
+  range_list(0, menu.size)
+    .sum(position => if includes(chosen, position) { menu.get(position)?.cost else 0 } else { 0 })
+}
+
+// ## Working out every plan
+
+fn position_of(menu: Menu, id: Str) -> Int? {
+  claim if result is some(position) {
+    0 <= position < menu.size and menu[position].obstacle_id == id
+  } else {
+    every change in menu { change.obstacle_id != id }
+  }
+
+  menu.find_where(change => change.obstacle_id == id)
+}
+
+// The changes that a student needs, or none if even the whole menu wouldn't be enough.
+pub fn needs_of(answers: Answers, menu: Menu) -> Combination? {
+  claim every chosen: Combination { meets(chosen, result) == can_return(answers, menu, chosen) }
+
+  if not answers.other.is_empty() { return none }
+  var needs: Combination = 0
+  for at, id in answers.ticked {
+    invariant every chosen: Combination {
+      meets(chosen, needs) == every earlier in answers.ticked[..at] {
+        position_of(menu, earlier) is some(position) and includes(chosen, position)
+      }
+    }
+
+    needs |= 1 << (try position_of(menu, id))
+  }
+
+  needs
+}
+
+pub fn meets(chosen: Combination, needs: Combination?) -> Bool {
+  needs is some(needed) and needed & ~chosen == 0
+}
+
+fn cost_of(menu: Menu, chosen: Combination) -> Int {
+  claim result == price_of(menu, chosen)
+
+  var cost = 0
+  for position, change in menu {
+    if includes(chosen, position) { cost += change.cost }
+  }
+
+  cost
+}
+
+// Each combination's plan is at the position that its bits spell.
+pub fn all_plans(replies: [Answers], menu: Menu) -> List<Plan> {
+  claim result.size == 1 << menu.size
+  claim every at, plan in result {
+    plan.chosen == at
+      and plan.cost == price_of(menu, plan.chosen)
+      and plan.freed == freed_by(replies, menu, plan.chosen)
+  }
+
+  all_needs = replies.map(answers => needs_of(answers, menu))
+  var plans = List<Plan>()
+  for bits in 0..(1 << menu.size) {
+    chosen = Combination(bits)
+    freed = all_needs.count(needs => meets(chosen, needs))
+    plans.push(Plan { chosen, cost: cost_of(menu, chosen), freed })
+  }
+
+  plans
+}
+
+// ## Choosing one
+
+// Lower is better. Counting the changes keeps a free one that helps nobody out of the plan.
+fn rank(plan: Plan) -> (Int, Int, Int) { (-plan.freed, plan.cost, plan.chosen.count_ones()) }
+
+fn best_within(plans: [Plan], budget: Int) -> Plan? {
+  claim if result is some(best) { plans.has(best) and best.cost <= budget }
+  claim every plan in plans {
+    if plan.cost <= budget {
+      result is some(best)
+        and (best.freed > plan.freed or (best.freed == plan.freed and best.cost <= plan.cost))
+    }
+  }
+
+  var best: Plan? = none
+  for plan in plans {
+    if plan.cost > budget { continue }
+    if best is some(leader) and rank(leader) <= rank(plan) { continue }
+    best = plan
+  }
+
+  best
+}
+
+pub fn best_plan(replies: [Answers], menu: Menu, budget: Centavos) -> Plan {
+  // The plan's figures are true, and the school can pay for it.
+  claim result.freed == freed_by(replies, menu, result.chosen)
+  claim result.cost == price_of(menu, result.chosen) and result.cost <= budget
+
+  // Nothing affordable frees more students, or as many for less.
+  claim every other: Combination {
+    if other < (1 << menu.size) and price_of(menu, other) <= budget {
+      freed_by(replies, menu, other) < result.freed
+        or (freed_by(replies, menu, other) == result.freed and price_of(menu, other) >= result.cost)
+    }
+  }
+
+  best_within(all_plans(replies, menu), budget) else panic("changing nothing costs nothing")
+}
+
+// The harm to avoid is telling someone to come back to an obstacle that's still there.
+pub proof fn nobody_meets_a_ticked_obstacle(
+  answers: Answers,
+  menu: Menu,
+  chosen: Combination,
+  id: Text,
+) {
+  require answers.ticked.has(id) and meets(chosen, needs_of(answers, menu))
+  claim any position in 0..menu.size {
+    includes(chosen, position) and menu[position].obstacle_id == id
+  }
+}
