@@ -32,3 +32,4 @@ The brief is silent on these. Each says what the app does today.
 ## Other rules
 - An obstacle is never deleted. The director can take it off the survey and put it back. While it's off, no plan removes it, so those who ticked it don't count as able to return.
 - An obstacle with no cost yet is in no plan. A cost of zero means that it's free.
+- Two entries on the list can't have both the same name, ignoring case and accents, and the same last eight digits of a phone number. A pasted list skips those, and adds nobody if one of its lines can't be read.

@@ -31,7 +31,7 @@ test "only staff can tell what a member's email address is" with scenarios {
 }
 
 // List what a lower role may use after `except`, so that a route that's added later is refused too.
-const only_for_directors = "/_calls/people/* /_calls/obstacles/*"
+const only_for_directors = "/_calls/people/* /_calls/obstacles/* /_calls/students/remove"
 
 // This is called for each of two users, on one server. If the test can't make an export work, it
 // prints a line to add here, and a release waits for that.
@@ -43,7 +43,7 @@ fn set_up_users(name: Str) -> Customer {
   Customer {
     people: [user],
     staff: [copy director, copy volunteer],  // They may see every user's data.
-    staff_only: ["/_calls/people/*", "/_calls/obstacles/*"],
+    staff_only: ["/_calls/people/*", "/_calls/obstacles/*", "/_calls/students/*"],
     refused: [(signed_out, "/_calls/account/me"), (volunteer, only_for_directors)],
     leavers: [(leaver, director.new_call(Server.people.set_disabled(leaver_id, true)))],
   }

@@ -3,7 +3,7 @@ import test_tabs { css }
 import server/scenarios { TestClient, wait }
 import ./account { joined, signed_in }
 import ./main { play }
-import ./people { invited }
+import ./people { volunteer }
 
 with scenarios
 
@@ -48,7 +48,7 @@ test "of twelve obstacles that are added at once, ten get in" {
 
 test "only the director sees costs, or changes an obstacle" {
   play(() => {
-    caller = if each(true, false) { joined("ana") } else { invited("vera", :volunteer).0 }
+    caller = if each(true, false) { joined("ana") } else { volunteer("vera") }
     expect caller.send(Server.obstacles.list()) fails e and e.kind is :forbidden
     expect add_obstacle(caller, "Rain", 1) fails e and e.kind is :forbidden
 

@@ -14,6 +14,8 @@ pub fn invited(name: Str, role: Role = :student) -> (TestClient, Text) {
   (signed_in(name), id_of(director, name))
 }
 
+pub fn volunteer(name: Str) -> TestClient { invited(name, :volunteer).0 }
+
 fn id_of(staff: TestClient, name: Str) -> Text {
   everyone = staff.send(Server.people.list())
   copy (everyone.first_where(it => it.email == "{name}@example.com") else panic("not listed")).id

@@ -1,9 +1,11 @@
 // What the server saves, and the rules that it follows. Rows are held in memory, and each change is
 // synced to a log on disk before the reply is sent.
+import text_search
 import unicode
 import server/members
 import server/saved_state
 import server/store
+import ../share/phones { Phone }
 import ../share/survey { Amount, max_obstacles }
 import ./roles { Role }
 
@@ -27,9 +29,31 @@ pub ObstacleIndexes is store.Indexes<Text, Obstacle> {
   }
 }
 
+pub data Contact { name: UserName, phone: Phone }
+
+// Two entries with the same identity are taken for one person. A family may share a phone, so the
+// number isn't enough by itself.
+pub fn Contact.identity(self) -> Text { "{phones.local_part(@phone)} {plain_name(@name)}" }
+
+// A name without its capitals, its accents or any extra spaces.
+pub fn plain_name(name: Str) -> Text { text_search.fold(name).words().list().join(" ") }
+
+// An entry on the school's list. Many students never make an account, and reply by phone.
+pub data Student { contact: Contact, account_id: Text? = none }
+
+pub data StudentIndexes { identity: store.Index<Text>, account: store.Index<Text> }
+
+pub StudentIndexes is store.Indexes<Text, Student> {
+  fn add_keys(edit self, _id: Text, student: Student) {
+    @identity.add_unique(student.contact.identity())
+    if student.account_id is some(account_id) { @account.add_unique(account_id) }
+  }
+}
+
 pub type State {
   pub names: store.Table<Text, UserName> = store.Table(),  // by account id
   pub obstacles: store.Table<Text, Obstacle, store.InMemory, ObstacleIndexes> = store.Table(),
+  pub students: store.Table<Text, Student, store.InMemory, StudentIndexes> = store.Table(),
 }
 
 pub State is store.Tables
@@ -52,18 +76,15 @@ pub State is saved_state.Stored {
   staff_role = Role.volunteer.rank()  // The lowest rank for an export that takes `Staff`.
 
   // This runs after every change, whichever mutation, job or sign-up made it. If a rule is broken,
-  // nothing is saved. To add a rule, copy one of these, and test it in state.tests.
+  // nothing is saved.
   fn rules(before: State, after: State, edit tx: saved_state.Tx) {
-    // A new table won't compile until it's listed here. Give it a rule, or write `name: _`.
-    State { names, obstacles } = after
+    State { names, obstacles, students } = after
+    is_staff = tx.role >= Role.volunteer.rank()
+    is_director = tx.role >= Role.director.rank()
 
     only_own_name = names.all_changes(before.names, (member_id, _, _) => member_id == tx.user_id)
-    tx.guard_rule(
-      "only staff can set someone else's name",
-      only_own_name or tx.role >= Role.volunteer.rank(),
-    )
+    tx.guard_rule("only staff can set someone else's name", only_own_name or is_staff)
 
-    is_director = tx.role >= Role.director.rank()
     same_obstacles = obstacles.all_changes(before.obstacles, (_, _, _) => false)
     kept_obstacles =
       tx.keeps_rule("only the director changes the obstacles", is_director or same_obstacles)
@@ -72,6 +93,16 @@ pub State is saved_state.Stored {
     within_limit = after.asked_count() <= max(max_obstacles, before.asked_count())
     kept_limit = tx.keeps_rule("the survey never grows past ten obstacles", within_limit)
     proved require kept_limit
+
+    may_change_list = students.all_changes(before.students, (_, _, student) => {
+      is_director or (is_staff and student is not none)
+    })
+
+    kept_list = tx.keeps_rule(
+      "only staff keep the list, and only the director removes from it",
+      may_change_list,
+    )
+    proved require kept_list
   }
 }
 

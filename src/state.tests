@@ -10,9 +10,14 @@ table role_of(user_id: Str) -> Role {
 
 fn obstacle(name: Str) -> Obstacle { Obstacle { name, remedy: "Fix it", cost: 100 } }
 
+fn entry(name: Str, account_id: Text?) -> Student {
+  Student { contact: Contact { name, phone: "" }, account_id }
+}
+
 fn sample_state() -> State {
   var sample = State {}
   sample.obstacles.insert("fare", obstacle("Fare"))
+  sample.students.insert("caio", entry("Caio", none))
   sample
 }
 
@@ -43,4 +48,11 @@ fn add_obstacles(edit db: State, count: Int) {
 test "the survey never has more than ten obstacles" {
   expect is_allowed("dora", db => add_obstacles(edit db, 9))
   expect not is_allowed("dora", db => add_obstacles(edit db, 10))
+}
+
+test "only staff keep the list, and only the director removes from it" {
+  expect is_allowed("vera", db => db.students.put("new", entry("Eva", none)))
+  expect not is_allowed("ana", db => db.students.put("new", entry("Eva", none)))
+  expect is_allowed("dora", db => db.students.remove("caio"))
+  expect not is_allowed("vera", db => db.students.remove("caio"))
 }

@@ -9,6 +9,7 @@ view Home() at "/" in Shell {
   task forward {
     match @me.role {
       :director => router.replace("/obstacles")
+      :volunteer => router.replace("/students")
       else => router.replace("/account")
     }
   }

@@ -17,6 +17,7 @@ table Say       | text: Literal? {
   your_menu     | `Your menu`
   your_account  | `Your account`
   sign_out      | `Sign out`
+  students      | `Students`
 }
 
 Say is translated
@@ -46,6 +47,7 @@ pub view Shell(children: view()) in Layout {
       <Brand/>
       if @me.role is :director {
         <nav>
+          <NavLink section="students"><Icon name={icons.users}/>{say(:students)}</NavLink>
           <NavLink section="obstacles"><Icon name={icons.construction}/>{say(:obstacles)}</NavLink>
           <NavLink section="people"><Icon name={icons.key_round}/>{say(:people)}</NavLink>
         </nav>

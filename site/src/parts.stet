@@ -1,11 +1,13 @@
 // Small pieces that several screens use.
 import locale
 import messages
+import ../../share/phones
 import ../../share/survey { Reais }
 
-table Say | text: Literal? {
-  save    | `Save`
-  cancel  | `Cancel`
+table Say  | text: Literal? {
+  save     | `Save`
+  cancel   | `Cancel`
+  no_phone | `No phone number`
 }
 
 Say is translated
@@ -24,6 +26,16 @@ pub view SaveOrCancel(on.cancel) {
     <button type="button" on.click={on.cancel()}>{say(:cancel)}</button>
     <button class="primary">{say(:save)}</button>
   </footer>
+}
+
+pub view PhoneLink(phone: Str) {
+  if phone.is_blank() {
+    <span class="muted">{say(:no_phone)}</span>
+  } else if phone.has('+') {
+    <a href="tel:+{phones.digits(phone)}">{phone}</a>
+  } else {
+    <a href="tel:{phones.digits(phone)}">{phone}</a>
+  }
 }
 
 // Centavos are only shown if there are any.

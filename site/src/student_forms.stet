@@ -1,0 +1,70 @@
+// The dialogs that add students to the list, and correct one.
+import editing { Draft }
+import messages
+import widgets/dialog
+import widgets/toasts
+import ../../src/students { Listed }
+import ./parts { Field, SaveOrCancel }
+
+table Say             | text: Literal? {
+  add                 | `Add students`
+  lines               | `Names and phone numbers`
+  lines_hint          | `Put each student on a line, with the name first. You can paste two columns from a spreadsheet.`
+  added(count: Int)   | `{count, plural, one {# student was added.} other {# students were added.}}`
+  skipped(count: Int) | `{count, plural, =0 {} one {# was already on the list.} other {# were already on the list.}}`
+  correct             | `Name and phone`
+  name                | `Name`
+  phone               | `Phone`
+}
+
+Say is translated
+
+pub view AddStudentsDialog(on.close) {
+  <dialog.Dialog aria-label={say(:add)} on.close={on.close()}>
+    <form
+      on.submit={
+        counts = await Server.students.add(form)
+        toasts.show(
+          "{say(:added(counts.added))} {say(:skipped(counts.already_listed))}",
+          kind: :success,
+        )
+        on.close()
+      }
+    >
+      <h2>{say(:add)}</h2>
+      <div class="field">
+        <label>
+          {say(:lines)}
+          <textarea
+            name="lines"
+            class="pasted"
+            placeholder="Maria da Silva, (81) 99876-5432"
+            required
+          ></textarea>
+        </label>
+        <small class="muted">{say(:lines_hint)}</small>
+      </div>
+      <SaveOrCancel on.cancel={on.close()}/>
+    </form>
+  </dialog.Dialog>
+}
+
+pub view ContactDialog(student: Listed, on.close) {
+  var draft = Draft.of(student.contact)
+
+  <dialog.Dialog aria-label={say(:correct)} on.close={on.close()}>
+    <form
+      edits={edit @draft}
+      key={student.id}
+      on.submit={
+        await Server.students.correct(student.id, form)
+        on.close()
+      }
+    >
+      <h2>{say(:correct)}</h2>
+      <Field label={say(:name)} value={edit @draft.name} required autocomplete="off"/>
+      <Field label={say(:phone)} type="tel" value={edit @draft.phone} autocomplete="off"/>
+      <SaveOrCancel on.cancel={on.close()}/>
+    </form>
+  </dialog.Dialog>
+}

@@ -1,0 +1,43 @@
+// Reads a list of students that's typed or pasted from a spreadsheet. Each line has a name, and
+// then perhaps a phone number.
+import calls
+import unicode
+import ../share/phones { Phone }
+import ./state { Contact, UserName }
+
+const phone_start = ascii_set("0123456789+(")
+
+fn read_line(line: Str) -> Contact? {
+  plain = line.replace(",", " ").replace(";", " ").words().list().join(" ")
+  split = plain.bytes.find_in(phone_start) else plain.size
+  name = try UserName.of(unicode.trim(try plain.bytes[..split].utf8()))
+  phone = try Phone.of(unicode.trim(try plain.bytes[split..].utf8()))
+  Contact { name, phone }
+}
+
+pub fn contacts(text: Str) -> List<Contact> {
+  var found = List<Contact>()
+  for index, line in text.lines() {
+    if line.is_blank() { continue }
+    contact = read_line(line)
+      else fail calls.invalid(
+        `Line {number} should have a name, and then a phone number.`,
+        field: "lines",
+      ).with_value("number", "{index + 1}")
+
+    found.push(contact)
+  }
+
+  found
+}
+
+test "a name ends where the number starts" {
+  line = "João  da Silva{each(", ", ";", "\t", " ")}(81) 99876-5432\r"
+  expect contacts(line) == [Contact { name: "João da Silva", phone: "(81) 99876-5432" }]
+  expect contacts("\nAna\n\n") == [Contact { name: "Ana", phone: "" }]
+}
+
+test "a line that can't be read is named" {
+  expect contacts("Ana\n\n{each("99876-5432", "Bia, 123")}") fails e
+    and e.message.contains("Line 3")
+}

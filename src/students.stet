@@ -1,0 +1,60 @@
+// The school's list of former students, which volunteers and the director keep.
+import calls { Edit, Seen }
+import server/backend { Staff, Tx }
+import ./access
+import ./pasted_list
+import ./state { State, Student }
+
+pub type Contact = state.Contact
+
+pub data Listed { key id: Text, contact: Contact }
+
+fn Listed.new(id: Str, student: Student) -> Listed { Listed { id, contact: student.contact } }
+
+export query list(_: Staff, db: State) -> List<Listed> {
+  db.students.all().map(row => Listed(row.key(), row.value()))
+}
+
+export query one(_: Staff, db: State, id: Text) -> Listed { Listed(id, find(db, id)) }
+
+pub fn find(db: State, id: Str) -> Student {
+  db.students.get(id) else fail calls.not_found("That student is no longer on the list.")
+}
+
+pub data Added { added: Int = 0, already_listed: Int = 0 }
+
+export mutation add(_: Staff, edit db: State, edit tx: Tx, lines: Text) -> Added {
+  var counts = Added {}
+  for contact in pasted_list.contacts(lines) {
+    if id_with_contact(db, contact) is none {
+      db.students.insert(tx.new_id(), Student { contact })
+      counts.added += 1
+    } else {
+      counts.already_listed += 1
+    }
+  }
+
+  counts
+}
+
+pub fn id_with_contact(db: State, contact: Contact) -> Text? {
+  db.students.find(it => it.identity, contact.identity())?.0
+}
+
+export mutation correct(_: Staff, edit db: State, id: Text, change: Edit<Contact>) -> Contact {
+  student = find(db, id)
+  contact = change.over(student.contact)
+  if id_with_contact(db, contact) is some(holder) and holder != id {
+    fail calls.invalid("Someone with that name and number is already on the list.")
+  }
+
+  db.students.put(id, Student { ..student, contact })
+  contact
+}
+
+export mutation remove(_: Staff, edit db: State, edit tx: Tx, seen: Seen<Listed>) {
+  access.check_director(tx.role)
+  id = seen.value.id
+  seen.check_unchanged(Listed(id, find(db, id)))
+  db.students.remove(id)
+}
