@@ -5,7 +5,7 @@ The brief is silent on these. Each says what the app does today.
 
 - **Who counts as a former student?** Anyone can create an account and reply, but the reply counts only once a volunteer or the director has matched it to the school's list. Otherwise a stranger could sway the plan, and someone who was also phoned would count twice.
 - **Does someone who ticks nothing count as able to return?** Yes, under every plan. The plan says how many they are.
-- **What about an obstacle that isn't on the list?** A student can tick "Something else" and describe it. No plan removes that, so they never count as able to return.
+- **What about an obstacle that isn't on the list?** A student can describe it under "Something else". No plan removes that, so they never count as able to return.
 - **What if two plans tie on students and on cost?** The one with fewer changes wins, and then the one that does without the obstacle that was added last.
 - **May staff read what a student entered?** The director may. A volunteer sees only that the student has replied.
 

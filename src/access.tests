@@ -3,13 +3,14 @@ import server/scenarios { anonymous }
 import server/two_worlds
 import ./account { joined, signed_in }
 import ./main { play }
+import ./my_reply { open_survey, reply }
 import ./people { invited }
 
 // This fails if a user can see or change what's another's, or use what's only for staff. It finds
 // each export by itself.
 test "each route keeps users apart" with scenarios {
   set_time_limit(5m)
-  access_test.run(play, set_up_users, [
+  access_test.run(play_with_survey, set_up_users, [
     :shared("/_calls/account/join"),
     :shared("/_calls/reset/*"),
   ])
@@ -30,6 +31,13 @@ test "only staff can tell what a member's email address is" with scenarios {
   })
 }
 
+fn play_with_survey(scene: fn()) {
+  play(() => {
+    _ = open_survey()
+    scene()
+  })
+}
+
 // List what a lower role may use after `except`, so that a route that's added later is refused too.
 const only_for_directors = "/_calls/people/* /_calls/obstacles/* /_calls/students/remove"
 
@@ -40,6 +48,7 @@ fn set_up_users(name: Str) -> Customer {
   expect signed_out.post("/_calls/sign_out", "").status() == 204
   ((volunteer, _), (leaver, leaver_id)) =
     (invited("volunteer-{name}", :volunteer), invited("left-{name}", :volunteer))
+  reply(user, [], "The health of {name}")
   Customer {
     people: [user],
     staff: [copy director, copy volunteer],  // They may see every user's data.

@@ -3,10 +3,11 @@
 import text_search
 import unicode
 import server/members
+import server/private_rows { Private }
 import server/saved_state
 import server/store
 import ../share/phones { Phone }
-import ../share/survey { Amount, max_obstacles }
+import ../share/survey { Amount, Answers, max_obstacles }
 import ./roles { Role }
 
 // A form shows the message that follows each `where`.
@@ -50,10 +51,16 @@ pub StudentIndexes is store.Indexes<Text, Student> {
   }
 }
 
+// `asked` has the ids of the obstacles that the form showed.
+pub data Reply { answers: Answers, asked: List<Text>, author_id: Text, at: Moment }
+
 pub type State {
   pub names: store.Table<Text, UserName> = store.Table(),  // by account id
   pub obstacles: store.Table<Text, Obstacle, store.InMemory, ObstacleIndexes> = store.Table(),
   pub students: store.Table<Text, Student, store.InMemory, StudentIndexes> = store.Table(),
+
+  // What students have entered themselves, by account id. Only access.stet can look inside.
+  pub own_replies: store.Table<Text, Private<Reply>> = store.Table(),
 }
 
 pub State is store.Tables
@@ -78,7 +85,7 @@ pub State is saved_state.Stored {
   // This runs after every change, whichever mutation, job or sign-up made it. If a rule is broken,
   // nothing is saved.
   fn rules(before: State, after: State, edit tx: saved_state.Tx) {
-    State { names, obstacles, students } = after
+    State { names, obstacles, students, own_replies } = after
     is_staff = tx.role >= Role.volunteer.rank()
     is_director = tx.role >= Role.director.rank()
 
@@ -103,6 +110,11 @@ pub State is saved_state.Stored {
       may_change_list,
     )
     proved require kept_list
+
+    only_own_reply = own_replies.all_changes(before.own_replies, (id, _, _) => id == tx.user_id)
+    kept_own_replies =
+      tx.keeps_rule("only a student can enter, change or delete their own reply", only_own_reply)
+    proved require kept_own_replies
   }
 }
 

@@ -14,10 +14,22 @@ fn entry(name: Str, account_id: Text?) -> Student {
   Student { contact: Contact { name, phone: "" }, account_id }
 }
 
+fn reply_of(owner: Str, ticked: [Text]) -> Private<Reply> {
+  Private(owner, Reply {
+    answers: Answers { ticked },
+    asked: [],
+    author_id: owner,
+    at: Moment.epoch(),
+  })
+}
+
+// Ana has replied herself, and Caio has no account.
 fn sample_state() -> State {
   var sample = State {}
   sample.obstacles.insert("fare", obstacle("Fare"))
   sample.students.insert("caio", entry("Caio", none))
+  sample.students.insert("ana-entry", entry("Ana", "ana"))
+  sample.own_replies.insert("ana", reply_of("ana", ["fare"]))
   sample
 }
 
@@ -55,4 +67,12 @@ test "only staff keep the list, and only the director removes from it" {
   expect not is_allowed("ana", db => db.students.put("new", entry("Eva", none)))
   expect is_allowed("dora", db => db.students.remove("caio"))
   expect not is_allowed("vera", db => db.students.remove("caio"))
+}
+
+test "only a student can enter, change or delete their own reply" {
+  expect is_allowed("ana", db => db.own_replies.put("ana", reply_of("ana", [])))
+  other = each("bia", "vera", "dora")
+  expect not is_allowed(other, db => db.own_replies.put("ana", reply_of("ana", [])))
+  expect not is_allowed(other, db => db.own_replies.put("eva", reply_of("eva", [])))
+  expect not is_allowed(other, db => db.own_replies.remove("ana"))
 }

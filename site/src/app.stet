@@ -7,6 +7,7 @@ import ./account_screen
 import ./home_screen
 import ./obstacles_screen
 import ./people_screen
+import ./reply_screen
 import ./reset_screens
 import ./sign_in { SignInForm }
 import ./student_screen

@@ -10,7 +10,7 @@ view Home() at "/" in Shell {
     match @me.role {
       :director => router.replace("/obstacles")
       :volunteer => router.replace("/students")
-      else => router.replace("/account")
+      :student => router.replace("/reply")
     }
   }
 

@@ -18,6 +18,7 @@ table Say       | text: Literal? {
   your_account  | `Your account`
   sign_out      | `Sign out`
   students      | `Students`
+  your_reply    | `Your reply`
 }
 
 Say is translated
@@ -71,6 +72,7 @@ view NavLink(section: Str, children: view()) {
 view AccountMenu(name: Str) {
   <menus.Menu class="plain" aria-label={say(:your_menu)}>
     view label() { <Avatar name={name}/> }
+    <menus.MenuLink href="/reply">{say(:your_reply)}</menus.MenuLink>
     <menus.MenuLink href="/account">{say(:your_account)}</menus.MenuLink>
     <menus.MenuItem on.click={Server.sign_out("/")}>{say(:sign_out)}</menus.MenuItem>
   </menus.Menu>

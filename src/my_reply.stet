@@ -1,0 +1,32 @@
+// A student's own reply. Nothing here takes a student's id, so there's no way to ask for another's.
+import calls { Edit, Seen }
+import server/backend { Tx, User }
+import server/private_rows { Private }
+import ../share/survey { Answers }
+import ./access
+import ./questions { Question, Sheet }
+import ./state { State }
+
+pub data MyReply { sheet: Sheet, saved_at: Moment? }
+
+export query get(user: User, db: State) -> MyReply {
+  reply = access.my_reply(db, user)
+  MyReply { sheet: Sheet(db, reply), saved_at: reply?.at }
+}
+
+export mutation save(
+  user: User,
+  edit db: State,
+  edit tx: Tx,
+  seen: Seen<List<Question>>,
+  change: Edit<Answers?>,
+) -> Answers? {
+  reply = questions.next_reply(db, tx, access.my_reply(db, user), seen, change)
+  db.own_replies.put(tx.user_id, Private(tx.user_id, reply))
+  reply.answers
+}
+
+export mutation delete(user: User, edit db: State, edit tx: Tx, seen: Seen<Answers?>) {
+  seen.check_unchanged(access.my_reply(db, user)?.answers)
+  db.own_replies.remove(tx.user_id)
+}

@@ -1,0 +1,52 @@
+// The survey's form, which a student and a volunteer fill in alike.
+import calls { Edit, Seen }
+import unicode
+import server/backend { Tx }
+import ../share/survey { Answers }
+import ./state { Reply, State }
+
+// `is_new` says that it wasn't on the survey when this person last answered.
+pub data Question { key id: Text, name: Text, is_new: Bool }
+
+// `answers` is none until there's a reply.
+pub data Sheet { questions: List<Question>, answers: Answers? }
+
+// An obstacle that has been taken off the survey stays on the sheets of those who ticked it, so
+// that only they can untick it.
+pub fn Sheet.new(db: State, reply: Reply?) -> Sheet {
+  var questions = List<Question>()
+  for row in db.obstacles.all() {
+    (id, obstacle) = (row.key(), row.value())
+    is_ticked = reply is some(earlier) and earlier.answers.ticked.has(id)
+    is_new = not is_ticked and reply is some(earlier) and not earlier.asked.has(id)
+    if obstacle.is_asked or is_ticked {
+      questions.push(Question { id, name: obstacle.name, is_new })
+    }
+  }
+
+  Sheet { questions, answers: reply?.answers }
+}
+
+// Makes the reply that follows `earlier`. It's refused if the questions or the answers have changed
+// since the form showed them.
+pub fn next_reply(
+  db: State,
+  tx: Tx,
+  earlier: Reply?,
+  seen: Seen<List<Question>>,
+  change: Edit<Answers?>,
+) -> Reply {
+  sheet = Sheet(db, earlier)
+  seen.check_unchanged(sheet.questions)
+  typed = change.over(sheet.answers) else Answers {}
+  if sheet.questions.is_empty() { fail calls.invalid("The survey isn't open yet.") }
+  if not typed.ticked.all(id => db.obstacles.has(id)) {
+    fail calls.invalid("One of those obstacles isn't on the survey.")
+  }
+
+  // A tick is kept even if its obstacle was taken off while the form was open.
+  ticked = db.obstacles.all().keys().filter(id => typed.ticked.has(id))
+  answers = Answers { ticked, other: unicode.trim(typed.other) }
+  asked = sheet.questions.map(question => question.id)
+  Reply { answers, asked, author_id: tx.user_id, at: tx.now }
+}
