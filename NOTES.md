@@ -13,7 +13,7 @@ The brief is silent on these. Each says what the app does today.
 ### Who may see and do what
 - A visitor can only join, sign in or reset a password.
 - A student sees the survey and their own reply, and nobody else's. They can change or delete it.
-- A volunteer also sees the list of former students, adds to it, records replies during calls, reads replies that were taken by phone, and matches newcomers to the list.
+- A volunteer also sees the list of former students, adds to it, records replies during calls, reads, corrects or erases replies that were taken by phone, and matches newcomers to the list.
 - Only the director sees costs, the budget, the plan and the accounts, and reads what other people entered themselves.
 - Only the director changes the obstacles, their costs and the budget, or removes a student from the list.
 

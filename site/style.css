@@ -13,6 +13,15 @@
 
 .field { display: grid; gap: 0.25rem }
 
+.pasted { min-height: 9rem; max-height: 50vh }
+.back { --gap: 0.35rem; width: fit-content; text-decoration: none }
+
+.script {
+  padding: 0.25rem 1rem;
+  border-inline-start: 4px solid var(--lamp);
+  font: italic 1.1rem / 1.5 var(--font-heading);
+}
+
 .sign-in { width: 100%; max-width: 24rem; margin-inline: auto }
 .signed-out { visibility: hidden }
 .sign-in-again { width: 26rem; border: 0; background: none; box-shadow: none }

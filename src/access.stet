@@ -1,19 +1,28 @@
 // Who may see and do what. Queries and mutations ask these functions, and don't test the caller
 // themselves.
 import calls
-import server/backend { User }
+import server/backend { Staff, User }
 import server/private_rows
 import ./roles { Role }
 import ./state { Reply, State }
+
+pub fn is_director(rank: Int) -> Bool { rank >= Role.director.rank() }
 
 // A mutation passes `tx.role`, which is the rank that the store's rules go by.
 pub fn check_director(rank: Int) {
   claim succeeds == (rank >= Role.director.rank())
 
-  if rank < Role.director.rank() { fail calls.forbidden("Only the director can do that.") }
+  if not is_director(rank) { fail calls.forbidden("Only the director can do that.") }
 }
 
 pub fn my_reply(db: State, user: User) -> Reply? {
   stored = try db.own_replies.get(user.id)
   stored.read(private_rows.read_as(user.id))
+}
+
+// Staff may read what was said in a call, until the student's own reply takes its place.
+pub fn phone_reply(db: State, _: Staff, student_id: Str) -> Reply? {
+  if db.has_replied(try db.students.get(student_id)) { return none }
+  stored = try db.phone_replies.get(student_id)
+  stored.read(private_rows.read_as(student_id))
 }

@@ -52,7 +52,9 @@ fn set_up_users(name: Str) -> Customer {
   Customer {
     people: [user],
     staff: [copy director, copy volunteer],  // They may see every user's data.
-    staff_only: ["/_calls/people/*", "/_calls/obstacles/*", "/_calls/students/*"],
+    staff_only: [
+      "/_calls/people/*", "/_calls/obstacles/*", "/_calls/students/*", "/_calls/phone_replies/*",
+    ],
     refused: [(signed_out, "/_calls/account/me"), (volunteer, only_for_directors)],
     leavers: [(leaver, director.new_call(Server.people.set_disabled(leaver_id, true)))],
   }

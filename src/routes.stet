@@ -6,6 +6,7 @@ import ./account_mail
 import ./my_reply
 import ./obstacles
 import ./people
+import ./phone_replies
 import ./reset
 import ./state { database }
 import ./students
@@ -23,6 +24,7 @@ pub fn add(edit router: backend.Router) {
   my_reply.add_routes(edit router)
   obstacles.add_routes(edit router)
   people.add_routes(edit router)
+  phone_replies.add_routes(edit router)
   reset.add_routes(edit router)
   students.add_routes(edit router)
   backend.add_sign_out(edit router, database)

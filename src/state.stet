@@ -59,8 +59,10 @@ pub type State {
   pub obstacles: store.Table<Text, Obstacle, store.InMemory, ObstacleIndexes> = store.Table(),
   pub students: store.Table<Text, Student, store.InMemory, StudentIndexes> = store.Table(),
 
-  // What students have entered themselves, by account id. Only access.stet can look inside.
-  pub own_replies: store.Table<Text, Private<Reply>> = store.Table(),
+  // Only access.stet can look inside a reply. Those that students enter have a table of their own,
+  // which nobody else may write to.
+  pub own_replies: store.Table<Text, Private<Reply>> = store.Table(),    // by account id
+  pub phone_replies: store.Table<Text, Private<Reply>> = store.Table(),  // by student id
 }
 
 pub State is store.Tables
@@ -85,7 +87,7 @@ pub State is saved_state.Stored {
   // This runs after every change, whichever mutation, job or sign-up made it. If a rule is broken,
   // nothing is saved.
   fn rules(before: State, after: State, edit tx: saved_state.Tx) {
-    State { names, obstacles, students, own_replies } = after
+    State { names, obstacles, students, own_replies, phone_replies } = after
     is_staff = tx.role >= Role.volunteer.rank()
     is_director = tx.role >= Role.director.rank()
 
@@ -115,8 +117,40 @@ pub State is saved_state.Stored {
     kept_own_replies =
       tx.keeps_rule("only a student can enter, change or delete their own reply", only_own_reply)
     proved require kept_own_replies
+
+    // Changing the entry could cut it off from the reply, which would be as good as overwriting it.
+    spares_own_entries = students.all_old_rows(
+      before.students,
+      student => is_director or not before.has_replied(student),
+    )
+    kept_entries = tx.keeps_rule(
+      "only the director changes the entry of a student who replied",
+      spares_own_entries,
+    )
+    proved require kept_entries
+
+    may_record = phone_replies.all_changes(before.phone_replies, (id, _, reply) => {
+      student = before.students.get(id) else return false
+      if reply is none {
+        is_staff or student.account_id == tx.user_id
+      } else {
+        is_staff and not before.has_replied(student)
+      }
+    })
+
+    kept_phone_replies =
+      tx.keeps_rule("only staff record a call, and never over a student's own reply", may_record)
+    proved require kept_phone_replies
   }
 }
 
 // How many obstacles the survey asks about.
 pub fn State.asked_count(self) -> Int { @obstacles.count_by(it => it.is_asked, true) }
+
+// Whether a student has entered a reply themselves.
+pub fn State.has_replied(self, student: Student) -> Bool {
+  // The rules and the mutations both call this, so only this claim would notice a mistake in it.
+  claim result == (student.account_id is some(id) and @own_replies.row(id) is not none)
+
+  student.account_id is some(account_id) and @own_replies.has(account_id)
+}

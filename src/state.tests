@@ -23,13 +23,14 @@ fn reply_of(owner: Str, ticked: [Text]) -> Private<Reply> {
   })
 }
 
-// Ana has replied herself, and Caio has no account.
+// Ana has replied herself, and Caio has replied by phone.
 fn sample_state() -> State {
   var sample = State {}
   sample.obstacles.insert("fare", obstacle("Fare"))
   sample.students.insert("caio", entry("Caio", none))
   sample.students.insert("ana-entry", entry("Ana", "ana"))
   sample.own_replies.insert("ana", reply_of("ana", ["fare"]))
+  sample.phone_replies.insert("caio", reply_of("caio", ["fare"]))
   sample
 }
 
@@ -75,4 +76,17 @@ test "only a student can enter, change or delete their own reply" {
   expect not is_allowed(other, db => db.own_replies.put("ana", reply_of("ana", [])))
   expect not is_allowed(other, db => db.own_replies.put("eva", reply_of("eva", [])))
   expect not is_allowed(other, db => db.own_replies.remove("ana"))
+}
+
+test "only the director changes the entry of a student who replied" {
+  expect is_allowed("dora", db => db.students.put("ana-entry", entry("Ana", none)))
+  expect not is_allowed("vera", db => db.students.put("ana-entry", entry("Ana", none)))
+}
+
+test "only staff record a call, and never over a student's own reply" {
+  expect is_allowed("vera", db => db.phone_replies.put("caio", reply_of("caio", [])))
+  expect not is_allowed("ana", db => db.phone_replies.put("caio", reply_of("caio", [])))
+  expect not is_allowed("ana", db => db.phone_replies.remove("caio"))
+  id = each("ana-entry", "nobody")
+  expect not is_allowed(each("vera", "dora"), db => db.phone_replies.put(id, reply_of(id, [])))
 }

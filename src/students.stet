@@ -7,18 +7,34 @@ import ./state { State, Student }
 
 pub type Contact = state.Contact
 
-pub data Listed { key id: Text, contact: Contact }
+pub type Status = not_called | replied_by_phone | replied_online
 
-fn Listed.new(id: Str, student: Student) -> Listed { Listed { id, contact: student.contact } }
+pub data Listed { key id: Text, contact: Contact, status: Status }
 
-export query list(_: Staff, db: State) -> List<Listed> {
-  db.students.all().map(row => Listed(row.key(), row.value()))
+fn Listed.new(db: State, id: Str, student: Student) -> Listed {
+  Listed { id, contact: student.contact, status: status_of(db, id, student) }
 }
 
-export query one(_: Staff, db: State, id: Text) -> Listed { Listed(id, find(db, id)) }
+fn status_of(db: State, id: Str, student: Student) -> Status {
+  if db.has_replied(student) { return :replied_online }
+  if db.phone_replies.has(id) { return :replied_by_phone }
+  :not_called
+}
+
+export query list(_: Staff, db: State) -> List<Listed> {
+  db.students.all().map(row => Listed(db, row.key(), row.value()))
+}
+
+export query one(_: Staff, db: State, id: Text) -> Listed { Listed(db, id, find(db, id)) }
 
 pub fn find(db: State, id: Str) -> Student {
   db.students.get(id) else fail calls.not_found("That student is no longer on the list.")
+}
+
+pub fn check_not_replied(db: State, student: Student) {
+  if db.has_replied(student) {
+    fail calls.forbidden("This student has replied themselves, so that can't be changed.")
+  }
 }
 
 pub data Added { added: Int = 0, already_listed: Int = 0 }
@@ -41,8 +57,15 @@ pub fn id_with_contact(db: State, contact: Contact) -> Text? {
   db.students.find(it => it.identity, contact.identity())?.0
 }
 
-export mutation correct(_: Staff, edit db: State, id: Text, change: Edit<Contact>) -> Contact {
+export mutation correct(
+  _: Staff,
+  edit db: State,
+  edit tx: Tx,
+  id: Text,
+  change: Edit<Contact>,
+) -> Contact {
   student = find(db, id)
+  if not access.is_director(tx.role) { check_not_replied(db, student) }
   contact = change.over(student.contact)
   if id_with_contact(db, contact) is some(holder) and holder != id {
     fail calls.invalid("Someone with that name and number is already on the list.")
@@ -55,6 +78,7 @@ export mutation correct(_: Staff, edit db: State, id: Text, change: Edit<Contact
 export mutation remove(_: Staff, edit db: State, edit tx: Tx, seen: Seen<Listed>) {
   access.check_director(tx.role)
   id = seen.value.id
-  seen.check_unchanged(Listed(id, find(db, id)))
+  seen.check_unchanged(Listed(db, id, find(db, id)))
   db.students.remove(id)
+  db.phone_replies.remove(id)
 }

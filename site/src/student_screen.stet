@@ -5,7 +5,10 @@ import messages
 import router
 import widgets/dialog
 import ../../src/account
+import ../../src/phone_replies
 import ../../src/students { Listed }
+import ./answer_fields { NotOpenYet }
+import ./call_form { CallForm }
 import ./layout { Shell }
 import ./parts { PhoneLink }
 import ./student_forms { ContactDialog }
@@ -17,6 +20,7 @@ table Say                     | text: Literal? {
   remove_question(name: Text) | `Remove {name} from the list?`
   remove_detail               | `They'll no longer count in any plan, and what was recorded in calls is deleted. A reply that they entered themselves stays theirs, and waits to be matched again.`
   remove                      | `Remove`
+  replied_online              | `This student has replied online, so there's no need to call. Only they can change their reply.`
 }
 
 Say is translated
@@ -24,6 +28,8 @@ Say is translated
 view StudentScreen(id: Text) at "/students/{id}" in Shell {
   live me = await Server.account.me()
   live student = await Server.students.one(id)
+  live reply = await Server.phone_replies.get(id)
+  live may_correct = @me.role is :director or @student.status != :replied_online
   var is_correcting = false
 
   <title>{@student.contact.name}</title>
@@ -34,11 +40,20 @@ view StudentScreen(id: Text) at "/students/{id}" in Shell {
         <h1>{@student.contact.name}</h1>
         <p><PhoneLink phone={@student.contact.phone}/></p>
       </hgroup>
-      <button class="ghost icon" aria-label={say(:correct)} on.click={@is_correcting = true}>
-        <Icon name={icons.pencil}/>
-      </button>
+      if @may_correct {
+        <button class="ghost icon" aria-label={say(:correct)} on.click={@is_correcting = true}>
+          <Icon name={icons.pencil}/>
+        </button>
+      }
       if @me.role is :director { <RemoveButton student={@student}/> }
     </header>
+    if @student.status is :replied_online {
+      <p class="alert success">{say(:replied_online)}</p>
+    } else if @reply.sheet.questions.is_empty() {
+      <NotOpenYet/>
+    } else {
+      <CallForm student_id={id} reply={@reply} my_name={@me.name}/>
+    }
     if @is_correcting {
       <ContactDialog student={@student} on.close={@is_correcting = false}/>
     }

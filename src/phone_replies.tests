@@ -1,0 +1,77 @@
+import tasks
+import test_tabs { css }
+import server/scenarios { TestClient }
+import ./account { joined }
+import ./main { play }
+import ./my_reply { open_survey }
+import ./people { volunteer }
+import ./students { add_student }
+
+with scenarios
+
+pub fn recording(
+  staff: TestClient,
+  student_id: Str,
+  ticked: [Text],
+  other: Str = "",
+) -> calls.ExportCall<Answers?> {
+  sheet = staff.send(Server.phone_replies.get(student_id)).sheet
+  change = Edit.of(sheet.answers, some(Answers { ticked, other }))
+  Server.phone_replies.record(student_id, Seen.of(sheet.questions), change)
+}
+
+pub fn take_call(staff: TestClient, student_id: Str, ticked: [Text], other: Str = "") {
+  _ = staff.send(recording(staff, student_id, ticked, other))
+}
+
+pub fn recorded_answers(staff: TestClient, student_id: Str) -> Answers? {
+  staff.send(Server.phone_replies.get(student_id)).sheet.answers
+}
+
+test "a volunteer records a call's answers, and another erases them" with test_tabs {
+  play(() => {
+    ((_, care), vera) = (open_survey(), volunteer("vera"))
+    (caio, _) = (add_student(vera, "Caio"), add_student(vera, "Davi"))
+    tab = vera.open_tab("/")
+    tab.click("Caio")
+    tab.click("Child care")
+    tab.click("Save the answers")
+    expect recorded_answers(vera, caio) == Answers { ticked: [care] }
+    tab.click("All students")
+    expect tab.texts(css("td .badge")) == ["Replied by phone", "Not called yet"]
+    expect tab.is_visible("1 of 2 have replied.")
+
+    other = volunteer("vito").open_tab("/students/{caio}")
+    expect other.is_checked("Child care") and not other.is_checked("Fare")
+    expect other.is_visible("Recorded by vera on March 1, 2027.")
+    other.click("Erase the answers")
+    other.click("Erase")
+    expect recorded_answers(vera, caio) is none
+  })
+}
+
+test "of two volunteers who record the same student at once, one is refused" {
+  play(() => {
+    ((fare, care), staff) = (open_survey(), [volunteer("vera"), volunteer("vito")])
+    (caio, heard) = (add_student(staff[0], "Caio"), [fare, care])
+    saves = List.filled_by(2, i => recording(staff[i], caio, [copy heard[i]]))
+    simulate(only: [], () => {
+      replies = tasks.map_index(2, i => staff[i].post_call(saves[i]))
+      winner = replies.find_where(reply => reply.status() == 200) else panic("neither was saved")
+      expect replies[1 - winner].contains("changed_elsewhere")
+      expect recorded_answers(staff[0], caio) == Answers { ticked: [copy heard[winner]] }
+    })
+  })
+}
+
+test "a student can't read, record or erase a call's answers" {
+  play(() => {
+    ((fare, _), vera, ana) = (open_survey(), volunteer("vera"), joined("ana"))
+    caio = add_student(vera, "Caio")
+    take_call(vera, caio, [fare])
+    expect recorded_answers(ana, caio) fails e and e.kind is :forbidden
+    expect ana.send(recording(vera, caio, [])) fails e and e.kind is :forbidden
+    erasing = Server.phone_replies.erase(caio, Seen.of(recorded_answers(vera, caio)))
+    expect ana.send(erasing) fails e and e.kind is :forbidden
+  })
+}
