@@ -15,7 +15,7 @@ The brief is silent on these. Each says what the app does today.
 - A student sees the survey and their own reply, and nobody else's. They can change or delete it.
 - A volunteer also sees the list of former students, adds to it, records replies during calls, reads, corrects or erases replies that were taken by phone, and matches newcomers to the list.
 - Only the director sees costs, the budget, the plan and the accounts, and reads what other people entered themselves.
-- Only the director changes the obstacles, their costs and the budget, or removes a student from the list.
+- Only the director changes the obstacles, their costs and the budget, undoes a match, or removes a student from the list.
 
 ### Replies
 - Nobody but the student can change or delete a reply that they entered.
@@ -33,3 +33,4 @@ The brief is silent on these. Each says what the app does today.
 - An obstacle is never deleted. The director can take it off the survey and put it back. While it's off, no plan removes it, so those who ticked it don't count as able to return.
 - An obstacle with no cost yet is in no plan. A cost of zero means that it's free.
 - Two entries on the list can't have both the same name, ignoring case and accents, and the same last eight digits of a phone number. A pasted list skips those, and adds nobody if one of its lines can't be read.
+- A newcomer whose account is disabled can't be matched. Disabling an account that's already matched leaves its reply counted.

@@ -39,7 +39,8 @@ fn play_with_survey(scene: fn()) {
 }
 
 // List what a lower role may use after `except`, so that a route that's added later is refused too.
-const only_for_directors = "/_calls/people/* /_calls/obstacles/* /_calls/students/remove"
+const only_for_directors =
+  "/_calls/people/* /_calls/obstacles/* /_calls/students/remove /_calls/newcomers/undo_match"
 
 // This is called for each of two users, on one server. If the test can't make an export work, it
 // prints a line to add here, and a release waits for that.
@@ -53,7 +54,8 @@ fn set_up_users(name: Str) -> Customer {
     people: [user],
     staff: [copy director, copy volunteer],  // They may see every user's data.
     staff_only: [
-      "/_calls/people/*", "/_calls/obstacles/*", "/_calls/students/*", "/_calls/phone_replies/*",
+      "/_calls/people/*", "/_calls/obstacles/*", "/_calls/students/*", "/_calls/newcomers/*",
+      "/_calls/phone_replies/*",
     ],
     refused: [(signed_out, "/_calls/account/me"), (volunteer, only_for_directors)],
     leavers: [(leaver, director.new_call(Server.people.set_disabled(leaver_id, true)))],

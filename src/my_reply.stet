@@ -7,11 +7,15 @@ import ./access
 import ./questions { Question, Sheet }
 import ./state { State }
 
-pub data MyReply { sheet: Sheet, saved_at: Moment? }
+pub data MyReply { sheet: Sheet, saved_at: Moment?, is_matched: Bool }
 
 export query get(user: User, db: State) -> MyReply {
   reply = access.my_reply(db, user)
-  MyReply { sheet: Sheet(db, reply), saved_at: reply?.at }
+  MyReply {
+    sheet: Sheet(db, reply),
+    saved_at: reply?.at,
+    is_matched: db.entry_of(user.id) is not none,
+  }
 }
 
 export mutation save(

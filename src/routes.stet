@@ -4,6 +4,7 @@ import server/http
 import ./account
 import ./account_mail
 import ./my_reply
+import ./newcomers
 import ./obstacles
 import ./people
 import ./phone_replies
@@ -22,6 +23,7 @@ pub fn config() -> http.Config {
 pub fn add(edit router: backend.Router) {
   account.add_routes(edit router)
   my_reply.add_routes(edit router)
+  newcomers.add_routes(edit router)
   obstacles.add_routes(edit router)
   people.add_routes(edit router)
   phone_replies.add_routes(edit router)

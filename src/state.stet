@@ -56,6 +56,7 @@ pub data Reply { answers: Answers, asked: List<Text>, author_id: Text, at: Momen
 
 pub type State {
   pub names: store.Table<Text, UserName> = store.Table(),  // by account id
+  pub phones: store.Table<Text, Phone> = store.Table(),    // by account id, as given on joining
   pub obstacles: store.Table<Text, Obstacle, store.InMemory, ObstacleIndexes> = store.Table(),
   pub students: store.Table<Text, Student, store.InMemory, StudentIndexes> = store.Table(),
 
@@ -87,12 +88,15 @@ pub State is saved_state.Stored {
   // This runs after every change, whichever mutation, job or sign-up made it. If a rule is broken,
   // nothing is saved.
   fn rules(before: State, after: State, edit tx: saved_state.Tx) {
-    State { names, obstacles, students, own_replies, phone_replies } = after
+    State { names, phones: own_phones, obstacles, students, own_replies, phone_replies } = after
     is_staff = tx.role >= Role.volunteer.rank()
     is_director = tx.role >= Role.director.rank()
 
     only_own_name = names.all_changes(before.names, (member_id, _, _) => member_id == tx.user_id)
     tx.guard_rule("only staff can set someone else's name", only_own_name or is_staff)
+
+    only_own_phone = own_phones.all_changes(before.phones, (id, _, _) => id == tx.user_id)
+    tx.guard_rule("only its owner sets an account's phone number", only_own_phone)
 
     same_obstacles = obstacles.all_changes(before.obstacles, (_, _, _) => false)
     kept_obstacles =
@@ -153,4 +157,9 @@ pub fn State.has_replied(self, student: Student) -> Bool {
   claim result == (student.account_id is some(id) and @own_replies.row(id) is not none)
 
   student.account_id is some(account_id) and @own_replies.has(account_id)
+}
+
+// The id of the entry that an account has been matched to.
+pub fn State.entry_of(self, account_id: Str) -> Text? {
+  @students.find(it => it.account, account_id)?.0
 }

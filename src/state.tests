@@ -48,6 +48,11 @@ test "only staff can set someone else's name" {
   expect not is_allowed("bia", db => db.names.put("ana", "Ana"))
 }
 
+test "only its owner sets an account's phone number" {
+  expect is_allowed("ana", db => db.phones.put("ana", "3222-1000"))
+  expect not is_allowed("vera", db => db.phones.put("ana", "3222-1000"))
+}
+
 test "only the director changes the obstacles" {
   expect is_allowed("dora", db => db.obstacles.put("fare", obstacle("Rain")))
   id = each("fare", "new")

@@ -2,6 +2,7 @@
 import calls { Edit, Seen }
 import server/backend { Staff, Tx }
 import ./access
+import ./account
 import ./pasted_list
 import ./state { State, Student }
 
@@ -9,10 +10,16 @@ pub type Contact = state.Contact
 
 pub type Status = not_called | replied_by_phone | replied_online
 
-pub data Listed { key id: Text, contact: Contact, status: Status }
+pub data Account { id: Text, name: Text }
+pub data Listed { key id: Text, contact: Contact, status: Status, account: Account? }
 
 fn Listed.new(db: State, id: Str, student: Student) -> Listed {
-  Listed { id, contact: student.contact, status: status_of(db, id, student) }
+  matched = student.account_id.map(account_id => Account {
+    id: account_id,
+    name: account.name_of(db, account_id),
+  })
+
+  Listed { id, contact: student.contact, status: status_of(db, id, student), account: matched }
 }
 
 fn status_of(db: State, id: Str, student: Student) -> Status {
@@ -37,6 +44,10 @@ pub fn check_not_replied(db: State, student: Student) {
   }
 }
 
+pub fn check_no_account(student: Student) {
+  if student.account_id is not none { fail calls.invalid("That student already has an account.") }
+}
+
 pub data Added { added: Int = 0, already_listed: Int = 0 }
 
 export mutation add(_: Staff, edit db: State, edit tx: Tx, lines: Text) -> Added {
@@ -53,7 +64,14 @@ export mutation add(_: Staff, edit db: State, edit tx: Tx, lines: Text) -> Added
   counts
 }
 
-pub fn id_with_contact(db: State, contact: Contact) -> Text? {
+// Refuses to give the entry `id` a name and a number that another has.
+pub fn check_not_listed(db: State, id: Str, contact: Contact) {
+  if id_with_contact(db, contact) is some(holder) and holder != id {
+    fail calls.invalid("Someone with that name and number is already on the list.")
+  }
+}
+
+fn id_with_contact(db: State, contact: Contact) -> Text? {
   db.students.find(it => it.identity, contact.identity())?.0
 }
 
@@ -67,10 +85,7 @@ export mutation correct(
   student = find(db, id)
   if not access.is_director(tx.role) { check_not_replied(db, student) }
   contact = change.over(student.contact)
-  if id_with_contact(db, contact) is some(holder) and holder != id {
-    fail calls.invalid("Someone with that name and number is already on the list.")
-  }
-
+  check_not_listed(db, id, contact)
   db.students.put(id, Student { ..student, contact })
   contact
 }

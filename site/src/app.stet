@@ -5,6 +5,7 @@ import site
 import ./layout { Layout }
 import ./account_screen
 import ./home_screen
+import ./newcomers_screen
 import ./obstacles_screen
 import ./people_screen
 import ./reply_screen

@@ -7,6 +7,7 @@ import widgets/dialog
 import widgets/menus
 import widgets/toasts
 import ../../src/account
+import ../../src/newcomers
 import ./sign_in { SignInAgain }
 
 table Say       | text: Literal? {
@@ -19,6 +20,7 @@ table Say       | text: Literal? {
   sign_out      | `Sign out`
   students      | `Students`
   your_reply    | `Your reply`
+  newcomers     | `Newcomers`
 }
 
 Say is translated
@@ -46,13 +48,7 @@ pub view Shell(children: view()) in Layout {
   <div class="shell">
     <header>
       <Brand/>
-      if @me.role is :director {
-        <nav>
-          <NavLink section="students"><Icon name={icons.users}/>{say(:students)}</NavLink>
-          <NavLink section="obstacles"><Icon name={icons.construction}/>{say(:obstacles)}</NavLink>
-          <NavLink section="people"><Icon name={icons.key_round}/>{say(:people)}</NavLink>
-        </nav>
-      }
+      if @me.role != :student { <StaffNav is_director={@me.role is :director}/> }
       <div class="row end"><AccountMenu name={@me.name}/></div>
     </header>
     children()
@@ -61,6 +57,24 @@ pub view Shell(children: view()) in Layout {
 
 pub view Brand() {
   <a class="brand" href="/"><Icon name={icons.moon_star}/>{say(:app_name)}</a>
+}
+
+view StaffNav(is_director: Bool) {
+  live waiting = Server.newcomers.count()
+
+  <nav>
+    if is_director {
+      <NavLink section="obstacles"><Icon name={icons.construction}/>{say(:obstacles)}</NavLink>
+    }
+    <NavLink section="students"><Icon name={icons.users}/>{say(:students)}</NavLink>
+    <NavLink section="newcomers">
+      <Icon name={icons.user_check}/>{say(:newcomers)}
+      if @waiting is some(count) and count > 0 { <span class="badge warning">"{count}"</span> }
+    </NavLink>
+    if is_director {
+      <NavLink section="people"><Icon name={icons.key_round}/>{say(:people)}</NavLink>
+    }
+  </nav>
 }
 
 view NavLink(section: Str, children: view()) {

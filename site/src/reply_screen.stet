@@ -24,6 +24,7 @@ table Say           | text: Literal? {
   delete_question   | `Delete your reply?`
   delete_detail     | `The school's plans will no longer take you into account.`
   delete            | `Delete`
+  waiting           | `It will count once the school has found you in its records.`
 }
 
 Say is translated
@@ -42,7 +43,10 @@ view ReplyScreen() at "/reply" in Shell {
 view ReplyStatus(mine: MyReply) {
   day = locale.moment_date(mine.saved_at else return, :long)
 
-  <p class="alert success reply-status">{say(:thanks(day))}</p>
+  <p class="alert success reply-status">
+    {say(:thanks(day))}
+    if not mine.is_matched { " {say(:waiting)}" }
+  </p>
 }
 
 view ReplyForm(sheet: Sheet) {

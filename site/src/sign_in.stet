@@ -1,6 +1,6 @@
 // Signing in and joining. Either one loads the page afresh, at the same address.
 import calls
-import ../../share/joining { anyone_may_join }
+import ../../share/phones { Phone }
 import ../../src/account
 import ./parts { Field }
 
@@ -26,11 +26,9 @@ pub view SignInForm() {
         <a href="/forgot-password" rel="external">"Forgot your password?"</a>
       </form>
     }
-    if anyone_may_join {
-      <button on.click={@is_joining = not @is_joining}>
-        if @is_joining { "Back" } else { "Create an account" }
-      </button>
-    }
+    <button on.click={@is_joining = not @is_joining}>
+      if @is_joining { "Back" } else { "Create an account" }
+    </button>
   </div>
 }
 
@@ -38,10 +36,10 @@ pub view SignInForm() {
 view JoinForm() {
   var needs_code = false
 
-  action join(name: account.UserName, email: Text, password: Text, code: Text?) {
+  action join(name: account.UserName, phone: Phone, email: Text, password: Text, code: Text?) {
     skip if running
 
-    await Server.account.join(name, email, password, code) catch error {
+    await Server.account.join(name, phone, email, password, code) catch error {
       if error.kind is :uncertain and code is not none {
         fail calls.invalid("Your account may have been created. If you can't sign in, try again.")
       }
@@ -63,6 +61,7 @@ view JoinForm() {
       autofocus
     />
     <Field label="Name" name="name" required autocomplete="name"/>
+    <Field label="Phone" name="phone" type="tel" autocomplete="tel"/>
     <Field label="Password" name="password" type="password" required autocomplete="new-password"/>
     <fieldset name="code">
       if @needs_code {

@@ -5,8 +5,9 @@ import messages
 import router
 import widgets/dialog
 import ../../src/account
+import ../../src/newcomers
 import ../../src/phone_replies
-import ../../src/students { Listed }
+import ../../src/students { Account, Listed }
 import ./answer_fields { NotOpenYet }
 import ./call_form { CallForm }
 import ./layout { Shell }
@@ -21,6 +22,10 @@ table Say                     | text: Literal? {
   remove_detail               | `They'll no longer count in any plan, and what was recorded in calls is deleted. A reply that they entered themselves stays theirs, and waits to be matched again.`
   remove                      | `Remove`
   replied_online              | `This student has replied online, so there's no need to call. Only they can change their reply.`
+  matched(name: Text)         | `Matched to the account of {name}.`
+  undo_match                  | `Undo the match`
+  undo_detail                 | `That account's reply won't count until it's matched again.`
+  undo                        | `Undo it`
 }
 
 Say is translated
@@ -54,6 +59,12 @@ view StudentScreen(id: Text) at "/students/{id}" in Shell {
     } else {
       <CallForm student_id={id} reply={@reply} my_name={@me.name}/>
     }
+    if @student.account is some(matched) {
+      <p class="row muted">
+        {say(:matched(matched.name))}
+        if @me.role is :director { <UndoMatchButton matched={matched} student_id={id}/> }
+      </p>
+    }
     if @is_correcting {
       <ContactDialog student={@student} on.close={@is_correcting = false}/>
     }
@@ -80,5 +91,22 @@ view RemoveButton(student: Listed) {
     }
   >
     <Icon name={icons.trash_2}/>
+  </button>
+}
+
+view UndoMatchButton(matched: Account, student_id: Str) {
+  <button
+    class="link"
+    on.click={
+      if await dialog.confirm(
+        "{say(:undo_match)}?",
+        detail: say(:undo_detail),
+        accept: say(:undo),
+      ) {
+        await Server.newcomers.undo_match(matched.id, student_id)
+      }
+    }
+  >
+    {say(:undo_match)}
   </button>
 }

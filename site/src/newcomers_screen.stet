@@ -1,0 +1,119 @@
+// Where staff match the people who have replied online to the school's list.
+import messages
+import text_search
+import widgets/combobox
+import widgets/dialog
+import ../../src/account
+import ../../src/newcomers { Newcomer, Unmatched }
+import ../../src/people
+import ./layout { Shell }
+import ./parts { PhoneLink }
+
+table Say                                  | text: Literal? {
+  title                                    | `Newcomers`
+  introduction                             | `These people have replied online. Each reply counts once you've found its author on the list, so that nobody is counted twice.`
+  nobody                                   | `Nobody is waiting to be matched.`
+  likely                                   | `They may be on the list as:`
+  same_person                              | `Same person`
+  match_one(newcomer: Text, student: Text) | `{newcomer} is {student}`
+  search                                   | `Search the list`
+  match_chosen                             | `Match`
+  add                                      | `Add to the list`
+  add_one(name: Text)                      | `Add {name} to the list`
+  turn_away                                | `Not a former student`
+  disable_question(name: Text)             | `Disable the account of {name}?`
+  disable_detail                           | `Their reply won't count. You can enable the account again under Accounts.`
+  disable                                  | `Disable`
+}
+
+Say is translated
+
+view NewcomersScreen() at "/newcomers" in Shell {
+  live me = await Server.account.me()
+  live matching = await Server.newcomers.list()
+
+  <title>{say(:title)}</title>
+  <main class="flow narrow">
+    <hgroup><h1>{say(:title)}</h1><p>{say(:introduction)}</p></hgroup>
+    if @matching.newcomers.is_empty() { <p class="empty">{say(:nobody)}</p> }
+    for newcomer in @matching.newcomers {
+      <article class="card stack">
+        <hgroup>
+          <h2>{newcomer.contact.name}</h2>
+          <p><PhoneLink phone={newcomer.contact.phone}/></p>
+        </hgroup>
+        if not newcomer.likely.is_empty() { <LikelyMatches newcomer={newcomer}/> }
+        <SearchForm account_id={newcomer.account_id} unmatched={@matching.unmatched}/>
+        <div class="row">
+          <button
+            aria-label={say(:add_one(newcomer.contact.name))}
+            on.click={await Server.newcomers.add_to_list(newcomer.account_id)}
+          >
+            {say(:add)}
+          </button>
+          if @me.role is :director { <TurnAwayButton newcomer={newcomer}/> }
+        </div>
+      </article>
+    }
+  </main>
+}
+
+view LikelyMatches(newcomer: Newcomer) {
+  <p class="muted">{say(:likely)}</p>
+  <ul class="list likely">
+    for student in newcomer.likely {
+      <li>
+        <div>{student.contact.name}<small>{student.contact.phone}</small></div>
+        <button
+          class="primary"
+          aria-label={say(:match_one(newcomer.contact.name, student.contact.name))}
+          on.click={await Server.newcomers.match_to(newcomer.account_id, student.id)}
+        >
+          {say(:same_person)}
+        </button>
+      </li>
+    }
+  </ul>
+}
+
+const max_options = 20
+
+view SearchForm(account_id: Str, unmatched: [Unmatched]) {
+  var typed = ""
+  live found = unmatched
+    .map(it => combobox.Option { value: it.id, label: "{it.contact.name} {it.contact.phone}" })
+    .filter(option => text_search.contains(option.label, @typed))
+
+  <form class="row" on.submit={await Server.newcomers.match_to(account_id, form)}>
+    <div>
+      <combobox.SearchableSelect
+        name="student_id"
+        aria-label={say(:search)}
+        placeholder={say(:search)}
+        options={@found[..min(max_options, @found.size)]}
+        on.search={@typed = value}
+        required
+      />
+    </div>
+    <button>{say(:match_chosen)}</button>
+  </form>
+}
+
+view TurnAwayButton(newcomer: Newcomer) {
+  <button
+    class="ghost end"
+    on.click={
+      question = say(:disable_question(newcomer.contact.name))
+      if await dialog.confirm(
+        question,
+        detail: say(:disable_detail),
+        accept: say(:disable),
+        is_destructive: true,
+      ) {
+        await Server.people.set_disabled(newcomer.account_id, true)
+      }
+    }
+  >
+    {say(:turn_away)}
+  </button>
+}

@@ -1,0 +1,114 @@
+// A newcomer has made an account and replied, but isn't yet matched to an entry on the school's
+// list. Until they are, their reply doesn't count.
+import calls
+import server/backend { Staff, Tx }
+import server/members
+import ../share/phones
+import ./access
+import ./state { database, Contact, State, Student, plain_name }
+import ./students
+
+// An entry that has no account yet.
+pub data Unmatched { key id: Text, contact: Contact }
+
+pub data Newcomer { key account_id: Text, contact: Contact, likely: List<Unmatched> }
+pub data Matching { newcomers: List<Newcomer>, unmatched: List<Unmatched> }
+
+export query count(_: Staff) -> Int { waiting_ids(database.state(), database.members()).size }
+
+export query list(_: Staff) -> Matching {
+  db = database.state()
+  var unmatched = List<Unmatched>()
+  for row in db.students.all() {
+    student = row.value()
+    if student.account_id is none {
+      unmatched.push(Unmatched { id: row.key(), contact: student.contact })
+    }
+  }
+
+  newcomers = waiting_ids(db, database.members()).map(account_id => {
+    contact = contact_of(db, account_id)
+    Newcomer {
+      account_id,
+      contact,
+      likely: unmatched.filter(it => look_alike(it.contact, contact)),
+    }
+  })
+
+  Matching { newcomers, unmatched }
+}
+
+export mutation match_to(
+  _: Staff,
+  edit db: State,
+  edit tx: Tx,
+  account_id: Text,
+  student_id: Text,
+) {
+  check_waiting(db, tx, account_id)
+  student = students.find(db, student_id)
+  students.check_no_account(student)
+  phone = if student.contact.phone.is_blank() {
+    contact_of(db, account_id).phone
+  } else {
+    student.contact.phone
+  }
+
+  contact = Contact { ..student.contact, phone }
+  students.check_not_listed(db, student_id, contact)
+  db.students.put(student_id, Student { contact, account_id })
+}
+
+export mutation add_to_list(_: Staff, edit db: State, edit tx: Tx, account_id: Text) {
+  check_waiting(db, tx, account_id)
+  (id, contact) = (tx.new_id(), contact_of(db, account_id))
+  students.check_not_listed(db, id, contact)
+  db.students.insert(id, Student { contact, account_id })
+}
+
+// Both replies are kept, so the entry goes back to the one from its call, if it had one.
+export mutation undo_match(
+  _: Staff,
+  edit db: State,
+  edit tx: Tx,
+  account_id: Text,
+  student_id: Text,
+) {
+  access.check_director(tx.role)
+  student = students.find(db, student_id)
+  if student.account_id != account_id { fail calls.invalid("That match has already been undone.") }
+  db.students.put(student_id, Student { ..student, account_id: none })
+}
+
+fn is_waiting(db: State, accounts: members.Members, account_id: Str) -> Bool {
+  db.own_replies.has(account_id)
+    and db.entry_of(account_id) is none
+    and accounts.get(account_id)?.disabled == false
+}
+
+fn waiting_ids(db: State, accounts: members.Members) -> List<Text> {
+  db.own_replies.all().keys().filter(id => is_waiting(db, accounts, id))
+}
+
+fn check_waiting(db: State, tx: Tx, account_id: Str) {
+  if not is_waiting(db, tx.members, account_id) {
+    fail calls.invalid("That person is no longer waiting to be matched.")
+  }
+}
+
+fn contact_of(db: State, account_id: Str) -> Contact {
+  name = db.names.get(account_id) else panic("every account has a name")
+  Contact { name, phone: db.phones.get(account_id) else "" }
+}
+
+// People often leave out their middle names.
+fn look_alike(a: Contact, b: Contact) -> Bool {
+  same_phone = not a.phone.is_blank() and phones.local_part(a.phone) == phones.local_part(b.phone)
+  same_phone or first_and_last(a.name) == first_and_last(b.name)
+}
+
+fn first_and_last(name: Str) -> Text {
+  plain = plain_name(name)
+  words = plain.words().list()
+  "{words.first() else ""} {words.last() else ""}"
+}
