@@ -34,3 +34,5 @@ The brief is silent on these. Each says what the app does today.
 - An obstacle with no cost yet is in no plan. A cost of zero means that it's free.
 - Two entries on the list can't have both the same name, ignoring case and accents, and the same last eight digits of a phone number. A pasted list skips those, and adds nobody if one of its lines can't be read.
 - A newcomer whose account is disabled can't be matched. Disabling an account that's already matched leaves its reply counted.
+- Staff can mail a student a link, which opens an account that's already matched to their entry. The student then sees what was recorded for them, and saving it makes it their own. A new link ends an unused one.
+- A student who deletes their reply also deletes any that was recorded for them by phone.

@@ -15,9 +15,12 @@ pub fn check_director(rank: Int) {
   if not is_director(rank) { fail calls.forbidden("Only the director can do that.") }
 }
 
+// A student's own reply, or else the one that a volunteer recorded for them.
 pub fn my_reply(db: State, user: User) -> Reply? {
-  stored = try db.own_replies.get(user.id)
-  stored.read(private_rows.read_as(user.id))
+  if db.own_replies.get(user.id) is some(own) { return own.read(private_rows.read_as(user.id)) }
+  student_id = try db.entry_of(user.id)
+  recorded = try db.phone_replies.get(student_id)
+  recorded.read(private_rows.read_as(student_id))
 }
 
 // Staff may read what was said in a call, until the student's own reply takes its place.

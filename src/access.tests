@@ -1,3 +1,4 @@
+import calls { Seen }
 import server/access_test { Customer }
 import server/scenarios { anonymous }
 import server/two_worlds
@@ -5,6 +6,8 @@ import ./account { joined, signed_in }
 import ./main { play }
 import ./my_reply { open_survey, reply }
 import ./people { invited }
+import ./phone_replies { recorded_answers, take_call }
+import ./students { add_student }
 
 // This fails if a user can see or change what's another's, or use what's only for staff. It finds
 // each export by itself.
@@ -50,12 +53,18 @@ fn set_up_users(name: Str) -> Customer {
   ((volunteer, _), (leaver, leaver_id)) =
     (invited("volunteer-{name}", :volunteer), invited("left-{name}", :volunteer))
   reply(user, [], "The health of {name}")
+  take_call(volunteer, add_student(volunteer, "Cousin of {name}"), [], "The job of {name}")
+  mistaken = add_student(volunteer, "Neighbor of {name}")
+  take_call(volunteer, mistaken, [])
+  volunteer.send(
+    Server.phone_replies.erase(mistaken, Seen.of(recorded_answers(volunteer, mistaken)))
+  )
   Customer {
     people: [user],
     staff: [copy director, copy volunteer],  // They may see every user's data.
     staff_only: [
-      "/_calls/people/*", "/_calls/obstacles/*", "/_calls/students/*", "/_calls/newcomers/*",
-      "/_calls/phone_replies/*",
+      "/_calls/people/*", "/_calls/obstacles/*", "/_calls/students/*", "/_calls/student_links/*",
+      "/_calls/newcomers/*", "/_calls/phone_replies/*",
     ],
     refused: [(signed_out, "/_calls/account/me"), (volunteer, only_for_directors)],
     leavers: [(leaver, director.new_call(Server.people.set_disabled(leaver_id, true)))],

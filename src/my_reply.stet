@@ -7,13 +7,14 @@ import ./access
 import ./questions { Question, Sheet }
 import ./state { State }
 
-pub data MyReply { sheet: Sheet, saved_at: Moment?, is_matched: Bool }
+pub data MyReply { sheet: Sheet, saved_at: Moment?, is_from_call: Bool, is_matched: Bool }
 
 export query get(user: User, db: State) -> MyReply {
   reply = access.my_reply(db, user)
   MyReply {
     sheet: Sheet(db, reply),
     saved_at: reply?.at,
+    is_from_call: reply is not none and not db.own_replies.has(user.id),
     is_matched: db.entry_of(user.id) is not none,
   }
 }
@@ -33,4 +34,7 @@ export mutation save(
 export mutation delete(user: User, edit db: State, edit tx: Tx, seen: Seen<Answers?>) {
   seen.check_unchanged(access.my_reply(db, user)?.answers)
   db.own_replies.remove(tx.user_id)
+
+  // Otherwise the answers from an earlier call would count in its place.
+  if db.entry_of(tx.user_id) is some(student_id) { db.phone_replies.remove(student_id) }
 }

@@ -10,6 +10,7 @@ import ./people
 import ./phone_replies
 import ./reset
 import ./state { database }
+import ./student_links
 import ./students
 
 // To keep one user from filling the server, add `calls_per_tenant` (`stet doc OVERLOAD`).
@@ -28,6 +29,7 @@ pub fn add(edit router: backend.Router) {
   people.add_routes(edit router)
   phone_replies.add_routes(edit router)
   reset.add_routes(edit router)
+  student_links.add_routes(edit router)
   students.add_routes(edit router)
   backend.add_sign_out(edit router, database)
   router.background(() => account_mail.send_codes(database))

@@ -21,10 +21,10 @@ pub view Field(label: Str, hint: Str = "", ...input) {
   </div>
 }
 
-pub view SaveOrCancel(on.cancel) {
+pub view SaveOrCancel(label: Text? = none, on.cancel) {
   <footer>
     <button type="button" on.click={on.cancel()}>{say(:cancel)}</button>
-    <button class="primary">{say(:save)}</button>
+    <button class="primary">{label else say(:save)}</button>
   </footer>
 }
 

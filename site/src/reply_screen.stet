@@ -11,20 +11,21 @@ import ../../src/questions { Sheet }
 import ./answer_fields { AnswerFields, NotOpenYet, confirm_if_empty }
 import ./layout { Shell }
 
-table Say           | text: Literal? {
-  title             | `What would bring you back?`
-  introduction      | `We'd like to see you in class again. Tell us what's in the way, and we'll look for the changes that help the most people.`
-  thanks(day: Text) | `Thank you! Your reply was saved on {day}. You can change it at any time.`
-  legend            | `Tick everything that keeps you away, and not just the biggest thing.`
-  privacy           | `Only you and the school's director can read what you enter here.`
-  send              | `Send my reply`
-  save              | `Save my reply`
-  saved             | `Your reply has been saved.`
-  delete_reply      | `Delete my reply`
-  delete_question   | `Delete your reply?`
-  delete_detail     | `The school's plans will no longer take you into account.`
-  delete            | `Delete`
-  waiting           | `It will count once the school has found you in its records.`
+table Say              | text: Literal? {
+  title                | `What would bring you back?`
+  introduction         | `We'd like to see you in class again. Tell us what's in the way, and we'll look for the changes that help the most people.`
+  thanks(day: Text)    | `Thank you! Your reply was saved on {day}. You can change it at any time.`
+  legend               | `Tick everything that keeps you away, and not just the biggest thing.`
+  privacy              | `Only you and the school's director can read what you enter here.`
+  send                 | `Send my reply`
+  save                 | `Save my reply`
+  saved                | `Your reply has been saved.`
+  delete_reply         | `Delete my reply`
+  delete_question      | `Delete your reply?`
+  delete_detail        | `The school's plans will no longer take you into account.`
+  delete               | `Delete`
+  waiting              | `It will count once the school has found you in its records.`
+  from_call(day: Text) | `A volunteer recorded these answers during a call on {day}. Check them and save, and from then on only you can change them.`
 }
 
 Say is translated
@@ -44,7 +45,7 @@ view ReplyStatus(mine: MyReply) {
   day = locale.moment_date(mine.saved_at else return, :long)
 
   <p class="alert success reply-status">
-    {say(:thanks(day))}
+    {say(if mine.is_from_call { :from_call(day) } else { :thanks(day) })}
     if not mine.is_matched { " {say(:waiting)}" }
   </p>
 }

@@ -1,8 +1,10 @@
 // The dialogs that add students to the list, and correct one.
 import editing { Draft }
+import icons
 import messages
 import widgets/dialog
 import widgets/toasts
+import ../../src/student_links
 import ../../src/students { Listed }
 import ./parts { Field, SaveOrCancel }
 
@@ -15,6 +17,11 @@ table Say             | text: Literal? {
   correct             | `Name and phone`
   name                | `Name`
   phone               | `Phone`
+  link                | `Email them a link`
+  email               | `Their email`
+  email_hint          | `Read the address back to them. Whoever gets the link can see and change this student's answers.`
+  send                | `Send`
+  sent                | `The link is on its way.`
 }
 
 Say is translated
@@ -67,4 +74,32 @@ pub view ContactDialog(student: Listed, on.close) {
       <SaveOrCancel on.cancel={on.close()}/>
     </form>
   </dialog.Dialog>
+}
+
+pub view SendLinkButton(student_id: Str) {
+  var is_open = false
+
+  <button on.click={@is_open = true}><icons.Icon name={icons.mail}/>{say(:link)}</button>
+  if @is_open {
+    <dialog.Dialog aria-label={say(:link)} on.close={@is_open = false}>
+      <form
+        on.submit={
+          await Server.student_links.send(student_id, form)
+          toasts.show(say(:sent), kind: :success)
+          @is_open = false
+        }
+      >
+        <h2>{say(:link)}</h2>
+        <Field
+          label={say(:email)}
+          hint={say(:email_hint)}
+          name="email"
+          type="email"
+          required
+          autocomplete="off"
+        />
+        <SaveOrCancel label={say(:send)} on.cancel={@is_open = false}/>
+      </form>
+    </dialog.Dialog>
+  }
 }

@@ -12,7 +12,7 @@ import ./answer_fields { NotOpenYet }
 import ./call_form { CallForm }
 import ./layout { Shell }
 import ./parts { PhoneLink }
-import ./student_forms { ContactDialog }
+import ./student_forms { ContactDialog, SendLinkButton }
 
 table Say                     | text: Literal? {
   all_students                | `All students`
@@ -26,6 +26,7 @@ table Say                     | text: Literal? {
   undo_match                  | `Undo the match`
   undo_detail                 | `That account's reply won't count until it's matched again.`
   undo                        | `Undo it`
+  prefers_online              | `Would they rather reply online?`
 }
 
 Say is translated
@@ -58,6 +59,9 @@ view StudentScreen(id: Text) at "/students/{id}" in Shell {
       <NotOpenYet/>
     } else {
       <CallForm student_id={id} reply={@reply} my_name={@me.name}/>
+      <section>
+        <header><h2>{say(:prefers_online)}</h2><SendLinkButton student_id={id}/></header>
+      </section>
     }
     if @student.account is some(matched) {
       <p class="row muted">

@@ -1,0 +1,41 @@
+// A student on the phone may prefer to reply online. The link that they're mailed opens an account
+// that's already matched to their entry.
+import calls
+import server/backend { After, Staff, Tx }
+import server/members
+import server/password_reset
+import ./account_mail
+import ./state { database, State, Student }
+import ./students
+
+// Checking the mail settings needs a port, which a transaction can't use. So this returns `After`,
+// and Link's `save` is the transaction.
+export mutation send(_: Staff, student_id: Text, email: Text) -> After<Link, ()> {
+  account_mail.check_can_send()
+  After(Link { student_id, email })
+}
+
+data Link { student_id: Text, email: Text }
+
+Link is backend.Change {
+  fn save(self, staff: Staff, edit db: State, edit tx: Tx) {
+    student = students.find(db, @student_id)
+    students.check_not_replied(db, student)
+
+    // An unused link may have gone to the wrong address, so it mustn't go on working.
+    if student.account_id is some(earlier) and tx.members.get(earlier)?.invited == true {
+      members.withdraw_invitation(edit tx, earlier, members.as_staff(staff), database)
+      db.names.remove(earlier)
+    } else {
+      students.check_no_account(student)
+    }
+
+    member = password_reset.invite(edit tx, @email, members.as_staff(staff), database)
+    if db.entry_of(member.id) is not none {
+      fail calls.invalid("Another student's link was sent to that address.", field: "email")
+    }
+
+    db.names.put(member.id, student.contact.name)
+    db.students.put(@student_id, Student { ..student, account_id: member.id })
+  }
+}

@@ -1,0 +1,82 @@
+import test_tabs { css }
+import server/scenarios { TestClient, anonymous, checkpoint }
+import ./account { joined, mailed_code, signed_in }
+import ./main { play }
+import ./my_reply { open_survey, saved_answers }
+import ./people { volunteer }
+import ./phone_replies { recorded_answers, take_call }
+import ./students { add_student }
+import ./reset
+
+with scenarios
+
+fn mail_link(staff: TestClient, student_id: Str, name: Str) -> Text {
+  since = checkpoint()
+  staff.send(Server.student_links.send(student_id, "{name}@example.com"))
+  mailed_code(name, since)
+}
+
+// Returns a student who has followed the link for their entry.
+pub fn linked(staff: TestClient, student_id: Str, name: Str) -> TestClient {
+  anonymous().send(Server.reset.set_password(mail_link(staff, student_id, name), "a-password"))
+  signed_in(name)
+}
+
+test "a student sees what was recorded for them, and makes it their own" with test_tabs {
+  play(() => {
+    ((fare, care), vera) = (open_survey(), volunteer("vera"))
+    entry = add_student(vera, "Ana")
+    take_call(vera, entry, [copy fare])
+    (desk, since) = (vera.open_tab("/students/{entry}"), checkpoint())
+    desk.click("Email them a link")
+    desk.type("Their email", "ana@example.com")
+    desk.click("Send")
+    anonymous().send(Server.reset.set_password(mailed_code("ana", since), "a-password"))
+
+    ana = signed_in("ana")
+    phone = ana.open_tab("/")
+    expect phone.is_checked("Fare") and phone.has_text(css(".reply-status"), "during a call")
+    phone.click("Save my reply")
+    expect take_call(vera, entry, [care]) fails e and e.kind is :forbidden
+
+    // The call's answers mustn't come back when she deletes her own.
+    phone.click("Delete my reply")
+    phone.click("Delete")
+    expect saved_answers(ana) is none and recorded_answers(vera, entry) is none
+  })
+}
+
+test "a new link ends the one that went to the wrong address" {
+  play(() => {
+    vera = volunteer("vera")
+    entry = add_student(vera, "Ana")
+    wrong = mail_link(vera, entry, "anna")
+    expect linked(vera, entry, "ana").send(Server.my_reply.get()).is_matched
+    expect anonymous().send(Server.reset.set_password(wrong, "a-password")) fails e
+      and e.kind is :invalid
+  })
+}
+
+test "a link can't take over an entry or an account that's in use" {
+  play(() => {
+    (vera, _) = (volunteer("vera"), joined("eva"))
+    (ana, bia, caio) =
+      (add_student(vera, "Ana"), add_student(vera, "Bia"), add_student(vera, "Caio"))
+    _ = (linked(vera, ana, "ana"), mail_link(vera, bia, "bia"))
+    expect mail_link(vera, ana, "mal") fails e
+      and e.message == "That student already has an account."
+    expect mail_link(vera, caio, "bia") fails e and e.message.contains("Another student's link")
+    expect mail_link(vera, caio, each("eva", "director")) fails e and e.code == "taken"
+  })
+}
+
+test "deleting an invitation frees its entry" {
+  play(() => {
+    director = signed_in("director")
+    entry = add_student(director, "Ana")
+    _ = mail_link(director, entry, "ana")
+    invitee = director.send(Server.students.one(entry)).account else panic("she was invited")
+    director.send(Server.people.withdraw(invitee.id))
+    expect director.send(Server.students.one(entry)).account is none
+  })
+}
