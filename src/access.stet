@@ -4,7 +4,7 @@ import calls
 import server/backend { Staff, User }
 import server/private_rows
 import ./roles { Role }
-import ./state { Reply, State }
+import ./state { Contact, Reply, State }
 
 pub fn is_director(rank: Int) -> Bool { rank >= Role.director.rank() }
 
@@ -28,4 +28,23 @@ pub fn phone_reply(db: State, _: Staff, student_id: Str) -> Reply? {
   if db.has_replied(try db.students.get(student_id)) { return none }
   stored = try db.phone_replies.get(student_id)
   stored.read(private_rows.read_as(student_id))
+}
+
+pub data Respondent { student_id: Text, contact: Contact, reply: Reply }
+
+// The replies that count. Each student on the list has at most one, and their own comes first.
+pub fn respondents(db: State, staff: Staff) -> List<Respondent> {
+  claim if succeeds { staff.role >= Role.director.rank() }
+
+  check_director(staff.role)
+  var found = List<Respondent>()
+  for row in db.students.all() {
+    (student_id, student) = (row.key(), row.value())
+    own = if student.account_id is some(account_id) { db.own_replies.get(account_id) } else { none }
+    stored = own else (db.phone_replies.get(student_id) else continue)
+    reply = stored.read(private_rows.read_as(stored.owner)) else panic("its owner can read a row")
+    found.push(Respondent { student_id, contact: student.contact, reply })
+  }
+
+  found
 }

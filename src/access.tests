@@ -41,9 +41,14 @@ fn play_with_survey(scene: fn()) {
   })
 }
 
-// List what a lower role may use after `except`, so that a route that's added later is refused too.
-const only_for_directors =
-  "/_calls/people/* /_calls/obstacles/* /_calls/students/remove /_calls/newcomers/undo_match"
+// This lists what a volunteer may use after `except`, so that a new route is tested too.
+const only_for_directors = """
+  /_calls/* except /_calls/account/* /_calls/reset/* /_calls/session /_calls/sign_out /_calls/live
+  /_calls/my_reply/* /_calls/phone_replies/* /_calls/student_links/*
+  /_calls/students/list /_calls/students/one /_calls/students/add /_calls/students/correct
+  /_calls/newcomers/list /_calls/newcomers/count /_calls/newcomers/match_to
+  /_calls/newcomers/add_to_list
+  """
 
 // This is called for each of two users, on one server. If the test can't make an export work, it
 // prints a line to add here, and a release waits for that.
@@ -63,8 +68,8 @@ fn set_up_users(name: Str) -> Customer {
     people: [user],
     staff: [copy director, copy volunteer],  // They may see every user's data.
     staff_only: [
-      "/_calls/people/*", "/_calls/obstacles/*", "/_calls/students/*", "/_calls/student_links/*",
-      "/_calls/newcomers/*", "/_calls/phone_replies/*",
+      "/_calls/people/*", "/_calls/obstacles/*", "/_calls/students/*", "/_calls/plan/*",
+      "/_calls/student_links/*", "/_calls/newcomers/*", "/_calls/phone_replies/*",
     ],
     refused: [(signed_out, "/_calls/account/me"), (volunteer, only_for_directors)],
     leavers: [(leaver, director.new_call(Server.people.set_disabled(leaver_id, true)))],

@@ -18,7 +18,11 @@ import ./routes
 import ./state { database }
 
 // Only these functions can look inside a saved reply.
-claim never uses private_rows.read_as except [access.my_reply, access.phone_reply]
+claim never uses private_rows.read_as except [
+  access.my_reply,
+  access.phone_reply,
+  access.respondents,
+]
 
 fn main() {
   system.private_file_modes()  // so that this machine's other users can't read what it saves

@@ -143,6 +143,20 @@ pub fn best_plan(replies: [Answers], menu: Menu, budget: Centavos) -> Plan {
   best_within(all_plans(replies, menu), budget) else panic("changing nothing costs nothing")
 }
 
+pub fn with_one_more(replies: [Answers], menu: Menu, chosen: Combination, position: Int) -> Plan {
+  require 0 <= position < menu.size
+  claim every other in 0..max_obstacles {
+    includes(result.chosen, other) == (includes(chosen, other) or other == position)
+  }
+
+  claim result.freed == freed_by(replies, menu, result.chosen)
+  claim result.cost == price_of(menu, result.chosen)
+
+  larger = chosen | (1 << position)
+  freed = replies.count(answers => meets(larger, needs_of(answers, menu)))
+  Plan { chosen: larger, cost: cost_of(menu, larger), freed }
+}
+
 // The harm to avoid is telling someone to come back to an obstacle that's still there.
 pub proof fn nobody_meets_a_ticked_obstacle(
   answers: Answers,

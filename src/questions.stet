@@ -18,7 +18,7 @@ pub fn Sheet.new(db: State, reply: Reply?) -> Sheet {
   for row in db.obstacles.all() {
     (id, obstacle) = (row.key(), row.value())
     is_ticked = reply is some(earlier) and earlier.answers.ticked.has(id)
-    is_new = not is_ticked and reply is some(earlier) and not earlier.asked.has(id)
+    is_new = reply is some(earlier) and not earlier.covers(id)
     if obstacle.is_asked or is_ticked {
       questions.push(Question { id, name: obstacle.name, is_new })
     }

@@ -8,6 +8,7 @@ import ./newcomers
 import ./obstacles
 import ./people
 import ./phone_replies
+import ./plan
 import ./reset
 import ./state { database }
 import ./student_links
@@ -28,6 +29,7 @@ pub fn add(edit router: backend.Router) {
   obstacles.add_routes(edit router)
   people.add_routes(edit router)
   phone_replies.add_routes(edit router)
+  plan.add_routes(edit router)
   reset.add_routes(edit router)
   student_links.add_routes(edit router)
   students.add_routes(edit router)

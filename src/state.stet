@@ -54,6 +54,11 @@ pub StudentIndexes is store.Indexes<Text, Student> {
 // `asked` has the ids of the obstacles that the form showed.
 pub data Reply { answers: Answers, asked: List<Text>, author_id: Text, at: Moment }
 
+// Whether a reply says anything about an obstacle, one way or the other.
+pub fn Reply.covers(self, obstacle_id: Text) -> Bool {
+  @asked.has(obstacle_id) or @answers.ticked.has(obstacle_id)
+}
+
 pub type State {
   pub names: store.Table<Text, UserName> = store.Table(),  // by account id
   pub phones: store.Table<Text, Phone> = store.Table(),    // by account id, as given on joining
@@ -64,6 +69,8 @@ pub type State {
   // which nobody else may write to.
   pub own_replies: store.Table<Text, Private<Reply>> = store.Table(),    // by account id
   pub phone_replies: store.Table<Text, Private<Reply>> = store.Table(),  // by student id
+
+  pub budget: Amount = 0,
 }
 
 pub State is store.Tables
@@ -88,7 +95,8 @@ pub State is saved_state.Stored {
   // This runs after every change, whichever mutation, job or sign-up made it. If a rule is broken,
   // nothing is saved.
   fn rules(before: State, after: State, edit tx: saved_state.Tx) {
-    State { names, phones: own_phones, obstacles, students, own_replies, phone_replies } = after
+    State { names, phones: own_phones, obstacles, students, own_replies, phone_replies, budget } =
+      after
     is_staff = tx.role >= Role.volunteer.rank()
     is_director = tx.role >= Role.director.rank()
 
@@ -102,6 +110,10 @@ pub State is saved_state.Stored {
     kept_obstacles =
       tx.keeps_rule("only the director changes the obstacles", is_director or same_obstacles)
     proved require kept_obstacles
+
+    kept_budget =
+      tx.keeps_rule("only the director sets the budget", is_director or budget == before.budget)
+    proved require kept_budget
 
     within_limit = after.asked_count() <= max(max_obstacles, before.asked_count())
     kept_limit = tx.keeps_rule("the survey never grows past ten obstacles", within_limit)

@@ -59,6 +59,11 @@ test "only the director changes the obstacles" {
   expect not is_allowed(each("ana", "vera"), db => db.obstacles.put(id, obstacle("Rain")))
 }
 
+test "only the director sets the budget" {
+  expect is_allowed("dora", db => { db.budget = 5 })
+  expect not is_allowed("vera", db => { db.budget = 5 })
+}
+
 fn add_obstacles(edit db: State, count: Int) {
   for i in 0..count { db.obstacles.put("{i}", obstacle("No. {i}")) }
 }

@@ -1,0 +1,89 @@
+import server/scenarios { TestClient, kill, start }
+import ./account { joined, signed_in }
+import ./main { play }
+import ./my_reply { reply }
+import ./newcomers { first_newcomer }
+import ./obstacles { add_obstacle }
+import ./people { volunteer }
+import ./phone_replies { take_call }
+import ./students { add_student }
+
+with scenarios
+
+pub fn set_budget_to(director: TestClient, budget: Amount) {
+  _ = director.send(
+    Server.plan.set_budget(Edit.of(director.send(Server.plan.report()).budget, budget))
+  )
+}
+
+// Nine students have replied, and one hasn't. Worked out by hand, the most that a sum can free is
+// 1 for nothing, 2 for R$100 (Start), 3 for R$300 (Fare), 5 for R$400 (Fare and Start), 6 for
+// R$850 (all but Care), 7 for R$900 (Fare, Care and Start) and 8 for R$1,350 (all five). The budget
+// is R$650.
+pub fn sample_school() -> TestClient {
+  director = signed_in("director")
+  fare = add_obstacle(director, "Fare", 300)
+  meal = add_obstacle(director, "Meal", 250)
+  care = add_obstacle(director, "Care", 500)
+  time = add_obstacle(director, "Start", 100)
+  books = add_obstacle(director, "Books", 200)
+  take_call(director, add_student(director, "Ana", "3222-1000"), [copy fare])
+  take_call(director, add_student(director, "Bia"), [copy fare])
+  take_call(director, add_student(director, "Caio"), [copy fare, copy time])
+  take_call(director, add_student(director, "Davi"), [time])
+  take_call(director, add_student(director, "Eva"), [copy care])
+  take_call(director, add_student(director, "Flor"), [care, copy fare])
+  take_call(director, add_student(director, "Gil"), [meal, books])
+  take_call(director, add_student(director, "Hugo"), [fare], "My health")
+  take_call(director, add_student(director, "Iara"), [])
+  _ = add_student(director, "João")
+  set_budget_to(director, 650)
+  director
+}
+
+// The plan's obstacles, how many it frees, and how many have replied.
+fn summary(director: TestClient) -> (Text, Int, Int) {
+  Report { best, replied, .. } = director.send(Server.plan.report())
+  (best.changes.map(it => it.obstacle).join(" "), best.freed, replied)
+}
+
+test "the plan follows the budget to the centavo, and outlasts a restart" {
+  play(() => {
+    director = sample_school()
+    set_budget_to(director, 849.99)
+    expect summary(director) == ("Fare Start", 5, 9)  // Fare and Care also free 5, but cost more.
+    set_budget_to(director, 850)
+    expect summary(director) == ("Fare Meal Start Books", 6, 9)
+    set_budget_to(director, 900)
+    kill()
+    start([])
+    expect summary(director) == ("Fare Care Start", 7, 9)
+  })
+}
+
+test "a newcomer only counts once they're matched, and then in place of their call" {
+  play(() => {
+    director = sample_school()
+    reply(joined("eva"), [])
+    expect summary(director) == ("Fare Start", 5, 9)
+    eva = copy director.send(Server.students.list())[4].id
+    director.send(Server.newcomers.match_to(first_newcomer(director), eva))
+    expect summary(director) == ("Fare Start", 6, 9)
+  })
+}
+
+test "taking an obstacle off the survey doesn't free those who ticked it" {
+  play(() => {
+    director = sample_school()
+    director.send(Server.obstacles.set_asked(director.send(Server.obstacles.list())[0].id, false))
+    expect summary(director) == ("Meal Start Books", 3, 9)
+  })
+}
+
+test "only the director sees the plan, or sets the budget" {
+  play(() => {
+    caller = if each(true, false) { joined("ana") } else { volunteer("vera") }
+    expect caller.send(Server.plan.report()) fails e and e.kind is :forbidden
+    expect caller.send(Server.plan.set_budget(Edit.of(0, 5))) fails e and e.kind is :forbidden
+  })
+}
