@@ -16,6 +16,11 @@
 .pasted { min-height: 9rem; max-height: 50vh }
 .back { --gap: 0.35rem; width: fit-content; text-decoration: none }
 
+.bar { display: inline-flex; align-items: center; gap: 0.5rem }
+.bar b { min-width: 2.25rem; text-align: end }
+.bar-track { width: clamp(4rem, 14vw, 11rem); height: 0.6rem; border-radius: 1rem; background: var(--muted) }
+.bar-fill { display: block; height: 100%; border-radius: inherit; background: var(--primary); print-color-adjust: exact }
+
 .script {
   padding: 0.25rem 1rem;
   border-inline-start: 4px solid var(--lamp);

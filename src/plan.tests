@@ -1,4 +1,5 @@
-import server/scenarios { TestClient, kill, start }
+import test_tabs { css }
+import server/scenarios { TestClient, becomes_true, kill, start }
 import ./account { joined, signed_in }
 import ./main { play }
 import ./my_reply { reply }
@@ -86,4 +87,68 @@ test "only the director sees the plan, or sets the budget" {
     expect caller.send(Server.plan.report()) fails e and e.kind is :forbidden
     expect caller.send(Server.plan.set_budget(Edit.of(0, 5))) fails e and e.kind is :forbidden
   })
+}
+
+// ## Through the page
+
+test "the page shows the plan, and where everyone stands under it" with test_tabs {
+  play(() => {
+    tab = sample_school().open_tab("/")
+    expect tab.texts(css(".best-plan h2"))
+      == ["5 of 9 students could return", "Make these 2 changes"]
+    expect tab.is_visible("That includes 1 who ticked no obstacle.")
+    expect tab.texts(css(".changes strong")) == ["Fix Fare", "Fix Start"]
+    expect tab.texts(css(".changes .number")) == ["R$300", "R$100", "R$400"]
+    expect tab.is_visible("That leaves R$250 of the R$650 budget.")
+    expect tab.texts(css(".legend b")) == ["5", "2", "1", "1"]
+    kinds = ["freed", "close", "further", "out-of-reach"]
+    expect kinds.map(kind => tab.count(css(".windows .{kind}"))) == [5, 2, 1, 1]
+  })
+}
+
+test "the page shows what one more change would add, and follows a new budget" with test_tabs {
+  play(() => {
+    tab = sample_school().open_tab("/")
+    expect rows(tab, ".additions", 4) == [
+      "Fix Care | +2 | R$500 | R$250",
+      "Fix Books | +0 | R$200 | R$0",
+      "Fix Meal | +0 | R$250 | R$0",
+    ]
+
+    tab.type("Budget in reais", "150")
+    tab.click("Set budget")
+    expect tab.texts(css(".legend b")) == ["2", "4", "2", "1"]
+    expect rows(tab, ".additions", 4) == [
+      "Fix Fare | +3 | R$300 | R$250",
+      "Fix Care | +1 | R$500 | R$450",
+      "Fix Books | +0 | R$200 | R$150",
+      "Fix Meal | +0 | R$250 | R$200",
+    ]
+    expect tab.attribute(css(".additions tr:nth-child(2) .bar-fill"), "style")?.contains("33%")
+      == true
+  })
+}
+
+test "the page says what the plan leaves out, as it happens" with test_tabs {
+  play(() => {
+    tab = signed_in("director").open_tab("/")
+    expect tab.is_visible("The plan appears with the first reply")
+      and tab.count(css(".caveats")) == 0
+    _ = add_obstacle(sample_school(), "Rain", none)
+    reply(joined("ana"), [])
+    expect becomes_true(
+      5s,
+      () => tab.texts(css(".caveats li")) == [
+        "These have no cost yet, so no plan removes them: Rain.",
+        "1 reply doesn't count yet, since its author hasn't been matched.",
+        "9 students replied before an obstacle was added, so the count may be too hopeful.",
+      ],
+    )
+  })
+}
+
+// Each row of the table that's inside `selector`, with bars between its cells.
+pub fn rows(tab: test_tabs.BrowserTab, selector: Str, columns: Int) -> List<Text> {
+  cells = tab.texts(css("{selector} tbody :is(th, td)"))
+  List.filled_by(cells.size / columns, i => cells[i * columns..(i + 1) * columns].join(" | "))
 }

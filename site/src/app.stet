@@ -8,6 +8,7 @@ import ./home_screen
 import ./newcomers_screen
 import ./obstacles_screen
 import ./people_screen
+import ./plan_screen
 import ./reply_screen
 import ./reset_screens
 import ./sign_in { SignInForm }

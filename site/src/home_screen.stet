@@ -8,7 +8,7 @@ view Home() at "/" in Shell {
 
   task forward {
     match @me.role {
-      :director => router.replace("/obstacles")
+      :director => router.replace("/plan")
       :volunteer => router.replace("/students")
       :student => router.replace("/reply")
     }

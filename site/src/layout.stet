@@ -21,6 +21,7 @@ table Say       | text: Literal? {
   students      | `Students`
   your_reply    | `Your reply`
   newcomers     | `Newcomers`
+  plan          | `Plan`
 }
 
 Say is translated
@@ -64,6 +65,7 @@ view StaffNav(is_director: Bool) {
 
   <nav>
     if is_director {
+      <NavLink section="plan"><Icon name={icons.lightbulb}/>{say(:plan)}</NavLink>
       <NavLink section="obstacles"><Icon name={icons.construction}/>{say(:obstacles)}</NavLink>
     }
     <NavLink section="students"><Icon name={icons.users}/>{say(:students)}</NavLink>

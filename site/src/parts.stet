@@ -38,6 +38,16 @@ pub view PhoneLink(phone: Str) {
   }
 }
 
+// A figure in a table, after a bar that compares it with the column's largest.
+pub view Bar(value: Int, most: Int, children: view()) {
+  <span class="bar">
+    <span class="bar-track">
+      <span class="bar-fill" style.width="{100 * value / max(1, most)}%"></span>
+    </span>
+    <b>children()</b>
+  </span>
+}
+
 // Centavos are only shown if there are any.
 pub fn reais(amount: Reais) -> Text {
   locale.money(amount, "BRL", decimals: if amount.units % 100 == 0 { 0 } else { 2 })
