@@ -18,6 +18,7 @@ pub data Report {
   budget: Amount,
   best: Proposal,
   additions: List<Addition>,
+  other_budgets: List<Proposal>,
   replied: Int,
   already_free: Int,   // They ticked nothing.
   out_of_reach: Int,   // No budget would be enough for them.
@@ -34,6 +35,7 @@ export query report(staff: Staff, db: State) -> Report {
     budget: db.budget,
     best: proposal(db, menu, best),
     additions: additions(db, replies, menu, best),
+    other_budgets: planner.ladder(replies, menu).map(step => proposal(db, menu, step)),
     replied: replies.size,
     already_free: replies.count(answers => answers == Answers {}),
     out_of_reach: replies.count(answers => planner.needs_of(answers, menu) is none),

@@ -129,6 +129,20 @@ test "the page shows what one more change would add, and follows a new budget" w
   })
 }
 
+test "the page shows what other budgets would do" with test_tabs {
+  play(() => {
+    expect rows(sample_school().open_tab("/"), ".other-budgets", 3) == [
+      "R$0 | 1 | No change",
+      "R$100 | 2 | Fix Start",
+      "R$300 | 3 | Fix Fare",
+      "R$400 | 5 | Your plan Fix Fare · Fix Start",
+      "R$850 | 6 | Fix Fare · Fix Meal · Fix Start · Fix Books",
+      "R$900 | 7 | Fix Fare · Fix Care · Fix Start",
+      "R$1,350 | 8 | Fix Fare · Fix Meal · Fix Care · Fix Start · Fix Books",
+    ]
+  })
+}
+
 test "the page says what the plan leaves out, as it happens" with test_tabs {
   play(() => {
     tab = signed_in("director").open_tab("/")

@@ -84,7 +84,7 @@ fn cost_of(menu: Menu, chosen: Combination) -> Int {
 }
 
 // Each combination's plan is at the position that its bits spell.
-pub fn all_plans(replies: [Answers], menu: Menu) -> List<Plan> {
+fn all_plans(replies: [Answers], menu: Menu) -> List<Plan> {
   claim result.size == 1 << menu.size
   claim every at, plan in result {
     plan.chosen == at
@@ -155,6 +155,18 @@ pub fn with_one_more(replies: [Answers], menu: Menu, chosen: Combination, positi
   larger = chosen | (1 << position)
   freed = replies.count(answers => meets(larger, needs_of(answers, menu)))
   Plan { chosen: larger, cost: cost_of(menu, larger), freed }
+}
+
+// Every plan that's the best for some budget, from the cheapest up.
+pub fn ladder(replies: [Answers], menu: Menu) -> List<Plan> {
+  plans = all_plans(replies, menu)
+  var steps = List<Plan>(), budget = Int.max_value()
+  while best_within(plans, budget) is some(best) {
+    steps.push(best)
+    budget = best.cost - 1
+  }
+
+  steps.reversed()
 }
 
 // The harm to avoid is telling someone to come back to an obstacle that's still there.

@@ -92,4 +92,7 @@ test "the plan matches a slow model" (
   budget = Int(drawn_budget % 20)
   (_, cost, freed) = solve(words, costs, budget)
   expect (-freed, cost) == search(words, costs, budget, 0, "", 0)
+
+  highest_step = ladder(replies_of(words), menu_of(costs)).last_where(step => step.cost <= budget)
+  expect highest_step == best_plan(replies_of(words), menu_of(costs), budget)
 }

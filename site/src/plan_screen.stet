@@ -8,6 +8,7 @@ import ../../src/plan { Report }
 import ./additions { Additions }
 import ./best_plan { BestPlan }
 import ./layout { Shell }
+import ./other_budgets { OtherBudgets }
 import ./parts { Field }
 
 table Say                   | text: Literal? {
@@ -39,7 +40,10 @@ view PlanScreen() at "/plan" in Shell {
     </header>
     if @report.replied == 0 { <FirstSteps/> } else { <BestPlan report={@report}/> }
     <Caveats report={@report} waiting={@waiting}/>
-    if @report.replied > 0 { <Additions additions={@report.additions}/> }
+    if @report.replied > 0 {
+      <Additions additions={@report.additions}/>
+      <OtherBudgets steps={@report.other_budgets} best={@report.best} replied={@report.replied}/>
+    }
   </main>
 }
 
