@@ -69,7 +69,8 @@ fn set_up_users(name: Str) -> Customer {
     staff: [copy director, copy volunteer],  // They may see every user's data.
     staff_only: [
       "/_calls/people/*", "/_calls/obstacles/*", "/_calls/students/*", "/_calls/plan/*",
-      "/_calls/student_links/*", "/_calls/newcomers/*", "/_calls/phone_replies/*",
+      "/_calls/results/*", "/_calls/student_links/*", "/_calls/newcomers/*",
+      "/_calls/phone_replies/*",
     ],
     refused: [(signed_out, "/_calls/account/me"), (volunteer, only_for_directors)],
     leavers: [(leaver, director.new_call(Server.people.set_disabled(leaver_id, true)))],

@@ -25,6 +25,7 @@ test "a director invites someone as a director, demotes them, and disables them"
     with scenarios, test_tabs {
   play(() => {
     (office, since) = (signed_in("director").open_tab("/account"), checkpoint())
+    office.click("Your menu")
     office.click("Accounts")
     office.type("Their name", "ann")
     office.type("Their email", "ann@example.com")

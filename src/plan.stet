@@ -61,7 +61,7 @@ pub fn menu_of(db: State) -> Menu {
   changes
 }
 
-fn proposal(db: State, menu: Menu, plan: Plan) -> Proposal {
+pub fn proposal(db: State, menu: Menu, plan: Plan) -> Proposal {
   var changes = List<Change>()
   for position, change in menu {
     if planner.includes(plan.chosen, position) { changes.push(described(db, change)) }

@@ -10,6 +10,7 @@ import ./people
 import ./phone_replies
 import ./plan
 import ./reset
+import ./results
 import ./state { database }
 import ./student_links
 import ./students
@@ -31,6 +32,7 @@ pub fn add(edit router: backend.Router) {
   phone_replies.add_routes(edit router)
   plan.add_routes(edit router)
   reset.add_routes(edit router)
+  results.add_routes(edit router)
   student_links.add_routes(edit router)
   students.add_routes(edit router)
   backend.add_sign_out(edit router, database)

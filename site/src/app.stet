@@ -11,6 +11,7 @@ import ./people_screen
 import ./plan_screen
 import ./reply_screen
 import ./reset_screens
+import ./results_screen
 import ./sign_in { SignInForm }
 import ./student_screen
 import ./students_screen

@@ -15,6 +15,7 @@ table Say                            | text: Literal? {
   removes(obstacle: Text)            | `Removes: {obstacle}`
   total                              | `Total`
   left(amount: Text, budget: Text)   | `That leaves {amount} of the {budget} budget.`
+  call_back                          | `See who to call back`
 }
 
 Say is translated
@@ -80,5 +81,8 @@ view Changes(report: Report) {
     </ul>
     <p class="total">{say(:total)}<b class="number">{reais(@best.cost)}</b></p>
     <p class="muted">{say(:left(reais(report.budget - @best.cost), reais(report.budget)))}</p>
+    if @best.freed > 0 {
+      <a href="/replies?filter=can_return:true">{say(:call_back)}</a>
+    }
   </div>
 }

@@ -22,6 +22,7 @@ table Say       | text: Literal? {
   your_reply    | `Your reply`
   newcomers     | `Newcomers`
   plan          | `Plan`
+  replies       | `Replies`
 }
 
 Say is translated
@@ -50,7 +51,7 @@ pub view Shell(children: view()) in Layout {
     <header>
       <Brand/>
       if @me.role != :student { <StaffNav is_director={@me.role is :director}/> }
-      <div class="row end"><AccountMenu name={@me.name}/></div>
+      <div class="row end"><AccountMenu me={@me}/></div>
     </header>
     children()
   </div>
@@ -66,6 +67,7 @@ view StaffNav(is_director: Bool) {
   <nav>
     if is_director {
       <NavLink section="plan"><Icon name={icons.lightbulb}/>{say(:plan)}</NavLink>
+      <NavLink section="replies"><Icon name={icons.list_checks}/>{say(:replies)}</NavLink>
       <NavLink section="obstacles"><Icon name={icons.construction}/>{say(:obstacles)}</NavLink>
     }
     <NavLink section="students"><Icon name={icons.users}/>{say(:students)}</NavLink>
@@ -73,9 +75,6 @@ view StaffNav(is_director: Bool) {
       <Icon name={icons.user_check}/>{say(:newcomers)}
       if @waiting is some(count) and count > 0 { <span class="badge warning">"{count}"</span> }
     </NavLink>
-    if is_director {
-      <NavLink section="people"><Icon name={icons.key_round}/>{say(:people)}</NavLink>
-    }
   </nav>
 }
 
@@ -85,11 +84,14 @@ view NavLink(section: Str, children: view()) {
   </a>
 }
 
-view AccountMenu(name: Str) {
+view AccountMenu(me: account.Me) {
   <menus.Menu class="plain" aria-label={say(:your_menu)}>
-    view label() { <Avatar name={name}/> }
+    view label() { <Avatar name={me.name}/> }
     <menus.MenuLink href="/reply">{say(:your_reply)}</menus.MenuLink>
     <menus.MenuLink href="/account">{say(:your_account)}</menus.MenuLink>
+    if me.role is :director {
+      <menus.MenuLink href="/people">{say(:people)}</menus.MenuLink>
+    }
     <menus.MenuItem on.click={Server.sign_out("/")}>{say(:sign_out)}</menus.MenuItem>
   </menus.Menu>
 }
