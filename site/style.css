@@ -21,6 +21,8 @@
 .bar-track { width: clamp(4rem, 14vw, 11rem); height: 0.6rem; border-radius: 1rem; background: var(--muted) }
 .bar-fill { display: block; height: 100%; border-radius: inherit; background: var(--primary); print-color-adjust: exact }
 
+.call-bar { justify-content: space-between; padding-top: 1rem; border-top: 1px solid var(--border) }
+
 .script {
   padding: 0.25rem 1rem;
   border-inline-start: 4px solid var(--lamp);

@@ -47,7 +47,7 @@ const only_for_directors = """
   /_calls/my_reply/* /_calls/phone_replies/* /_calls/student_links/*
   /_calls/students/list /_calls/students/one /_calls/students/add /_calls/students/correct
   /_calls/newcomers/list /_calls/newcomers/count /_calls/newcomers/match_to
-  /_calls/newcomers/add_to_list
+  /_calls/newcomers/add_to_list /_calls/call_queue/*
   """
 
 // This is called for each of two users, on one server. If the test can't make an export work, it
@@ -69,7 +69,7 @@ fn set_up_users(name: Str) -> Customer {
     staff: [copy director, copy volunteer],  // They may see every user's data.
     staff_only: [
       "/_calls/people/*", "/_calls/obstacles/*", "/_calls/students/*", "/_calls/plan/*",
-      "/_calls/results/*", "/_calls/student_links/*", "/_calls/newcomers/*",
+      "/_calls/call_queue/*", "/_calls/results/*", "/_calls/student_links/*", "/_calls/newcomers/*",
       "/_calls/phone_replies/*",
     ],
     refused: [(signed_out, "/_calls/account/me"), (volunteer, only_for_directors)],

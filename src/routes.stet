@@ -3,6 +3,7 @@ import server/backend
 import server/http
 import ./account
 import ./account_mail
+import ./call_queue
 import ./my_reply
 import ./newcomers
 import ./obstacles
@@ -25,6 +26,7 @@ pub fn config() -> http.Config {
 // A file's add_routes serves its queries and mutations.
 pub fn add(edit router: backend.Router) {
   account.add_routes(edit router)
+  call_queue.add_routes(edit router)
   my_reply.add_routes(edit router)
   newcomers.add_routes(edit router)
   obstacles.add_routes(edit router)

@@ -59,11 +59,28 @@ pub fn Reply.covers(self, obstacle_id: Text) -> Bool {
   @asked.has(obstacle_id) or @answers.ticked.has(obstacle_id)
 }
 
+// `pause` is how long the student is then left alone. With none, they aren't called again.
+pub table CallOutcome | pause: Duration? {
+  calling             | 20m
+  no_answer           | 2h
+  link_sent           | 72h
+  wrong_number        | none
+  declined            | none
+}
+
+// The latest try at reaching a student.
+pub data Attempt { outcome: CallOutcome, caller_id: Text, at: Moment }
+
+pub fn Attempt.is_due_again(self, now: Moment) -> Bool {
+  @outcome.pause is some(pause) and now >= @at + pause
+}
+
 pub type State {
   pub names: store.Table<Text, UserName> = store.Table(),  // by account id
   pub phones: store.Table<Text, Phone> = store.Table(),    // by account id, as given on joining
   pub obstacles: store.Table<Text, Obstacle, store.InMemory, ObstacleIndexes> = store.Table(),
   pub students: store.Table<Text, Student, store.InMemory, StudentIndexes> = store.Table(),
+  pub attempts: store.Table<Text, Attempt> = store.Table(),  // by student id
 
   // Only access.stet can look inside a reply. Those that students enter have a table of their own,
   // which nobody else may write to.
@@ -95,8 +112,17 @@ pub State is saved_state.Stored {
   // This runs after every change, whichever mutation, job or sign-up made it. If a rule is broken,
   // nothing is saved.
   fn rules(before: State, after: State, edit tx: saved_state.Tx) {
-    State { names, phones: own_phones, obstacles, students, own_replies, phone_replies, budget } =
-      after
+    State {
+      names,
+      phones: own_phones,
+      obstacles,
+      students,
+      attempts,
+      own_replies,
+      phone_replies,
+      budget,
+    } = after
+
     is_staff = tx.role >= Role.volunteer.rank()
     is_director = tx.role >= Role.director.rank()
 
@@ -128,6 +154,12 @@ pub State is saved_state.Stored {
       may_change_list,
     )
     proved require kept_list
+
+    own_attempts = attempts.all_changes(before.attempts, (_, _, attempt) => {
+      is_staff and (attempt is none or attempt?.caller_id == tx.user_id)
+    })
+
+    tx.guard_rule("only staff note a call, and in their own name", own_attempts)
 
     only_own_reply = own_replies.all_changes(before.own_replies, (id, _, _) => id == tx.user_id)
     kept_own_replies =

@@ -5,7 +5,7 @@ import server/backend { After, Staff, Tx }
 import server/members
 import server/password_reset
 import ./account_mail
-import ./state { database, State, Student }
+import ./state { database, Attempt, State, Student }
 import ./students
 
 // Checking the mail settings needs a port, which a transaction can't use. So this returns `After`,
@@ -37,5 +37,6 @@ Link is backend.Change {
 
     db.names.put(member.id, student.contact.name)
     db.students.put(@student_id, Student { ..student, account_id: member.id })
+    db.attempts.put(@student_id, Attempt { outcome: :link_sent, caller_id: tx.user_id, at: tx.now })
   }
 }

@@ -1,6 +1,6 @@
 // The school's list of former students, which volunteers and the director keep.
 import calls { Edit, Seen }
-import server/backend { Staff, Tx }
+import server/backend { Now, Staff, Tx }
 import ./access
 import ./account
 import ./pasted_list
@@ -8,31 +8,59 @@ import ./state { State, Student }
 
 pub type Contact = state.Contact
 
-pub type Status = not_called | replied_by_phone | replied_online
+pub type Status =
+  | not_called
+  | try_again
+  | on_a_call
+  | link_sent
+  | wrong_number
+  | declined
+  | replied_by_phone
+  | replied_online
 
 pub data Account { id: Text, name: Text }
-pub data Listed { key id: Text, contact: Contact, status: Status, account: Account? }
+pub data LastCall { by: Text, at: Moment }
 
-fn Listed.new(db: State, id: Str, student: Student) -> Listed {
-  matched = student.account_id.map(account_id => Account {
-    id: account_id,
-    name: account.name_of(db, account_id),
-  })
-
-  Listed { id, contact: student.contact, status: status_of(db, id, student), account: matched }
+pub data Listed {
+  key id: Text,
+  contact: Contact,
+  status: Status,
+  last_call: LastCall?,
+  account: Account?,
 }
 
-fn status_of(db: State, id: Str, student: Student) -> Status {
+fn Listed.new(db: State, id: Str, student: Student, now: Moment) -> Listed {
+  Listed {
+    id,
+    contact: student.contact,
+    status: status_of(db, id, student, now),
+    last_call: db.attempts.get(id)
+      .map(it => LastCall { by: account.name_of(db, it.caller_id), at: it.at }),
+    account: student.account_id.map(it => Account { id: it, name: account.name_of(db, it) }),
+  }
+}
+
+pub fn status_of(db: State, id: Str, student: Student, now: Moment) -> Status {
   if db.has_replied(student) { return :replied_online }
   if db.phone_replies.has(id) { return :replied_by_phone }
-  :not_called
+  attempt = db.attempts.get(id) else return :not_called
+  if attempt.is_due_again(now) { return :try_again }
+  match attempt.outcome {
+    :calling => :on_a_call
+    :no_answer => :try_again
+    :link_sent => :link_sent
+    :wrong_number => :wrong_number
+    :declined => :declined
+  }
 }
 
-export query list(_: Staff, db: State) -> List<Listed> {
-  db.students.all().map(row => Listed(db, row.key(), row.value()))
+export query list(_: Staff, db: State, now: Now) -> List<Listed> {
+  db.students.all().map(row => Listed(db, row.key(), row.value(), now))
 }
 
-export query one(_: Staff, db: State, id: Text) -> Listed { Listed(db, id, find(db, id)) }
+export query one(_: Staff, db: State, now: Now, id: Text) -> Listed {
+  Listed(db, id, find(db, id), now)
+}
 
 pub fn find(db: State, id: Str) -> Student {
   db.students.get(id) else fail calls.not_found("That student is no longer on the list.")
@@ -87,13 +115,18 @@ export mutation correct(
   contact = change.over(student.contact)
   check_not_listed(db, id, contact)
   db.students.put(id, Student { ..student, contact })
+  if contact.phone != student.contact.phone and db.attempts.get(id)?.outcome == :wrong_number {
+    db.attempts.remove(id)
+  }
+
   contact
 }
 
 export mutation remove(_: Staff, edit db: State, edit tx: Tx, seen: Seen<Listed>) {
   access.check_director(tx.role)
   id = seen.value.id
-  seen.check_unchanged(Listed(db, id, find(db, id)))
+  seen.check_unchanged(Listed(db, id, find(db, id), tx.now))
   db.students.remove(id)
+  db.attempts.remove(id)
   db.phone_replies.remove(id)
 }

@@ -4,14 +4,17 @@ import icons { Icon }
 import messages
 import router
 import widgets/dialog
+import widgets/relative_time { RelativeTime }
 import ../../src/account
 import ../../src/newcomers
 import ../../src/phone_replies
 import ../../src/students { Account, Listed }
 import ./answer_fields { NotOpenYet }
+import ./call_buttons { CallNextButton, OtherEndings }
 import ./call_form { CallForm }
 import ./layout { Shell }
 import ./parts { PhoneLink }
+import ./status_badge { StatusBadge }
 import ./student_forms { ContactDialog, SendLinkButton }
 
 table Say                     | text: Literal? {
@@ -26,7 +29,6 @@ table Say                     | text: Literal? {
   undo_match                  | `Undo the match`
   undo_detail                 | `That account's reply won't count until it's matched again.`
   undo                        | `Undo it`
-  prefers_online              | `Would they rather reply online?`
 }
 
 Say is translated
@@ -59,9 +61,11 @@ view StudentScreen(id: Text) at "/students/{id}" in Shell {
       <NotOpenYet/>
     } else {
       <CallForm student_id={id} reply={@reply} my_name={@me.name}/>
-      <section>
-        <header><h2>{say(:prefers_online)}</h2><SendLinkButton student_id={id}/></header>
-      </section>
+      if @reply.recorded is none {
+        <OtherEndings student={@student}/>
+      } else {
+        <div><SendLinkButton student_id={id}/></div>
+      }
     }
     if @student.account is some(matched) {
       <p class="row muted">
@@ -69,10 +73,25 @@ view StudentScreen(id: Text) at "/students/{id}" in Shell {
         if @me.role is :director { <UndoMatchButton matched={matched} student_id={id}/> }
       </p>
     }
+    <CallBar student={@student}/>
     if @is_correcting {
       <ContactDialog student={@student} on.close={@is_correcting = false}/>
     }
   </main>
+}
+
+// The way on to the next call only appears once this one has an outcome.
+view CallBar(student: Listed) {
+  <div class="row call-bar">
+    <p class="last-call">
+      <StatusBadge status={student.status}/>
+      if student.last_call is some(call)
+          and student.status is not :replied_by_phone | :replied_online {
+        <small class="muted">" {call.by}, " <RelativeTime at={call.at} is_past={true}/></small>
+      }
+    </p>
+    if student.status is not :on_a_call | :not_called { <CallNextButton/> }
+  </div>
 }
 
 view RemoveButton(student: Listed) {

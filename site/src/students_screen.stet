@@ -4,6 +4,7 @@ import icons { Icon }
 import messages
 import extra/data_table
 import ../../src/students { Listed, Status }
+import ./call_buttons { CallNextButton }
 import ./layout { Shell }
 import ./status_badge { StatusBadge, status_label }
 import ./student_forms { AddStudentsDialog }
@@ -30,6 +31,7 @@ view StudentsScreen() at "/students" in Shell {
     <header>
       <hgroup><h1>{say(:title)}</h1><p>{say(:progress(@replied, @everyone.size))}</p></hgroup>
       <button on.click={@is_adding = true}><Icon name={icons.user_plus}/>{say(:add)}</button>
+      <CallNextButton/>
     </header>
     <StudentTable everyone={@everyone}/>
     if @is_adding { <AddStudentsDialog on.close={@is_adding = false}/> }

@@ -1,0 +1,52 @@
+// The buttons that start a call, and that end one with no answers.
+import calls
+import icons { Icon }
+import messages
+import router
+import ../../src/call_queue { Miss }
+import ../../src/students { Listed }
+import ./student_forms { SendLinkButton }
+
+table Say      | text: Literal? {
+  call_next    | `Call the next student`
+  no_answers   | `No answers this time?`
+  no_answer    | `No answer`
+  wrong_number | `Wrong number`
+  declined     | `Doesn't want to take part`
+}
+
+Say is translated
+
+table label_of(miss: Miss) -> Say {
+  :no_answer    => :no_answer
+  :wrong_number => :wrong_number
+  :declined     => :declined
+}
+
+pub view CallNextButton() {
+  <button
+    class="primary"
+    on.click={
+      id = await Server.call_queue.next()
+      router.push("/students/{id}")
+    }
+  >
+    <Icon name={icons.phone}/>{say(:call_next)}
+  </button>
+}
+
+pub view OtherEndings(student: Listed) {
+  live decision = calls.deciding_on(student.status)
+
+  <section>
+    <h2>{say(:no_answers)}</h2>
+    <div class="row">
+      for miss in Miss.all {
+        <button on.click={await Server.call_queue.note_miss(student.id, @decision.seen, miss)}>
+          {say(label_of(miss))}
+        </button>
+      }
+      <SendLinkButton student_id={student.id}/>
+    </div>
+  </section>
+}
