@@ -27,6 +27,7 @@ test "a director invites someone as a director, demotes them, and disables them"
     (office, since) = (signed_in("director").open_tab("/account"), checkpoint())
     office.click("Your menu")
     office.click("Accounts")
+    office.click("Invite someone")
     office.type("Their name", "ann")
     office.type("Their email", "ann@example.com")
     office.type("Their role", "director")
@@ -35,9 +36,11 @@ test "a director invites someone as a director, demotes them, and disables them"
 
     ann = signed_in("ann")
     expect ann.send(Server.people.list()).size == 2
-    office.click("Make ann@example.com student")
+    office.click("Manage ann@example.com")
+    office.click("Make a student")
     expect ann.send(Server.people.list()) fails e and e.kind is :forbidden
-    office.click("Disable ann@example.com")
+    office.click("Manage ann@example.com")
+    office.click("Disable")
     expect ann.send(Server.people.list()) fails e and e.kind is :signed_out
   })
 }

@@ -1,6 +1,7 @@
 // The page. Each screen is a view with an address. To add one, write it in a file of its own and
 // import that file here.
 import calls { CallError }
+import messages
 import site
 import ./layout { Layout }
 import ./account_screen
@@ -15,8 +16,14 @@ import ./results_screen
 import ./sign_in { SignInForm }
 import ./student_screen
 import ./students_screen
+import ./welcome { Welcome }
 
-// The page's settings, which an ordinary app leaves as they are.
+table Say | text: Literal? {
+  go_home | `Go to the start`
+}
+
+Say is translated
+
 const config = site.Config {}
 
 // This takes a screen's place if there's no such address, or if a query that the screen awaits is
@@ -24,9 +31,11 @@ const config = site.Config {}
 view ErrorPage(error: CallError) at else in Layout {
   // If a session has just ended, the layout is already offering a sign-in.
   if error.kind is :signed_out and not Server.session_ended {
-    <SignInForm/>
+    <Welcome><SignInForm/></Welcome>
   } else {
-    <h1>{error.message}</h1>
-    <a href="/">"Go to the start"</a>
+    <main class="flow narrow">
+      <h1>{error.message}</h1>
+      <a href="/">{say(:go_home)}</a>
+    </main>
   }
 }

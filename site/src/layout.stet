@@ -49,16 +49,12 @@ pub view Shell(children: view()) in Layout {
 
   <div class="shell">
     <header>
-      <Brand/>
+      <a class="brand" href="/"><Icon name={icons.moon_star}/>{say(:app_name)}</a>
       if @me.role != :student { <StaffNav is_director={@me.role is :director}/> }
       <div class="row end"><AccountMenu me={@me}/></div>
     </header>
     children()
   </div>
-}
-
-pub view Brand() {
-  <a class="brand" href="/"><Icon name={icons.moon_star}/>{say(:app_name)}</a>
 }
 
 view StaffNav(is_director: Bool) {

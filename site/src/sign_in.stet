@@ -1,33 +1,57 @@
 // Signing in and joining. Either one loads the page afresh, at the same address.
 import calls
+import messages
 import ../../share/phones { Phone }
 import ../../src/account
 import ./parts { Field }
+
+table Say       | text: Literal? {
+  welcome       | `Welcome`
+  email         | `Email`
+  password      | `Password`
+  sign_in       | `Sign in`
+  forgot        | `Forgot your password?`
+  back          | `Back`
+  create        | `Create an account`
+  uncertain     | `Your account may have been created. If you can't sign in, try again.`
+  name          | `Name`
+  phone         | `Phone`
+  phone_hint    | `This helps the school find you in its records.`
+  code_sent     | `We've emailed you a code.`
+  code          | `Code`
+  join          | `Join`
+  session_ended | `Your session has ended.`
+  as_visitor    | `Continue as a visitor`
+}
+
+Say is translated
 
 pub view SignInForm() {
   var is_joining = false
 
   <div class="card stack sign-in">
-    <h1>"Welcome"</h1>
+    <h2>
+      if @is_joining { {say(:create)} } else { {say(:welcome)} }
+    </h2>
     if @is_joining {
       <JoinForm/>
     } else {
       <form on.submit={await Server.account.sign_in(form)}>
-        <Field label="Email" name="email" type="email" required autocomplete="username"/>
+        <Field label={say(:email)} name="email" type="email" required autocomplete="username"/>
         <Field
-          label="Password"
+          label={say(:password)}
           name="password"
           type="password"
           required
           autocomplete="current-password"
         />
-        <button class="primary">"Sign in"</button>
+        <button class="primary">{say(:sign_in)}</button>
         // This loads a new page, so that SignInAgain doesn't stay over it.
-        <a href="/forgot-password" rel="external">"Forgot your password?"</a>
+        <a href="/forgot-password" rel="external">{say(:forgot)}</a>
       </form>
     }
     <button on.click={@is_joining = not @is_joining}>
-      if @is_joining { "Back" } else { "Create an account" }
+      if @is_joining { {say(:back)} } else { {say(:create)} }
     </button>
   </div>
 }
@@ -40,9 +64,7 @@ view JoinForm() {
     skip if running
 
     await Server.account.join(name, phone, email, password, code) catch error {
-      if error.kind is :uncertain and code is not none {
-        fail calls.invalid("Your account may have been created. If you can't sign in, try again.")
-      }
+      if error.kind is :uncertain and code is not none { fail calls.invalid(say(:uncertain)) }
 
       fail error
     }
@@ -52,7 +74,7 @@ view JoinForm() {
 
   <form on.submit={join(form)}>
     <Field
-      label="Email"
+      label={say(:email)}
       name="email"
       type="email"
       required
@@ -60,16 +82,22 @@ view JoinForm() {
       autocomplete="username"
       autofocus
     />
-    <Field label="Name" name="name" required autocomplete="name"/>
-    <Field label="Phone" name="phone" type="tel" autocomplete="tel"/>
-    <Field label="Password" name="password" type="password" required autocomplete="new-password"/>
+    <Field label={say(:name)} name="name" required autocomplete="name"/>
+    <Field label={say(:phone)} hint={say(:phone_hint)} name="phone" type="tel" autocomplete="tel"/>
+    <Field
+      label={say(:password)}
+      name="password"
+      type="password"
+      required
+      autocomplete="new-password"
+    />
     <fieldset name="code">
       if @needs_code {
-        <p role="status">"We've emailed you a code."</p>
-        <Field label="Code" name="code" required autocomplete="one-time-code" autofocus/>
+        <p role="status">{say(:code_sent)}</p>
+        <Field label={say(:code)} name="code" required autocomplete="one-time-code" autofocus/>
       }
     </fieldset>
-    <button class="primary">"Join"</button>
+    <button class="primary">{say(:join)}</button>
   </form>
 }
 
@@ -81,8 +109,8 @@ pub view SignInAgain() {
 
     // This follows the form so that it doesn't get the focus, where a typed space would press it.
     <div class="row">
-      <p>"Your session has ended."</p>
-      <button class="end" on.click={Nav.reload()}>"Continue as a visitor"</button>
+      <p>{say(:session_ended)}</p>
+      <button class="end" on.click={Nav.reload()}>{say(:as_visitor)}</button>
     </div>
   </dialog>
 }
