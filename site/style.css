@@ -21,7 +21,20 @@
 .bar-track { width: clamp(4rem, 14vw, 11rem); height: 0.6rem; border-radius: 1rem; background: var(--muted) }
 .bar-fill { display: block; height: 100%; border-radius: inherit; background: var(--primary); print-color-adjust: exact }
 
-.call-bar { justify-content: space-between; padding-top: 1rem; border-top: 1px solid var(--border) }
+main.survey { max-width: 36rem; margin-inline: auto; padding-inline: 1rem }
+.survey form, .call form { max-width: none }
+.survey button, .call button { min-height: 2.75rem }
+
+.call { display: grid; grid-template-columns: minmax(0, 1fr) 15rem; align-items: start; gap: 2rem }
+.call-actions { position: sticky; top: 4.5rem; display: grid; gap: 0.5rem }
+.call-actions > button { width: 100% }
+
+@media (max-width: 46rem) {
+  .call { grid-template-columns: minmax(0, 1fr) }
+}
+
+.newcomer input { width: 100% }
+.newcomer .likely { padding-inline: 1rem; border-radius: var(--radius); background: var(--muted) }
 
 .script {
   padding: 0.25rem 1rem;
@@ -30,6 +43,8 @@
 }
 
 .sign-in { width: 100%; max-width: 24rem; margin-inline: auto }
+.sign-in button { width: 100%; min-height: 2.75rem }
+.sign-in .lamp { background: var(--lamp); color: var(--night); font-weight: 600 }
 .signed-out { visibility: hidden }
 .sign-in-again { width: 26rem; border: 0; background: none; box-shadow: none }
 .sign-in-again[open] { display: grid; gap: 1rem }

@@ -35,18 +35,24 @@ pub view CallNextButton() {
   </button>
 }
 
-pub view OtherEndings(student: Listed) {
+// The way on to the next call only appears once this one has an outcome.
+pub view CallActions(student: Listed) {
+  <aside class="call-actions">
+    if student.status is not :replied_by_phone | :replied_online {
+      <MissButtons student={student}/>
+    }
+    if student.status is not :replied_online { <SendLinkButton student_id={student.id}/> }
+    if student.status is not :on_a_call | :not_called { <CallNextButton/> }
+  </aside>
+}
+
+view MissButtons(student: Listed) {
   live decision = calls.deciding_on(student.status)
 
-  <section>
-    <h2>{say(:no_answers)}</h2>
-    <div class="row">
-      for miss in Miss.all {
-        <button on.click={await Server.call_queue.note_miss(student.id, @decision.seen, miss)}>
-          {say(label_of(miss))}
-        </button>
-      }
-      <SendLinkButton student_id={student.id}/>
-    </div>
-  </section>
+  <h2>{say(:no_answers)}</h2>
+  for miss in Miss.all {
+    <button on.click={await Server.call_queue.note_miss(student.id, @decision.seen, miss)}>
+      {say(label_of(miss))}
+    </button>
+  }
 }

@@ -37,7 +37,7 @@ view NewcomersScreen() at "/newcomers" in Shell {
     <hgroup><h1>{say(:title)}</h1><p>{say(:introduction)}</p></hgroup>
     if @matching.newcomers.is_empty() { <p class="empty">{say(:nobody)}</p> }
     for newcomer in @matching.newcomers {
-      <article class="card stack">
+      <div class="card stack newcomer">
         <hgroup>
           <h2>{newcomer.contact.name}</h2>
           <p><PhoneLink phone={newcomer.contact.phone}/></p>
@@ -53,7 +53,7 @@ view NewcomersScreen() at "/newcomers" in Shell {
           </button>
           if @me.role is :director { <TurnAwayButton newcomer={newcomer}/> }
         </div>
-      </article>
+      </div>
     }
   </main>
 }

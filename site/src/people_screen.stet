@@ -64,7 +64,7 @@ view PeopleTable(everyone: List<Person>) {
     view cell(person, field) {
       match field {
         "role" => {
-          "{say(:role_name(person.role))} "
+          <span>"{say(:role_name(person.role))} "</span>
           if person.is_invited { <span class="badge">{say(:invited)}</span> }
           if person.is_disabled { <span class="badge danger">{say(:disabled)}</span> }
         }

@@ -34,7 +34,7 @@ view ReplyScreen() at "/reply" in Shell {
   live mine = await Server.my_reply.get()
 
   <title>{say(:title)}</title>
-  <main class="flow narrow">
+  <main class="flow survey">
     <hgroup><h1>{say(:title)}</h1><p>{say(:introduction)}</p></hgroup>
     <ReplyStatus mine={@mine}/>
     if @mine.sheet.questions.is_empty() { <NotOpenYet/> } else { <ReplyForm sheet={@mine.sheet}/> }

@@ -8,7 +8,7 @@ import ./parts { Bar }
 
 table Say       | text: Literal? {
   title         | `Replies`
-  introduction  | `What each student said, and where the current plan leaves them.`
+  introduction  | `Where the current plan leaves each student who has replied.`
   by_student    | `By student`
   name          | `Name`
   phone         | `Phone`
@@ -106,7 +106,7 @@ view Tallies(tallies: List<Tally>) {
       view cell(tally, field) {
         match field {
           "obstacle" if tally.is_removed => {
-            "{tally.obstacle} " <span class="badge warning">{say(:in_plan)}</span>
+            <span>"{tally.obstacle} "</span> <span class="badge warning">{say(:in_plan)}</span>
           }
           "ticked" => <Bar value={tally.ticked} most={@most}>"{tally.ticked}"</Bar>
           else => "{@table.cell_text(tally, field)}"

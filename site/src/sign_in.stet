@@ -6,7 +6,8 @@ import ../../src/account
 import ./parts { Field }
 
 table Say       | text: Literal? {
-  welcome       | `Welcome`
+  first_time    | `First time here?`
+  returning     | `Already have an account?`
   email         | `Email`
   password      | `Password`
   sign_in       | `Sign in`
@@ -30,14 +31,24 @@ pub view SignInForm() {
   var is_joining = false
 
   <div class="card stack sign-in">
-    <h2>
-      if @is_joining { {say(:create)} } else { {say(:welcome)} }
-    </h2>
     if @is_joining {
+      <h2>{say(:create)}</h2>
       <JoinForm/>
+      <button on.click={@is_joining = false}>{say(:back)}</button>
     } else {
+      <h2>{say(:first_time)}</h2>
+      <button class="lamp" on.click={@is_joining = true}>{say(:create)}</button>
+      <hr/>
+      <h2>{say(:returning)}</h2>
       <form on.submit={await Server.account.sign_in(form)}>
-        <Field label={say(:email)} name="email" type="email" required autocomplete="username"/>
+        <Field
+          label={say(:email)}
+          name="email"
+          type="email"
+          required
+          autocomplete="username"
+          autofocus={Server.session_ended}
+        />
         <Field
           label={say(:password)}
           name="password"
@@ -50,9 +61,6 @@ pub view SignInForm() {
         <a href="/forgot-password" rel="external">{say(:forgot)}</a>
       </form>
     }
-    <button on.click={@is_joining = not @is_joining}>
-      if @is_joining { {say(:back)} } else { {say(:create)} }
-    </button>
   </div>
 }
 

@@ -10,7 +10,7 @@ import ../../src/newcomers
 import ../../src/phone_replies
 import ../../src/students { Account, Listed }
 import ./answer_fields { NotOpenYet }
-import ./call_buttons { CallNextButton, OtherEndings }
+import ./call_buttons { CallActions }
 import ./call_form { CallForm }
 import ./layout { Shell }
 import ./parts { PhoneLink }
@@ -55,43 +55,37 @@ view StudentScreen(id: Text) at "/students/{id}" in Shell {
       }
       if @me.role is :director { <RemoveButton student={@student}/> }
     </header>
-    if @student.status is :replied_online {
-      <p class="alert success">{say(:replied_online)}</p>
-    } else if @reply.sheet.questions.is_empty() {
-      <NotOpenYet/>
-    } else {
-      <CallForm student_id={id} reply={@reply} my_name={@me.name}/>
-      if @reply.recorded is none {
-        <OtherEndings student={@student}/>
+    <LastCall student={@student}/>
+    <div class="call">
+      if @student.status is :replied_online {
+        <p class="alert success">{say(:replied_online)}</p>
+      } else if @reply.sheet.questions.is_empty() {
+        <NotOpenYet/>
       } else {
-        <div><SendLinkButton student_id={id}/></div>
+        <CallForm student_id={id} reply={@reply} my_name={@me.name}/>
       }
-    }
+      <CallActions student={@student}/>
+    </div>
     if @student.account is some(matched) {
       <p class="row muted">
         {say(:matched(matched.name))}
         if @me.role is :director { <UndoMatchButton matched={matched} student_id={id}/> }
       </p>
     }
-    <CallBar student={@student}/>
     if @is_correcting {
       <ContactDialog student={@student} on.close={@is_correcting = false}/>
     }
   </main>
 }
 
-// The way on to the next call only appears once this one has an outcome.
-view CallBar(student: Listed) {
-  <div class="row call-bar">
-    <p class="last-call">
-      <StatusBadge status={student.status}/>
-      if student.last_call is some(call)
-          and student.status is not :replied_by_phone | :replied_online {
-        <small class="muted">" {call.by}, " <RelativeTime at={call.at} is_past={true}/></small>
-      }
-    </p>
-    if student.status is not :on_a_call | :not_called { <CallNextButton/> }
-  </div>
+view LastCall(student: Listed) {
+  <p class="last-call">
+    <StatusBadge status={student.status}/>
+    if student.last_call is some(call)
+        and student.status is not :replied_by_phone | :replied_online {
+      <span class="muted">" {call.by}, " <RelativeTime at={call.at} is_past={true}/></span>
+    }
+  </p>
 }
 
 view RemoveButton(student: Listed) {
