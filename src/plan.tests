@@ -161,6 +161,32 @@ test "the page says what the plan leaves out, as it happens" with test_tabs {
   })
 }
 
+test "in Portuguese, amounts are read and written with a decimal comma" with test_tabs {
+  play(() => {
+    director = sample_school()
+    tab = director.open_tab("/")
+    tab.click("Your menu")
+    tab.click("Português")
+    expect tab.is_visible("5 de 9 alunos poderiam voltar")
+    tab.type("Orçamento em reais", "1350,50")
+    tab.click("Aplicar")
+    expect director.send(Server.plan.report()).budget == 1350.50
+    expect tab.has_text(css(".total"), "1.350")
+  })
+}
+
+test "an amount with a dot for its thousands is refused, and never taken for a small one"
+    with test_tabs {
+  play(() => {
+    director = sample_school()
+    tab = director.open_tab("/plan?lang=pt-BR")
+    tab.type("Orçamento em reais", each("1.350,50", "1.350", "1.355", "20.000"))
+    tab.click("Aplicar")
+    expect director.send(Server.plan.report()).budget == 650
+    expect tab.has_text(css(".field-error"), "Escreva")
+  })
+}
+
 // Each row of the table that's inside `selector`, with bars between its cells.
 pub fn rows(tab: test_tabs.BrowserTab, selector: Str, columns: Int) -> List<Text> {
   cells = tab.texts(css("{selector} tbody :is(th, td)"))

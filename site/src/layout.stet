@@ -8,6 +8,7 @@ import widgets/menus
 import widgets/toasts
 import ../../src/account
 import ../../src/newcomers
+import ./parts { other_language }
 import ./sign_in { SignInAgain }
 
 table Say       | text: Literal? {
@@ -88,6 +89,8 @@ view AccountMenu(me: account.Me) {
     if me.role is :director {
       <menus.MenuLink href="/people">{say(:people)}</menus.MenuLink>
     }
+    (language, link) = other_language()
+    <menus.MenuLink href={link}>{language}</menus.MenuLink>
     <menus.MenuItem on.click={Server.sign_out("/")}>{say(:sign_out)}</menus.MenuItem>
   </menus.Menu>
 }

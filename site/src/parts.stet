@@ -48,6 +48,15 @@ pub view Bar(value: Int, most: Int, children: view()) {
   </span>
 }
 
+// The name of the language that the page isn't in, and the link that switches to it.
+pub fn other_language() -> (Text, Href) {
+  if locale.language().starts_with("pt") {
+    ("English", "?lang=en")
+  } else {
+    ("Português", "?lang=pt-BR")
+  }
+}
+
 // Centavos are only shown if there are any.
 pub fn reais(amount: Reais) -> Text {
   locale.money(amount, "BRL", decimals: if amount.units % 100 == 0 { 0 } else { 2 })

@@ -1,6 +1,7 @@
 // What a visitor sees around the forms for signing in.
 import icons { Icon }
 import messages
+import ./parts { other_language }
 
 table Say      | text: Literal? {
   school       | `Night school · Recife`
@@ -24,6 +25,10 @@ pub view Welcome(children: view()) {
         for i, window in facade.bytes key i { <span class.lit={window == '*'}></span> }
       </div>
     </div>
-    <div class="entrance">children()</div>
+    <div class="entrance">
+      children()
+      (language, link) = other_language()
+      <a href={link}>{language}</a>
+    </div>
   </main>
 }
