@@ -11,6 +11,12 @@
   --lamp: #fbbf24;
 }
 
+/* On a tablet, the links need the room that the app's name would take. */
+@media (40rem <= width <= 66rem) {
+  .shell > header:has(nav) .app-name { display: none }
+}
+
+.list small { white-space: normal }
 .field { display: grid; gap: 0.25rem }
 
 .pasted { min-height: 9rem; max-height: 50vh }

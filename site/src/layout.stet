@@ -50,7 +50,9 @@ pub view Shell(children: view()) in Layout {
 
   <div class="shell">
     <header>
-      <a class="brand" href="/"><Icon name={icons.moon_star}/>{say(:app_name)}</a>
+      <a class="brand" href="/" aria-label={say(:app_name)}>
+        <Icon name={icons.moon_star}/><span class="app-name">{say(:app_name)}</span>
+      </a>
       if @me.role != :student { <StaffNav is_director={@me.role is :director}/> }
       <div class="row end"><AccountMenu me={@me}/></div>
     </header>
