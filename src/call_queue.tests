@@ -2,7 +2,7 @@ import tasks
 import test_tabs { css }
 import server/scenarios { TestClient, wait }
 import ./main { play }
-import ./my_reply { open_survey, reply }
+import ./my_reply { open_survey, reply, saved_answers }
 import ./people { volunteer }
 import ./phone_replies { take_call }
 import ./student_links { linked }
@@ -118,5 +118,16 @@ test "someone who is sent a link has three days to reply before they're called" 
     if replies { reply(ana, []) }
     wait(1h)
     expect is_queue_empty(vera) == replies
+  })
+}
+
+test "someone who deletes their reply isn't called to be asked again" {
+  play(() => {
+    (_, vera) = (open_survey(), volunteer("vera"))
+    ana = linked(vera, add_student(vera, "Ana", "3222-1000"), "ana")
+    reply(ana, [])
+    ana.send(Server.my_reply.delete(Seen.of(saved_answers(ana))))
+    wait(100h)
+    expect is_queue_empty(vera)
   })
 }

@@ -5,7 +5,7 @@ import server/private_rows { Private }
 import ../share/survey { Answers }
 import ./access
 import ./questions { Question, Sheet }
-import ./state { State }
+import ./state { Attempt, State }
 
 pub data MyReply { sheet: Sheet, saved_at: Moment?, is_from_call: Bool, is_matched: Bool }
 
@@ -35,6 +35,8 @@ export mutation delete(user: User, edit db: State, edit tx: Tx, seen: Seen<Answe
   seen.check_unchanged(access.my_reply(db, user)?.answers)
   db.own_replies.remove(tx.user_id)
 
-  // Otherwise the answers from an earlier call would count in its place.
-  if db.entry_of(tx.user_id) is some(student_id) { db.phone_replies.remove(student_id) }
+  // An earlier call's answers mustn't count in its place, and nobody should ring to ask again.
+  student_id = db.entry_of(tx.user_id) else return
+  db.phone_replies.remove(student_id)
+  db.attempts.put(student_id, Attempt { outcome: :declined, caller_id: tx.user_id, at: tx.now })
 }

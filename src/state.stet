@@ -155,11 +155,12 @@ pub State is saved_state.Stored {
     )
     proved require kept_list
 
-    own_attempts = attempts.all_changes(before.attempts, (_, _, attempt) => {
-      is_staff and (attempt is none or attempt?.caller_id == tx.user_id)
+    own_attempts = attempts.all_changes(before.attempts, (id, _, attempt) => {
+      (is_staff or before.entry_of(tx.user_id) == id)
+        and (attempt is none or attempt?.caller_id == tx.user_id)
     })
 
-    tx.guard_rule("only staff note a call, and in their own name", own_attempts)
+    tx.guard_rule("only staff or the student note an outcome, in their own name", own_attempts)
 
     only_own_reply = own_replies.all_changes(before.own_replies, (id, _, _) => id == tx.user_id)
     kept_own_replies =

@@ -101,7 +101,7 @@ test "only staff record a call, and never over a student's own reply" {
   expect not is_allowed(each("vera", "dora"), db => db.phone_replies.put(id, reply_of(id, [])))
 }
 
-test "only staff note a call, and in their own name" {
+test "only staff or the student note an outcome, in their own name" {
   caller_id = each("vera", "ana")
   attempt = Attempt { outcome: :declined, caller_id, at: Moment.epoch() }
   expect is_allowed(caller_id, db => db.attempts.put("caio", attempt)) == (caller_id == "vera")
