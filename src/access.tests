@@ -1,13 +1,18 @@
 import calls { Seen }
 import server/access_test { Customer }
-import server/scenarios { anonymous }
+import server/request_search
+import server/scenarios { TestClient, anonymous }
 import server/two_worlds
 import ./account { joined, signed_in }
 import ./main { play }
-import ./my_reply { open_survey, reply }
-import ./people { invited }
-import ./phone_replies { recorded_answers, take_call }
+import ./my_reply { open_survey, reply, replying, saved_answers }
+import ./newcomers { first_newcomer }
+import ./obstacles
+import ./people { invited, volunteer }
+import ./phone_replies { recorded_answers, recording, take_call }
+import ./student_links { linked }
 import ./students { add_student }
+import ./call_queue
 
 // This fails if a user can see or change what's another's, or use what's only for staff. It finds
 // each export by itself.
@@ -19,19 +24,81 @@ test "each route keeps users apart" with scenarios {
   ])
 }
 
-// This plays a scene twice, changing only a secret, and fails if any route then sends an outsider
+test "no request breaks a rule, or panics" (seed: request_search.Seed) with scenarios {
+  set_time_limit(10m)
+  request_search.run(play_with_survey, seed, set_up_users)
+}
+
+// These play a scene twice, changing only a secret, and fail if any route then sends an outsider
 // something different.
-test "only staff can tell what a member's email address is" with scenarios {
+test "only the director can tell what an account's email address is" with scenarios {
   set_time_limit(5m)
   two_worlds.run(play, worlds => {
     (director, (bo, _)) = (signed_in("director"), invited("bo"))
     _ = worlds.secretly_either(
       owner: director,
-      outsiders: [bo, anonymous()],
+      outsiders: [bo, volunteer("vera"), anonymous()],
       () => director.post_call(Server.people.invite("Ann", "ann@example.com", :student)),
       () => director.post_call(Server.people.invite("Ann", "amy@example.com", :student)),
     )
   })
+}
+
+test "no other student or volunteer can tell what a student entered" with scenarios {
+  set_time_limit(5m)
+  two_worlds.run(play, worlds => {
+    ((fare, care), vera, bia) = (open_survey(), volunteer("vera"), joined("bia"))
+    ana = linked(vera, add_student(vera, "Ana"), "ana")
+    (one, another) = (replying(ana, [fare], "My health"), replying(ana, [care]))
+    _ = worlds.secretly_either(
+      owner: ana,
+      outsiders: [copy bia, copy vera, anonymous()],
+      () => ana.post_call(one),
+      () => ana.post_call(another),
+    )
+    go_through_survey(bia, vera)
+  })
+}
+
+test "no other student can tell what was said in a call" with scenarios {
+  set_time_limit(5m)
+  two_worlds.run(play, worlds => {
+    ((fare, care), vera, bia) = (open_survey(), volunteer("vera"), joined("bia"))
+    caio = add_student(vera, "Caio")
+    (one, another) = (recording(vera, caio, [fare], "My health"), recording(vera, caio, [care]))
+    _ = worlds.secretly_either(
+      owner: vera,
+      outsiders: [copy bia, anonymous()],
+      () => vera.post_call(one),
+      () => vera.post_call(another),
+    )
+    go_through_survey(bia, vera)
+  })
+}
+
+test "only the director can tell what a change costs" with scenarios {
+  set_time_limit(5m)
+  two_worlds.run(play, worlds => {
+    (director, vera, bia) = (signed_in("director"), volunteer("vera"), joined("bia"))
+    _ = worlds.secretly_either(
+      owner: director,
+      outsiders: [copy bia, copy vera],
+      () => director.post_call(Server.obstacles.add(obstacles.priced("Fare", 100))),
+      () => director.post_call(Server.obstacles.add(obstacles.priced("Fare", none))),
+    )
+    go_through_survey(bia, vera)
+  })
+}
+
+// Makes the writes whose arguments two_worlds can't find by itself.
+fn go_through_survey(student: TestClient, staff: TestClient) {
+  reply(student, [])
+  staff.send(Server.newcomers.match_to(first_newcomer(staff), add_student(staff, "Bia")))
+  student.send(Server.my_reply.delete(Seen.of(saved_answers(student))))
+  _ = add_student(staff, "Davi", "3222-1000")
+  davi = staff.send(Server.call_queue.next())
+  take_call(staff, davi, [])
+  staff.send(Server.phone_replies.erase(davi, Seen.of(recorded_answers(staff, davi))))
 }
 
 fn play_with_survey(scene: fn()) {
@@ -55,24 +122,22 @@ const only_for_directors = """
 fn set_up_users(name: Str) -> Customer {
   (user, signed_out, director) = (joined(name), joined("old-{name}"), signed_in("director"))
   expect signed_out.post("/_calls/sign_out", "").status() == 204
-  ((volunteer, _), (leaver, leaver_id)) =
+  ((caller, _), (leaver, leaver_id)) =
     (invited("volunteer-{name}", :volunteer), invited("left-{name}", :volunteer))
   reply(user, [], "The health of {name}")
-  take_call(volunteer, add_student(volunteer, "Cousin of {name}"), [], "The job of {name}")
-  mistaken = add_student(volunteer, "Neighbor of {name}")
-  take_call(volunteer, mistaken, [])
-  volunteer.send(
-    Server.phone_replies.erase(mistaken, Seen.of(recorded_answers(volunteer, mistaken)))
-  )
+  take_call(caller, add_student(caller, "Cousin of {name}"), [], "The job of {name}")
+  mistaken = add_student(caller, "Neighbor of {name}")
+  take_call(caller, mistaken, [])
+  caller.send(Server.phone_replies.erase(mistaken, Seen.of(recorded_answers(caller, mistaken))))
   Customer {
     people: [user],
-    staff: [copy director, copy volunteer],  // They may see every user's data.
+    staff: [copy director, copy caller],  // They may see every user's data.
     staff_only: [
       "/_calls/people/*", "/_calls/obstacles/*", "/_calls/students/*", "/_calls/plan/*",
       "/_calls/call_queue/*", "/_calls/results/*", "/_calls/student_links/*", "/_calls/newcomers/*",
       "/_calls/phone_replies/*",
     ],
-    refused: [(signed_out, "/_calls/account/me"), (volunteer, only_for_directors)],
+    refused: [(signed_out, "/_calls/account/me"), (caller, only_for_directors)],
     leavers: [(leaver, director.new_call(Server.people.set_disabled(leaver_id, true)))],
   }
 }

@@ -11,7 +11,7 @@ pub fn add_obstacle(director: TestClient, name: Str, cost: Amount?) -> Text {
   director.send(Server.obstacles.add(priced(name, cost)))
 }
 
-fn priced(name: Str, cost: Amount?) -> Details { Details { name, remedy: "Fix {name}", cost } }
+pub fn priced(name: Str, cost: Amount?) -> Details { Details { name, remedy: "Fix {name}", cost } }
 
 test "the director adds an obstacle, and is told of a mistake" with test_tabs {
   play(() => {
