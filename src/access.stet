@@ -17,6 +17,11 @@ pub fn check_director(rank: Int) {
 
 // A student's own reply, or else the one that a volunteer recorded for them.
 pub fn my_reply(db: State, user: User) -> Reply? {
+  // It only opens a reply of the user's own account, or of the entry that's matched to it.
+  claim before private_rows.read_as(owner) {
+    owner == user.id or db.students.row(owner)?.account_id == user.id
+  }
+
   if db.own_replies.get(user.id) is some(own) { return own.read(private_rows.read_as(user.id)) }
   student_id = try db.entry_of(user.id)
   recorded = try db.phone_replies.get(student_id)
