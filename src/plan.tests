@@ -81,6 +81,15 @@ test "taking an obstacle off the survey doesn't free those who ticked it" {
   })
 }
 
+test "an obstacle with no cost yet isn't taken for a free one" {
+  play(() => {
+    director = signed_in("director")
+    take_call(director, add_student(director, "Ana"), [add_obstacle(director, "Rain", none)])
+    take_call(director, add_student(director, "Bia"), [add_obstacle(director, "Start", 0)])
+    expect summary(director) == ("Start", 1, 2)
+  })
+}
+
 test "only the director sees the plan, or sets the budget" {
   play(() => {
     caller = if each(true, false) { joined("ana") } else { volunteer("vera") }

@@ -190,6 +190,12 @@ pub State is saved_state.Stored {
     kept_phone_replies =
       tx.keeps_rule("only staff record a call, and never over a student's own reply", may_record)
     proved require kept_phone_replies
+
+    nothing_left = students.all_changes(before.students, (id, _, student) => {
+      student is not none or not (phone_replies.has(id) or attempts.has(id))
+    })
+
+    tx.guard_rule("a removed student's calls are deleted too", nothing_left)
   }
 }
 

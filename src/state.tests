@@ -73,11 +73,20 @@ test "the survey never has more than ten obstacles" {
   expect not is_allowed("dora", db => add_obstacles(edit db, 10))
 }
 
+fn remove_caio(edit db: State) {
+  db.students.remove("caio")
+  db.phone_replies.remove("caio")
+}
+
+test "a removed student's calls are deleted too" {
+  expect not is_allowed("dora", db => db.students.remove("caio"))
+}
+
 test "only staff keep the list, and only the director removes from it" {
   expect is_allowed("vera", db => db.students.put("new", entry("Eva", none)))
   expect not is_allowed("ana", db => db.students.put("new", entry("Eva", none)))
-  expect is_allowed("dora", db => db.students.remove("caio"))
-  expect not is_allowed("vera", db => db.students.remove("caio"))
+  expect is_allowed("dora", db => remove_caio(edit db))
+  expect not is_allowed("vera", db => remove_caio(edit db))
 }
 
 test "only a student can enter, change or delete their own reply" {

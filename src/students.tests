@@ -3,7 +3,10 @@ import test_tabs { css }
 import server/scenarios { TestClient, anonymous, wait }
 import ./account { joined, signed_in }
 import ./main { play }
+import ./my_reply { open_survey }
 import ./people { volunteer }
+import ./phone_replies { take_call }
+import ./call_queue
 
 with scenarios
 
@@ -68,7 +71,8 @@ test "a volunteer corrects an entry, but not into someone else's" with test_tabs
 test "only the director removes a student" with test_tabs {
   play(() => {
     vera = volunteer("vera")
-    ana = add_student(vera, "Ana")
+    (_, ana) = (open_survey(), add_student(vera, "Ana", "3222-1000"))
+    take_call(vera, vera.send(Server.call_queue.next()), [])
     expect not vera.open_tab("/students/{ana}").is_visible("Remove from the list")
     seen = Seen.of(vera.send(Server.students.one(ana)))
     expect vera.send(Server.students.remove(seen)) fails e and e.kind is :forbidden
