@@ -212,5 +212,11 @@ pub fn State.has_replied(self, student: Student) -> Bool {
 
 // The id of the entry that an account has been matched to.
 pub fn State.entry_of(self, account_id: Str) -> Text? {
+  claim if result is some(id) {
+    @students.row(id)?.account_id == account_id
+  } else {
+    every id: Text { @students.row(id)?.account_id != account_id }
+  }
+
   @students.find(it => it.account, account_id)?.0
 }
