@@ -15,7 +15,7 @@ The brief is silent on these. Each says what the app does today.
 - A student sees the survey and their own reply, and nobody else's. They can change or delete it.
 - A volunteer also sees the list of former students, adds to it, records replies during calls, reads, corrects or erases replies that were taken by phone, and matches newcomers to the list.
 - Only the director sees costs, the budget, the plan and the accounts, and reads what other people entered themselves.
-- Only the director changes the obstacles, their costs and the budget, undoes a match, or removes a student from the list.
+- Only the director changes the obstacles, their costs and the budget, undoes a match, or removes a student from the list. The one match that a volunteer can replace is to a mailed link that was never used.
 
 ### Replies
 - Nobody but the student can change or delete a reply that they entered.

@@ -127,15 +127,21 @@ pub State is saved_state.Stored {
     is_director = tx.role >= Role.director.rank()
 
     only_own_name = names.all_changes(before.names, (member_id, _, _) => member_id == tx.user_id)
-    tx.guard_rule("only staff can set someone else's name", only_own_name or is_staff)
+    kept_names = tx.keeps_rule("only staff can set someone else's name", only_own_name or is_staff)
+    proved require kept_names
 
     only_own_phone = own_phones.all_changes(before.phones, (id, _, _) => id == tx.user_id)
-    tx.guard_rule("only its owner sets an account's phone number", only_own_phone)
+    kept_phones = tx.keeps_rule("only its owner sets an account's phone number", only_own_phone)
+    proved require kept_phones
 
     same_obstacles = obstacles.all_changes(before.obstacles, (_, _, _) => false)
     kept_obstacles =
       tx.keeps_rule("only the director changes the obstacles", is_director or same_obstacles)
     proved require kept_obstacles
+
+    none_deleted = obstacles.all_changes(before.obstacles, (_, _, obstacle) => obstacle is not none)
+    kept_none_deleted = tx.keeps_rule("an obstacle is never deleted", none_deleted)
+    proved require kept_none_deleted
 
     kept_budget =
       tx.keeps_rule("only the director sets the budget", is_director or budget == before.budget)
@@ -155,12 +161,34 @@ pub State is saved_state.Stored {
     )
     proved require kept_list
 
+    // The one exception is a new link, which deletes the account of one that was never used.
+    matches_stay = students.all_changes(before.students, (id, earlier, student) => {
+      account_id = earlier?.account_id else return true
+      is_new_link = student?.account_id is not none
+        and attempts.get(id)?.outcome == :link_sent
+        and not names.has(account_id)
+      is_director or student?.account_id == account_id or is_new_link
+    })
+
+    kept_matches = tx.keeps_rule("only the director undoes a match", matches_stay)
+    proved require kept_matches
+
+    // A proof can't follow what the library does to accounts, so this half is only guarded.
+    none_cut_off = students.all_changes(before.students, (_, earlier, student) => {
+      account_id = earlier?.account_id else return true
+      is_director or student?.account_id == account_id or tx.members.get(account_id) is none
+    })
+
+    tx.guard_rule("a new link never cuts off an account that still exists", none_cut_off)
+
     own_attempts = attempts.all_changes(before.attempts, (id, _, attempt) => {
       (is_staff or before.entry_of(tx.user_id) == id)
         and (attempt is none or attempt?.caller_id == tx.user_id)
     })
 
-    tx.guard_rule("only staff or the student note an outcome, in their own name", own_attempts)
+    kept_attempts =
+      tx.keeps_rule("only staff or the student note an outcome, in their own name", own_attempts)
+    proved require kept_attempts
 
     only_own_reply = own_replies.all_changes(before.own_replies, (id, _, _) => id == tx.user_id)
     kept_own_replies =
@@ -191,11 +219,52 @@ pub State is saved_state.Stored {
       tx.keeps_rule("only staff record a call, and never over a student's own reply", may_record)
     proved require kept_phone_replies
 
+    is_withdrawn = own_replies.all_changes(before.own_replies, (account_id, _, reply) => {
+      student_id = after.entry_of(account_id) else return true
+      reply is not none
+        or (not phone_replies.has(student_id) and attempts.get(student_id)?.outcome == :declined)
+    })
+
+    kept_withdrawn = tx.keeps_rule(
+      "a student who deletes their reply has declined, and no call counts for them",
+      is_withdrawn,
+    )
+    proved require kept_withdrawn
+
     nothing_left = students.all_changes(before.students, (id, _, student) => {
       student is not none or not (phone_replies.has(id) or attempts.has(id))
     })
 
-    tx.guard_rule("a removed student's calls are deleted too", nothing_left)
+    kept_nothing_left = tx.keeps_rule("a removed student's calls are deleted too", nothing_left)
+    proved require kept_nothing_left
+  }
+
+  // These run after every change too, and a new release tests them on the rows that it starts with.
+  fn invariants(before: State, after: State, edit checks: saved_state.Checks) {
+    State { students, own_replies, phone_replies, .. } = after
+
+    // Otherwise one reply would count for two entries.
+    one_entry_each = students.all_changes(before.students, (_, earlier, student) => {
+      account_id = student?.account_id else return true
+      earlier?.account_id == account_id or students.count_by(it => it.account, account_id) <= 1
+    })
+
+    kept_one_entry_each = checks.keeps_rule("an account has at most one entry", one_entry_each)
+    proved require kept_one_entry_each
+
+    // A reply that was saved under another id would be hidden from its student.
+    are_owned = own_replies.all_changes(
+      before.own_replies,
+      (id, _, reply) => reply is none or reply?.owner == id,
+    )
+      and phone_replies.all_changes(
+        before.phone_replies,
+        (id, _, reply) => reply is none or reply?.owner == id,
+      )
+    kept_owners = checks.keeps_rule("a reply is saved under its owner", are_owned)
+    proved require kept_owners
+
+    checks.guard_rule("the survey has at most ten obstacles", after.asked_count() <= max_obstacles)
   }
 }
 

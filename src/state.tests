@@ -23,45 +23,67 @@ fn reply_of(owner: Str, ticked: [Text]) -> Private<Reply> {
   })
 }
 
-// Ana has replied herself, and Caio has replied by phone.
+// Ana has replied herself, after a call. Caio has replied by phone. Bia has an account, and no
+// reply.
 fn sample_state() -> State {
   var sample = State {}
   sample.obstacles.insert("fare", obstacle("Fare"))
   sample.students.insert("caio", entry("Caio", none))
   sample.students.insert("ana-entry", entry("Ana", "ana"))
+  sample.students.insert("bia-entry", entry("Bia", "bia"))
+  sample.names.insert("bia", "Bia")
   sample.own_replies.insert("ana", reply_of("ana", ["fare"]))
+  sample.phone_replies.insert("ana-entry", reply_of("ana-entry", ["fare"]))
   sample.phone_replies.insert("caio", reply_of("caio", ["fare"]))
   sample
 }
 
-fn is_allowed(user_id: Str, make_edit: fn(edit State)) -> Bool {
+// The name of the first rule that an edit breaks.
+fn broken_by(user_id: Str, make_edit: fn(edit State)) -> Text? {
   before = sample_state()
   var after = copy before
   var tx = saved_state.fake_tx(user_id, Moment.epoch(), role_of(user_id).rank())
   make_edit(edit after)
   saved_state.run_rules(before, after, edit tx)
-  tx.broken_rule is none
+  tx.broken_rule.map(error => "{error.text()}")
+}
+
+fn is_allowed(user_id: Str, make_edit: fn(edit State)) -> Bool {
+  broken_by(user_id, make_edit) is none
+}
+
+// Rules overlap, so a test says some words of the one that it means. Another could hide its loss.
+fn breaks(words: Str, user_id: Str, make_edit: fn(edit State)) -> Bool {
+  broken_by(user_id, make_edit)?.contains(words) == true
 }
 
 test "only staff can set someone else's name" {
   expect is_allowed(each("ana", "vera"), db => db.names.put("ana", "Ana"))
-  expect not is_allowed("bia", db => db.names.put("ana", "Ana"))
+  expect breaks("someone else's name", "bia", db => db.names.put("ana", "Ana"))
 }
 
 test "only its owner sets an account's phone number" {
   expect is_allowed("ana", db => db.phones.put("ana", "3222-1000"))
-  expect not is_allowed("vera", db => db.phones.put("ana", "3222-1000"))
+  expect breaks("phone number", "vera", db => db.phones.put("ana", "3222-1000"))
 }
 
 test "only the director changes the obstacles" {
   expect is_allowed("dora", db => db.obstacles.put("fare", obstacle("Rain")))
   id = each("fare", "new")
-  expect not is_allowed(each("ana", "vera"), db => db.obstacles.put(id, obstacle("Rain")))
+  expect breaks(
+    "changes the obstacles",
+    each("ana", "vera"),
+    db => db.obstacles.put(id, obstacle("Rain")),
+  )
+}
+
+test "an obstacle is never deleted" {
+  expect breaks("never deleted", "dora", db => db.obstacles.remove("fare"))
 }
 
 test "only the director sets the budget" {
   expect is_allowed("dora", db => { db.budget = 5 })
-  expect not is_allowed("vera", db => { db.budget = 5 })
+  expect breaks("the budget", "vera", db => { db.budget = 5 })
 }
 
 fn add_obstacles(edit db: State, count: Int) {
@@ -70,7 +92,15 @@ fn add_obstacles(edit db: State, count: Int) {
 
 test "the survey never has more than ten obstacles" {
   expect is_allowed("dora", db => add_obstacles(edit db, 9))
-  expect not is_allowed("dora", db => add_obstacles(edit db, 10))
+  expect breaks("past ten", "dora", db => add_obstacles(edit db, 10))
+}
+
+test "a survey that already has eleven obstacles isn't let through" {
+  var db = sample_state()
+  add_obstacles(edit db, 10)
+  var tx = saved_state.fake_tx("dora", Moment.epoch(), Role.director.rank())
+  saved_state.run_rules(db, db, edit tx)
+  expect tx.broken_rule?.text() == "the survey has at most ten obstacles"
 }
 
 fn remove_caio(edit db: State) {
@@ -79,40 +109,119 @@ fn remove_caio(edit db: State) {
 }
 
 test "a removed student's calls are deleted too" {
-  expect not is_allowed("dora", db => db.students.remove("caio"))
+  expect breaks("calls are deleted", "dora", db => db.students.remove("caio"))
 }
 
 test "only staff keep the list, and only the director removes from it" {
   expect is_allowed("vera", db => db.students.put("new", entry("Eva", none)))
-  expect not is_allowed("ana", db => db.students.put("new", entry("Eva", none)))
+  expect breaks("keep the list", "ana", db => db.students.put("new", entry("Eva", none)))
   expect is_allowed("dora", db => remove_caio(edit db))
-  expect not is_allowed("vera", db => remove_caio(edit db))
+  expect breaks("keep the list", "vera", db => remove_caio(edit db))
 }
 
 test "only a student can enter, change or delete their own reply" {
   expect is_allowed("ana", db => db.own_replies.put("ana", reply_of("ana", [])))
   other = each("bia", "vera", "dora")
-  expect not is_allowed(other, db => db.own_replies.put("ana", reply_of("ana", [])))
-  expect not is_allowed(other, db => db.own_replies.put("eva", reply_of("eva", [])))
-  expect not is_allowed(other, db => db.own_replies.remove("ana"))
+  expect breaks(
+    "enter, change or delete",
+    other,
+    db => db.own_replies.put("ana", reply_of("ana", [])),
+  )
+  expect breaks(
+    "enter, change or delete",
+    other,
+    db => db.own_replies.put("eva", reply_of("eva", [])),
+  )
+  expect breaks("enter, change or delete", other, db => db.own_replies.remove("ana"))
 }
 
 test "only the director changes the entry of a student who replied" {
   expect is_allowed("dora", db => db.students.put("ana-entry", entry("Ana", none)))
   expect not is_allowed("vera", db => db.students.put("ana-entry", entry("Ana", none)))
+  expect breaks("who replied", "vera", db => db.students.put("ana-entry", entry("Eva", "ana")))
 }
 
 test "only staff record a call, and never over a student's own reply" {
   expect is_allowed("vera", db => db.phone_replies.put("caio", reply_of("caio", [])))
-  expect not is_allowed("ana", db => db.phone_replies.put("caio", reply_of("caio", [])))
-  expect not is_allowed("ana", db => db.phone_replies.remove("caio"))
+  expect breaks("record a call", "ana", db => db.phone_replies.put("caio", reply_of("caio", [])))
+  expect breaks("record a call", "ana", db => db.phone_replies.remove("caio"))
   id = each("ana-entry", "nobody")
-  expect not is_allowed(each("vera", "dora"), db => db.phone_replies.put(id, reply_of(id, [])))
+  expect breaks(
+    "record a call",
+    each("vera", "dora"),
+    db => db.phone_replies.put(id, reply_of(id, [])),
+  )
 }
 
 test "only staff or the student note an outcome, in their own name" {
   caller_id = each("vera", "ana")
   attempt = Attempt { outcome: :declined, caller_id, at: Moment.epoch() }
   expect is_allowed(caller_id, db => db.attempts.put("caio", attempt)) == (caller_id == "vera")
-  expect not is_allowed("dora", db => db.attempts.put("caio", attempt))
+  expect breaks("an outcome", "dora", db => db.attempts.put("caio", attempt))
+}
+
+fn attempt_by(caller_id: Str, outcome: CallOutcome) -> Attempt {
+  Attempt { outcome, caller_id, at: Moment.epoch() }
+}
+
+test "only the director undoes a match, even of a student who hasn't replied" {
+  account_id: Text? = each(none, some("eva"))
+  expect is_allowed("dora", db => db.students.put("bia-entry", entry("Bia", account_id)))
+  expect breaks(
+    "undoes a match",
+    "vera",
+    db => db.students.put("bia-entry", entry("Bia", account_id)),
+  )
+  expect is_allowed("vera", db => db.students.put("bia-entry", entry("Beatriz", "bia")))
+}
+
+fn send_new_link(edit db: State) {
+  db.names.remove("bia")
+  db.students.put("bia-entry", entry("Bia", "new"))
+  db.attempts.put("bia-entry", attempt_by("vera", :link_sent))
+}
+
+test "a volunteer only replaces a match with a new link, and deletes the old account" {
+  expect is_allowed("vera", db => send_new_link(edit db))
+  left_out = each("the link", "the new account", "the deletion")
+  expect breaks("undoes a match", "vera", db => {
+    send_new_link(edit db)
+    match left_out {
+      "the link" => db.attempts.remove("bia-entry")
+      "the new account" => db.students.put("bia-entry", entry("Bia", none))
+      else => db.names.put("bia", "Bia")
+    }
+  })
+}
+
+test "a new link never cuts off an account that still exists" {
+  var tx = saved_state.fake_tx("vera", Moment.epoch(), Role.volunteer.rank())
+  bia = members.add_account(edit tx, "bia@example.com", members.no_password(), database).to_member()
+  var before = sample_state()
+  before.students.put("bia-entry", entry("Bia", bia.id))
+  var after = copy before
+  send_new_link(edit after)
+  saved_state.run_rules(before, after, edit tx)
+  expect tx.broken_rule?.text() == "a new link never cuts off an account that still exists"
+}
+
+test "a student who deletes their reply has declined, and no call counts for them" {
+  (erases_call, declines) = (each(true, false), each(true, false))
+  is_accepted = is_allowed("ana", db => {
+    db.own_replies.remove("ana")
+    if erases_call { db.phone_replies.remove("ana-entry") }
+    if declines { db.attempts.put("ana-entry", attempt_by("ana", :declined)) }
+  })
+
+  expect is_accepted == (erases_call and declines)
+}
+
+test "an account has at most one entry" {
+  expect is_allowed("dora", db => db.students.put("caio", entry("Caio", "eva")))
+  expect breaks("one entry", "dora", db => db.students.put("caio", entry("Caio", "ana")))
+}
+
+test "a reply is saved under its owner" {
+  expect breaks("its owner", "ana", db => db.own_replies.put("ana", reply_of("bia", [])))
+  expect breaks("its owner", "vera", db => db.phone_replies.put("caio", reply_of("vera", [])))
 }

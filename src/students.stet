@@ -81,6 +81,11 @@ pub data Added { added: Int = 0, already_listed: Int = 0 }
 export mutation add(_: Staff, edit db: State, edit tx: Tx, lines: Text) -> Added {
   var counts = Added {}
   for contact in pasted_list.contacts(lines) {
+    // A pasted list matches nobody.
+    invariant every id: Text {
+      db.students.row(id)?.account_id == (old db).students.row(id)?.account_id
+    }
+
     if id_with_contact(db, contact) is none {
       db.students.insert(tx.new_id(), Student { contact })
       counts.added += 1
