@@ -22,19 +22,52 @@ pub fn includes(chosen: Combination, position: Int) -> Bool {
 // ## What a plan means
 
 // A student can return only when every obstacle that they ticked is removed.
-spec fn can_return(answers: Answers, menu: Menu, chosen: Combination) -> Bool {
+pub spec fn can_return(answers: Answers, menu: Menu, chosen: Combination) -> Bool {
   answers.other.is_empty() and every id in answers.ticked {
     position_of(menu, id) is some(position) and includes(chosen, position)
   }
 }
 
-spec fn freed_by(replies: [Answers], menu: Menu, chosen: Combination) -> Int {
+pub spec fn freed_by(replies: [Answers], menu: Menu, chosen: Combination) -> Int {
   replies.count(answers => can_return(answers, menu, chosen))
 }
 
-spec fn price_of(menu: Menu, chosen: Combination) -> Int {
+pub spec fn price_of(menu: Menu, chosen: Combination) -> Int {
   range_list(0, menu.size)
     .sum(position => if includes(chosen, position) { menu.get(position)?.cost else 0 } else { 0 })
+}
+
+// Its changes are on the menu, and its figures are theirs.
+pub spec fn is_true(plan: Plan, replies: [Answers], menu: Menu) -> Bool {
+  plan.chosen < (1 << menu.size)
+    and plan.cost == price_of(menu, plan.chosen)
+    and plan.freed == freed_by(replies, menu, plan.chosen)
+}
+
+// More students win, then the lower cost, then fewer changes, and then doing without the change
+// that's last on the menu.
+pub spec fn is_as_good(plan: Plan, freed: Int, cost: Int, chosen: Combination) -> Bool {
+  if plan.freed != freed { return plan.freed > freed }
+  if plan.cost != cost { return plan.cost < cost }
+  if plan.chosen.count_ones() != chosen.count_ones() {
+    return plan.chosen.count_ones() < chosen.count_ones()
+  }
+
+  plan.chosen <= chosen
+}
+
+pub spec fn is_best(plan: Plan, replies: [Answers], menu: Menu, budget: Int) -> Bool {
+  is_true(plan, replies, menu) and plan.cost <= budget and every other: Combination {
+    if other < (1 << menu.size) and price_of(menu, other) <= budget {
+      is_as_good(plan, freed_by(replies, menu, other), price_of(menu, other), other)
+    }
+  }
+}
+
+// The ties leave no choice, so whoever asks for the best plan gets the same one.
+pub proof fn only_one_is_best(a: Plan, b: Plan, replies: [Answers], menu: Menu, budget: Int) {
+  require is_best(a, replies, menu, budget), is_best(b, replies, menu, budget)
+  claim a == b
 }
 
 // ## Working out every plan
@@ -84,13 +117,13 @@ fn cost_of(menu: Menu, chosen: Combination) -> Int {
 }
 
 // Each combination's plan is at the position that its bits spell.
+spec fn are_all_plans(plans: [Plan], replies: [Answers], menu: Menu) -> Bool {
+  plans.size == 1 << menu.size
+    and every at, plan in plans { plan.chosen == at and is_true(plan, replies, menu) }
+}
+
 fn all_plans(replies: [Answers], menu: Menu) -> List<Plan> {
-  claim result.size == 1 << menu.size
-  claim every at, plan in result {
-    plan.chosen == at
-      and plan.cost == price_of(menu, plan.chosen)
-      and plan.freed == freed_by(replies, menu, plan.chosen)
-  }
+  claim are_all_plans(result, replies, menu)
 
   all_needs = replies.map(answers => needs_of(answers, menu))
   var plans = List<Plan>()
@@ -108,13 +141,35 @@ fn all_plans(replies: [Answers], menu: Menu) -> List<Plan> {
 // Lower is better. Counting the changes keeps a free one that helps nobody out of the plan.
 fn rank(plan: Plan) -> (Int, Int, Int) { (-plan.freed, plan.cost, plan.chosen.count_ones()) }
 
-fn best_within(plans: [Plan], budget: Int) -> Plan? {
-  claim if result is some(best) { plans.has(best) and best.cost <= budget }
-  claim every plan in plans {
-    if plan.cost <= budget {
-      result is some(best)
-        and (best.freed > plan.freed or (best.freed == plan.freed and best.cost <= plan.cost))
+spec fn leads(best: Plan, plans: [Plan], budget: Int) -> Bool {
+  plans.has(best) and best.cost <= budget and every plan in plans {
+    if plan.cost <= budget { is_as_good(best, plan.freed, plan.cost, plan.chosen) }
+  }
+}
+
+proof fn the_leader_is_best(
+  best: Plan,
+  plans: [Plan],
+  replies: [Answers],
+  menu: Menu,
+  budget: Int,
+) {
+  require are_all_plans(plans, replies, menu), leads(best, plans, budget)
+  claim is_best(best, replies, menu, budget)
+
+  prove every other: Combination {
+    if other < (1 << menu.size) {
+      plans[other].chosen == other and is_true(plans[other], replies, menu)
     }
+  }
+}
+
+fn best_within(plans: [Plan], budget: Int) -> Plan? {
+  proved require every at, plan in plans { plan.chosen == at }
+  claim if result is some(best) {
+    leads(best, plans, budget)
+  } else {
+    every plan in plans { plan.cost > budget }
   }
 
   var best: Plan? = none
@@ -140,7 +195,12 @@ pub fn best_plan(replies: [Answers], menu: Menu, budget: Centavos) -> Plan {
     }
   }
 
-  best_within(all_plans(replies, menu), budget) else panic("changing nothing costs nothing")
+  claim is_best(result, replies, menu, budget)
+
+  plans = all_plans(replies, menu)
+  best = best_within(plans, budget) else panic("changing nothing costs nothing")
+  proof the_leader_is_best(best, plans, replies, menu, budget)
+  best
 }
 
 pub fn with_one_more(replies: [Answers], menu: Menu, chosen: Combination, position: Int) -> Plan {
@@ -159,9 +219,39 @@ pub fn with_one_more(replies: [Answers], menu: Menu, chosen: Combination, positi
 
 // Every plan that's the best for some budget, from the cheapest up.
 pub fn ladder(replies: [Answers], menu: Menu) -> List<Plan> {
+  // It starts from nothing, and each step costs more and frees more than the one before.
+  claim result.first()?.cost == 0
+  claim every at in 1..result.size {
+    result[at - 1].cost < result[at].cost and result[at - 1].freed < result[at].freed
+  }
+
+  // A step is the best plan for every budget from its own cost up to the next step's.
+  claim every at, step in result {
+    is_best(
+      step,
+      replies,
+      menu,
+      if result.get(at + 1) is some(next) { next.cost - 1 } else { Int.max_value() },
+    )
+  }
+
   plans = all_plans(replies, menu)
   var steps = List<Plan>(), budget = Int.max_value()
   while best_within(plans, budget) is some(best) {
+    invariant budget == if steps.last() is some(last) { last.cost - 1 } else { Int.max_value() }
+    invariant every at, step in steps {
+      step.cost >= 0
+        and is_best(
+          step,
+          replies,
+          menu,
+          if at > 0 { steps[at - 1].cost - 1 } else { Int.max_value() },
+        )
+    }
+
+    invariant every at in 1..steps.size { steps[at].freed < steps[at - 1].freed }
+
+    proof the_leader_is_best(best, plans, replies, menu, budget)
     steps.push(best)
     budget = best.cost - 1
   }
