@@ -4,6 +4,7 @@ import calls { Edit }
 import server/backend { Staff, Tx }
 import ../share/survey { Amount, Answers, Reais }
 import ./access
+import ./best_choice { Choice }
 import ./planner { Menu, Plan }
 import ./state { Obstacle, State }
 
@@ -27,9 +28,7 @@ pub data Report {
 }
 
 export query report(staff: Staff, db: State) -> Report {
-  respondents = access.respondents(db, staff)
-  (replies, menu) = (respondents.map(it => it.reply.answers), menu_of(db))
-  best = planner.best_plan(replies, menu, db.budget.units)
+  Choice { respondents, replies, menu, best } = best_choice.work_out(db, staff)
   asked = db.obstacles.all_with_key(it => it.is_asked, true).to_map()
   Report {
     budget: db.budget,
@@ -48,17 +47,6 @@ export mutation set_budget(_: Staff, edit db: State, edit tx: Tx, change: Edit<A
   access.check_director(tx.role)
   db.budget = change.over(db.budget)
   db.budget
-}
-
-// A plan can only remove an obstacle that's on the survey and has a cost.
-pub fn menu_of(db: State) -> Menu {
-  var changes = List<planner.Change>()
-  for row in db.obstacles.all_with_key(it => it.is_asked, true) {
-    cost = row.value().cost else continue
-    changes.push(planner.Change { obstacle_id: row.key(), cost: cost.units })
-  }
-
-  changes
 }
 
 pub fn proposal(db: State, menu: Menu, plan: Plan) -> Proposal {

@@ -72,7 +72,7 @@ pub proof fn only_one_is_best(a: Plan, b: Plan, replies: [Answers], menu: Menu, 
 
 // ## Working out every plan
 
-fn position_of(menu: Menu, id: Str) -> Int? {
+pub fn position_of(menu: Menu, id: Str) -> Int? {
   claim if result is some(position) {
     0 <= position < menu.size and menu[position].obstacle_id == id
   } else {
@@ -201,6 +201,18 @@ pub fn best_plan(replies: [Answers], menu: Menu, budget: Centavos) -> Plan {
   best = best_within(plans, budget) else panic("changing nothing costs nothing")
   proof the_leader_is_best(best, plans, replies, menu, budget)
   best
+}
+
+pub proof fn one_more_adds_its_cost(menu: Menu, chosen: Combination, position: Int) {
+  require 0 <= position < menu.size
+
+  spec larger = chosen | (1 << position)
+  claim every other in 0..max_obstacles {
+    includes(larger, other) == (includes(chosen, other) or other == position)
+  }
+
+  claim price_of(menu, larger)
+    == price_of(menu, chosen) + if includes(chosen, position) { 0 } else { menu[position].cost }
 }
 
 pub fn with_one_more(replies: [Answers], menu: Menu, chosen: Combination, position: Int) -> Plan {

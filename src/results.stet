@@ -2,6 +2,7 @@
 import fields
 import server/backend { Staff }
 import ./access { Respondent }
+import ./best_choice { Choice }
 import ./plan
 import ./planner
 import ./state { Contact, State }
@@ -22,9 +23,7 @@ pub data Outcome {
 pub data Results { tallies: List<Tally>, outcomes: List<Outcome> }
 
 export query get(staff: Staff, db: State) -> Results {
-  respondents = access.respondents(db, staff)
-  menu = plan.menu_of(db)
-  best = planner.best_plan(respondents.map(it => it.reply.answers), menu, db.budget.units)
+  Choice { respondents, menu, best, .. } = best_choice.work_out(db, staff)
   tallies = tallies_of(db, respondents, plan.proposal(db, menu, best))
   outcomes = respondents.map(respondent => {
     answers = respondent.reply.answers

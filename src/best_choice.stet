@@ -1,0 +1,103 @@
+// Gives the planner the saved replies, costs and budget. Every screen that shows the plan gets it
+// from here.
+//
+// The spec functions say what a plan means in terms of saved rows and obstacles' ids. They share
+// nothing with the planner, so a claim that uses them would notice a slip in its bits.
+part proofs/best_choice
+
+import server/backend { Staff }
+import ../share/survey { Answers }
+import ./access { Respondent, counted }
+import ./planner { Change, Combination, Menu, Plan }
+import ./roles { Role }
+import ./state { State }
+
+// ## What removing some obstacles would do
+
+// In centavos. A plan can only remove an obstacle that's on the survey and has a cost.
+pub spec fn saved_cost(db: State, id: Text) -> Int? {
+  obstacle = try db.obstacles.row(id)
+  if obstacle.is_asked { obstacle.cost?.units } else { none }
+}
+
+pub spec fn price_of(db: State, removed: [Text]) -> Int {
+  removed.sum(id => saved_cost(db, id) else 0)
+}
+
+pub spec fn is_freed(answers: Answers, removed: [Text]) -> Bool {
+  answers.other.is_empty() and every id in answers.ticked { removed.has(id) }
+}
+
+pub spec fn freed_by(db: State, removed: [Text]) -> Int {
+  counted(db).count(it => is_freed(it.reply.answers, removed))
+}
+
+// Nothing that the budget can pay for frees more students, or as many for less.
+pub spec fn is_unbeaten(db: State, freed: Int, cost: Int, budget: Int) -> Bool {
+  every other: List<Text> {
+    if (every id in other { saved_cost(db, id) is not none }) and price_of(db, other) <= budget {
+      freed_by(db, other) < freed or (freed_by(db, other) == freed and price_of(db, other) >= cost)
+    }
+  }
+}
+
+// ## The planner's input
+
+// It has each obstacle that can be removed, once and at its saved cost, with the oldest first.
+pub spec fn is_menu(db: State, menu: Menu) -> Bool {
+  (every change in menu { saved_cost(db, change.obstacle_id) == change.cost })
+    and (every id: Text {
+      if saved_cost(db, id) is not none {
+        any change in menu { change.obstacle_id == id }
+      }
+    })
+    and every later in 0..menu.size {
+      every earlier in 0..later { menu[earlier].obstacle_id < menu[later].obstacle_id }
+    }
+}
+
+fn menu_of(db: State) -> Menu {
+  claim is_menu(db, result)
+
+  var changes = List<Change>()
+  for (id, obstacle) in db.obstacles.all().to_list() {
+    if obstacle.is_asked and obstacle.cost is some(cost) {
+      changes.push(Change { obstacle_id: id, cost: cost.units })
+    }
+  }
+
+  changes
+}
+
+pub data Choice { respondents: List<Respondent>, replies: List<Answers>, menu: Menu, best: Plan }
+
+pub spec fn are_replies(db: State, replies: [Answers]) -> Bool {
+  replies == counted(db).map(it => it.reply.answers)
+}
+
+pub fn work_out(db: State, staff: Staff) -> Choice {
+  claim succeeds == (staff.role >= Role.director.rank())
+  claim if succeeds {
+    result.respondents == counted(db)
+      and are_replies(db, result.replies)
+      and is_menu(db, result.menu)
+      and planner.is_best(result.best, result.replies, result.menu, db.budget.units)
+  }
+
+  claim if succeeds {
+    is_unbeaten(db, result.best.freed, result.best.cost, db.budget.units)
+  }
+
+  respondents = access.respondents(db, staff)
+  (replies, menu) = (respondents.map(it => it.reply.answers), menu_of(db))
+  best = planner.best_plan(replies, menu, db.budget.units)
+  proof the_best_is_unbeaten(db, replies, menu, best, db.budget.units)
+  Choice { respondents, replies, menu, best }
+}
+
+// Whether a combination's bits and a list of ids name the same obstacles.
+pub spec fn stands_for(menu: Menu, chosen: Combination, removed: [Text]) -> Bool {
+  every id: Text {
+    removed.has(id) == (planner.position_of(menu, id) is some(at) and planner.includes(chosen, at))
+  }
+}
