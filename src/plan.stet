@@ -2,10 +2,13 @@
 // never out of date.
 import calls { Edit }
 import server/backend { Staff, Tx }
-import ../share/survey { Amount, Answers, Reais }
-import ./access
-import ./best_choice { Choice }
-import ./planner { Menu, Plan }
+import ../share/survey { Amount, Answers, Reais, max_obstacles }
+import ./access { counted }
+import ./best_choice {
+  Choice, are_replies, freed_by, is_menu, is_unbeaten, price_of, saved_cost, stands_for,
+}
+import ./planner { Combination, Menu, Plan }
+import ./roles { Role }
 import ./state { Obstacle, State }
 
 pub data Change { key id: Text, remedy: Text, obstacle: Text, cost: Reais }
@@ -27,20 +30,112 @@ pub data Report {
   unpriced: List<Text>,
 }
 
+// ## What the figures mean
+
+pub spec fn ids_of(proposal: Proposal) -> List<Text> { proposal.changes.map(change => change.id) }
+
+// It can be made, and is shown with its obstacle's saved words and cost.
+spec fn is_as_saved(db: State, change: Change) -> Bool {
+  saved_cost(db, change.id) == change.cost.units
+    and db.obstacles.row(change.id) is some(saved)
+    and change.obstacle == saved.name
+    and change.remedy == saved.remedy
+}
+
+// Its figures are those of the changes that it lists, and the budget can't do better.
+pub spec fn is_best_for(db: State, proposal: Proposal, budget: Int) -> Bool {
+  proposal.changes.size <= max_obstacles
+    and (every change in proposal.changes { is_as_saved(db, change) })
+    and proposal.freed == freed_by(db, ids_of(proposal))
+    and proposal.cost.units == price_of(db, ids_of(proposal))
+    and proposal.cost.units <= budget
+    and is_unbeaten(db, proposal.freed, proposal.cost.units, budget)
+}
+
+// Each row is the best for every budget from its own cost up to the next row's.
+spec fn is_ladder(db: State, rows: [Proposal]) -> Bool {
+  rows.first()?.cost.units == 0
+    and (every at in 1..rows.size {
+      rows[at - 1].cost < rows[at].cost and rows[at - 1].freed < rows[at].freed
+    })
+    and every at, row in rows {
+      is_best_for(
+        db,
+        row,
+        if rows.get(at + 1) is some(next) { next.cost.units - 1 } else { Int.max_value() },
+      )
+    }
+}
+
+spec fn is_addition_to(db: State, best: Proposal, addition: Addition) -> Bool {
+  Addition { change, gain, shortfall } = addition
+  is_as_saved(db, change)
+    and not ids_of(best).has(change.id)
+    and gain == freed_by(db, ids_of(best) + [change.id]) - best.freed
+    and shortfall.units == max(0, best.cost.units + change.cost.units - db.budget.units)
+}
+
+// There's one for each change that the plan leaves out, and those that help the most come first.
+spec fn are_additions_to(db: State, best: Proposal, additions: [Addition]) -> Bool {
+  (every addition in additions { is_addition_to(db, best, addition) })
+    and (every id: Text {
+      if saved_cost(db, id) is not none and not ids_of(best).has(id) {
+        any addition in additions { addition.change.id == id }
+      }
+    })
+    and (every i, a in additions {
+      every j, b in additions { i == j or a.change.id != b.change.id }
+    })
+    and every at in 1..additions.size { additions[at - 1].gain >= additions[at].gain }
+}
+
+// The harm to avoid is a change that's said to lose students, or to gain some for no more money.
+pub proof fn a_gain_takes_more_money(db: State, best: Proposal, addition: Addition) {
+  require is_best_for(db, best, db.budget.units), is_addition_to(db, best, addition)
+  claim addition.gain == 0 or (addition.gain > 0 and addition.shortfall > 0)
+
+  spec larger = ids_of(best) + [addition.change.id]
+  prove freed_by(db, larger) >= best.freed
+  prove every id in larger { saved_cost(db, id) is not none }
+  prove price_of(db, larger) == best.cost.units + addition.change.cost.units
+}
+
+// ## Working them out
+
 export query report(staff: Staff, db: State) -> Report {
+  claim succeeds == (staff.role >= Role.director.rank())
+  claim if succeeds {
+    result.budget == db.budget and is_best_for(db, result.best, db.budget.units)
+  }
+
+  claim if succeeds { are_additions_to(db, result.best, result.additions) }
+  claim if succeeds { is_ladder(db, result.other_budgets) }
+  claim if succeeds { result.replied == counted(db).size }
+  claim if succeeds { result.already_free == freed_by(db, []) }
+  claim if succeeds {
+    result.out_of_reach == counted(db).count(it => is_out_of_reach(db, it.reply.answers))
+  }
+
   Choice { respondents, replies, menu, best } = best_choice.work_out(db, staff)
   asked = db.obstacles.all_with_key(it => it.is_asked, true).to_map()
+  shown = proposal(db, menu, best)
+  proof best_choice.both_free_the_same(db, replies, menu, best.chosen, ids_of(shown))
+  proof both_ends_are_counted(db, replies, menu)
   Report {
     budget: db.budget,
-    best: proposal(db, menu, best),
-    additions: additions(db, replies, menu, best),
-    other_budgets: planner.ladder(replies, menu).map(step => proposal(db, menu, step)),
+    best: shown,
+    additions: additions(db, replies, menu, best.chosen, shown),
+    other_budgets: other_budgets(db, replies, menu),
     replied: replies.size,
     already_free: replies.count(answers => answers == Answers {}),
     out_of_reach: replies.count(answers => planner.needs_of(answers, menu) is none),
     not_asked_all: respondents.count(it => asked.any((id, _) => not it.reply.covers(id))),
     unpriced: asked.values().filter(it => it.cost is none).map(it => Text(it.name)),
   }
+}
+
+spec fn is_out_of_reach(db: State, answers: Answers) -> Bool {
+  not answers.other.is_empty() or any id in answers.ticked { saved_cost(db, id) is none }
 }
 
 export mutation set_budget(_: Staff, edit db: State, edit tx: Tx, change: Edit<Amount>) -> Amount {
@@ -50,6 +145,13 @@ export mutation set_budget(_: Staff, edit db: State, edit tx: Tx, change: Edit<A
 }
 
 pub fn proposal(db: State, menu: Menu, plan: Plan) -> Proposal {
+  proved require is_menu(db, menu)
+  claim result.changes.size <= menu.size
+  claim every change in result.changes { is_as_saved(db, change) }
+  claim stands_for(menu, plan.chosen, ids_of(result))
+  claim price_of(db, ids_of(result)) == planner.price_of(menu, plan.chosen)
+  claim result.cost.units == plan.cost and result.freed == plan.freed
+
   var changes = List<Change>()
   for position, change in menu {
     if planner.includes(plan.chosen, position) { changes.push(described(db, change)) }
@@ -58,12 +160,64 @@ pub fn proposal(db: State, menu: Menu, plan: Plan) -> Proposal {
   Proposal { changes, cost: Reais.units(plan.cost), freed: plan.freed }
 }
 
-// Those that would help the most come first.
-fn additions(db: State, replies: [Answers], menu: Menu, best: Plan) -> List<Addition> {
+fn other_budgets(db: State, replies: [Answers], menu: Menu) -> List<Proposal> {
+  proved require are_replies(db, replies), is_menu(db, menu)
+  claim is_ladder(db, result)
+
+  steps = planner.ladder(replies, menu)
+  rows = steps.map(step => proposal(db, menu, step))
+  prove every at, row in rows {
+    is_best_for(
+      db,
+      row,
+      if rows.get(at + 1) is some(next) { next.cost.units - 1 } else { Int.max_value() },
+    )
+  } by {
+    spec limit = if steps.get(at + 1) is some(next) { next.cost - 1 } else { Int.max_value() }
+    best_choice.both_free_the_same(db, replies, menu, steps[at].chosen, ids_of(row))
+    best_choice.the_best_is_unbeaten(db, replies, menu, steps[at], limit)
+  }
+
+  rows
+}
+
+fn additions(
+  db: State,
+  replies: [Answers],
+  menu: Menu,
+  chosen: Combination,
+  best: Proposal,
+) -> List<Addition> {
+  proved require are_replies(db, replies), is_menu(db, menu), stands_for(menu, chosen, ids_of(best))
+  proved require best.cost.units == planner.price_of(menu, chosen)
+  claim are_additions_to(db, best, result)
+
   var found = List<Addition>()
   for position, change in menu {
-    if planner.includes(best.chosen, position) { continue }
-    larger = planner.with_one_more(replies, menu, best.chosen, position)
+    invariant every addition in found { is_addition_to(db, best, addition) }
+    invariant every addition in found {
+      any earlier in menu[..position] { earlier.obstacle_id == addition.change.id }
+    }
+
+    invariant every earlier in menu[..position] {
+      ids_of(best).has(earlier.obstacle_id)
+        or any addition in found { addition.change.id == earlier.obstacle_id }
+    }
+
+    invariant every i, a in found {
+      every j, b in found { i == j or a.change.id != b.change.id }
+    }
+
+    prove planner.position_of(menu, change.obstacle_id) == position
+    if planner.includes(chosen, position) { continue }
+    larger = planner.with_one_more(replies, menu, chosen, position)
+    proof best_choice.both_free_the_same(
+      db,
+      replies,
+      menu,
+      larger.chosen,
+      ids_of(best) + [change.obstacle_id],
+    )
     found.push(Addition {
       change: described(db, change),
       gain: larger.freed - best.freed,
@@ -78,4 +232,20 @@ fn described(db: State, change: planner.Change) -> Change {
   id = change.obstacle_id
   Obstacle { name, remedy, .. } = db.obstacles.get(id) else panic("the menu is made of obstacles")
   Change { id, remedy, obstacle: name, cost: Reais.units(change.cost) }
+}
+
+proof fn both_ends_are_counted(db: State, replies: [Answers], menu: Menu) {
+  require are_replies(db, replies), is_menu(db, menu)
+  claim replies.count(answers => answers == Answers {}) == freed_by(db, [])
+  claim replies.count(answers => planner.needs_of(answers, menu) is none)
+    == counted(db).count(it => is_out_of_reach(db, it.reply.answers))
+
+  prove every answers in replies { (answers == Answers {}) == best_choice.is_freed(answers, []) }
+  prove every id: Text {
+    (planner.position_of(menu, id) is none) == (saved_cost(db, id) is none)
+  }
+
+  prove every answers in replies {
+    (planner.needs_of(answers, menu) is none) == is_out_of_reach(db, answers)
+  }
 }

@@ -85,6 +85,8 @@ pub fn position_of(menu: Menu, id: Str) -> Int? {
 // The changes that a student needs, or none if even the whole menu wouldn't be enough.
 pub fn needs_of(answers: Answers, menu: Menu) -> Combination? {
   claim every chosen: Combination { meets(chosen, result) == can_return(answers, menu, chosen) }
+  claim (result is none)
+    == (not answers.other.is_empty() or any id in answers.ticked { position_of(menu, id) is none })
 
   if not answers.other.is_empty() { return none }
   var needs: Combination = 0
@@ -223,8 +225,12 @@ pub fn with_one_more(replies: [Answers], menu: Menu, chosen: Combination, positi
 
   claim result.freed == freed_by(replies, menu, result.chosen)
   claim result.cost == price_of(menu, result.chosen)
+  claim if not includes(chosen, position) {
+    result.cost == price_of(menu, chosen) + menu[position].cost
+  }
 
   larger = chosen | (1 << position)
+  proof one_more_adds_its_cost(menu, chosen, position)
   freed = replies.count(answers => meets(larger, needs_of(answers, menu)))
   Plan { chosen: larger, cost: cost_of(menu, larger), freed }
 }
