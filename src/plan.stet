@@ -116,6 +116,11 @@ export query report(staff: Staff, db: State) -> Report {
     result.out_of_reach == counted(db).count(it => is_out_of_reach(db, it.reply.answers))
   }
 
+  // The list of replies gets its plan in the same way.
+  claim if succeeds and best_choice.work_out(db, staff) returns choice {
+    result.best == proposal(db, choice.menu, choice.best)
+  }
+
   Choice { respondents, replies, menu, best } = best_choice.work_out(db, staff)
   asked = db.obstacles.all_with_key(it => it.is_asked, true).to_map()
   shown = proposal(db, menu, best)

@@ -1,10 +1,12 @@
 // The replies themselves, for the director: who to call back, and what's left for everyone else.
 import fields
 import server/backend { Staff }
-import ./access { Respondent }
-import ./best_choice { Choice }
-import ./plan
-import ./planner
+import ../share/survey { Answers }
+import ./access { Respondent, counted }
+import ./best_choice { Choice, is_freed }
+import ./plan { Proposal, ids_of }
+import ./planner { Combination, Menu }
+import ./roles { Role }
 import ./state { Contact, State }
 
 pub data Tally { key id: Text, obstacle: Text, ticked: Int, only_obstacle: Int, is_removed: Bool }
@@ -22,42 +24,151 @@ pub data Outcome {
 
 pub data Results { tallies: List<Tally>, outcomes: List<Outcome> }
 
-export query get(staff: Staff, db: State) -> Results {
-  Choice { respondents, menu, best, .. } = best_choice.work_out(db, staff)
-  tallies = tallies_of(db, respondents, plan.proposal(db, menu, best))
-  outcomes = respondents.map(respondent => {
-    answers = respondent.reply.answers
-    Outcome {
-      student_id: respondent.student_id,
-      contact: respondent.contact,
-      can_return: planner.meets(best.chosen, planner.needs_of(answers, menu)),
-      remaining: tallies
-        .filter(it => answers.ticked.has(it.id) and not it.is_removed)
-        .map(it => it.obstacle),
-      other: answers.other,
+// ## What the lists mean
+
+spec fn is_outcome_of(
+  db: State,
+  respondent: Respondent,
+  removed: [Text],
+  outcome: Outcome,
+) -> Bool {
+  answers = respondent.reply.answers
+  outcome.student_id == respondent.student_id
+    and outcome.contact == respondent.contact
+    and outcome.can_return == is_freed(answers, removed)
+    and outcome.other == answers.other
+    and (every name in outcome.remaining {
+      any id in answers.ticked { not removed.has(id) and db.obstacles.row(id)?.name == name }
+    })
+    and every id in answers.ticked {
+      if not removed.has(id) and db.obstacles.row(id) is some(saved) {
+        outcome.remaining.has(saved.name)
+      }
     }
-  })
+}
+
+spec fn is_tally(db: State, removed: [Text], tally: Tally) -> Bool {
+  db.obstacles.row(tally.id)?.name == tally.obstacle
+    and tally.is_removed == removed.has(tally.id)
+    and tally.ticked == counted(db).count(it => it.reply.answers.ticked.has(tally.id))
+    and tally.only_obstacle
+      == counted(db).count(it => it.reply.answers == Answers { ticked: [tally.id] })
+}
+
+// No obstacle that someone ticked is left out.
+spec fn are_tallies(db: State, removed: [Text], tallies: [Tally]) -> Bool {
+  (every tally in tallies { is_tally(db, removed, tally) })
+    and every (id, _) in db.obstacles.entries() {
+      if any it in counted(db) { it.reply.answers.ticked.has(id) } {
+        any tally in tallies { tally.id == id }
+      }
+    }
+}
+
+spec fn are_results_of(db: State, best: Proposal, results: Results) -> Bool {
+  results.outcomes.size == counted(db).size
+    and (every at, outcome in results.outcomes {
+      is_outcome_of(db, counted(db)[at], ids_of(best), outcome)
+    })
+    and are_tallies(db, ids_of(best), results.tallies)
+}
+
+// ## Working them out
+
+export query get(staff: Staff, db: State) -> Results {
+  claim succeeds == (staff.role >= Role.director.rank())
+
+  // These are the results of the very plan that the director is shown.
+  claim if succeeds and plan.report(staff, db) returns report {
+    are_results_of(db, report.best, result)
+  }
+
+  Choice { respondents, menu, best, .. } = best_choice.work_out(db, staff)
+  shown = plan.proposal(db, menu, best)
+  tallies = tallies_of(db, respondents, shown)
+  outcomes = respondents.map(it => outcome_of(it, menu, best.chosen, tallies))
+  prove every at, outcome in outcomes {
+    is_outcome_of(db, respondents[at], ids_of(shown), outcome)
+  } by {
+    the_outcome_is_right(db, respondents[at], menu, best.chosen, ids_of(shown), tallies)
+  }
 
   Results { tallies, outcomes }
 }
 
+// The harm to avoid is calling back more students, or fewer, than the plan says could return.
+pub proof fn the_screens_agree(db: State, best: Proposal, results: Results) {
+  require plan.is_best_for(db, best, db.budget.units), are_results_of(db, best, results)
+  claim results.outcomes.count(it => it.can_return) == best.freed
+
+  prove results.outcomes.map(it => it.can_return)
+    == counted(db).map(it => is_freed(it.reply.answers, ids_of(best)))
+}
+
+fn outcome_of(
+  respondent: Respondent,
+  menu: Menu,
+  chosen: Combination,
+  tallies: [Tally],
+) -> Outcome {
+  answers = respondent.reply.answers
+  Outcome {
+    student_id: respondent.student_id,
+    contact: respondent.contact,
+    can_return: planner.meets(chosen, planner.needs_of(answers, menu)),
+    remaining: tallies
+      .filter(it => answers.ticked.has(it.id) and not it.is_removed)
+      .map(it => it.obstacle),
+    other: answers.other,
+  }
+}
+
+proof fn the_outcome_is_right(
+  db: State,
+  respondent: Respondent,
+  menu: Menu,
+  chosen: Combination,
+  removed: [Text],
+  tallies: [Tally],
+) {
+  require best_choice.stands_for(menu, chosen, removed),
+    are_tallies(db, removed, tallies),
+    counted(db).has(respondent)
+  claim if outcome_of(respondent, menu, chosen, tallies) returns outcome {
+    is_outcome_of(db, respondent, removed, outcome)
+  }
+}
+
 // An obstacle that's off the survey is only listed while someone has it ticked.
-fn tallies_of(db: State, respondents: [Respondent], best: plan.Proposal) -> List<Tally> {
+fn tallies_of(db: State, respondents: [Respondent], best: Proposal) -> List<Tally> {
+  proved require respondents == counted(db)
+  claim are_tallies(db, ids_of(best), result)
+
   var tallies = List<Tally>()
-  for row in db.obstacles.all() {
-    (id, obstacle) = (row.key(), row.value())
-    with_it = respondents.map(it => it.reply.answers).filter(answers => answers.ticked.has(id))
-    if with_it.is_empty() and not obstacle.is_asked { continue }
+  for at, (id, obstacle) in db.obstacles.all().to_list() {
+    invariant every tally in tallies { is_tally(db, ids_of(best), tally) }
+    invariant every (earlier, _) in db.obstacles.entries()[..at] {
+      if any it in counted(db) { it.reply.answers.ticked.has(earlier) } {
+        any tally in tallies { tally.id == earlier }
+      }
+    }
+
+    ticked = respondents.count(it => it.reply.answers.ticked.has(id))
+    if ticked == 0 and not obstacle.is_asked { continue }
     tallies.push(Tally {
       id,
       obstacle: obstacle.name,
-      ticked: with_it.size,
-      only_obstacle: with_it.count(
-        answers => answers.ticked.size == 1 and answers.other.is_empty()
-      ),
+      ticked,
+      only_obstacle: respondents.count(it => is_only(id, it.reply.answers)),
       is_removed: best.changes.any(change => change.id == id),
     })
   }
 
   tallies
+}
+
+fn is_only(id: Text, answers: Answers) -> Bool {
+  claim result == (answers == Answers { ticked: [id] })
+
+  answers.ticked.size == 1 and answers.ticked[0] == id and answers.other.is_empty()
 }
