@@ -26,6 +26,11 @@ export mutation save(
   seen: Seen<List<Question>>,
   change: Edit<Answers?>,
 ) -> Answers? {
+  claim if succeeds {
+    access.entered_by(db, tx.user_id) is some(saved)
+      and questions.holds_what_was_sent(saved, access.my_reply(old db, user), change)
+  }
+
   reply = questions.next_reply(db, tx, access.my_reply(db, user), seen, change)
   db.own_replies.put(tx.user_id, Private(tx.user_id, reply))
   reply.answers

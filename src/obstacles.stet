@@ -5,6 +5,7 @@ import unicode
 import server/backend { Staff, Tx }
 import ../share/survey { Amount, max_obstacles }
 import ./access
+import ./roles { Role }
 import ./state { Label, Obstacle, State }
 
 pub data Details { name: Label, remedy: Label, cost: Amount? }
@@ -14,7 +15,13 @@ fn Details.new(saved: Obstacle) -> Details {
   Details { name: saved.name, remedy: saved.remedy, cost: saved.cost }
 }
 
+spec fn is_saved_as(sent: Details, saved: Obstacle) -> Bool {
+  saved.name == sent.name and saved.remedy == sent.remedy and saved.cost == sent.cost
+}
+
 export query list(staff: Staff, db: State) -> List<Listed> {
+  claim succeeds == (staff.role >= Role.director.rank())
+
   access.check_director(staff.role)
   db.obstacles.all().map(row => Listed {
     id: row.key(),
@@ -24,6 +31,10 @@ export query list(staff: Staff, db: State) -> List<Listed> {
 }
 
 export mutation add(_: Staff, edit db: State, edit tx: Tx, details: Details) -> Text {
+  claim if succeeds {
+    db.obstacles.row(result) is some(saved) and saved.is_asked and is_saved_as(details, saved)
+  }
+
   access.check_director(tx.role)
   id = tx.new_id()
   check_room(db)
@@ -40,6 +51,13 @@ export mutation update(
   id: Text,
   change: Edit<Details>,
 ) -> Details {
+  claim if succeeds {
+    (old db).obstacles.row(id) is some(earlier)
+      and db.obstacles.row(id) is some(saved)
+      and is_saved_as(change.over(Details(earlier)), saved)
+      and saved.is_asked == earlier.is_asked
+  }
+
   access.check_director(tx.role)
   saved = find(db, id)
   details = change.over(Details(saved))

@@ -40,6 +40,8 @@ pub data Person {
 pub Person is fields.Fields
 
 export query list(staff: Staff) -> List<Person> {
+  claim if succeeds { staff.role >= Role.director.rank() }
+
   access.check_director(staff.role)
   database.members().list().items.map(member => Person {
     id: member.id,

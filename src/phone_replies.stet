@@ -27,6 +27,12 @@ export mutation record(
   seen: Seen<List<Question>>,
   change: Edit<Answers?>,
 ) -> Answers? {
+  claim if succeeds {
+    access.recorded_for(db, student_id) is some(saved)
+      and questions.holds_what_was_sent(saved, access.recorded_for(old db, student_id), change)
+      and db.phone_replies.differs_only_at((old db).phone_replies, student_id)
+  }
+
   students.check_not_replied(db, students.find(db, student_id))
   reply = questions.next_reply(db, tx, access.phone_reply(db, staff, student_id), seen, change)
   db.phone_replies.put(student_id, Private(student_id, reply))

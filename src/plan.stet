@@ -144,6 +144,10 @@ spec fn is_out_of_reach(db: State, answers: Answers) -> Bool {
 }
 
 export mutation set_budget(_: Staff, edit db: State, edit tx: Tx, change: Edit<Amount>) -> Amount {
+  // It's saved as it was sent, and only refused from someone else or from a screen that's behind.
+  claim succeeds == (tx.role >= Role.director.rank() and change.over((old db).budget) succeeds)
+  claim if succeeds { db.budget == change.over((old db).budget) }
+
   access.check_director(tx.role)
   db.budget = change.over(db.budget)
   db.budget

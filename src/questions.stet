@@ -27,6 +27,14 @@ pub fn Sheet.new(db: State, reply: Reply?) -> Sheet {
   Sheet { questions, answers: reply?.answers }
 }
 
+pub spec fn holds_what_was_sent(reply: Reply, earlier: Reply?, change: Edit<Answers?>) -> Bool {
+  Answers { ticked, other } = reply.answers
+  change.over(earlier?.answers) returns sent
+    and (every id: Text { ticked.has(id) == (sent?.ticked.has(id) == true) })
+    and (every at in 1..ticked.size { ticked[at - 1] < ticked[at] })
+    and other == unicode.trim(sent?.other else "")
+}
+
 // Makes the reply that follows `earlier`. It's refused if the questions or the answers have changed
 // since the form showed them.
 pub fn next_reply(
@@ -36,6 +44,9 @@ pub fn next_reply(
   seen: Seen<List<Question>>,
   change: Edit<Answers?>,
 ) -> Reply {
+  // No tick is lost, added or doubled.
+  claim if succeeds { holds_what_was_sent(result, earlier, change) }
+
   sheet = Sheet(db, earlier)
   seen.check_unchanged(sheet.questions)
   typed = change.over(sheet.answers) else Answers {}
