@@ -55,7 +55,7 @@ pub fn status_of(db: State, id: Str, student: Student, now: Moment) -> Status {
 }
 
 export query list(_: Staff, db: State, now: Now) -> List<Listed> {
-  db.students.all().map(row => Listed(db, row.key(), row.value(), now))
+  db.students.all().to_list().map(((id, student)) => Listed(db, id, student, now))
 }
 
 export query one(_: Staff, db: State, now: Now, id: Text) -> Listed {
