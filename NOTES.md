@@ -8,6 +8,7 @@ The brief is silent on these. Each says what the app does today.
 - **What about an obstacle that isn't on the list?** A student can describe it under "Something else". No plan removes that, so they never count as able to return.
 - **What if two plans tie on students and on cost?** The one with fewer changes wins, and then the one that does without the obstacle that was added last.
 - **May staff read what a student entered?** The director may. A volunteer sees only that the student has replied.
+- **May a volunteer learn that an email address has an account?** Yes, but only by trying to mail a student's link to it. That's refused if the address has an account, or an invitation to join the staff. If the director has invited it as a student, the link takes that invitation over, and the account gets the entry's name.
 
 ## Rules that must always hold
 ### Who may see and do what

@@ -1,17 +1,19 @@
-import calls { Seen }
+import calls { Edit, Seen }
 import server/access_test { Customer }
 import server/request_search
 import server/scenarios { TestClient, anonymous }
 import server/two_worlds
+import ../share/survey { Answers }
 import ./account { joined, signed_in }
 import ./main { play }
 import ./my_reply { open_survey, reply, replying, saved_answers }
 import ./newcomers { first_newcomer }
 import ./obstacles
+import ./plan
 import ./people { invited, volunteer }
 import ./phone_replies { recorded_answers, recording, take_call }
 import ./student_links { linked }
-import ./students { add_student }
+import ./students { Contact, add_student }
 import ./call_queue
 
 // This fails if a user can see or change what's another's, or use what's only for staff. It finds
@@ -26,29 +28,42 @@ test "each route keeps users apart" with scenarios {
 
 test "no request breaks a rule, or panics" (seed: request_search.Seed) with scenarios {
   set_time_limit(10m)
-  request_search.run(play_with_survey, seed, set_up_users)
+
+  // The search can't read mail, so it never has a link's code. student_links.tests follows links.
+  request_search.run(play_with_survey, seed, set_up_users, except: [
+    "POST /_calls/reset/set_password",
+  ])
 }
 
 // These play a scene twice, changing only a secret, and fail if any route then sends an outsider
 // something different.
 test "only the director can tell what an account's email address is" with scenarios {
   set_time_limit(5m)
-  two_worlds.run(play, worlds => {
-    (director, (bo, _)) = (signed_in("director"), invited("bo"))
-    _ = worlds.secretly_either(
-      owner: director,
-      outsiders: [bo, volunteer("vera"), anonymous()],
-      () => director.post_call(Server.people.invite("Ann", "ann@example.com", :student)),
-      () => director.post_call(Server.people.invite("Ann", "amy@example.com", :student)),
-    )
-  })
+
+  // Mailing a link does tell a volunteer whether that address has an account (see NOTES.md).
+  two_worlds.run(
+    play_with_survey,
+    worlds => {
+      (director, vera, (bo, _)) = (signed_in("director"), volunteer("vera"), invited("bo"))
+      _ = worlds.secretly_either(
+        owner: director,
+        outsiders: [copy bo, copy vera, anonymous()],
+        () => director.post_call(Server.people.invite("Ann", "ann@example.com", :student)),
+        () => director.post_call(Server.people.invite("Ann", "amy@example.com", :student)),
+      )
+      go_through_survey(bo, vera)
+    },
+    except: ["POST /_calls/student_links/send"],
+  )
 }
 
 test "no other student or volunteer can tell what a student entered" with scenarios {
   set_time_limit(5m)
   two_worlds.run(play, worlds => {
     ((fare, care), vera, bia) = (open_survey(), volunteer("vera"), joined("bia"))
-    ana = linked(vera, add_student(vera, "Ana"), "ana")
+    entry = add_student(vera, "Ana")
+    ana = linked(vera, entry, "ana")
+    questions = Seen.of(vera.send(Server.phone_replies.get(entry)).sheet.questions)
     (one, another) = (replying(ana, [fare], "My health"), replying(ana, [care]))
     _ = worlds.secretly_either(
       owner: ana,
@@ -56,6 +71,15 @@ test "no other student or volunteer can tell what a student entered" with scenar
       () => ana.post_call(one),
       () => ana.post_call(another),
     )
+
+    // This guess is right in one world only.
+    guess = some(Answers { ticked: [fare], other: "My health" })
+    for outsider in [copy bia, copy vera] {
+      _ = outsider.post_call(Server.phone_replies.record(entry, questions, Edit.of(guess, guess)))
+      _ = outsider.post_call(Server.phone_replies.erase(entry, Seen.of(guess)))
+      _ = outsider.post_call(Server.my_reply.delete(Seen.of(guess)))
+    }
+
     go_through_survey(bia, vera)
   })
 }
@@ -90,15 +114,36 @@ test "only the director can tell what a change costs" with scenarios {
   })
 }
 
+test "only the director can tell what the budget is" with scenarios {
+  set_time_limit(5m)
+  two_worlds.run(play_with_survey, worlds => {
+    (director, vera, bia) = (signed_in("director"), volunteer("vera"), joined("bia"))
+    _ = worlds.secretly(
+      owner: director,
+      outsiders: [copy bia, copy vera, anonymous()],
+      () => director.post_call(Server.plan.set_budget(Edit.of(0, 150))),
+    )
+    _ = vera.post_call(Server.plan.set_budget(Edit.of(150, 100)))
+    go_through_survey(bia, vera)
+  })
+}
+
 // Makes the writes whose arguments two_worlds can't find by itself.
 fn go_through_survey(student: TestClient, staff: TestClient) {
   reply(student, [])
   staff.send(Server.newcomers.match_to(first_newcomer(staff), add_student(staff, "Bia")))
   student.send(Server.my_reply.delete(Seen.of(saved_answers(student))))
-  _ = add_student(staff, "Davi", "3222-1000")
+  reply(joined("eva"), [])
+  staff.send(Server.newcomers.add_to_list(first_newcomer(staff)))
+  rename(staff, add_student(staff, "David", "3222-1000"), "Davi")
   davi = staff.send(Server.call_queue.next())
   take_call(staff, davi, [])
   staff.send(Server.phone_replies.erase(davi, Seen.of(recorded_answers(staff, davi))))
+}
+
+fn rename(staff: TestClient, id: Str, name: Str) {
+  contact = staff.send(Server.students.one(id)).contact
+  _ = staff.send(Server.students.correct(id, Edit.of(contact, Contact { ..contact, name })))
 }
 
 fn play_with_survey(scene: fn()) {
@@ -129,6 +174,7 @@ fn set_up_users(name: Str) -> Customer {
   mistaken = add_student(caller, "Neighbor of {name}")
   take_call(caller, mistaken, [])
   caller.send(Server.phone_replies.erase(mistaken, Seen.of(recorded_answers(caller, mistaken))))
+  go_through_office_work(name, director, caller)
   Customer {
     people: [user],
     staff: [copy director, copy caller],  // They may see every user's data.
@@ -140,4 +186,15 @@ fn set_up_users(name: Str) -> Customer {
     refused: [(signed_out, "/_calls/account/me"), (caller, only_for_directors)],
     leavers: [(leaver, director.new_call(Server.people.set_disabled(leaver_id, true)))],
   }
+}
+
+// Makes the writes that the request search can't find by itself.
+fn go_through_office_work(name: Str, director: TestClient, caller: TestClient) {
+  entry = add_student(caller, "Friend of {name}", "3222-1000")
+  call_queue.note(caller, caller.send(Server.call_queue.next()), :no_answer)
+  caller.send(Server.student_links.send(entry, "friend-{name}@example.com"))
+  invitee = director.send(Server.students.one(entry)).account else panic("the link opens one")
+  director.send(Server.newcomers.undo_match(invitee.id, entry))
+  director.send(Server.people.withdraw(invitee.id))
+  director.send(Server.students.remove(Seen.of(director.send(Server.students.one(entry)))))
 }

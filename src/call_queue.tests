@@ -10,7 +10,7 @@ import ./students { Contact, add_student }
 
 with scenarios
 
-fn note(staff: TestClient, id: Str, miss: Miss) {
+pub fn note(staff: TestClient, id: Str, miss: Miss) {
   staff.send(
     Server.call_queue.note_miss(id, Seen.of(staff.send(Server.students.one(id)).status), miss)
   )

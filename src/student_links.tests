@@ -1,12 +1,14 @@
 import test_tabs { css }
 import server/scenarios { TestClient, anonymous, checkpoint }
-import ./account { joined, mailed_code, signed_in }
+import ./account { Me, joined, mailed_code, signed_in }
 import ./main { play }
 import ./my_reply { open_survey, saved_answers }
 import ./people { volunteer }
 import ./phone_replies { recorded_answers, take_call }
 import ./students { add_student }
+import ./newcomers
 import ./reset
+import ./roles { Role }
 
 with scenarios
 
@@ -67,6 +69,43 @@ test "a link can't take over an entry or an account that's in use" {
       and e.message == "That student already has an account."
     expect mail_link(vera, caio, "bia") fails e and e.message.contains("Another student's link")
     expect mail_link(vera, caio, each("eva", "director")) fails e and e.code == "taken"
+  })
+}
+
+test "a link takes over the director's invitation of a student, but not of staff" {
+  play(() => {
+    (director, vera, role) =
+      (signed_in("director"), volunteer("vera"), each(Role.student, :volunteer, :director))
+    entry = add_student(vera, "Ana")
+    director.send(Server.people.invite("Aninha", "ana@example.com", role))
+    if role is :student {
+      expect linked(vera, entry, "ana").send(Server.account.me()) == Me { name: "Ana", role }
+    } else {
+      expect mail_link(vera, entry, "ana") fails e and e.code == "outranked"
+    }
+
+    expect (vera.send(Server.students.one(entry)).account is not none) == (role is :student)
+  })
+}
+
+test "a link that's followed after its match was undone, or its entry removed, shows no answers" {
+  play(() => {
+    ((fare, _), director) = (open_survey(), signed_in("director"))
+    entry = add_student(director, "Ana")
+    take_call(director, entry, [fare])
+    code = mail_link(director, entry, "mal")
+    listed = director.send(Server.students.one(entry))
+    if each(true, false) {
+      director.send(
+        Server.newcomers.undo_match(listed.account?.id else panic("she was invited"), entry)
+      )
+    } else {
+      director.send(Server.students.remove(calls.Seen.of(listed)))
+    }
+
+    anonymous().send(Server.reset.set_password(code, "a-password"))
+    seen = signed_in("mal").send(Server.my_reply.get())
+    expect seen.sheet.answers is none and not seen.is_matched
   })
 }
 
