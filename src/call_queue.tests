@@ -1,3 +1,4 @@
+import sim
 import tasks
 import test_tabs { css }
 import server/scenarios { TestClient, wait }
@@ -44,7 +45,7 @@ test "a volunteer works through the list" with test_tabs {
   })
 }
 
-test "volunteers who ask at the same moment get different students" {
+test "volunteers who ask at the same moment get different students" (_order: sim.Seed) {
   play(() => {
     staff = ["vera", "vito", "vini"].map(name => volunteer(name))
     ids = ["Ana", "Bia", "Caio"].map(name => add_student(staff[0], name, "3222-1000"))

@@ -1,4 +1,5 @@
 import calls { Edit, Seen }
+import sim
 import tasks
 import test_tabs { css, open_tab }
 import server/scenarios { TestClient, becomes_true }
@@ -89,7 +90,7 @@ test "a volunteer can't read, overwrite, erase or get around a student's own rep
   })
 }
 
-test "a newcomer whom two volunteers match at once gets one entry" {
+test "a newcomer whom two volunteers match at once gets one entry" (_order: sim.Seed) {
   play(() => {
     (_, staff) = (open_survey(), [volunteer("vera"), volunteer("vito")])
     reply(joined("ana"), [])

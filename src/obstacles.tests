@@ -1,3 +1,4 @@
+import sim
 import tasks
 import test_tabs { css }
 import server/scenarios { TestClient, wait }
@@ -36,7 +37,7 @@ test "the director adds an obstacle, and is told of a mistake" with test_tabs {
   })
 }
 
-test "of twelve obstacles that are added at once, ten get in" {
+test "of twelve obstacles that are added at once, ten get in" (_order: sim.Seed) {
   play(() => {
     director = signed_in("director")
     replies =

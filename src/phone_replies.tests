@@ -1,3 +1,4 @@
+import sim
 import tasks
 import test_tabs { css }
 import server/scenarios { TestClient }
@@ -50,7 +51,7 @@ test "a volunteer records a call's answers, and another erases them" with test_t
   })
 }
 
-test "of two volunteers who record the same student at once, one is refused" {
+test "of two volunteers who record the same student at once, one is refused" (_order: sim.Seed) {
   play(() => {
     ((fare, care), staff) = (open_survey(), [volunteer("vera"), volunteer("vito")])
     (caio, heard) = (add_student(staff[0], "Caio"), [fare, care])

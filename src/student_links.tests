@@ -12,7 +12,7 @@ import ./roles { Role }
 
 with scenarios
 
-fn mail_link(staff: TestClient, student_id: Str, name: Str) -> Text {
+pub fn mail_link(staff: TestClient, student_id: Str, name: Str) -> Text {
   since = checkpoint()
   staff.send(Server.student_links.send(student_id, "{name}@example.com"))
   mailed_code(name, since)

@@ -1,3 +1,4 @@
+import sim
 import tasks
 import test_tabs { css }
 import server/scenarios { TestClient, anonymous, wait }
@@ -44,7 +45,7 @@ test "a list with a bad line adds nobody, and stays in the form" with test_tabs 
   })
 }
 
-test "two volunteers who paste the same list at once add it once" {
+test "two volunteers who paste the same list at once add it once" (_order: sim.Seed) {
   play(() => {
     staff = [volunteer("vera"), volunteer("vito")]
     counts = tasks.map_index(2, i => staff[i].send(Server.students.add("Ana\nBia")))

@@ -1,0 +1,113 @@
+// Races between different kinds of call. A scene is too long for `simulate` to try many orders of
+// it, so each test takes a seed, and each seed's run has an order of its own. Every outcome has its
+// own `expect`, so `stet test --thorough` would say if one was never reached.
+import calls { Seen }
+import sim
+import tasks
+import server/scenarios { TestClient, anonymous }
+import ../share/survey { Answers }
+import ./account { joined, signed_in }
+import ./main { play }
+import ./my_reply { open_survey, reply, replying, saved_answers }
+import ./newcomers
+import ./people { volunteer }
+import ./phone_replies { recorded_answers, recording, take_call }
+import ./reset
+import ./results
+import ./student_links { linked, mail_link }
+import ./students { add_student }
+
+with scenarios
+
+// What's in the way of each student who counts. The budget is zero, so that's all that they ticked.
+fn counted_ticks() -> List<Text> {
+  signed_in("director").send(Server.results.get()).outcomes.map(it => it.remaining.join(", "))
+}
+
+test "a student's reply counts, even if a call is recorded at the same moment" (_order: sim.Seed) {
+  play(() => {
+    ((fare, care), vera) = (open_survey(), volunteer("vera"))
+    entry = add_student(vera, "Ana")
+    ana = linked(vera, entry, "ana")
+    (hers, theirs) = (replying(ana, [copy fare]), recording(vera, entry, [copy care]))
+    (saved, recorded) = simulate(only: [], () => {
+      tasks.all(() => ana.post_call(hers), () => vera.post_call(theirs))
+    })
+
+    if saved.status() == 200 {
+      expect recorded.contains("has replied themselves")
+    } else {
+      // Her form shows what was recorded, and she saves again.
+      expect recorded.status() == 200 and saved.contains("changed_elsewhere")
+      reply(ana, [copy fare])
+    }
+
+    expect saved_answers(ana) == Answers { ticked: [fare] } and counted_ticks() == ["Fare"]
+    expect recorded_answers(vera, entry) is none
+  })
+}
+
+test "of two newcomers who are matched to one entry at once, one counts" (_order: sim.Seed) {
+  play(() => {
+    ((fare, care), staff) = (open_survey(), [volunteer("vera"), volunteer("vito")])
+    entry = add_student(staff[0], "Ana")
+    reply(joined("ana"), [fare])
+    reply(joined("anna"), [care])
+    waiting =
+      staff[0].send(Server.newcomers.list()).newcomers.sorted_by(it => Text(it.contact.name))
+    replies = simulate(only: [], () => tasks.map_index(2, i => {
+      staff[i].post_call(Server.newcomers.match_to(waiting[i].account_id, entry))
+    }))
+
+    if replies[0].status() == 200 {
+      expect replies[1].contains("already has an account") and counted_ticks() == ["Fare"]
+    } else {
+      expect replies[0].contains("already has an account") and counted_ticks() == ["Child care"]
+    }
+
+    expect staff[0].send(Server.newcomers.count()) == 1
+  })
+}
+
+test "a link that's followed as it's replaced either keeps its entry or doesn't work" (
+  _order: sim.Seed,
+) {
+  play(() => {
+    vera = volunteer("vera")
+    entry = add_student(vera, "Ana")
+    following = Server.reset.set_password(mail_link(vera, entry, "ana"), "a-password")
+    (followed, replaced) = simulate(
+      only: [],
+      () => tasks.all(
+        () => anonymous().post_call(following),
+        () => vera.post_call(Server.student_links.send(entry, "anna@example.com")),
+      ),
+    )
+
+    if followed.status() == 200 {
+      expect replaced.contains("already has an account")
+      expect signed_in("ana").send(Server.my_reply.get()).is_matched
+    } else {
+      expect replaced.status() == 200
+      expect anonymous().send(Server.account.sign_in("ana@example.com", "a-password")) fails _
+    }
+  })
+}
+
+test "a student isn't removed unseen as their call is recorded" (_order: sim.Seed) {
+  play(() => {
+    ((fare, _), director, vera) = (open_survey(), signed_in("director"), volunteer("vera"))
+    entry = add_student(vera, "Ana")
+    removal = Server.students.remove(Seen.of(director.send(Server.students.one(entry))))
+    theirs = recording(vera, entry, [fare])
+    (removed, recorded) = simulate(only: [], () => {
+      tasks.all(() => director.post_call(removal), () => vera.post_call(theirs))
+    })
+
+    if removed.status() == 200 {
+      expect recorded.contains("no longer on the list") and counted_ticks().is_empty()
+    } else {
+      expect removed.contains("changed_elsewhere") and counted_ticks() == ["Fare"]
+    }
+  })
+}
