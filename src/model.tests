@@ -1,0 +1,258 @@
+// Takes generated steps on the real server and on a plain model of NOTES.md, and compares what
+// everyone is shown after each one.
+import calls { Edit, Seen }
+import server/scenarios { TestClient, kill, start }
+import ../share/survey { Answers, Reais }
+import ./account { joined, signed_in }
+import ./main { play }
+import ./my_reply { reply, saved_answers }
+import ./newcomers
+import ./obstacles { add_obstacle, priced }
+import ./people { volunteer }
+import ./phone_replies { recorded_answers, take_call }
+import ./plan { set_budget_to }
+import ./results
+import ./students { add_student }
+
+with scenarios
+
+// Each has an account and an entry on the list, which may be matched to someone else's.
+type Person = ana | bia | caio
+type Barrier = fare | care | rain
+type Ticks = List<Barrier> where it.size <= 3
+type Price = Int where 0 <= it <= 4
+
+type Step =
+  | reply(Person, Ticks)
+  | write_in(Person)
+  | delete(Person)
+  | record(Person, Ticks)
+  | erase(Person)
+  | match_to(account: Person, entry: Person)
+  | undo_match(Person)
+  | remove_and_add(Person)
+  | price(Barrier, Price?)
+  | toggle_rain
+  | budget(Price)
+  | crash
+
+type Steps = List<Step> where it.size <= 20
+
+// ## The model
+
+data Said { ticked: List<Barrier>, other: Text, was_asked_rain: Bool }
+data Entry { call: Said? = none, account: Person? = none }
+
+data Model {
+  own: [Said?; 3] = [none; 3],
+  entries: List<Entry> = [Entry {}, Entry {}, Entry {}],
+  costs: [Price?; 3] = [some(1), some(2), none],
+  asks_rain: Bool = true,
+  budget: Int = 0,
+}
+
+fn Model.entry_of(self, person: Person) -> Int? { @entries.find_where(it => it.account == person) }
+
+fn Model.own_for(self, entry: Person) -> Said? { @own[Int(try @entries[Int(entry)].account)] }
+
+fn Model.shown_to(self, person: Person) -> Said? {
+  @own[Int(person)] else @entries[try @entry_of(person)].call
+}
+
+fn Model.counted(self, entry: Person) -> Said? { @own_for(entry) else @entries[Int(entry)].call }
+
+fn Model.said(self, earlier: Said?, ticks: [Barrier], other: Str = "") -> Said {
+  was_asked_rain = @asks_rain or ticks.has(:rain) or earlier?.ticked.has(:rain) == true
+  Said { ticked: Barrier.all.filter(it => ticks.has(it)), other, was_asked_rain }
+}
+
+// Returns whether the step is allowed.
+fn Model.take_step(edit self, step: Step) -> Bool {
+  match step {
+    :reply(person, ticks) => @own[Int(person)] = @said(@shown_to(person), ticks)
+    :write_in(person) => @own[Int(person)] = @said(@shown_to(person), [], "My health")
+    :delete(person) => {
+      @own[Int(person)] = none
+      if @entry_of(person) is some(at) { @entries[at].call = none }
+    }
+    :record(entry, ticks) => {
+      if @own_for(entry) is not none { return false }
+      @entries[Int(entry)].call = @said(@entries[Int(entry)].call, ticks)
+    }
+    :erase(entry) => {
+      if @own_for(entry) is not none { return false }
+      @entries[Int(entry)].call = none
+    }
+    :match_to(account, entry) => {
+      is_waiting = @own[Int(account)] is not none and @entry_of(account) is none
+      if not is_waiting or @entries[Int(entry)].account is not none { return false }
+      @entries[Int(entry)].account = account
+    }
+    :undo_match(entry) => return @entries[Int(entry)].account.take() is not none
+    :remove_and_add(entry) => @entries[Int(entry)] = Entry {}
+    :price(barrier, cost) => @costs[Int(barrier)] = cost
+    :toggle_rain => @asks_rain = not @asks_rain
+    :budget(amount) => @budget = amount
+    :crash => {}
+  }
+
+  true
+}
+
+fn Model.freed_by(self, removed: [Barrier]) -> List<Person> {
+  Person.all.filter(entry => {
+    @counted(entry) is some(said) and said.other == "" and said.ticked.all(it => removed.has(it))
+  })
+}
+
+// Fewer changes come first, and then those that do without the later ones.
+const choices: List<List<Barrier>> = [
+  [],
+  [:fare],
+  [:care],
+  [:rain],
+  [:fare, :care],
+  [:fare, :rain],
+  [:care, :rain],
+  [:fare, :care, :rain],
+]
+
+fn Model.best(self) -> List<Barrier> {
+  var best = List<Barrier>(), best_cost = 0
+  for choice in choices {
+    if choice.any(it => @costs[Int(it)] is none or (it is :rain and not @asks_rain)) { continue }
+    cost = choice.sum(it => Int(@costs[Int(it)] else 0))
+    if cost <= @budget and (-@freed_by(choice).size, cost) < (-@freed_by(best).size, best_cost) {
+      (best, best_cost) = (copy choice, cost)
+    }
+  }
+
+  best
+}
+
+// ## The server
+
+data School {
+  director: TestClient,
+  vera: TestClient,
+  students: List<TestClient>,
+  account_ids: List<Text>,
+  entry_ids: List<Text>,
+  obstacle_ids: List<Text>,
+}
+
+fn reais(price: Int) -> Reais { Reais.units(price * 100) }
+
+fn open_school(model: Model) -> School {
+  (director, students) = (signed_in("director"), Person.all.map(it => joined(it.name)))
+  School {
+    vera: volunteer("vera"),
+    account_ids: Person.all.map(person => people.id_of(director, person.name)),
+    entry_ids: Person.all.map(it => add_student(director, it.name)),
+    obstacle_ids: Barrier.all.map(
+      it => add_obstacle(director, it.name, model.costs[Int(it)].map(cost => reais(cost)))
+    ),
+    director,
+    students,
+  }
+}
+
+fn School.ids_of(self, ticks: [Barrier]) -> List<Text> { ticks.map(it => @obstacle_ids[Int(it)]) }
+
+fn School.take_step(edit self, step: Step) {
+  match step {
+    :reply(person, ticks) => reply(@students[Int(person)], @ids_of(ticks))
+    :write_in(person) => reply(@students[Int(person)], [], "My health")
+    :delete(person) => {
+      student = @students[Int(person)]
+      student.send(Server.my_reply.delete(Seen.of(saved_answers(student))))
+    }
+    :record(entry, ticks) => take_call(@vera, @entry_ids[Int(entry)], @ids_of(ticks))
+    :erase(entry) => {
+      id = @entry_ids[Int(entry)]
+      @vera.send(Server.phone_replies.erase(id, Seen.of(recorded_answers(@vera, id))))
+    }
+    :match_to(account, entry) => {
+      @vera.send(Server.newcomers.match_to(@account_ids[Int(account)], @entry_ids[Int(entry)]))
+    }
+    :undo_match(entry) => {
+      listed = @director.send(Server.students.one(@entry_ids[Int(entry)]))
+      @director.send(Server.newcomers.undo_match(listed.account?.id else "", listed.id))
+    }
+    :remove_and_add(entry) => {
+      listed = @director.send(Server.students.one(@entry_ids[Int(entry)]))
+      @director.send(Server.students.remove(Seen.of(listed)))
+      @entry_ids[Int(entry)] = add_student(@vera, entry.name)
+    }
+    :price(barrier, cost) => {
+      listed = copy @director.send(Server.obstacles.list())[Int(barrier)]
+      change = Edit.of(listed.details, priced(barrier.name, cost.map(it => reais(it))))
+      _ = @director.send(Server.obstacles.update(listed.id, change))
+    }
+    :toggle_rain => {
+      rain = copy @director.send(Server.obstacles.list())[Int(Barrier.rain)]
+      @director.send(Server.obstacles.set_asked(rain.id, not rain.is_asked))
+    }
+    :budget(amount) => set_budget_to(@director, reais(amount))
+    :crash => {
+      kill()
+      start([])
+    }
+  }
+}
+
+fn School.answers_of(self, said: Said?) -> Answers? {
+  said.map(it => Answers { ticked: @ids_of(it.ticked), other: it.other })
+}
+
+fn School.expect_to_match(self, model: Model) {
+  for at, person in Person.all {
+    expect saved_answers(@students[at]) == @answers_of(model.shown_to(person))
+    call = if model.own_for(person) is none { model.entries[at].call } else { none }
+    expect recorded_answers(@vera, @entry_ids[at]) == @answers_of(call)
+  }
+
+  waiting = Person.all.count(it => model.own[Int(it)] is not none and model.entry_of(it) is none)
+  expect @vera.send(Server.newcomers.count()) == waiting
+
+  (report, best) = (@director.send(Server.plan.report()), model.best())
+  counted = Person.all.filter_map(it => model.counted(it))
+  expect report.best.changes.map(it => it.id) == @ids_of(best)
+  expect report.replied == counted.size and report.best.freed == model.freed_by(best).size
+  expect report.not_asked_all == counted.count(it => model.asks_rain and not it.was_asked_rain)
+  expect report.unpriced
+    == Barrier.all
+      .filter(it => model.costs[Int(it)] is none and (it is not :rain or model.asks_rain))
+      .map(it => Text(it.name))
+
+  to_call = @director.send(Server.results.get()).outcomes.filter(it => it.can_return)
+  expect to_call.map(it => Text(it.contact.name)).sorted()
+    == model.freed_by(best).map(it => Text(it.name))
+}
+
+// Ana begins with a call and a matched reply of her own, and Bia with a reply that's waiting, since
+// few generated steps would get that far.
+const first_steps: List<Step> = [
+  :record(:ana, [:care]),
+  :reply(:ana, [:fare]),
+  :match_to(:ana, :ana),
+  :reply(:bia, [:care]),
+  :budget(2),
+]
+
+test "the server agrees with a plain model" (steps: Steps) {
+  set_time_limit(2m)
+  play(() => {
+    var model = Model {}
+    var school = open_school(model)
+    for step in first_steps + steps {
+      if model.take_step(step) {
+        school.take_step(step)
+      } else {
+        expect school.take_step(step) fails e and e.kind is :invalid | :forbidden
+      }
+
+      school.expect_to_match(model)
+    }
+  })
+}
