@@ -1,5 +1,7 @@
 // What the director sees of the plan. It's worked out afresh from the replies each time, so it's
 // never out of date.
+part proofs/plan
+
 import calls { Edit }
 import server/backend { Staff, Tx }
 import ../share/survey { Amount, Answers, Reais, max_obstacles }
@@ -89,6 +91,11 @@ spec fn are_additions_to(db: State, best: Proposal, additions: [Addition]) -> Bo
     and every at in 1..additions.size { additions[at - 1].gain >= additions[at].gain }
 }
 
+// No budget would be enough for them.
+spec fn is_out_of_reach(db: State, answers: Answers) -> Bool {
+  not answers.other.is_empty() or any id in answers.ticked { saved_cost(db, id) is none }
+}
+
 // The harm to avoid is a change that's said to lose students, or to gain some for no more money.
 pub proof fn a_gain_takes_more_money(db: State, best: Proposal, addition: Addition) {
   require is_best_for(db, best, db.budget.units), is_addition_to(db, best, addition)
@@ -96,7 +103,8 @@ pub proof fn a_gain_takes_more_money(db: State, best: Proposal, addition: Additi
 
   spec larger = ids_of(best) + [addition.change.id]
   prove freed_by(db, larger) >= best.freed
-  prove every id in larger { saved_cost(db, id) is not none }
+
+  // If the budget covered this, it would beat the best plan.
   prove price_of(db, larger) == best.cost.units + addition.change.cost.units
 }
 
@@ -137,10 +145,6 @@ export query report(staff: Staff, db: State) -> Report {
     not_asked_all: respondents.count(it => asked.any((id, _) => not it.reply.covers(id))),
     unpriced: asked.values().filter(it => it.cost is none).map(it => Text(it.name)),
   }
-}
-
-spec fn is_out_of_reach(db: State, answers: Answers) -> Bool {
-  not answers.other.is_empty() or any id in answers.ticked { saved_cost(db, id) is none }
 }
 
 export mutation set_budget(_: Staff, edit db: State, edit tx: Tx, change: Edit<Amount>) -> Amount {
@@ -241,20 +245,4 @@ fn described(db: State, change: planner.Change) -> Change {
   id = change.obstacle_id
   Obstacle { name, remedy, .. } = db.obstacles.get(id) else panic("the menu is made of obstacles")
   Change { id, remedy, obstacle: name, cost: Reais.units(change.cost) }
-}
-
-proof fn both_ends_are_counted(db: State, replies: [Answers], menu: Menu) {
-  require are_replies(db, replies), is_menu(db, menu)
-  claim replies.count(answers => answers == Answers {}) == freed_by(db, [])
-  claim replies.count(answers => planner.needs_of(answers, menu) is none)
-    == counted(db).count(it => is_out_of_reach(db, it.reply.answers))
-
-  prove every answers in replies { (answers == Answers {}) == best_choice.is_freed(answers, []) }
-  prove every id: Text {
-    (planner.position_of(menu, id) is none) == (saved_cost(db, id) is none)
-  }
-
-  prove every answers in replies {
-    (planner.needs_of(answers, menu) is none) == is_out_of_reach(db, answers)
-  }
 }

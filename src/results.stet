@@ -1,4 +1,6 @@
 // The replies themselves, for the director: who to call back, and what's left for everyone else.
+part proofs/results
+
 import fields
 import server/backend { Staff }
 import ../share/survey { Answers }
@@ -100,9 +102,6 @@ export query get(staff: Staff, db: State) -> Results {
 pub proof fn the_screens_agree(db: State, best: Proposal, results: Results) {
   require plan.is_best_for(db, best, db.budget.units), are_results_of(db, best, results)
   claim results.outcomes.count(it => it.can_return) == best.freed
-
-  prove results.outcomes.map(it => it.can_return)
-    == counted(db).map(it => is_freed(it.reply.answers, ids_of(best)))
 }
 
 fn outcome_of(
@@ -120,22 +119,6 @@ fn outcome_of(
       .filter(it => answers.ticked.has(it.id) and not it.is_removed)
       .map(it => it.obstacle),
     other: answers.other,
-  }
-}
-
-proof fn the_outcome_is_right(
-  db: State,
-  respondent: Respondent,
-  menu: Menu,
-  chosen: Combination,
-  removed: [Text],
-  tallies: [Tally],
-) {
-  require best_choice.stands_for(menu, chosen, removed),
-    are_tallies(db, removed, tallies),
-    counted(db).has(respondent)
-  claim if outcome_of(respondent, menu, chosen, tallies) returns outcome {
-    is_outcome_of(db, respondent, removed, outcome)
   }
 }
 

@@ -1,0 +1,18 @@
+// A lemma for the claim about who to call back.
+part of results
+
+proof fn the_outcome_is_right(
+  db: State,
+  respondent: Respondent,
+  menu: Menu,
+  chosen: Combination,
+  removed: [Text],
+  tallies: [Tally],
+) {
+  require best_choice.stands_for(menu, chosen, removed),
+    are_tallies(db, removed, tallies),
+    counted(db).has(respondent)
+  claim if outcome_of(respondent, menu, chosen, tallies) returns outcome {
+    is_outcome_of(db, respondent, removed, outcome)
+  }
+}
