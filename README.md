@@ -18,31 +18,52 @@ Open http://127.0.0.1:8081, and sign in with those as the director. The first sc
     stet test --thorough --scripts
 
 ## What's proved
-For any replies, costs and budget that the planner is given (src/planner.stet):
-- It counts a student exactly when the plan removes every obstacle they ticked, and they wrote in no other.
-- Its plan fits the budget, and no affordable combination frees more students, or as many for less.
-- Its count and its cost for a plan with one more change are right.
+**What the director is told,** for any saved replies, costs and budget (src/plan.stet and src/results.stet):
+- Each entry on the list that has a reply is counted once, with the student's own reply in place of a call's. Nobody else is counted.
+- A student counts as able to return exactly when the plan removes every obstacle they ticked, and they wrote in no other.
+- The plan only has obstacles that are on the survey and priced, at their saved costs. It fits the budget, and no affordable choice of those frees more students, or as many for less. The planner breaks any other tie as NOTES.md says.
+- Each priced change that the plan leaves out is listed once, with the right gain and the right extra money. None is said to lose students, or to gain any for no more money.
+- The table of other budgets starts at zero, and each row is the best plan for every budget up to the next row's cost.
+- The list of who to call back comes from that same plan, and has as many students as the plan says. What's still in each student's way is right too, and so is each obstacle's count of ticks.
+- A director is never refused the plan or the replies, and everyone else is. Only a director gets the list of costs, or of accounts.
 
-For every mutation (src/state.stet):
-- Only a student can enter, change or delete their own reply.
+**What's saved:** a reply that's accepted has just the ticks and the words that were sent, apart from spaces at the ends. An obstacle's cost and the budget are saved as they were sent.
+
+**For every mutation** (src/state.stet):
+- Only a student can enter, change or delete their own reply. Deleting it also deletes the call on their entry, and marks them as having declined.
 - Only staff record a call, and never for an entry whose matched account has a reply. Only the director can change such an entry.
-- Only the director changes the obstacles, their costs or the budget, or removes a student from the list.
-- The survey never grows past ten obstacles.
+- Only the director changes the obstacles, their costs or the budget, or removes a student from the list, whose calls go with them.
+- Only the director undoes a match, apart from a new link that replaces it. That the old link was unused is checked as it runs (see below).
+- No account is matched to a second entry.
+- No obstacle is deleted, and the survey never grows past ten.
 
-Only three functions can look inside a saved reply (src/access.stet). The student's opens only a reply of their own account or its matched entry, and the one that opens them all refuses everyone but a director.
+**Who can read a reply** (src/access.stet and src/privacy.stet):
+- Only three functions can look inside one. The student's gives their own, or else their entry's call. The volunteer's gives only the call of the entry that was asked for, and nothing once that student has replied. The third refuses everyone but a director.
+- A student's reply screen gets the same data, whatever anyone else has entered or said in a call.
+- The list of students and a student's page get the same data whatever any student has entered, and so does someone who tries to record or erase a call. Staff can tell only that the student has replied.
+
+**Where the proofs stop.** They end at what a query returns, so they don't cover the page. They're about calls that finish, and trust Stet's store, its sign-in and its checks for stale screens. Apart from the director's plan, replies and budget, and the list of costs, they don't say that a valid request is accepted.
+
+## What's checked as it runs
+- A change is refused if it takes an entry from an account that still exists, unless the director made it.
+- A new release won't start on saved rows that have over ten obstacles on the survey, an account with two entries, or a reply under the wrong owner.
 
 ## What's only tested
-- Gathering the replies and costs that go into the planner, and every figure and list that's made from its answer. That includes the table of other budgets, and ties between plans of equal cost.
-- That no response gives a student's answers to another student, that a volunteer can't read what a student entered, and that only the director sees costs.
-- Matching, the call queue, mailed links and accounts, with stale screens, people acting at once, lost replies and restarts.
+- The screens, including the page's own sums of who is one change away, or more.
+- The plan's warnings: unpriced obstacles, unmatched replies, and replies that are older than an obstacle.
+- That no other response gives away a reply, and that none gives a cost or the budget to anyone but a director (src/access.tests).
+- Matching, the call queue, mailed links and accounts, with stale screens, lost replies and restarts. The search for requests that break a rule can't read mail, so only scenes follow a link.
+- That valid replies, calls and matches are accepted. src/model.tests takes generated steps on the server and on a plain model, and compares what each role is shown.
+- People acting at once. With `--thorough`, each race is run over a hundred times, in orders that vary.
 
 ## Limits
 - The app takes staff's word for who is who. Someone who is listed twice, under different names or numbers, can count twice, and a volunteer could mail a student's link to themselves and reply in their name. The director can undo a match, or remove an entry.
+- A volunteer can find out whether an email address has an account, by mailing a student's link to it.
 - A director can demote or disable any other director.
 - The Portuguese hasn't been read by anyone at the school.
 
 ## Finding your way
-src/ is the server. Start at state.stet, which has the data and its rules, and then access.stet and planner.stet. site/src/ is the page, which starts at app.stet, and share/ has what both use. Each file of the page keeps its words in a `Say` table. After changing one, run `stet build`, and translate site/tmp/pt-BR.missing.json into site/catalogs/pt-BR.json.
+src/ is the server. Start at state.stet, which has the data and its rules, and then access.stet, best_choice.stet and planner.stet. site/src/ is the page, which starts at app.stet, and share/ has what both use. Each file of the page keeps its words in a `Say` table. After changing one, run `stet build`, and translate site/tmp/pt-BR.missing.json into site/catalogs/pt-BR.json.
 
 The page uses Stet's look, data tables, dialogs, toasts, menus, combobox and icons. It leaves the tabs widget, since each section has an address of its own, and MultiSelect, since a student should see every obstacle without typing. The obstacles and the plan's changes are short lists, and not data tables. Stet has no chart part, so the windows and the bars are CSS.
 
