@@ -56,6 +56,7 @@ export mutation update(
       and db.obstacles.row(id) is some(saved)
       and is_saved_as(change.over(Details(earlier)), saved)
       and saved.is_asked == earlier.is_asked
+      and db.obstacles.differs_only_at((old db).obstacles, id)
   }
 
   access.check_director(tx.role)
@@ -69,6 +70,13 @@ export mutation update(
 
 // Takes an obstacle off the survey, or puts it back.
 export mutation set_asked(_: Staff, edit db: State, edit tx: Tx, id: Text, is_asked: Bool) {
+  // It keeps its cost meanwhile.
+  claim if succeeds {
+    (old db).obstacles.row(id) is some(earlier)
+      and db.obstacles.row(id) == Obstacle { ..earlier, is_asked }
+      and db.obstacles.differs_only_at((old db).obstacles, id)
+  }
+
   access.check_director(tx.role)
   saved = find(db, id)
   if is_asked and not saved.is_asked { check_room(db) }
