@@ -6,7 +6,7 @@ import ./main { play }
 import ./my_reply { open_survey, reply, saved_answers }
 import ./people { volunteer }
 import ./phone_replies { take_call }
-import ./student_links { linked }
+import ./student_links { linked, mail_link }
 import ./students { Contact, add_student }
 
 with scenarios
@@ -95,6 +95,34 @@ test "a new number brings back a wrong one, but not someone who declined" {
     )
     _ = vera.send(Server.students.correct(ana, change))
     expect is_queue_empty(vera) == (miss is :declined)
+  })
+}
+
+test "a wrong number that's only spaced differently is still wrong" {
+  play(() => {
+    vera = volunteer("vera")
+    ana = add_student(vera, "Ana", "3222-1000")
+    note(vera, ana, :wrong_number)
+    change = calls.Edit.of(
+      Contact { name: "Ana", phone: "3222-1000" },
+      Contact { name: "Ana", phone: "3222 1000" },
+    )
+    _ = vera.send(Server.students.correct(ana, change))
+    expect is_queue_empty(vera)
+  })
+}
+
+test "a link doesn't bring back a wrong number, or someone who declined" {
+  play(() => {
+    (vera, miss) = (volunteer("vera"), each(Miss.no_answer, :wrong_number, :declined))
+    ana = add_student(vera, "Ana", "3222-1000")
+    note(vera, ana, miss)
+    _ = mail_link(vera, ana, "anna")
+    _ = mail_link(vera, ana, "ana")
+    wait(71h)
+    expect is_queue_empty(vera)
+    wait(1h)
+    expect is_queue_empty(vera) == (miss is not :no_answer)
   })
 }
 
