@@ -190,6 +190,25 @@ pub State is saved_state.Stored {
       tx.keeps_rule("only staff or the student note an outcome, in their own name", own_attempts)
     proved require kept_attempts
 
+    // Noting another outcome by hand is how a volunteer corrects a slip.
+    stays_skipped = attempts.all_changes(before.attempts, (id, earlier, attempt) => {
+      if earlier?.outcome is not some(:declined | :wrong_number) { return true }
+      if attempt is some(next) {
+        return next.outcome is :no_answer | :wrong_number | :declined
+      }
+
+      student = students.get(id) else return true
+      earlier?.outcome == :wrong_number
+        and before.students.get(id) is some(listed)
+        and phones.digits(student.contact.phone) != phones.digits(listed.contact.phone)
+    })
+
+    kept_skipped = tx.keeps_rule(
+      "a refusal or a wrong number stands until a call's outcome or the number is corrected",
+      stays_skipped,
+    )
+    proved require kept_skipped
+
     only_own_reply = own_replies.all_changes(before.own_replies, (id, _, _) => id == tx.user_id)
     kept_own_replies =
       tx.keeps_rule("only a student can enter, change or delete their own reply", only_own_reply)

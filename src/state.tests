@@ -164,6 +164,24 @@ fn attempt_by(caller_id: Str, outcome: CallOutcome) -> Attempt {
   Attempt { outcome, caller_id, at: Moment.epoch() }
 }
 
+test "a refusal or a wrong number stands until a call's outcome or the number is corrected" {
+  (outcome, phone) = (each(CallOutcome.declined, :wrong_number), each("3222 1000", "3222-2000"))
+  next: CallOutcome? = each(none, some(:calling), some(:link_sent), some(:no_answer))
+  var before = sample_state()
+  before.students.put("eva", Student { contact: Contact { name: "Eva", phone: "3222-1000" } })
+  before.attempts.put("eva", attempt_by("vera", outcome))
+
+  var after = copy before
+  after.students.put("eva", Student { contact: Contact { name: "Eva", phone } })
+  after.attempts.remove("eva")
+  if next is some(it) { after.attempts.put("eva", attempt_by("vera", it)) }
+
+  var tx = saved_state.fake_tx("vera", Moment.epoch(), Role.volunteer.rank())
+  saved_state.run_rules(before, after, edit tx)
+  has_new_number = next is none and outcome is :wrong_number and phone == "3222-2000"
+  expect (tx.broken_rule is none) == (has_new_number or next == :no_answer)
+}
+
 test "only the director undoes a match, even of a student who hasn't replied" {
   account_id: Text? = each(none, some("eva"))
   expect is_allowed("dora", db => db.students.put("bia-entry", entry("Bia", account_id)))
