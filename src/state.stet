@@ -162,11 +162,9 @@ pub State is saved_state.Stored {
     proved require kept_list
 
     // The one exception is a new link, which deletes the account of one that was never used.
-    matches_stay = students.all_changes(before.students, (id, earlier, student) => {
+    matches_stay = students.all_changes(before.students, (_, earlier, student) => {
       account_id = earlier?.account_id else return true
-      is_new_link = student?.account_id is not none
-        and attempts.get(id)?.outcome == :link_sent
-        and not names.has(account_id)
+      is_new_link = student?.account_id is not none and not names.has(account_id)
       is_director or student?.account_id == account_id or is_new_link
     })
 

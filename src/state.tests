@@ -196,16 +196,14 @@ test "only the director undoes a match, even of a student who hasn't replied" {
 fn send_new_link(edit db: State) {
   db.names.remove("bia")
   db.students.put("bia-entry", entry("Bia", "new"))
-  db.attempts.put("bia-entry", attempt_by("vera", :link_sent))
 }
 
 test "a volunteer only replaces a match with a new link, and deletes the old account" {
   expect is_allowed("vera", db => send_new_link(edit db))
-  left_out = each("the link", "the new account", "the deletion")
+  left_out = each("the new account", "the deletion")
   expect breaks("undoes a match", "vera", db => {
     send_new_link(edit db)
     match left_out {
-      "the link" => db.attempts.remove("bia-entry")
       "the new account" => db.students.put("bia-entry", entry("Bia", none))
       else => db.names.put("bia", "Bia")
     }

@@ -1,6 +1,7 @@
 // The school's list of former students, which volunteers and the director keep.
 import calls { Edit, Seen }
 import server/backend { Now, Staff, Tx }
+import ../share/phones
 import ./access
 import ./account
 import ./pasted_list
@@ -120,9 +121,8 @@ export mutation correct(
   contact = change.over(student.contact)
   check_not_listed(db, id, contact)
   db.students.put(id, Student { ..student, contact })
-  if contact.phone != student.contact.phone and db.attempts.get(id)?.outcome == :wrong_number {
-    db.attempts.remove(id)
-  }
+  is_new_number = phones.digits(contact.phone) != phones.digits(student.contact.phone)
+  if is_new_number and db.attempts.get(id)?.outcome == :wrong_number { db.attempts.remove(id) }
 
   contact
 }
