@@ -3,7 +3,7 @@ import server/scenarios { TestClient, anonymous, checkpoint }
 import ./account { Me, joined, mailed_code, signed_in }
 import ./main { play }
 import ./my_reply { open_survey, saved_answers }
-import ./people { volunteer }
+import ./people { id_of, volunteer }
 import ./phone_replies { recorded_answers, take_call }
 import ./students { add_student }
 import ./newcomers
@@ -117,5 +117,16 @@ test "deleting an invitation frees its entry" {
     invitee = director.send(Server.students.one(entry)).account else panic("she was invited")
     director.send(Server.people.withdraw(invitee.id))
     expect director.send(Server.students.one(entry)).account is none
+  })
+}
+
+test "a new link doesn't let in an account that the director has disabled" {
+  play(() => {
+    (director, vera) = (signed_in("director"), volunteer("vera"))
+    entry = add_student(vera, "Ana")
+    _ = mail_link(vera, entry, "mal")
+    director.send(Server.people.set_disabled(id_of(director, "mal"), true))
+    expect mail_link(vera, entry, "mal") fails e
+      and e.message == "That student already has an account."
   })
 }
