@@ -130,3 +130,28 @@ test "a new link doesn't let in an account that the director has disabled" {
       and e.message == "That student already has an account."
   })
 }
+
+test "whatever the director has made of a link's account, another link leaves it alone" {
+  play(() => {
+    (director, vera) = (signed_in("director"), volunteer("vera"))
+    (ana, bia) = (add_student(vera, "Ana"), add_student(vera, "Bia"))
+    _ = mail_link(vera, ana, "mal")
+    mal = id_of(director, "mal")
+    director.send(
+      each(
+        Server.people.set_disabled(mal, true),
+        Server.people.set_role(mal, :volunteer),
+        Server.people.set_role(mal, :director),
+      )
+    )
+
+    accounts = director.send(Server.people.list())
+    call = each(
+      Server.student_links.send(ana, "mal@example.com"),
+      Server.student_links.send(ana, "ana@example.com"),
+      Server.student_links.send(bia, "mal@example.com"),
+    )
+    _ = each(copy vera, copy director).post_call(call)
+    expect director.send(Server.people.list()) == accounts
+  })
+}
