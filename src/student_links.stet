@@ -5,6 +5,7 @@ import server/backend { After, Staff, Tx }
 import server/members
 import server/password_reset
 import ./account_mail
+import ./roles
 import ./state { database, Attempt, State, Student }
 import ./students
 
@@ -23,7 +24,7 @@ Link is backend.Change {
     students.check_not_replied(db, student)
 
     // An unused link may have gone to the wrong address, so it mustn't go on working.
-    if student.account_id is some(earlier) and tx.members.get(earlier)?.invited == true {
+    if student.account_id is some(earlier) and is_unused(tx.members, earlier) {
       members.withdraw_invitation(edit tx, earlier, members.as_staff(staff), database)
       db.names.remove(earlier)
     } else {
@@ -42,4 +43,13 @@ Link is backend.Change {
     if db.attempts.get(@student_id)?.outcome is some(:declined | :wrong_number) { return }
     db.attempts.put(@student_id, Attempt { outcome: :link_sent, caller_id: tx.user_id, at: tx.now })
   }
+}
+
+// Whether an account is only a link that nobody has followed. Once the director has disabled it or
+// given it a role, it's theirs to withdraw.
+fn is_unused(accounts: members.Members, account_id: Str) -> Bool {
+  accounts.get(account_id) is some(member)
+    and member.invited
+    and not member.disabled
+    and roles.with_rank(member.role) is :student
 }
