@@ -2,13 +2,15 @@ import calls { Edit, Seen }
 import sim
 import tasks
 import test_tabs { css, open_tab }
-import server/scenarios { TestClient, becomes_true }
+import server/scenarios { TestClient, anonymous, becomes_true }
 import ../share/survey { Answers }
 import ./account { join_by_form, joined, signed_in }
 import ./main { play }
 import ./my_reply { open_survey, reply, replying, saved_answers }
 import ./people { volunteer }
 import ./phone_replies { recorded_answers, recording, take_call }
+import ./reset
+import ./student_links { mail_link }
 import ./students { add_student }
 
 with scenarios
@@ -59,6 +61,23 @@ test "a volunteer searches the list for a newcomer, or adds them to it" with tes
     desk.click(test_tabs.role(:option))
     desk.click("Match")
     expect statuses(vera) == [:replied_online, :replied_online]
+  })
+}
+
+test "a student who joins in place of using their link is matched, and counts once" with test_tabs {
+  play(() => {
+    ((fare, _), vera) = (open_survey(), volunteer("vera"))
+    entry = add_student(vera, "Ana", "3222-1000")
+    take_call(vera, entry, [copy fare])
+    code = mail_link(vera, entry, "anna")
+    reply(joined("ana"), [fare])
+
+    desk = vera.open_tab("/newcomers")
+    expect desk.count(css(".likely li")) == 1
+    desk.click("ana is Ana")
+    expect statuses(vera) == [:replied_online]
+    expect anonymous().send(Server.reset.set_password(code, "a-password")) fails e
+      and e.code == "bad-link"
   })
 }
 
