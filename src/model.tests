@@ -12,6 +12,7 @@ import ./people { volunteer }
 import ./phone_replies { recorded_answers, take_call }
 import ./plan { set_budget_to }
 import ./results
+import ./student_links
 import ./students { add_student }
 
 with scenarios
@@ -29,6 +30,7 @@ type Step =
   | record(Person, Ticks)
   | erase(Person)
   | match_to(account: Person, entry: Person)
+  | mail_link(Person)  // Nobody follows it.
   | undo_match(Person)
   | remove_and_add(Person)
   | price(Barrier, Price?)
@@ -41,7 +43,7 @@ type Steps = List<Step> where it.size <= 20
 // ## The model
 
 data Said { ticked: List<Barrier>, other: Text, was_asked_rain: Bool }
-data Entry { call: Said? = none, account: Person? = none }
+data Entry { call: Said? = none, account: Person? = none, has_link: Bool = false }
 
 data Model {
   own: [Said?; 3] = [none; 3],
@@ -87,8 +89,17 @@ fn Model.take_step(edit self, step: Step) -> Bool {
       is_waiting = @own[Int(account)] is not none and @entry_of(account) is none
       if not is_waiting or @entries[Int(entry)].account is not none { return false }
       @entries[Int(entry)].account = account
+      @entries[Int(entry)].has_link = false
     }
-    :undo_match(entry) => return @entries[Int(entry)].account.take() is not none
+    :mail_link(entry) => {
+      if @entries[Int(entry)].account is not none { return false }
+      @entries[Int(entry)].has_link = true
+    }
+    :undo_match(entry) => {
+      Entry { call, account, has_link } = copy @entries[Int(entry)]
+      @entries[Int(entry)] = Entry { call }
+      return account is not none or has_link
+    }
     :remove_and_add(entry) => @entries[Int(entry)] = Entry {}
     :price(barrier, cost) => @costs[Int(barrier)] = cost
     :toggle_rain => @asks_rain = not @asks_rain
@@ -175,6 +186,9 @@ fn School.take_step(edit self, step: Step) {
     :match_to(account, entry) => {
       @vera.send(Server.newcomers.match_to(@account_ids[Int(account)], @entry_ids[Int(entry)]))
     }
+    :mail_link(entry) => {
+      @vera.send(Server.student_links.send(@entry_ids[Int(entry)], "{entry.name}2@example.com"))
+    }
     :undo_match(entry) => {
       listed = @director.send(Server.students.one(@entry_ids[Int(entry)]))
       @director.send(Server.newcomers.undo_match(listed.account?.id else "", listed.id))
@@ -214,6 +228,8 @@ fn School.expect_to_match(self, model: Model) {
 
   waiting = Person.all.count(it => model.own[Int(it)] is not none and model.entry_of(it) is none)
   expect @vera.send(Server.newcomers.count()) == waiting
+  expect @vera.send(Server.newcomers.list()).unmatched.map(it => Text(it.contact.name)).sorted()
+    == Person.all.filter(it => model.entries[Int(it)].account is none).map(it => Text(it.name))
 
   (report, best) = (@director.send(Server.plan.report()), model.best())
   counted = Person.all.filter_map(it => model.counted(it))
@@ -230,12 +246,13 @@ fn School.expect_to_match(self, model: Model) {
     == model.freed_by(best).map(it => Text(it.name))
 }
 
-// Ana begins with a call and a matched reply of her own, and Bia with a reply that's waiting, since
-// few generated steps would get that far.
+// Ana begins with a call and a matched reply of her own, and Bia with an unused link and a reply
+// that's waiting, since few generated steps would get that far.
 const first_steps: List<Step> = [
   :record(:ana, [:care]),
   :reply(:ana, [:fare]),
   :match_to(:ana, :ana),
+  :mail_link(:bia),
   :reply(:bia, [:care]),
   :budget(2),
 ]
