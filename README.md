@@ -33,7 +33,7 @@ Open http://127.0.0.1:8081, and sign in with those as the director. The first sc
 - Only a student can enter, change or delete their own reply. Deleting it also deletes the call on their entry, and marks them as having declined.
 - Only staff record a call, and never for an entry whose matched account has a reply. Only the director can change such an entry.
 - Only the director changes the obstacles, their costs or the budget, or removes a student from the list, whose calls go with them.
-- Only the director undoes a match, apart from a new link that replaces it. That the old link was unused is checked as it runs (see below).
+- Only the director undoes a match, apart from one to an unused link, which another link or a newcomer can replace. That the link was unused is checked as it runs (see below).
 - No account is matched to a second entry.
 - No obstacle is deleted, and the survey never grows past ten.
 

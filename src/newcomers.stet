@@ -6,9 +6,10 @@ import server/members
 import ../share/phones
 import ./access
 import ./state { database, Contact, State, Student, plain_name }
+import ./student_links
 import ./students
 
-// An entry that has no account yet.
+// An entry that has no account yet, or only an unused link.
 pub data Unmatched { key id: Text, contact: Contact }
 
 pub data Newcomer { key account_id: Text, contact: Contact, likely: List<Unmatched> }
@@ -17,16 +18,16 @@ pub data Matching { newcomers: List<Newcomer>, unmatched: List<Unmatched> }
 export query count(_: Staff) -> Int { waiting_ids(database.state(), database.members()).size }
 
 export query list(_: Staff) -> Matching {
-  db = database.state()
+  (db, accounts) = (database.state(), database.members())
   var unmatched = List<Unmatched>()
   for row in db.students.all() {
     student = row.value()
-    if student.account_id is none {
+    if student_links.is_unclaimed(accounts, student) {
       unmatched.push(Unmatched { id: row.key(), contact: student.contact })
     }
   }
 
-  newcomers = waiting_ids(db, database.members()).map(account_id => {
+  newcomers = waiting_ids(db, accounts).map(account_id => {
     contact = contact_of(db, account_id)
     Newcomer {
       account_id,
@@ -39,7 +40,7 @@ export query list(_: Staff) -> Matching {
 }
 
 export mutation match_to(
-  _: Staff,
+  staff: Staff,
   edit db: State,
   edit tx: Tx,
   account_id: Text,
@@ -47,7 +48,7 @@ export mutation match_to(
 ) {
   check_waiting(db, tx, account_id)
   student = students.find(db, student_id)
-  students.check_no_account(student)
+  student_links.make_room(edit db, edit tx, staff, student)
   phone = if student.contact.phone.is_blank() {
     contact_of(db, account_id).phone
   } else {

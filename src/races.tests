@@ -9,7 +9,7 @@ import ../share/survey { Answers }
 import ./account { joined, signed_in }
 import ./main { play }
 import ./my_reply { open_survey, reply, replying, saved_answers }
-import ./newcomers
+import ./newcomers { first_newcomer }
 import ./people { volunteer }
 import ./phone_replies { recorded_answers, recording, take_call }
 import ./reset
@@ -89,6 +89,29 @@ test "a link that's followed as it's replaced either keeps its entry or doesn't 
       expect signed_in("ana").send(Server.my_reply.get()).is_matched
     } else {
       expect replaced.status() == 200
+      expect anonymous().send(Server.account.sign_in("ana@example.com", "a-password")) fails _
+    }
+  })
+}
+
+test "a link that's followed as a newcomer takes its entry either keeps that or doesn't work" (
+  _order: sim.Seed,
+) {
+  play(() => {
+    ((fare, _), vera) = (open_survey(), volunteer("vera"))
+    entry = add_student(vera, "Ana")
+    following = Server.reset.set_password(mail_link(vera, entry, "ana"), "a-password")
+    reply(joined("anna"), [fare])
+    matching = Server.newcomers.match_to(first_newcomer(vera), entry)
+    (followed, matched) = simulate(only: [], () => {
+      tasks.all(() => anonymous().post_call(following), () => vera.post_call(matching))
+    })
+
+    if followed.status() == 200 {
+      expect matched.contains("already has an account") and counted_ticks().is_empty()
+      expect signed_in("ana").send(Server.my_reply.get()).is_matched
+    } else {
+      expect matched.status() == 200 and counted_ticks() == ["Fare"]
       expect anonymous().send(Server.account.sign_in("ana@example.com", "a-password")) fails _
     }
   })

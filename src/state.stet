@@ -161,11 +161,11 @@ pub State is saved_state.Stored {
     )
     proved require kept_list
 
-    // The one exception is a new link, which deletes the account of one that was never used.
+    // The one exception is an unused link, whose account is deleted as another takes its place.
     matches_stay = students.all_changes(before.students, (_, earlier, student) => {
       account_id = earlier?.account_id else return true
-      is_new_link = student?.account_id is not none and not names.has(account_id)
-      is_director or student?.account_id == account_id or is_new_link
+      is_replaced = student?.account_id is not none and not names.has(account_id)
+      is_director or student?.account_id == account_id or is_replaced
     })
 
     kept_matches = tx.keeps_rule("only the director undoes a match", matches_stay)
@@ -177,7 +177,7 @@ pub State is saved_state.Stored {
       is_director or student?.account_id == account_id or tx.members.get(account_id) is none
     })
 
-    tx.guard_rule("a new link never cuts off an account that still exists", none_cut_off)
+    tx.guard_rule("only the director cuts off an account that still exists", none_cut_off)
 
     own_attempts = attempts.all_changes(before.attempts, (id, _, attempt) => {
       (is_staff or before.entry_of(tx.user_id) == id)

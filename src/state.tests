@@ -193,16 +193,16 @@ test "only the director undoes a match, even of a student who hasn't replied" {
   expect is_allowed("vera", db => db.students.put("bia-entry", entry("Beatriz", "bia")))
 }
 
-fn send_new_link(edit db: State) {
+fn replace_link(edit db: State) {
   db.names.remove("bia")
   db.students.put("bia-entry", entry("Bia", "new"))
 }
 
-test "a volunteer only replaces a match with a new link, and deletes the old account" {
-  expect is_allowed("vera", db => send_new_link(edit db))
+test "a volunteer only replaces a match with another, and deletes the old account" {
+  expect is_allowed("vera", db => replace_link(edit db))
   left_out = each("the new account", "the deletion")
   expect breaks("undoes a match", "vera", db => {
-    send_new_link(edit db)
+    replace_link(edit db)
     match left_out {
       "the new account" => db.students.put("bia-entry", entry("Bia", none))
       else => db.names.put("bia", "Bia")
@@ -210,15 +210,15 @@ test "a volunteer only replaces a match with a new link, and deletes the old acc
   })
 }
 
-test "a new link never cuts off an account that still exists" {
+test "only the director cuts off an account that still exists" {
   var tx = saved_state.fake_tx("vera", Moment.epoch(), Role.volunteer.rank())
   bia = members.add_account(edit tx, "bia@example.com", members.no_password(), database).to_member()
   var before = sample_state()
   before.students.put("bia-entry", entry("Bia", bia.id))
   var after = copy before
-  send_new_link(edit after)
+  replace_link(edit after)
   saved_state.run_rules(before, after, edit tx)
-  expect tx.broken_rule?.text() == "a new link never cuts off an account that still exists"
+  expect tx.broken_rule?.text() == "only the director cuts off an account that still exists"
 }
 
 test "a student who deletes their reply has declined, and no call counts for them" {

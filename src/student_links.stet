@@ -22,15 +22,7 @@ Link is backend.Change {
   fn save(self, staff: Staff, edit db: State, edit tx: Tx) {
     student = students.find(db, @student_id)
     students.check_not_replied(db, student)
-
-    // An unused link may have gone to the wrong address, so it mustn't go on working.
-    if student.account_id is some(earlier) and is_unused(tx.members, earlier) {
-      members.withdraw_invitation(edit tx, earlier, members.as_staff(staff), database)
-      db.names.remove(earlier)
-    } else {
-      students.check_no_account(student)
-    }
-
+    make_room(edit db, edit tx, staff, student)
     member = password_reset.invite(edit tx, @email, members.as_staff(staff), database)
     if db.entry_of(member.id) is not none {
       fail calls.invalid("Another student's link was sent to that address.", field: "email")
@@ -45,11 +37,25 @@ Link is backend.Change {
   }
 }
 
-// Whether an account is only a link that nobody has followed. Once the director has disabled it or
-// given it a role, it's theirs to withdraw.
-fn is_unused(accounts: members.Members, account_id: Str) -> Bool {
+// Whether an entry has no account, or only a link that nobody has followed. Once the director has
+// disabled that link's account or given it a role, it's theirs to withdraw.
+pub fn is_unclaimed(accounts: members.Members, student: Student) -> Bool {
+  account_id = student.account_id else return true
   accounts.get(account_id) is some(member)
     and member.invited
     and not member.disabled
     and roles.with_rank(member.role) is :student
+}
+
+// Call this before giving an entry an account. An unused link may have gone to the wrong address,
+// so it mustn't go on working.
+pub fn make_room(edit db: State, edit tx: Tx, staff: Staff, student: Student) {
+  // Nobody can reply without following their link, but a proof can't see that.
+  if db.has_replied(student) or not is_unclaimed(tx.members, student) {
+    fail calls.invalid("That student already has an account.")
+  }
+
+  earlier = student.account_id else return
+  members.withdraw_invitation(edit tx, earlier, members.as_staff(staff), database)
+  db.names.remove(earlier)
 }

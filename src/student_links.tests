@@ -2,7 +2,7 @@ import test_tabs { css }
 import server/scenarios { TestClient, anonymous, checkpoint }
 import ./account { Me, joined, mailed_code, signed_in }
 import ./main { play }
-import ./my_reply { open_survey, saved_answers }
+import ./my_reply { open_survey, reply, saved_answers }
 import ./people { id_of, volunteer }
 import ./phone_replies { recorded_answers, take_call }
 import ./students { add_student }
@@ -131,12 +131,14 @@ test "a new link doesn't let in an account that the director has disabled" {
   })
 }
 
-test "whatever the director has made of a link's account, another link leaves it alone" {
+test "whatever the director has made of a link's account, no link or match replaces it" {
   play(() => {
     (director, vera) = (signed_in("director"), volunteer("vera"))
     (ana, bia) = (add_student(vera, "Ana"), add_student(vera, "Bia"))
     _ = mail_link(vera, ana, "mal")
     mal = id_of(director, "mal")
+    (_, eva) = (open_survey(), joined("eva"))
+    reply(eva, [])
     director.send(
       each(
         Server.people.set_disabled(mal, true),
@@ -150,6 +152,7 @@ test "whatever the director has made of a link's account, another link leaves it
       Server.student_links.send(ana, "mal@example.com"),
       Server.student_links.send(ana, "ana@example.com"),
       Server.student_links.send(bia, "mal@example.com"),
+      Server.newcomers.match_to(id_of(director, "eva"), ana),
     )
     _ = each(copy vera, copy director).post_call(call)
     expect director.send(Server.people.list()) == accounts

@@ -73,10 +73,6 @@ pub fn check_not_replied(db: State, student: Student) {
   }
 }
 
-pub fn check_no_account(student: Student) {
-  if student.account_id is not none { fail calls.invalid("That student already has an account.") }
-}
-
 pub data Added { added: Int = 0, already_listed: Int = 0 }
 
 export mutation add(_: Staff, edit db: State, edit tx: Tx, lines: Text) -> Added {

@@ -84,7 +84,7 @@ view SearchForm(account_id: Str, unmatched: [Unmatched]) {
     .map(it => combobox.Option { value: it.id, label: "{it.contact.name} {it.contact.phone}" })
     .filter(option => text_search.contains(option.label, @typed))
 
-  // allow(unchecked-edit): The field starts blank, and a match never replaces another.
+  // allow(unchecked-edit): The field starts blank, and a match only replaces an unused link.
   <form class="row" on.submit={await Server.newcomers.match_to(account_id, form)}>
     <div>
       <combobox.SearchableSelect
