@@ -10,8 +10,10 @@ import ./my_reply { open_survey, reply, replying, saved_answers }
 import ./people { volunteer }
 import ./phone_replies { recorded_answers, recording, take_call }
 import ./reset
+import ./results
 import ./student_links { mail_link }
 import ./students { add_student }
+import ./call_queue
 
 with scenarios
 
@@ -144,5 +146,23 @@ test "only the director undoes a wrong match, and turns a stranger away" with te
     expect vera.send(Server.newcomers.count()) == 0
     expect vera.send(Server.newcomers.add_to_list(mal)) fails e
       and e.message.contains("no longer waiting")
+  })
+}
+
+test "a newcomer's number stands in for a missing one, but only while they're matched"
+    with test_tabs {
+  play(() => {
+    (_, director) = (open_survey(), signed_in("director"))
+    entry = add_student(director, "Ana")
+    reply(joined("mal", "3222-1000"), [])
+    mal = first_newcomer(director)
+    director.send(Server.newcomers.match_to(mal, entry))
+    for address in ["/replies", "/students", "/students/{entry}"] {
+      expect director.open_tab(address).has_text(css("main"), "3222-1000")
+    }
+
+    director.send(Server.newcomers.undo_match(mal, entry))
+    expect director.send(Server.call_queue.next()) fails e and e.message.contains("nobody to call")
+    expect director.send(Server.students.add("Ana")).already_listed == 1
   })
 }
