@@ -179,6 +179,15 @@ pub State is saved_state.Stored {
 
     tx.guard_rule("only the director cuts off an account that still exists", none_cut_off)
 
+    // Otherwise undoing a wrong match would leave something of the wrong person behind.
+    contacts_stay = students.all_changes(before.students, (_, earlier, student) => {
+      (was, now) = (earlier else return true, student else return true)
+      was.account_id == now.account_id or was.contact == now.contact
+    })
+
+    kept_contacts = tx.keeps_rule("a match leaves an entry's name and number alone", contacts_stay)
+    proved require kept_contacts
+
     own_attempts = attempts.all_changes(before.attempts, (id, _, attempt) => {
       (is_staff or before.entry_of(tx.user_id) == id)
         and (attempt is none or attempt?.caller_id == tx.user_id)

@@ -193,6 +193,11 @@ test "only the director undoes a match, even of a student who hasn't replied" {
   expect is_allowed("vera", db => db.students.put("bia-entry", entry("Beatriz", "bia")))
 }
 
+test "a match leaves an entry's name and number alone" {
+  expect is_allowed("vera", db => db.students.put("caio", entry("Caio", "eva")))
+  expect breaks("number alone", "vera", db => db.students.put("caio", entry("Eva", "eva")))
+}
+
 fn replace_link(edit db: State) {
   db.names.remove("bia")
   db.students.put("bia-entry", entry("Bia", "new"))
