@@ -69,7 +69,7 @@ pub data Respondent { student_id: Text, contact: Contact, reply: Reply }
 spec fn respondent_for(db: State, student_id: Text, student: Student) -> Respondent? {
   own = if student.account_id is some(account_id) { entered_by(db, account_id) } else { none }
   reply = own else try recorded_for(db, student_id)
-  Respondent { student_id, contact: student.contact, reply }
+  Respondent { student_id, contact: db.how_to_reach(student), reply }
 }
 
 // One for each entry on the list that has a reply, and no others.
@@ -107,7 +107,7 @@ pub fn respondents(db: State, staff: Staff) -> List<Respondent> {
     }
 
     reply = stored.read(private_rows.read_as(owner)) else panic("a reply is saved under its owner")
-    found.push(Respondent { student_id, contact: student.contact, reply })
+    found.push(Respondent { student_id, contact: db.how_to_reach(student), reply })
   }
 
   found

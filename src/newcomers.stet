@@ -49,15 +49,7 @@ export mutation match_to(
   check_waiting(db, tx, account_id)
   student = students.find(db, student_id)
   student_links.make_room(edit db, edit tx, staff, student)
-  phone = if student.contact.phone.is_blank() {
-    contact_of(db, account_id).phone
-  } else {
-    student.contact.phone
-  }
-
-  contact = Contact { ..student.contact, phone }
-  students.check_not_listed(db, student_id, contact)
-  db.students.put(student_id, Student { contact, account_id })
+  db.students.put(student_id, Student { ..student, account_id })
 }
 
 export mutation add_to_list(_: Staff, edit db: State, edit tx: Tx, account_id: Text) {

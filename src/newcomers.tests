@@ -10,7 +10,6 @@ import ./my_reply { open_survey, reply, replying, saved_answers }
 import ./people { volunteer }
 import ./phone_replies { recorded_answers, recording, take_call }
 import ./reset
-import ./results
 import ./student_links { mail_link }
 import ./students { add_student }
 import ./call_queue

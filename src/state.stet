@@ -305,6 +305,19 @@ pub fn State.has_replied(self, student: Student) -> Bool {
   student.account_id is some(account_id) and @own_replies.has(account_id)
 }
 
+// An entry that has no number borrows its account's, for as long as they're matched.
+pub fn State.how_to_reach(self, student: Student) -> Contact {
+  claim result.name == student.contact.name
+  claim student.contact.phone.is_blank() or result == student.contact
+
+  Student { contact, account_id } = student
+  if contact.phone.is_blank() and account_id is some(id) and @phones.get(id) is some(phone) {
+    return Contact { ..contact, phone }
+  }
+
+  contact
+}
+
 // The id of the entry that an account has been matched to.
 pub fn State.entry_of(self, account_id: Str) -> Text? {
   claim if result is some(id) {

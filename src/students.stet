@@ -1,7 +1,7 @@
 // The school's list of former students, which volunteers and the director keep.
 import calls { Edit, Seen }
 import server/backend { Now, Staff, Tx }
-import ../share/phones
+import ../share/phones { Phone }
 import ./access
 import ./account
 import ./pasted_list
@@ -25,6 +25,7 @@ pub data LastCall { by: Text, at: Moment }
 pub data Listed {
   key id: Text,
   contact: Contact,
+  phone: Phone,  // The number to ring, which may be their account's.
   status: Status,
   last_call: LastCall?,
   account: Account?,
@@ -34,6 +35,7 @@ fn Listed.new(db: State, id: Str, student: Student, now: Moment) -> Listed {
   Listed {
     id,
     contact: student.contact,
+    phone: db.how_to_reach(student).phone,
     status: status_of(db, id, student, now),
     last_call: db.attempts.get(id)
       .map(it => LastCall { by: account.name_of(db, it.caller_id), at: it.at }),

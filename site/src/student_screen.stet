@@ -46,7 +46,7 @@ view StudentScreen(id: Text) at "/students/{id}" in Shell {
     <header>
       <hgroup>
         <h1>{@student.contact.name}</h1>
-        <p><PhoneLink phone={@student.contact.phone}/></p>
+        <p><PhoneLink phone={@student.phone}/></p>
       </hgroup>
       if @may_correct {
         <button class="ghost icon" aria-label={say(:correct)} on.click={@is_correcting = true}>

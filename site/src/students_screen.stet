@@ -43,12 +43,7 @@ data Row { id: Text, name: Text, phone: Text, status: Status }
 Row is fields.Fields
 
 fn Row.new(student: Listed) -> Row {
-  Row {
-    id: student.id,
-    name: student.contact.name,
-    phone: student.contact.phone,
-    status: student.status,
-  }
+  Row { id: student.id, name: student.contact.name, phone: student.phone, status: student.status }
 }
 
 view StudentTable(everyone: [Listed]) {
