@@ -160,3 +160,22 @@ test "someone who deletes their reply isn't called to be asked again" {
     expect is_queue_empty(vera)
   })
 }
+
+test "a volunteer is asked before moving on from answers that aren't saved" with test_tabs {
+  play(() => {
+    (_, vera) = (open_survey(), volunteer("vera"))
+    (ana, _) = (add_student(vera, "Ana", "3222-1000"), add_student(vera, "Bia", "3222-1001"))
+    note(vera, ana, :no_answer)
+
+    // Ana rings back.
+    tab = vera.open_tab("/students/{ana}")
+    tab.click("Fare")
+    tab.click("Call the next student")
+    expect tab.texts(css("h1")) == ["Ana"]
+    tab.click("Go back")
+    expect tab.is_checked("Fare")
+    tab.click("Call the next student")
+    tab.click("Discard them")
+    expect tab.texts(css("h1")) == ["Bia"]
+  })
+}
