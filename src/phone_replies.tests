@@ -6,6 +6,7 @@ import ./account { joined }
 import ./main { play }
 import ./my_reply { open_survey }
 import ./people { volunteer }
+import ./student_links { linked }
 import ./students { add_student }
 
 with scenarios
@@ -74,5 +75,34 @@ test "a student can't read, record or erase a call's answers" {
     expect ana.send(recording(vera, caio, [])) fails e and e.kind is :forbidden
     erasing = Server.phone_replies.erase(caio, Seen.of(recorded_answers(vera, caio)))
     expect ana.send(erasing) fails e and e.kind is :forbidden
+  })
+}
+
+test "no way off a form loses its answers unasked, and none asks once they're saved"
+    with test_tabs {
+  play(() => {
+    ((fare, _), vera) = (open_survey(), volunteer("vera"))
+    (ana, _) = (add_student(vera, "Ana"), add_student(vera, "Bia", "3222-1000"))
+    take_call(vera, ana, [fare])
+    (is_student, way_out) = each(
+      (false, "Call the next student"),
+      (false, "All students"),
+      (false, "Newcomers"),
+      (true, "Your account"),
+    )
+
+    start: Text = if is_student { "/reply" } else { "/students/{ana}" }
+    tab = if is_student { linked(vera, ana, "ana").open_tab(start) } else { vera.open_tab(start) }
+    if each(true, false) {
+      tab.click("Child care")
+    } else {
+      tab.type("Something else that isn't listed", "My health")
+    }
+
+    is_saved = each(true, false)
+    if is_saved { tab.click(css("form button.primary")) }
+    if is_student { tab.click("Your menu") }
+    tab.click(way_out)
+    expect (tab.address() != start) == is_saved
   })
 }
