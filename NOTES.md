@@ -39,5 +39,6 @@ The brief is silent on these. Each says what the app does today.
 - Staff can mail a student a link, which opens an account that's already matched to their entry. The student then sees what was recorded for them, and saving it makes it their own. A new link, or a match to a newcomer, ends an unused one, unless the director has disabled its account or put it on the staff.
 - A student who deletes their reply also deletes any that was recorded for them by phone, and is marked as having declined.
 - "Call the next student" hands out those who have a phone number and no reply: first anyone who hasn't been called, and then whoever was tried longest ago. It keeps a student for that volunteer for 20 minutes. It waits 2 hours after no answer, and 3 days after a link is sent. It skips anyone who declined, and a wrong number until its digits are corrected, even if they're sent a link. Noting another outcome by hand replaces either one.
+- Answers that aren't saved yet are never stored on the device, so the page asks before anyone leaves them.
 - The page is in Portuguese or English, by the browser's language or the reader's choice. Mail is always in Portuguese.
 - Amounts are typed without thousands separators. One such as 20.000 is refused with advice, since it could be read in two ways.

@@ -5,6 +5,7 @@ import messages
 import router
 import ../../src/call_queue { Miss }
 import ../../src/students { Listed }
+import ./answer_fields { confirm_if_unsaved }
 import ./student_forms { SendLinkButton }
 
 table Say      | text: Literal? {
@@ -27,8 +28,10 @@ pub view CallNextButton() {
   <button
     class="primary"
     on.click={
-      id = await Server.call_queue.next()
-      router.push("/students/{id}")
+      if await confirm_if_unsaved() {
+        id = await Server.call_queue.next()
+        router.push("/students/{id}")
+      }
     }
   >
     <Icon name={icons.phone}/>{say(:call_next)}

@@ -7,7 +7,7 @@ import widgets/dialog
 import widgets/toasts
 import ../../share/survey { Answers }
 import ../../src/phone_replies { PhoneReply }
-import ./answer_fields { AnswerFields, confirm_if_empty }
+import ./answer_fields { AnswerFields, confirm_if_empty, form_id }
 
 table Say                         | text: Literal? {
   recorded(name: Text, day: Text) | `Recorded by {name} on {day}.`
@@ -27,6 +27,7 @@ pub view CallForm(student_id: Str, reply: PhoneReply, my_name: Str) {
   live decision = calls.deciding_on(reply.sheet.questions)
 
   <form
+    id={form_id}
     edits={edit @draft}
     key={student_id}
     data-never-store=""

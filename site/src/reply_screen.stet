@@ -8,7 +8,7 @@ import widgets/toasts
 import ../../share/survey { Answers }
 import ../../src/my_reply { MyReply }
 import ../../src/questions { Sheet }
-import ./answer_fields { AnswerFields, NotOpenYet, confirm_if_empty }
+import ./answer_fields { AnswerFields, NotOpenYet, confirm_if_empty, form_id }
 import ./layout { Shell }
 
 table Say              | text: Literal? {
@@ -56,6 +56,7 @@ view ReplyForm(sheet: Sheet) {
 
   // A student may be on a borrowed phone, so their ticks aren't kept on it.
   <form
+    id={form_id}
     edits={edit @draft}
     key={1}
     data-never-store=""
