@@ -41,3 +41,7 @@ test "a line that can't be read is named" {
   expect contacts("Ana\n\n{each("99876-5432", "Bia, 123")}") fails e
     and e.message.contains("Line 3")
 }
+
+test "a third column isn't taken for more of the number" {
+  expect contacts("Bia\t99876-5432\t2019") fails e and e.message.contains("Line 1")
+}
