@@ -45,3 +45,15 @@ test "a line that can't be read is named" {
 test "a third column isn't taken for more of the number" {
   expect contacts("Bia\t99876-5432\t2019") fails e and e.message.contains("Line 1")
 }
+
+test "a line gives just the name and the number that it was made from, or else is refused" {
+  name = each("Ana", "Ana-Clara D'Ávila Jr.")
+  phone = each("3222-1000", "(81) 99876-5432", "+55 81 3222.1000")
+  (gap, column) = (each("\t", ", ", ";"), each("2019", "34", "81", "3222-1001", "Turma B"))
+  for written in ["{name}{gap}{phone}{gap}", "{name} - {phone}", "{name}: {phone}"] {
+    expect contacts(written) == [Contact { name, phone }]
+  }
+
+  expect contacts("{name}{gap}{phone}{gap}{column}") fails _
+  if column != "Turma B" { expect contacts("{name}{gap}{column}{gap}{phone}") fails _ }
+}
