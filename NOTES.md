@@ -33,7 +33,7 @@ The brief is silent on these. Each says what the app does today.
 ## Other rules
 - An obstacle is never deleted. The director can take it off the survey and put it back. While it's off, no plan removes it, so those who ticked it don't count as able to return.
 - An obstacle with no cost yet is in no plan. A cost of zero means that it's free.
-- Two entries on the list can't have both the same name, ignoring case and accents, and the same last eight digits of a phone number. A pasted list skips those, and adds nobody if one of its lines can't be read.
+- Two entries on the list can't have both the same name, ignoring case and accents, and the same last eight digits of a phone number. A pasted list skips those, and adds nobody if one of its lines can't be read. A line's number has to be all in its last column.
 - A match changes nothing else on an entry. One that has no phone number shows its account's, for as long as they're matched.
 - A newcomer whose account is disabled can't be matched. Disabling an account that's already matched leaves its reply counted.
 - Staff can mail a student a link, which opens an account that's already matched to their entry. The student then sees what was recorded for them, and saving it makes it their own. A new link, or a match to a newcomer, ends an unused one, unless the director has disabled its account or put it on the staff.

@@ -8,12 +8,19 @@ import ./state { Contact, UserName }
 const phone_start = ascii_set("0123456789+(")
 
 fn read_line(line: Str) -> Contact? {
-  plain = line.replace(",", " ").replace(";", " ").words().list().join(" ")
-  split = plain.bytes.find_in(phone_start) else plain.size
-  name = try UserName.of(unicode.trim(try plain.bytes[..split].utf8()))
-  phone = try Phone.of(unicode.trim(try plain.bytes[split..].utf8()))
-  Contact { name, phone }
+  columns = line.replace(",", "\t").replace(";", "\t")
+  split = columns.bytes.find_in(phone_start) else columns.size
+  (before, number) =
+    (try columns.bytes[..split].utf8(), unicode.trim(try columns.bytes[split..].utf8()))
+
+  // Another column, such as a year, would pass for more of the number.
+  if number.has('\t') { return none }
+  name = unicode.trim(before)
+  bare_name = name.strip_suffix("-") else name.strip_suffix(":") else name
+  Contact { name: try UserName.of(tidy(bare_name)), phone: try Phone.of(tidy(number)) }
 }
+
+fn tidy(text: Str) -> Text { unicode.words(text).join(" ") }
 
 pub fn contacts(text: Str) -> List<Contact> {
   var found = List<Contact>()
