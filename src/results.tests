@@ -2,8 +2,11 @@ import test_tabs
 import server/scenarios
 import ./account { signed_in }
 import ./main { play }
+import ./obstacles { add_obstacle }
 import ./people { volunteer }
+import ./phone_replies { take_call }
 import ./plan { rows, sample_school }
+import ./students { add_student }
 
 with scenarios
 
@@ -16,6 +19,24 @@ test "the page counts each obstacle's ticks" with test_tabs {
       "Meal | 1 | 0",
       "Books | 1 | 0",
     ]
+  })
+}
+
+test "the page counts every obstacle, however many have been taken off" with test_tabs {
+  play(() => {
+    director = signed_in("director")
+    ana = add_student(director, "Ana")
+    var ticked = List<Text>()
+    for i in 0..26 {
+      ticked.push(add_obstacle(director, "No. {i}", 1))
+      take_call(director, ana, ticked)
+      director.send(Server.obstacles.set_asked(ticked[i], false))
+    }
+
+    tab = director.open_tab("/replies")
+    first_page = rows(tab, ".tallies", 3)
+    tab.click(test_tabs.css(".tallies [aria-label='Next page']"))
+    expect Set.of(first_page + rows(tab, ".tallies", 3)).size == 26
   })
 }
 
