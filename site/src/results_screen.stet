@@ -113,5 +113,6 @@ view Tallies(tallies: List<Tally>) {
         }
       }
     </data_table.Table>
+    if @table.page_count > 1 { <data_table.Footer table={@table}/> }
   </section>
 }
