@@ -27,13 +27,15 @@ export query list(_: Staff) -> Matching {
     }
   }
 
+  var positions = Map<Likeness, List<Int>>()
+  for at, entry in unmatched {
+    for likeness in likenesses(entry.contact) { positions.get_or_insert(likeness, []).push(at) }
+  }
+
   newcomers = waiting_ids(db, accounts).map(account_id => {
     contact = contact_of(db, account_id)
-    Newcomer {
-      account_id,
-      contact,
-      likely: unmatched.filter(it => look_alike(it.contact, contact)),
-    }
+    alike = Set.of(likenesses(contact).flat_map(it => positions.get(it) else []).sorted())
+    Newcomer { account_id, contact, likely: alike.map(at => copy unmatched[at]) }
   })
 
   Matching { newcomers, unmatched }
@@ -94,10 +96,12 @@ fn contact_of(db: State, account_id: Str) -> Contact {
   Contact { name, phone: db.phones.get(account_id) else "" }
 }
 
-// People often leave out their middle names.
-fn look_alike(a: Contact, b: Contact) -> Bool {
-  same_phone = not a.phone.is_blank() and phones.local_part(a.phone) == phones.local_part(b.phone)
-  same_phone or first_and_last(a.name) == first_and_last(b.name)
+// Two contacts look alike if they share one of these. People often leave out their middle names.
+type Likeness = name(Text) | phone(Text)
+
+fn likenesses(contact: Contact) -> List<Likeness> {
+  name = Likeness.name(first_and_last(contact.name))
+  if contact.phone.is_blank() { [name] } else { [name, :phone(phones.local_part(contact.phone))] }
 }
 
 fn first_and_last(name: Str) -> Text {

@@ -78,11 +78,21 @@ view LikelyMatches(newcomer: Newcomer) {
 
 const max_options = 20
 
+// Every newcomer has a search of their own, so this stops as soon as it has enough.
+fn first_matches(unmatched: [Unmatched], typed: Str) -> List<combobox.Option> {
+  var found = List<combobox.Option>()
+  for entry in unmatched {
+    label: Text = "{entry.contact.name} {entry.contact.phone}"
+    if text_search.contains(label, typed) { found.push(combobox.Option { value: entry.id, label }) }
+    if found.size == max_options { break }
+  }
+
+  found
+}
+
 view SearchForm(account_id: Str, unmatched: [Unmatched]) {
   var typed = ""
-  live found = unmatched
-    .map(it => combobox.Option { value: it.id, label: "{it.contact.name} {it.contact.phone}" })
-    .filter(option => text_search.contains(option.label, @typed))
+  live found = first_matches(unmatched, @typed)
 
   // allow(unchecked-edit): The field starts blank, and a match only replaces an unused link.
   <form class="row" on.submit={await Server.newcomers.match_to(account_id, form)}>
@@ -91,7 +101,7 @@ view SearchForm(account_id: Str, unmatched: [Unmatched]) {
         name="student_id"
         aria-label={say(:search)}
         placeholder={say(:search)}
-        options={@found[..min(max_options, @found.size)]}
+        options={@found}
         on.search={@typed = value}
         required
       />
