@@ -31,7 +31,7 @@ Link is backend.Change {
     db.names.put(member.id, student.contact.name)
     db.students.put(@student_id, Student { ..student, account_id: member.id })
 
-    // A link's pause would end in another call.
+    // Noting the link would put them back in the queue, once its pause was over.
     if db.attempts.get(@student_id)?.outcome is some(:declined | :wrong_number) { return }
     db.attempts.put(@student_id, Attempt { outcome: :link_sent, caller_id: tx.user_id, at: tx.now })
   }

@@ -121,7 +121,6 @@ export mutation correct(
   db.students.put(id, Student { ..student, contact })
   is_new_number = phones.digits(contact.phone) != phones.digits(student.contact.phone)
   if is_new_number and db.attempts.get(id)?.outcome == :wrong_number { db.attempts.remove(id) }
-
   contact
 }
 

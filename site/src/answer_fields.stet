@@ -16,8 +16,8 @@ table Say          | text: Literal? {
   nothing_detail   | `No obstacle is ticked, so the school will take this to mean that coming back is already possible.`
   nothing          | `Nothing is in the way`
   go_back          | `Go back`
-  unsaved | `These answers haven't been saved. Leave without them?`
-  discard | `Discard them`
+  unsaved          | `These answers haven't been saved. Leave without them?`
+  discard          | `Discard them`
   not_open         | `The survey isn't open yet. The director is still writing the questions.`
 }
 
