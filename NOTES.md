@@ -5,10 +5,15 @@ The brief is silent on these. Each says what the app does today.
 
 - **Who counts as a former student?** Anyone can create an account and reply, but the reply counts only once a volunteer or the director has matched it to the school's list. Otherwise a stranger could sway the plan, and someone who was also phoned would count twice.
 - **Does someone who ticks nothing count as able to return?** Yes, under every plan. The plan says how many they are.
-- **What about an obstacle that isn't on the list?** A student can describe it under "Something else". No plan removes that, so they never count as able to return.
+- **What about an obstacle that isn't on the list?** A student can describe it under "Something else". No plan removes that, so they never count as able to return. That goes for any words there, even "nenhum", and the director can't set them aside.
 - **What if two plans tie on students and on cost?** The one with fewer changes wins, and then the one that does without the obstacle that was added last.
 - **May staff read what a student entered?** The director may. A volunteer sees only that the student has replied.
-- **May a volunteer learn that an email address has an account?** Yes, but only by trying to mail a student's link to it. That's refused if the address has an account, or an invitation to join the staff. If the director has invited it as a student, the link takes that invitation over, and the account gets the entry's name.
+- **May a volunteer learn that an email address has an account?** Yes, but only by trying to mail a student's link to it. That's refused if the address has an account, or an invitation to join the staff. If the director has invited it as a student, the link takes that invitation over, and the account gets the entry's name. There's no limit on how many links they try.
+- **Should a volunteer's word be enough for who is who?** Today it is. One who mails a student's link to themselves can reply in that student's name, in place of their call, and the real student can't be matched until the director undoes that. The alternative is for the director to approve links and matches.
+- **May a call be recorded for a student who has deleted their reply?** Yes. The queue skips them, but a volunteer who opens their page can record answers, which count, or note "No answer", which puts them back in the queue. The student was told that plans would no longer take them into account. The alternative is to refuse both until they reply again.
+- **What if someone who was matched by mistake deletes their reply?** The real student's call is deleted with it, and their entry is marked as declined. Undoing the match restores neither. The alternative is to hide the call, and keep it against the wishes of a student who was matched rightly.
+- **What if a student replies from two accounts?** The Newcomers screen doesn't show entries whose account is in use, so a volunteer may add the second as a new student, and both count. That's only refused if the name and the number are the same. The alternative is to warn of such look-alikes.
+- **What if a student's link expires?** After a week, that address can't join or reset a password until staff send a new link, and they aren't told. The student can join with another address.
 
 ## Rules that must always hold
 ### Who may see and do what
@@ -22,6 +27,9 @@ The brief is silent on these. Each says what the app does today.
 - Nobody but the student can change or delete a reply that they entered.
 - Once a student has replied themselves, nobody can record a call's answers for them, and only the director can change their entry on the list.
 - Nobody is counted twice. An entry on the list has at most one account, an account has at most one entry, and a student's own reply takes the place of one from a call.
+
+### Calls
+- The queue never hands out someone who has declined, or a number that's known to be wrong.
 
 ### The plan
 - The survey never has more than ten obstacles.

@@ -12,7 +12,7 @@ NOTES.md has the rules, and the questions that the brief leaves open.
 
     ADMIN_EMAIL=you@example.com ADMIN_PASSWORD=… stet run --watch
 
-Open http://127.0.0.1:8081, and sign in with those as the director. The first screen lists what to do next. The mail for joining and for invitations is printed in the terminal. The server also starts with no settings, but then has no director. `stet run --watch` and the tests need Node 22.15 or later.
+Open http://127.0.0.1:8081, and sign in with those as the director. The first screen lists what to do next. The mail for joining and for invitations is printed in the terminal. The server also starts with no settings, but then has no director. `stet run --watch` and the tests need Node 22.15 or later, and test/large_school.py needs Python 3.9.
 
     stet prove --thorough
     stet test --thorough --scripts
@@ -34,27 +34,30 @@ Open http://127.0.0.1:8081, and sign in with those as the director. The first sc
 - Only staff record a call, and never for an entry whose matched account has a reply. Only the director can change such an entry.
 - Only the director changes the obstacles, their costs or the budget, or removes a student from the list, whose calls go with them.
 - Only the director undoes a match, apart from one to an unused link, which another link or a newcomer can replace. That the link was unused is checked as it runs (see below).
-- No account is matched to a second entry.
+- No account is matched to a second entry, and making or undoing a match never changes an entry's name or number.
+- A refusal or a wrong number is never replaced by "On a call" or "Link sent". It's only cleared if the student is removed, or the wrong number's digits change. A volunteer can still note another outcome.
 - No obstacle is deleted, and the survey never grows past ten.
 
 **Who can read a reply** (src/access.stet and src/privacy.stet):
 - Only three functions can look inside one. The student's gives their own, or else their entry's call. The volunteer's gives only the call of the entry that was asked for, and nothing once that student has replied. The third refuses everyone but a director.
 - A student's reply screen gets the same data, whatever anyone else has entered or said in a call.
-- The list of students and a student's page get the same data whatever any student has entered, and so does someone who tries to record or erase a call. Staff can tell only that the student has replied.
+- The list of students and a student's page get the same data whatever any student has entered, and so does someone who tries to record or erase a call. Staff can tell from those that the student has replied, or has deleted their reply.
 
-**Where the proofs stop.** They end at what a query returns, so they don't cover the page. They're about calls that finish, and trust Stet's store, its sign-in and its checks for stale screens. Apart from the director's plan, replies and budget, and the list of costs, they don't say that a valid request is accepted.
+**Where the proofs stop.** They end at what a query returns, so they don't cover the page. They count entries on the list, so one person who has two entries counts twice. They're about calls that finish, and trust Stet's store, its sign-in and its checks for stale screens. Apart from the director's plan, replies and budget, and the list of costs, they don't say that a valid request is accepted.
 
 ## What's checked as it runs
-- A change is refused if it takes an entry from an account that still exists, unless the director made it.
+- A change is refused if it takes an entry from an account that still exists, unless the director made it. Stet refuses to delete a link's account once it has a password.
 - A new release won't start on saved rows that have over ten obstacles on the survey, an account with two entries, or a reply under the wrong owner.
 
 ## What's only tested
 - The screens, including the page's own sums of who is one change away, or more.
 - The plan's warnings: unpriced obstacles, unmatched replies, and replies that are older than an obstacle.
 - That no other response gives away a reply, and that none gives a cost or the budget to anyone but a director (src/access.tests).
+- Reading a pasted list, and the number that's shown for an entry that has none of its own.
 - Matching, the call queue, mailed links and accounts, with stale screens, lost replies and restarts. The search for requests that break a rule can't read mail, so only scenes follow a link.
 - That valid replies, calls and matches are accepted. src/model.tests takes generated steps on the server and on a plain model, and compares what each role is shown.
 - People acting at once. With `--thorough`, each race is run over a hundred times, in orders that vary.
+- That the staff's screens stay quick with 10,000 students and 200 newcomers (test/large_school.py times their queries).
 
 ## Limits
 - The app takes staff's word for who is who. Someone who is listed twice, under different names or numbers, can count twice, and a volunteer could mail a student's link to themselves and reply in their name. The director can undo a match, or remove an entry.
