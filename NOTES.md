@@ -29,7 +29,7 @@ The brief is silent on these. Each says what the app does today.
 - Nobody is counted twice. An entry on the list has at most one account, an account has at most one entry, and a student's own reply takes the place of one from a call.
 
 ### Calls
-- The queue never hands out someone who has declined, or a number that's known to be wrong.
+- The queue never hands out a student who is marked as having declined, or as a wrong number.
 
 ### The plan
 - The survey never has more than ten obstacles.
