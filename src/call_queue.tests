@@ -11,13 +11,13 @@ import ./students { Contact, add_student }
 
 with scenarios
 
-pub fn note(staff: TestClient, id: Str, miss: Miss) {
-  staff.send(
-    Server.call_queue.note_miss(id, Seen.of(staff.send(Server.students.one(id)).status), miss)
-  )
+pub fn noting(staff: TestClient, id: Str, miss: Miss) -> calls.ExportCall<()> {
+  Server.call_queue.note_miss(id, Seen.of(staff.send(Server.students.one(id)).status), miss)
 }
 
-fn is_queue_empty(staff: TestClient) -> Bool {
+pub fn note(staff: TestClient, id: Str, miss: Miss) { staff.send(noting(staff, id, miss)) }
+
+pub fn is_queue_empty(staff: TestClient) -> Bool {
   staff.post_call(Server.call_queue.next()).contains("nobody to call right now")
 }
 

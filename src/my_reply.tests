@@ -26,6 +26,10 @@ pub fn saved_answers(student: TestClient) -> Answers? {
   student.send(Server.my_reply.get()).sheet.answers
 }
 
+pub fn delete_reply(student: TestClient) {
+  student.send(Server.my_reply.delete(Seen.of(saved_answers(student))))
+}
+
 // Opens a survey about the fare and child care, and returns their ids.
 pub fn open_survey() -> (Text, Text) {
   director = signed_in("director")

@@ -1,0 +1,97 @@
+// What staff can and can't do about a student who has deleted their reply.
+import test_tabs { css }
+import server/scenarios { TestClient, becomes_true, kill, start, wait }
+import ./account { joined, signed_in }
+import ./call_queue { is_queue_empty, note, noting }
+import ./main { play }
+import ./my_reply { delete_reply, open_survey, reply }
+import ./newcomers { first_newcomer }
+import ./people { volunteer }
+import ./phone_replies { recording, take_call }
+import ./plan
+import ./student_links { linked }
+import ./students { Status, add_student }
+
+with scenarios
+
+fn status(staff: TestClient, id: Str) -> Status { staff.send(Server.students.one(id)).status }
+
+fn replies_in_plan() -> Int { signed_in("director").send(Server.plan.report()).replied }
+
+test "nobody records or notes anything over a deletion, until the student replies again" {
+  play(() => {
+    ((fare, care), staff) = (open_survey(), [volunteer("vera"), signed_in("director")])
+    entry = add_student(staff[0], "Kátia", "81 99999-0001")
+    stale = (recording(staff[0], entry, [copy fare]), noting(staff[0], entry, :no_answer))
+    katia = joined("katia")
+    reply(katia, [copy fare])
+    staff[0].send(Server.newcomers.match_to(first_newcomer(staff[0]), entry))
+    delete_reply(katia)
+    if each(false, true) {
+      kill()
+      start([])
+    }
+
+    for caller in staff {
+      expect take_call(caller, entry, [copy fare]) fails e and e.kind is :forbidden
+      expect note(caller, entry, :no_answer) fails e and e.kind is :forbidden
+      expect caller.send(stale.0) fails e and e.kind is :forbidden
+      expect caller.send(stale.1) fails e and e.kind is :forbidden
+    }
+
+    expect status(staff[0], entry) is :declined and replies_in_plan() == 0
+    wait(96h)
+    expect is_queue_empty(staff[0])
+    reply(katia, [care])
+    expect status(staff[0], entry) is :replied_online and replies_in_plan() == 1
+  })
+}
+
+test "a deletion's page says why it has no form, even to a volunteer who was using it"
+    with test_tabs {
+  play(() => {
+    ((fare, _), vera) = (open_survey(), volunteer("vera"))
+    entry = add_student(vera, "Kátia")
+    katia = linked(vera, entry, "katia")
+
+    // Vera presses first, and her request arrives after the deletion.
+    desk = vera.open_tab("/students/{entry}")
+    desk.click("Fare")
+    desk.set_network(:late_request(2s))
+    desk.click(each("Save the answers", "No answer"))
+    reply(katia, [fare])
+    delete_reply(katia)
+    expect becomes_true(10s, () => desk.has_text(css("body"), "so that can't be changed"))
+
+    for tab in [desk, signed_in("director").open_tab("/students/{entry}")] {
+      expect becomes_true(10s, () => tab.has_text(css(".call"), "has deleted their reply"))
+      expect tab.texts(css(".last-call .badge")) == ["Declined"]
+      expect tab.has_text(css(".last-call"), "Kátia") and tab.count(css(".call form")) == 0
+      expect tab.texts(css(".call button")) == ["Call the next student"]
+    }
+
+    expect replies_in_plan() == 0
+  })
+}
+
+test "deleting a call that was recorded is a deletion too" {
+  play(() => {
+    ((fare, _), vera) = (open_survey(), volunteer("vera"))
+    entry = add_student(vera, "Kátia")
+    take_call(vera, entry, [copy fare])
+    delete_reply(linked(vera, entry, "katia"))
+    expect take_call(vera, entry, [fare]) fails e and e.kind is :forbidden
+    expect status(vera, entry) is :declined and replies_in_plan() == 0
+  })
+}
+
+test "a refusal that a volunteer noted can still be corrected" with test_tabs {
+  play(() => {
+    (_, vera) = (open_survey(), volunteer("vera"))
+    desk = vera.open_tab("/students/{add_student(vera, "Lia")}")
+    desk.click("Doesn't want to take part")
+    desk.click("Fare")
+    desk.click("Save the answers")
+    expect replies_in_plan() == 1
+  })
+}
