@@ -97,6 +97,11 @@ pub fn respondents(db: State, staff: Staff) -> List<Respondent> {
     }
   }
 
+  // Nothing counts for a student who has deleted their reply.
+  claim if succeeds and db.is_valid() {
+    every found in result { db.deletions.row(found.student_id) is none }
+  }
+
   check_director(staff.role)
   var found = List<Respondent>()
   for (student_id, student) in db.students.all().to_list() {

@@ -7,6 +7,8 @@ import ./students { Status }
 
 // Returns the student's id. A volunteer who is partway through a call gets that student again.
 export mutation next(_: Staff, edit db: State, edit tx: Tx) -> Text {
+  claim if succeeds { db.deletions.row(result) is none }
+
   var queue = List<(Int, Moment, Text)>()
   for row in db.students.all() {
     if not needs_call(db, row.key(), row.value()) { continue }

@@ -4,8 +4,9 @@ import calls { Edit, Seen }
 import server/scenarios { TestClient, kill, start }
 import ../share/survey { Answers, Reais }
 import ./account { joined, signed_in }
+import ./call_queue { Miss, note }
 import ./main { play }
-import ./my_reply { reply, saved_answers }
+import ./my_reply { delete_reply, reply, saved_answers }
 import ./newcomers
 import ./obstacles { add_obstacle, priced }
 import ./people { volunteer }
@@ -29,6 +30,7 @@ type Step =
   | delete(Person)
   | record(Person, Ticks)
   | erase(Person)
+  | note(Person, Miss)
   | match_to(account: Person, entry: Person)
   | mail_link(Person)  // Nobody follows it.
   | undo_match(Person)
@@ -43,7 +45,13 @@ type Steps = List<Step> where it.size <= 20
 // ## The model
 
 data Said { ticked: List<Barrier>, other: Text, was_asked_rain: Bool }
-data Entry { call: Said? = none, account: Person? = none, has_link: Bool = false }
+
+data Entry {
+  call: Said? = none,
+  account: Person? = none,
+  has_link: Bool = false,
+  is_deleted: Bool = false,
+}
 
 data Model {
   own: [Said?; 3] = [none; 3],
@@ -68,23 +76,32 @@ fn Model.said(self, earlier: Said?, ticks: [Barrier], other: Str = "") -> Said {
   Said { ticked: Barrier.all.filter(it => ticks.has(it)), other, was_asked_rain }
 }
 
+fn Model.save(edit self, person: Person, ticks: [Barrier], other: Str = "") {
+  @own[Int(person)] = @said(@shown_to(person), ticks, other)
+  if @entry_of(person) is some(at) { @entries[at].is_deleted = false }
+}
+
 // Returns whether the step is allowed.
 fn Model.take_step(edit self, step: Step) -> Bool {
   match step {
-    :reply(person, ticks) => @own[Int(person)] = @said(@shown_to(person), ticks)
-    :write_in(person) => @own[Int(person)] = @said(@shown_to(person), [], "My health")
+    :reply(person, ticks) => @save(person, ticks)
+    :write_in(person) => @save(person, [], "My health")
     :delete(person) => {
       @own[Int(person)] = none
-      if @entry_of(person) is some(at) { @entries[at].call = none }
+      if @entry_of(person) is some(at) {
+        @entries[at].call = none
+        @entries[at].is_deleted = true
+      }
     }
     :record(entry, ticks) => {
-      if @own_for(entry) is not none { return false }
+      if @own_for(entry) is not none or @entries[Int(entry)].is_deleted { return false }
       @entries[Int(entry)].call = @said(@entries[Int(entry)].call, ticks)
     }
     :erase(entry) => {
       if @own_for(entry) is not none { return false }
       @entries[Int(entry)].call = none
     }
+    :note(entry, _) => return @counted(entry) is none and not @entries[Int(entry)].is_deleted
     :match_to(account, entry) => {
       is_waiting = @own[Int(account)] is not none and @entry_of(account) is none
       if not is_waiting or @entries[Int(entry)].account is not none { return false }
@@ -96,7 +113,7 @@ fn Model.take_step(edit self, step: Step) -> Bool {
       @entries[Int(entry)].has_link = true
     }
     :undo_match(entry) => {
-      Entry { call, account, has_link } = copy @entries[Int(entry)]
+      Entry { call, account, has_link, .. } = copy @entries[Int(entry)]
       @entries[Int(entry)] = Entry { call }
       return account is not none or has_link
     }
@@ -174,15 +191,13 @@ fn School.take_step(edit self, step: Step) {
   match step {
     :reply(person, ticks) => reply(@students[Int(person)], @ids_of(ticks))
     :write_in(person) => reply(@students[Int(person)], [], "My health")
-    :delete(person) => {
-      student = @students[Int(person)]
-      student.send(Server.my_reply.delete(Seen.of(saved_answers(student))))
-    }
+    :delete(person) => delete_reply(@students[Int(person)])
     :record(entry, ticks) => take_call(@vera, @entry_ids[Int(entry)], @ids_of(ticks))
     :erase(entry) => {
       id = @entry_ids[Int(entry)]
       @vera.send(Server.phone_replies.erase(id, Seen.of(recorded_answers(@vera, id))))
     }
+    :note(entry, miss) => note(@vera, @entry_ids[Int(entry)], miss)
     :match_to(account, entry) => {
       @vera.send(Server.newcomers.match_to(@account_ids[Int(account)], @entry_ids[Int(entry)]))
     }
@@ -246,14 +261,17 @@ fn School.expect_to_match(self, model: Model) {
     == model.freed_by(best).map(it => Text(it.name))
 }
 
-// Ana begins with a call and a matched reply of her own, and Bia with an unused link and a reply
-// that's waiting, since few generated steps would get that far.
+// Ana begins with a call and a matched reply of her own, Bia with an unused link and a reply that's
+// waiting, and Caio with a deletion, since few generated steps would get that far.
 const first_steps: List<Step> = [
   :record(:ana, [:care]),
   :reply(:ana, [:fare]),
   :match_to(:ana, :ana),
   :mail_link(:bia),
   :reply(:bia, [:care]),
+  :reply(:caio, []),
+  :match_to(:caio, :caio),
+  :delete(:caio),
   :budget(2),
 ]
 

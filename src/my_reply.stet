@@ -37,11 +37,14 @@ export mutation save(
 }
 
 export mutation delete(user: User, edit db: State, edit tx: Tx, seen: Seen<Answers?>) {
+  claim if succeeds and db.entry_of(tx.user_id) is some(id) { db.deletions.row(id) is not none }
+
   seen.check_unchanged(access.my_reply(db, user)?.answers)
   db.own_replies.remove(tx.user_id)
 
   // An earlier call's answers mustn't count in its place, and nobody should ring to ask again.
   student_id = db.entry_of(tx.user_id) else return
   db.phone_replies.remove(student_id)
+  db.deletions.put(student_id, tx.now)
   db.attempts.put(student_id, Attempt { outcome: :declined, caller_id: tx.user_id, at: tx.now })
 }

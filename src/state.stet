@@ -87,6 +87,9 @@ pub type State {
   pub own_replies: store.Table<Text, Private<Reply>> = store.Table(),    // by account id
   pub phone_replies: store.Table<Text, Private<Reply>> = store.Table(),  // by student id
 
+  // When the student who is matched to an entry deleted their reply, for as long as that stands.
+  pub deletions: store.Table<Text, Moment> = store.Table(),  // by student id
+
   pub budget: Amount = 0,
 }
 
@@ -120,6 +123,7 @@ pub State is saved_state.Stored {
       attempts,
       own_replies,
       phone_replies,
+      deletions,
       budget,
     } = after
 
@@ -235,7 +239,7 @@ pub State is saved_state.Stored {
     may_record = phone_replies.all_changes(before.phone_replies, (id, _, reply) => {
       student = before.students.get(id) else return false
       if reply is none {
-        is_staff or student.account_id == tx.user_id
+        is_staff or (student.account_id == tx.user_id and deletions.has(id))
       } else {
         is_staff and not before.has_replied(student)
       }
@@ -247,15 +251,31 @@ pub State is saved_state.Stored {
 
     is_withdrawn = own_replies.all_changes(before.own_replies, (account_id, _, reply) => {
       student_id = after.entry_of(account_id) else return true
-      reply is not none
-        or (not phone_replies.has(student_id) and attempts.get(student_id)?.outcome == :declined)
+      reply is not none or deletions.has(student_id)
     })
 
-    kept_withdrawn = tx.keeps_rule(
-      "a student who deletes their reply has declined, and no call counts for them",
-      is_withdrawn,
-    )
+    kept_withdrawn = tx.keeps_rule("a student's deletion is noted on their entry", is_withdrawn)
     proved require kept_withdrawn
+
+    deletions_stand = deletions.all_changes(before.deletions, (id, _, deletion) => {
+      if deletion is not none { return before.entry_of(tx.user_id) == id }
+      student = students.get(id) else return is_director
+      after.has_replied(student) or (is_director and student.account_id is none)
+    })
+
+    kept_deletions = tx.keeps_rule(
+      "a deletion is the student's, and stands until they reply or the director undoes the match",
+      deletions_stand,
+    )
+    proved require kept_deletions
+
+    // Handing a student out notes an outcome too, so this also covers the queue.
+    left_alone = attempts.all_changes(before.attempts, (id, _, attempt) => {
+      attempt is none or not deletions.has(id) or before.entry_of(tx.user_id) == id
+    })
+
+    kept_left_alone = tx.keeps_rule("no outcome is noted over a deletion", left_alone)
+    proved require kept_left_alone
 
     nothing_left = students.all_changes(before.students, (id, _, student) => {
       student is not none or not (phone_replies.has(id) or attempts.has(id))
@@ -263,11 +283,16 @@ pub State is saved_state.Stored {
 
     kept_nothing_left = tx.keeps_rule("a removed student's calls are deleted too", nothing_left)
     proved require kept_nothing_left
+
+    // `invariants` guards this. Here it's proved that no mutation ever runs into that guard.
+    if not tx.skips_proof {
+      proved require if before.is_valid() { after.is_valid() }
+    }
   }
 
   // These run after every change too, and a new release tests them on the rows that it starts with.
   fn invariants(before: State, after: State, edit checks: saved_state.Checks) {
-    State { students, own_replies, phone_replies, .. } = after
+    State { students, own_replies, phone_replies, deletions, .. } = after
 
     // Otherwise one reply would count for two entries.
     one_entry_each = students.all_changes(before.students, (_, earlier, student) => {
@@ -291,8 +316,36 @@ pub State is saved_state.Stored {
     proved require kept_owners
 
     checks.guard_rule("the survey has at most ten obstacles", after.asked_count() <= max_obstacles)
+
+    are_respected = deletions.all_changes(
+      before.deletions,
+      (id, _, _) => after.respects_deletion(id),
+    )
+      and students.all_changes(before.students, (id, _, _) => after.respects_deletion(id))
+      and phone_replies.all_changes(before.phone_replies, (id, _, _) => after.respects_deletion(id))
+      and own_replies.all_changes(before.own_replies, (account_id, _, _) => {
+        after.respects_deletion(after.entry_of(account_id) else return true)
+      })
+
+    checks.guard_rule("an entry with a deletion is matched, and has no answers", are_respected)
+    proved require if before.is_valid() and checks.have_passed() { after.is_valid() }
   }
 }
+
+fn State.respects_deletion(self, student_id: Str) -> Bool {
+  if not @deletions.has(student_id) { return true }
+  student = @students.get(student_id) else return false
+  student.account_id is not none
+    and not @has_replied(student)
+    and not @phone_replies.has(student_id)
+}
+
+// What's true of the saved rows at all times.
+pub spec fn State.is_valid(self) -> Bool {
+  every id: Text { @respects_deletion(id) }
+}
+
+pub proof fn new_state_is_valid() { claim State {}.is_valid() }
 
 // How many obstacles the survey asks about.
 pub fn State.asked_count(self) -> Int { @obstacles.count_by(it => it.is_asked, true) }

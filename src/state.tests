@@ -24,7 +24,7 @@ fn reply_of(owner: Str, ticked: [Text]) -> Private<Reply> {
 }
 
 // Ana has replied herself, after a call. Caio has replied by phone. Bia has an account, and no
-// reply.
+// reply. Katia has deleted hers.
 fn sample_state() -> State {
   var sample = State {}
   sample.obstacles.insert("fare", obstacle("Fare"))
@@ -35,6 +35,8 @@ fn sample_state() -> State {
   sample.own_replies.insert("ana", reply_of("ana", ["fare"]))
   sample.phone_replies.insert("ana-entry", reply_of("ana-entry", ["fare"]))
   sample.phone_replies.insert("caio", reply_of("caio", ["fare"]))
+  sample.students.insert("katia-entry", entry("Katia", "katia"))
+  sample.deletions.insert("katia-entry", Moment.epoch())
   sample
 }
 
@@ -226,15 +228,52 @@ test "only the director cuts off an account that still exists" {
   expect tx.broken_rule?.text() == "only the director cuts off an account that still exists"
 }
 
-test "a student who deletes their reply has declined, and no call counts for them" {
-  (erases_call, declines) = (each(true, false), each(true, false))
+test "a student's deletion is noted on their entry, and takes their call with it" {
+  (erases_call, is_noted) = (each(true, false), each(true, false))
   is_accepted = is_allowed("ana", db => {
     db.own_replies.remove("ana")
     if erases_call { db.phone_replies.remove("ana-entry") }
-    if declines { db.attempts.put("ana-entry", attempt_by("ana", :declined)) }
+    if is_noted { db.deletions.put("ana-entry", Moment.epoch()) }
   })
 
-  expect is_accepted == (erases_call and declines)
+  expect is_accepted == (erases_call and is_noted)
+  expect breaks("record a call", "ana", db => db.phone_replies.remove("ana-entry"))
+}
+
+test "a deletion is the student's, and stands until they reply or the director undoes the match" {
+  staff = each("vera", "dora")
+  expect is_allowed("bia", db => db.deletions.put("bia-entry", Moment.epoch()))
+  expect breaks("the student's", staff, db => db.deletions.put("bia-entry", Moment.epoch()))
+  expect breaks("stands until", each(staff, "katia"), db => db.deletions.remove("katia-entry"))
+  expect is_allowed("katia", db => {
+    db.own_replies.put("katia", reply_of("katia", []))
+    db.deletions.remove("katia-entry")
+  })
+
+  is_undone = is_allowed(staff, db => {
+    db.students.put("katia-entry", entry("Katia", none))
+    db.deletions.remove("katia-entry")
+  })
+
+  expect is_undone == (staff == "dora")
+}
+
+test "no outcome is noted over a deletion" {
+  (staff, outcome) = (each("vera", "dora"), each(CallOutcome.all))
+  expect breaks(
+    "over a deletion",
+    staff,
+    db => db.attempts.put("katia-entry", attempt_by(staff, outcome)),
+  )
+}
+
+test "an entry with a deletion is matched, and has no answers" {
+  (id, words) = ("katia-entry", "has no answers")
+  expect breaks(words, each("vera", "dora"), db => db.phone_replies.put(id, reply_of(id, [])))
+  expect breaks(words, "katia", db => db.own_replies.put("katia", reply_of("katia", [])))
+  expect breaks(words, "ana", db => db.deletions.put("ana-entry", Moment.epoch()))
+  expect breaks(words, "dora", db => db.students.put(id, entry("Katia", none)))
+  expect breaks(words, "dora", db => db.students.remove(id))
 }
 
 test "an account has at most one entry" {
