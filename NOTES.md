@@ -10,7 +10,6 @@ The brief is silent on these. Each says what the app does today.
 - **May staff read what a student entered?** The director may. A volunteer sees only that the student has replied.
 - **May a volunteer learn that an email address has an account?** Yes, but only by trying to mail a student's link to it. That's refused if the address has an account, or an invitation to join the staff. If the director has invited it as a student, the link takes that invitation over, and the account gets the entry's name. There's no limit on how many links they try.
 - **Should a volunteer's word be enough for who is who?** Today it is. One who mails a student's link to themselves can reply in that student's name, in place of their call, and the real student can't be matched until the director undoes that. The alternative is for the director to approve links and matches.
-- **May a call be recorded for a student who has deleted their reply?** Yes. The queue skips them, but a volunteer who opens their page can record answers, which count, or note "No answer", which puts them back in the queue. The student was told that plans would no longer take them into account. The alternative is to refuse both until they reply again.
 - **What if someone who was matched by mistake deletes their reply?** The real student's call is deleted with it, and their entry is marked as declined. Undoing the match restores neither. The alternative is to hide the call, and keep it against the wishes of a student who was matched rightly.
 - **What if a student replies from two accounts?** The Newcomers screen doesn't show entries whose account is in use, so a volunteer may add the second as a new student, and both count. That's only refused if the name and the number are the same. The alternative is to warn of such look-alikes.
 - **What if a student's link expires?** After a week, that address can't join or reset a password until staff send a new link, and they aren't told. The student can join with another address.
@@ -26,6 +25,7 @@ The brief is silent on these. Each says what the app does today.
 ### Replies
 - Nobody but the student can change or delete a reply that they entered.
 - Once a student has replied themselves, nobody can record a call's answers for them, and only the director can change their entry on the list.
+- While a student's deletion stands, no answers count for their entry, and the queue never hands it out, whatever staff do.
 - Nobody is counted twice. An entry on the list has at most one account, an account has at most one entry, and a student's own reply takes the place of one from a call.
 
 ### Calls
@@ -45,8 +45,8 @@ The brief is silent on these. Each says what the app does today.
 - A match changes nothing else on an entry. One that has no phone number shows its account's, for as long as they're matched.
 - A newcomer whose account is disabled can't be matched. Disabling an account that's already matched leaves its reply counted.
 - Staff can mail a student a link, which opens an account that's already matched to their entry. The student then sees what was recorded for them, and saving it makes it their own. A new link, or a match to a newcomer, ends an unused one, unless the director has disabled its account or put it on the staff.
-- A student who deletes their reply also deletes any that was recorded for them by phone, and is marked as having declined.
-- "Call the next student" hands out those who have a phone number and no reply: first anyone who hasn't been called, and then whoever was tried longest ago. It keeps a student for that volunteer for 20 minutes. It waits 2 hours after no answer, and 3 days after a link is sent. It skips anyone who declined, and a wrong number until its digits are corrected, even if they're sent a link. Noting another outcome by hand replaces either one.
+- A matched student who deletes their reply also deletes any that was recorded for them by phone, and may delete just that. Their entry then shows as Declined, and its page says why. Nobody, not even the director, can record answers, note an outcome or mail a link for it, until the student replies again or the director undoes the match.
+- "Call the next student" hands out those who have a phone number and no reply: first anyone who hasn't been called, and then whoever was tried longest ago. It keeps a student for that volunteer for 20 minutes. It waits 2 hours after no answer, and 3 days after a link is sent. It skips anyone who declined, and a wrong number until its digits are corrected, even if they're sent a link. If staff noted either one, they can replace it with another outcome, or record answers.
 - Answers that aren't saved yet are never stored on the device, so the page asks before anyone leaves them.
 - The page is in Portuguese or English, by the browser's language or the reader's choice. Mail is always in Portuguese.
 - Amounts are typed without thousands separators. One such as 20.000 is refused with advice, since it could be read in two ways.

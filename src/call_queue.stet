@@ -25,6 +25,7 @@ fn needs_call(db: State, id: Str, student: Student) -> Bool {
   not student.contact.phone.is_blank()
     and not db.has_replied(student)
     and not db.phone_replies.has(id)
+    and not db.deletions.has(id)
 }
 
 // Lower places are called first. It's none for someone who shouldn't be called now.
@@ -60,6 +61,7 @@ export mutation note_miss(
   seen: Seen<Status>,
   miss: Miss,
 ) {
+  students.check_not_deleted(db, id)
   status = students.status_of(db, id, students.find(db, id), tx.now)
   if status is :replied_by_phone | :replied_online {
     fail calls.invalid("This student has already replied.")

@@ -33,6 +33,7 @@ export mutation save(
 
   reply = questions.next_reply(db, tx, access.my_reply(db, user), seen, change)
   db.own_replies.put(tx.user_id, Private(tx.user_id, reply))
+  if db.entry_of(tx.user_id) is some(student_id) { db.deletions.remove(student_id) }
   reply.answers
 }
 

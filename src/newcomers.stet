@@ -50,7 +50,7 @@ export mutation match_to(
 ) {
   check_waiting(db, tx, account_id)
   student = students.find(db, student_id)
-  student_links.make_room(edit db, edit tx, staff, student)
+  student_links.make_room(edit db, edit tx, staff, student_id, student)
   db.students.put(student_id, Student { ..student, account_id })
 }
 
@@ -73,6 +73,7 @@ export mutation undo_match(
   student = students.find(db, student_id)
   if student.account_id != account_id { fail calls.invalid("That match has already been undone.") }
   db.students.put(student_id, Student { ..student, account_id: none })
+  db.deletions.remove(student_id)
 }
 
 fn is_waiting(db: State, accounts: members.Members, account_id: Str) -> Bool {

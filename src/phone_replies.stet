@@ -34,6 +34,7 @@ export mutation record(
   }
 
   students.check_not_replied(db, students.find(db, student_id))
+  students.check_not_deleted(db, student_id)
   reply = questions.next_reply(db, tx, access.phone_reply(db, staff, student_id), seen, change)
   db.phone_replies.put(student_id, Private(student_id, reply))
   reply.answers

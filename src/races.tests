@@ -7,8 +7,9 @@ import tasks
 import server/scenarios { TestClient, anonymous }
 import ../share/survey { Answers }
 import ./account { joined, signed_in }
+import ./call_queue { noting }
 import ./main { play }
-import ./my_reply { open_survey, reply, replying, saved_answers }
+import ./my_reply { delete_reply, open_survey, reply, replying, saved_answers }
 import ./newcomers { first_newcomer }
 import ./people { volunteer }
 import ./phone_replies { recorded_answers, recording, take_call }
@@ -44,6 +45,35 @@ test "a student's reply counts, even if a call is recorded at the same moment" (
 
     expect saved_answers(ana) == Answers { ticked: [fare] } and counted_ticks() == ["Fare"]
     expect recorded_answers(vera, entry) is none
+  })
+}
+
+test "a deletion stands, even if staff act at the same moment" (_order: sim.Seed) {
+  play(() => {
+    ((fare, care), vera, director) = (open_survey(), volunteer("vera"), signed_in("director"))
+    entry = add_student(vera, "Ana", "3222-1000")
+    take_call(vera, entry, [fare])
+    ana = linked(vera, entry, "ana")
+    deletion = Server.my_reply.delete(Seen.of(saved_answers(ana)))
+    (theirs, note) = (recording(vera, entry, [care]), noting(director, entry, :no_answer))
+    (deleted, recorded, noted) = simulate(only: [], () => {
+      tasks.all(
+        () => ana.post_call(deletion),
+        () => vera.post_call(theirs),
+        () => director.post_call(note),
+      )
+    })
+
+    expect noted.contains("already replied") or noted.contains("has deleted their reply")
+    if deleted.status() == 200 {
+      expect recorded.contains("has deleted their reply")
+    } else {
+      // Her form shows what was recorded, and she deletes that.
+      expect recorded.status() == 200 and deleted.contains("changed_elsewhere")
+      delete_reply(ana)
+    }
+
+    expect counted_ticks().is_empty() and vera.send(Server.students.one(entry)).status is :declined
   })
 }
 

@@ -22,7 +22,7 @@ Link is backend.Change {
   fn save(self, staff: Staff, edit db: State, edit tx: Tx) {
     student = students.find(db, @student_id)
     students.check_not_replied(db, student)
-    make_room(edit db, edit tx, staff, student)
+    make_room(edit db, edit tx, staff, @student_id, student)
     member = password_reset.invite(edit tx, @email, members.as_staff(staff), database)
     if db.entry_of(member.id) is not none {
       fail calls.invalid("Another student's link was sent to that address.", field: "email")
@@ -49,9 +49,9 @@ pub fn is_unclaimed(accounts: members.Members, student: Student) -> Bool {
 
 // Call this before giving an entry an account. An unused link may have gone to the wrong address,
 // so it mustn't go on working.
-pub fn make_room(edit db: State, edit tx: Tx, staff: Staff, student: Student) {
-  // Nobody can reply without following their link, but a proof can't see that.
-  if db.has_replied(student) or not is_unclaimed(tx.members, student) {
+pub fn make_room(edit db: State, edit tx: Tx, staff: Staff, id: Str, student: Student) {
+  // Nobody can reply or delete without following their link, but a proof can't see that.
+  if db.has_replied(student) or db.deletions.has(id) or not is_unclaimed(tx.members, student) {
     fail calls.invalid("That student already has an account.")
   }
 

@@ -27,6 +27,7 @@ pub data Listed {
   contact: Contact,
   phone: Phone,  // The number to ring, which may be their account's.
   status: Status,
+  has_deleted: Bool,  // They show as having declined, and staff can't change that.
   last_call: LastCall?,
   account: Account?,
 }
@@ -37,6 +38,7 @@ fn Listed.new(db: State, id: Str, student: Student, now: Moment) -> Listed {
     contact: student.contact,
     phone: db.how_to_reach(student).phone,
     status: status_of(db, id, student, now),
+    has_deleted: db.deletions.has(id),
     last_call: db.attempts.get(id)
       .map(it => LastCall { by: account.name_of(db, it.caller_id), at: it.at }),
     account: student.account_id.map(it => Account { id: it, name: account.name_of(db, it) }),
@@ -46,6 +48,7 @@ fn Listed.new(db: State, id: Str, student: Student, now: Moment) -> Listed {
 pub fn status_of(db: State, id: Str, student: Student, now: Moment) -> Status {
   if db.has_replied(student) { return :replied_online }
   if db.phone_replies.has(id) { return :replied_by_phone }
+  if db.deletions.has(id) { return :declined }
   attempt = db.attempts.get(id) else return :not_called
   if attempt.is_due_again(now) { return :try_again }
   match attempt.outcome {
@@ -72,6 +75,12 @@ pub fn find(db: State, id: Str) -> Student {
 pub fn check_not_replied(db: State, student: Student) {
   if db.has_replied(student) {
     fail calls.forbidden("This student has replied themselves, so that can't be changed.")
+  }
+}
+
+pub fn check_not_deleted(db: State, id: Str) {
+  if db.deletions.has(id) {
+    fail calls.forbidden("This student has deleted their reply, so that can't be changed.")
   }
 }
 
@@ -131,4 +140,5 @@ export mutation remove(_: Staff, edit db: State, edit tx: Tx, seen: Seen<Listed>
   db.students.remove(id)
   db.attempts.remove(id)
   db.phone_replies.remove(id)
+  db.deletions.remove(id)
 }

@@ -237,6 +237,7 @@
   "site/src/student_forms.Say.skipped: {count, plural, =0 {} one {# was already on the list.} other {# were already on the list.}}": "{count, plural, =0 {} one {# já estava na lista.} other {# já estavam na lista.}}",
   "site/src/student_screen.Say.all_students: All students": "Todos os alunos",
   "site/src/student_screen.Say.correct: Edit name or phone": "Editar nome ou telefone",
+  "site/src/student_screen.Say.has_deleted: This student has deleted their reply, and was told that the school's plans would no longer take them into account. Nothing can be recorded or noted for them unless they reply again, or the director undoes the match.": "Esta pessoa apagou a própria resposta e foi avisada de que os planos da escola não a levariam mais em conta. Nada pode ser anotado para ela, a menos que responda de novo ou que a direção desfaça o vínculo.",
   "site/src/student_screen.Say.matched: Matched to the account of {name}.": "Vinculado à conta de {name}.",
   "site/src/student_screen.Say.remove: Remove": "Remover",
   "site/src/student_screen.Say.remove_detail: They'll no longer count in any plan, and what was recorded in calls is deleted. A reply that they entered themselves stays theirs, and waits to be matched again.": "A pessoa deixa de contar nos planos, e o que foi anotado nas ligações é apagado. Uma resposta dada por ela mesma continua sendo dela e volta a esperar vínculo.",
@@ -369,6 +370,7 @@
   "text: This site can't send email yet.": "Este site ainda não consegue enviar e-mails.",
   "text: This site has no room to save that. Please try again later.": "Este site está sem espaço para salvar. Tente mais tarde.",
   "text: This student has already replied.": "Este aluno já respondeu.",
+  "text: This student has deleted their reply, so that can't be changed.": "Este aluno apagou a própria resposta, então isso não pode ser alterado.",
   "text: This student has replied themselves, so that can't be changed.": "Este aluno respondeu por conta própria, então isso não pode ser alterado.",
   "text: Those details don't match an account.": "Esses dados não correspondem a nenhuma conta.",
   "text: Use theirs": "Usar a outra versão",

@@ -41,10 +41,10 @@ pub view CallNextButton() {
 // The way on to the next call only appears once this one has an outcome.
 pub view CallActions(student: Listed) {
   <aside class="call-actions">
-    if student.status is not :replied_by_phone | :replied_online {
-      <MissButtons student={student}/>
+    if student.status is not :replied_online and not student.has_deleted {
+      if student.status is not :replied_by_phone { <MissButtons student={student}/> }
+      <SendLinkButton student_id={student.id}/>
     }
-    if student.status is not :replied_online { <SendLinkButton student_id={student.id}/> }
     if student.status is not :on_a_call | :not_called { <CallNextButton/> }
   </aside>
 }

@@ -25,6 +25,7 @@ table Say                     | text: Literal? {
   remove_detail               | `They'll no longer count in any plan, and what was recorded in calls is deleted. A reply that they entered themselves stays theirs, and waits to be matched again.`
   remove                      | `Remove`
   replied_online              | `This student has replied online, so there's no need to call. Only they can change their reply.`
+  has_deleted                 | `This student has deleted their reply, and was told that the school's plans would no longer take them into account. Nothing can be recorded or noted for them unless they reply again, or the director undoes the match.`
   matched(name: Text)         | `Matched to the account of {name}.`
   undo_match                  | `Undo the match`
   undo_detail                 | `That account's reply won't count until it's matched again.`
@@ -59,6 +60,8 @@ view StudentScreen(id: Text) at "/students/{id}" in Shell {
     <div class="call">
       if @student.status is :replied_online {
         <p class="alert success">{say(:replied_online)}</p>
+      } else if @student.has_deleted {
+        <p class="alert warning">{say(:has_deleted)}</p>
       } else if @reply.sheet.questions.is_empty() {
         <NotOpenYet/>
       } else {
