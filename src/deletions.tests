@@ -1,4 +1,5 @@
 // What staff can and can't do about a student who has deleted their reply.
+import calls { Edit }
 import test_tabs { css }
 import server/scenarios { TestClient, becomes_true, kill, start, wait }
 import ./account { joined, signed_in }
@@ -7,10 +8,10 @@ import ./main { play }
 import ./my_reply { delete_reply, open_survey, reply }
 import ./newcomers { first_newcomer }
 import ./people { volunteer }
-import ./phone_replies { recording, take_call }
+import ./phone_replies { recorded_answers, recording, take_call }
 import ./plan
 import ./student_links { linked }
-import ./students { Status, add_student }
+import ./students { Contact, Status, add_student }
 
 with scenarios
 
@@ -93,5 +94,51 @@ test "a refusal that a volunteer noted can still be corrected" with test_tabs {
     desk.click("Fare")
     desk.click("Save the answers")
     expect replies_in_plan() == 1
+  })
+}
+
+// Someone else is matched to the entry and deletes their reply. Returns their account's id.
+fn delete_as_stranger(staff: TestClient, entry: Str, name: Str) -> Text {
+  stranger = joined(name)
+  reply(stranger, [])
+  account_id = first_newcomer(staff)
+  staff.send(Server.newcomers.match_to(account_id, entry))
+  delete_reply(stranger)
+  account_id
+}
+
+test "undoing a wrong match lifts the stranger's refusal, but the call stays deleted"
+    with test_tabs {
+  play(() => {
+    ((fare, _), vera) = (open_survey(), volunteer("vera"))
+    hugo = add_student(vera, "Hugo", "81 99999-0002")
+    take_call(vera, hugo, [fare])
+    _ = delete_as_stranger(vera, hugo, "rui")
+
+    office = signed_in("director").open_tab("/students/{hugo}")
+    office.click("Undo the match")
+    office.click("Undo it")
+    expect office.texts(css(".last-call")) == ["Not called yet"] and not office.is_checked("Fare")
+    expect recorded_answers(vera, hugo) is none and replies_in_plan() == 0
+    expect vera.send(Server.call_queue.next()) == hugo
+  })
+}
+
+test "undoing a wrong match keeps a refusal or a wrong number that staff noted" {
+  play(() => {
+    (_, vera, director) = (open_survey(), volunteer("vera"), signed_in("director"))
+    (iara, ivo) = (add_student(vera, "Iara", "3222-1000"), add_student(vera, "Ivo", "3222-1001"))
+    note(vera, iara, :declined)
+    note(vera, ivo, :wrong_number)
+    director.send(Server.newcomers.undo_match(delete_as_stranger(vera, iara, "rui"), iara))
+    director.send(Server.newcomers.undo_match(delete_as_stranger(vera, ivo, "raul"), ivo))
+    expect status(vera, iara) is :declined and status(vera, ivo) is :wrong_number
+    wait(96h)
+    expect is_queue_empty(vera)
+
+    contact = vera.send(Server.students.one(ivo)).contact
+    change = Edit.of(contact, Contact { ..contact, phone: "3222-2001" })
+    _ = vera.send(Server.students.correct(ivo, change))
+    expect vera.send(Server.call_queue.next()) == ivo
   })
 }
