@@ -1,10 +1,10 @@
 // Takes generated steps on the real server and on a plain model of NOTES.md, and compares what
 // everyone is shown after each one.
 import calls { Edit, Seen }
-import server/scenarios { TestClient, kill, start }
+import server/scenarios { TestClient, kill, start, wait }
 import ../share/survey { Answers, Reais }
 import ./account { joined, signed_in }
-import ./call_queue { Miss, note }
+import ./call_queue { Miss, is_queue_empty, note }
 import ./main { play }
 import ./my_reply { delete_reply, reply, saved_answers }
 import ./newcomers
@@ -14,7 +14,7 @@ import ./phone_replies { recorded_answers, take_call }
 import ./plan { set_budget_to }
 import ./results
 import ./student_links
-import ./students { add_student }
+import ./students { Contact, Status, add_student }
 
 with scenarios
 
@@ -31,6 +31,7 @@ type Step =
   | record(Person, Ticks)
   | erase(Person)
   | note(Person, Miss)
+  | new_number(Person)
   | match_to(account: Person, entry: Person)
   | mail_link(Person)  // Nobody follows it.
   | undo_match(Person)
@@ -51,6 +52,7 @@ data Entry {
   account: Person? = none,
   has_link: Bool = false,
   is_deleted: Bool = false,
+  noted: Status = :not_called,
 }
 
 data Model {
@@ -70,6 +72,13 @@ fn Model.shown_to(self, person: Person) -> Said? {
 }
 
 fn Model.counted(self, entry: Person) -> Said? { @own_for(entry) else @entries[Int(entry)].call }
+
+fn Model.status(self, person: Person) -> Status {
+  entry = @entries[Int(person)]
+  if @own_for(person) is not none { return :replied_online }
+  if entry.call is not none { return :replied_by_phone }
+  if entry.is_deleted { :declined } else { entry.noted }
+}
 
 fn Model.said(self, earlier: Said?, ticks: [Barrier], other: Str = "") -> Said {
   was_asked_rain = @asks_rain or ticks.has(:rain) or earlier?.ticked.has(:rain) == true
@@ -101,7 +110,17 @@ fn Model.take_step(edit self, step: Step) -> Bool {
       if @own_for(entry) is not none { return false }
       @entries[Int(entry)].call = none
     }
-    :note(entry, _) => return @counted(entry) is none and not @entries[Int(entry)].is_deleted
+    :note(entry, miss) => {
+      if @counted(entry) is not none or @entries[Int(entry)].is_deleted { return false }
+      @entries[Int(entry)].noted = match miss {
+        :no_answer => :try_again
+        :wrong_number => :wrong_number
+        :declined => :declined
+      }
+    }
+    :new_number(entry) => if @entries[Int(entry)].noted is :wrong_number {
+      @entries[Int(entry)].noted = :not_called
+    }
     :match_to(account, entry) => {
       is_waiting = @own[Int(account)] is not none and @entry_of(account) is none
       if not is_waiting or @entries[Int(entry)].account is not none { return false }
@@ -111,10 +130,13 @@ fn Model.take_step(edit self, step: Step) -> Bool {
     :mail_link(entry) => {
       if @entries[Int(entry)].account is not none { return false }
       @entries[Int(entry)].has_link = true
+      if @entries[Int(entry)].noted is not :declined | :wrong_number {
+        @entries[Int(entry)].noted = :link_sent
+      }
     }
     :undo_match(entry) => {
-      Entry { call, account, has_link, .. } = copy @entries[Int(entry)]
-      @entries[Int(entry)] = Entry { call }
+      Entry { call, account, has_link, noted, .. } = copy @entries[Int(entry)]
+      @entries[Int(entry)] = Entry { call, noted }
       return account is not none or has_link
     }
     :remove_and_add(entry) => @entries[Int(entry)] = Entry {}
@@ -176,7 +198,7 @@ fn open_school(model: Model) -> School {
   School {
     vera: volunteer("vera"),
     account_ids: Person.all.map(person => people.id_of(director, person.name)),
-    entry_ids: Person.all.map(it => add_student(director, it.name)),
+    entry_ids: Person.all.map(it => add_student(director, it.name, "3222-1000")),
     obstacle_ids: Barrier.all.map(
       it => add_obstacle(director, it.name, model.costs[Int(it)].map(cost => reais(cost)))
     ),
@@ -198,6 +220,12 @@ fn School.take_step(edit self, step: Step) {
       @vera.send(Server.phone_replies.erase(id, Seen.of(recorded_answers(@vera, id))))
     }
     :note(entry, miss) => note(@vera, @entry_ids[Int(entry)], miss)
+    :new_number(entry) => {
+      listed = @director.send(Server.students.one(@entry_ids[Int(entry)]))
+      phone = if listed.phone == "3222-1000" { "3222-2000" } else { "3222-1000" }
+      change = Edit.of(listed.contact, Contact { name: entry.name, phone })
+      _ = @director.send(Server.students.correct(listed.id, change))
+    }
     :match_to(account, entry) => {
       @vera.send(Server.newcomers.match_to(@account_ids[Int(account)], @entry_ids[Int(entry)]))
     }
@@ -211,7 +239,7 @@ fn School.take_step(edit self, step: Step) {
     :remove_and_add(entry) => {
       listed = @director.send(Server.students.one(@entry_ids[Int(entry)]))
       @director.send(Server.students.remove(Seen.of(listed)))
-      @entry_ids[Int(entry)] = add_student(@vera, entry.name)
+      @entry_ids[Int(entry)] = add_student(@vera, entry.name, "3222-1000")
     }
     :price(barrier, cost) => {
       listed = copy @director.send(Server.obstacles.list())[Int(barrier)]
@@ -239,6 +267,7 @@ fn School.expect_to_match(self, model: Model) {
     expect saved_answers(@students[at]) == @answers_of(model.shown_to(person))
     call = if model.own_for(person) is none { model.entries[at].call } else { none }
     expect recorded_answers(@vera, @entry_ids[at]) == @answers_of(call)
+    expect @vera.send(Server.students.one(@entry_ids[at])).status == model.status(person)
   }
 
   waiting = Person.all.count(it => model.own[Int(it)] is not none and model.entry_of(it) is none)
@@ -259,6 +288,21 @@ fn School.expect_to_match(self, model: Model) {
   to_call = @director.send(Server.results.get()).outcomes.filter(it => it.can_return)
   expect to_call.map(it => Text(it.contact.name)).sorted()
     == model.freed_by(best).map(it => Text(it.name))
+}
+
+// Once every pause is over, the queue hands out each student who may still be called, and no other.
+fn School.expect_queue_to_match(self, model: Model) {
+  wait(96h)
+  due = Person.all.filter(it => model.status(it) is :not_called | :try_again | :link_sent)
+  var called = List<Text>()
+  for _ in due {
+    id = @vera.send(Server.call_queue.next())
+    note(@vera, id, :no_answer)
+    called.push(id)
+  }
+
+  expect called.sorted() == due.map(it => copy @entry_ids[Int(it)]).sorted()
+  expect is_queue_empty(@vera)
 }
 
 // Ana begins with a call and a matched reply of her own, Bia with an unused link and a reply that's
@@ -289,5 +333,7 @@ test "the server agrees with a plain model" (steps: Steps) {
 
       school.expect_to_match(model)
     }
+
+    school.expect_queue_to_match(model)
   })
 }

@@ -192,13 +192,21 @@ pub State is saved_state.Stored {
     kept_contacts = tx.keeps_rule("a match leaves an entry's name and number alone", contacts_stay)
     proved require kept_contacts
 
-    own_attempts = attempts.all_changes(before.attempts, (id, _, attempt) => {
-      (is_staff or before.entry_of(tx.user_id) == id)
-        and (attempt is none or attempt?.caller_id == tx.user_id)
+    outcomes_stay = students.all_changes(before.students, (id, earlier, student) => {
+      is_undone =
+        earlier?.account_id is not none and student is some(now) and now.account_id is none
+      not is_undone or attempts.get(id) == before.attempts.get(id)
     })
 
-    kept_attempts =
-      tx.keeps_rule("only staff or the student note an outcome, in their own name", own_attempts)
+    kept_outcomes = tx.keeps_rule("undoing a match leaves what staff noted alone", outcomes_stay)
+    proved require kept_outcomes
+
+    // Whatever an account wrote there would outlast its match.
+    own_attempts = attempts.all_changes(before.attempts, (_, _, attempt) => {
+      is_staff and (attempt is none or attempt?.caller_id == tx.user_id)
+    })
+
+    kept_attempts = tx.keeps_rule("only staff note an outcome, in their own name", own_attempts)
     proved require kept_attempts
 
     // Noting another outcome by hand is how a volunteer corrects a slip.
@@ -271,7 +279,7 @@ pub State is saved_state.Stored {
 
     // Handing a student out notes an outcome too, so this also covers the queue.
     left_alone = attempts.all_changes(before.attempts, (id, _, attempt) => {
-      attempt is none or not deletions.has(id) or before.entry_of(tx.user_id) == id
+      attempt is none or not deletions.has(id)
     })
 
     kept_left_alone = tx.keeps_rule("no outcome is noted over a deletion", left_alone)

@@ -155,10 +155,11 @@ test "only staff record a call, and never over a student's own reply" {
   )
 }
 
-test "only staff or the student note an outcome, in their own name" {
+test "only staff note an outcome, in their own name" {
   caller_id = each("vera", "ana")
   attempt = Attempt { outcome: :declined, caller_id, at: Moment.epoch() }
-  expect is_allowed(caller_id, db => db.attempts.put("caio", attempt)) == (caller_id == "vera")
+  id = each("caio", "ana-entry")
+  expect is_allowed(caller_id, db => db.attempts.put(id, attempt)) == (caller_id == "vera")
   expect breaks("an outcome", "dora", db => db.attempts.put("caio", attempt))
 }
 
@@ -182,6 +183,22 @@ test "a refusal or a wrong number stands until a call's outcome or the number is
   saved_state.run_rules(before, after, edit tx)
   has_new_number = next is none and outcome is :wrong_number and phone == "3222-2000"
   expect (tx.broken_rule is none) == (has_new_number or next == :no_answer)
+}
+
+test "undoing a match leaves what staff noted alone" {
+  noted = attempt_by("vera", each(CallOutcome.all))
+  next: Attempt? = each(none, some(attempt_by("dora", :no_answer)), some(copy noted))
+  var before = sample_state()
+  before.attempts.put("bia-entry", copy noted)
+
+  var after = copy before
+  after.students.put("bia-entry", entry("Bia", none))
+  if next is none { after.attempts.remove("bia-entry") }
+  if next is some(it) and it != noted { after.attempts.put("bia-entry", it) }
+
+  var tx = saved_state.fake_tx("dora", Moment.epoch(), Role.director.rank())
+  saved_state.run_rules(before, after, edit tx)
+  expect (tx.broken_rule is none) == (next == noted)
 }
 
 test "only the director undoes a match, even of a student who hasn't replied" {
