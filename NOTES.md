@@ -10,7 +10,6 @@ The brief is silent on these. Each says what the app does today.
 - **May staff read what a student entered?** The director may. A volunteer sees only that the student has replied.
 - **May a volunteer learn that an email address has an account?** Yes, but only by trying to mail a student's link to it. That's refused if the address has an account, or an invitation to join the staff. If the director has invited it as a student, the link takes that invitation over, and the account gets the entry's name. There's no limit on how many links they try.
 - **Should a volunteer's word be enough for who is who?** Today it is. One who mails a student's link to themselves can reply in that student's name, in place of their call, and the real student can't be matched until the director undoes that. The alternative is for the director to approve links and matches.
-- **What if someone who was matched by mistake deletes their reply?** The real student's call is deleted with it, and their entry is marked as declined. Undoing the match restores neither. The alternative is to hide the call, and keep it against the wishes of a student who was matched rightly.
 - **What if a student replies from two accounts?** The Newcomers screen doesn't show entries whose account is in use, so a volunteer may add the second as a new student, and both count. That's only refused if the name and the number are the same. The alternative is to warn of such look-alikes.
 - **What if a student's link expires?** After a week, that address can't join or reset a password until staff send a new link, and they aren't told. The student can join with another address.
 
@@ -30,6 +29,7 @@ The brief is silent on these. Each says what the app does today.
 
 ### Calls
 - The queue never hands out a student who is marked as having declined, or as a wrong number.
+- Undoing a match never lifts a refusal or a wrong number that staff noted.
 
 ### The plan
 - The survey never has more than ten obstacles.
@@ -46,6 +46,7 @@ The brief is silent on these. Each says what the app does today.
 - A newcomer whose account is disabled can't be matched. Disabling an account that's already matched leaves its reply counted.
 - Staff can mail a student a link, which opens an account that's already matched to their entry. The student then sees what was recorded for them, and saving it makes it their own. A new link, or a match to a newcomer, ends an unused one, unless the director has disabled its account or put it on the staff.
 - A matched student who deletes their reply also deletes any that was recorded for them by phone, and may delete just that. Their entry then shows as Declined, and its page says why. Nobody, not even the director, can record answers, note an outcome or mail a link for it, until the student replies again or the director undoes the match.
+- Undoing a match lifts that account's deletion. The entry goes back to the last outcome that staff noted, or to "Not called yet", and a deleted call stays deleted. Deletions that an earlier release saved are plain refusals, which staff can replace and which undoing doesn't lift.
 - "Call the next student" hands out those who have a phone number and no reply: first anyone who hasn't been called, and then whoever was tried longest ago. It keeps a student for that volunteer for 20 minutes. It waits 2 hours after no answer, and 3 days after a link is sent. It skips anyone who declined, and a wrong number until its digits are corrected, even if they're sent a link. If staff noted either one, they can replace it with another outcome, or record answers.
 - Answers that aren't saved yet are never stored on the device, so the page asks before anyone leaves them.
 - The page is in Portuguese or English, by the browser's language or the reader's choice. Mail is always in Portuguese.

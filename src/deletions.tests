@@ -117,6 +117,7 @@ test "undoing a wrong match lifts the stranger's refusal, but the call stays del
 
     office = signed_in("director").open_tab("/students/{hugo}")
     office.click("Undo the match")
+    expect office.has_text(css("dialog"), "may then be called again")
     office.click("Undo it")
     expect office.texts(css(".last-call")) == ["Not called yet"] and not office.is_checked("Fare")
     expect recorded_answers(vera, hugo) is none and replies_in_plan() == 0

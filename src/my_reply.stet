@@ -5,7 +5,7 @@ import server/private_rows { Private }
 import ../share/survey { Answers }
 import ./access
 import ./questions { Question, Sheet }
-import ./state { Attempt, State }
+import ./state { State }
 
 pub data MyReply { sheet: Sheet, saved_at: Moment?, is_from_call: Bool, is_matched: Bool }
 
@@ -47,5 +47,4 @@ export mutation delete(user: User, edit db: State, edit tx: Tx, seen: Seen<Answe
   student_id = db.entry_of(tx.user_id) else return
   db.phone_replies.remove(student_id)
   db.deletions.put(student_id, tx.now)
-  db.attempts.put(student_id, Attempt { outcome: :declined, caller_id: tx.user_id, at: tx.now })
 }

@@ -61,7 +61,7 @@ export mutation add_to_list(_: Staff, edit db: State, edit tx: Tx, account_id: T
   db.students.insert(id, Student { contact, account_id })
 }
 
-// Both replies are kept, so the entry goes back to the one from its call, if it had one.
+// The entry goes back to what staff noted for it, and to its call unless the account deleted that.
 export mutation undo_match(
   _: Staff,
   edit db: State,

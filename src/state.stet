@@ -68,7 +68,7 @@ pub table CallOutcome | pause: Duration? {
   declined            | none
 }
 
-// The latest try at reaching a student.
+// The latest try that staff made at reaching a student.
 pub data Attempt { outcome: CallOutcome, caller_id: Text, at: Moment }
 
 pub fn Attempt.is_due_again(self, now: Moment) -> Bool {

@@ -39,10 +39,18 @@ fn Listed.new(db: State, id: Str, student: Student, now: Moment) -> Listed {
     phone: db.how_to_reach(student).phone,
     status: status_of(db, id, student, now),
     has_deleted: db.deletions.has(id),
-    last_call: db.attempts.get(id)
-      .map(it => LastCall { by: account.name_of(db, it.caller_id), at: it.at }),
+    last_call: last_call_of(db, id, student),
     account: student.account_id.map(it => Account { id: it, name: account.name_of(db, it) }),
   }
+}
+
+// A deletion is shown in place of whatever staff noted before it.
+fn last_call_of(db: State, id: Str, student: Student) -> LastCall? {
+  if db.deletions.get(id) is some(at) and student.account_id is some(account_id) {
+    return LastCall { by: account.name_of(db, account_id), at }
+  }
+
+  db.attempts.get(id).map(it => LastCall { by: account.name_of(db, it.caller_id), at: it.at })
 }
 
 pub fn status_of(db: State, id: Str, student: Student, now: Moment) -> Status {

@@ -245,6 +245,7 @@
   "site/src/student_screen.Say.remove_question: Remove {name} from the list?": "Remover {name} da lista?",
   "site/src/student_screen.Say.replied_online: This student has replied online, so there's no need to call. Only they can change their reply.": "Esta pessoa respondeu pelo site, então não é preciso ligar. Só ela pode mudar a resposta.",
   "site/src/student_screen.Say.undo: Undo it": "Desfazer",
+  "site/src/student_screen.Say.undo_deletion: That account's deletion will no longer apply to this student, who may then be called again.": "O fato de essa conta ter apagado a resposta deixa de valer para este aluno, que poderá voltar a receber ligações.",
   "site/src/student_screen.Say.undo_detail: That account's reply won't count until it's matched again.": "A resposta dessa conta não vai contar até ser vinculada de novo.",
   "site/src/student_screen.Say.undo_match: Undo the match": "Desfazer o vínculo",
   "site/src/students_screen.Say.add: Add students": "Incluir alunos",

@@ -29,6 +29,7 @@ table Say                     | text: Literal? {
   matched(name: Text)         | `Matched to the account of {name}.`
   undo_match                  | `Undo the match`
   undo_detail                 | `That account's reply won't count until it's matched again.`
+  undo_deletion               | `That account's deletion will no longer apply to this student, who may then be called again.`
   undo                        | `Undo it`
 }
 
@@ -72,7 +73,7 @@ view StudentScreen(id: Text) at "/students/{id}" in Shell {
     if @student.account is some(matched) {
       <p class="row muted">
         {say(:matched(matched.name))}
-        if @me.role is :director { <UndoMatchButton matched={matched} student_id={id}/> }
+        if @me.role is :director { <UndoMatchButton matched={matched} student={@student}/> }
       </p>
     }
     if @is_correcting {
@@ -114,16 +115,16 @@ view RemoveButton(student: Listed) {
   </button>
 }
 
-view UndoMatchButton(matched: Account, student_id: Str) {
+view UndoMatchButton(matched: Account, student: Listed) {
   <button
     class="link"
     on.click={
       if await dialog.confirm(
         "{say(:undo_match)}?",
-        detail: say(:undo_detail),
+        detail: say(if student.has_deleted { :undo_deletion } else { :undo_detail }),
         accept: say(:undo),
       ) {
-        await Server.newcomers.undo_match(matched.id, student_id)
+        await Server.newcomers.undo_match(matched.id, student.id)
       }
     }
   >
