@@ -17,7 +17,7 @@ with scenarios
 
 fn status(staff: TestClient, id: Str) -> Status { staff.send(Server.students.one(id)).status }
 
-fn replies_in_plan() -> Int { signed_in("director").send(Server.plan.report()).replied }
+pub fn replies_in_plan() -> Int { signed_in("director").send(Server.plan.report()).replied }
 
 test "nobody records or notes anything over a deletion, until the student replies again" {
   play(() => {
