@@ -134,7 +134,7 @@ fn go_through_survey(student: TestClient, staff: TestClient) {
   staff.send(Server.newcomers.match_to(first_newcomer(staff), add_student(staff, "Bia")))
   student.send(Server.my_reply.delete(Seen.of(saved_answers(student))))
   reply(joined("eva"), [])
-  staff.send(Server.newcomers.add_to_list(first_newcomer(staff)))
+  staff.send(Server.newcomers.add_to_list(first_newcomer(staff), []))
   rename(staff, add_student(staff, "David", "3222-1000"), "Davi")
   davi = staff.send(Server.call_queue.next())
   take_call(staff, davi, [])

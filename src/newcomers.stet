@@ -54,7 +54,18 @@ export mutation match_to(
   db.students.put(student_id, Student { ..student, account_id })
 }
 
-export mutation add_to_list(_: Staff, edit db: State, edit tx: Tx, account_id: Text) {
+// `shown` has the ids of the entries that the volunteer was asked about, and took for other people.
+export mutation add_to_list(_: Staff, edit db: State, edit tx: Tx, account_id: Text, shown: List<Text>) {
+  // Nobody is added past a look-alike that wasn't shown.
+  claim if succeeds {
+    every id: Text {
+      if (old db).students.row(id) is some(student)
+          and are_alike((old db).how_to_reach(student), contact_of(old db, account_id)) {
+        shown.has(id)
+      }
+    }
+  }
+
   check_waiting(db, tx, account_id)
   (id, contact) = (tx.new_id(), contact_of(db, account_id))
   students.check_not_listed(db, id, contact)
@@ -95,6 +106,12 @@ fn check_waiting(db: State, tx: Tx, account_id: Str) {
 fn contact_of(db: State, account_id: Str) -> Contact {
   name = db.names.get(account_id) else panic("every account has a name")
   Contact { name, phone: db.phones.get(account_id) else "" }
+}
+
+spec fn are_alike(a: Contact, b: Contact) -> Bool {
+  have_numbers = not a.phone.is_blank() and not b.phone.is_blank()
+  first_and_last(a.name) == first_and_last(b.name)
+    or (have_numbers and phones.local_part(a.phone) == phones.local_part(b.phone))
 }
 
 // Two contacts look alike if they share one of these. People often leave out their middle names.

@@ -117,7 +117,7 @@ test "a newcomer whom two volunteers match at once gets one entry" (_order: sim.
     (_, staff) = (open_survey(), [volunteer("vera"), volunteer("vito")])
     reply(joined("ana"), [])
     (ana, entry) = (first_newcomer(staff[0]), add_student(staff[0], "Ana Lima"))
-    choices = [Server.newcomers.match_to(ana, entry), Server.newcomers.add_to_list(ana)]
+    choices = [Server.newcomers.match_to(ana, entry), Server.newcomers.add_to_list(ana, [])]
     simulate(only: [], () => {
       replies = tasks.map_index(2, i => staff[i].post_call(choices[i]))
       expect replies.count(it => it.contains("no longer waiting")) == 1
@@ -145,7 +145,7 @@ test "only the director undoes a wrong match, and turns a stranger away" with te
     office.click("Not a former student")
     office.click("Disable")
     expect vera.send(Server.newcomers.count()) == 0
-    expect vera.send(Server.newcomers.add_to_list(mal)) fails e
+    expect vera.send(Server.newcomers.add_to_list(mal, [])) fails e
       and e.message.contains("no longer waiting")
   })
 }

@@ -47,7 +47,7 @@ view NewcomersScreen() at "/newcomers" in Shell {
         <div class="row">
           <button
             aria-label={say(:add_one(newcomer.contact.name))}
-            on.click={await Server.newcomers.add_to_list(newcomer.account_id)}
+            on.click={await Server.newcomers.add_to_list(newcomer.account_id, [])}
           >
             {say(:add)}
           </button>
