@@ -10,7 +10,6 @@ The brief is silent on these. Each says what the app does today.
 - **May staff read what a student entered?** The director may. A volunteer sees only that the student has replied.
 - **May a volunteer learn that an email address has an account?** Yes, but only by trying to mail a student's link to it. That's refused if the address has an account, or an invitation to join the staff. If the director has invited it as a student, the link takes that invitation over, and the account gets the entry's name. There's no limit on how many links they try.
 - **Should a volunteer's word be enough for who is who?** Today it is. One who mails a student's link to themselves can reply in that student's name, in place of their call, and the real student can't be matched until the director undoes that. The alternative is for the director to approve links and matches.
-- **What if a student replies from two accounts?** The Newcomers screen doesn't show entries whose account is in use, so a volunteer may add the second as a new student, and both count. That's only refused if the name and the number are the same. The alternative is to warn of such look-alikes.
 - **What if a student's link expires?** After a week, that address can't join or reset a password until staff send a new link, and they aren't told. The student can join with another address.
 
 ## Rules that must always hold
@@ -26,6 +25,7 @@ The brief is silent on these. Each says what the app does today.
 - Once a student has replied themselves, nobody can record a call's answers for them, and only the director can change their entry on the list.
 - While a student's deletion stands, no answers count for their entry, and the queue never hands it out, whatever staff do.
 - Nobody is counted twice. An entry on the list has at most one account, an account has at most one entry, and a student's own reply takes the place of one from a call.
+- Nobody is added from the Newcomers screen past a look-alike that wasn't shown.
 
 ### Calls
 - The queue never hands out a student who is marked as having declined, or as a wrong number.
@@ -43,6 +43,7 @@ The brief is silent on these. Each says what the app does today.
 - An obstacle with no cost yet is in no plan. A cost of zero means that it's free.
 - Two entries on the list can't have both the same name, ignoring case and accents, and the same last eight digits of a phone number. A pasted list skips those, and adds nobody if one of its lines can't be read. A line's number has to be all in its last column.
 - A match changes nothing else on an entry. One that has no phone number shows its account's, for as long as they're matched.
+- A newcomer's look-alikes are the entries with the same first and last name, or the same last eight digits of the number that the list shows. One whose account is in use is marked so, and can't be matched. "Add to the list" names them all and asks first, and is refused if another has appeared since. The same name with the same number is refused with no question, whether that number is the entry's own or its account's.
 - A newcomer whose account is disabled can't be matched. Disabling an account that's already matched leaves its reply counted.
 - Staff can mail a student a link, which opens an account that's already matched to their entry. The student then sees what was recorded for them, and saving it makes it their own. A new link, or a match to a newcomer, ends an unused one, unless the director has disabled its account or put it on the staff.
 - A matched student who deletes their reply also deletes any that was recorded for them by phone, and may delete just that. Their entry then shows as Declined, and its page says why. Nobody, not even the director, can record answers, note an outcome or mail a link for it, until the student replies again or the director undoes the match.

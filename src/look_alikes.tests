@@ -1,6 +1,8 @@
 // The warnings that keep a newcomer from being added to a list that they're already on.
+import sim
+import tasks
 import test_tabs { css }
-import server/scenarios { TestClient, becomes_true }
+import server/scenarios { TestClient, becomes_true, wait }
 import ./account { joined, signed_in }
 import ./deletions { replies_in_plan }
 import ./main { play }
@@ -69,6 +71,38 @@ test "an add is refused if a look-alike appeared before the screen caught up" wi
   })
 }
 
+test "confirming doesn't cover a look-alike that appeared behind the question" with test_tabs {
+  play(() => {
+    (_, vera) = (open_survey(), volunteer("vera"))
+    _ = (add_student(vera, "Davi Alves Reis"), arrive("davi", "Davi Reis"))
+    desk = vera.open_tab("/newcomers")
+    desk.click("Add Davi Reis to the list")
+    _ = add_student(vera, "Davi Lima Reis")
+    wait(5s)
+    expect desk.count(css(".likely li")) == 2
+    desk.click("Add as someone else")
+    expect desk.has_text(css("body"), "has just appeared on the list") and list_size(vera) == 2
+
+    desk.click("Add Davi Reis to the list")
+    expect desk.has_text(css("dialog"), "Davi Alves Reis; Davi Lima Reis")
+    desk.click("Add as someone else")
+    expect list_size(vera) == 3
+  })
+}
+
+test "of two look-alikes who are added at once, one is refused" (_order: sim.Seed) {
+  play(() => {
+    (_, staff) = (open_survey(), [volunteer("vera"), volunteer("vito")])
+    _ = (arrive("ana", "Ana Maria Souza"), arrive("ana2", "ANA SOUZA"))
+    waiting = staff[0].send(Server.newcomers.list()).newcomers
+    replies = simulate(only: [], () => tasks.map_index(2, i => {
+      staff[i].post_call(Server.newcomers.add_to_list(waiting[i].account_id, []))
+    }))
+
+    expect replies.count(it => it.contains("has just appeared")) == 1 and replies_in_plan() == 1
+  })
+}
+
 type Standing = no_account | unused_link | disabled_link | followed_link | replied | deleted
 
 // Puts Ana on the list with that standing. A number for `own_phone` is only on her account.
@@ -118,5 +152,27 @@ test "whatever an entry's account, it's shown and asked about exactly if it look
     }
 
     expect list_size(vera) == 2
+  })
+}
+
+test "the same name with the same number is refused, with no question" with test_tabs {
+  play(() => {
+    (_, vera) = (open_survey(), volunteer("vera"))
+    (standing, listed_phone, own_phone, phone) = each(
+      (Standing.no_account, "81 99999-0003", "", "99999-0003"),
+      (:replied, "81 99999-0003", "", "99999-0003"),
+      (:replied, "", "81 99999-0003", "99999-0003"),
+      (:replied, "", "81 99999-0003", ""),
+    )
+
+    list_ana(vera, standing, listed_phone, own_phone)
+    _ = arrive("new", "ANA MARIA SOUZA", phone)
+    desk = vera.open_tab("/newcomers")
+    desk.click("Add ANA MARIA SOUZA to the list")
+    expect desk.has_text(css("body"), "Someone with that name and number is already on the list.")
+
+    shown = vera.send(Server.students.list()).map(it => it.id)
+    expect vera.send(Server.newcomers.add_to_list(first_newcomer(vera), shown)) fails e
+      and e.message.contains("already on the list")
   })
 }

@@ -12,32 +12,48 @@ import ./students
 // An entry that has no account yet, or only an unused link.
 pub data Unmatched { key id: Text, contact: Contact }
 
-pub data Newcomer { key account_id: Text, contact: Contact, likely: List<Unmatched> }
+// `contact` is as the list shows it. An entry that has an account can't be matched.
+pub data LookAlike { key id: Text, contact: Contact, has_account: Bool }
+
+// `is_listed` says that an entry has the same name and the same number, so they can't be added.
+pub data Newcomer {
+  key account_id: Text,
+  contact: Contact,
+  likely: List<LookAlike>,
+  is_listed: Bool,
+}
+
 pub data Matching { newcomers: List<Newcomer>, unmatched: List<Unmatched> }
 
 export query count(_: Staff) -> Int { waiting_ids(database.state(), database.members()).size }
 
 export query list(_: Staff) -> Matching {
   (db, accounts) = (database.state(), database.members())
-  var unmatched = List<Unmatched>()
-  for row in db.students.all() {
-    student = row.value()
-    if student_links.is_unclaimed(accounts, student) {
-      unmatched.push(Unmatched { id: row.key(), contact: student.contact })
-    }
-  }
+  entries = db.students.all().to_list().map(((id, student)) => LookAlike {
+    id,
+    contact: db.how_to_reach(student),
+    has_account: not student_links.is_unclaimed(accounts, student),
+  })
 
   var positions = Map<Likeness, List<Int>>()
-  for at, entry in unmatched {
+  for at, entry in entries {
     for likeness in likenesses(entry.contact) { positions.get_or_insert(likeness, []).push(at) }
   }
 
   newcomers = waiting_ids(db, accounts).map(account_id => {
     contact = contact_of(db, account_id)
     alike = Set.of(likenesses(contact).flat_map(it => positions.get(it) else []).sorted())
-    Newcomer { account_id, contact, likely: alike.map(at => copy unmatched[at]) }
+    likely = alike.map(at => copy entries[at])
+    Newcomer {
+      account_id,
+      is_listed: is_listed(db, contact, likely.map(it => it.id)),
+      contact,
+      likely,
+    }
   })
 
+  unmatched =
+    entries.filter(it => not it.has_account).map(it => Unmatched { id: it.id, contact: it.contact })
   Matching { newcomers, unmatched }
 }
 
@@ -55,7 +71,13 @@ export mutation match_to(
 }
 
 // `shown` has the ids of the entries that the volunteer was asked about, and took for other people.
-export mutation add_to_list(_: Staff, edit db: State, edit tx: Tx, account_id: Text, shown: List<Text>) {
+export mutation add_to_list(
+  _: Staff,
+  edit db: State,
+  edit tx: Tx,
+  account_id: Text,
+  shown: List<Text>,
+) {
   // Nobody is added past a look-alike that wasn't shown.
   claim if succeeds {
     every id: Text {
@@ -67,9 +89,35 @@ export mutation add_to_list(_: Staff, edit db: State, edit tx: Tx, account_id: T
   }
 
   check_waiting(db, tx, account_id)
-  (id, contact) = (tx.new_id(), contact_of(db, account_id))
-  students.check_not_listed(db, id, contact)
-  db.students.insert(id, Student { contact, account_id })
+  contact = contact_of(db, account_id)
+  alike = look_alike_ids(db, contact)
+  if is_listed(db, contact, alike) { fail students.already_listed() }
+  if not alike.all(id => shown.has(id)) {
+    fail calls.invalid(
+      "Someone who looks like them has just appeared on the list. Please check, and try again."
+    )
+  }
+
+  db.students.insert(tx.new_id(), Student { contact, account_id })
+}
+
+fn look_alike_ids(db: State, contact: Contact) -> List<Text> {
+  claim every id: Text {
+    result.has(id)
+      == (db.students.row(id) is some(student) and are_alike(db.how_to_reach(student), contact))
+  }
+
+  db.students.all().keys().filter(id => {
+    db.students.get(id) is some(student) and look_alike(db.how_to_reach(student), contact)
+  })
+}
+
+// Whether one of these entries has that name and number, as it's saved or as the list shows it.
+fn is_listed(db: State, contact: Contact, ids: [Text]) -> Bool {
+  identity = contact.identity()
+  ids.filter_map(id => db.students.get(id)).any(student => {
+    student.contact.identity() == identity or db.how_to_reach(student).identity() == identity
+  })
 }
 
 // The entry goes back to what staff noted for it, and to its call unless the account deleted that.
@@ -120,6 +168,13 @@ type Likeness = name(Text) | phone(Text)
 fn likenesses(contact: Contact) -> List<Likeness> {
   name = Likeness.name(first_and_last(contact.name))
   if contact.phone.is_blank() { [name] } else { [name, :phone(phones.local_part(contact.phone))] }
+}
+
+fn look_alike(a: Contact, b: Contact) -> Bool {
+  claim result == are_alike(a, b)
+
+  theirs = likenesses(b)
+  likenesses(a).any(it => theirs.has(it))
 }
 
 fn first_and_last(name: Str) -> Text {

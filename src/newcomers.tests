@@ -24,8 +24,6 @@ fn statuses(staff: TestClient) -> List<students.Status> {
   staff.send(Server.students.list()).map(it => it.status)
 }
 
-fn look_alike(a: Contact, b: Contact) -> Bool { likenesses(a).any(it => likenesses(b).has(it)) }
-
 test "entries with the same phone, or the same first and last names, look alike" {
   maria = Contact { name: "Maria José da Conceição", phone: "(81) 99876-5432" }
   expect look_alike(maria, Contact { name: "maria conceicao", phone: "" })

@@ -114,10 +114,12 @@ export mutation add(_: Staff, edit db: State, edit tx: Tx, lines: Text) -> Added
 }
 
 // Refuses to give the entry `id` a name and a number that another has.
-pub fn check_not_listed(db: State, id: Str, contact: Contact) {
-  if id_with_contact(db, contact) is some(holder) and holder != id {
-    fail calls.invalid("Someone with that name and number is already on the list.")
-  }
+fn check_not_listed(db: State, id: Str, contact: Contact) {
+  if id_with_contact(db, contact) is some(holder) and holder != id { fail already_listed() }
+}
+
+pub fn already_listed() -> calls.CallError {
+  calls.invalid("Someone with that name and number is already on the list.")
 }
 
 fn id_with_contact(db: State, contact: Contact) -> Text? {

@@ -84,6 +84,17 @@ def check():
         print(f"{path} took {taken * 1000:.0f} ms, and students/list {plain * 1000:.0f} ms")
         assert taken <= MOST_TIMES_SLOWER * plain, f"{path} is too slow"
 
+    # Adding a newcomer looks through the whole list for look-alikes, while other changes wait.
+    list(ThreadPoolExecutor(4).map(join_and_reply, range(STUDENTS, STUDENTS + 7)))
+    times = []
+    for newcomer in director.call("newcomers/list")["newcomers"]:
+        if not newcomer["likely"]:
+            start = time.monotonic()
+            director.send("newcomers/add_to_list", account_id=newcomer["account_id"], shown=[])
+            times.append(time.monotonic() - start)
+    print(f"newcomers/add_to_list took {min(times) * 1000:.0f} ms")
+    assert len(times) == 7 and min(times) <= MOST_TIMES_SLOWER * plain, "adding is too slow"
+
 
 settings = {"SMTP": "log", "ADMIN_EMAIL": "d@example.com", "ADMIN_PASSWORD": PASSWORD}
 with open("log", "w") as log:

@@ -92,10 +92,15 @@
   "site/src/layout.Say.your_menu: Your menu": "Seu menu",
   "site/src/layout.Say.your_reply: Your reply": "Sua resposta",
   "site/src/newcomers_screen.Say.add: Add to the list": "Incluir na lista",
+  "site/src/newcomers_screen.Say.add_anyway: Add as someone else": "Incluir como outra pessoa",
+  "site/src/newcomers_screen.Say.add_detail: The list already has: {students}. A family may share a phone, but if this is the same person, they'd be counted twice.": "A lista já tem: {students}. Uma família pode usar o mesmo telefone, mas, se for a mesma pessoa, ela seria contada duas vezes.",
   "site/src/newcomers_screen.Say.add_one: Add {name} to the list": "Incluir {name} na lista",
+  "site/src/newcomers_screen.Say.add_question: Add {name} as someone else?": "Incluir {name} como outra pessoa?",
   "site/src/newcomers_screen.Say.disable: Disable": "Desativar",
   "site/src/newcomers_screen.Say.disable_detail: Their reply won't count. You can enable the account again under Accounts.": "A resposta dessa pessoa não vai contar. Você pode reativar a conta em Contas.",
   "site/src/newcomers_screen.Say.disable_question: Disable the account of {name}?": "Desativar a conta de {name}?",
+  "site/src/newcomers_screen.Say.go_back: Go back": "Voltar",
+  "site/src/newcomers_screen.Say.has_account: Already has an account": "Já tem uma conta",
   "site/src/newcomers_screen.Say.introduction: These people have replied online. Each reply counts once you've found its author on the list, so that nobody is counted twice.": "Estas pessoas responderam pelo site. Cada resposta passa a contar quando você encontra a pessoa na lista, para ninguém ser contado duas vezes.",
   "site/src/newcomers_screen.Say.likely: They may be on the list as:": "Pode estar na lista como:",
   "site/src/newcomers_screen.Say.match_chosen: Match": "Vincular",
@@ -305,6 +310,7 @@
   "text: Signing out. Please keep this page open while your changes are sent.": "Saindo. Deixe esta página aberta enquanto as suas alterações são enviadas.",
   "text: Some changes haven't been saved. Sign out anyway?": "Algumas alterações não foram salvas. Sair mesmo assim?",
   "text: Some of what you typed was missed while the form was busy. Please check the form before you send it.": "Parte do que você digitou se perdeu enquanto o formulário estava ocupado. Confira antes de enviar.",
+  "text: Someone who looks like them has just appeared on the list. Please check, and try again.": "Alguém parecido acabou de aparecer na lista. Confira e tente de novo.",
   "text: Someone with that name and number is already on the list.": "Já existe alguém na lista com esse nome e telefone.",
   "text: Something wasn't saved, because you were being signed in or out. Please try again.": "Algo não foi salvo, porque você estava entrando ou saindo. Tente de novo.",
   "text: Something went wrong.": "Algo deu errado.",

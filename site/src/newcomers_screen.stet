@@ -4,8 +4,9 @@ import text_search
 import widgets/combobox
 import widgets/dialog
 import ../../src/account
-import ../../src/newcomers { Newcomer, Unmatched }
+import ../../src/newcomers { LookAlike, Newcomer, Unmatched }
 import ../../src/people
+import ../../src/students { Contact }
 import ./layout { Shell }
 import ./parts { PhoneLink }
 
@@ -16,10 +17,15 @@ table Say                                  | text: Literal? {
   likely                                   | `They may be on the list as:`
   same_person                              | `Same person`
   match_one(newcomer: Text, student: Text) | `{newcomer} is {student}`
+  has_account                              | `Already has an account`
   search                                   | `Search the list`
   match_chosen                             | `Match`
   add                                      | `Add to the list`
   add_one(name: Text)                      | `Add {name} to the list`
+  add_question(name: Text)                 | `Add {name} as someone else?`
+  add_detail(students: Text)               | `The list already has: {students}. A family may share a phone, but if this is the same person, they'd be counted twice.`
+  add_anyway                               | `Add as someone else`
+  go_back                                  | `Go back`
   turn_away                                | `Not a former student`
   disable_question(name: Text)             | `Disable the account of {name}?`
   disable_detail                           | `Their reply won't count. You can enable the account again under Accounts.`
@@ -47,7 +53,7 @@ view NewcomersScreen() at "/newcomers" in Shell {
         <div class="row">
           <button
             aria-label={say(:add_one(newcomer.contact.name))}
-            on.click={await Server.newcomers.add_to_list(newcomer.account_id, [])}
+            on.click={await add_to_list(newcomer)}
           >
             {say(:add)}
           </button>
@@ -64,13 +70,17 @@ view LikelyMatches(newcomer: Newcomer) {
     for student in newcomer.likely {
       <li>
         <div>{student.contact.name}<small>{student.contact.phone}</small></div>
-        <button
-          class="primary"
-          aria-label={say(:match_one(newcomer.contact.name, student.contact.name))}
-          on.click={await Server.newcomers.match_to(newcomer.account_id, student.id)}
-        >
-          {say(:same_person)}
-        </button>
+        if student.has_account {
+          <span class="badge warning">{say(:has_account)}</span>
+        } else {
+          <button
+            class="primary"
+            aria-label={say(:match_one(newcomer.contact.name, student.contact.name))}
+            on.click={await Server.newcomers.match_to(newcomer.account_id, student.id)}
+          >
+            {say(:same_person)}
+          </button>
+        }
       </li>
     }
   </ul>
@@ -108,6 +118,28 @@ view SearchForm(account_id: Str, unmatched: [Unmatched]) {
     </div>
     <button>{say(:match_chosen)}</button>
   </form>
+}
+
+fn name_and_number(student: LookAlike) -> Text {
+  Contact { name, phone } = student.contact
+  if phone.is_blank() { name } else { "{name}, {phone}" }
+}
+
+// The server is told just who was named, so it refuses if another appears while they're asked.
+// There's nothing to ask about someone who is already listed, since it refuses them anyway.
+fn add_to_list(newcomer: Newcomer) {
+  named: List<LookAlike> = if newcomer.is_listed { [] } else { copy newcomer.likely }
+  is_confirmed = named.is_empty()
+    or await dialog.confirm(
+      say(:add_question(newcomer.contact.name)),
+      detail: say(:add_detail(named.map(name_and_number).join("; "))),
+      accept: say(:add_anyway),
+      decline: say(:go_back),
+    )
+
+  if is_confirmed {
+    await Server.newcomers.add_to_list(newcomer.account_id, named.map(it => it.id))
+  }
 }
 
 view TurnAwayButton(newcomer: Newcomer) {
