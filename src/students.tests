@@ -92,3 +92,30 @@ test "students and visitors can't see the list" {
     expect anonymous().send(Server.students.list()) fails e and e.kind is :signed_out
   })
 }
+
+test "a line with a column that isn't a phone number adds nobody" {
+  play(() => {
+    vera = volunteer("vera")
+    lines = each(
+      "Eva, eva@example.com, 81 99999-0004",
+      "Gil\tTurma B\t3222-1000",
+      "Nome;Telefone\nBia;81 99999-0011",
+      "Silva, Caio",
+    )
+    expect vera.send(Server.students.add(lines)) fails e and e.message.starts_with("Line 1 ")
+    expect vera.send(Server.students.list()).is_empty()
+  })
+}
+
+test "a line needs no number, and may end in an empty column" {
+  play(() => {
+    vera = volunteer("vera")
+    _ = vera.send(Server.students.add("Davi\nFlor;\nLia;81 99999-0012;\nAna - 3222-1000"))
+    expect vera.send(Server.students.list()).map(it => it.contact) == [
+      Contact { name: "Davi", phone: "" },
+      Contact { name: "Flor", phone: "" },
+      Contact { name: "Lia", phone: "81 99999-0012" },
+      Contact { name: "Ana", phone: "3222-1000" },
+    ]
+  })
+}
