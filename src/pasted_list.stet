@@ -62,5 +62,22 @@ test "a line gives just the name and the number that it was made from, or else i
   }
 
   expect contacts("{name}{gap}{phone}{gap}{column}") fails _
-  if column != "Turma B" { expect contacts("{name}{gap}{column}{gap}{phone}") fails _ }
+  expect contacts("{name}{gap}{column}{gap}{phone}") fails _
+}
+
+test "of all lines of up to four columns, only a name and perhaps a number are read" {
+  cells = ["", " ", "Ana Lima", "ana@example.com", "(81) 3222-1000", "2019"]
+  gap = each(",", ";", "\t", " ; ")
+  for code in 0..cells.size.pow(4) {
+    columns = List.filled_by(4, at => cells[code / cells.size.pow(at) % cells.size])
+    first = columns.find_where(it => not it.is_blank()) else continue
+    last = columns.find_last_where(it => not it.is_blank()) else continue
+    (name, rest) = (columns[first], columns[first + 1..last + 1])
+    line = "Bia\n{columns.join(gap)}"
+    if name is "Ana Lima" | "ana@example.com" and rest is [] | ["(81) 3222-1000"] {
+      expect contacts(line)[1..] == [Contact { name, phone: rest.join("") }]
+    } else {
+      expect contacts(line) fails e and e.message.contains("Line 2")
+    }
+  }
 }
