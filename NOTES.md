@@ -41,7 +41,8 @@ The brief is silent on these. Each says what the app does today.
 ## Other rules
 - An obstacle is never deleted. The director can take it off the survey and put it back. While it's off, no plan removes it, so those who ticked it don't count as able to return.
 - An obstacle with no cost yet is in no plan. A cost of zero means that it's free.
-- Two entries on the list can't have both the same name, ignoring case and accents, and the same last eight digits of a phone number. A pasted list skips those, and adds nobody if one of its lines can't be read. A line's number has to be all in its last column.
+- Two entries on the list can't have both the same name, ignoring case and accents, and the same last eight digits of a phone number. A pasted list skips those, and adds nobody if one of its lines can't be read.
+- A pasted line has a name and at most one more column, which has to be a phone number. Commas, semicolons and tabs all separate columns, and empty ones at either end are ignored. Any other line is refused by its number, even a heading. With no separator, the number starts at the first digit, "+" or "(", and a name never has those.
 - A match changes nothing else on an entry. One that has no phone number shows its account's, for as long as they're matched.
 - A newcomer's look-alikes are the entries with the same first and last name, or the same last eight digits of the number that the list shows. One whose account is in use is marked so, and can't be matched. "Add to the list" names them all and asks first, and is refused if another has appeared since. The same name with the same number is refused with no question, whether that number is the entry's own or its account's.
 - A newcomer whose account is disabled can't be matched. Disabling an account that's already matched leaves its reply counted.

@@ -9,12 +9,21 @@ const phone_start = ascii_set("0123456789+(")
 
 fn read_line(line: Str) -> Contact? {
   columns = line.replace(",", "\t").replace(";", "\t")
-  split = columns.bytes.find_in(phone_start) else columns.size
-  (before, number) =
-    (try columns.bytes[..split].utf8(), unicode.trim(try columns.bytes[split..].utf8()))
+
+  // A tab is a space to `trim`, so that drops the empty columns at either end.
+  (first, second) = unicode.trim(columns).cut('\t')
+  contact = try read_column(first)
+  number = second else return contact
 
   // Another column, such as a year, would pass for more of the number.
-  if number.has('\t') { return none }
+  if number.has('\t') or not contact.phone.is_blank() { return none }
+  Contact { ..contact, phone: try Phone.of(tidy(number)) }
+}
+
+// The name ends where a number starts.
+fn read_column(column: Str) -> Contact? {
+  split = column.bytes.find_in(phone_start) else column.size
+  (before, number) = (try column.bytes[..split].utf8(), try column.bytes[split..].utf8())
   name = unicode.trim(before)
   bare_name = name.strip_suffix("-") else name.strip_suffix(":") else name
   Contact { name: try UserName.of(tidy(bare_name)), phone: try Phone.of(tidy(number)) }
@@ -47,6 +56,11 @@ test "a name ends where the number starts" {
 test "a line that can't be read is named" {
   expect contacts("Ana\n\n{each("99876-5432", "Bia, 123")}") fails e
     and e.message.contains("Line 3")
+}
+
+test "a number isn't taken for a name, or for part of one" {
+  line = each("81;99999-0004", "Ana 3222-1000, 3222-1001", "Ana 2019, 3222-1000", ";;")
+  expect contacts(line) fails e and e.message.contains("Line 1")
 }
 
 test "a third column isn't taken for more of the number" {
