@@ -58,6 +58,23 @@ test "a student replies, changes their reply, and deletes it" with test_tabs {
   })
 }
 
+test "deleting a reply clears the form, even of what wasn't saved" with test_tabs {
+  play(() => {
+    ((fare, _), bia) = (open_survey(), joined("bia"))
+    reply(bia, [fare])
+    tab = bia.open_tab("/reply")
+    tab.click("Child care")
+    tab.type("Something else that isn't listed", "saúde")
+    tab.click("Delete my reply")
+    tab.click("Delete")
+    expect not tab.is_checked("Fare") and not tab.is_checked("Child care")
+    expect tab.value("Something else that isn't listed") == ""
+    tab.click("Your menu")
+    tab.click("Your account")
+    expect tab.address() == "/account"
+  })
+}
+
 test "a reply with no ticks is only sent once the student confirms it" with test_tabs {
   play(() => {
     (_, ana) = (open_survey(), joined("ana"))
