@@ -1,10 +1,10 @@
 import sim
 import tasks
 import test_tabs { css }
-import server/scenarios { TestClient }
+import server/scenarios { TestClient, wait }
 import ./account { joined }
 import ./main { play }
-import ./my_reply { open_survey }
+import ./my_reply { open_survey, saved_answers }
 import ./people { volunteer }
 import ./student_links { linked }
 import ./students { add_student }
@@ -104,5 +104,42 @@ test "no way off a form loses its answers unasked, and none asks once they're sa
     if is_student { tab.click("Your menu") }
     tab.click(way_out)
     expect (tab.address() != start) == is_saved
+  })
+}
+
+test "either form is blank once its answers are deleted, and keeps them if they aren't"
+    with test_tabs {
+  play(() => {
+    ((fare, care), vera) = (open_survey(), volunteer("vera"))
+    ana = add_student(vera, "Ana")
+    take_call(vera, ana, [fare], "My job")
+    (is_student, other) = (each(false, true), "Something else that isn't listed")
+    client = if is_student { linked(vera, ana, "ana") } else { copy vera }
+    tab = client.open_tab(if is_student { "/reply" } else { "/students/{ana}" })
+    edited = each("Fare", "Child care", other)
+    if edited == other { tab.type(other, "My health") } else { tab.click(edited) }
+
+    typed = (tab.is_checked("Fare"), tab.is_checked("Child care"), tab.value(other))
+    tab.click(css("form button.end"))
+    tab.click("Cancel")
+    expect (tab.is_checked("Fare"), tab.is_checked("Child care"), tab.value(other)) == typed
+
+    tab.click(css("form button.end"))
+    tab.set_network(each(:ok, :lost_reply(1)))
+    tab.click(if is_student { "Delete" } else { "Erase" })
+    wait(45s)
+    expect (tab.is_checked("Fare"), tab.is_checked("Child care"), tab.value(other))
+      == (false, false, "")
+
+    if each(true, false) {
+      tab.click("Your menu")
+      tab.click("Your account")
+      expect tab.address() == "/account"
+    } else {
+      tab.click("Child care")
+      tab.click(css("form button.primary"))
+      saved = if is_student { saved_answers(client) } else { recorded_answers(vera, ana) }
+      expect saved == Answers { ticked: [care] }
+    }
   })
 }
