@@ -64,6 +64,7 @@ view EraseButton(student_id: Str, answers: Answers?) {
     on.click={
       if await dialog.confirm(say(:erase_question), accept: say(:erase), is_destructive: true) {
         await Server.phone_replies.erase(student_id, @decision.seen)
+        form.reset()  // The form would keep whatever was being edited.
       }
     }
   >

@@ -92,6 +92,7 @@ view DeleteButton(answers: Answers?) {
         is_destructive: true,
       ) {
         await Server.my_reply.delete(@decision.seen)
+        form.reset()  // The form would keep whatever was being edited.
       }
     }
   >
