@@ -1,26 +1,18 @@
 # Notes
 
 ## Open questions
-The brief is silent on these. Each says what the app does today.
-
-- **Who counts as a former student?** Anyone can create an account and reply, but the reply counts only once a volunteer or the director has matched it to the school's list. Otherwise a stranger could sway the plan, and someone who was also phoned would count twice.
-- **Does someone who ticks nothing count as able to return?** Yes, under every plan. The plan says how many they are.
-- **What about an obstacle that isn't on the list?** A student can describe it under "Something else". No plan removes that, so they never count as able to return. That goes for any words there, even "nenhum", and the director can't set them aside.
-- **What if two plans tie on students and on cost?** The one with fewer changes wins, and then the one that does without the obstacle that was added last.
-- **May staff read what a student entered?** The director may. A volunteer sees only that the student has replied.
-- **May a volunteer learn that an email address has an account?** Yes, but only by trying to mail a student's link to it. That's refused if the address has an account, or an invitation to join the staff. If the director has invited it as a student, the link takes that invitation over, and the account gets the entry's name. There's no limit on how many links they try.
-- **Should a volunteer's word be enough for who is who?** Today it is. One who mails a student's link to themselves can reply in that student's name, in place of their call, and the real student can't be matched until the director undoes that. The alternative is for the director to approve links and matches.
-- **What if a student's link expires?** After a week, that address can't join or reset a password until staff send a new link, and they aren't told. The student can join with another address.
+- **Should a deletion follow the person, and not just their entry?** Today it belongs to the entry. If the director removes that, or a volunteer changes its name or number, pasting the school's list again adds a new entry for the student, which can be called.
 
 ## Rules that must always hold
 ### Who may see and do what
 - A visitor can only join, sign in or reset a password.
 - A student sees the survey and their own reply, and nobody else's. They can change or delete it.
 - A volunteer also sees the list of former students, adds to it, records replies during calls, reads, corrects or erases replies that were taken by phone, and matches newcomers to the list.
-- Only the director sees costs, the budget, the plan and the accounts, and reads what other people entered themselves.
+- Only the director sees costs, the budget, the plan and the accounts, and reads what other people entered themselves. A volunteer sees only that a student has replied, or has deleted their reply.
 - Only the director changes the obstacles, their costs and the budget, undoes a match, or removes a student from the list. The one match that a volunteer can replace is to a mailed link that was never used.
 
 ### Replies
+- Anyone can create an account and reply, but the reply counts only once staff have matched it to the school's list.
 - Nobody but the student can change or delete a reply that they entered.
 - Once a student has replied themselves, nobody can record a call's answers for them, and only the director can change their entry on the list.
 - While a student's deletion stands, no answers count for their entry, and the queue never hands it out, whatever staff do.
@@ -39,6 +31,9 @@ The brief is silent on these. Each says what the app does today.
 - Ties between plans go to the cheaper one.
 
 ## Other rules
+- Someone who ticks nothing counts as able to return under every plan, and the plan says how many they are.
+- A student who writes any words under "Something else", even "nenhum", never counts as able to return. The director can't set those words aside.
+- If two plans tie on students and on cost, the one with fewer changes wins, and then the one that does without the obstacle that was added last.
 - An obstacle is never deleted. The director can take it off the survey and put it back. While it's off, no plan removes it, so those who ticked it don't count as able to return.
 - An obstacle with no cost yet is in no plan. A cost of zero means that it's free.
 - Two entries on the list can't have both the same name, ignoring case and accents, and the same last eight digits of a phone number. A pasted list skips those, and adds nobody if one of its lines can't be read.
@@ -47,6 +42,10 @@ The brief is silent on these. Each says what the app does today.
 - A newcomer's look-alikes are the entries with the same first and last name, or the same last eight digits of the number that the list shows. One whose account is in use is marked so, and can't be matched. "Add to the list" names them all and asks first, and is refused if another has appeared since. The same name with the same number is refused with no question, whether that number is the entry's own or its account's.
 - A newcomer whose account is disabled can't be matched. Disabling an account that's already matched leaves its reply counted.
 - Staff can mail a student a link, which opens an account that's already matched to their entry. The student then sees what was recorded for them, and saving it makes it their own. A new link, or a match to a newcomer, ends an unused one, unless the director has disabled its account or put it on the staff.
+- A link is refused if its address has an account, or an invitation to join the staff, so a volunteer can learn that by trying. There's no limit on tries. If the director has invited that address as a student, the link takes the invitation over, and the account gets the entry's name.
+- A link expires after a week. Its address then can't join or reset a password until staff send a new link, and they aren't told. The student can join with another address.
+- A volunteer's word is taken for who is who, so the director approves neither links nor matches. One who mails a student's link to themselves can reply in that name, and the real student can't be matched until the director undoes that.
+- A director can demote or disable any other director.
 - A matched student who deletes their reply also deletes any that was recorded for them by phone, and may delete just that. Their entry then shows as Declined, and its page says why. Nobody, not even the director, can record answers, note an outcome or mail a link for it, until the student replies again or the director undoes the match.
 - Undoing a match lifts that account's deletion. The entry goes back to the last outcome that staff noted, or to "Not called yet", and a deleted call stays deleted. Deletions that an earlier release saved are plain refusals, which staff can replace and which undoing doesn't lift.
 - "Call the next student" hands out those who have a phone number and no reply: first anyone who hasn't been called, and then whoever was tried longest ago. It keeps a student for that volunteer for 20 minutes. It waits 2 hours after no answer, and 3 days after a link is sent. It skips anyone who declined, and a wrong number until its digits are corrected, even if they're sent a link. If staff noted either one, they can replace it with another outcome, or record answers.
