@@ -47,7 +47,7 @@
 - A volunteer's word is taken for who is who, so the director approves neither links nor matches. One who mails a student's link to themselves can reply in that name, and the real student can't be matched until the director undoes that.
 - A director can demote or disable any other director.
 - A matched student who deletes their reply also deletes any that was recorded for them by phone, and may delete just that. Their entry then shows as Declined, and its page says why. Nobody, not even the director, can record answers, note an outcome or mail a link for it, until the student replies again or the director undoes the match.
-- Undoing a match lifts that account's deletion. The entry goes back to the last outcome that staff noted, or to "Not called yet", and a deleted call stays deleted. Deletions that an earlier release saved are plain refusals, which staff can replace and which undoing doesn't lift.
+- Undoing a match lifts that account's deletion. The entry goes back to the last outcome that staff noted, or to "Not called yet", and a deleted call stays deleted. Undoing doesn't lift a deletion that an earlier release saved as a plain refusal.
 - "Call the next student" hands out those who have a phone number and no reply: first anyone who hasn't been called, and then whoever was tried longest ago. It keeps a student for that volunteer for 20 minutes. It waits 2 hours after no answer, and 3 days after a link is sent. It skips anyone who declined, and a wrong number until its digits are corrected, even if they're sent a link. If staff noted either one, they can replace it with another outcome, or record answers.
 - Answers that aren't saved yet are never stored on the device, so the page asks before anyone leaves them. Deleting a reply, or erasing a call, leaves its form blank.
 - The page is in Portuguese or English, by the browser's language or the reader's choice. Mail is always in Portuguese.

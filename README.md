@@ -6,7 +6,7 @@ A night school in Recife asks its former students what keeps them away. This app
 - **Volunteers** are handed the next student to call, record the answers, and match people who reply online to the school's list, so that nobody counts twice.
 - **The director** prices up to ten obstacles and sets a budget. They see the best plan, what one more change would add, what other budgets would do, and who to call back.
 
-NOTES.md has the rules, and the questions that the brief leaves open.
+NOTES.md has the rules, and any question that's still open.
 
 ## Starting it
 
@@ -30,13 +30,17 @@ Open http://127.0.0.1:8081, and sign in with those as the director. The first sc
 **What's saved:** a reply that's accepted has just the ticks and the words that were sent, apart from spaces at the ends. An obstacle's cost and the budget are saved as they were sent.
 
 **For every mutation** (src/state.stet):
-- Only a student can enter, change or delete their own reply. Deleting it also deletes the call on their entry, and marks them as having declined.
+- Only a student can enter, change or delete their own reply. Deleting it, or just the call on their entry, leaves their entry with a *deletion* and no call.
+- While a deletion stands, nothing counts for that entry, nobody records a call or notes an outcome for it, and the queue doesn't hand it out. It ends exactly when the student replies again, or the director undoes the match or removes the entry.
+- Only staff note an outcome, and undoing a match leaves it as they noted it.
 - Only staff record a call, and never for an entry whose matched account has a reply. Only the director can change such an entry.
 - Only the director changes the obstacles, their costs or the budget, or removes a student from the list, whose calls go with them.
 - Only the director undoes a match, apart from one to an unused link, which another link or a newcomer can replace. That the link was unused is checked as it runs (see below).
 - No account is matched to a second entry, and making or undoing a match never changes an entry's name or number.
-- A refusal or a wrong number is never replaced by "On a call" or "Link sent". It's only cleared if the student is removed, or the wrong number's digits change. A volunteer can still note another outcome.
+- A refusal or a wrong number that staff noted is never replaced by "On a call" or "Link sent". It's only cleared if the student is removed, or the wrong number's digits change. A volunteer can still note another outcome.
 - No obstacle is deleted, and the survey never grows past ten.
+
+**Adding a newcomer** (src/newcomers.stet) is refused unless the request names every entry that looks like them. That the page names just those it asked about is only tested, and so is picking out a first and last name, or a number's last eight digits.
 
 **Who can read a reply** (src/access.stet and src/privacy.stet):
 - Only three functions can look inside one. The student's gives their own, or else their entry's call. The volunteer's gives only the call of the entry that was asked for, and nothing once that student has replied. The third refuses everyone but a director.
@@ -47,20 +51,22 @@ Open http://127.0.0.1:8081, and sign in with those as the director. The first sc
 
 ## What's checked as it runs
 - A change is refused if it takes an entry from an account that still exists, unless the director made it. Stet refuses to delete a link's account once it has a password.
-- A new release won't start on saved rows that have over ten obstacles on the survey, an account with two entries, or a reply under the wrong owner.
+- A new release won't start on saved rows that have over ten obstacles on the survey, an account with two entries, a reply under the wrong owner, or a deletion on an entry that has answers or no account.
 
 ## What's only tested
-- The screens, including the page's own sums of who is one change away, or more.
+- The screens, including each student's status, a newcomer's look-alikes, and the page's own sums of who is one change away, or more.
 - The plan's warnings: unpriced obstacles, unmatched replies, and replies that are older than an obstacle.
 - That no other response gives away a reply, and that none gives a cost or the budget to anyone but a director (src/access.tests).
 - Reading a pasted list, and the number that's shown for an entry that has none of its own.
 - Matching, the call queue, mailed links and accounts, with stale screens, lost replies and restarts. The search for requests that break a rule can't read mail, so only scenes follow a link.
-- That valid replies, calls and matches are accepted. src/model.tests takes generated steps on the server and on a plain model, and compares what each role is shown.
+- That valid replies, calls and matches are accepted. src/model.tests takes generated steps on the server and on a plain model, and compares what each role is shown, and whom the queue hands out.
 - People acting at once. With `--thorough`, each race is run over a hundred times, in orders that vary.
-- That the staff's screens stay quick with 10,000 students and 200 newcomers (test/large_school.py times their queries).
+- That the staff's screens stay quick with 10,000 students and 200 newcomers (test/large_school.py times their queries, and adding a newcomer).
 
 ## Limits
-- The app takes staff's word for who is who. Someone who is listed twice, under different names or numbers, can count twice, and a volunteer could mail a student's link to themselves and reply in their name. The director can undo a match, or remove an entry.
+- A newcomer who is already listed under a different name, with a different number, isn't noticed, and can count twice. A pasted list only skips those with the same name and the same number.
+- The app takes staff's word for who is who. A volunteer can add a newcomer past the warning, and could mail a student's link to themselves and reply in their name. The director can undo a match, or remove an entry.
+- A deletion that an earlier release saved is a plain refusal, which staff can override. Going back to that release is refused once this one has saved a deletion.
 - A volunteer can find out whether an email address has an account, by mailing a student's link to it.
 - A director can demote or disable any other director.
 - The Portuguese hasn't been read by anyone at the school.
