@@ -6,7 +6,7 @@ import server/two_worlds
 import ../share/survey { Answers }
 import ./account { joined, signed_in }
 import ./main { play }
-import ./my_reply { open_survey, reply, replying, saved_answers }
+import ./my_reply { delete_reply, open_survey, reply, replying }
 import ./newcomers { first_newcomer }
 import ./obstacles
 import ./plan
@@ -132,7 +132,7 @@ test "only the director can tell what the budget is" with scenarios {
 fn go_through_survey(student: TestClient, staff: TestClient) {
   reply(student, [])
   staff.send(Server.newcomers.match_to(first_newcomer(staff), add_student(staff, "Bia")))
-  student.send(Server.my_reply.delete(Seen.of(saved_answers(student))))
+  delete_reply(student)
   reply(joined("eva"), [])
   staff.send(Server.newcomers.add_to_list(first_newcomer(staff), []))
   rename(staff, add_student(staff, "David", "3222-1000"), "Davi")

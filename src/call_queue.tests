@@ -3,7 +3,7 @@ import tasks
 import test_tabs { css }
 import server/scenarios { TestClient, wait }
 import ./main { play }
-import ./my_reply { open_survey, reply, saved_answers }
+import ./my_reply { delete_reply, open_survey, reply }
 import ./people { volunteer }
 import ./phone_replies { take_call }
 import ./student_links { linked, mail_link }
@@ -155,7 +155,7 @@ test "someone who deletes their reply isn't called to be asked again" {
     (_, vera) = (open_survey(), volunteer("vera"))
     ana = linked(vera, add_student(vera, "Ana", "3222-1000"), "ana")
     reply(ana, [])
-    ana.send(Server.my_reply.delete(Seen.of(saved_answers(ana))))
+    delete_reply(ana)
     wait(100h)
     expect is_queue_empty(vera)
   })

@@ -156,6 +156,7 @@ fn contact_of(db: State, account_id: Str) -> Contact {
   Contact { name, phone: db.phones.get(account_id) else "" }
 }
 
+// The rule for two contacts. The code goes by `likenesses`, which can be looked up.
 spec fn are_alike(a: Contact, b: Contact) -> Bool {
   have_numbers = not a.phone.is_blank() and not b.phone.is_blank()
   first_and_last(a.name) == first_and_last(b.name)

@@ -80,7 +80,7 @@ export mutation withdraw(staff: Staff, edit db: State, edit tx: Tx, id: Text) {
   db.names.remove(id)
   if db.entry_of(id) is some(student_id) {
     _ = db.students.update(student_id, student => { student.account_id = none })
-    db.deletions.remove(student_id)
+    db.deletions.remove(student_id)  // An invitee has none, but a proof can't see that.
   }
 }
 
