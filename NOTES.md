@@ -1,21 +1,22 @@
 # Notes
 
 ## Open questions
-- **Should a deletion follow the person, and not just their entry?** Today it belongs to the entry. If the director removes that, or a volunteer changes its name or number, pasting the school's list again adds a new entry for the student, which can be called.
+None.
 
 ## Rules that must always hold
 ### Who may see and do what
 - A visitor can only join, sign in or reset a password.
 - A student sees the survey and their own reply, and nobody else's. They can change or delete it.
 - A volunteer also sees the list of former students, adds to it, records replies during calls, reads, corrects or erases replies that were taken by phone, and matches newcomers to the list.
-- Only the director sees costs, the budget, the plan and the accounts, and reads what other people entered themselves. A volunteer sees only that a student has replied, or has deleted their reply.
-- Only the director changes the obstacles, their costs and the budget, undoes a match, or removes a student from the list. The one match that a volunteer can replace is to a mailed link that was never used.
+- Only the director sees costs, group sizes, the budget, the plan, its head counts and their lists, and the accounts, and reads what other people entered themselves. A volunteer sees only that a student has replied, or has deleted their reply.
+- Only the director changes the obstacles, their costs, their group sizes and the budget, undoes a match, or removes a student from the list. The one match that a volunteer can replace is to a mailed link that was never used.
 
 ### Replies
 - Anyone can create an account and reply, but the reply counts only once staff have matched it to the school's list.
 - Nobody but the student can change or delete a reply that they entered.
 - Once a student has replied themselves, nobody can record a call's answers for them, and only the director can change their entry on the list.
 - While a student's deletion stands, no answers count for their entry, and the queue never hands it out, whatever staff do.
+- A deletion belongs to the entry, and not to the person.
 - Nobody is counted twice. An entry on the list has at most one account, an account has at most one entry, and a student's own reply takes the place of one from a call.
 - Nobody is added from the Newcomers screen past a look-alike that wasn't shown.
 
@@ -26,16 +27,22 @@
 ### The plan
 - The survey never has more than ten obstacles.
 - A student counts as able to return only when every obstacle they ticked is removed.
+- The plan pays for every student it frees and for nobody else, and its total is exactly the sum of the changes shown, to the centavo.
 - The plan never costs more than the budget.
 - No affordable combination frees more students than the plan does.
 - Ties between plans go to the cheaper one.
+- A head count's list has exactly the students who were paid for.
 
 ## Other rules
 - Someone who ticks nothing counts as able to return under every plan, and the plan says how many they are.
 - A student who writes any words under "Something else", even "nenhum", never counts as able to return. The director can't set those words aside.
 - If two plans tie on students and on cost, the one with fewer changes wins, and then the one that does without the obstacle that was added last.
 - An obstacle is never deleted. The director can take it off the survey and put it back. While it's off, no plan removes it, so those who ticked it don't count as able to return.
-- An obstacle with no cost yet is in no plan. A cost of zero means that it's free.
+- An obstacle has a fixed cost, a cost per group of students, and a group size from 1 to 1,000. A blank size is 1, which means "per student". With both costs blank it has no cost yet, and is in no plan. Otherwise a blank cost counts as zero, and two zeros mean that it's free. A cost that an earlier release saved is a fixed cost.
+- A change's head count is the number of students who ticked its obstacle and whom the combination frees. The change costs its fixed cost, even for nobody, plus its cost per group for each group that the head count needs, rounded up. The plan and the other budgets go by those costs.
+- A head count opens the list of its students, with their phone numbers. That follows the current plan, and is empty for a change that isn't in it.
+- One more change costs the whole rise in the plan's total, including what the students whom it frees need from the plan's other changes. "Extra money needed" is how far the new total is over the budget, or zero. The largest gain comes first, then the smallest rise, and then the oldest obstacle.
+- With ten obstacles and 10,000 replies, the plan takes under a second.
 - Two entries on the list can't have both the same name, ignoring case and accents, and the same last eight digits of a phone number. A pasted list skips those, and adds nobody if one of its lines can't be read.
 - A pasted line has a name and at most one more column, which has to be a phone number. Commas, semicolons and tabs all separate columns, and empty ones at either end are ignored. Any other line is refused by its number, even a heading. With no separator, the number starts at the first digit, "+" or "(", and a name never has those.
 - A match changes nothing else on an entry. One that has no phone number shows its account's, for as long as they're matched.
@@ -51,4 +58,4 @@
 - "Call the next student" hands out those who have a phone number and no reply: first anyone who hasn't been called, and then whoever was tried longest ago. It keeps a student for that volunteer for 20 minutes. It waits 2 hours after no answer, and 3 days after a link is sent. It skips anyone who declined, and a wrong number until its digits are corrected, even if they're sent a link. If staff noted either one, they can replace it with another outcome, or record answers.
 - Answers that aren't saved yet are never stored on the device, so the page asks before anyone leaves them. Deleting a reply, or erasing a call, leaves its form blank.
 - The page is in Portuguese or English, by the browser's language or the reader's choice. Mail is always in Portuguese.
-- Amounts are typed without thousands separators. One such as 20.000 is refused with advice, since it could be read in two ways.
+- Amounts are typed without thousands separators. One such as 20.000 is refused with advice, since it could be read in two ways. In Portuguese, an amount's field shows a decimal comma.
