@@ -86,6 +86,26 @@ test "a cost from a screen that's behind doesn't overwrite a newer one" with tes
   })
 }
 
+test "in Portuguese, a cost shows a comma, even one that changes during an edit" with test_tabs {
+  play(() => {
+    director = signed_in("director")
+    fare = add_obstacle(director, "Fare", 4.30)
+    tab = director.open_tab("/obstacles?lang=pt-BR")
+    tab.click("Editar Fare")
+    expect tab.value("Custo em reais") == "4,30"
+    tab.type("A mudança que resolve", "Passes")
+    dearer = Edit.of(priced("Fare", 4.30), priced("Fare", 5.10))
+    _ = director.send(Server.obstacles.update(fare, dearer))
+    wait(5s)
+    expect tab.value("Custo em reais") == "5,10"
+
+    // The first press only points out the other change.
+    for _ in 0..2 { tab.click("Salvar") }
+    expect director.send(Server.obstacles.list())[0].details
+      == Details { ..priced("Fare", 5.10), remedy: "Passes" }
+  })
+}
+
 test "taking an obstacle off makes room, and it only comes back while there's room" with test_tabs {
   play(() => {
     director = signed_in("director")

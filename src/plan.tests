@@ -184,6 +184,29 @@ test "in Portuguese, amounts are read and written with a decimal comma" with tes
   })
 }
 
+test "in Portuguese, the budget's field keeps its comma, whoever saves it" with test_tabs {
+  play(() => {
+    (director, field) = (signed_in("director"), "Orçamento em reais")
+    set_budget_to(director, 20000.50)
+    tab = director.open_tab("/plan?lang=pt-BR")
+    expect tab.value(field) == "20000,50"
+    tab.click("Aplicar")
+    expect tab.value(field) == "20000,50" and director.send(Server.plan.report()).budget == 20000.50
+
+    // The comma isn't taken for an edit, so someone else's change stops nothing.
+    set_budget_to(director, 7.25)
+    expect becomes_true(5s, () => tab.value(field) == "7,25")
+    tab.type(field, "4.5")
+    expect tab.value(field) == "4.5"
+    tab.click("Aplicar")
+    expect tab.value(field) == "4,50" and director.send(Server.plan.report()).budget == 4.50
+
+    tab.type(field, "9,1")
+    tab.reload()
+    expect tab.value(field) == "9,1"
+  })
+}
+
 test "an amount with a dot for its thousands is refused, and never taken for a small one"
     with test_tabs {
   play(() => {

@@ -3,6 +3,7 @@ import editing { Draft }
 import messages
 import widgets/dialog
 import ../../src/obstacles { Details, Listed }
+import ./amount_fields { OptionalAmountField }
 import ./parts { Field, SaveOrCancel }
 
 table Say        | text: Literal? {
@@ -51,14 +52,23 @@ pub view EditObstacleDialog(obstacle: Listed, on.close) {
       }
     >
       <h2>{say(:edit_obstacle)}</h2>
-      <ObstacleFields details={edit @draft} name_hint={say(:rewording_hint)}/>
+      <ObstacleFields
+        details={edit @draft}
+        name_hint={say(:rewording_hint)}
+        saved={obstacle.details}
+      />
       <SaveOrCancel on.cancel={on.close()}/>
     </form>
   </dialog.Dialog>
 }
 
-view ObstacleFields(edit details: Draft<Details>, name_hint: Str) {
+view ObstacleFields(edit details: Draft<Details>, name_hint: Str, saved: Details? = none) {
   <Field label={say(:obstacle)} hint={name_hint} value={edit @details.name} required/>
   <Field label={say(:remedy)} value={edit @details.remedy} required/>
-  <Field label={say(:cost)} hint={say(:cost_hint)} inputmode="decimal" value={edit @details.cost}/>
+  <OptionalAmountField
+    label={say(:cost)}
+    hint={say(:cost_hint)}
+    saved={saved?.cost}
+    draft={edit @details.cost}
+  />
 }

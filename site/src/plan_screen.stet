@@ -6,10 +6,10 @@ import ../../share/survey { Amount }
 import ../../src/newcomers
 import ../../src/plan { Report }
 import ./additions { Additions }
+import ./amount_fields { AmountField }
 import ./best_plan { BestPlan }
 import ./layout { Shell }
 import ./other_budgets { OtherBudgets }
-import ./parts { Field }
 
 table Say                   | text: Literal? {
   title                     | `The plan`
@@ -48,10 +48,11 @@ view PlanScreen() at "/plan" in Shell {
 }
 
 view BudgetForm(budget: Amount) {
-  var draft = Draft.of(budget)
+  // After a reload, unsaved typing is only put back if the field opens just as it did before.
+  var draft = Draft.of(budget).preset((edit new) => amount_fields.respell(edit new, budget))
 
   <form class="budget" edits={edit @draft} key={1} on.submit={await Server.plan.set_budget(form)}>
-    <Field label={say(:budget)} inputmode="decimal" value={edit @draft} required/>
+    <AmountField label={say(:budget)} saved={budget} draft={edit @draft}/>
     <button class="primary">{say(:set_budget)}</button>
   </form>
 }
