@@ -9,19 +9,16 @@ import server/backend { Staff }
 import ../share/survey { Answers }
 import ./access { Respondent, counted }
 import ./planner { Change, Combination, Menu, Plan }
+import ./prices { Price }
 import ./roles { Role }
 import ./state { State }
 
 // ## What removing some obstacles would do
 
-// In centavos. A plan can only remove an obstacle that's on the survey and has a cost.
-pub spec fn saved_cost(db: State, id: Text) -> Int? {
+// A plan can only remove an obstacle that's on the survey and has a cost.
+pub spec fn saved_price(db: State, id: Text) -> Price? {
   obstacle = try db.obstacles.row(id)
-  if obstacle.is_asked { obstacle.cost?.units } else { none }
-}
-
-pub spec fn price_of(db: State, removed: [Text]) -> Int {
-  removed.sum(id => saved_cost(db, id) else 0)
+  if obstacle.is_asked { Price { fixed: try obstacle.cost } } else { none }
 }
 
 pub spec fn is_freed(answers: Answers, removed: [Text]) -> Bool {
@@ -32,10 +29,29 @@ pub spec fn freed_by(db: State, removed: [Text]) -> Int {
   counted(db).count(it => is_freed(it.reply.answers, removed))
 }
 
+// Someone who is still kept away isn't paid for.
+pub spec fn is_paid_for(answers: Answers, removed: [Text], id: Text) -> Bool {
+  is_freed(answers, removed) and answers.ticked.has(id)
+}
+
+pub spec fn head_count(db: State, removed: [Text], id: Text) -> Int {
+  counted(db).count(it => is_paid_for(it.reply.answers, removed, id))
+}
+
+// In centavos, for one of the obstacles that are removed.
+pub spec fn cost_of(db: State, removed: [Text], id: Text) -> Int {
+  price = saved_price(db, id) else return 0
+  prices.cost_for(price, head_count(db, removed, id))
+}
+
+pub spec fn price_of(db: State, removed: [Text]) -> Int {
+  removed.sum(id => cost_of(db, removed, id))
+}
+
 // Nothing that the budget can pay for frees more students, or as many for less.
 pub spec fn is_unbeaten(db: State, freed: Int, cost: Int, budget: Int) -> Bool {
   every other: List<Text> {
-    if (every id in other { saved_cost(db, id) is not none }) and price_of(db, other) <= budget {
+    if (every id in other { saved_price(db, id) is not none }) and price_of(db, other) <= budget {
       freed_by(db, other) < freed or (freed_by(db, other) == freed and price_of(db, other) >= cost)
     }
   }
@@ -43,11 +59,11 @@ pub spec fn is_unbeaten(db: State, freed: Int, cost: Int, budget: Int) -> Bool {
 
 // ## The planner's input
 
-// It has each obstacle that can be removed, once and at its saved cost, with the oldest first.
+// It has each obstacle that can be removed, once and at its saved price, with the oldest first.
 pub spec fn is_menu(db: State, menu: Menu) -> Bool {
-  (every change in menu { saved_cost(db, change.obstacle_id) == change.cost })
+  (every change in menu { saved_price(db, change.obstacle_id) == change.price })
     and (every id: Text {
-      if saved_cost(db, id) is not none {
+      if saved_price(db, id) is not none {
         any change in menu { change.obstacle_id == id }
       }
     })
@@ -62,7 +78,7 @@ fn menu_of(db: State) -> Menu {
   var changes = List<Change>()
   for (id, obstacle) in db.obstacles.all().to_list() {
     if obstacle.is_asked and obstacle.cost is some(cost) {
-      changes.push(Change { obstacle_id: id, cost: cost.units })
+      changes.push(Change { obstacle_id: id, price: Price { fixed: cost } })
     }
   }
 

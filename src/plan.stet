@@ -3,22 +3,36 @@
 part proofs/plan
 
 import calls { Edit }
+import fields
 import server/backend { Staff, Tx }
 import ../share/survey { Amount, Answers, Reais, max_obstacles }
 import ./access { counted }
 import ./best_choice {
-  Choice, are_replies, freed_by, is_menu, is_unbeaten, price_of, saved_cost, stands_for,
+  Choice, are_replies, freed_by, is_menu, is_unbeaten, price_of, saved_price, stands_for,
 }
 import ./planner { Combination, Menu, Plan }
+import ./prices { Price }
 import ./roles { Role }
 import ./state { Obstacle, State }
 
-pub data Change { key id: Text, remedy: Text, obstacle: Text, cost: Reais }
+// `groups` is how many groups its head count needs.
+pub data Change {
+  key id: Text,
+  remedy: Text,
+  obstacle: Text,
+  price: Price,
+  head_count: Int,
+  groups: Int,
+  cost: Reais,
+}
+
 pub data Proposal { changes: List<Change>, cost: Reais, freed: Int }
 
-// `gain` is how many more could return if this change were added to the plan, and `shortfall` is
-// how far that would go over the budget.
-pub data Addition { change: Change, gain: Int, shortfall: Reais }
+// What adding a change to the plan would do. `gain` is how many more could return, `rise` is how
+// much the whole plan's cost would grow, and `shortfall` is how far that would go over the budget.
+pub data Addition { key id: Text, remedy: Text, gain: Int, rise: Reais, shortfall: Reais }
+
+pub Addition is fields.Fields
 
 pub data Report {
   budget: Amount,
@@ -36,20 +50,25 @@ pub data Report {
 
 pub spec fn ids_of(proposal: Proposal) -> List<Text> { proposal.changes.map(change => change.id) }
 
-// It can be made, and is shown with its obstacle's saved words and cost.
-spec fn is_as_saved(db: State, change: Change) -> Bool {
-  saved_cost(db, change.id) == change.cost.units
+// It can be made, is shown with its obstacle's saved words and price, and pays for just those who
+// ticked that and are freed.
+spec fn is_change_in(db: State, removed: [Text], change: Change) -> Bool {
+  saved_price(db, change.id) == change.price
     and db.obstacles.row(change.id) is some(saved)
     and change.obstacle == saved.name
     and change.remedy == saved.remedy
+    and change.head_count == best_choice.head_count(db, removed, change.id)
+    and change.groups == prices.groups_needed(change.price, change.head_count)
+    and change.cost.units == prices.cost_for(change.price, change.head_count)
 }
 
 // Its figures are those of the changes that it lists, and the budget can't do better.
 pub spec fn is_best_for(db: State, proposal: Proposal, budget: Int) -> Bool {
   proposal.changes.size <= max_obstacles
-    and (every change in proposal.changes { is_as_saved(db, change) })
+    and (every change in proposal.changes { is_change_in(db, ids_of(proposal), change) })
     and proposal.freed == freed_by(db, ids_of(proposal))
     and proposal.cost.units == price_of(db, ids_of(proposal))
+    and proposal.cost.units == proposal.changes.sum(change => change.cost.units)
     and proposal.cost.units <= budget
     and is_unbeaten(db, proposal.freed, proposal.cost.units, budget)
 }
@@ -70,30 +89,40 @@ spec fn is_ladder(db: State, rows: [Proposal]) -> Bool {
 }
 
 spec fn is_addition_to(db: State, best: Proposal, addition: Addition) -> Bool {
-  Addition { change, gain, shortfall } = addition
-  is_as_saved(db, change)
-    and not ids_of(best).has(change.id)
-    and gain == freed_by(db, ids_of(best) + [change.id]) - best.freed
-    and shortfall.units == max(0, best.cost.units + change.cost.units - db.budget.units)
+  Addition { id, remedy, gain, rise, shortfall } = addition
+  larger = ids_of(best) + [id]
+  saved_price(db, id) is not none
+    and db.obstacles.row(id)?.remedy == remedy
+    and not ids_of(best).has(id)
+    and gain == freed_by(db, larger) - best.freed
+    and rise.units == price_of(db, larger) - best.cost.units
+    and shortfall.units == max(0, price_of(db, larger) - db.budget.units)
 }
 
-// There's one for each change that the plan leaves out, and those that help the most come first.
+// The largest gain comes first, then the smallest rise, and then the oldest obstacle.
+spec fn comes_before(a: Addition, b: Addition) -> Bool {
+  if a.gain != b.gain { return a.gain > b.gain }
+  if a.rise != b.rise { return a.rise < b.rise }
+  a.id < b.id
+}
+
+// There's one for each change that the plan leaves out.
 spec fn are_additions_to(db: State, best: Proposal, additions: [Addition]) -> Bool {
   (every addition in additions { is_addition_to(db, best, addition) })
     and (every id: Text {
-      if saved_cost(db, id) is not none and not ids_of(best).has(id) {
-        any addition in additions { addition.change.id == id }
+      if saved_price(db, id) is not none and not ids_of(best).has(id) {
+        any addition in additions { addition.id == id }
       }
     })
     and (every i, a in additions {
-      every j, b in additions { i == j or a.change.id != b.change.id }
+      every j, b in additions { i == j or a.id != b.id }
     })
-    and every at in 1..additions.size { additions[at - 1].gain >= additions[at].gain }
+    and every at in 1..additions.size { comes_before(additions[at - 1], additions[at]) }
 }
 
 // No budget would be enough for them.
 spec fn is_out_of_reach(db: State, answers: Answers) -> Bool {
-  not answers.other.is_empty() or any id in answers.ticked { saved_cost(db, id) is none }
+  not answers.other.is_empty() or any id in answers.ticked { saved_price(db, id) is none }
 }
 
 // The harm to avoid is a change that's said to lose students, or to gain some for no more money.
@@ -101,11 +130,8 @@ pub proof fn a_gain_takes_more_money(db: State, best: Proposal, addition: Additi
   require is_best_for(db, best, db.budget.units), is_addition_to(db, best, addition)
   claim addition.gain == 0 or (addition.gain > 0 and addition.shortfall > 0)
 
-  spec larger = ids_of(best) + [addition.change.id]
+  spec larger = ids_of(best) + [addition.id]
   prove freed_by(db, larger) >= best.freed
-
-  // If the budget covered this, it would beat the best plan.
-  prove price_of(db, larger) == best.cost.units + addition.change.cost.units
 }
 
 // ## Working them out
@@ -160,14 +186,14 @@ export mutation set_budget(_: Staff, edit db: State, edit tx: Tx, change: Edit<A
 pub fn proposal(db: State, menu: Menu, plan: Plan) -> Proposal {
   proved require is_menu(db, menu)
   claim result.changes.size <= menu.size
-  claim every change in result.changes { is_as_saved(db, change) }
   claim stands_for(menu, plan.chosen, ids_of(result))
-  claim price_of(db, ids_of(result)) == planner.price_of(menu, plan.chosen)
   claim result.cost.units == plan.cost and result.freed == plan.freed
 
   var changes = List<Change>()
   for position, change in menu {
-    if planner.includes(plan.chosen, position) { changes.push(described(db, change)) }
+    if planner.includes(plan.chosen, position) {
+      changes.push(described(db, change, plan.head_counts[position]))
+    }
   }
 
   Proposal { changes, cost: Reais.units(plan.cost), freed: plan.freed }
@@ -202,28 +228,29 @@ fn additions(
   best: Proposal,
 ) -> List<Addition> {
   proved require are_replies(db, replies), is_menu(db, menu), stands_for(menu, chosen, ids_of(best))
-  proved require best.cost.units == planner.price_of(menu, chosen)
+  proved require best.cost.units == planner.price_of(replies, menu, chosen)
   claim are_additions_to(db, best, result)
 
+  plans = planner.all_plans(replies, menu)
   var found = List<Addition>()
   for position, change in menu {
     invariant every addition in found { is_addition_to(db, best, addition) }
     invariant every addition in found {
-      any earlier in menu[..position] { earlier.obstacle_id == addition.change.id }
+      any earlier in menu[..position] { earlier.obstacle_id == addition.id }
     }
 
     invariant every earlier in menu[..position] {
       ids_of(best).has(earlier.obstacle_id)
-        or any addition in found { addition.change.id == earlier.obstacle_id }
+        or any addition in found { addition.id == earlier.obstacle_id }
     }
 
     invariant every i, a in found {
-      every j, b in found { i == j or a.change.id != b.change.id }
+      every j, b in found { i == j or a.id != b.id }
     }
 
     prove planner.position_of(menu, change.obstacle_id) == position
     if planner.includes(chosen, position) { continue }
-    larger = planner.with_one_more(replies, menu, chosen, position)
+    larger = plans[planner.with_one_more(chosen, position)]
     proof best_choice.both_free_the_same(
       db,
       replies,
@@ -232,17 +259,30 @@ fn additions(
       ids_of(best) + [change.obstacle_id],
     )
     found.push(Addition {
-      change: described(db, change),
+      id: change.obstacle_id,
+      remedy: obstacle_of(db, change).remedy,
       gain: larger.freed - best.freed,
+      rise: Reais.units(larger.cost) - best.cost,
       shortfall: Reais.units(max(0, larger.cost - db.budget.units)),
     })
   }
 
-  found.sorted_by(it => (-it.gain, it.change.cost))
+  found.sorted_by(it => (-it.gain, it.rise, it.id[..]))
 }
 
-fn described(db: State, change: planner.Change) -> Change {
-  id = change.obstacle_id
-  Obstacle { name, remedy, .. } = db.obstacles.get(id) else panic("the menu is made of obstacles")
-  Change { id, remedy, obstacle: name, cost: Reais.units(change.cost) }
+fn described(db: State, change: planner.Change, head_count: Size) -> Change {
+  Obstacle { name, remedy, .. } = obstacle_of(db, change)
+  Change {
+    id: change.obstacle_id,
+    remedy,
+    obstacle: name,
+    price: change.price,
+    head_count,
+    groups: change.price.groups(head_count),
+    cost: Reais.units(change.price.centavos(head_count)),
+  }
+}
+
+fn obstacle_of(db: State, change: planner.Change) -> Obstacle {
+  db.obstacles.get(change.obstacle_id) else panic("the menu is made of obstacles")
 }

@@ -2,18 +2,20 @@
 // combinations, so it tries them all. Picking the best change one at a time would miss a pair that
 // only works together.
 import ../share/survey { Answers, max_obstacles }
+import ./prices { Price }
 
 pub type Centavos = Int where 0 <= it <= 100_000_000_000
 
 // A change that the school could pay for, and the obstacle that it removes.
-pub data Change { obstacle_id: Text, cost: Centavos }
+pub data Change { obstacle_id: Text, price: Price }
 
 pub type Menu = List<Change> where it.size <= max_obstacles
 
 // Some of a menu's changes, with a bit for each position.
 pub type Combination = u16
 
-pub data Plan { chosen: Combination, cost: Int, freed: Int }
+// `head_counts` has one for each change on the menu.
+pub data Plan { chosen: Combination, cost: Int, freed: Int, head_counts: List<Size> }
 
 pub fn includes(chosen: Combination, position: Int) -> Bool {
   0 <= position < max_obstacles and (chosen >> position) & 1 == 1
@@ -32,16 +34,34 @@ pub spec fn freed_by(replies: [Answers], menu: Menu, chosen: Combination) -> Int
   replies.count(answers => can_return(answers, menu, chosen))
 }
 
-pub spec fn price_of(menu: Menu, chosen: Combination) -> Int {
+pub spec fn has_ticked(answers: Answers, menu: Menu, position: Int) -> Bool {
+  any id in answers.ticked { position_of(menu, id) == position }
+}
+
+// A change is only paid for those who ticked its obstacle and can return.
+pub spec fn head_count(replies: [Answers], menu: Menu, chosen: Combination, position: Int) -> Int {
+  replies.count(
+    answers => can_return(answers, menu, chosen) and has_ticked(answers, menu, position)
+  )
+}
+
+pub spec fn cost_at(replies: [Answers], menu: Menu, chosen: Combination, position: Int) -> Int {
+  change = menu.get(position) else return 0
+  prices.cost_for(change.price, head_count(replies, menu, chosen, position))
+}
+
+pub spec fn price_of(replies: [Answers], menu: Menu, chosen: Combination) -> Int {
   range_list(0, menu.size)
-    .sum(position => if includes(chosen, position) { menu.get(position)?.cost else 0 } else { 0 })
+    .sum(at => if includes(chosen, at) { cost_at(replies, menu, chosen, at) } else { 0 })
 }
 
 // Its changes are on the menu, and its figures are theirs.
 pub spec fn is_true(plan: Plan, replies: [Answers], menu: Menu) -> Bool {
   plan.chosen < (1 << menu.size)
-    and plan.cost == price_of(menu, plan.chosen)
+    and plan.cost == price_of(replies, menu, plan.chosen)
     and plan.freed == freed_by(replies, menu, plan.chosen)
+    and plan.head_counts.size == menu.size
+    and every at, count in plan.head_counts { count == head_count(replies, menu, plan.chosen, at) }
 }
 
 // More students win, then the lower cost, then fewer changes, and then doing without the change
@@ -58,8 +78,8 @@ pub spec fn is_as_good(plan: Plan, freed: Int, cost: Int, chosen: Combination) -
 
 pub spec fn is_best(plan: Plan, replies: [Answers], menu: Menu, budget: Int) -> Bool {
   is_true(plan, replies, menu) and plan.cost <= budget and every other: Combination {
-    if other < (1 << menu.size) and price_of(menu, other) <= budget {
-      is_as_good(plan, freed_by(replies, menu, other), price_of(menu, other), other)
+    if other < (1 << menu.size) and price_of(replies, menu, other) <= budget {
+      is_as_good(plan, freed_by(replies, menu, other), price_of(replies, menu, other), other)
     }
   }
 }
@@ -107,35 +127,35 @@ pub fn meets(chosen: Combination, needs: Combination?) -> Bool {
   needs is some(needed) and needed & ~chosen == 0
 }
 
-fn cost_of(menu: Menu, chosen: Combination) -> Int {
-  claim result == price_of(menu, chosen)
-
-  var cost = 0
+// `freed` has how many each combination frees. A change's head count is how many would be lost
+// without it, which saves going through the replies again for each change.
+fn plan_of(menu: Menu, freed: [Int], chosen: Combination) -> Plan {
+  var cost = 0, head_counts = List<Size>()
   for position, change in menu {
-    if includes(chosen, position) { cost += change.cost }
+    count = freed[chosen] - freed[chosen & ~(1 << position)]
+    head_counts.push(count)
+    if includes(chosen, position) { cost += change.price.centavos(count) }
   }
 
-  cost
+  Plan { chosen, cost, freed: freed[chosen], head_counts }
 }
 
 // Each combination's plan is at the position that its bits spell.
-spec fn are_all_plans(plans: [Plan], replies: [Answers], menu: Menu) -> Bool {
+pub spec fn are_all_plans(plans: [Plan], replies: [Answers], menu: Menu) -> Bool {
   plans.size == 1 << menu.size
     and every at, plan in plans { plan.chosen == at and is_true(plan, replies, menu) }
 }
 
-fn all_plans(replies: [Answers], menu: Menu) -> List<Plan> {
+pub fn all_plans(replies: [Answers], menu: Menu) -> List<Plan> {
   claim are_all_plans(result, replies, menu)
 
   all_needs = replies.map(answers => needs_of(answers, menu))
-  var plans = List<Plan>()
-  for bits in 0..(1 << menu.size) {
+  freed = List.filled_by(1 << menu.size, bits => {
     chosen = Combination(bits)
-    freed = all_needs.count(needs => meets(chosen, needs))
-    plans.push(Plan { chosen, cost: cost_of(menu, chosen), freed })
-  }
+    all_needs.count(needs => meets(chosen, needs))
+  })
 
-  plans
+  List.filled_by(freed.size, bits => plan_of(menu, freed, Combination(bits)))
 }
 
 // ## Choosing one
@@ -187,13 +207,14 @@ fn best_within(plans: [Plan], budget: Int) -> Plan? {
 pub fn best_plan(replies: [Answers], menu: Menu, budget: Centavos) -> Plan {
   // The plan's figures are true, and the school can pay for it.
   claim result.freed == freed_by(replies, menu, result.chosen)
-  claim result.cost == price_of(menu, result.chosen) and result.cost <= budget
+  claim result.cost == price_of(replies, menu, result.chosen) and result.cost <= budget
 
   // Nothing affordable frees more students, or as many for less.
   claim every other: Combination {
-    if other < (1 << menu.size) and price_of(menu, other) <= budget {
+    if other < (1 << menu.size) and price_of(replies, menu, other) <= budget {
       freed_by(replies, menu, other) < result.freed
-        or (freed_by(replies, menu, other) == result.freed and price_of(menu, other) >= result.cost)
+        or (freed_by(replies, menu, other) == result.freed
+          and price_of(replies, menu, other) >= result.cost)
     }
   }
 
@@ -205,34 +226,13 @@ pub fn best_plan(replies: [Answers], menu: Menu, budget: Centavos) -> Plan {
   best
 }
 
-pub proof fn one_more_adds_its_cost(menu: Menu, chosen: Combination, position: Int) {
-  require 0 <= position < menu.size
-
-  spec larger = chosen | (1 << position)
+pub fn with_one_more(chosen: Combination, position: Int) -> Combination {
+  require 0 <= position < max_obstacles
   claim every other in 0..max_obstacles {
-    includes(larger, other) == (includes(chosen, other) or other == position)
+    includes(result, other) == (includes(chosen, other) or other == position)
   }
 
-  claim price_of(menu, larger)
-    == price_of(menu, chosen) + if includes(chosen, position) { 0 } else { menu[position].cost }
-}
-
-pub fn with_one_more(replies: [Answers], menu: Menu, chosen: Combination, position: Int) -> Plan {
-  require 0 <= position < menu.size
-  claim every other in 0..max_obstacles {
-    includes(result.chosen, other) == (includes(chosen, other) or other == position)
-  }
-
-  claim result.freed == freed_by(replies, menu, result.chosen)
-  claim result.cost == price_of(menu, result.chosen)
-  claim if not includes(chosen, position) {
-    result.cost == price_of(menu, chosen) + menu[position].cost
-  }
-
-  larger = chosen | (1 << position)
-  proof one_more_adds_its_cost(menu, chosen, position)
-  freed = replies.count(answers => meets(larger, needs_of(answers, menu)))
-  Plan { chosen: larger, cost: cost_of(menu, larger), freed }
+  chosen | (1 << position)
 }
 
 // Every plan that's the best for some budget, from the cheapest up.

@@ -40,6 +40,7 @@
   "site/src/additions.Say.change: Change": "Mudança",
   "site/src/additions.Say.cost: Cost": "Custo",
   "site/src/additions.Say.gain: More students": "Alunos a mais",
+  "site/src/additions.Say.introduction: Each cost is the whole rise in the plan's total. That includes what the newly freed students need from changes that are already in the plan.": "Cada custo é todo o aumento no total do plano. Isso inclui o que os alunos a mais precisam das mudanças que já estão no plano.",
   "site/src/additions.Say.none_left: The plan already has every change that has a cost.": "O plano já inclui todas as mudanças com custo informado.",
   "site/src/additions.Say.shortfall: Extra money needed": "Dinheiro que falta",
   "site/src/additions.Say.title: What one more change would add": "O que mais uma mudança traria",

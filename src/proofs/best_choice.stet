@@ -19,18 +19,17 @@ spec fn combination_of(menu: Menu, removed: [Text]) -> Combination {
 }
 
 // A list that names an obstacle twice pays for it twice, so the combination may cost less.
-proof fn every_list_is_tried(db: State, menu: Menu, removed: [Text]) {
-  require is_menu(db, menu), every id in removed { saved_cost(db, id) is not none }
+proof fn every_list_is_tried(db: State, replies: [Answers], menu: Menu, removed: [Text]) {
+  require is_menu(db, menu), every id in removed { saved_price(db, id) is not none }
 
   spec chosen = combination_of(menu, removed)
   claim chosen < (1 << menu.size)
   claim stands_for(menu, chosen, removed)
-  claim planner.price_of(menu, chosen) <= price_of(db, removed)
+  claim planner.price_of(replies, menu, chosen) <= price_of(db, removed)
 
   if removed.last() is some(last) and planner.position_of(menu, last) is some(at) {
     rest = removed[..removed.size - 1]
-    every_list_is_tried(db, menu, rest)
-    planner.one_more_adds_its_cost(menu, combination_of(menu, rest), at)
+    every_list_is_tried(db, replies, menu, rest)
   }
 }
 
@@ -45,12 +44,12 @@ pub proof fn the_best_is_unbeaten(
   claim is_unbeaten(db, best.freed, best.cost, budget)
 
   prove every other: List<Text> {
-    if (every id in other { saved_cost(db, id) is not none }) and price_of(db, other) <= budget {
+    if (every id in other { saved_price(db, id) is not none }) and price_of(db, other) <= budget {
       freed_by(db, other) < best.freed
         or (freed_by(db, other) == best.freed and price_of(db, other) >= best.cost)
     }
   } by {
-    every_list_is_tried(db, menu, other)
+    every_list_is_tried(db, replies, menu, other)
     both_free_the_same(db, replies, menu, combination_of(menu, other), other)
   }
 }
