@@ -107,7 +107,7 @@ test "only the director can tell what a change costs" with scenarios {
     _ = worlds.secretly_either(
       owner: director,
       outsiders: [copy bia, copy vera],
-      () => director.post_call(Server.obstacles.add(obstacles.priced("Fare", 100))),
+      () => director.post_call(Server.obstacles.add(obstacles.per_group("Fare", 100, 50, 2))),
       () => director.post_call(Server.obstacles.add(obstacles.priced("Fare", none))),
     )
     go_through_survey(bia, vera)

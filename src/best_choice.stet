@@ -11,14 +11,15 @@ import ./access { Respondent, counted }
 import ./planner { Change, Combination, Menu, Plan }
 import ./prices { Price }
 import ./roles { Role }
-import ./state { State }
+import ./state { Obstacle, State }
 
 // ## What removing some obstacles would do
 
-// A plan can only remove an obstacle that's on the survey and has a cost.
+// A plan can only remove an obstacle that's on the survey and has either cost.
 pub spec fn saved_price(db: State, id: Text) -> Price? {
-  obstacle = try db.obstacles.row(id)
-  if obstacle.is_asked { Price { fixed: try obstacle.cost } } else { none }
+  Obstacle { cost, group_cost, group_size, is_asked, .. } = try db.obstacles.row(id)
+  if not is_asked or (cost is none and group_cost is none) { return none }
+  Price { fixed: cost else 0, per_group: group_cost else 0, group_size: group_size else 1 }
 }
 
 pub spec fn is_freed(answers: Answers, removed: [Text]) -> Bool {
@@ -77,8 +78,8 @@ fn menu_of(db: State) -> Menu {
 
   var changes = List<Change>()
   for (id, obstacle) in db.obstacles.all().to_list() {
-    if obstacle.is_asked and obstacle.cost is some(cost) {
-      changes.push(Change { obstacle_id: id, price: Price { fixed: cost } })
+    if obstacle.is_asked and obstacle.price() is some(price) {
+      changes.push(Change { obstacle_id: id, price })
     }
   }
 

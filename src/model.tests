@@ -8,7 +8,7 @@ import ./call_queue { Miss, is_queue_empty, note }
 import ./main { play }
 import ./my_reply { delete_reply, reply, saved_answers }
 import ./newcomers
-import ./obstacles { add_obstacle, priced }
+import ./obstacles { Details, per_group, reprice }
 import ./people { volunteer }
 import ./phone_replies { recorded_answers, take_call }
 import ./plan { set_budget_to }
@@ -23,6 +23,8 @@ type Person = ana | bia | caio
 type Barrier = fare | care | rain
 type Ticks = List<Barrier> where it.size <= 3
 type Price = Int where 0 <= it <= 4
+type Seats = Int where 1 <= it <= 3
+data Costs { fixed: Price?, per_group: Price?, seats: Seats? }
 
 type Step =
   | reply(Person, Ticks)
@@ -36,7 +38,7 @@ type Step =
   | mail_link(Person)  // Nobody follows it.
   | undo_match(Person)
   | remove_and_add(Person)
-  | price(Barrier, Price?)
+  | price(Barrier, Costs)
   | toggle_rain
   | budget(Price)
   | crash
@@ -58,7 +60,11 @@ data Entry {
 data Model {
   own: [Said?; 3] = [none; 3],
   entries: List<Entry> = [Entry {}, Entry {}, Entry {}],
-  costs: [Price?; 3] = [some(1), some(2), none],
+  costs: List<Costs> = [
+    Costs { fixed: none, per_group: 1, seats: none },
+    Costs { fixed: 1, per_group: 1, seats: 2 },
+    Costs { fixed: none, per_group: none, seats: none },
+  ],
   asks_rain: Bool = true,
   budget: Int = 0,
 }
@@ -140,7 +146,7 @@ fn Model.take_step(edit self, step: Step) -> Bool {
       return account is not none or has_link
     }
     :remove_and_add(entry) => @entries[Int(entry)] = Entry {}
-    :price(barrier, cost) => @costs[Int(barrier)] = cost
+    :price(barrier, costs) => @costs[Int(barrier)] = costs
     :toggle_rain => @asks_rain = not @asks_rain
     :budget(amount) => @budget = amount
     :crash => {}
@@ -154,6 +160,29 @@ fn Model.freed_by(self, removed: [Barrier]) -> List<Person> {
     @counted(entry) is some(said) and said.other == "" and said.ticked.all(it => removed.has(it))
   })
 }
+
+fn Model.paid_for(self, removed: [Barrier], barrier: Barrier) -> List<Person> {
+  @freed_by(removed).filter(entry => @counted(entry)?.ticked.has(barrier) == true)
+}
+
+fn Model.is_priced(self, barrier: Barrier) -> Bool {
+  @costs[Int(barrier)].fixed is not none or @costs[Int(barrier)].per_group is not none
+}
+
+fn Model.cost(self, removed: [Barrier], barrier: Barrier) -> Int {
+  Costs { fixed, per_group, seats } = @costs[Int(barrier)]
+  var cost: Int = fixed else 0, places = 0
+  while places < @paid_for(removed, barrier).size {
+    cost += per_group else 0
+    places += seats else 1
+  }
+
+  cost
+}
+
+fn Model.total(self, removed: [Barrier]) -> Int { removed.sum(it => @cost(removed, it)) }
+
+fn Model.is_asked(self, barrier: Barrier) -> Bool { barrier is not :rain or @asks_rain }
 
 // Fewer changes come first, and then those that do without the later ones.
 const choices: List<List<Barrier>> = [
@@ -170,8 +199,8 @@ const choices: List<List<Barrier>> = [
 fn Model.best(self) -> List<Barrier> {
   var best = List<Barrier>(), best_cost = 0
   for choice in choices {
-    if choice.any(it => @costs[Int(it)] is none or (it is :rain and not @asks_rain)) { continue }
-    cost = choice.sum(it => Int(@costs[Int(it)] else 0))
+    if choice.any(it => not @is_priced(it) or not @is_asked(it)) { continue }
+    cost = @total(choice)
     if cost <= @budget and (-@freed_by(choice).size, cost) < (-@freed_by(best).size, best_cost) {
       (best, best_cost) = (copy choice, cost)
     }
@@ -193,6 +222,11 @@ data School {
 
 fn reais(price: Int) -> Reais { Reais.units(price * 100) }
 
+fn details_of(barrier: Barrier, costs: Costs) -> Details {
+  (fixed, each_group) = (costs.fixed.map(it => reais(it)), costs.per_group.map(it => reais(it)))
+  per_group(barrier.name, fixed, each_group, costs.seats)
+}
+
 fn open_school(model: Model) -> School {
   (director, students) = (signed_in("director"), Person.all.map(it => joined(it.name)))
   School {
@@ -200,7 +234,7 @@ fn open_school(model: Model) -> School {
     account_ids: Person.all.map(person => people.id_of(director, person.name)),
     entry_ids: Person.all.map(it => add_student(director, it.name, "3222-1000")),
     obstacle_ids: Barrier.all.map(
-      it => add_obstacle(director, it.name, model.costs[Int(it)].map(cost => reais(cost)))
+      it => director.send(Server.obstacles.add(details_of(it, model.costs[Int(it)])))
     ),
     director,
     students,
@@ -241,11 +275,7 @@ fn School.take_step(edit self, step: Step) {
       @director.send(Server.students.remove(Seen.of(listed)))
       @entry_ids[Int(entry)] = add_student(@vera, entry.name, "3222-1000")
     }
-    :price(barrier, cost) => {
-      listed = copy @director.send(Server.obstacles.list())[Int(barrier)]
-      change = Edit.of(listed.details, priced(barrier.name, cost.map(it => reais(it))))
-      _ = @director.send(Server.obstacles.update(listed.id, change))
-    }
+    :price(barrier, costs) => reprice(@director, details_of(barrier, costs))
     :toggle_rain => {
       rain = copy @director.send(Server.obstacles.list())[Int(Barrier.rain)]
       @director.send(Server.obstacles.set_asked(rain.id, not rain.is_asked))
@@ -278,11 +308,28 @@ fn School.expect_to_match(self, model: Model) {
   (report, best) = (@director.send(Server.plan.report()), model.best())
   counted = Person.all.filter_map(it => model.counted(it))
   expect report.best.changes.map(it => it.id) == @ids_of(best)
+  expect report.best.changes.map(it => (it.head_count, it.cost))
+    == best.map(it => (model.paid_for(best, it).size, reais(model.cost(best, it))))
+  expect report.best.cost == reais(model.total(best))
+  expect report.additions.map(it => (it.id, it.gain, it.rise, it.shortfall))
+    == Barrier.all
+      .filter(it => model.is_priced(it) and model.is_asked(it) and not best.has(it))
+      .map(it => {
+        larger = best + [it]
+        (
+          @obstacle_ids[Int(it)],
+          model.freed_by(larger).size - model.freed_by(best).size,
+          reais(model.total(larger) - model.total(best)),
+          reais(max(0, model.total(larger) - model.budget)),
+        )
+      })
+      .sorted_by(((_, gain, rise, _)) => (-gain, rise))
+
   expect report.replied == counted.size and report.best.freed == model.freed_by(best).size
   expect report.not_asked_all == counted.count(it => model.asks_rain and not it.was_asked_rain)
   expect report.unpriced
     == Barrier.all
-      .filter(it => model.costs[Int(it)] is none and (it is not :rain or model.asks_rain))
+      .filter(it => not model.is_priced(it) and model.is_asked(it))
       .map(it => Text(it.name))
 
   to_call = @director.send(Server.results.get()).outcomes.filter(it => it.can_return)

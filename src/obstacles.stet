@@ -5,18 +5,31 @@ import unicode
 import server/backend { Staff, Tx }
 import ../share/survey { Amount, max_obstacles }
 import ./access
+import ./prices { GroupSize, Price }
 import ./roles { Role }
 import ./state { Label, Obstacle, State }
 
-pub data Details { name: Label, remedy: Label, cost: Amount? }
-pub data Listed { key id: Text, details: Details, is_asked: Bool }
+pub data Details {
+  name: Label,
+  remedy: Label,
+  cost: Amount?,  // The fixed cost.
+  group_cost: Amount? = none,
+  group_size: GroupSize? = none,
+}
+
+pub data Listed { key id: Text, details: Details, price: Price?, is_asked: Bool }
 
 fn Details.new(saved: Obstacle) -> Details {
-  Details { name: saved.name, remedy: saved.remedy, cost: saved.cost }
+  Obstacle { name, remedy, cost, group_cost, group_size, .. } = saved
+  Details { name, remedy, cost, group_cost, group_size }
 }
 
 spec fn is_saved_as(sent: Details, saved: Obstacle) -> Bool {
-  saved.name == sent.name and saved.remedy == sent.remedy and saved.cost == sent.cost
+  saved.name == sent.name
+    and saved.remedy == sent.remedy
+    and saved.cost == sent.cost
+    and saved.group_cost == sent.group_cost
+    and saved.group_size == sent.group_size
 }
 
 export query list(staff: Staff, db: State) -> List<Listed> {
@@ -26,6 +39,7 @@ export query list(staff: Staff, db: State) -> List<Listed> {
   db.obstacles.all().map(row => Listed {
     id: row.key(),
     details: Details(row.value()),
+    price: row.value().price(),
     is_asked: row.value().is_asked,
   })
 }
@@ -39,8 +53,8 @@ export mutation add(_: Staff, edit db: State, edit tx: Tx, details: Details) -> 
   id = tx.new_id()
   check_room(db)
   check_name_is_free(db, id, details.name)
-  Details { name, remedy, cost } = details
-  db.obstacles.insert(id, Obstacle { name, remedy, cost })
+  Details { name, remedy, cost, group_cost, group_size } = details
+  db.obstacles.insert(id, Obstacle { name, remedy, cost, group_cost, group_size })
   id
 }
 
@@ -63,14 +77,14 @@ export mutation update(
   saved = find(db, id)
   details = change.over(Details(saved))
   check_name_is_free(db, id, details.name)
-  Details { name, remedy, cost } = details
-  db.obstacles.put(id, Obstacle { ..saved, name, remedy, cost })
+  Details { name, remedy, cost, group_cost, group_size } = details
+  db.obstacles.put(id, Obstacle { ..saved, name, remedy, cost, group_cost, group_size })
   details
 }
 
 // Takes an obstacle off the survey, or puts it back.
 export mutation set_asked(_: Staff, edit db: State, edit tx: Tx, id: Text, is_asked: Bool) {
-  // It keeps its cost meanwhile.
+  // It keeps its price meanwhile.
   claim if succeeds {
     (old db).obstacles.row(id) is some(earlier)
       and db.obstacles.row(id) == Obstacle { ..earlier, is_asked }

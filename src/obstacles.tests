@@ -14,6 +14,22 @@ pub fn add_obstacle(director: TestClient, name: Str, cost: Amount?) -> Text {
 
 pub fn priced(name: Str, cost: Amount?) -> Details { Details { name, remedy: "Fix {name}", cost } }
 
+pub fn per_group(
+  name: Str,
+  cost: Amount?,
+  group_cost: Amount?,
+  size: GroupSize? = none,
+) -> Details {
+  Details { ..priced(name, cost), group_cost, group_size: size }
+}
+
+// Replaces the details of the obstacle that has this name.
+pub fn reprice(director: TestClient, details: Details) {
+  all = director.send(Server.obstacles.list())
+  listed = all.first_where(it => it.details.name == details.name) else panic("it's been added")
+  _ = director.send(Server.obstacles.update(listed.id, Edit.of(listed.details, details)))
+}
+
 test "the director adds an obstacle, and is told of a mistake" with test_tabs {
   play(() => {
     director = signed_in("director")
@@ -22,11 +38,11 @@ test "the director adds an obstacle, and is told of a mistake" with test_tabs {
     tab.click("Add an obstacle")
     tab.type("What keeps students away", " rain")
     tab.type("The change that removes it", "Bus passes")
-    tab.type("Cost in reais", "-5")
+    tab.type("Fixed cost in reais", "-5")
     tab.click("Save")
     expect tab.is_visible("Enter an amount from zero to a billion.")
 
-    tab.type("Cost in reais", "1200.50")
+    tab.type("Fixed cost in reais", "1200.50")
     tab.click("Save")
     expect tab.is_visible("There's already an obstacle with that name.")
 
@@ -34,6 +50,60 @@ test "the director adds an obstacle, and is told of a mistake" with test_tabs {
     tab.click("Save")
     expect tab.texts(css(".obstacles strong")) == ["Rain", "Fare"]
     expect tab.texts(css(".obstacles .cost")) == ["No cost yet", "R$1,200.50"]
+  })
+}
+
+test "a price is typed in three parts, and listed in words" with test_tabs {
+  play(() => {
+    (cost, group_cost, size, words) = each(
+      ("200", "100", "2", "R$200 + R$100 for every 2 students"),
+      ("200", "4.30", "", "R$200 + R$4.30 per student"),
+      ("", "50", "1", "R$50 per student"),
+      ("0", "50", "1000", "R$50 for every 1,000 students"),
+      ("120", "", "3", "R$120"),
+      ("", "0", "", "R$0"),
+      ("", "", "3", "No cost yet"),
+    )
+    tab = signed_in("director").open_tab("/obstacles")
+    tab.click("The bus fare")
+    tab.type("Fixed cost in reais", cost)
+    tab.type("Cost per group in reais", group_cost)
+    tab.type("Students in a group", size)
+    tab.click("Save")
+    expect tab.texts(css(".obstacles .cost")) == [words]
+  })
+}
+
+test "a group's size or cost that's out of range is refused, and nothing is saved" with test_tabs {
+  play(() => {
+    (label, field, typed) = each(
+      ("Students in a group", "group_size", "0"),
+      ("Students in a group", "group_size", "1.5"),
+      ("Students in a group", "group_size", "1001"),
+      ("Students in a group", "group_size", "1,001"),
+      ("Cost per group in reais", "group_cost", "-1"),
+      ("Cost per group in reais", "group_cost", "0.001"),
+      ("Cost per group in reais", "group_cost", "1000000000.01"),
+    )
+    director = signed_in("director")
+    _ = add_obstacle(director, "Fare", 5)
+    tab = director.open_tab("/obstacles")
+    tab.click("Edit Fare")
+    tab.type(label, typed)
+    tab.click("Save")
+    expect tab.count(css(".field-error")) == 1
+
+    // The server doesn't rely on the page for that. It takes an amount as text.
+    sent = if field == "group_size" { typed } else { "\"{typed}\"" }
+    body = `{"details":{"name":"Rain","remedy":"A roof","cost":null,"FIELD":SENT}}`
+    expect director.post(
+      "/_calls/obstacles/add",
+      body.replace("FIELD", field).replace("SENT", sent),
+    ).status() == 400
+    expect director.send(Server.obstacles.list()).map(it => it.details) == [priced("Fare", 5)]
+    expect director.post("/_calls/obstacles/add", body.replace("FIELD", field).replace("SENT", "1"))
+        .status()
+      == 200
   })
 }
 
@@ -54,7 +124,7 @@ test "only the director sees costs, or changes an obstacle" {
     expect add_obstacle(caller, "Rain", 1) fails e and e.kind is :forbidden
 
     fare = add_obstacle(signed_in("director"), "Fare", 5)
-    change = Edit.of(priced("Fare", 5), priced("Fare", 1))
+    change = Edit.of(priced("Fare", 5), each(priced("Fare", 1), per_group("Fare", 5, 1)))
     expect caller.send(Server.obstacles.update(fare, change)) fails e and e.kind is :forbidden
     expect caller.send(Server.obstacles.set_asked(fare, false)) fails e and e.kind is :forbidden
   })
@@ -77,7 +147,7 @@ test "a cost from a screen that's behind doesn't overwrite a newer one" with tes
     fare = add_obstacle(director, "Fare", 100)
     tab = director.open_tab("/obstacles")
     tab.click("Edit Fare")
-    tab.type("Cost in reais", "300")
+    tab.type("Fixed cost in reais", "300")
     tab.click("Save")
     stale = Edit.of(priced("Fare", 100), priced("Fare", 200))
     expect director.send(Server.obstacles.update(fare, stale)) fails e
@@ -89,15 +159,14 @@ test "a cost from a screen that's behind doesn't overwrite a newer one" with tes
 test "in Portuguese, a cost shows a comma, even one that changes during an edit" with test_tabs {
   play(() => {
     director = signed_in("director")
-    fare = add_obstacle(director, "Fare", 4.30)
+    _ = add_obstacle(director, "Fare", 4.30)
     tab = director.open_tab("/obstacles?lang=pt-BR")
     tab.click("Editar Fare")
-    expect tab.value("Custo em reais") == "4,30"
+    expect tab.value("Custo fixo em reais") == "4,30"
     tab.type("A mudança que resolve", "Passes")
-    dearer = Edit.of(priced("Fare", 4.30), priced("Fare", 5.10))
-    _ = director.send(Server.obstacles.update(fare, dearer))
+    reprice(director, priced("Fare", 5.10))
     wait(5s)
-    expect tab.value("Custo em reais") == "5,10"
+    expect tab.value("Custo fixo em reais") == "5,10"
 
     // The first press only points out the other change.
     for _ in 0..2 { tab.click("Salvar") }

@@ -169,7 +169,7 @@ export query report(staff: Staff, db: State) -> Report {
     already_free: replies.count(answers => answers == Answers {}),
     out_of_reach: replies.count(answers => planner.needs_of(answers, menu) is none),
     not_asked_all: respondents.count(it => asked.any((id, _) => not it.reply.covers(id))),
-    unpriced: asked.values().filter(it => it.cost is none).map(it => Text(it.name)),
+    unpriced: asked.values().filter(it => it.price() is none).map(it => Text(it.name)),
   }
 }
 

@@ -3,7 +3,7 @@ import ../share/survey { Amount }
 
 pub type GroupSize = Int where 1 <= it <= 1_000, "Enter a whole number from 1 to 1,000."
 
-pub data Price { fixed: Amount, per_group: Amount = 0, group_size: GroupSize = 1 }
+pub data Price { fixed: Amount, per_group: Amount, group_size: GroupSize }
 
 // A group that's only partly filled is paid for in full.
 pub spec fn groups_needed(price: Price, head_count: Int) -> Int {

@@ -8,6 +8,7 @@ import server/saved_state
 import server/store
 import ../share/phones { Phone }
 import ../share/survey { Amount, Answers, max_obstacles }
+import ./prices { GroupSize, Price }
 import ./roles { Role }
 
 // A form shows the message that follows each `where`.
@@ -19,7 +20,20 @@ pub type Label = Text
 
 // `remedy` is the change that would remove the obstacle. One that's taken off the survey keeps its
 // row, since it still stands in the way of those who ticked it.
-pub data Obstacle { name: Label, remedy: Label, cost: Amount?, is_asked: Bool = true }
+pub data Obstacle {
+  name: Label,
+  remedy: Label,
+  cost: Amount?,  // The fixed cost, which is paid whatever the head count.
+  group_cost: Amount? = none,
+  group_size: GroupSize? = none,
+  is_asked: Bool = true,
+}
+
+// It's priced once either cost is filled in.
+pub fn Obstacle.price(self) -> Price? {
+  if @cost is none and @group_cost is none { return none }
+  Price { fixed: @cost else 0, per_group: @group_cost else 0, group_size: @group_size else 1 }
+}
 
 pub data ObstacleIndexes { name: store.Index<Text>, is_asked: store.Index<Bool> }
 

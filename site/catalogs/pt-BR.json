@@ -111,9 +111,13 @@
   "site/src/newcomers_screen.Say.search: Search the list": "Buscar na lista",
   "site/src/newcomers_screen.Say.title: Newcomers": "Cadastros",
   "site/src/newcomers_screen.Say.turn_away: Not a former student": "Não é ex-aluno",
-  "site/src/obstacle_forms.Say.cost: Cost in reais": "Custo em reais",
-  "site/src/obstacle_forms.Say.cost_hint: For everyone, over the same period as the budget. While it's blank, no plan includes this change.": "Para todos, no mesmo período do orçamento. Enquanto estiver em branco, nenhum plano inclui esta mudança.",
+  "site/src/obstacle_forms.Say.cost: Fixed cost in reais": "Custo fixo em reais",
+  "site/src/obstacle_forms.Say.cost_hint: Paid however many return, over the same period as the budget.": "Não depende de quantos voltam, e vale para o mesmo período do orçamento.",
   "site/src/obstacle_forms.Say.edit_obstacle: Edit obstacle": "Editar obstáculo",
+  "site/src/obstacle_forms.Say.group_cost: Cost per group in reais": "Custo por grupo em reais",
+  "site/src/obstacle_forms.Say.group_cost_hint: Paid for each group of those who return, even if it isn't full. While both costs are blank, no plan includes this change.": "Pago por cada grupo de alunos que voltam, mesmo incompleto. Enquanto os dois custos estiverem em branco, nenhum plano inclui esta mudança.",
+  "site/src/obstacle_forms.Say.group_size: Students in a group": "Alunos por grupo",
+  "site/src/obstacle_forms.Say.group_size_hint: Leave it blank for a cost per student.": "Deixe em branco se o custo for por aluno.",
   "site/src/obstacle_forms.Say.new_obstacle: New obstacle": "Novo obstáculo",
   "site/src/obstacle_forms.Say.obstacle: What keeps students away": "O que afasta os alunos",
   "site/src/obstacle_forms.Say.obstacle_hint: Students tick these words.": "É este o texto que os alunos marcam.",
@@ -128,7 +132,7 @@
   "site/src/obstacles_screen.Say.summary: {count} of {most} on the survey. Students and volunteers never see the costs.": "{count} de {most} na pesquisa. Alunos e voluntários nunca veem os custos.",
   "site/src/obstacles_screen.Say.take_it_off: Take it off": "Tirar",
   "site/src/obstacles_screen.Say.take_off: Take {name} off the survey": "Tirar “{name}” da pesquisa",
-  "site/src/obstacles_screen.Say.take_off_detail: Anyone who has ticked it still won't count as able to return. If the school has already solved it, set its cost to zero instead.": "Quem marcou este obstáculo continua sem poder voltar. Se a escola já o resolveu, informe custo zero em vez de tirá-lo.",
+  "site/src/obstacles_screen.Say.take_off_detail: Anyone who has ticked it still won't count as able to return. If the school has already solved it, set its costs to zero instead.": "Quem marcou este obstáculo continua sem poder voltar. Se a escola já o resolveu, informe custos zero em vez de tirá-lo.",
   "site/src/obstacles_screen.Say.taken_off: Taken off the survey": "Tirados da pesquisa",
   "site/src/obstacles_screen.Say.title: Obstacles": "Obstáculos",
   "site/src/other_budgets.Say.changes: Changes": "Mudanças",
@@ -171,6 +175,7 @@
   "site/src/plan_screen.Say.title: The plan": "O plano",
   "site/src/plan_screen.Say.unpriced: These have no cost yet, so no plan removes them: {names}.": "Falta informar o custo, então nenhum plano resolve: {names}.",
   "site/src/plan_screen.Say.waiting: {count, plural, one {# reply doesn't count yet, since its author hasn't been matched.} other {# replies don't count yet, since their authors haven't been matched.}}": "{count, plural, one {# resposta ainda não conta, porque falta vincular o cadastro.} other {# respostas ainda não contam, porque falta vincular os cadastros.}}",
+  "site/src/price_words.Say.per_group: {amount} {size, plural, one {per student} other {for every # students}}": "{amount} {size, plural, one {por aluno} other {a cada # alunos}}",
   "site/src/reply_screen.Say.delete: Delete": "Apagar",
   "site/src/reply_screen.Say.delete_detail: The school's plans will no longer take you into account.": "Os planos da escola vão deixar de levar você em conta.",
   "site/src/reply_screen.Say.delete_question: Delete your reply?": "Apagar a sua resposta?",
@@ -293,6 +298,7 @@
   "text: Enter a phone number, such as (81) 99876-5432.": "Escreva um telefone, como (81) 99876-5432.",
   "text: Enter a plain number such as 1.5, with at most 1 decimal place.": "Escreva um número simples, como 1,5, com no máximo 1 casa decimal.",
   "text: Enter a plain number such as {example}, with at most {count} decimal places.": "Escreva um número simples, como {example}, com no máximo {count} casas decimais.",
+  "text: Enter a whole number from 1 to 1,000.": "Escreva um número inteiro de 1 a 1000.",
   "text: Enter an amount from zero to a billion.": "Escreva um valor de zero a um bilhão.",
   "text: It will keep trying.": "A página vai continuar tentando.",
   "text: Keep it to 300 characters.": "Use no máximo 300 caracteres.",

@@ -11,8 +11,12 @@ table Say        | text: Literal? {
   obstacle       | `What keeps students away`
   obstacle_hint  | `Students tick these words.`
   remedy         | `The change that removes it`
-  cost           | `Cost in reais`
-  cost_hint      | `For everyone, over the same period as the budget. While it's blank, no plan includes this change.`
+  cost | `Fixed cost in reais`
+  cost_hint | `Paid however many return, over the same period as the budget.`
+  group_cost | `Cost per group in reais`
+  group_cost_hint | `Paid for each group of those who return, even if it isn't full. While both costs are blank, no plan includes this change.`
+  group_size | `Students in a group`
+  group_size_hint | `Leave it blank for a cost per student.`
   edit_obstacle  | `Edit obstacle`
   rewording_hint | `Ticks stay with the obstacle, so keep its meaning the same.`
 }
@@ -70,5 +74,17 @@ view ObstacleFields(edit details: Draft<Details>, name_hint: Str, saved: Details
     hint={say(:cost_hint)}
     saved={saved?.cost}
     draft={edit @details.cost}
+  />
+  <OptionalAmountField
+    label={say(:group_cost)}
+    hint={say(:group_cost_hint)}
+    saved={saved?.group_cost}
+    draft={edit @details.group_cost}
+  />
+  <Field
+    label={say(:group_size)}
+    hint={say(:group_size_hint)}
+    inputmode="numeric"
+    value={edit @details.group_size}
   />
 }

@@ -6,7 +6,7 @@ import ../../share/survey { max_obstacles }
 import ../../src/obstacles { Details, Listed }
 import ./layout { Shell }
 import ./obstacle_forms { EditObstacleDialog, NewObstacleDialog }
-import ./parts { reais }
+import ./price_words { price_in_words }
 import ./suggestions { Suggestions }
 
 table Say                        | text: Literal? {
@@ -17,7 +17,7 @@ table Say                        | text: Literal? {
   no_cost                        | `No cost yet`
   edit_one(name: Text)           | `Edit {name}`
   take_off(name: Text)           | `Take {name} off the survey`
-  take_off_detail                | `Anyone who has ticked it still won't count as able to return. If the school has already solved it, set its cost to zero instead.`
+  take_off_detail                | `Anyone who has ticked it still won't count as able to return. If the school has already solved it, set its costs to zero instead.`
   take_it_off                    | `Take it off`
   taken_off                      | `Taken off the survey`
   put_one_back(name: Text)       | `Put {name} back`
@@ -68,8 +68,8 @@ view ObstacleRow(obstacle: Listed) {
 
   <li tabindex="-1">
     <div><strong>{@details.name}</strong><small>{@details.remedy}</small></div>
-    if @details.cost is some(cost) {
-      <span class="cost number">{reais(cost)}</span>
+    if obstacle.price is some(price) {
+      <span class="cost number">{price_in_words(price)}</span>
     } else {
       <span class="cost badge warning">{say(:no_cost)}</span>
     }
