@@ -181,7 +181,7 @@ fn set_up_users(name: Str) -> Customer {
     staff_only: [
       "/_calls/people/*", "/_calls/obstacles/*", "/_calls/students/*", "/_calls/plan/*",
       "/_calls/call_queue/*", "/_calls/results/*", "/_calls/student_links/*", "/_calls/newcomers/*",
-      "/_calls/phone_replies/*",
+      "/_calls/phone_replies/*", "/_calls/head_counts/*",
     ],
     refused: [(signed_out, "/_calls/account/me"), (caller, only_for_directors)],
     leavers: [(leaver, director.new_call(Server.people.set_disabled(leaver_id, true)))],

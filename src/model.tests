@@ -5,6 +5,7 @@ import server/scenarios { TestClient, kill, start, wait }
 import ../share/survey { Answers, Reais }
 import ./account { joined, signed_in }
 import ./call_queue { Miss, is_queue_empty, note }
+import ./head_counts { names_paid_for }
 import ./main { play }
 import ./my_reply { delete_reply, reply, saved_answers }
 import ./newcomers
@@ -331,6 +332,11 @@ fn School.expect_to_match(self, model: Model) {
     == Barrier.all
       .filter(it => not model.is_priced(it) and model.is_asked(it))
       .map(it => Text(it.name))
+
+  for barrier in Barrier.all {
+    expect names_paid_for(@director, @obstacle_ids[Int(barrier)])
+      == model.paid_for(best, barrier).map(it => Text(it.name))
+  }
 
   to_call = @director.send(Server.results.get()).outcomes.filter(it => it.can_return)
   expect to_call.map(it => Text(it.contact.name)).sorted()

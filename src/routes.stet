@@ -4,6 +4,7 @@ import server/http
 import ./account
 import ./account_mail
 import ./call_queue
+import ./head_counts
 import ./my_reply
 import ./newcomers
 import ./obstacles
@@ -27,6 +28,7 @@ pub fn config() -> http.Config {
 pub fn add(edit router: backend.Router) {
   account.add_routes(edit router)
   call_queue.add_routes(edit router)
+  head_counts.add_routes(edit router)
   my_reply.add_routes(edit router)
   newcomers.add_routes(edit router)
   obstacles.add_routes(edit router)

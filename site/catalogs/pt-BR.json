@@ -80,6 +80,11 @@
   "site/src/call_form.Say.save: Save the answers": "Salvar as respostas",
   "site/src/call_form.Say.saved: The answers have been saved.": "As respostas foram salvas.",
   "site/src/call_form.Say.script: “Hello, this is {name}, from the night school. We'd like to know what would bring you back. May I read you a short list?”": "“Olá, aqui é {name}, da escola noturna. A gente queria saber o que faria você voltar. Posso ler uma lista rapidinho?”",
+  "site/src/head_count_screen.Say.back: The plan": "O plano",
+  "site/src/head_count_screen.Say.name: Name": "Nome",
+  "site/src/head_count_screen.Say.nobody: Nobody is paid for.": "Nenhum aluno é atendido.",
+  "site/src/head_count_screen.Say.phone: Phone": "Telefone",
+  "site/src/head_count_screen.Say.summary: {count, plural, =0 {This change isn't in the current plan.} one {The current plan pays for # student.} other {The current plan pays for these # students.}}": "{count, plural, =0 {Esta mudança não está no plano atual.} one {O plano atual paga por # aluno.} other {O plano atual paga por estes # alunos.}}",
   "site/src/layout.Say.app_name: What Would Bring You Back": "O Que Faria Você Voltar",
   "site/src/layout.Say.newcomers: Newcomers": "Cadastros",
   "site/src/layout.Say.obstacles: Obstacles": "Obstáculos",

@@ -5,6 +5,7 @@ import messages
 import site
 import ./layout { Layout }
 import ./account_screen
+import ./head_count_screen
 import ./home_screen
 import ./newcomers_screen
 import ./obstacles_screen

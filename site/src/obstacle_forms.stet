@@ -6,19 +6,19 @@ import ../../src/obstacles { Details, Listed }
 import ./amount_fields { OptionalAmountField }
 import ./parts { Field, SaveOrCancel }
 
-table Say        | text: Literal? {
-  new_obstacle   | `New obstacle`
-  obstacle       | `What keeps students away`
-  obstacle_hint  | `Students tick these words.`
-  remedy         | `The change that removes it`
-  cost | `Fixed cost in reais`
-  cost_hint | `Paid however many return, over the same period as the budget.`
-  group_cost | `Cost per group in reais`
+table Say         | text: Literal? {
+  new_obstacle    | `New obstacle`
+  obstacle        | `What keeps students away`
+  obstacle_hint   | `Students tick these words.`
+  remedy          | `The change that removes it`
+  cost            | `Fixed cost in reais`
+  cost_hint       | `Paid however many return, over the same period as the budget.`
+  group_cost      | `Cost per group in reais`
   group_cost_hint | `Paid for each group of those who return, even if it isn't full. While both costs are blank, no plan includes this change.`
-  group_size | `Students in a group`
+  group_size      | `Students in a group`
   group_size_hint | `Leave it blank for a cost per student.`
-  edit_obstacle  | `Edit obstacle`
-  rewording_hint | `Ticks stay with the obstacle, so keep its meaning the same.`
+  edit_obstacle   | `Edit obstacle`
+  rewording_hint  | `Ticks stay with the obstacle, so keep its meaning the same.`
 }
 
 Say is translated
