@@ -61,6 +61,7 @@
   "site/src/best_plan.Say.close: One more change away": "Falta uma mudança",
   "site/src/best_plan.Say.freed: Could return": "Pode voltar",
   "site/src/best_plan.Say.further: Two or more changes away": "Faltam duas ou mais mudanças",
+  "site/src/best_plan.Say.head_count: For {count, plural, one {# student} other {# students}}": "Para {count, plural, one {# aluno} other {# alunos}}",
   "site/src/best_plan.Say.headline: {freed} of {replied, plural, one {# student} other {# students}} could return": "{freed} de {replied, plural, one {# aluno} other {# alunos}} {freed, plural, =0 {poderiam} one {poderia} other {poderiam}} voltar",
   "site/src/best_plan.Say.left: That leaves {amount} of the {budget} budget.": "Sobram {amount} do orçamento de {budget}.",
   "site/src/best_plan.Say.no_changes: Nothing that this budget can pay for would free anyone else.": "Nada que caiba neste orçamento traria mais alguém de volta.",
@@ -180,6 +181,8 @@
   "site/src/plan_screen.Say.title: The plan": "O plano",
   "site/src/plan_screen.Say.unpriced: These have no cost yet, so no plan removes them: {names}.": "Falta informar o custo, então nenhum plano resolve: {names}.",
   "site/src/plan_screen.Say.waiting: {count, plural, one {# reply doesn't count yet, since its author hasn't been matched.} other {# replies don't count yet, since their authors haven't been matched.}}": "{count, plural, one {# resposta ainda não conta, porque falta vincular o cadastro.} other {# respostas ainda não contam, porque falta vincular os cadastros.}}",
+  "site/src/price_words.Say.fixed: {amount} fixed": "{amount} de custo fixo",
+  "site/src/price_words.Say.groups: {count, number} × {amount} {size, plural, one {per student} other {per group of #}}": "{count, number} × {amount} {size, plural, one {por aluno} other {por grupo de #}}",
   "site/src/price_words.Say.per_group: {amount} {size, plural, one {per student} other {for every # students}}": "{amount} {size, plural, one {por aluno} other {a cada # alunos}}",
   "site/src/reply_screen.Say.delete: Delete": "Apagar",
   "site/src/reply_screen.Say.delete_detail: The school's plans will no longer take you into account.": "Os planos da escola vão deixar de levar você em conta.",

@@ -1,7 +1,8 @@
 // The best plan, beside a picture of the school at night, which has a window for each student.
 import messages
-import ../../src/plan { Report }
+import ../../src/plan { Change, Report }
 import ./parts { reais }
+import ./price_words { cost_in_words }
 
 table Say                            | text: Literal? {
   headline(freed: Int, replied: Int) | `{freed} of {replied, plural, one {# student} other {# students}} could return`
@@ -13,6 +14,7 @@ table Say                            | text: Literal? {
   changes(count: Int)                | `{count, plural, =0 {No change to make} one {Make this change} other {Make these # changes}}`
   no_changes                         | `Nothing that this budget can pay for would free anyone else.`
   removes(obstacle: Text)            | `Removes: {obstacle}`
+  head_count(count: Int) | `For {count, plural, one {# student} other {# students}}`
   total                              | `Total`
   left(amount: Text, budget: Text)   | `That leaves {amount} of the {budget} budget.`
   call_back                          | `See who to call back`
@@ -72,12 +74,7 @@ view Changes(report: Report) {
     <h2>{say(:changes(@best.changes.size))}</h2>
     if @best.changes.is_empty() { <p class="muted">{say(:no_changes)}</p> }
     <ul class="list">
-      for change in @best.changes {
-        <li>
-          <div><strong>{change.remedy}</strong><small>{say(:removes(change.obstacle))}</small></div>
-          <span class="number">{reais(change.cost)}</span>
-        </li>
-      }
+      for change in @best.changes { <ChangeRow change={change}/> }
     </ul>
     <p class="total">{say(:total)}<b class="number">{reais(@best.cost)}</b></p>
     <p class="muted">{say(:left(reais(report.budget - @best.cost), reais(report.budget)))}</p>
@@ -85,4 +82,23 @@ view Changes(report: Report) {
       <a href="/replies?filter=can_return:true">{say(:call_back)}</a>
     }
   </div>
+}
+
+view ChangeRow(change: Change) {
+  live head_count = say(:head_count(change.head_count))
+
+  <li>
+    <div>
+      <strong>{change.remedy}</strong>
+      <small>{say(:removes(change.obstacle))}</small>
+      <small>
+        <a class="head-count" href="/plan/{change.id}" aria-label="{@head_count}: {change.remedy}">
+          {@head_count}
+        </a>
+        " · "
+        <span class="made-up">{cost_in_words(change)}</span>
+      </small>
+    </div>
+    <span class="number">{reais(change.cost)}</span>
+  </li>
 }
