@@ -182,6 +182,10 @@ test "a cost per student can be blank, a billion or zero" with test_tabs {
     expect plan_on(tab) == without_fare and tab.count(css(".caveats")) == 0
     expect rows(tab, ".additions", 4) == ["Fix Fare | +4 | R$4,000,000,100 | R$3,999,999,800"]
 
+    reprice(director, per_group("Fare", 0.01, 999_999_999.99))
+    tab.reload()
+    expect rows(tab, ".additions", 4) == ["Fix Fare | +4 | R$4,000,000,099.97 | R$3,999,999,799.97"]
+
     reprice(director, per_group("Fare", none, 0))
     set_budget_to(director, 0)
     tab.reload()

@@ -1,9 +1,11 @@
 #!/usr/bin/env python3
 # Fills the built server with 10,000 students and 200 newcomers, and times each screen's query.
 # Every open screen runs its queries again after each change, so none may take much longer than
-# listing the students does. That comparison holds on a slow machine too.
-import http.client, json, os, re, subprocess, sys, time, uuid
+# listing the students does. That comparison holds on a slow machine too. Then all 10,000 reply, and
+# the plan has to take under a second, and be right to the centavo at the highest prices.
+import http.client, json, os, random, re, subprocess, sys, time, uuid
 from concurrent.futures import ThreadPoolExecutor
+from decimal import Decimal
 
 STUDENTS, NEWCOMERS, MOST_TIMES_SLOWER = 10_000, 200, 30
 PASSWORD = "a-long-password"
@@ -27,13 +29,13 @@ class Client:
         return body
 
     def call(self, path, **arguments):
-        return json.loads(self.send(path, **arguments))
+        return json.loads(self.send(path, **arguments), parse_float=str)  # so no centavo is lost
 
-    def best_time(self, path):
+    def best_time(self, path, **arguments):
         times = []
         for _ in range(7):
             start = time.monotonic()
-            self.send(path)
+            self.send(path, **arguments)
             times.append(time.monotonic() - start)
         return min(times)
 
@@ -94,6 +96,59 @@ def check():
             times.append(time.monotonic() - start)
     print(f"newcomers/add_to_list took {min(times) * 1000:.0f} ms")
     assert len(times) == 7 and min(times) <= MOST_TIMES_SLOWER * plain, "adding is too slow"
+    check_full_plan(director)
+
+
+def check_full_plan(director):
+    obstacles = director.call("obstacles/list")
+    ids = [it["id"] for it in obstacles]
+    students = [it["id"] for it in director.call("students/list") if it["status"] == "not_called"]
+    assert len(students) == STUDENTS
+
+    # Every set of ticks comes up, and most students have few.
+    rng = random.Random(1)
+    ticks = {
+        student: {id for at, id in enumerate(ids) if (i >> at & 1 if i < 1024 else rng.random() < 0.3)}
+        for i, student in enumerate(students)
+    }
+    questions = director.call("phone_replies/get", student_id=students[0])["sheet"]["questions"]
+
+    def record(student):
+        change = {"was": None, "now": {"ticked": list(ticks[student]), "other": ""}}
+        director.send("phone_replies/record", student_id=student, seen=questions, change=change)
+
+    list(ThreadPoolExecutor(16).map(record, students))
+    for newcomer in director.call("students/list"):
+        if newcomer["status"] == "replied_online":
+            director.send("students/remove", seen=director.call("students/one", id=newcomer["id"]))
+
+    director.send("plan/set_budget", change={"was": "0", "now": "20000.50"})
+    for fixed, per_group, sizes in [("200.10", "4.31", range(1, 11)), ("999999999.99", "999999999.99", [1] * 10)]:
+        size_of = dict(zip(ids, sizes))
+        for it in director.call("obstacles/list"):
+            now = {**it["details"], "cost": fixed, "group_cost": per_group, "group_size": size_of[it["id"]]}
+            director.send("obstacles/update", id=it["id"], change={"was": it["details"], "now": now})
+
+        report = director.call("plan/report")
+        assert report["replied"] == STUDENTS
+        for plan in [report["best"], *report["other_budgets"][::20], report["other_budgets"][-1]]:
+            removed = {change["id"] for change in plan["changes"]}
+            freed = [student for student in students if ticks[student] <= removed]
+            total = 0
+            for change in plan["changes"]:
+                paid_for = {student for student in freed if change["id"] in ticks[student]}
+                cost = Decimal(fixed) + Decimal(per_group) * -(-len(paid_for) // size_of[change["id"]])
+                assert (change["head_count"], Decimal(change["cost"])) == (len(paid_for), cost)
+                total += cost
+                if plan is report["best"]:
+                    listed = director.call("head_counts/get", id=change["id"])["students"]
+                    assert sorted(it["id"] for it in listed) == sorted(paid_for)
+            assert (plan["freed"], Decimal(plan["cost"])) == (len(freed), total)
+
+        for path, arguments in [("plan/report", {}), ("results/get", {}), ("head_counts/get", {"id": ids[0]})]:
+            taken = director.best_time(path, **arguments)
+            print(f"With {STUDENTS} replies, {path} took {taken * 1000:.0f} ms")
+            assert taken < 1, f"{path} is too slow"
 
 
 settings = {"SMTP": "log", "ADMIN_EMAIL": "d@example.com", "ADMIN_PASSWORD": PASSWORD}

@@ -225,6 +225,7 @@
   "site/src/results_screen.Say.title: Replies": "Respostas",
   "site/src/results_screen.Say.under_plan: Under the plan": "Com o plano",
   "site/src/sign_in.Say.as_visitor: Continue as a visitor": "Continuar como visitante",
+  "site/src/sign_in.Say.back: Back": "Voltar",
   "site/src/sign_in.Say.code: Code": "Código",
   "site/src/sign_in.Say.code_sent: We've emailed you a code.": "Enviamos um código para o seu e-mail.",
   "site/src/sign_in.Say.create: Create an account": "Criar uma conta",
@@ -307,6 +308,7 @@
   "text: Enter a plain number such as 1.5, with at most 1 decimal place.": "Escreva um número simples, como 1,5, com no máximo 1 casa decimal.",
   "text: Enter a plain number such as {example}, with at most {count} decimal places.": "Escreva um número simples, como {example}, com no máximo {count} casas decimais.",
   "text: Enter a whole number from 1 to 1,000.": "Escreva um número inteiro de 1 a 1000.",
+  "text: Enter a whole number.": "Escreva um número inteiro.",
   "text: Enter an amount from zero to a billion.": "Escreva um valor de zero a um bilhão.",
   "text: It will keep trying.": "A página vai continuar tentando.",
   "text: Keep it to 300 characters.": "Use no máximo 300 caracteres.",
