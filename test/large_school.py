@@ -3,52 +3,13 @@
 # Every open screen runs its queries again after each change, so none may take much longer than
 # listing the students does. That comparison holds on a slow machine too. Then all 10,000 reply, and
 # the plan has to take under a second, and be right to the centavo at the highest prices.
-import http.client, json, os, random, re, subprocess, sys, time, uuid
+import random, re, time
 from concurrent.futures import ThreadPoolExecutor
 from decimal import Decimal
 
+from built_server import PASSWORD, Client, signed_in_director, wait_for
+
 STUDENTS, NEWCOMERS, MOST_TIMES_SLOWER = 10_000, 200, 30
-PASSWORD = "a-long-password"
-
-
-class Client:
-    cookie = ""
-
-    def send(self, path, **arguments):
-        connection = http.client.HTTPConnection("127.0.0.1", int(os.environ["PORT"]), timeout=60)
-        connection.request("POST", f"/_calls/{path}", json.dumps(arguments), {
-            "Content-Type": "application/json",
-            "Idempotency-Key": str(uuid.uuid4()),
-            "Origin": os.environ["URL"],
-            "Cookie": self.cookie,
-        })
-        response = connection.getresponse()
-        body = response.read()
-        assert response.status == 200, (path, response.status, body)
-        self.cookie = response.getheader("Set-Cookie", self.cookie).split(";")[0]
-        return body
-
-    def call(self, path, **arguments):
-        return json.loads(self.send(path, **arguments), parse_float=str)  # so no centavo is lost
-
-    def best_time(self, path, **arguments):
-        times = []
-        for _ in range(7):
-            start = time.monotonic()
-            self.send(path, **arguments)
-            times.append(time.monotonic() - start)
-        return min(times)
-
-
-def wait_for(attempt):
-    for _ in range(600):
-        try:
-            if found := attempt():
-                return found
-        except ConnectionError:
-            pass
-        time.sleep(0.05)
-    sys.exit("The server didn't answer.")
 
 
 def contact(i):
@@ -68,9 +29,7 @@ def join_and_reply(i):
     student.call("my_reply/save", seen=questions, change={"was": None, "now": answers})
 
 
-def check():
-    director = Client()
-    wait_for(lambda: director.send("account/sign_in", email="d@example.com", password=PASSWORD))
+def check_screens(director):
     for i in range(10):
         director.call("obstacles/add", details={"name": f"No. {i}", "remedy": "Fix it", "cost": "1"})
     director.call("students/add", lines="\n".join("\t".join(contact(i).values()) for i in range(STUDENTS)))
@@ -96,7 +55,6 @@ def check():
             times.append(time.monotonic() - start)
     print(f"newcomers/add_to_list took {min(times) * 1000:.0f} ms")
     assert len(times) == 7 and min(times) <= MOST_TIMES_SLOWER * plain, "adding is too slow"
-    check_full_plan(director)
 
 
 def check_full_plan(director):
@@ -151,11 +109,6 @@ def check_full_plan(director):
             assert taken < 1, f"{path} is too slow"
 
 
-settings = {"SMTP": "log", "ADMIN_EMAIL": "d@example.com", "ADMIN_PASSWORD": PASSWORD}
-with open("log", "w") as log:
-    server = subprocess.Popen([os.environ["PROGRAM"]], env=os.environ | settings, stdout=log, stderr=log)
-    try:
-        check()
-    finally:
-        server.terminate()
-        server.wait()
+with signed_in_director() as director:
+    check_screens(director)
+    check_full_plan(director)
