@@ -49,6 +49,12 @@ pub spec fn price_of(db: State, removed: [Text]) -> Int {
   removed.sum(id => cost_of(db, removed, id))
 }
 
+pub spec fn has_no_repeats(ids: [Text]) -> Bool {
+  every later in 0..ids.size {
+    every earlier in 0..later { ids[earlier] != ids[later] }
+  }
+}
+
 // Nothing that the budget can pay for frees more students, or as many for less.
 pub spec fn is_unbeaten(db: State, freed: Int, cost: Int, budget: Int) -> Bool {
   every other: List<Text> {

@@ -42,9 +42,10 @@ export query get(staff: Staff, db: State, id: Text) -> PaidFor {
 // The harm to avoid is handing out more passes, or fewer, than the plan has paid for.
 pub proof fn the_list_matches_the_head_count(db: State, best: Proposal, id: Text) {
   require plan.is_best_for(db, best, db.budget.units)
-  claim every change in best.changes {
-    if change.id == id { paid_for(db, best, id).size == change.head_count }
-  }
-
+  claim every change in best.changes { paid_for(db, best, change.id).size == change.head_count }
   claim if not ids_of(best).has(id) { paid_for(db, best, id).is_empty() }
+
+  prove every change in best.changes {
+    paid_for(db, best, change.id).size == best_choice.head_count(db, ids_of(best), change.id)
+  }
 }

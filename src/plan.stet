@@ -8,7 +8,8 @@ import server/backend { Staff, Tx }
 import ../share/survey { Amount, Answers, Reais, max_obstacles }
 import ./access { counted }
 import ./best_choice {
-  Choice, are_replies, freed_by, is_menu, is_unbeaten, price_of, saved_price, stands_for,
+  Choice, are_replies, freed_by, has_no_repeats, is_menu, is_unbeaten, price_of, saved_price,
+  stands_for,
 }
 import ./planner { Combination, Menu, Plan }
 import ./prices { Price }
@@ -50,14 +51,13 @@ pub data Report {
 
 pub spec fn ids_of(proposal: Proposal) -> List<Text> { proposal.changes.map(change => change.id) }
 
-// It can be made, is shown with its obstacle's saved words and price, and pays for just those who
-// ticked that and are freed.
-spec fn is_change_in(db: State, removed: [Text], change: Change) -> Bool {
+// It can be made, is shown with its obstacle's saved words and price, and costs what that price
+// comes to for its head count.
+spec fn is_as_saved(db: State, change: Change) -> Bool {
   saved_price(db, change.id) == change.price
     and db.obstacles.row(change.id) is some(saved)
     and change.obstacle == saved.name
     and change.remedy == saved.remedy
-    and change.head_count == best_choice.head_count(db, removed, change.id)
     and change.groups == prices.groups_needed(change.price, change.head_count)
     and change.cost.units == prices.cost_for(change.price, change.head_count)
 }
@@ -65,7 +65,11 @@ spec fn is_change_in(db: State, removed: [Text], change: Change) -> Bool {
 // Its figures are those of the changes that it lists, and the budget can't do better.
 pub spec fn is_best_for(db: State, proposal: Proposal, budget: Int) -> Bool {
   proposal.changes.size <= max_obstacles
-    and (every change in proposal.changes { is_change_in(db, ids_of(proposal), change) })
+    and has_no_repeats(ids_of(proposal))
+    and (every change in proposal.changes { is_as_saved(db, change) })
+    and (every change in proposal.changes {
+      change.head_count == best_choice.head_count(db, ids_of(proposal), change.id)
+    })
     and proposal.freed == freed_by(db, ids_of(proposal))
     and proposal.cost.units == price_of(db, ids_of(proposal))
     and proposal.cost.units == proposal.changes.sum(change => change.cost.units)
@@ -134,6 +138,27 @@ pub proof fn a_gain_takes_more_money(db: State, best: Proposal, addition: Additi
   prove freed_by(db, larger) >= best.freed
 }
 
+// Nor may a change be said to save money.
+pub proof fn the_total_never_falls(db: State, best: Proposal, addition: Addition) {
+  require is_best_for(db, best, db.budget.units), is_addition_to(db, best, addition)
+  claim addition.rise >= 0
+
+  spec removed = ids_of(best)
+  spec larger = removed + [addition.id]
+  prove every id in removed {
+    best_choice.cost_of(db, removed, id) <= best_choice.cost_of(db, larger, id)
+  } by {
+    spec fewer = best_choice.head_count(db, removed, id)
+    spec more = best_choice.head_count(db, larger, id)
+    prove fewer <= more
+    if saved_price(db, id) is some(price) {
+      prices.more_students_never_cost_less(price, fewer, more)
+    }
+  }
+
+  prove price_of(db, removed) <= removed.sum(id => best_choice.cost_of(db, larger, id))
+}
+
 // ## Working them out
 
 export query report(staff: Staff, db: State) -> Report {
@@ -158,7 +183,7 @@ export query report(staff: Staff, db: State) -> Report {
   Choice { respondents, replies, menu, best } = best_choice.work_out(db, staff)
   asked = db.obstacles.all_with_key(it => it.is_asked, true).to_map()
   shown = proposal(db, menu, best)
-  proof best_choice.both_free_the_same(db, replies, menu, best.chosen, ids_of(shown))
+  proof the_best_is_shown(db, replies, menu, best, shown, db.budget.units)
   proof both_ends_are_counted(db, replies, menu)
   Report {
     budget: db.budget,
@@ -183,14 +208,45 @@ export mutation set_budget(_: Staff, edit db: State, edit tx: Tx, change: Edit<A
   db.budget
 }
 
+spec fn shows(db: State, menu: Menu, plan: Plan, proposal: Proposal) -> Bool {
+  proposal.changes.size <= menu.size
+    and stands_for(menu, plan.chosen, ids_of(proposal))
+    and has_no_repeats(ids_of(proposal))
+    and (every change in proposal.changes {
+      is_as_saved(db, change)
+        and planner.position_of(menu, change.id) is some(at)
+        and plan.head_counts.get(at) == change.head_count
+    })
+    and proposal.cost.units == plan.cost
+    and proposal.freed == plan.freed
+}
+
 pub fn proposal(db: State, menu: Menu, plan: Plan) -> Proposal {
   proved require is_menu(db, menu)
-  claim result.changes.size <= menu.size
-  claim stands_for(menu, plan.chosen, ids_of(result))
-  claim result.cost.units == plan.cost and result.freed == plan.freed
+  claim shows(db, menu, plan, result)
 
   var changes = List<Change>()
   for position, change in menu {
+    invariant changes.size <= position
+    invariant every shown in changes {
+      is_as_saved(db, shown)
+        and planner.position_of(menu, shown.id) is some(at)
+        and at < position
+        and planner.includes(plan.chosen, at)
+        and plan.head_counts.get(at) == shown.head_count
+    }
+
+    invariant every at in 0..position {
+      if planner.includes(plan.chosen, at) {
+        any shown in changes { shown.id == menu[at].obstacle_id }
+      }
+    }
+
+    invariant every later in 0..changes.size {
+      every earlier in 0..later { changes[earlier].id != changes[later].id }
+    }
+
+    prove planner.position_of(menu, change.obstacle_id) == position
     if planner.includes(plan.chosen, position) {
       changes.push(described(db, change, plan.head_counts[position]))
     }
@@ -213,8 +269,7 @@ fn other_budgets(db: State, replies: [Answers], menu: Menu) -> List<Proposal> {
     )
   } by {
     spec limit = if steps.get(at + 1) is some(next) { next.cost - 1 } else { Int.max_value() }
-    best_choice.both_free_the_same(db, replies, menu, steps[at].chosen, ids_of(row))
-    best_choice.the_best_is_unbeaten(db, replies, menu, steps[at], limit)
+    the_best_is_shown(db, replies, menu, steps[at], row, limit)
   }
 
   rows
@@ -228,7 +283,7 @@ fn additions(
   best: Proposal,
 ) -> List<Addition> {
   proved require are_replies(db, replies), is_menu(db, menu), stands_for(menu, chosen, ids_of(best))
-  proved require best.cost.units == planner.price_of(replies, menu, chosen)
+  proved require has_no_repeats(ids_of(best))
   claim are_additions_to(db, best, result)
 
   plans = planner.all_plans(replies, menu)
@@ -251,13 +306,10 @@ fn additions(
     prove planner.position_of(menu, change.obstacle_id) == position
     if planner.includes(chosen, position) { continue }
     larger = plans[planner.with_one_more(chosen, position)]
-    proof best_choice.both_free_the_same(
-      db,
-      replies,
-      menu,
-      larger.chosen,
-      ids_of(best) + [change.obstacle_id],
-    )
+    spec ids = ids_of(best) + [change.obstacle_id]
+    prove has_no_repeats(ids) and stands_for(menu, larger.chosen, ids)
+    proof best_choice.both_free_the_same(db, replies, menu, larger.chosen, ids)
+    proof best_choice.both_cost_the_same(db, replies, menu, larger.chosen, ids)
     found.push(Addition {
       id: change.obstacle_id,
       remedy: obstacle_of(db, change).remedy,

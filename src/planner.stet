@@ -127,12 +127,41 @@ pub fn meets(chosen: Combination, needs: Combination?) -> Bool {
   needs is some(needed) and needed & ~chosen == 0
 }
 
-// `freed` has how many each combination frees. A change's head count is how many would be lost
-// without it, which saves going through the replies again for each change.
-fn plan_of(menu: Menu, freed: [Int], chosen: Combination) -> Plan {
+fn without(chosen: Combination, position: Int) -> Combination {
+  require 0 <= position < max_obstacles
+  claim result <= chosen
+  claim every other: Int {
+    includes(result, other) == (includes(chosen, other) and other != position)
+  }
+
+  chosen & ~(1 << position)
+}
+
+// A change's head count is how many would be lost without it.
+proof fn head_count_is_the_loss(
+  replies: [Answers],
+  menu: Menu,
+  chosen: Combination,
+  position: Int,
+) {
+  require 0 <= position < menu.size
+  claim head_count(replies, menu, chosen, position)
+    == freed_by(replies, menu, chosen) - freed_by(replies, menu, without(chosen, position))
+}
+
+// `freed` has how many each combination frees, which saves going through the replies again.
+fn plan_of(replies: [Answers], menu: Menu, freed: [Int], chosen: Combination) -> Plan {
+  proved require freed.size == 1 << menu.size and chosen < freed.size
+  proved require every bits: Combination {
+    if bits < freed.size { freed[bits] == freed_by(replies, menu, bits) }
+  }
+
+  claim result.chosen == chosen and is_true(result, replies, menu)
+
   var cost = 0, head_counts = List<Size>()
   for position, change in menu {
-    count = freed[chosen] - freed[chosen & ~(1 << position)]
+    proof head_count_is_the_loss(replies, menu, chosen, position)
+    count = freed[chosen] - freed[without(chosen, position)]
     head_counts.push(count)
     if includes(chosen, position) { cost += change.price.centavos(count) }
   }
@@ -155,7 +184,7 @@ pub fn all_plans(replies: [Answers], menu: Menu) -> List<Plan> {
     all_needs.count(needs => meets(chosen, needs))
   })
 
-  List.filled_by(freed.size, bits => plan_of(menu, freed, Combination(bits)))
+  List.filled_by(freed.size, bits => plan_of(replies, menu, freed, Combination(bits)))
 }
 
 // ## Choosing one

@@ -12,7 +12,14 @@ pub spec fn groups_needed(price: Price, head_count: Int) -> Int {
 
 // In centavos.
 pub spec fn cost_for(price: Price, head_count: Int) -> Int {
+  claim if head_count >= 0 { result >= 0 }
+
   price.fixed.units + price.per_group.units * groups_needed(price, head_count)
+}
+
+pub proof fn more_students_never_cost_less(price: Price, fewer: Int, more: Int) {
+  require 0 <= fewer <= more
+  claim cost_for(price, fewer) <= cost_for(price, more)
 }
 
 pub fn Price.groups(self, head_count: Size) -> Int {

@@ -14,7 +14,7 @@ table Say                            | text: Literal? {
   changes(count: Int)                | `{count, plural, =0 {No change to make} one {Make this change} other {Make these # changes}}`
   no_changes                         | `Nothing that this budget can pay for would free anyone else.`
   removes(obstacle: Text)            | `Removes: {obstacle}`
-  head_count(count: Int) | `For {count, plural, one {# student} other {# students}}`
+  head_count(count: Int)             | `For {count, plural, one {# student} other {# students}}`
   total                              | `Total`
   left(amount: Text, budget: Text)   | `That leaves {amount} of the {budget} budget.`
   call_back                          | `See who to call back`

@@ -4,9 +4,9 @@ import ../../src/plan { Change }
 import ../../src/prices { Price }
 import ./parts { reais }
 
-table Say                            | text: Literal? {
-  per_group(amount: Text, size: Int) | `{amount} {size, plural, one {per student} other {for every # students}}`
-  fixed(amount: Text) | `{amount} fixed`
+table Say                                     | text: Literal? {
+  per_group(amount: Text, size: Int)          | `{amount} {size, plural, one {per student} other {for every # students}}`
+  fixed(amount: Text)                         | `{amount} fixed`
   groups(count: Int, amount: Text, size: Int) | `{count, number} × {amount} {size, plural, one {per student} other {per group of #}}`
 }
 
