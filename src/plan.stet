@@ -152,6 +152,7 @@ pub proof fn the_total_never_falls(db: State, best: Proposal, addition: Addition
     spec more = best_choice.head_count(db, larger, id)
     prove fewer <= more
     if saved_price(db, id) is some(price) {
+      // No head count falls, so no change's cost does.
       prices.more_students_never_cost_less(price, fewer, more)
     }
   }

@@ -150,6 +150,7 @@ proof fn head_count_is_the_loss(
 }
 
 // `freed` has how many each combination frees, which saves going through the replies again.
+// Only the claims look at those.
 fn plan_of(replies: [Answers], menu: Menu, freed: [Int], chosen: Combination) -> Plan {
   proved require freed.size == 1 << menu.size and chosen < freed.size
   proved require every bits: Combination {
@@ -283,6 +284,8 @@ pub fn ladder(replies: [Answers], menu: Menu) -> List<Plan> {
   }
 
   plans = all_plans(replies, menu)
+  prove plans[0].cost == 0  // Changing nothing costs nothing.
+  prove every plan in plans { plan.cost >= 0 }
   var steps = List<Plan>(), budget = Int.max_value()
   while best_within(plans, budget) is some(best) {
     invariant budget == if steps.last() is some(last) { last.cost - 1 } else { Int.max_value() }

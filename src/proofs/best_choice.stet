@@ -53,7 +53,6 @@ proof fn the_order_does_not_matter(db: State, menu: Menu, removed: [Text], ids: 
   last = ids.last() else return
   rest = ids[..ids.size - 1]
   the_order_does_not_matter(db, menu, removed, rest)
-  prove every id: Text { ids.has(id) == (rest.has(id) or id == last) }
   prove if has_no_repeats(ids) { has_no_repeats(rest) and not rest.has(last) }
   if planner.position_of(menu, last) is some(position) {
     sum_differs_at(
@@ -92,8 +91,6 @@ pub proof fn both_cost_the_same(
   } by {
     both_pay_for_the_same(db, replies, menu, chosen, removed, at)
   }
-
-  prove planner.price_of(replies, menu, chosen) == part_of_price(db, menu, removed, removed)
 }
 
 spec fn combination_of(menu: Menu, removed: [Text]) -> Combination {

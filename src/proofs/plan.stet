@@ -25,8 +25,6 @@ proof fn the_best_is_shown(
       best_choice.both_pay_for_the_same(db, replies, menu, best.chosen, removed, at)
     }
   }
-
-  prove price_of(db, removed) == shown.changes.sum(change => change.cost.units)
 }
 
 // Those who are free with no change, and those whom no change would free.
