@@ -1,7 +1,7 @@
 // What a change costs for a number of students.
 import ../share/survey { Amount }
 
-pub type GroupSize = Int where 1 <= it <= 1_000, "Enter a whole number from 1 to 1,000."
+pub type GroupSize = Int where 1 <= it <= 1_000, "Enter a whole number from 1 to 1000."
 
 pub data Price { fixed: Amount, per_group: Amount, group_size: GroupSize }
 

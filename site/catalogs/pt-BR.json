@@ -307,7 +307,7 @@
   "text: Enter a phone number, such as (81) 99876-5432.": "Escreva um telefone, como (81) 99876-5432.",
   "text: Enter a plain number such as 1.5, with at most 1 decimal place.": "Escreva um número simples, como 1,5, com no máximo 1 casa decimal.",
   "text: Enter a plain number such as {example}, with at most {count} decimal places.": "Escreva um número simples, como {example}, com no máximo {count} casas decimais.",
-  "text: Enter a whole number from 1 to 1,000.": "Escreva um número inteiro de 1 a 1000.",
+  "text: Enter a whole number from 1 to 1000.": "Escreva um número inteiro de 1 a 1000.",
   "text: Enter a whole number.": "Escreva um número inteiro.",
   "text: Enter an amount from zero to a billion.": "Escreva um valor de zero a um bilhão.",
   "text: It will keep trying.": "A página vai continuar tentando.",
