@@ -4,7 +4,7 @@ A night school in Recife asks its former students what keeps them away. This app
 
 - **Students** tick their obstacles, and can change or delete their reply.
 - **Volunteers** are handed the next student to call, record the answers, and match people who reply online to the school's list, so that nobody counts twice.
-- **The director** prices up to ten obstacles and sets a budget. They see the best plan, what one more change would add, what other budgets would do, and who to call back.
+- **The director** prices up to ten obstacles, each with a fixed cost and a cost per group of students, and sets a budget. They see the best plan, whom each of its changes pays for, what one more change would add, what other budgets would do, and who to call back.
 
 NOTES.md has the rules, and any question that's still open.
 
@@ -12,29 +12,31 @@ NOTES.md has the rules, and any question that's still open.
 
     ADMIN_EMAIL=you@example.com ADMIN_PASSWORD=… stet run --watch
 
-Open http://127.0.0.1:8081, and sign in with those as the director. The first screen lists what to do next. The mail for joining and for invitations is printed in the terminal. The server also starts with no settings, but then has no director. `stet run --watch` and the tests need Node 22.15 or later, and test/large_school.py needs Python 3.9.
+Open http://127.0.0.1:8081, and sign in with those as the director. The first screen lists what to do next. The mail for joining and for invitations is printed in the terminal. The server also starts with no settings, but then has no director. `stet run --watch` and the tests need Node 22.15 or later, and the scripts in test/ need Python 3.9.
 
     stet prove --thorough
     stet test --thorough --scripts
 
 ## What's proved
-**What the director is told,** for any saved replies, costs and budget (src/plan.stet and src/results.stet):
+**What the director is told,** for any saved replies, costs and budget (src/plan.stet, src/head_counts.stet and src/results.stet):
 - Each entry on the list that has a reply is counted once, with the student's own reply in place of a call's. Nobody else is counted.
 - A student counts as able to return exactly when the plan removes every obstacle they ticked, and they wrote in no other.
-- The plan only has obstacles that are on the survey and priced, at their saved costs. It fits the budget, and no affordable choice of those frees more students, or as many for less. The planner breaks any other tie as NOTES.md says.
-- Each priced change that the plan leaves out is listed once, with the right gain and the right extra money. None is said to lose students, or to gain any for no more money.
+- Each change in the plan pays for exactly the students who ticked its obstacle and whom the plan frees. It costs its saved fixed cost, plus its saved cost per group for the fewest groups that hold them. The total is the sum of the changes shown.
+- The plan only has obstacles that are on the survey and priced, each once. It fits the budget, and no affordable choice of those frees more students, or as many for less. The planner breaks any other tie as NOTES.md says.
+- Each priced change that the plan leaves out is listed once, in the order that NOTES.md gives, with the right gain, the whole rise in the total, and the right extra money. None is said to lose students, to save money, or to gain any students within the budget.
 - The table of other budgets starts at zero, and each row is the best plan for every budget up to the next row's cost.
+- A head count's list comes from that same plan, and has exactly the students who were paid for. It's empty for a change that isn't in the plan.
 - The list of who to call back comes from that same plan, and has as many students as the plan says. What's still in each student's way is right too, and so is each obstacle's count of ticks.
-- A director is never refused the plan or the replies, and everyone else is. Only a director gets the list of costs, or of accounts.
+- A director is never refused the plan, an obstacle's list of students or the replies, and everyone else is. Only a director gets the list of costs, or of accounts.
 
-**What's saved:** a reply that's accepted has just the ticks and the words that were sent, apart from spaces at the ends. An obstacle's cost and the budget are saved as they were sent.
+**What's saved:** a reply that's accepted has just the ticks and the words that were sent, apart from spaces at the ends. An obstacle's two costs, its group size and the budget are saved as they were sent.
 
 **For every mutation** (src/state.stet):
 - Only a student can enter, change or delete their own reply. Deleting it, or just the call on their entry, leaves their entry with a *deletion* and no call.
 - While a deletion stands, nothing counts for that entry, nobody records a call or notes an outcome for it, and the queue doesn't hand it out. It ends exactly when the student replies again, or the director undoes the match or removes the entry.
 - Only staff note an outcome, and undoing a match leaves it as they noted it.
 - Only staff record a call, and never for an entry whose matched account has a reply. Only the director can change such an entry.
-- Only the director changes the obstacles, their costs or the budget, or removes a student from the list, whose calls go with them.
+- Only the director changes the obstacles, their costs and group sizes or the budget, or removes a student from the list, whose calls go with them.
 - Only the director undoes a match, apart from one to an unused link, which another link or a newcomer can replace. That the link was unused is checked as it runs (see below).
 - No account is matched to a second entry, and making or undoing a match never changes an entry's name or number.
 - A refusal or a wrong number that staff noted is never replaced by "On a call" or "Link sent". It's only cleared if the student is removed, or the wrong number's digits change. A volunteer can still note another outcome.
@@ -47,7 +49,7 @@ Open http://127.0.0.1:8081, and sign in with those as the director. The first sc
 - A student's reply screen gets the same data, whatever anyone else has entered or said in a call.
 - The list of students and a student's page get the same data whatever any student has entered, and so does someone who tries to record or erase a call. Staff can tell from those that the student has replied, or has deleted their reply.
 
-**Where the proofs stop.** They end at what a query returns, so they don't cover the page. They count entries on the list, so one person who has two entries counts twice. They're about calls that finish, and trust Stet's store, its sign-in and its checks for stale screens. Apart from the director's plan, replies and budget, and the list of costs, they don't say that a valid request is accepted.
+**Where the proofs stop.** They end at what a query returns, so they don't cover the page. They count entries on the list, so one person who has two entries counts twice. They're about calls that finish, and trust Stet's store, its sign-in and its checks for stale screens. Apart from the director's plan, head counts, replies and budget, and the list of costs, they don't say that a valid request is accepted.
 
 ## What's checked as it runs
 - A change is refused if it takes an entry from an account that still exists, unless the director made it. Stet refuses to delete a link's account once it has a password.
@@ -55,24 +57,30 @@ Open http://127.0.0.1:8081, and sign in with those as the director. The first sc
 
 ## What's only tested
 - The screens, including each student's status, a newcomer's look-alikes, and the page's own sums of who is one change away, or more.
+- Each price in words, the limits on costs and group sizes, and the decimal comma in an amount's field.
 - The plan's warnings: unpriced obstacles, unmatched replies, and replies that are older than an obstacle.
-- That no other response gives away a reply, and that none gives a cost or the budget to anyone but a director (src/access.tests).
+- That no other response gives away a reply, and that none gives a cost, a group size or the budget to anyone but a director (src/access.tests).
 - Reading a pasted list, and the number that's shown for an entry that has none of its own.
 - Matching, the call queue, mailed links and accounts, with stale screens, lost replies and restarts. The search for requests that break a rule can't read mail, so only scenes follow a link.
 - That valid replies, calls and matches are accepted. src/model.tests takes generated steps on the server and on a plain model, and compares what each role is shown, and whom the queue hands out.
 - People acting at once. With `--thorough`, each race is run over a hundred times, in orders that vary.
-- That the staff's screens stay quick with 10,000 students and 200 newcomers (test/large_school.py times their queries, and adding a newcomer).
+- That the staff's screens stay quick with 10,000 students and 200 newcomers (test/large_school.py times their queries, and adding a newcomer), and that the plan takes under a second with 10,000 replies.
+- That costs which the previous release saved open as fixed costs (test/lump_sums.py).
 
 ## Limits
+- A plan pays for everyone it frees, and the app never picks among them. So one new reply can put the plan over the budget, and another then takes its place. Even a free change may be left out, if those it frees need passes that the budget can't cover.
+- A deletion belongs to the entry, and not to the person. If the director removes that entry, or a volunteer changes its name or number, pasting the school's list again adds a new entry for the student, which can be called.
 - A newcomer who is already listed under a different name, with a different number, isn't noticed, and can count twice. A pasted list only skips those with the same name and the same number.
 - The app takes staff's word for who is who. A volunteer can add a newcomer past the warning, and could mail a student's link to themselves and reply in their name. The director can undo a match, or remove an entry.
 - A deletion that an earlier release saved is a plain refusal, which staff can override. Going back to that release is refused once this one has saved a deletion.
+- Going back to a release that only had fixed costs is refused once a cost per group or a group size has been saved.
 - A volunteer can find out whether an email address has an account, by mailing a student's link to it.
 - A director can demote or disable any other director.
+- Stet's own messages about an amount, as when two directors change one at once, write it with a dot even in Portuguese.
 - The Portuguese hasn't been read by anyone at the school.
 
 ## Finding your way
-src/ is the server. Start at state.stet, which has the data and its rules, and then access.stet, best_choice.stet and planner.stet. site/src/ is the page, which starts at app.stet, and share/ has what both use. Each file of the page keeps its words in a `Say` table. After changing one, run `stet build`, and translate site/tmp/pt-BR.missing.json into site/catalogs/pt-BR.json.
+src/ is the server. Start at state.stet, which has the data and its rules, and then access.stet, prices.stet, best_choice.stet and planner.stet. site/src/ is the page, which starts at app.stet, and share/ has what both use. Each file of the page keeps its words in a `Say` table. After changing one, run `stet build`, and translate site/tmp/pt-BR.missing.json into site/catalogs/pt-BR.json.
 
 The page uses Stet's look, data tables, dialogs, toasts, menus, combobox and icons. It leaves the tabs widget, since each section has an address of its own, and MultiSelect, since a student should see every obstacle without typing. The obstacles and the plan's changes are short lists, and not data tables. Stet has no chart part, so the windows and the bars are CSS.
 

@@ -2,7 +2,8 @@
 // from here.
 //
 // The spec functions say what a plan means in terms of saved rows and obstacles' ids. They share
-// nothing with the planner, so a claim that uses them would notice a slip in its bits.
+// only `prices.cost_for` with the planner's, so a claim that uses them would notice a slip in its
+// bits.
 part proofs/best_choice
 
 import server/backend { Staff }
