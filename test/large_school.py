@@ -17,12 +17,18 @@ def contact(i):
     return {"name": f"Maria da Conceição {surname}", "phone": f"(81) 9{i:08}"}
 
 
+def logged_lines():
+    # The server may be partway through a line, and even through a letter.
+    with open("log", "rb") as log:
+        return log.read().rpartition(b"\n")[0].decode()
+
+
 def join_and_reply(i):
     student, email = Client(), f"s{i}@example.com"
     details = {**contact(i), "email": email, "password": PASSWORD}
     student.call("account/join", **details, code=None)
     mail = re.compile(f'to "{email}".*?mail:   ([\\w-]+)', re.S)
-    code = wait_for(lambda: mail.search(open("log").read())).group(1)
+    code = wait_for(lambda: mail.search(logged_lines())).group(1)
     student.call("account/join", **details, code=code)
     questions = student.call("my_reply/get")["sheet"]["questions"]
     answers = {"ticked": [questions[i % 10]["id"]], "other": ""}
