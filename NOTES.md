@@ -1,7 +1,7 @@
 # Notes
 
 ## Open questions
-None.
+- **Should the director be able to clear words that a student entered themselves?** The ticket for Clear makes no exception for those. But nobody but the student can change a reply that they entered, and the page promises them so ("only you can change them"). The ticket doesn't name that rule, so it stands, and Clear only works on replies that were taken by phone. A student who types "nenhum" online stays out of every plan until they take it out. To change that, either give the rule an exception and reword the promise, or let the director mark such words as no obstacle while the reply stays as it was entered.
 
 ## Rules that must always hold
 ### Who may see and do what
@@ -15,6 +15,8 @@ None.
 - Anyone can create an account and reply, but the reply counts only once staff have matched it to the school's list.
 - Nobody but the student can change or delete a reply that they entered.
 - Once a student has replied themselves, nobody can record a call's answers for them, and only the director can change their entry on the list.
+- Only the director can use Clear, and it never clears words that the director wasn't shown.
+- Clearing changes no tick, and nothing in anyone else's reply.
 - While a student's deletion stands, no answers count for their entry, and the queue never hands it out, whatever staff do.
 - A deletion belongs to the entry, and not to the person.
 - Nobody is counted twice. An entry on the list has at most one account, an account has at most one entry, and a student's own reply takes the place of one from a call.
@@ -35,7 +37,10 @@ None.
 
 ## Other rules
 - Someone who ticks nothing counts as able to return under every plan, and the plan says how many they are.
-- A student who writes any words under "Something else", even "nenhum", never counts as able to return. The director can't set those words aside.
+- A student whose reply has any words under "Something else", even "nenhum", doesn't count as able to return. The app never judges words by itself.
+- On Replies, words that were taken by phone have a Clear button. It asks first, naming the student and quoting the words, and if they ticked nothing, says that they'll count as able to return under every plan. Words that a student entered or saved themselves have no button, and Replies says that only the student can change them.
+- Clearing takes the words out of that one reply for good, and the student then counts by their ticks alone. The reply keeps its ticks, its date, who took it down and which obstacles it was asked about. Words that are written later keep the student out again, even the same ones.
+- Clearing is refused if the words have changed since the screen showed them, the reply is gone, or the student has since replied themselves, and the screen then catches up. A change to the ticks alone doesn't stop it.
 - If two plans tie on students and on cost, the one with fewer changes wins, and then the one that does without the obstacle that was added last.
 - An obstacle is never deleted. The director can take it off the survey and put it back. While it's off, no plan removes it, so those who ticked it don't count as able to return.
 - An obstacle has a fixed cost, a cost per group of students, and a group size from 1 to 1,000. A blank size is 1, which means "per student". With both costs blank it has no cost yet, and is in no plan. Otherwise a blank cost counts as zero, and two zeros mean that it's free. A cost that an earlier release saved is a fixed cost.
@@ -58,4 +63,5 @@ None.
 - "Call the next student" hands out those who have a phone number and no reply: first anyone who hasn't been called, and then whoever was tried longest ago. It keeps a student for that volunteer for 20 minutes. It waits 2 hours after no answer, and 3 days after a link is sent. It skips anyone who declined, and a wrong number until its digits are corrected, even if they're sent a link. If staff noted either one, they can replace it with another outcome, or record answers.
 - Answers that aren't saved yet are never stored on the device, so the page asks before anyone leaves them. Deleting a reply, or erasing a call, leaves its form blank.
 - The page is in Portuguese or English, by the browser's language or the reader's choice. Mail is always in Portuguese.
+- On a phone that's 360 pixels wide, neither Obstacles nor Replies scrolls sideways, and an obstacle's two buttons stay on one line.
 - Amounts are typed without thousands separators. One such as 20.000 is refused with advice, since it could be read in two ways. In Portuguese, an amount's field shows a decimal comma.
