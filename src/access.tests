@@ -15,6 +15,7 @@ import ./phone_replies { recorded_answers, recording, take_call }
 import ./student_links { linked }
 import ./students { Contact, add_student }
 import ./call_queue
+import ./written_in { clearing }
 
 // This fails if a user can see or change what's another's, or use what's only for staff. It finds
 // each export by itself.
@@ -78,6 +79,7 @@ test "no other student or volunteer can tell what a student entered" with scenar
       _ = outsider.post_call(Server.phone_replies.record(entry, questions, Edit.of(guess, guess)))
       _ = outsider.post_call(Server.phone_replies.erase(entry, Seen.of(guess)))
       _ = outsider.post_call(Server.my_reply.delete(Seen.of(guess)))
+      _ = outsider.post_call(clearing(entry, "My health"))
     }
 
     go_through_survey(bia, vera)
@@ -96,6 +98,7 @@ test "no other student can tell what was said in a call" with scenarios {
       () => vera.post_call(one),
       () => vera.post_call(another),
     )
+    _ = bia.post_call(clearing(caio, "My health"))
     go_through_survey(bia, vera)
   })
 }
@@ -174,14 +177,17 @@ fn set_up_users(name: Str) -> Customer {
   mistaken = add_student(caller, "Neighbor of {name}")
   take_call(caller, mistaken, [])
   caller.send(Server.phone_replies.erase(mistaken, Seen.of(recorded_answers(caller, mistaken))))
+  polite = add_student(caller, "Aunt of {name}")
+  take_call(caller, polite, [], "Thanks from {name}")
   go_through_office_work(name, director, caller)
+  director.send(clearing(polite, "Thanks from {name}"))
   Customer {
     people: [user],
     staff: [copy director, copy caller],  // They may see every user's data.
     staff_only: [
       "/_calls/people/*", "/_calls/obstacles/*", "/_calls/students/*", "/_calls/plan/*",
       "/_calls/call_queue/*", "/_calls/results/*", "/_calls/student_links/*", "/_calls/newcomers/*",
-      "/_calls/phone_replies/*", "/_calls/head_counts/*",
+      "/_calls/phone_replies/*", "/_calls/head_counts/*", "/_calls/written_in/*",
     ],
     refused: [(signed_out, "/_calls/account/me"), (caller, only_for_directors)],
     leavers: [(leaver, director.new_call(Server.people.set_disabled(leaver_id, true)))],

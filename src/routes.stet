@@ -16,6 +16,7 @@ import ./results
 import ./state { database }
 import ./student_links
 import ./students
+import ./written_in
 
 // To keep one user from filling the server, add `calls_per_tenant` (`stet doc OVERLOAD`).
 pub fn config() -> http.Config {
@@ -39,6 +40,7 @@ pub fn add(edit router: backend.Router) {
   results.add_routes(edit router)
   student_links.add_routes(edit router)
   students.add_routes(edit router)
+  written_in.add_routes(edit router)
   backend.add_sign_out(edit router, database)
   router.background(() => account_mail.send_codes(database))
   router.background(() => account_mail.send_links(database))
