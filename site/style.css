@@ -22,6 +22,8 @@
 .pasted { min-height: 9rem; max-height: 50vh }
 .back { --gap: 0.35rem; width: fit-content; text-decoration: none }
 
+.written-in { display: flex; flex-wrap: wrap; align-items: center; gap: 0.25rem 0.75rem }
+
 .bar { display: inline-flex; align-items: center; gap: 0.5rem }
 .bar b { min-width: 2.25rem; text-align: end }
 .bar-track { width: clamp(4rem, 14vw, 11rem); height: 0.6rem; border-radius: 1rem; background: var(--muted) }

@@ -63,13 +63,14 @@ pub fn phone_reply(db: State, _: Staff, student_id: Str) -> Reply? {
 
 // ## The replies that count
 
-pub data Respondent { student_id: Text, contact: Contact, reply: Reply }
+// `is_own` says that the student entered the reply themselves.
+pub data Respondent { student_id: Text, contact: Contact, reply: Reply, is_own: Bool }
 
 // A student's own reply takes the place of one from a call.
 spec fn respondent_for(db: State, student_id: Text, student: Student) -> Respondent? {
   own = if student.account_id is some(account_id) { entered_by(db, account_id) } else { none }
   reply = own else try recorded_for(db, student_id)
-  Respondent { student_id, contact: db.how_to_reach(student), reply }
+  Respondent { student_id, contact: db.how_to_reach(student), reply, is_own: db.has_replied(student) }
 }
 
 // One for each entry on the list that has a reply, and no others.
@@ -112,7 +113,8 @@ pub fn respondents(db: State, staff: Staff) -> List<Respondent> {
     }
 
     reply = stored.read(private_rows.read_as(owner)) else panic("a reply is saved under its owner")
-    found.push(Respondent { student_id, contact: db.how_to_reach(student), reply })
+    is_own = db.has_replied(student)
+    found.push(Respondent { student_id, contact: db.how_to_reach(student), reply, is_own })
   }
 
   found

@@ -22,6 +22,8 @@ pub data Outcome {
   can_return: Bool,
   remaining: List<Text>,
   other: Text,
+  has_ticks: Bool,
+  is_own: Bool,  // They entered the reply themselves, so only they can change it.
 }
 
 pub data Results { tallies: List<Tally>, outcomes: List<Outcome> }
@@ -39,6 +41,8 @@ spec fn is_outcome_of(
     and outcome.contact == respondent.contact
     and outcome.can_return == is_freed(answers, removed)
     and outcome.other == answers.other
+    and outcome.has_ticks == (answers.ticked.size > 0)
+    and outcome.is_own == respondent.is_own
     and (every name in outcome.remaining {
       any id in answers.ticked { not removed.has(id) and db.obstacles.row(id)?.name == name }
     })
@@ -119,6 +123,8 @@ fn outcome_of(
       .filter(it => answers.ticked.has(it.id) and not it.is_removed)
       .map(it => it.obstacle),
     other: answers.other,
+    has_ticks: not answers.ticked.is_empty(),
+    is_own: respondent.is_own,
   }
 }
 

@@ -50,7 +50,7 @@ test "the page says who could return, and what's left for the others" with test_
       "Eva |  | Still kept away | Care",
       "Flor |  | Still kept away | Care",
       "Gil |  | Still kept away | Meal · Books",
-      "Hugo |  | Still kept away | “My health”",
+      "Hugo |  | Still kept away | “My health” Clear",
       "Iara |  | Could return | ",
     ]
   })

@@ -20,10 +20,7 @@ export mutation clear(
   students.check_not_replied(db, students.find(db, student_id))
   reply = access.phone_reply(db, staff, student_id)
     else fail calls.not_found("That reply is gone, so there's nothing to clear.")
-  seen.check_unchanged(
-    reply.answers.other,
-    message: "Those words have changed, so nothing was cleared.",
-  )
+  seen.check_unchanged(reply.answers.other)
   cleared = Reply { ..reply, answers: Answers { ..reply.answers, other: "" } }
   db.phone_replies.put(student_id, Private(student_id, cleared))
 }

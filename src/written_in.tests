@@ -1,4 +1,5 @@
-import server/scenarios { TestClient, anonymous, kill, start, wait }
+import test_tabs { BrowserTab, css, role }
+import server/scenarios { TestClient, anonymous, becomes_true, kill, start, wait }
 import ./account { joined, signed_in }
 import ./head_counts { names_paid_for }
 import ./main { play }
@@ -6,7 +7,7 @@ import ./my_reply { delete_reply, reply, saved_answers }
 import ./obstacles { add_obstacle, per_group }
 import ./people { volunteer }
 import ./phone_replies { recorded_answers, take_call }
-import ./plan { set_budget_to }
+import ./plan { rows, set_budget_to }
 import ./student_links { linked }
 import ./students { add_student }
 import ./newcomers
@@ -134,5 +135,163 @@ test "a student's own words aren't cleared, and nor are those of the call beneat
 
     director.send(Server.newcomers.undo_match(people.id_of(director, "bia"), bia))
     expect recorded_answers(vera, bia) == hers
+  })
+}
+
+// ## Through the page
+
+fn clear_on(tab: BrowserTab, name: Str) {
+  tab.click("Clear what {name} said")
+  tab.click("Clear")
+}
+
+// What's still in each student's way.
+fn remaining_on(tab: BrowserTab) -> List<Text> {
+  tab.texts(css(".outcomes tbody tr > :last-child"))
+}
+
+// The plan's headline, its changes and its total.
+fn plan_on(tab: BrowserTab) -> List<Text> { tab.texts(css(".night h2, .changes strong, .total b")) }
+
+test "the director is asked first, and can go back" with test_tabs {
+  play(() => {
+    director = polite_school().director
+    tab = director.open_tab("/plan")
+    expect tab.texts(css(".legend b")) == ["2", "0", "0", "4"]
+    tab.click("Replies")
+    before: List<Text> = [
+      "", "“nenhum” Clear", "“obrigado!” Clear", "“saúde” Clear", "", "“nenhum” Clear",
+    ]
+    expect remaining_on(tab) == before
+
+    tab.click("Clear what Bia said")
+    expect tab.has_text(role(:dialog), "Clear what Bia said?")
+    expect tab.has_text(role(:dialog), "“nenhum”") and not tab.has_text(role(:dialog), "every plan")
+    tab.click("Go back")
+    expect remaining_on(tab) == before and summary(director) == at_first
+
+    clear_on(tab, "Bia")
+    if each(false, true) {
+      kill()
+      start([])
+      tab.reload()
+    }
+
+    expect rows(tab, ".outcomes", 4) == [
+      "Ana |  | Could return | ",
+      "Bia |  | Could return | ",
+      "Caio |  | Still kept away | “obrigado!” Clear",
+      "Davi |  | Still kept away | “saúde” Clear",
+      "Eva |  | Could return | ",
+      "Flor |  | Still kept away | “nenhum” Clear",
+    ]
+
+    tab.click("Plan")
+    expect plan_on(tab) == ["3 of 6 students could return", "Fix Fare", "Fix Start", "R$220"]
+    expect tab.texts(css(".legend b")) == ["3", "0", "0", "3"]
+    tab.click("For 2 students: Fix Fare")
+    expect tab.texts(css(".paid-for tbody a[href^='/']")) == ["Ana", "Bia"]
+  })
+}
+
+test "every figure follows once two students' words are cleared" with test_tabs {
+  play(() => {
+    tab = polite_school().director.open_tab("/replies")
+    clear_on(tab, "Bia")
+    clear_on(tab, "Flor")
+    expect rows(tab, ".tallies", 3) == ["Fare In the plan | 3 | 3", "Start | 2 | 1"]
+    expect remaining_on(tab) == ["", "", "“obrigado!” Clear", "Start · “saúde” Clear", "Start", ""]
+
+    tab.click("Plan")
+    expect plan_on(tab) == ["3 of 6 students could return", "Fix Fare", "R$150"]
+    expect rows(tab, ".additions", 4) == ["Fix Start | +1 | R$120 | R$50"]
+    expect rows(tab, ".other-budgets", 3) == [
+      "R$0 | 0 | No change",
+      "R$120 | 1 | Fix Start",
+      "R$150 | 3 | Your plan Fix Fare",
+      "R$270 | 4 | Fix Fare · Fix Start",
+    ]
+  })
+}
+
+test "the question says if a student will count under every plan" with test_tabs {
+  play(() => {
+    tab = polite_school().director.open_tab("/replies")
+    tab.click("Clear what Caio said")
+    expect tab.has_text(role(:dialog), "“obrigado!”")
+    expect tab.has_text(role(:dialog), "they'll count as able to return under every plan")
+    tab.click("Clear")
+
+    tab.click("Plan")
+    expect plan_on(tab) == ["3 of 6 students could return", "Fix Fare", "Fix Start", "R$170"]
+    expect tab.is_visible("That includes 1 who ticked no obstacle.")
+  })
+}
+
+test "a cleared reply keeps its ticks, its date, its author and what it was asked" with test_tabs {
+  play(() => {
+    director = polite_school().director
+    _ = add_obstacle(director, "Meals", none)
+    tab = director.open_tab("/replies")
+    clear_on(tab, "Bia")
+    tab.click("Bia")
+    expect tab.is_checked("Fare") and tab.value("Something else that isn't listed") == ""
+    expect tab.texts(css(".tick:has(.badge) .name")) == ["Meals"]
+    expect tab.is_visible("Recorded by vera on March 1, 2027.")
+    tab.click("Plan")
+    expect tab.has_text(css(".caveats"), "6 students replied before an obstacle was added")
+  })
+}
+
+test "the director is refused if the reply changes during the question" with test_tabs {
+  play(() => {
+    School { director, vera, fare, bia, .. } = polite_school()
+    tab = director.open_tab("/replies")
+    tab.click("Clear what Bia said")
+    is_erased = each(false, true)
+    if is_erased {
+      vera.send(Server.phone_replies.erase(bia, Seen.of(recorded_answers(vera, bia))))
+    } else {
+      take_call(vera, bia, [fare], "minha mãe está doente")
+    }
+
+    // The screen behind the question may have caught up by then, or not.
+    wait(each(0s, 5s))
+    expect tab.has_text(role(:dialog), "“nenhum”")
+    tab.click("Clear")
+    if is_erased {
+      expect tab.has_text(css("body"), "That reply is gone, so there's nothing to clear.")
+      expect not tab.has_text(css(".outcomes"), "Bia") and recorded_answers(vera, bia) is none
+    } else {
+      expect tab.has_text(css("body"), "this has changed since you saw it")
+      expect remaining_on(tab)[1] == "“minha mãe está doente” Clear"
+    }
+
+    expect summary(director) == at_first
+  })
+}
+
+test "words that are written again keep the student out, even if Clear is resent" with test_tabs {
+  play(() => {
+    School { director, vera, fare, bia, .. } = polite_school()
+    tab = director.open_tab("/replies")
+    tab.set_network(each(:ok, :lost_reply(1)))
+    clear_on(tab, "Bia")
+    expect recorded_answers(vera, bia) == Answers { ticked: [copy fare] }
+    take_call(vera, bia, [fare], "nenhum")
+    wait(45s)
+    expect summary(director) == at_first and tab.is_visible("Clear what Bia said")
+  })
+}
+
+test "words that a student entered have no Clear button, and Replies says why" with test_tabs {
+  play(() => {
+    School { director, vera, fare, bia, .. } = polite_school()
+    (student, tab) = (linked(vera, bia, "bia"), director.open_tab("/replies"))
+    expect remaining_on(tab)[1] == "“nenhum” Clear"
+    reply(student, [fare], "nenhum")
+    expect becomes_true(5s, () => {
+      remaining_on(tab)[1] == "“nenhum” The student entered this, so only they can change it."
+    })
   })
 }

@@ -1,8 +1,11 @@
 // What the students have said, by student and by obstacle.
+import calls { Seen }
 import fields
 import messages
+import widgets/dialog
 import extra/data_table { FilterOption, Query }
 import ../../src/results { Outcome, Tally }
+import ../../src/written_in
 import ./layout { Shell }
 import ./parts { Bar }
 
@@ -17,6 +20,14 @@ table Say       | text: Literal? {
   can_return    | `Could return`
   kept_away     | `Still kept away`
   no_replies    | `No replies count yet.`
+  clear | `Clear`
+  clear_one(name: Text) | `Clear what {name} said`
+  clear_question(name: Text) | `Clear what {name} said?`
+  clear_detail(words: Text) | `“{words}” will be taken out of their reply, which can't be undone.`
+  by_ticks_alone | `They'll then count by their ticks alone.`
+  ticked_nothing | `They ticked nothing, so they'll count as able to return under every plan.`
+  go_back | `Go back`
+  own_words | `The student entered this, so only they can change it.`
   by_obstacle   | `By obstacle`
   obstacle      | `Obstacle`
   ticked        | `Ticked by`
@@ -38,7 +49,7 @@ view ResultsScreen(edit filter: Text = "") at "/replies" in Shell {
   </main>
 }
 
-data OutcomeRow { id: Text, name: Text, phone: Text, can_return: Bool, remaining: Text }
+data OutcomeRow { id: Text, name: Text, phone: Text, can_return: Bool, remaining: Text, words: Text, has_ticks: Bool, is_own: Bool }
 
 OutcomeRow is fields.Fields
 
@@ -51,12 +62,16 @@ fn OutcomeRow.new(outcome: Outcome) -> OutcomeRow {
     phone: outcome.contact.phone,
     can_return: outcome.can_return,
     remaining: remaining.join(" · "),
+    words: outcome.other,
+    has_ticks: outcome.has_ticks,
+    is_own: outcome.is_own,
   }
 }
 
 // The filter is kept in the address, so that the plan can link to those whom it frees.
 view Outcomes(outcomes: [Outcome], edit filter: Text) {
   var query = Query {}
+  var clearing: OutcomeRow? = none  // A copy, so the question stays if its row changes or goes.
   live verdicts = [
     FilterOption { value: "true", label: say(:can_return) },
     FilterOption { value: "false", label: say(:kept_away) },
@@ -77,6 +92,15 @@ view Outcomes(outcomes: [Outcome], edit filter: Text) {
     on.query: (@filter, @query) = (value.filter, value),
   )
 
+  // The question closes first, so that after a refusal the director sees what's there now.
+  action clear(row: OutcomeRow) {
+    overlap if running
+
+    @clearing = none
+    // allow(unchecked-edit): these are the very words that the question quoted
+    await Server.written_in.clear(row.id, Seen.of(row.words))
+  }
+
   <div class="stack outcomes">
     <data_table.DataTable table={@table} label={say(:by_student)} empty={say(:no_replies)}>
       view cell(row, field) {
@@ -84,11 +108,36 @@ view Outcomes(outcomes: [Outcome], edit filter: Text) {
           "name" => <a href="/students/{row.id}">{row.name}</a>
           "can_return" if row.can_return => <span class="badge success">{say(:can_return)}</span>
           "can_return" => <span class="badge">{say(:kept_away)}</span>
+          "remaining" if not row.words.is_empty() => <WrittenIn row={row} on.clear={@clearing = row}/>
           else => "{@table.cell_text(row, field)}"
         }
       }
     </data_table.DataTable>
+    if @clearing is some(row) { <ClearDialog row={row} on.close={@clearing = none} on.agree={clear(row)}/> }
   </div>
+}
+
+view WrittenIn(row: OutcomeRow, on.clear) {
+  <div class="written-in">
+    <span>"{row.remaining} "</span>
+    if row.is_own {
+      <small class="muted">{say(:own_words)}</small>
+    } else {
+      <button class="small" aria-label={say(:clear_one(row.name))} on.click={on.clear()}>{say(:clear)}</button>
+    }
+  </div>
+}
+
+view ClearDialog(row: OutcomeRow, on.close, on.agree) {
+  <dialog.AlertDialog aria-label={say(:clear_question(row.name))} on.close={on.close()}>
+    <h2>{say(:clear_question(row.name))}</h2>
+    <p>{say(:clear_detail(row.words))}</p>
+    <p>{say(if row.has_ticks { :by_ticks_alone } else { :ticked_nothing })}</p>
+    <footer>
+      <button on.click={on.close()}>{say(:go_back)}</button>
+      <button class="danger" on.click={on.agree()}>{say(:clear)}</button>
+    </footer>
+  </dialog.AlertDialog>
 }
 
 view Tallies(tallies: List<Tally>) {
