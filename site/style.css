@@ -22,6 +22,18 @@
 .pasted { min-height: 9rem; max-height: 50vh }
 .back { --gap: 0.35rem; width: fit-content; text-decoration: none }
 
+.obstacles li { align-items: center }
+.obstacles .buttons { display: flex; flex: none; gap: 0.5rem }
+.suggestions button { max-width: 100%; height: auto; padding-block: 0.25rem; white-space: normal; text-align: start }
+
+/* On a phone, the price goes under the name, so that the buttons always have room beside them. */
+@media (max-width: 46rem) {
+  .obstacles li { display: grid; grid-template-columns: minmax(0, 1fr) auto; gap: 0.25rem 0.5rem }
+  .obstacles .cost { justify-self: start; white-space: normal }
+  .obstacles .buttons { grid-area: 1 / 2 / span 2 }
+}
+
+.clearing { overflow-wrap: anywhere }
 .written-in { display: flex; flex-wrap: wrap; align-items: center; gap: 0.25rem 0.75rem }
 
 .bar { display: inline-flex; align-items: center; gap: 0.5rem }

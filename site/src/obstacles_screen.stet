@@ -73,29 +73,31 @@ view ObstacleRow(obstacle: Listed) {
     } else {
       <span class="cost badge warning">{say(:no_cost)}</span>
     }
-    <button
-      class="ghost icon"
-      aria-label={say(:edit_one(@details.name))}
-      on.click={@is_editing = true}
-    >
-      <Icon name={icons.pencil}/>
-    </button>
-    <button
-      class="ghost icon"
-      aria-label={say(:take_off(@details.name))}
-      on.click={
-        question = "{say(:take_off(@details.name))}?"
-        if await dialog.confirm(
-          question,
-          detail: say(:take_off_detail),
-          accept: say(:take_it_off),
-        ) {
-          await Server.obstacles.set_asked(obstacle.id, false)
+    <span class="buttons">
+      <button
+        class="ghost icon"
+        aria-label={say(:edit_one(@details.name))}
+        on.click={@is_editing = true}
+      >
+        <Icon name={icons.pencil}/>
+      </button>
+      <button
+        class="ghost icon"
+        aria-label={say(:take_off(@details.name))}
+        on.click={
+          question = "{say(:take_off(@details.name))}?"
+          if await dialog.confirm(
+            question,
+            detail: say(:take_off_detail),
+            accept: say(:take_it_off),
+          ) {
+            await Server.obstacles.set_asked(obstacle.id, false)
+          }
         }
-      }
-    >
-      <Icon name={icons.archive}/>
-    </button>
+      >
+        <Icon name={icons.archive}/>
+      </button>
+    </span>
     if @is_editing {
       <EditObstacleDialog obstacle={obstacle} on.close={@is_editing = false}/>
     }

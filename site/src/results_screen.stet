@@ -129,7 +129,7 @@ view WrittenIn(row: OutcomeRow, on.clear) {
 }
 
 view ClearDialog(row: OutcomeRow, on.close, on.agree) {
-  <dialog.AlertDialog aria-label={say(:clear_question(row.name))} on.close={on.close()}>
+  <dialog.AlertDialog class="clearing" aria-label={say(:clear_question(row.name))} on.close={on.close()}>
     <h2>{say(:clear_question(row.name))}</h2>
     <p>{say(:clear_detail(row.words))}</p>
     <p>{say(if row.has_ticks { :by_ticks_alone } else { :ticked_nothing })}</p>
