@@ -16,6 +16,7 @@ import ./plan { set_budget_to }
 import ./results
 import ./student_links
 import ./students { Contact, Status, add_student }
+import ./written_in { clearing }
 
 with scenarios
 
@@ -23,6 +24,12 @@ with scenarios
 type Person = ana | bia | caio
 type Barrier = fare | care | rain
 type Ticks = List<Barrier> where it.size <= 3
+
+table Words | text: Str {
+  polite    | "nenhum"
+  health    | "My health"
+}
+
 type Price = Int where 0 <= it <= 4
 type Seats = Int where 1 <= it <= 3
 data Costs { fixed: Price?, per_group: Price?, seats: Seats? }
@@ -32,6 +39,8 @@ type Step =
   | write_in(Person)
   | delete(Person)
   | record(Person, Ticks)
+  | record_words(Person, Ticks, Words)
+  | clear(Person, Words)
   | erase(Person)
   | note(Person, Miss)
   | new_number(Person)
@@ -97,6 +106,12 @@ fn Model.save(edit self, person: Person, ticks: [Barrier], other: Str = "") {
   if @entry_of(person) is some(at) { @entries[at].is_deleted = false }
 }
 
+fn Model.record(edit self, entry: Person, ticks: [Barrier], other: Str = "") -> Bool {
+  if @own_for(entry) is not none or @entries[Int(entry)].is_deleted { return false }
+  @entries[Int(entry)].call = @said(@entries[Int(entry)].call, ticks, other)
+  true
+}
+
 // Returns whether the step is allowed.
 fn Model.take_step(edit self, step: Step) -> Bool {
   match step {
@@ -109,9 +124,12 @@ fn Model.take_step(edit self, step: Step) -> Bool {
         @entries[at].is_deleted = true
       }
     }
-    :record(entry, ticks) => {
-      if @own_for(entry) is not none or @entries[Int(entry)].is_deleted { return false }
-      @entries[Int(entry)].call = @said(@entries[Int(entry)].call, ticks)
+    :record(entry, ticks) => return @record(entry, ticks)
+    :record_words(entry, ticks, words) => return @record(entry, ticks, words.text)
+    :clear(entry, shown) => {
+      said = copy @counted(entry) else return false
+      if @own_for(entry) is not none or said.other != shown.text { return false }
+      @entries[Int(entry)].call = Said { ..said, other: "" }
     }
     :erase(entry) => {
       if @own_for(entry) is not none { return false }
@@ -250,6 +268,9 @@ fn School.take_step(edit self, step: Step) {
     :write_in(person) => reply(@students[Int(person)], [], "My health")
     :delete(person) => delete_reply(@students[Int(person)])
     :record(entry, ticks) => take_call(@vera, @entry_ids[Int(entry)], @ids_of(ticks))
+    :record_words(entry, ticks, words) =>
+      take_call(@vera, @entry_ids[Int(entry)], @ids_of(ticks), words.text)
+    :clear(entry, shown) => @director.send(clearing(@entry_ids[Int(entry)], shown.text))
     :erase(entry) => {
       id = @entry_ids[Int(entry)]
       @vera.send(Server.phone_replies.erase(id, Seen.of(recorded_answers(@vera, id))))
@@ -338,7 +359,15 @@ fn School.expect_to_match(self, model: Model) {
       == model.paid_for(best, barrier).map(it => Text(it.name))
   }
 
-  to_call = @director.send(Server.results.get()).outcomes.filter(it => it.can_return)
+  outcomes = @director.send(Server.results.get()).outcomes
+  expect outcomes
+      .map(it => (Text(it.contact.name), Text(it.other), it.has_ticks, it.is_own))
+      .sorted()
+    == Person.all.filter_map(entry => model.counted(entry).map(said => {
+      (Text(entry.name), copy said.other, said.ticked.size > 0, model.own_for(entry) is not none)
+    }))
+
+  to_call = outcomes.filter(it => it.can_return)
   expect to_call.map(it => Text(it.contact.name)).sorted()
     == model.freed_by(best).map(it => Text(it.name))
 }
@@ -372,14 +401,33 @@ const first_steps: List<Step> = [
   :budget(2),
 ]
 
-test "the server agrees with a plain model" (steps: Steps) {
+// Few would find words to clear, either. Bia's are cleared, and then written again.
+const written_steps: List<Step> = [
+  :record_words(:bia, [:fare], :polite),
+  :clear(:bia, :polite),
+  :record_words(:bia, [:fare], :polite),
+]
+
+// Whether this is the reason for which an entry's words can't be cleared.
+fn Model.explains(self, entry: Person, refusal: calls.CallError) -> Bool {
+  if @own_for(entry) is not none { return refusal.kind is :forbidden }
+  if @counted(entry) is none {
+    refusal.kind is :not_found
+  } else {
+    refusal.code == "changed_elsewhere"
+  }
+}
+
+test "the server agrees with a plain model" (steps: Steps, has_words: Bool) {
   set_time_limit(2m)
   play(() => {
     var model = Model {}
     var school = open_school(model)
-    for step in first_steps + steps {
+    for step in first_steps + (if has_words { written_steps[..] } else { [] }) + steps {
       if model.take_step(step) {
         school.take_step(step)
+      } else if step is :clear(entry, _) {
+        expect school.take_step(step) fails e and model.explains(entry, e)
       } else {
         expect school.take_step(step) fails e and e.kind is :invalid | :forbidden
       }

@@ -17,6 +17,7 @@ import ./reset
 import ./results
 import ./student_links { linked, mail_link }
 import ./students { add_student }
+import ./written_in { clearing }
 
 with scenarios
 
@@ -162,5 +163,48 @@ test "a student isn't removed unseen as their call is recorded" (_order: sim.See
     } else {
       expect removed.contains("changed_elsewhere") and counted_ticks() == ["Fare"]
     }
+  })
+}
+
+test "words aren't cleared unseen as a volunteer changes them" (_order: sim.Seed) {
+  play(() => {
+    ((fare, care), director, vera) = (open_survey(), signed_in("director"), volunteer("vera"))
+    entry = add_student(vera, "Ana")
+    take_call(vera, entry, [copy fare], "nenhum")
+    theirs = recording(vera, entry, [copy care], "My health")
+    (cleared, recorded) = simulate(only: [], () => {
+      tasks.all(() => director.post_call(clearing(entry, "nenhum")), () => vera.post_call(theirs))
+    })
+
+    if cleared.status() == 200 {
+      expect recorded.contains("changed_elsewhere")
+      expect recorded_answers(vera, entry) == Answers { ticked: [fare] }
+    } else {
+      expect cleared.contains("changed_elsewhere") and recorded.status() == 200
+      expect recorded_answers(vera, entry) == Answers { ticked: [care], other: "My health" }
+    }
+  })
+}
+
+test "words aren't cleared as a student makes them their own" (_order: sim.Seed) {
+  play(() => {
+    ((fare, _), director, vera) = (open_survey(), signed_in("director"), volunteer("vera"))
+    entry = add_student(vera, "Ana")
+    take_call(vera, entry, [copy fare], "nenhum")
+    ana = linked(vera, entry, "ana")
+    hers = replying(ana, [copy fare], "nenhum")
+    (cleared, saved) = simulate(only: [], () => {
+      tasks.all(() => director.post_call(clearing(entry, "nenhum")), () => ana.post_call(hers))
+    })
+
+    if cleared.status() == 200 {
+      // Her form shows that the words are gone, and she writes them again.
+      expect saved.contains("changed_elsewhere")
+      reply(ana, [copy fare], "nenhum")
+    } else {
+      expect cleared.contains("has replied themselves") and saved.status() == 200
+    }
+
+    expect saved_answers(ana) == Answers { ticked: [fare], other: "nenhum" }
   })
 }
