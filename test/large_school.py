@@ -2,7 +2,8 @@
 # Fills the built server with 10,000 students and 200 newcomers, and times each screen's query.
 # Every open screen runs its queries again after each change, so none may take much longer than
 # listing the students does. That comparison holds on a slow machine too. Then all 10,000 reply, and
-# the plan has to take under a second, and be right to the centavo at the highest prices.
+# the plan has to take under a second, and be right to the centavo at the highest prices. Last,
+# they all get the longest words, and the director clears a few.
 import random, re, time
 from concurrent.futures import ThreadPoolExecutor
 from decimal import Decimal
@@ -115,6 +116,29 @@ def check_full_plan(director):
             assert taken < 1, f"{path} is too slow"
 
 
+def check_clearing(director):
+    students, words = [it["id"] for it in director.call("students/list")], "ã" * 300
+
+    def write_in(student):
+        sheet = director.call("phone_replies/get", student_id=student)["sheet"]
+        change = {"was": sheet["answers"], "now": {**sheet["answers"], "other": words}}
+        director.send("phone_replies/record", student_id=student, seen=sheet["questions"], change=change)
+
+    list(ThreadPoolExecutor(16).map(write_in, students))
+    cleared, times = students[::1500], []
+    for student in cleared:
+        start = time.monotonic()
+        director.send("written_in/clear", student_id=student, seen=words)
+        times.append(time.monotonic() - start)
+
+    shown = {it["student_id"]: it["other"] for it in director.call("results/get")["outcomes"]}
+    assert shown == {student: "" if student in cleared else words for student in students}
+    for path, taken in [("written_in/clear", min(times)), ("results/get", director.best_time("results/get"))]:
+        print(f"With the longest words, {path} took {taken * 1000:.0f} ms")
+        assert taken < 1, f"{path} is too slow"
+
+
 with signed_in_director() as director:
     check_screens(director)
     check_full_plan(director)
+    check_clearing(director)
