@@ -70,7 +70,12 @@ pub data Respondent { student_id: Text, contact: Contact, reply: Reply, is_own: 
 spec fn respondent_for(db: State, student_id: Text, student: Student) -> Respondent? {
   own = if student.account_id is some(account_id) { entered_by(db, account_id) } else { none }
   reply = own else try recorded_for(db, student_id)
-  Respondent { student_id, contact: db.how_to_reach(student), reply, is_own: db.has_replied(student) }
+  Respondent {
+    student_id,
+    contact: db.how_to_reach(student),
+    reply,
+    is_own: db.has_replied(student),
+  }
 }
 
 // One for each entry on the list that has a reply, and no others.

@@ -2,38 +2,38 @@
 import calls { Seen }
 import fields
 import messages
-import widgets/dialog
 import extra/data_table { FilterOption, Query }
+import widgets/dialog
 import ../../src/results { Outcome, Tally }
 import ../../src/written_in
 import ./layout { Shell }
 import ./parts { Bar }
 
-table Say       | text: Literal? {
-  title         | `Replies`
-  introduction  | `Where the current plan leaves each student who has replied.`
-  by_student    | `By student`
-  name          | `Name`
-  phone         | `Phone`
-  under_plan    | `Under the plan`
-  remaining     | `Still in the way`
-  can_return    | `Could return`
-  kept_away     | `Still kept away`
-  no_replies    | `No replies count yet.`
-  clear | `Clear`
-  clear_one(name: Text) | `Clear what {name} said`
+table Say                    | text: Literal? {
+  title                      | `Replies`
+  introduction               | `Where the current plan leaves each student who has replied.`
+  by_student                 | `By student`
+  name                       | `Name`
+  phone                      | `Phone`
+  under_plan                 | `Under the plan`
+  remaining                  | `Still in the way`
+  can_return                 | `Could return`
+  kept_away                  | `Still kept away`
+  no_replies                 | `No replies count yet.`
+  clear                      | `Clear`
+  clear_one(name: Text)      | `Clear what {name} said`
   clear_question(name: Text) | `Clear what {name} said?`
-  clear_detail(words: Text) | `“{words}” will be taken out of their reply, which can't be undone.`
-  by_ticks_alone | `They'll then count by their ticks alone.`
-  ticked_nothing | `They ticked nothing, so they'll count as able to return under every plan.`
-  go_back | `Go back`
-  own_words | `The student entered this, so only they can change it.`
-  by_obstacle   | `By obstacle`
-  obstacle      | `Obstacle`
-  ticked        | `Ticked by`
-  only_obstacle | `The only obstacle for`
-  in_plan       | `In the plan`
-  no_obstacles  | `The survey has no obstacles yet.`
+  clear_detail(words: Text)  | `“{words}” will be taken out of their reply, which can't be undone.`
+  by_ticks_alone             | `They'll then count by their ticks alone.`
+  ticked_nothing             | `They ticked nothing, so they'll count as able to return under every plan.`
+  go_back                    | `Go back`
+  own_words                  | `The student entered this, so only they can change it.`
+  by_obstacle                | `By obstacle`
+  obstacle                   | `Obstacle`
+  ticked                     | `Ticked by`
+  only_obstacle              | `The only obstacle for`
+  in_plan                    | `In the plan`
+  no_obstacles               | `The survey has no obstacles yet.`
 }
 
 Say is translated
@@ -49,7 +49,16 @@ view ResultsScreen(edit filter: Text = "") at "/replies" in Shell {
   </main>
 }
 
-data OutcomeRow { id: Text, name: Text, phone: Text, can_return: Bool, remaining: Text, words: Text, has_ticks: Bool, is_own: Bool }
+data OutcomeRow {
+  id: Text,
+  name: Text,
+  phone: Text,
+  can_return: Bool,
+  remaining: Text,
+  words: Text,
+  has_ticks: Bool,
+  is_own: Bool,
+}
 
 OutcomeRow is fields.Fields
 
@@ -97,6 +106,7 @@ view Outcomes(outcomes: [Outcome], edit filter: Text) {
     overlap if running
 
     @clearing = none
+
     // allow(unchecked-edit): these are the very words that the question quoted
     await Server.written_in.clear(row.id, Seen.of(row.words))
   }
@@ -108,12 +118,17 @@ view Outcomes(outcomes: [Outcome], edit filter: Text) {
           "name" => <a href="/students/{row.id}">{row.name}</a>
           "can_return" if row.can_return => <span class="badge success">{say(:can_return)}</span>
           "can_return" => <span class="badge">{say(:kept_away)}</span>
-          "remaining" if not row.words.is_empty() => <WrittenIn row={row} on.clear={@clearing = row}/>
+          "remaining" if not row.words.is_empty() => <WrittenIn
+            row={row}
+            on.clear={@clearing = row}
+          />
           else => "{@table.cell_text(row, field)}"
         }
       }
     </data_table.DataTable>
-    if @clearing is some(row) { <ClearDialog row={row} on.close={@clearing = none} on.agree={clear(row)}/> }
+    if @clearing is some(row) {
+      <ClearDialog row={row} on.close={@clearing = none} on.agree={clear(row)}/>
+    }
   </div>
 }
 
@@ -123,16 +138,24 @@ view WrittenIn(row: OutcomeRow, on.clear) {
     if row.is_own {
       <small class="muted">{say(:own_words)}</small>
     } else {
-      <button class="small" aria-label={say(:clear_one(row.name))} on.click={on.clear()}>{say(:clear)}</button>
+      <button class="small" aria-label={say(:clear_one(row.name))} on.click={on.clear()}>
+        {say(:clear)}
+      </button>
     }
   </div>
 }
 
 view ClearDialog(row: OutcomeRow, on.close, on.agree) {
-  <dialog.AlertDialog class="clearing" aria-label={say(:clear_question(row.name))} on.close={on.close()}>
+  <dialog.AlertDialog
+    class="clearing"
+    aria-label={say(:clear_question(row.name))}
+    on.close={on.close()}
+  >
     <h2>{say(:clear_question(row.name))}</h2>
     <p>{say(:clear_detail(row.words))}</p>
-    <p>{say(if row.has_ticks { :by_ticks_alone } else { :ticked_nothing })}</p>
+    <p>
+      {say(if row.has_ticks { :by_ticks_alone } else { :ticked_nothing })}
+    </p>
     <footer>
       <button on.click={on.close()}>{say(:go_back)}</button>
       <button class="danger" on.click={on.agree()}>{say(:clear)}</button>
