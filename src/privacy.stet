@@ -10,6 +10,7 @@ import ./phone_replies
 import ./questions { Question }
 import ./state { Reply, State }
 import ./students
+import ./written_in
 
 // A refusal could give a secret away too.
 type Outcome<T, E> = replied(T) | refused(E)
@@ -150,6 +151,31 @@ pub fn recording_confirms_no_guess(
   db.own_replies.put(account_id, other)
   after = dry_run(db, tx, (draft, draft_tx) => {
     phone_replies.record(staff, edit draft, edit draft_tx, student_id, seen, guess)
+  })
+
+  proof_only(identical(before, after))
+}
+
+// And so does clearing its words.
+pub fn clearing_confirms_no_guess(
+  edit db: State,
+  tx: Tx,
+  staff: Staff,
+  student_id: Text,
+  guess: Seen<Text>,
+  account_id: Text,
+  other: Private<Reply>,
+) -> ProofOnly<Bool> fails nothing {
+  claim result
+
+  if not db.own_replies.has(account_id) { return proof_only(true) }
+  before = dry_run(db, tx, (draft, draft_tx) => {
+    written_in.clear(staff, edit draft, edit draft_tx, student_id, guess)
+  })
+
+  db.own_replies.put(account_id, other)
+  after = dry_run(db, tx, (draft, draft_tx) => {
+    written_in.clear(staff, edit draft, edit draft_tx, student_id, guess)
   })
 
   proof_only(identical(before, after))
