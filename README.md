@@ -4,7 +4,7 @@ A night school in Recife asks its former students what keeps them away. This app
 
 - **Students** tick their obstacles, and can change or delete their reply.
 - **Volunteers** are handed the next student to call, record the answers, and match people who reply online to the school's list, so that nobody counts twice.
-- **The director** prices up to ten obstacles, each with a fixed cost and a cost per group of students, and sets a budget. They see the best plan, whom each of its changes pays for, what one more change would add, what other budgets would do, and who to call back.
+- **The director** prices up to ten obstacles, each with a fixed cost and a cost per group of students, and sets a budget. They see the best plan, whom each of its changes pays for, what one more change would add, what other budgets would do, and who to call back. On Replies, they can clear words from a call that aren't an obstacle, such as "nenhum".
 
 NOTES.md has the rules, and any question that's still open.
 
@@ -12,7 +12,7 @@ NOTES.md has the rules, and any question that's still open.
 
     ADMIN_EMAIL=you@example.com ADMIN_PASSWORD=… stet run --watch
 
-Open http://127.0.0.1:8081, and sign in with those as the director. The first screen lists what to do next. The mail for joining and for invitations is printed in the terminal. The server also starts with no settings, but then has no director. `stet run --watch` and the tests need Node 22.15 or later, and the scripts in test/ need Python 3.9.
+Open http://127.0.0.1:8081, and sign in with those as the director. The first screen lists what to do next. The mail for joining and for invitations is printed in the terminal. The server also starts with no settings, but then has no director. `stet run --watch` and the tests need Node 22.15 or later, the test of a phone's layout needs Chromium, and the scripts in test/ need Python 3.9.
 
     stet prove --thorough
     stet test --thorough --scripts
@@ -20,7 +20,7 @@ Open http://127.0.0.1:8081, and sign in with those as the director. The first sc
 ## What's proved
 **What the director is told,** for any saved replies, costs and budget (src/plan.stet, src/head_counts.stet and src/results.stet):
 - Each entry on the list that has a reply is counted once, with the student's own reply in place of a call's. Nobody else is counted.
-- A student counts as able to return exactly when the plan removes every obstacle they ticked, and they wrote in no other.
+- A student counts as able to return exactly when the plan removes every obstacle they ticked, and their reply has no written-in words.
 - Each change in the plan pays for exactly the students who ticked its obstacle and whom the plan frees. It costs its saved fixed cost, plus its saved cost per group for the fewest groups that hold them. The total is the sum of the changes shown.
 - The plan only has obstacles that are on the survey and priced, each once. It fits the budget, and no affordable choice of those frees more students, or as many for less. The planner breaks any other tie as NOTES.md says.
 - Each priced change that the plan leaves out is listed once, in the order that NOTES.md gives, with the right gain, the whole rise in the total, and the right extra money. None is said to lose students, to save money, or to gain any students within the budget.
@@ -30,6 +30,8 @@ Open http://127.0.0.1:8081, and sign in with those as the director. The first sc
 - A director is never refused the plan, an obstacle's list of students or the replies, and everyone else is. Only a director gets the list of costs, or of accounts.
 
 **What's saved:** a reply that's accepted has just the ticks and the words that were sent, apart from spaces at the ends. An obstacle's two costs, its group size and the budget are saved as they were sent.
+
+**Clearing words** (src/written_in.stet) is accepted exactly when a director asks, the reply that counts is a call's, and its words are the ones that the request names. That reply loses its words, and keeps its ticks, its date, who took it down and what it was asked about. No other reply, and nothing else in the school's data, changes. That the page names the words that it quoted is only tested.
 
 **For every mutation** (src/state.stet):
 - Only a student can enter, change or delete their own reply. Deleting it, or just the call on their entry, leaves their entry with a *deletion* and no call.
@@ -47,9 +49,9 @@ Open http://127.0.0.1:8081, and sign in with those as the director. The first sc
 **Who can read a reply** (src/access.stet and src/privacy.stet):
 - Only three functions can look inside one. The student's gives their own, or else their entry's call. The volunteer's gives only the call of the entry that was asked for, and nothing once that student has replied. The third refuses everyone but a director.
 - A student's reply screen gets the same data, whatever anyone else has entered or said in a call.
-- The list of students and a student's page get the same data whatever any student has entered, and so does someone who tries to record or erase a call. Staff can tell from those that the student has replied, or has deleted their reply.
+- The list of students and a student's page get the same data whatever any student has entered, and so does someone who tries to record or erase a call, or to clear its words. Staff can tell from those that the student has replied, or has deleted their reply.
 
-**Where the proofs stop.** They end at what a query returns, so they don't cover the page. They count entries on the list, so one person who has two entries counts twice. They're about calls that finish, and trust Stet's store, its sign-in and its checks for stale screens. Apart from the director's plan, head counts, replies and budget, and the list of costs, they don't say that a valid request is accepted.
+**Where the proofs stop.** They end at what a query returns, so they don't cover the page. They count entries on the list, so one person who has two entries counts twice. They're about calls that finish, and trust Stet's store, its sign-in and its checks for stale screens. Apart from the director's plan, head counts, replies and budget, the list of costs and clearing words, they don't say that a valid request is accepted.
 
 ## What's checked as it runs
 - A change is refused if it takes an entry from an account that still exists, unless the director made it. Stet refuses to delete a link's account once it has a password.
@@ -57,6 +59,8 @@ Open http://127.0.0.1:8081, and sign in with those as the director. The first sc
 
 ## What's only tested
 - The screens, including each student's status, a newcomer's look-alikes, and the page's own sums of who is one change away, or more.
+- Which words have a Clear button, what it asks, and that the screen catches up after a refusal.
+- That Obstacles and Replies fit a phone that's 360 pixels wide, in Portuguese, with the longest names, words and prices.
 - Each price in words, the limits on costs and group sizes, and the decimal comma in an amount's field.
 - The plan's warnings: unpriced obstacles, unmatched replies, and replies that are older than an obstacle.
 - That no other response gives away a reply, and that none gives a cost, a group size or the budget to anyone but a director (src/access.tests).
@@ -64,11 +68,13 @@ Open http://127.0.0.1:8081, and sign in with those as the director. The first sc
 - Matching, the call queue, mailed links and accounts, with stale screens, lost replies and restarts. The search for requests that break a rule can't read mail, so only scenes follow a link.
 - That valid replies, calls and matches are accepted. src/model.tests takes generated steps on the server and on a plain model, and compares what each role is shown, and whom the queue hands out.
 - People acting at once. With `--thorough`, each race is run over a hundred times, in orders that vary.
-- That the staff's screens stay quick with 10,000 students and 200 newcomers (test/large_school.py times their queries, and adding a newcomer), and that the plan takes under a second with 10,000 replies.
+- That the staff's screens stay quick with 10,000 students and 200 newcomers (test/large_school.py times their queries, and adding a newcomer), and that the plan and clearing words each take under a second with 10,000 replies.
 - That costs which the previous release saved open as fixed costs (test/lump_sums.py).
 
 ## Limits
 - A plan pays for everyone it frees, and the app never picks among them. So one new reply can put the plan over the budget, and another then takes its place. Even a free change may be left out, if those it frees need passes that the budget can't cover.
+- The director can't clear words that a student entered or saved themselves, so those keep the student out of every plan until they take them out. NOTES.md asks whether that should change.
+- Cleared words aren't kept, and the reply doesn't show that it had any. To put them back, record them again.
 - A deletion belongs to the entry, and not to the person. If the director removes that entry, or a volunteer changes its name or number, pasting the school's list again adds a new entry for the student, which can be called.
 - A newcomer who is already listed under a different name, with a different number, isn't noticed, and can count twice. A pasted list only skips those with the same name and the same number.
 - The app takes staff's word for who is who. A volunteer can add a newcomer past the warning, and could mail a student's link to themselves and reply in their name. The director can undo a match, or remove an entry.
