@@ -22,36 +22,42 @@ Open http://127.0.0.1:8081, and sign in with those as the director. The first sc
 - Each entry on the list that has a reply is counted once, with the student's own reply in place of a call's. Nobody else is counted.
 - A student counts as able to return exactly when the plan removes every obstacle they ticked, and their reply has no written-in words.
 - Each change in the plan pays for exactly the students who ticked its obstacle and whom the plan frees. It costs its saved fixed cost, plus its saved cost per group for the fewest groups that hold them. The total is the sum of the changes shown.
-- The plan only has obstacles that are on the survey and priced, each once. It fits the budget, and no affordable choice of those frees more students, or as many for less. The planner breaks any other tie as NOTES.md says.
-- Each priced change that the plan leaves out is listed once, in the order that NOTES.md gives, with the right gain, the whole rise in the total, and the right extra money. None is said to lose students, to save money, or to gain any students within the budget.
-- The table of other budgets starts at zero, and each row is the best plan for every budget up to the next row's cost.
+- The plan only has obstacles that are on the survey and priced, each once. It fits the budget, and no affordable choice of those frees more students, or as many for less. Any other tie is broken as NOTES.md says.
+- "What one more change would add" lists each priced change that the plan leaves out, once, in the order that NOTES.md gives. Each has the right number of extra students, the whole rise in the total, and the right extra money. None lowers the count or the total, and any that frees more students goes over the budget.
+- The table of other budgets starts at zero, and each row is the best plan for every budget from its own cost to just below the next row's.
 - A head count's list comes from that same plan, and has exactly the students who were paid for. It's empty for a change that isn't in the plan.
 - The list of who to call back comes from that same plan, and has as many students as the plan says. What's still in each student's way is right too, and so is each obstacle's count of ticks.
-- A director is never refused the plan, an obstacle's list of students or the replies, and everyone else is. Only a director gets the list of costs, or of accounts.
+- A director always gets the plan, a head count's list and the replies, and nobody else does. Only a director gets the list of costs, or of accounts.
 
 **What's saved:** a reply that's accepted has just the ticks and the words that were sent, apart from spaces at the ends. An obstacle's two costs, its group size and the budget are saved as they were sent.
 
-**Clearing words** (src/written_in.stet) is accepted exactly when a director asks, the reply that counts is a call's, and its words are the ones that the request names. That reply loses its words, and keeps its ticks, its date, who took it down and what it was asked about. No other reply, and nothing else in the school's data, changes. That the page names the words that it quoted is only tested.
+**Clearing words** (src/written_in.stet) is accepted exactly when three things hold: a director asks, the reply that counts for the student was taken by phone, and the request quotes its current words. That reply loses its words, and keeps its ticks, its date, who took it down and what it was asked about. No other reply, and nothing else in the school's data, changes. That the page sends the words that the director saw is only tested.
 
-**For every mutation** (src/state.stet):
-- Only a student can enter, change or delete their own reply. Deleting it, or just the call on their entry, leaves their entry with a *deletion* and no call.
+**Whatever anyone changes** (src/state.stet):
+- Nobody but the student can enter, change or delete their own reply.
+- When a matched student deletes their reply, or the call that was recorded for them, their entry is left with no call, and is marked with a *deletion*. Deleting before they're matched does neither, so their call still counts.
 - While a deletion stands, nothing counts for that entry, nobody records a call or notes an outcome for it, and the queue doesn't hand it out. It ends exactly when the student replies again, or the director undoes the match or removes the entry.
 - Only staff note an outcome, and undoing a match leaves it as they noted it.
 - Only staff record a call, and never for an entry whose matched account has a reply. Only the director can change such an entry.
 - Only the director changes the obstacles, their costs and group sizes or the budget, or removes a student from the list, whose calls go with them.
 - Only the director undoes a match, apart from one to an unused link, which another link or a newcomer can replace. That the link was unused is checked as it runs (see below).
-- No account is matched to a second entry, and making or undoing a match never changes an entry's name or number.
+- No account is matched to a second entry, and making or undoing a match never changes the name or number that's saved for an entry.
 - A refusal or a wrong number that staff noted is never replaced by "On a call" or "Link sent". It's only cleared if the student is removed, or the wrong number's digits change. A volunteer can still note another outcome.
 - No obstacle is deleted, and the survey never grows past ten.
 
-**Adding a newcomer** (src/newcomers.stet) is refused unless the request names every entry that looks like them. That the page names just those it asked about is only tested, and so is picking out a first and last name, or a number's last eight digits.
+**Adding a newcomer** (src/newcomers.stet) is refused unless the request names every entry that looks like them. That the page names just those it asked about is only tested, and so is picking out a first and last name, or a number's last eight digits. Pasting a list and editing an entry have no such proof.
 
 **Who can read a reply** (src/access.stet and src/privacy.stet):
-- Only three functions can look inside one. The student's gives their own, or else their entry's call. The volunteer's gives only the call of the entry that was asked for, and nothing once that student has replied. The third refuses everyone but a director.
+- There are only three ways to open one. A student gets their own, or else the call on the entry that they're matched to. A volunteer gets only the call of the entry that they ask for, and nothing once that student has replied. Only a director gets all the replies that count.
 - A student's reply screen gets the same data, whatever anyone else has entered or said in a call.
-- The list of students and a student's page get the same data whatever any student has entered, and so does someone who tries to record or erase a call, or to clear its words. Staff can tell from those that the student has replied, or has deleted their reply.
+- The list of students and a student's page give away nothing of what any student entered. Nor does trying to record or erase a call, or to clear its words. Staff can tell from those only that the student has replied, or has deleted their reply.
 
-**Where the proofs stop.** They end at what a query returns, so they don't cover the page. They count entries on the list, so one person who has two entries counts twice. They're about calls that finish, and trust Stet's store, its sign-in and its checks for stale screens. Apart from the director's plan, head counts, replies and budget, the list of costs and clearing words, they don't say that a valid request is accepted.
+**Where the proofs stop:**
+- They're about entries and accounts, and not people. Someone who has two entries can be counted and paid for twice, and a deletion covers only one of them. Whoever follows a student's link is taken for that student, and can read or delete their call.
+- They end at what the server sends, so they don't cover the page.
+- Only the director's plan, head counts, replies, budget, list of costs and Clear are proved never to refuse a valid request. For the rest, such as a student saving or deleting their reply, that's only tested.
+- They don't cover the disk. Answers that were deleted or cleared can still be in the data folder's files.
+- They're about requests that finish, and trust Stet's store, its sign-in and its checks for stale screens.
 
 ## What's checked as it runs
 - A change is refused if it takes an entry from an account that still exists, unless the director made it. Stet refuses to delete a link's account once it has a password.
