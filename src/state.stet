@@ -53,6 +53,14 @@ pub fn Contact.identity(self) -> Text { "{phones.local_part(@phone)} {plain_name
 // A name without its capitals, its accents or any extra spaces.
 pub fn plain_name(name: Str) -> Text { text_search.fold(name).words().list().join(" ") }
 
+pub data PhoneIndexes { local_part: store.Index<Text> }
+
+pub PhoneIndexes is store.Indexes<Text, Phone> {
+  fn add_keys(edit self, _account_id: Text, phone: Phone) {
+    if not phone.is_blank() { @local_part.add(phones.local_part(phone)) }
+  }
+}
+
 // An entry on the school's list. Many students never make an account, and reply by phone.
 pub data Student { contact: Contact, account_id: Text? = none }
 
@@ -91,7 +99,10 @@ pub fn Attempt.is_due_again(self, now: Moment) -> Bool {
 
 pub type State {
   pub names: store.Table<Text, UserName> = store.Table(),  // by account id
-  pub phones: store.Table<Text, Phone> = store.Table(),    // by account id, as given on joining
+
+  // By account id, as given on joining.
+  pub phones: store.Table<Text, Phone, store.InMemory, PhoneIndexes> = store.Table(),
+
   pub obstacles: store.Table<Text, Obstacle, store.InMemory, ObstacleIndexes> = store.Table(),
   pub students: store.Table<Text, Student, store.InMemory, StudentIndexes> = store.Table(),
   pub attempts: store.Table<Text, Attempt> = store.Table(),  // by student id
@@ -205,6 +216,14 @@ pub State is saved_state.Stored {
 
     kept_contacts = tx.keeps_rule("a match leaves an entry's name and number alone", contacts_stay)
     proved require kept_contacts
+
+    // An earlier release may have saved twins, so this can't be an invariant.
+    no_new_twins = students.all_changes(before.students, (id, _, student) => {
+      not after.has_new_twin(before, id, student else return true)
+    })
+
+    kept_twins = tx.keeps_rule("no entry is given another's name and number", no_new_twins)
+    proved require kept_twins
 
     outcomes_stay = students.all_changes(before.students, (id, earlier, student) => {
       is_undone =
@@ -378,6 +397,91 @@ pub fn State.has_replied(self, student: Student) -> Bool {
   claim result == (student.account_id is some(id) and @own_replies.row(id) is not none)
 
   student.account_id is some(account_id) and @own_replies.has(account_id)
+}
+
+// The number that an entry's account joined with, if it gave one.
+fn State.account_phone(self, student: Student) -> Phone? {
+  phone = try @phones.get(try student.account_id)
+  if phone.is_blank() { none } else { phone }
+}
+
+// An entry goes by its name with its own number, even a blank one, and with its account's.
+pub fn State.goes_by(self, student: Student, contact: Contact) -> Bool {
+  number = phones.local_part(contact.phone)
+  plain_name(student.contact.name) == plain_name(contact.name)
+    and (phones.local_part(student.contact.phone) == number
+      or (@account_phone(student) is some(phone) and phones.local_part(phone) == number))
+}
+
+// The ids of the entries that go by this name and number. It uses the indexes, since a pasted list
+// asks for each of its lines.
+fn State.listed_as(self, contact: Contact) -> List<Text> {
+  claim every id: Text {
+    result.has(id) == (@students.row(id) is some(student) and @goes_by(student, contact))
+  }
+
+  var ids = @students.all_with_key(it => it.identity, contact.identity()).keys()
+  ids.append(@matched_to(@accounts_with(contact.phone)))
+  ids.filter(id => @students.get(id) is some(student) and @goes_by(student, contact))
+}
+
+fn State.accounts_with(self, number: Phone) -> List<Text> {
+  claim every id: Text {
+    if @phones.row(id) is some(phone)
+        and not phone.is_blank()
+        and phones.local_part(phone) == phones.local_part(number) {
+      result.has(id)
+    }
+  }
+
+  @phones.all_with_key(it => it.local_part, phones.local_part(number)).keys()
+}
+
+fn State.matched_to(self, account_ids: [Text]) -> List<Text> {
+  claim every id: Text {
+    if @students.row(id)?.account_id is some(account_id) and account_ids.has(account_id) {
+      result.has(id)
+    }
+  }
+
+  var ids = List<Text>()
+  for account_id in account_ids {
+    ids.append(@students.all_with_key(it => it.account, account_id).keys())
+  }
+
+  ids
+}
+
+// Twins have the same name and number, so they'd be one person who is counted twice.
+pub spec fn State.are_twins(self, a: Student, b: Student) -> Bool {
+  @goes_by(b, a.contact)
+    or (@account_phone(a) is some(phone) and @goes_by(b, Contact { ..a.contact, phone }))
+}
+
+// The ids of an entry's twins. If it's on the list already, those include its own.
+pub fn State.twins_of(self, student: Student) -> List<Text> {
+  claim every id: Text {
+    result.has(id) == (@students.row(id) is some(other) and @are_twins(student, other))
+  }
+
+  own = @listed_as(student.contact)
+  phone = @account_phone(student) else return own
+  own + @listed_as(Contact { ..student.contact, phone })
+}
+
+// Whether `student` has a twin here that the entry `id` didn't have in `before`.
+pub fn State.has_new_twin(self, before: State, id: Text, student: Student) -> Bool {
+  claim result == any other: Text {
+    other != id
+      and @students.row(other) is some(twin)
+      and @are_twins(student, twin)
+      and not (before.students.row(id) is some(was)
+        and before.students.row(other) is some(earlier)
+        and before.are_twins(was, earlier))
+  }
+
+  earlier = if before.students.get(id) is some(was) { before.twins_of(was) } else { [] }
+  @twins_of(student).any(other => other != id and not earlier.has(other))
 }
 
 // An entry that has no number borrows its account's, for as long as they're matched.

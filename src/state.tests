@@ -217,6 +217,30 @@ test "a match leaves an entry's name and number alone" {
   expect breaks("number alone", "vera", db => db.students.put("caio", entry("Eva", "eva")))
 }
 
+fn gil(phone: Str, account_id: Text? = none) -> Student {
+  Student { contact: Contact { name: "Gil", phone }, account_id }
+}
+
+test "no entry is given another's name and number, whether that's its own or its account's" {
+  var before = sample_state()
+  before.phones.put("gil", "(81) 99876-5432")
+  before.phones.put("gil2", each("9876-5432", "3222-2000", ""))
+  before.students.put("first", each(gil("99876-5432"), gil("", "gil"), gil("3222-1000", "gil")))
+  second = gil("3222-3000", "gil2")
+  was_listed = each(false, true)
+  if was_listed { before.students.put("second", gil("3222-4000", "gil2")) }
+
+  var after = copy before
+  after.students.put("second", second)
+  var tx = saved_state.fake_tx("dora", Moment.epoch(), Role.director.rank())
+  saved_state.run_rules(before, after, edit tx)
+  if before.phones.get("gil2") == "9876-5432" and not was_listed {
+    expect tx.broken_rule?.text() == "no entry is given another's name and number"
+  } else {
+    expect tx.broken_rule is none
+  }
+}
+
 fn replace_link(edit db: State) {
   db.names.remove("bia")
   db.students.put("bia-entry", entry("Bia", "new"))
