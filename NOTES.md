@@ -20,6 +20,7 @@
 - While a student's deletion stands, no answers count for their entry, and the queue never hands it out, whatever staff do.
 - A deletion belongs to the entry, and not to the person.
 - Nobody is counted twice. An entry on the list has at most one account, an account has at most one entry, and a student's own reply takes the place of one from a call.
+- Nothing that staff do makes two entries with the same name and number, whether that number is the entry's own or its account's.
 - Nobody is added from the Newcomers screen past a look-alike that wasn't shown.
 
 ### Calls
@@ -48,10 +49,11 @@
 - A head count opens the list of its students, with their phone numbers. That follows the current plan, and is empty for a change that isn't in it.
 - One more change costs the whole rise in the plan's total, including what the students whom it frees need from the plan's other changes. "Extra money needed" is how far the new total is over the budget, or zero. The largest gain comes first, then the smallest rise, and then the oldest obstacle.
 - With ten obstacles and 10,000 replies, the plan takes under a second.
-- Two entries on the list can't have both the same name, ignoring case and accents, and the same last eight digits of a phone number. A pasted list skips those, and adds nobody if one of its lines can't be read.
+- Two entries have the same name if it only differs in case or accents, and the same number if its last eight digits are the same, or if neither has one of its own. A pasted list skips a line that would make such a pair, and adds nobody if one of its lines can't be read. An edit, a match or an addition that would make one is refused, and says why.
+- A pair that an earlier release saved stays, and counts twice, until staff correct or remove either entry. It doesn't stop other changes to them.
 - A pasted line has a name and at most one more column, which has to be a phone number. Commas, semicolons and tabs all separate columns, and empty ones at either end are ignored. Any other line is refused by its number, even a heading. With no separator, the number starts at the first digit, "+" or "(", and a name never has those.
 - A match changes nothing else on an entry. One that has no phone number shows its account's, for as long as they're matched.
-- A newcomer's look-alikes are the entries with the same first and last name, or the same last eight digits of the number that the list shows. One whose account is in use is marked so, and can't be matched. "Add to the list" names them all and asks first, and is refused if another has appeared since. The same name with the same number is refused with no question, whether that number is the entry's own or its account's.
+- A newcomer's look-alikes are the entries with the same first and last name, or the same last eight digits of the number that the list shows. One whose account is in use is marked so, and can't be matched. "Add to the list" names them all and asks first, and is refused if another has appeared since. The same name with the same number is refused with no question.
 - A newcomer whose account is disabled can't be matched. Disabling an account that's already matched leaves its reply counted.
 - Staff can mail a student a link, which opens an account that's already matched to their entry. The student then sees what was recorded for them, and saving it makes it their own. A new link, or a match to a newcomer, ends an unused one, unless the director has disabled its account or put it on the staff.
 - A link is refused if its address has an account, or an invitation to join the staff, so a volunteer can learn that by trying. There's no limit on tries. If the director has invited that address as a student, the link takes the invitation over, and the account gets the entry's name.

@@ -43,12 +43,11 @@ export query list(_: Staff) -> Matching {
   newcomers = waiting_ids(db, accounts).map(account_id => {
     contact = contact_of(db, account_id)
     alike = Set.of(likenesses(contact).flat_map(it => positions.get(it) else []).sorted())
-    likely = alike.map(at => copy entries[at])
     Newcomer {
       account_id,
-      is_listed: is_listed(db, contact, likely.map(it => it.id)),
+      is_listed: is_listed(db, account_id),
       contact,
-      likely,
+      likely: alike.map(at => copy entries[at]),
     }
   })
 
@@ -67,7 +66,7 @@ export mutation match_to(
   check_waiting(db, tx, account_id)
   student = students.find(db, student_id)
   student_links.make_room(edit db, edit tx, staff, student_id, student)
-  db.students.put(student_id, Student { ..student, account_id })
+  students.give_account(edit db, student_id, student, account_id)
 }
 
 // `shown` has the ids of the entries that the volunteer was asked about, and took for other people.
@@ -89,10 +88,9 @@ export mutation add_to_list(
   }
 
   check_waiting(db, tx, account_id)
+  if is_listed(db, account_id) { fail students.already_listed() }
   contact = contact_of(db, account_id)
-  alike = look_alike_ids(db, contact)
-  if is_listed(db, contact, alike) { fail students.already_listed() }
-  if not alike.all(id => shown.has(id)) {
+  if not look_alike_ids(db, contact).all(id => shown.has(id)) {
     fail calls.invalid(
       "Someone who looks like them has just appeared on the list. Please check, and try again."
     )
@@ -112,12 +110,9 @@ fn look_alike_ids(db: State, contact: Contact) -> List<Text> {
   })
 }
 
-// Whether one of these entries has that name and number, as it's saved or as the list shows it.
-fn is_listed(db: State, contact: Contact, ids: [Text]) -> Bool {
-  identity = contact.identity()
-  ids.filter_map(id => db.students.get(id)).any(student => {
-    student.contact.identity() == identity or db.how_to_reach(student).identity() == identity
-  })
+// Whether an entry has this newcomer's name and number.
+fn is_listed(db: State, account_id: Str) -> Bool {
+  not db.twins_of(Student { contact: contact_of(db, account_id), account_id }).is_empty()
 }
 
 // The entry goes back to what staff noted for it, and to its call unless the account deleted that.

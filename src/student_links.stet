@@ -29,7 +29,7 @@ Link is backend.Change {
     }
 
     db.names.put(member.id, student.contact.name)
-    db.students.put(@student_id, Student { ..student, account_id: member.id })
+    students.give_account(edit db, @student_id, student, member.id)
 
     // Noting the link would put them back in the queue, once its pause was over.
     if db.attempts.get(@student_id)?.outcome is some(:declined | :wrong_number) { return }

@@ -102,8 +102,20 @@ export mutation add(_: Staff, edit db: State, edit tx: Tx, lines: Text) -> Added
       db.students.row(id)?.account_id == (old db).students.row(id)?.account_id
     }
 
-    if id_with_contact(db, contact) is none {
-      db.students.insert(tx.new_id(), Student { contact })
+    // Nobody else goes by a name and number that it has added.
+    invariant every id: Text {
+      if db.students.row(id) is some(added) and (old db).students.row(id) != added {
+        added.account_id is none and every other: Text {
+          if db.students.row(other) is some(listed) and db.goes_by(listed, added.contact) {
+            other == id
+          }
+        }
+      }
+    }
+
+    student = Student { contact }
+    if db.twins_of(student).is_empty() {
+      db.students.insert(tx.new_id(), student)
       counts.added += 1
     } else {
       counts.already_listed += 1
@@ -113,17 +125,20 @@ export mutation add(_: Staff, edit db: State, edit tx: Tx, lines: Text) -> Added
   counts
 }
 
-// Refuses to give the entry `id` a name and a number that another has.
-fn check_not_listed(db: State, id: Str, contact: Contact) {
-  if id_with_contact(db, contact) is some(holder) and holder != id { fail already_listed() }
+// Gives the entry `id` an account, and so also that account's number.
+pub fn give_account(edit db: State, id: Str, student: Student, account_id: Text) {
+  matched = Student { ..student, account_id }
+  if db.has_new_twin(db, id, matched) {
+    fail calls.invalid(
+      "Another entry has that name and this person's number. They'd be listed twice."
+    )
+  }
+
+  db.students.put(id, matched)
 }
 
 pub fn already_listed() -> calls.CallError {
   calls.invalid("Someone with that name and number is already on the list.")
-}
-
-fn id_with_contact(db: State, contact: Contact) -> Text? {
-  db.students.find(it => it.identity, contact.identity())?.0
 }
 
 export mutation correct(
@@ -136,8 +151,12 @@ export mutation correct(
   student = find(db, id)
   if not access.is_director(tx.role) { check_not_replied(db, student) }
   contact = change.over(student.contact)
-  check_not_listed(db, id, contact)
-  db.students.put(id, Student { ..student, contact })
+  corrected = Student { ..student, contact }
+
+  // Even twins from an earlier release can't both have a number as their own.
+  holder = db.students.find(it => it.identity, contact.identity())?.0 else id
+  if holder != id or db.has_new_twin(db, id, corrected) { fail already_listed() }
+  db.students.put(id, corrected)
   is_new_number = phones.digits(contact.phone) != phones.digits(student.contact.phone)
   if is_new_number and db.attempts.get(id)?.outcome == :wrong_number { db.attempts.remove(id) }
   contact

@@ -305,6 +305,7 @@
   "text: A change wasn't kept, because its item has been closed, replaced or removed.": "Uma alteração não foi mantida, porque o item foi fechado, substituído ou removido.",
   "text: A password has to be 1 to 4,096 bytes.": "A senha precisa ter de 1 a 4.096 bytes.",
   "text: A service that this site needs isn't available. Please try again.": "Um serviço de que este site precisa está fora do ar. Tente de novo.",
+  "text: Another entry has that name and this person's number. They'd be listed twice.": "Outro registro da lista já tem esse nome e o telefone desta pessoa. Ela ficaria na lista duas vezes.",
   "text: Another student's link was sent to that address.": "O link de outro aluno foi enviado para esse e-mail.",
   "text: Cancel": "Cancelar",
   "text: Choose one of the options.": "Escolha uma das opções.",
