@@ -8,6 +8,7 @@ import server/scenarios { TestClient, anonymous }
 import ../share/survey { Answers }
 import ./account { joined, signed_in }
 import ./call_queue { noting }
+import ./fare_school { fare_school }
 import ./main { play }
 import ./my_reply { delete_reply, open_survey, reply, replying, saved_answers }
 import ./newcomers { first_newcomer }
@@ -97,6 +98,27 @@ test "of two newcomers who are matched to one entry at once, one counts" (_order
     }
 
     expect staff[0].send(Server.newcomers.count()) == 1
+  })
+}
+
+test "a student who is pasted as they're matched is listed once" (_order: sim.Seed) {
+  play(() => {
+    school = fare_school()
+    entry = add_student(school.vera, "Gil Souza")
+    _ = school.arrive("gil", "Gil", "(81) 99876-5432")
+    matching = Server.newcomers.match_to(first_newcomer(school.vera), entry)
+    (matched, pasted) = simulate(only: [], () => {
+      tasks.all(
+        () => school.vera.post_call(matching),
+        () => school.director.send(Server.students.add("Gil Souza, 99876-5432")),
+      )
+    })
+
+    if matched.status() == 200 {
+      expect pasted.added == 0 and school.best() == (1, 50)
+    } else {
+      expect matched.contains("listed twice") and pasted.added == 1 and school.best() == (0, 0)
+    }
   })
 }
 

@@ -3,10 +3,11 @@ import calls { Edit }
 import test_tabs { css }
 import server/scenarios { TestClient }
 import ./call_queue { is_queue_empty, note }
-import ./fare_school { fare_school }
+import ./fare_school { FareSchool, fare_school }
 import ./main { play }
 import ./my_reply { delete_reply }
 import ./newcomers { first_newcomer }
+import ./people { id_of }
 import ./phone_replies { take_call }
 import ./students { Added, Contact, add_student }
 
@@ -93,5 +94,127 @@ test "a newcomer isn't added with the name of an entry and the number of its acc
     adding = Server.newcomers.add_to_list(first_newcomer(school.vera), [ivo])
     expect school.vera.send(adding) fails e and e.message == already_listed
     expect school.vera.send(Server.newcomers.list()).newcomers[0].is_listed
+  })
+}
+
+// ## A plain model
+
+// `person` is the same for two ways of writing a name, and `line` for two ways of writing a number.
+table Name | text: Str | person: Int {
+  gil      | "Gil Sá"  | 1
+  shouted  | "GIL  SA" | 1
+  rui      | "Rui Sá"  | 2
+}
+
+table Number | text: Str         | line: Int {
+  blank      | ""                | 0
+  mobile     | "(81) 99876-5432" | 1
+  short      | "9876-5432"       | 1
+  home       | "3222-1000"       | 2
+}
+
+// Everyone who joins is called Gil Sá.
+table Joiner | number: Number {
+  first      | :mobile
+  second     | :short
+  third      | :home
+  silent     | :blank
+}
+
+data Entry { name: Name, number: Number, account: Joiner? = none }
+
+fn Entry.lines(self) -> List<Int> {
+  if @account is some(it) and it.number is not :blank {
+    [@number.line, it.number.line]
+  } else {
+    [@number.line]
+  }
+}
+
+fn has_twins(list: [Entry]) -> Bool {
+  for at, a in list {
+    for b in list[..at] {
+      if a.name.person == b.name.person and a.lines().any(it => b.lines().has(it)) { return true }
+    }
+  }
+
+  false
+}
+
+// A place on the list, which wraps around.
+type Place = Int where 0 <= it <= 3
+
+type Step =
+  | paste(Name, Number)
+  | correct(Place, Name, Number)
+  | match_to(Joiner, Place)
+  | add(Joiner)
+  | undo_match(Place)
+
+type Steps = List<Step> where it.size <= 16
+
+// The list as a step would leave it. It's none if the screens wouldn't offer that step.
+fn after(list: [Entry], step: Step) -> List<Entry>? {
+  if step is :match_to(joiner, _) | :add(joiner) and list.any(it => it.account == joiner) {
+    return none
+  }
+
+  var next: List<Entry> = copy list
+  match step {
+    :paste(name, number) => next.push(Entry { name, number })
+    :add(joiner) => next.push(Entry { name: :gil, number: joiner.number, account: joiner })
+    :correct(at, name, number) => next[at % list.size] = Entry {
+      ..list[at % list.size],
+      name,
+      number,
+    }
+    :match_to(joiner, at) => {
+      if list[at % list.size].account is not none { return none }
+      next[at % list.size].account = joiner
+    }
+    :undo_match(at) => {
+      if list[at % list.size].account is none { return none }
+      next[at % list.size].account = none
+    }
+  }
+
+  next
+}
+
+// Returns whether the server took the step.
+fn take_step(school: FareSchool, step: Step) -> Bool {
+  director = school.director
+  ids = director.send(Server.students.list()).map(it => it.id)
+  {
+    match step {
+      :paste(name, number) =>
+        return director.send(Server.students.add("{name.text}, {number.text}")).added == 1
+      :add(joiner) => director.send(Server.newcomers.add_to_list(id_of(director, joiner.name), ids))
+      :correct(at, name, number) => correct(director, ids[at % ids.size], name.text, number.text)
+      :match_to(joiner, at) =>
+        director.send(Server.newcomers.match_to(id_of(director, joiner.name), ids[at % ids.size]))
+      :undo_match(at) => school.undo_match(ids[at % ids.size])
+    }
+  } catch e {
+    expect e.message == already_listed or e.message.contains("listed twice")
+    return false
+  }
+
+  true
+}
+
+test "a step is refused exactly if it would make twins" (steps: Steps) {
+  set_time_limit(2m)
+  play(() => {
+    school = fare_school()
+    for joiner in Joiner.all { _ = school.arrive(joiner.name, "Gil Sá", joiner.number.text) }
+    var list = List<Entry>()
+    for step in [Step.paste(:gil, :blank), :paste(:gil, :home)] + steps {
+      next = after(list, step) else continue
+      expect take_step(school, step) == not has_twins(next)
+      if not has_twins(next) { list = next }
+    }
+
+    expect school.vera.send(Server.students.list()).size == list.size
   })
 }

@@ -7,7 +7,7 @@ PASSWORD = "a-long-password"
 class Client:
     cookie = ""
 
-    def send(self, path, **arguments):
+    def send(self, path, status=200, **arguments):
         connection = http.client.HTTPConnection("127.0.0.1", int(os.environ["PORT"]), timeout=60)
         connection.request("POST", f"/_calls/{path}", json.dumps(arguments), {
             "Content-Type": "application/json",
@@ -17,7 +17,7 @@ class Client:
         })
         response = connection.getresponse()
         body = response.read()
-        assert response.status == 200, (path, response.status, body)
+        assert response.status == status, (path, response.status, body)
         self.cookie = response.getheader("Set-Cookie", self.cookie).split(";")[0]
         return body
 
