@@ -4,6 +4,7 @@ import server/scenarios
 import ./fare_school { FareSchool, fare_school }
 import ./main { play }
 import ./phone_replies { take_call }
+import ./student_links { mail_link }
 import ./students { add_student }
 import ./newcomers
 
@@ -47,5 +48,73 @@ test "a search that offers only some says that there are more" with scenarios, t
     desk = school.vera.open_tab("/newcomers")
     expect offers(desk, "Maria").size == 20
     expect desk.is_visible(there_are_more) == (count > 20)
+  })
+}
+
+// ## Any search
+
+// `plain` is the line with no capitals or accents, written out by hand.
+table Listed | line: Str                            | plain: Str {
+  maria      | "Maria da Conceição Souza 3222-1002" | "maria da conceicao souza 3222-1002"
+  joao       | "JOÃO SOUZA (81) 99876-1002"         | "joao souza (81) 99876-1002"
+  linked     | "Conceição Lima"                     | "conceicao lima"
+  short      | "Maria Lima"                         | "maria lima"
+}
+
+table Word | typed: Str  | plain: Str {
+  maria    | "Maria"     | "maria"
+  lima     | "LIMA"      | "lima"
+  accented | "CONCEIÇÃO" | "conceicao"
+  bare     | "joao"      | "joao"
+  stray    | "sóuz"      | "souz"
+  middle   | "ceica"     | "ceica"
+  number   | "1002"      | "1002"
+  area     | "(81)"      | "(81)"
+}
+
+table Gap  | text: Str {
+  space    | " "
+  wide     | "   "
+  no_break | "\u{a0}"
+}
+
+type Words = List<Word> where 1 <= it.size <= 3
+type Searches = List<(Words, Gap)> where it.size <= 10
+
+// Returns the labels of the entries that can be matched, each with its plain form.
+fn fill_list(school: FareSchool) -> List<(Text, Text)> {
+  add_namesakes(school, 22, "Maria", "Lima")
+  namesakes = school.vera.send(Server.students.list()).map(it => Text(it.contact.name))
+  ids = Listed.all.map(it => add_student(school.vera, it.line))
+  _ = mail_link(school.vera, ids[Int(Listed.linked)], "ceica")
+  _ = school.arrive("taken", "Maria", "")
+  school.match_newcomer(add_student(school.vera, "Maria João Souza Lima", "3333-1002"))
+  _ = school.arrive("new", "Mariazinha", "")
+  namesakes.map(it => (copy it, it.lower_ascii()))
+    + Listed.all.map(it => (Text(it.line), Text(it.plain)))
+}
+
+test "a search offers every free entry that has all its words, or says that there are more" (
+  searches: Searches,
+) with scenarios, test_tabs {
+  set_time_limit(2m)
+  play(() => {
+    school = fare_school()
+    (entries, desk) = (fill_list(school), school.vera.open_tab("/newcomers"))
+    for (words, gap) in searches {
+      right = entries.filter(it => words.all(word => it.1.contains(word.plain))).map(it => it.0)
+      offered = offers(desk, words.map(it => it.typed).join(gap.text))
+      expect offered.all(it => right.has(it)) and Set.of(offered).size == min(20, right.size)
+      expect desk.is_visible(there_are_more) == (offered.size < right.size)
+    }
+  })
+}
+
+// Otherwise a short name with no number could be buried for good, under longer ones.
+test "every free entry is offered for its own name and number" with scenarios, test_tabs {
+  play(() => {
+    school = fare_school()
+    (entries, desk) = (fill_list(school), school.vera.open_tab("/newcomers"))
+    for (label, _) in entries { expect offers(desk, label).has(label) }
   })
 }
