@@ -54,6 +54,7 @@
 - A pasted line has a name and at most one more column, which has to be a phone number. Commas, semicolons and tabs all separate columns, and empty ones at either end are ignored. Any other line is refused by its number, even a heading. With no separator, the number starts at the first digit, "+" or "(", and a name never has those.
 - A match changes nothing else on an entry. One that has no phone number shows its account's, for as long as they're matched.
 - A newcomer's look-alikes are the entries with the same first and last name, or the same last eight digits of the number that the list shows. One whose account is in use is marked so, and can't be matched. "Add to the list" names them all and asks first, and is refused if another has appeared since. The same name with the same number is refused with no question.
+- The search on Newcomers finds each entry that can be matched and whose name and number have all the typed words, in any order, ignoring case and accents. Part of a word counts. It offers at most 20, with the shortest names first, and says if there are more.
 - A newcomer whose account is disabled can't be matched. Disabling an account that's already matched leaves its reply counted.
 - Staff can mail a student a link, which opens an account that's already matched to their entry. The student then sees what was recorded for them, and saving it makes it their own. A new link, or a match to a newcomer, ends an unused one, unless the director has disabled its account or put it on the staff.
 - A link is refused if its address has an account, or an invitation to join the staff, so a volunteer can learn that by trying. There's no limit on tries. If the director has invited that address as a student, the link takes the invitation over, and the account gets the entry's name.

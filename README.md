@@ -94,7 +94,7 @@ Open http://127.0.0.1:8081, and sign in with those as the director. The first sc
 ## Finding your way
 src/ is the server. Start at state.stet, which has the data and its rules, and then access.stet, prices.stet, best_choice.stet and planner.stet. site/src/ is the page, which starts at app.stet, and share/ has what both use. Each file of the page keeps its words in a `Say` table. After changing one, run `stet build`, and translate site/tmp/pt-BR.missing.json into site/catalogs/pt-BR.json.
 
-The page uses Stet's look, data tables, dialogs, toasts, menus, combobox and icons. It leaves the tabs widget, since each section has an address of its own, and MultiSelect, since a student should see every obstacle without typing. The obstacles and the plan's changes are short lists, and not data tables. Stet has no chart part, so the windows and the bars are CSS.
+The page uses Stet's look, data tables, dialogs, toasts, menus, combobox and icons. It leaves the tabs widget, since each section has an address of its own; MultiSelect, since a student should see every obstacle without typing; and SearchableSelect, since its list has no place to say that there are more. The obstacles and the plan's changes are short lists, and not data tables. Stet has no chart part, so the windows and the bars are CSS.
 
 ## Putting it online
 Stet's pages are experimental, and `stet doc KNOWN.pages` lists their known bugs.

@@ -54,6 +54,7 @@ main.survey { max-width: 36rem; margin-inline: auto; padding-inline: 1rem }
 }
 
 .newcomer input { width: 100% }
+.newcomer .more { max-width: 16rem; margin: 0; padding: 0.25rem 0.5rem; font-size: 0.875rem }
 .newcomer .likely { padding-inline: 1rem; border-radius: var(--radius); background: var(--muted) }
 
 .script {

@@ -51,6 +51,23 @@ test "a search that offers only some says that there are more" with scenarios, t
   })
 }
 
+test "nobody is matched until an option is chosen" with scenarios, test_tabs {
+  play(() => {
+    school = fare_school()
+    (_, lima) = (add_student(school.vera, "Gil Sá"), add_student(school.vera, "Gil Sá Lima"))
+    _ = school.arrive("gil", "Gilberto", "")
+    desk = school.vera.open_tab("/newcomers")
+    desk.type("Search the list", each("Gil Sá", "Gil Sá "))
+    desk.press("enter")
+    expect desk.is_visible("Choose one of the options.")
+    expect school.vera.send(Server.newcomers.count()) == 1
+
+    desk.type("Search the list", "gil")
+    for key in ["arrowdown", "arrowdown", "enter", "enter"] { desk.press(key) }
+    expect school.vera.send(Server.students.one(lima)).status is :replied_online
+  })
+}
+
 // ## Any search
 
 // `plain` is the line with no capitals or accents, written out by hand.

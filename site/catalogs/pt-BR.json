@@ -103,6 +103,7 @@
   "site/src/newcomers_screen.Say.add_detail: The list already has: {students}. A family may share a phone, but if this is the same person, they'd be counted twice.": "A lista já tem: {students}. Uma família pode usar o mesmo telefone, mas, se for a mesma pessoa, ela seria contada duas vezes.",
   "site/src/newcomers_screen.Say.add_one: Add {name} to the list": "Incluir {name} na lista",
   "site/src/newcomers_screen.Say.add_question: Add {name} as someone else?": "Incluir {name} como outra pessoa?",
+  "site/src/newcomers_screen.Say.choose: Choose one of the options.": "Escolha uma das opções.",
   "site/src/newcomers_screen.Say.disable: Disable": "Desativar",
   "site/src/newcomers_screen.Say.disable_detail: Their reply won't count. You can enable the account again under Accounts.": "A resposta dessa pessoa não vai contar. Você pode reativar a conta em Contas.",
   "site/src/newcomers_screen.Say.disable_question: Disable the account of {name}?": "Desativar a conta de {name}?",
@@ -112,6 +113,7 @@
   "site/src/newcomers_screen.Say.likely: They may be on the list as:": "Pode estar na lista como:",
   "site/src/newcomers_screen.Say.match_chosen: Match": "Vincular",
   "site/src/newcomers_screen.Say.match_one: {newcomer} is {student}": "{newcomer} é {student}",
+  "site/src/newcomers_screen.Say.more: There are more. Type more of the name, or the number.": "Há mais resultados. Digite mais do nome, ou o telefone.",
   "site/src/newcomers_screen.Say.nobody: Nobody is waiting to be matched.": "Ninguém está esperando para ser vinculado.",
   "site/src/newcomers_screen.Say.same_person: Same person": "É a mesma pessoa",
   "site/src/newcomers_screen.Say.search: Search the list": "Buscar na lista",

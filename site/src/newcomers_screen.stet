@@ -1,6 +1,8 @@
 // Where staff match the people who have replied online to the school's list.
+import calls
 import messages
 import text_search
+import unicode
 import widgets/combobox
 import widgets/dialog
 import ../../src/account
@@ -19,6 +21,8 @@ table Say                                  | text: Literal? {
   match_one(newcomer: Text, student: Text) | `{newcomer} is {student}`
   has_account                              | `Already has an account`
   search                                   | `Search the list`
+  more                                     | `There are more. Type more of the name, or the number.`
+  choose                                   | `Choose one of the options.`
   match_chosen                             | `Match`
   add                                      | `Add to the list`
   add_one(name: Text)                      | `Add {name} to the list`
@@ -38,6 +42,10 @@ view NewcomersScreen() at "/newcomers" in Shell {
   live me = await Server.account.me()
   live matching = await Server.newcomers.list()
 
+  // More typing can narrow a search to a long name, but not to a short one, so those come first.
+  live unmatched =
+    @matching.unmatched.sorted_by(it => (it.contact.name.size, it.contact.phone.size))
+
   <title>{say(:title)}</title>
   <main class="flow narrow">
     <hgroup><h1>{say(:title)}</h1><p>{say(:introduction)}</p></hgroup>
@@ -49,7 +57,7 @@ view NewcomersScreen() at "/newcomers" in Shell {
           <p><PhoneLink phone={newcomer.contact.phone}/></p>
         </hgroup>
         if not newcomer.likely.is_empty() { <LikelyMatches newcomer={newcomer}/> }
-        <SearchForm account_id={newcomer.account_id} unmatched={@matching.unmatched}/>
+        <SearchForm account_id={newcomer.account_id} unmatched={@unmatched}/>
         <div class="row">
           <button
             aria-label={say(:add_one(newcomer.contact.name))}
@@ -88,33 +96,55 @@ view LikelyMatches(newcomer: Newcomer) {
 
 const max_options = 20
 
-// Every newcomer has a search of their own, so this stops as soon as it has enough.
+// Every newcomer has a search of their own, so this stops as soon as it has one too many.
 fn first_matches(unmatched: [Unmatched], typed: Str) -> List<combobox.Option> {
+  words = unicode.words(typed).map(word => text_search.fold(word))
   var found = List<combobox.Option>()
   for entry in unmatched {
     label: Text = "{entry.contact.name} {entry.contact.phone}"
-    if text_search.contains(label, typed) { found.push(combobox.Option { value: entry.id, label }) }
-    if found.size == max_options { break }
+    folded = text_search.fold(label)
+    if words.all(word => folded.contains(word)) {
+      found.push(combobox.Option { value: entry.id, label })
+    }
+
+    if found.size > max_options { break }
   }
 
   found
 }
 
+// SearchableSelect has no place in its list to say that there are more, and the list would cover
+// anything beside the field.
 view SearchForm(account_id: Str, unmatched: [Unmatched]) {
   var typed = ""
+  var picked: Text? = none
   live found = first_matches(unmatched, @typed)
 
-  // allow(unchecked-edit): The field starts blank, and a match only replaces an unused link.
-  <form class="row" on.submit={await Server.newcomers.match_to(account_id, form)}>
+  fn match_chosen() {
+    chosen = @found.first_where(it => it.value == @picked or it.label == @typed.trim())
+      else fail calls.invalid(say(:choose), field: "search")
+
+    // allow(unchecked-edit): The field starts blank, and a match only replaces an unused link.
+    await Server.newcomers.match_to(account_id, chosen.value)
+  }
+
+  <form class="row" on.submit={await match_chosen()}>
     <div>
-      <combobox.SearchableSelect
-        name="student_id"
+      <combobox.Combobox
+        name="search"
         aria-label={say(:search)}
         placeholder={say(:search)}
-        options={@found}
-        on.search={@typed = value}
+        text={@typed}
+        options={@found[..min(@found.size, max_options)]}
+        on.input={(@typed, @picked) = (value, none)}
+        on.pick={(@typed, @picked) = (value.label, value.value)}
         required
-      />
+      >
+        view heading(_, at) {
+          if at == 0 and @found.size > max_options { <p class="muted more">{say(:more)}</p> }
+        }
+        view row(option) { {option.label} }
+      </combobox.Combobox>
     </div>
     <button>{say(:match_chosen)}</button>
   </form>
