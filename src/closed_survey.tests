@@ -2,11 +2,13 @@
 import test_tabs { css }
 import server/scenarios { becomes_true }
 import ../share/survey { Answers }
-import ./account { joined }
+import ./account { joined, signed_in }
 import ./fare_school { fare_school }
 import ./main { play }
-import ./my_reply { reply }
+import ./my_reply { open_survey, reply, saved_answers }
+import ./people { volunteer }
 import ./phone_replies { recorded_answers, take_call }
+import ./student_links { linked }
 import ./students { add_student }
 import ./obstacles
 
@@ -61,5 +63,51 @@ test "a volunteer reads, corrects and erases a call after the last obstacle is o
     desk.visit("/students/{caio}")
     expect desk.has_text(css("main"), not_open)
     expect take_call(school.vera, caio, [], "saúde") fails e and e.message == not_open
+  })
+}
+
+type Holder = newcomer | matched_student | student_who_was_called | volunteer
+
+test "whatever a reply says, and whatever is on the survey, its holder can change and delete it"
+    with test_tabs {
+  set_time_limit(2m)
+  play(() => {
+    ((fare, care), director, vera) = (open_survey(), signed_in("director"), volunteer("vera"))
+    (holder, entry) = (each(Holder.all), add_student(vera, "Ana"))
+    (has_tick, words) = (each(false, true), each("", "saúde"))
+    ticked: List<Text> = if has_tick { [copy fare] } else { [] }
+    client = match holder {
+      :newcomer => joined("ana")
+      :matched_student | :student_who_was_called => linked(vera, entry, "ana")
+      :volunteer => copy vera
+    }
+
+    if holder is :newcomer | :matched_student {
+      reply(client, ticked, words)
+    } else {
+      take_call(vera, entry, ticked, words)
+    }
+
+    is_closed = each(false, true)
+    director.send(Server.obstacles.set_asked(fare, false))
+    director.send(Server.obstacles.set_asked(care, not is_closed))
+    tab = client.open_tab(if holder is :volunteer { "/students/{entry}" } else { "/reply" })
+    expect not tab.has_text(css("main"), not_open) and tab.value(words_field) == words
+
+    // Taking out the last tick takes its obstacle off the form too.
+    if has_tick { tab.click("Fare") }
+    tab.type(words_field, "trabalho")
+    tab.click(css("form button.primary"))
+    saved = if holder is :volunteer { recorded_answers(vera, entry) } else { saved_answers(client) }
+    expect saved == Answers { other: "trabalho" }
+
+    tab.type(words_field, "not saved")
+    tab.click(css("form button.end"))
+    tab.click(if holder is :volunteer { "Erase" } else { "Delete" })
+    expect recorded_answers(vera, entry) is none and saved_answers(client) is none
+    expect tab.has_text(css("main"), not_open) == is_closed
+    tab.click("Your menu")
+    tab.click("Your account")
+    expect tab.address() == "/account"
   })
 }

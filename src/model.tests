@@ -49,7 +49,8 @@ type Step =
   | undo_match(Person)
   | remove_and_add(Person)
   | price(Barrier, Costs)
-  | toggle_rain
+  | toggle(Barrier)
+  | take_all_off
   | budget(Price)
   | crash
 
@@ -57,7 +58,7 @@ type Steps = List<Step> where it.size <= 20
 
 // ## The model
 
-data Said { ticked: List<Barrier>, other: Text, was_asked_rain: Bool }
+data Said { ticked: List<Barrier>, other: Text, was_asked: List<Barrier> }
 
 data Entry {
   call: Said? = none,
@@ -75,7 +76,7 @@ data Model {
     Costs { fixed: 1, per_group: 1, seats: 2 },
     Costs { fixed: none, per_group: none, seats: none },
   ],
-  asks_rain: Bool = true,
+  asks: [Bool; 3] = [true; 3],
   budget: Int = 0,
 }
 
@@ -97,17 +98,23 @@ fn Model.status(self, person: Person) -> Status {
 }
 
 fn Model.said(self, earlier: Said?, ticks: [Barrier], other: Str = "") -> Said {
-  was_asked_rain = @asks_rain or ticks.has(:rain) or earlier?.ticked.has(:rain) == true
-  Said { ticked: Barrier.all.filter(it => ticks.has(it)), other, was_asked_rain }
+  was_asked =
+    Barrier.all.filter(it => @is_asked(it) or ticks.has(it) or earlier?.ticked.has(it) == true)
+  Said { ticked: Barrier.all.filter(it => ticks.has(it)), other, was_asked }
 }
 
-fn Model.save(edit self, person: Person, ticks: [Barrier], other: Str = "") {
+fn Model.may_answer(self, earlier: Said?) -> Bool { earlier is not none or @asks.has(true) }
+
+fn Model.save(edit self, person: Person, ticks: [Barrier], other: Str = "") -> Bool {
+  if not @may_answer(@shown_to(person)) { return false }
   @own[Int(person)] = @said(@shown_to(person), ticks, other)
   if @entry_of(person) is some(at) { @entries[at].is_deleted = false }
+  true
 }
 
 fn Model.record(edit self, entry: Person, ticks: [Barrier], other: Str = "") -> Bool {
   if @own_for(entry) is not none or @entries[Int(entry)].is_deleted { return false }
+  if not @may_answer(@entries[Int(entry)].call) { return false }
   @entries[Int(entry)].call = @said(@entries[Int(entry)].call, ticks, other)
   true
 }
@@ -115,8 +122,8 @@ fn Model.record(edit self, entry: Person, ticks: [Barrier], other: Str = "") -> 
 // Returns whether the step is allowed.
 fn Model.take_step(edit self, step: Step) -> Bool {
   match step {
-    :reply(person, ticks) => @save(person, ticks)
-    :write_in(person) => @save(person, [], "My health")
+    :reply(person, ticks) => return @save(person, ticks)
+    :write_in(person) => return @save(person, [], "My health")
     :delete(person) => {
       @own[Int(person)] = none
       if @entry_of(person) is some(at) {
@@ -166,7 +173,8 @@ fn Model.take_step(edit self, step: Step) -> Bool {
     }
     :remove_and_add(entry) => @entries[Int(entry)] = Entry {}
     :price(barrier, costs) => @costs[Int(barrier)] = costs
-    :toggle_rain => @asks_rain = not @asks_rain
+    :toggle(barrier) => @asks[Int(barrier)] = not @asks[Int(barrier)]
+    :take_all_off => @asks = [false; 3]
     :budget(amount) => @budget = amount
     :crash => {}
   }
@@ -201,7 +209,7 @@ fn Model.cost(self, removed: [Barrier], barrier: Barrier) -> Int {
 
 fn Model.total(self, removed: [Barrier]) -> Int { removed.sum(it => @cost(removed, it)) }
 
-fn Model.is_asked(self, barrier: Barrier) -> Bool { barrier is not :rain or @asks_rain }
+fn Model.is_asked(self, barrier: Barrier) -> Bool { @asks[Int(barrier)] }
 
 // Fewer changes come first, and then those that do without the later ones.
 const choices: List<List<Barrier>> = [
@@ -298,9 +306,12 @@ fn School.take_step(edit self, step: Step) {
       @entry_ids[Int(entry)] = add_student(@vera, entry.name, "3222-1000")
     }
     :price(barrier, costs) => reprice(@director, details_of(barrier, costs))
-    :toggle_rain => {
-      rain = copy @director.send(Server.obstacles.list())[Int(Barrier.rain)]
-      @director.send(Server.obstacles.set_asked(rain.id, not rain.is_asked))
+    :toggle(barrier) => {
+      listed = copy @director.send(Server.obstacles.list())[Int(barrier)]
+      @director.send(Server.obstacles.set_asked(listed.id, not listed.is_asked))
+    }
+    :take_all_off => for id in @obstacle_ids {
+      @director.send(Server.obstacles.set_asked(id, false))
     }
     :budget(amount) => set_budget_to(@director, reais(amount))
     :crash => {
@@ -348,7 +359,9 @@ fn School.expect_to_match(self, model: Model) {
       .sorted_by(((_, gain, rise, _)) => (-gain, rise))
 
   expect report.replied == counted.size and report.best.freed == model.freed_by(best).size
-  expect report.not_asked_all == counted.count(it => model.asks_rain and not it.was_asked_rain)
+  expect report.not_asked_all == counted.count(
+    said => Barrier.all.any(it => model.is_asked(it) and not said.was_asked.has(it))
+  )
   expect report.unpriced
     == Barrier.all
       .filter(it => not model.is_priced(it) and model.is_asked(it))

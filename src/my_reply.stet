@@ -10,6 +10,8 @@ import ./state { State }
 pub data MyReply { sheet: Sheet, saved_at: Moment?, is_from_call: Bool, is_matched: Bool }
 
 export query get(user: User, db: State) -> MyReply {
+  claim succeeds and result.sheet.answers == access.my_reply(db, user)?.answers
+
   reply = access.my_reply(db, user)
   MyReply {
     sheet: Sheet(db, reply),
@@ -26,6 +28,7 @@ export mutation save(
   seen: Seen<List<Question>>,
   change: Edit<Answers?>,
 ) -> Answers? {
+  claim succeeds == questions.may_be_saved(old db, access.my_reply(old db, user), seen, change)
   claim if succeeds {
     access.entered_by(db, tx.user_id) is some(saved)
       and questions.holds_what_was_sent(saved, access.my_reply(old db, user), change)
@@ -38,6 +41,9 @@ export mutation save(
 }
 
 export mutation delete(user: User, edit db: State, edit tx: Tx, seen: Seen<Answers?>) {
+  // Whatever is on the survey, a student can delete the reply that they're shown.
+  claim succeeds == (seen.value == access.my_reply(old db, user)?.answers)
+  claim if succeeds and user.id == tx.user_id { access.my_reply(db, user) is none }
   claim if succeeds and db.entry_of(tx.user_id) is some(id) { db.deletions.row(id) is not none }
 
   seen.check_unchanged(access.my_reply(db, user)?.answers)

@@ -35,6 +35,22 @@ pub spec fn holds_what_was_sent(reply: Reply, earlier: Reply?, change: Edit<Answ
     and other == unicode.trim(sent?.other else "")
 }
 
+// A form that's up to date can always change a reply, and can start one while the survey has an
+// obstacle.
+pub spec fn may_be_saved(
+  db: State,
+  earlier: Reply?,
+  seen: Seen<List<Question>>,
+  change: Edit<Answers?>,
+) -> Bool {
+  seen.value == Sheet(db, earlier).questions
+    and change.over(earlier?.answers) returns sent
+    and (if sent is some(answers) {
+      every id in answers.ticked { db.obstacles.row(id) is not none }
+    })
+    and (earlier is not none or any (_, obstacle) in db.obstacles.entries() { obstacle.is_asked })
+}
+
 // Makes the reply that follows `earlier`. It's refused if the questions or the answers have changed
 // since the form showed them.
 pub fn next_reply(
@@ -44,6 +60,8 @@ pub fn next_reply(
   seen: Seen<List<Question>>,
   change: Edit<Answers?>,
 ) -> Reply {
+  claim succeeds == may_be_saved(db, earlier, seen, change)
+
   // No tick is lost, added or doubled.
   claim if succeeds { holds_what_was_sent(result, earlier, change) }
 
