@@ -14,6 +14,7 @@
 ### Replies
 - Anyone can create an account and reply, but the reply counts only once staff have matched it to the school's list.
 - Nobody but the student can change or delete a reply that they entered.
+- A student who is signed in can always see and delete their reply, whatever is on the survey.
 - Once a student has replied themselves, nobody can record a call's answers for them, and only the director can change their entry on the list.
 - Only the director can use Clear, and it never clears words that the director wasn't shown.
 - Clearing changes no tick, and nothing in anyone else's reply.
@@ -44,6 +45,7 @@
 - Clearing is refused if the words have changed since the screen showed them, the reply is gone, or the student has since replied themselves, and the screen then catches up. A change to the ticks alone doesn't stop it.
 - If two plans tie on students and on cost, the one with fewer changes wins, and then the one that does without the obstacle that was added last.
 - An obstacle is never deleted. The director can take it off the survey and put it back. While it's off, no plan removes it, so those who ticked it don't count as able to return.
+- While every obstacle is off the survey, nobody can start a reply. One that exists can still be read, changed and deleted by whoever could before.
 - An obstacle has a fixed cost, a cost per group of students, and a group size from 1 to 1,000. A blank size is 1, which means "per student". With both costs blank it has no cost yet, and is in no plan. Otherwise a blank cost counts as zero, and two zeros mean that it's free. A cost that an earlier release saved is a fixed cost.
 - A change's head count is the number of students who ticked its obstacle and whom the combination frees. The change costs its fixed cost, even for nobody, plus its cost per group for each group that the head count needs, rounded up. The plan and the other budgets go by those costs.
 - A head count opens the list of its students, with their phone numbers. That follows the current plan, and is empty for a change that isn't in it.

@@ -28,7 +28,7 @@ test "a student reads, changes and deletes her words after the last obstacle is 
 
     phone = ana.open_tab("/")
     expect not phone.has_text(css("main"), not_open)
-    expect phone.value(words_field) == "minha mãe está doente"
+    expect phone.value(words_field) == "minha mãe está doente" and phone.count(css("legend")) == 0
     phone.type(words_field, "saúde")
     phone.click("Save my reply")
     office = school.director.open_tab("/replies")

@@ -11,6 +11,7 @@ pub data MyReply { sheet: Sheet, saved_at: Moment?, is_from_call: Bool, is_match
 
 export query get(user: User, db: State) -> MyReply {
   claim succeeds and result.sheet.answers == access.my_reply(db, user)?.answers
+  claim if succeeds and result.sheet.answers is not none { result.sheet.is_open }
 
   reply = access.my_reply(db, user)
   MyReply {

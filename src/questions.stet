@@ -8,15 +8,21 @@ import ./state { Reply, State }
 // `is_new` says that it wasn't on the survey when this person last answered.
 pub data Question { key id: Text, name: Text, is_new: Bool }
 
-// `answers` is none until there's a reply.
-pub data Sheet { questions: List<Question>, answers: Answers? }
+// `answers` is none until there's a reply. `is_open` says that there's a reply to change, even one
+// with no questions left, or that one may be started.
+pub data Sheet { questions: List<Question>, answers: Answers?, is_open: Bool }
+
+spec fn is_open(db: State, reply: Reply?) -> Bool {
+  reply is not none or any (_, obstacle) in db.obstacles.entries() { obstacle.is_asked }
+}
 
 // An obstacle that has been taken off the survey stays on the sheets of those who ticked it, so
 // that only they can untick it.
 pub fn Sheet.new(db: State, reply: Reply?) -> Sheet {
+  claim result.is_open == is_open(db, reply)
+
   var questions = List<Question>()
-  for row in db.obstacles.all() {
-    (id, obstacle) = (row.key(), row.value())
+  for (id, obstacle) in db.obstacles.all().to_list() {
     is_ticked = reply is some(earlier) and earlier.answers.ticked.has(id)
     is_new = reply is some(earlier) and not earlier.covers(id)
     if obstacle.is_asked or is_ticked {
@@ -24,7 +30,11 @@ pub fn Sheet.new(db: State, reply: Reply?) -> Sheet {
     }
   }
 
-  Sheet { questions, answers: reply?.answers }
+  Sheet {
+    is_open: reply is not none or not questions.is_empty(),
+    questions,
+    answers: reply?.answers,
+  }
 }
 
 pub spec fn holds_what_was_sent(reply: Reply, earlier: Reply?, change: Edit<Answers?>) -> Bool {
@@ -35,8 +45,7 @@ pub spec fn holds_what_was_sent(reply: Reply, earlier: Reply?, change: Edit<Answ
     and other == unicode.trim(sent?.other else "")
 }
 
-// A form that's up to date can always change a reply, and can start one while the survey has an
-// obstacle.
+// An open sheet takes any answers from a form that's up to date.
 pub spec fn may_be_saved(
   db: State,
   earlier: Reply?,
@@ -48,7 +57,7 @@ pub spec fn may_be_saved(
     and (if sent is some(answers) {
       every id in answers.ticked { db.obstacles.row(id) is not none }
     })
-    and (earlier is not none or any (_, obstacle) in db.obstacles.entries() { obstacle.is_asked })
+    and is_open(db, earlier)
 }
 
 // Makes the reply that follows `earlier`. It's refused if the questions or the answers have changed
@@ -68,7 +77,7 @@ pub fn next_reply(
   sheet = Sheet(db, earlier)
   seen.check_unchanged(sheet.questions)
   typed = change.over(sheet.answers) else Answers {}
-  if sheet.questions.is_empty() { fail calls.invalid("The survey isn't open yet.") }
+  if not sheet.is_open { fail calls.invalid("The survey isn't open yet.") }
   if not typed.ticked.all(id => db.obstacles.has(id)) {
     fail calls.invalid("One of those obstacles isn't on the survey.")
   }

@@ -34,16 +34,18 @@ pub view AnswerFields(legend: Str, asked: [Question], edit answers: Draft<Answer
     await router.ask_before_leaving(say(:unsaved))
   }
 
-  <fieldset class="ticks">
-    <legend>{legend}</legend>
-    for question in asked {
-      <label class="tick">
-        <input type="checkbox" value={question.id} checked={edit @answers.ticked}/>
-        <span class="name">{question.name}</span>
-        if question.is_new { <span class="badge warning">{say(:new)}</span> }
-      </label>
-    }
-  </fieldset>
+  if not asked.is_empty() {
+    <fieldset class="ticks">
+      <legend>{legend}</legend>
+      for question in asked {
+        <label class="tick">
+          <input type="checkbox" value={question.id} checked={edit @answers.ticked}/>
+          <span class="name">{question.name}</span>
+          if question.is_new { <span class="badge warning">{say(:new)}</span> }
+        </label>
+      }
+    </fieldset>
+  }
   <Field
     label={say(:other)}
     hint={say(:other_hint)}

@@ -37,7 +37,7 @@ view ReplyScreen() at "/reply" in Shell {
   <main class="flow survey">
     <hgroup><h1>{say(:title)}</h1><p>{say(:introduction)}</p></hgroup>
     <ReplyStatus mine={@mine}/>
-    if @mine.sheet.questions.is_empty() { <NotOpenYet/> } else { <ReplyForm sheet={@mine.sheet}/> }
+    if @mine.sheet.is_open { <ReplyForm sheet={@mine.sheet}/> } else { <NotOpenYet/> }
   </main>
 }
 

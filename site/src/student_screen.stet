@@ -63,7 +63,7 @@ view StudentScreen(id: Text) at "/students/{id}" in Shell {
         <p class="alert success">{say(:replied_online)}</p>
       } else if @student.has_deleted {
         <p class="alert warning">{say(:has_deleted)}</p>
-      } else if @reply.sheet.questions.is_empty() {
+      } else if not @reply.sheet.is_open {
         <NotOpenYet/>
       } else {
         <CallForm student_id={id} reply={@reply} my_name={@me.name}/>
