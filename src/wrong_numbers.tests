@@ -1,0 +1,65 @@
+// Which number staff are given for a student whose listed one is wrong.
+import calls { Edit }
+import test_tabs { css }
+import server/scenarios { kill, start }
+import ./call_queue { is_queue_empty, note }
+import ./fare_school { FareSchool, fare_school }
+import ./main { play }
+import ./students { Contact, add_student }
+
+with scenarios
+
+fn expect_everywhere(school: FareSchool, entry: Str, given: Str, hidden: Str) {
+  for address in ["/replies", "/plan/{school.fare}", "/students", "/students/{entry}"] {
+    tab = school.director.open_tab(address)
+    expect tab.has_text(css("main"), given) and not tab.has_text(css("main"), hidden)
+    tab.close()
+  }
+}
+
+// Gil's listed number is marked wrong, and he then joins with another and is matched.
+fn find_gil(school: FareSchool) -> Text {
+  gil = add_student(school.vera, "Gil Souza", "3222-1000")
+  note(school.vera, gil, :wrong_number)
+  _ = school.arrive("gil", "Gil Souza", "(81) 99876-5432")
+  school.match_newcomer(gil)
+  gil
+}
+
+test "an account's number stands in for a wrong one, until the match is undone" with test_tabs {
+  play(() => {
+    school = fare_school()
+    gil = find_gil(school)
+    if each(false, true) {
+      kill()
+      start([])
+    }
+
+    expect_everywhere(school, gil, given: "(81) 99876-5432", hidden: "3222-1000")
+    school.undo_match(gil)
+    desk = school.vera.open_tab("/students/{gil}")
+    expect desk.is_visible("3222-1000") and desk.texts(css(".last-call .badge")) == ["Wrong number"]
+    expect is_queue_empty(school.vera)
+  })
+}
+
+test "a wrong number that's corrected is given again" with test_tabs {
+  play(() => {
+    school = fare_school()
+    gil = find_gil(school)
+    was = Contact { name: "Gil Souza", phone: "3222-1000" }
+    change = Edit.of(was, Contact { ..was, phone: "3222-2000" })
+    _ = school.director.send(Server.students.correct(gil, change))
+    expect_everywhere(school, gil, given: "3222-2000", hidden: "99876-5432")
+  })
+}
+
+test "a number that was never marked wrong is given, and not the account's" with test_tabs {
+  play(() => {
+    school = fare_school()
+    hugo = add_student(school.vera, "Hugo", "3222-1001")
+    _ = school.arrive("hugo", "Hugo", "(81) 99876-0001")
+    school.match_newcomer(hugo)
+    expect_everywhere(school, hugo, given: "3222-1001", hidden: "99876-0001")
+  })
+}
