@@ -21,7 +21,12 @@ import ./written_in { clearing }
 with scenarios
 
 // Each has an account and an entry on the list, which may be matched to someone else's.
-type Person = ana | bia | caio
+table Person | joined_with: Str {
+  ana        | "(81) 99876-0001"
+  bia        | "(81) 99876-0002"
+  caio       | ""
+}
+
 type Barrier = fare | care | rain
 type Ticks = List<Barrier> where it.size <= 3
 
@@ -61,6 +66,7 @@ type Steps = List<Step> where it.size <= 20
 data Said { ticked: List<Barrier>, other: Text, was_asked: List<Barrier> }
 
 data Entry {
+  number: Text = "3222-1000",
   call: Said? = none,
   account: Person? = none,
   has_link: Bool = false,
@@ -95,6 +101,15 @@ fn Model.status(self, person: Person) -> Status {
   if @own_for(person) is not none { return :replied_online }
   if entry.call is not none { return :replied_by_phone }
   if entry.is_deleted { :declined } else { entry.noted }
+}
+
+fn Model.number_to_ring(self, person: Person) -> Text {
+  Entry { number, account, noted, .. } = @entries[Int(person)]
+  if noted is :wrong_number and account is some(it) and it.joined_with != "" {
+    it.joined_with
+  } else {
+    number
+  }
 }
 
 fn Model.said(self, earlier: Said?, ticks: [Barrier], other: Str = "") -> Said {
@@ -150,8 +165,10 @@ fn Model.take_step(edit self, step: Step) -> Bool {
         :declined => :declined
       }
     }
-    :new_number(entry) => if @entries[Int(entry)].noted is :wrong_number {
-      @entries[Int(entry)].noted = :not_called
+    :new_number(entry) => {
+      edit listed = @entries[Int(entry)]
+      listed.number = if listed.number == "3222-1000" { "3222-2000" } else { "3222-1000" }
+      if listed.noted is :wrong_number { listed.noted = :not_called }
     }
     :match_to(account, entry) => {
       is_waiting = @own[Int(account)] is not none and @entry_of(account) is none
@@ -167,8 +184,8 @@ fn Model.take_step(edit self, step: Step) -> Bool {
       }
     }
     :undo_match(entry) => {
-      Entry { call, account, has_link, noted, .. } = copy @entries[Int(entry)]
-      @entries[Int(entry)] = Entry { call, noted }
+      Entry { number, call, account, has_link, noted, .. } = copy @entries[Int(entry)]
+      @entries[Int(entry)] = Entry { number, call, noted }
       return account is not none or has_link
     }
     :remove_and_add(entry) => @entries[Int(entry)] = Entry {}
@@ -255,7 +272,8 @@ fn details_of(barrier: Barrier, costs: Costs) -> Details {
 }
 
 fn open_school(model: Model) -> School {
-  (director, students) = (signed_in("director"), Person.all.map(it => joined(it.name)))
+  (director, students) =
+    (signed_in("director"), Person.all.map(it => joined(it.name, it.joined_with)))
   School {
     vera: volunteer("vera"),
     account_ids: Person.all.map(person => people.id_of(director, person.name)),
@@ -286,7 +304,7 @@ fn School.take_step(edit self, step: Step) {
     :note(entry, miss) => note(@vera, @entry_ids[Int(entry)], miss)
     :new_number(entry) => {
       listed = @director.send(Server.students.one(@entry_ids[Int(entry)]))
-      phone = if listed.phone == "3222-1000" { "3222-2000" } else { "3222-1000" }
+      phone = if listed.contact.phone == "3222-1000" { "3222-2000" } else { "3222-1000" }
       change = Edit.of(listed.contact, Contact { name: entry.name, phone })
       _ = @director.send(Server.students.correct(listed.id, change))
     }
@@ -385,6 +403,29 @@ fn School.expect_to_match(self, model: Model) {
     == model.freed_by(best).map(it => Text(it.name))
 }
 
+// Every screen that gives a student's number gives the same one, and the saved one is left alone.
+fn School.expect_numbers_to_match(self, model: Model) {
+  var given = List<Contact>()
+  for at, id in @entry_ids {
+    listed = @vera.send(Server.students.one(id))
+    expect listed.contact.phone == model.entries[at].number
+    given.push(Contact { ..listed.contact, phone: listed.phone })
+  }
+
+  matching = @vera.send(Server.newcomers.list())
+  given += @vera.send(Server.students.list()).map(it => Contact { ..it.contact, phone: it.phone })
+  given += matching.unmatched.map(it => it.contact)
+  given += matching.newcomers.flat_map(it => it.likely.map(entry => entry.contact))
+  given += @director.send(Server.results.get()).outcomes.map(it => it.contact)
+  for id in @obstacle_ids {
+    given += @director.send(Server.head_counts.get(id)).students.map(it => it.contact)
+  }
+
+  for contact in given {
+    expect Person.from_name(contact.name).map(it => model.number_to_ring(it)) == Text(contact.phone)
+  }
+}
+
 // Once every pause is over, the queue hands out each student who may still be called, and no other.
 fn School.expect_queue_to_match(self, model: Model) {
   wait(96h)
@@ -421,6 +462,17 @@ const written_steps: List<Step> = [
   :record_words(:bia, [:fare], :polite),
 ]
 
+// Or match an entry whose number is marked wrong.
+const wrong_steps: List<Step> = [:note(:bia, :wrong_number), :match_to(:bia, :bia)]
+
+type Opening = plain | with_words | with_wrong_number
+
+table Opening.steps(self) -> List<Step> {
+  :plain             => []
+  :with_words        => written_steps
+  :with_wrong_number => wrong_steps
+}
+
 // Whether this is the reason for which an entry's words can't be cleared.
 fn Model.explains(self, entry: Person, refusal: calls.CallError) -> Bool {
   if @own_for(entry) is not none { return refusal.kind is :forbidden }
@@ -431,12 +483,12 @@ fn Model.explains(self, entry: Person, refusal: calls.CallError) -> Bool {
   }
 }
 
-test "the server agrees with a plain model" (steps: Steps, has_words: Bool) {
+test "the server agrees with a plain model" (steps: Steps, opening: Opening) {
   set_time_limit(2m)
   play(() => {
     var model = Model {}
     var school = open_school(model)
-    for step in first_steps + (if has_words { written_steps[..] } else { [] }) + steps {
+    for step in first_steps + opening.steps() + steps {
       if model.take_step(step) {
         school.take_step(step)
       } else if step is :clear(entry, _) {
@@ -446,6 +498,7 @@ test "the server agrees with a plain model" (steps: Steps, has_words: Bool) {
       }
 
       school.expect_to_match(model)
+      school.expect_numbers_to_match(model)
     }
 
     school.expect_queue_to_match(model)
