@@ -54,7 +54,7 @@
 - Two entries have the same name if it only differs in case or accents, and the same number if its last eight digits are the same, or if neither has one of its own. A pasted list skips a line that would make such a pair, and adds nobody if one of its lines can't be read. An edit, a match or an addition that would make one is refused, and says why.
 - A pair that an earlier release saved stays, and counts twice, until staff correct or remove either entry. It doesn't stop other changes to them.
 - A pasted line has a name and at most one more column, which has to be a phone number. Commas, semicolons and tabs all separate columns, and empty ones at either end are ignored. Any other line is refused by its number, even a heading. With no separator, the number starts at the first digit, "+" or "(", and a name never has those.
-- A match changes nothing else on an entry. One that has no phone number shows its account's, for as long as they're matched.
+- A match changes nothing else on an entry. While its own number is missing or marked wrong, and its account has one, every screen gives the account's. The saved number and its mark stay, and show again if the match is undone. Correcting the digits ends the mark.
 - A newcomer's look-alikes are the entries with the same first and last name, or the same last eight digits of the number that the list shows. One whose account is in use is marked so, and can't be matched. "Add to the list" names them all and asks first, and is refused if another has appeared since. The same name with the same number is refused with no question.
 - The search on Newcomers finds each entry that can be matched and whose name and number have all the typed words, in any order, ignoring case and accents. Part of a word counts. It offers at most 20, with the shortest names first, and says if there are more.
 - A newcomer whose account is disabled can't be matched. Disabling an account that's already matched leaves its reply counted.

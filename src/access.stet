@@ -72,7 +72,7 @@ spec fn respondent_for(db: State, student_id: Text, student: Student) -> Respond
   reply = own else try recorded_for(db, student_id)
   Respondent {
     student_id,
-    contact: db.how_to_reach(student),
+    contact: db.how_to_reach(student_id, student),
     reply,
     is_own: db.has_replied(student),
   }
@@ -119,7 +119,12 @@ pub fn respondents(db: State, staff: Staff) -> List<Respondent> {
 
     reply = stored.read(private_rows.read_as(owner)) else panic("a reply is saved under its owner")
     is_own = db.has_replied(student)
-    found.push(Respondent { student_id, contact: db.how_to_reach(student), reply, is_own })
+    found.push(Respondent {
+      student_id,
+      contact: db.how_to_reach(student_id, student),
+      reply,
+      is_own,
+    })
   }
 
   found

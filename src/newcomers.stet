@@ -31,7 +31,7 @@ export query list(_: Staff) -> Matching {
   (db, accounts) = (database.state(), database.members())
   entries = db.students.all().to_list().map(((id, student)) => LookAlike {
     id,
-    contact: db.how_to_reach(student),
+    contact: db.how_to_reach(id, student),
     has_account: not student_links.is_unclaimed(accounts, student),
   })
 
@@ -81,7 +81,7 @@ export mutation add_to_list(
   claim if succeeds {
     every id: Text {
       if (old db).students.row(id) is some(student)
-          and are_alike((old db).how_to_reach(student), contact_of(old db, account_id)) {
+          and are_alike((old db).how_to_reach(id, student), contact_of(old db, account_id)) {
         shown.has(id)
       }
     }
@@ -102,11 +102,11 @@ export mutation add_to_list(
 fn look_alike_ids(db: State, contact: Contact) -> List<Text> {
   claim every id: Text {
     result.has(id)
-      == (db.students.row(id) is some(student) and are_alike(db.how_to_reach(student), contact))
+      == (db.students.row(id) is some(student) and are_alike(db.how_to_reach(id, student), contact))
   }
 
   db.students.all().keys().filter(id => {
-    db.students.get(id) is some(student) and look_alike(db.how_to_reach(student), contact)
+    db.students.get(id) is some(student) and look_alike(db.how_to_reach(id, student), contact)
   })
 }
 

@@ -484,17 +484,26 @@ pub fn State.has_new_twin(self, before: State, id: Text, student: Student) -> Bo
   @twins_of(student).any(other => other != id and not earlier.has(other))
 }
 
-// An entry that has no number borrows its account's, for as long as they're matched.
-pub fn State.how_to_reach(self, student: Student) -> Contact {
+// An entry whose number is missing or marked wrong borrows its account's, for as long as they're
+// matched.
+pub fn State.how_to_reach(self, id: Str, student: Student) -> Contact {
+  spec is_marked = @attempts.row(id)?.outcome == :wrong_number
   claim result.name == student.contact.name
-  claim student.contact.phone.is_blank() or result == student.contact
+  claim student.contact.phone.is_blank() or is_marked or result == student.contact
 
-  Student { contact, account_id } = student
-  if contact.phone.is_blank() and account_id is some(id) and @phones.get(id) is some(phone) {
-    return Contact { ..contact, phone }
+  // The harm to avoid is sending staff to a wrong number when the student has given their own.
+  claim if is_marked
+      and student.account_id is some(account_id)
+      and @phones.row(account_id) is some(phone) {
+    phone.is_blank() or result.phone == phone
   }
 
-  contact
+  is_unreachable = student.contact.phone.is_blank() or @attempts.get(id)?.outcome == :wrong_number
+  if is_unreachable and @account_phone(student) is some(phone) {
+    return Contact { ..student.contact, phone }
+  }
+
+  student.contact
 }
 
 // The id of the entry that an account has been matched to.

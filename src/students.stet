@@ -36,7 +36,7 @@ fn Listed.new(db: State, id: Str, student: Student, now: Moment) -> Listed {
   Listed {
     id,
     contact: student.contact,
-    phone: db.how_to_reach(student).phone,
+    phone: db.how_to_reach(id, student).phone,
     status: status_of(db, id, student, now),
     has_deleted: db.deletions.has(id),
     last_call: last_call_of(db, id, student),
