@@ -1,12 +1,15 @@
 // What people get when they open a screen, or ask for something, that isn't theirs.
+import calls { CallErrorKind }
+import messages
 import test_tabs { BrowserTab, css, open_tab }
 import server/scenarios { checkpoint }
 import ./account { joined, mailed_code, signed_in }
 import ./fare_school { fare_school }
 import ./main { play }
-import ./people
+import ./people { id_of }
 import ./plan
 import ./students { add_student }
+import ./student_links
 
 with scenarios
 
@@ -50,5 +53,70 @@ test "a volunteer is refused the plan, and a link to invited staff, in Portugues
     desk.type("E-mail da pessoa", "vito@example.com")
     desk.click("Enviar")
     expect desk.has_text(css("dialog"), "Você não tem permissão para fazer isso.")
+  })
+}
+
+// ## Every screen and every refusal
+
+test "whichever staff screen a student opens, they get their reply, and can go back"
+    with test_tabs {
+  play(() => {
+    (school, ana) = (fare_school(), joined("ana"))
+    entry = add_student(school.vera, "Bia")
+    addresses = [
+      "/plan", "/plan/{school.fare}", "/plan/made-up", "/replies", "/obstacles", "/students",
+      "/students/{entry}", "/students/made-up", "/newcomers", "/people",
+    ]
+
+    phone = ana.open_tab("/account?lang=pt-BR")
+    for address in addresses {
+      phone.visit(address)
+      expect is_on_own_reply(phone)
+      phone.back()
+      expect phone.address().starts_with("/account")
+    }
+  })
+}
+
+test "a volunteer stays on a director's screen, and is told why it's refused" with test_tabs {
+  play(() => {
+    school = fare_school()
+    address: Text = each("/plan", "/plan/{school.fare}", "/replies", "/obstacles", "/people")
+    desk = school.vera.open_tab("{address}?lang=pt-BR")
+    expect desk.texts(css("h1")) == ["Só a direção pode fazer isso."]
+    expect desk.address().starts_with(address)
+  })
+}
+
+const catalog: Str = embed "../site/catalogs/pt-BR.json"
+
+fn is_translated(sentence: Str) -> Bool {
+  messages.read_catalog(catalog).has("{messages.sentence_prefix}{sentence}")
+}
+
+// `stet build` lists the sentences that the app's own code refuses with, but not all of Stet's.
+test "what Stet says for each kind of refusal is translated" {
+  expect is_translated(each(CallErrorKind.all).usual_message())
+}
+
+test "whoever tries whatever with an account, a refusal is translated" {
+  play(() => {
+    (school, ana) = (fare_school(), joined("ana"))
+    school.director.send(Server.people.invite("Vito", "vito@example.com", :director))
+    (entry, name) = (add_student(school.vera, "Bia"), each("director", "vera", "vito", "ana"))
+    id = id_of(school.director, name)
+    for caller in [ana, copy school.vera, copy school.director] {
+      for call in [
+        Server.student_links.send(entry, "{name}@example.com"),
+        Server.people.invite("Eva", "{name}@example.com", :student),
+        Server.people.set_role(id, :volunteer),
+        Server.people.set_disabled(id, true),
+        Server.people.withdraw(id),
+      ] {
+        caller.send(call) catch e {
+          if e.kind is :forbidden { expect is_translated(e.message) }
+        }
+      }
+    }
   })
 }
