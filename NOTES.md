@@ -67,6 +67,7 @@
 - Undoing a match lifts that account's deletion. The entry goes back to the last outcome that staff noted, or to "Not called yet", and a deleted call stays deleted. Undoing doesn't lift a deletion that an earlier release saved as a plain refusal.
 - "Call the next student" hands out those who have a phone number and no reply: first anyone who hasn't been called, and then whoever was tried longest ago. It keeps a student for that volunteer for 20 minutes. It waits 2 hours after no answer, and 3 days after a link is sent. It skips anyone who declined, and a wrong number until its digits are corrected, even if they're sent a link. If staff noted either one, they can replace it with another outcome, or record answers.
 - Answers that aren't saved yet are never stored on the device, so the page asks before anyone leaves them. Deleting a reply, or erasing a call, leaves its form blank.
-- The page is in Portuguese or English, by the browser's language or the reader's choice. Mail is always in Portuguese.
+- A student who opens the address of any staff screen lands on their own reply. A volunteer who opens one of the director's is told that it's refused.
+- The page is in Portuguese or English, by the browser's language or the reader's choice, and so is a refusal for lack of permission. Mail is always in Portuguese.
 - On a phone that's 360 pixels wide, neither Obstacles nor Replies scrolls sideways, and an obstacle's two buttons stay on one line.
 - Amounts are typed without thousands separators. One such as 20.000 is refused with advice, since it could be read in two ways. In Portuguese, an amount's field shows a decimal comma.

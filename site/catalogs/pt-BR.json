@@ -389,6 +389,7 @@
   "text: There's no such obstacle.": "Esse obstáculo não existe.",
   "text: There's nobody to call right now. Thank you!": "Não há ninguém para ligar agora. Agradecemos!",
   "text: There's nothing at this address.": "Não há nada neste endereço.",
+  "text: There's nothing here.": "Não há nada aqui.",
   "text: This browser is too old for this page, so parts of it may not work.": "Este navegador é antigo demais, e partes da página podem não funcionar.",
   "text: This changed to “{text}” while you were editing.": "Isto mudou para “{text}” enquanto você editava.",
   "text: This changed while you were editing.": "Isto mudou enquanto você editava.",
@@ -413,6 +414,7 @@
   "text: Waiting for the server. Please keep this page open.": "Esperando o servidor. Deixe esta página aberta.",
   "text: What you had typed here has been put back.": "O que você tinha digitado aqui foi recuperado.",
   "text: You don't have enough storage left for that.": "Você não tem espaço suficiente para isso.",
+  "text: You don't have permission to do that.": "Você não tem permissão para fazer isso.",
   "text: You sign in with your organization's account, so you can't add another way to sign in.": "Você entra com a conta da sua organização, então não pode incluir outra forma de entrar.",
   "text: You're signed in now. Please try again.": "Agora você já entrou. Tente de novo.",
   "text: You're signed out on this device. Waiting for the server.": "Você saiu neste aparelho. Esperando o servidor.",

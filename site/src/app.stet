@@ -2,7 +2,9 @@
 // import that file here.
 import calls { CallError }
 import messages
+import router
 import site
+import ../../src/account
 import ./layout { Layout }
 import ./account_screen
 import ./head_count_screen
@@ -33,10 +35,31 @@ view ErrorPage(error: CallError) at else in Layout {
   // If a session has just ended, the layout is already offering a sign-in.
   if error.kind is :signed_out and not Server.session_ended {
     <Welcome><SignInForm/></Welcome>
+  } else if error.kind is :forbidden {
+    <Forbidden error={error}/>
   } else {
-    <main class="flow narrow">
-      <h1>{error.message}</h1>
-      <a href="/">{say(:go_home)}</a>
-    </main>
+    <Refusal error={error}/>
   }
+}
+
+// Staff send students whichever address they have open, so a student goes on to their own reply.
+view Forbidden(error: CallError) {
+  live me = Server.account.me()
+
+  task forward {
+    run while @me?.role == :student
+
+    router.replace("/reply")
+  }
+
+  if @me?.role is some(:volunteer | :director) or @me.failure is not none {
+    <Refusal error={error}/>
+  }
+}
+
+view Refusal(error: CallError) {
+  <main class="flow narrow">
+    <h1>{error.message}</h1>
+    <a href="/">{say(:go_home)}</a>
+  </main>
 }
