@@ -1,9 +1,9 @@
 #!/usr/bin/env python3
 # Fills the built server with 10,000 students and 200 newcomers, and times each screen's query.
 # Every open screen runs its queries again after each change, so none may take much longer than
-# listing the students does. That comparison holds on a slow machine too. Then all 10,000 reply, and
-# the plan has to take under a second, and be right to the centavo at the highest prices. Last,
-# they all get the longest words, and the director clears a few.
+# listing the students does. That comparison holds on a slow machine too. Pasting the list again has
+# to add nobody. Then all 10,000 reply, and the plan has to take under a second, and be right to the
+# centavo at the highest prices. Last, they all get the longest words, and the director clears a few.
 import random, re, time
 from concurrent.futures import ThreadPoolExecutor
 from decimal import Decimal
@@ -16,6 +16,9 @@ STUDENTS, NEWCOMERS, MOST_TIMES_SLOWER = 10_000, 200, 30
 def contact(i):
     surname = "".join("abcdefghij"[int(digit)] for digit in str(i))
     return {"name": f"Maria da Conceição {surname}", "phone": f"(81) 9{i:08}"}
+
+
+WHOLE_LIST = "\n".join("\t".join(contact(i).values()) for i in range(STUDENTS))
 
 
 def logged_lines():
@@ -39,7 +42,7 @@ def join_and_reply(i):
 def check_screens(director):
     for i in range(10):
         director.call("obstacles/add", details={"name": f"No. {i}", "remedy": "Fix it", "cost": "1"})
-    director.call("students/add", lines="\n".join("\t".join(contact(i).values()) for i in range(STUDENTS)))
+    director.call("students/add", lines=WHOLE_LIST)
     list(ThreadPoolExecutor(4).map(join_and_reply, range(NEWCOMERS)))
 
     newcomers = director.call("newcomers/list")["newcomers"]
@@ -62,6 +65,24 @@ def check_screens(director):
             times.append(time.monotonic() - start)
     print(f"newcomers/add_to_list took {min(times) * 1000:.0f} ms")
     assert len(times) == 7 and min(times) <= MOST_TIMES_SLOWER * plain, "adding is too slow"
+
+
+def check_pasting_again(director):
+    # Half the newcomers are matched to an entry with another number, so only their account has theirs.
+    matches = []
+    for newcomer in director.call("newcomers/list")["newcomers"][::2]:
+        [entry] = newcomer["likely"]
+        change = {"was": entry["contact"], "now": {**entry["contact"], "phone": "3222-1000"}}
+        director.send("students/correct", id=entry["id"], change=change)
+        director.send("newcomers/match_to", account_id=newcomer["account_id"], student_id=entry["id"])
+        matches.append((newcomer["account_id"], entry["id"]))
+
+    assert director.call("students/add", lines=WHOLE_LIST) == {"added": 0, "already_listed": STUDENTS}
+    taken = director.best_time("students/add", lines=WHOLE_LIST)
+    print(f"Pasting the list again took {taken * 1000:.0f} ms")
+    assert taken < 1, "pasting is too slow"
+    for account_id, student_id in matches:
+        director.send("newcomers/undo_match", account_id=account_id, student_id=student_id)
 
 
 def check_full_plan(director):
@@ -140,5 +161,6 @@ def check_clearing(director):
 
 with signed_in_director() as director:
     check_screens(director)
+    check_pasting_again(director)
     check_full_plan(director)
     check_clearing(director)
