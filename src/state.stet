@@ -64,11 +64,16 @@ pub PhoneIndexes is store.Indexes<Text, Phone> {
 // An entry on the school's list. Many students never make an account, and reply by phone.
 pub data Student { contact: Contact, account_id: Text? = none }
 
-pub data StudentIndexes { identity: store.Index<Text>, account: store.Index<Text> }
+pub data StudentIndexes {
+  identity: store.Index<Text>,
+  name: store.Index<Text>,
+  account: store.Index<Text>,
+}
 
 pub StudentIndexes is store.Indexes<Text, Student> {
   fn add_keys(edit self, _id: Text, student: Student) {
     @identity.add_unique(student.contact.identity())
+    @name.add(plain_name(student.contact.name))
     if student.account_id is some(account_id) { @account.add_unique(account_id) }
   }
 }
@@ -420,9 +425,24 @@ fn State.listed_as(self, contact: Contact) -> List<Text> {
     result.has(id) == (@students.row(id) is some(student) and @goes_by(student, contact))
   }
 
+  @candidates_for(contact)
+    .filter(id => @students.get(id) is some(student) and @goes_by(student, contact))
+}
+
+// Many people may share a name, or a number, so this looks among whichever are fewer.
+fn State.candidates_for(self, contact: Contact) -> List<Text> {
+  claim every id: Text {
+    if @students.row(id) is some(student) and @goes_by(student, contact) { result.has(id) }
+  }
+
+  (name, number) = (plain_name(contact.name), phones.local_part(contact.phone))
+  if @students.count_by(it => it.name, name) <= @phones.count_by(it => it.local_part, number) {
+    return @students.all_with_key(it => it.name, name).keys()
+  }
+
   var ids = @students.all_with_key(it => it.identity, contact.identity()).keys()
   ids.append(@matched_to(@accounts_with(contact.phone)))
-  ids.filter(id => @students.get(id) is some(student) and @goes_by(student, contact))
+  ids
 }
 
 fn State.accounts_with(self, number: Phone) -> List<Text> {
