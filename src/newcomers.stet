@@ -8,6 +8,7 @@ import ./access
 import ./state { database, Contact, State, Student, plain_name }
 import ./student_links
 import ./students
+import ./twins
 
 // An entry that has no account yet, or only an unused link.
 pub data Unmatched { key id: Text, contact: Contact }
@@ -112,7 +113,7 @@ fn look_alike_ids(db: State, contact: Contact) -> List<Text> {
 
 // Whether an entry has this newcomer's name and number.
 fn is_listed(db: State, account_id: Str) -> Bool {
-  not db.twins_of(Student { contact: contact_of(db, account_id), account_id }).is_empty()
+  not twins.ids_for(db, Student { contact: contact_of(db, account_id), account_id }).is_empty()
 }
 
 // The entry goes back to what staff noted for it, and to its call unless the account deleted that.

@@ -10,6 +10,7 @@ import ../share/phones { Phone }
 import ../share/survey { Amount, Answers, max_obstacles }
 import ./prices { GroupSize, Price }
 import ./roles { Role }
+import ./twins
 
 // A form shows the message that follows each `where`.
 pub type UserName = Text
@@ -224,7 +225,7 @@ pub State is saved_state.Stored {
 
     // An earlier release may have saved twins, so this can't be an invariant.
     no_new_twins = students.all_changes(before.students, (id, _, student) => {
-      not after.has_new_twin(before, id, student else return true)
+      not twins.has_new_twin(after, before, id, student else return true)
     })
 
     kept_twins = tx.keeps_rule("no entry is given another's name and number", no_new_twins)
@@ -405,103 +406,9 @@ pub fn State.has_replied(self, student: Student) -> Bool {
 }
 
 // The number that an entry's account joined with, if it gave one.
-fn State.account_phone(self, student: Student) -> Phone? {
+pub fn State.account_phone(self, student: Student) -> Phone? {
   phone = try @phones.get(try student.account_id)
   if phone.is_blank() { none } else { phone }
-}
-
-// An entry goes by its name with its own number, even a blank one, and with its account's.
-pub fn State.goes_by(self, student: Student, contact: Contact) -> Bool {
-  number = phones.local_part(contact.phone)
-  plain_name(student.contact.name) == plain_name(contact.name)
-    and (phones.local_part(student.contact.phone) == number
-      or (@account_phone(student) is some(phone) and phones.local_part(phone) == number))
-}
-
-// The ids of the entries that go by this name and number. It uses the indexes, since a pasted list
-// asks for each of its lines.
-fn State.listed_as(self, contact: Contact) -> List<Text> {
-  claim every id: Text {
-    result.has(id) == (@students.row(id) is some(student) and @goes_by(student, contact))
-  }
-
-  @candidates_for(contact)
-    .filter(id => @students.get(id) is some(student) and @goes_by(student, contact))
-}
-
-// Many people may share a name, or a number, so this looks among whichever are fewer.
-fn State.candidates_for(self, contact: Contact) -> List<Text> {
-  claim every id: Text {
-    if @students.row(id) is some(student) and @goes_by(student, contact) { result.has(id) }
-  }
-
-  (name, number) = (plain_name(contact.name), phones.local_part(contact.phone))
-  if @students.count_by(it => it.name, name) <= @phones.count_by(it => it.local_part, number) {
-    return @students.all_with_key(it => it.name, name).keys()
-  }
-
-  var ids = @students.all_with_key(it => it.identity, contact.identity()).keys()
-  ids.append(@matched_to(@accounts_with(contact.phone)))
-  ids
-}
-
-fn State.accounts_with(self, number: Phone) -> List<Text> {
-  claim every id: Text {
-    if @phones.row(id) is some(phone)
-        and not phone.is_blank()
-        and phones.local_part(phone) == phones.local_part(number) {
-      result.has(id)
-    }
-  }
-
-  @phones.all_with_key(it => it.local_part, phones.local_part(number)).keys()
-}
-
-fn State.matched_to(self, account_ids: [Text]) -> List<Text> {
-  claim every id: Text {
-    if @students.row(id)?.account_id is some(account_id) and account_ids.has(account_id) {
-      result.has(id)
-    }
-  }
-
-  var ids = List<Text>()
-  for account_id in account_ids {
-    ids.append(@students.all_with_key(it => it.account, account_id).keys())
-  }
-
-  ids
-}
-
-// Twins have the same name and number, so they'd be one person who is counted twice.
-pub spec fn State.are_twins(self, a: Student, b: Student) -> Bool {
-  @goes_by(b, a.contact)
-    or (@account_phone(a) is some(phone) and @goes_by(b, Contact { ..a.contact, phone }))
-}
-
-// The ids of an entry's twins. If it's on the list already, those include its own.
-pub fn State.twins_of(self, student: Student) -> List<Text> {
-  claim every id: Text {
-    result.has(id) == (@students.row(id) is some(other) and @are_twins(student, other))
-  }
-
-  own = @listed_as(student.contact)
-  phone = @account_phone(student) else return own
-  own + @listed_as(Contact { ..student.contact, phone })
-}
-
-// Whether `student` has a twin here that the entry `id` didn't have in `before`.
-pub fn State.has_new_twin(self, before: State, id: Text, student: Student) -> Bool {
-  claim result == any other: Text {
-    other != id
-      and @students.row(other) is some(twin)
-      and @are_twins(student, twin)
-      and not (before.students.row(id) is some(was)
-        and before.students.row(other) is some(earlier)
-        and before.are_twins(was, earlier))
-  }
-
-  earlier = if before.students.get(id) is some(was) { before.twins_of(was) } else { [] }
-  @twins_of(student).any(other => other != id and not earlier.has(other))
 }
 
 // An entry whose number is missing or marked wrong borrows its account's, for as long as they're

@@ -6,6 +6,7 @@ import ./access
 import ./account
 import ./pasted_list
 import ./state { State, Student }
+import ./twins
 
 pub type Contact = state.Contact
 
@@ -106,7 +107,7 @@ export mutation add(_: Staff, edit db: State, edit tx: Tx, lines: Text) -> Added
     invariant every id: Text {
       if db.students.row(id) is some(added) and (old db).students.row(id) != added {
         added.account_id is none and every other: Text {
-          if db.students.row(other) is some(listed) and db.goes_by(listed, added.contact) {
+          if db.students.row(other) is some(listed) and twins.goes_by(db, listed, added.contact) {
             other == id
           }
         }
@@ -114,7 +115,7 @@ export mutation add(_: Staff, edit db: State, edit tx: Tx, lines: Text) -> Added
     }
 
     student = Student { contact }
-    if db.twins_of(student).is_empty() {
+    if twins.ids_for(db, student).is_empty() {
       db.students.insert(tx.new_id(), student)
       counts.added += 1
     } else {
@@ -128,7 +129,7 @@ export mutation add(_: Staff, edit db: State, edit tx: Tx, lines: Text) -> Added
 // Gives the entry `id` an account, and so also that account's number.
 pub fn give_account(edit db: State, id: Str, student: Student, account_id: Text) {
   matched = Student { ..student, account_id }
-  if db.has_new_twin(db, id, matched) {
+  if twins.would_gain_one(db, id, matched) {
     fail calls.invalid(
       "Another entry has that name and this person's number. They'd be listed twice."
     )
@@ -155,7 +156,7 @@ export mutation correct(
 
   // Even twins from an earlier release can't both have a number as their own.
   holder = db.students.find(it => it.identity, contact.identity())?.0 else id
-  if holder != id or db.has_new_twin(db, id, corrected) { fail already_listed() }
+  if holder != id or twins.would_gain_one(db, id, corrected) { fail already_listed() }
   db.students.put(id, corrected)
   is_new_number = phones.digits(contact.phone) != phones.digits(student.contact.phone)
   if is_new_number and db.attempts.get(id)?.outcome == :wrong_number { db.attempts.remove(id) }
