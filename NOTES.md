@@ -1,7 +1,7 @@
 # Notes
 
 ## Open questions
-- **Should the director be able to clear words that a student entered themselves?** The ticket for Clear makes no exception for those. But nobody but the student can change a reply that they entered, and the page promises them so ("only you can change them"). The ticket doesn't name that rule, so it stands, and Clear only works on replies that were taken by phone. A student who types "nenhum" online stays out of every plan until they take it out. To change that, either give the rule an exception and reword the promise, or let the director mark such words as no obstacle while the reply stays as it was entered.
+None.
 
 ## Rules that must always hold
 ### Who may see and do what
@@ -13,7 +13,7 @@
 
 ### Replies
 - Anyone can create an account and reply, but the reply counts only once staff have matched it to the school's list.
-- Nobody but the student can change or delete a reply that they entered.
+- Nobody but the student can change or delete a reply that they entered, so the director can't clear its words.
 - A student who is signed in can always see and delete their reply, whatever is on the survey.
 - Once a student has replied themselves, nobody can record a call's answers for them, and only the director can change their entry on the list.
 - Only the director can use Clear, and it never clears words that the director wasn't shown.

@@ -12,7 +12,7 @@ NOTES.md has the rules, and any question that's still open.
 
     ADMIN_EMAIL=you@example.com ADMIN_PASSWORD=… stet run --watch
 
-Open http://127.0.0.1:8081, and sign in with those as the director. The first screen lists what to do next. The mail for joining and for invitations is printed in the terminal. The server also starts with no settings, but then has no director. `stet run --watch` and the tests need Node 22.15 or later, the test of a phone's layout needs Chromium, and the scripts in test/ need Python 3.9.
+Open http://127.0.0.1:8081, and sign in with those as the director. The first screen lists what to do next. The mail for joining and for invitations is printed in the terminal. The server also starts with no settings, but then has no director. `stet run --watch` and the tests need Node 22.15 or later, the tests of a phone's layout and of the search on Newcomers need Chromium, and the scripts in test/ need Python 3.9.
 
     stet prove --thorough
     stet test --thorough --scripts
@@ -27,9 +27,12 @@ Open http://127.0.0.1:8081, and sign in with those as the director. The first sc
 - The table of other budgets starts at zero, and each row is the best plan for every budget from its own cost to just below the next row's.
 - A head count's list comes from that same plan, and has exactly the students who were paid for. It's empty for a change that isn't in the plan.
 - The list of who to call back comes from that same plan, and has as many students as the plan says. What's still in each student's way is right too, and so is each obstacle's count of ticks.
+- If an entry's number is marked wrong and its account has one, both of those lists give the account's.
 - A director always gets the plan, a head count's list and the replies, and nobody else does. Only a director gets the list of costs, or of accounts.
 
 **What's saved:** a reply that's accepted has just the ticks and the words that were sent, apart from spaces at the ends. An obstacle's two costs, its group size and the budget are saved as they were sent.
+
+**A student's reply** (src/my_reply.stet) is always sent to them, whatever is on the survey. From a form that's up to date, they can always delete it, and can always change it. They can start one exactly when the survey has an obstacle. That the page draws the form is only tested, and so is a volunteer's changing or erasing a call.
 
 **Clearing words** (src/written_in.stet) is accepted exactly when three things hold: a director asks, the reply that counts for the student was taken by phone, and the request quotes its current words. That reply loses its words, and keeps its ticks, its date, who took it down and what it was asked about. No other reply, and nothing else in the school's data, changes. That the page sends the words that the director saw is only tested.
 
@@ -41,11 +44,12 @@ Open http://127.0.0.1:8081, and sign in with those as the director. The first sc
 - Only staff record a call, and never for an entry whose matched account has a reply. Only the director can change such an entry.
 - Only the director changes the obstacles, their costs and group sizes or the budget, or removes a student from the list, whose calls go with them.
 - Only the director undoes a match, apart from one to an unused link, which another link or a newcomer can replace. That the link was unused is checked as it runs (see below).
+- No entry is given the same name and number as another, whether that number is the entry's own or its account's (src/twins.stet). Two that an earlier release saved like that can stay so. What counts as the same name or number is only tested, and so is that nothing else is refused.
 - No account is matched to a second entry, and making or undoing a match never changes the name or number that's saved for an entry.
 - A refusal or a wrong number that staff noted is never replaced by "On a call" or "Link sent". It's only cleared if the student is removed, or the wrong number's digits change. A volunteer can still note another outcome.
 - No obstacle is deleted, and the survey never grows past ten.
 
-**Adding a newcomer** (src/newcomers.stet) is refused unless the request names every entry that looks like them. That the page names just those it asked about is only tested, and so is picking out a first and last name, or a number's last eight digits. Pasting a list and editing an entry have no such proof.
+**Adding a newcomer** (src/newcomers.stet) is refused unless the request names every entry that looks like them. That the page names just those it asked about is only tested, and so is picking out a first and last name, or a number's last eight digits. Pasting a list and editing an entry don't ask about look-alikes.
 
 **Who can read a reply** (src/access.stet and src/privacy.stet):
 - There are only three ways to open one. A student gets their own, or else the call on the entry that they're matched to. A volunteer gets only the call of the entry that they ask for, and nothing once that student has replied. Only a director gets all the replies that count.
@@ -55,7 +59,7 @@ Open http://127.0.0.1:8081, and sign in with those as the director. The first sc
 **Where the proofs stop:**
 - They're about entries and accounts, and not people. Someone who has two entries can be counted and paid for twice, and a deletion covers only one of them. Whoever follows a student's link is taken for that student, and can read or delete their call.
 - They end at what the server sends, so they don't cover the page.
-- Only the director's plan, head counts, replies, budget, list of costs and Clear are proved never to refuse a valid request. For the rest, such as a student saving or deleting their reply, that's only tested.
+- Only a student's own reply, and the director's plan, head counts, replies, budget, list of costs and Clear, are proved never to refuse a valid request. For the rest, such as recording a call, that's only tested.
 - They don't cover the disk. Answers that were deleted or cleared can still be in the data folder's files.
 - They're about requests that finish, and trust Stet's store, its sign-in and its checks for stale screens.
 
@@ -70,19 +74,22 @@ Open http://127.0.0.1:8081, and sign in with those as the director. The first sc
 - Each price in words, the limits on costs and group sizes, and the decimal comma in an amount's field.
 - The plan's warnings: unpriced obstacles, unmatched replies, and replies that are older than an obstacle.
 - That no other response gives away a reply, and that none gives a cost, a group size or the budget to anyone but a director (src/access.tests).
-- Reading a pasted list, and the number that's shown for an entry that has none of its own.
+- Reading a pasted list, the number that's shown for an entry that has none of its own, and the number that the other screens give in place of a wrong one.
+- The search on Newcomers.
+- That a student who opens a staff screen lands on their reply, and that refusals for lack of permission are translated.
 - Matching, the call queue, mailed links and accounts, with stale screens, lost replies and restarts. The search for requests that break a rule can't read mail, so only scenes follow a link.
 - That valid replies, calls and matches are accepted. src/model.tests takes generated steps on the server and on a plain model, and compares what each role is shown, and whom the queue hands out.
 - People acting at once. With `--thorough`, each race is run over a hundred times, in orders that vary.
-- That the staff's screens stay quick with 10,000 students and 200 newcomers (test/large_school.py times their queries, and adding a newcomer), and that the plan and clearing words each take under a second with 10,000 replies.
-- That costs which the previous release saved open as fixed costs (test/lump_sums.py).
+- That the staff's screens stay quick with 10,000 students and 200 newcomers (test/large_school.py times their queries, adding a newcomer, and pasting the list again), and that the plan and clearing words each take under a second with 10,000 replies.
+- That costs which an earlier release saved open as fixed costs (test/lump_sums.py), and that two saved entries with the same name and number open, and can be corrected or removed (test/saved_twins.py).
 
 ## Limits
 - A plan pays for everyone it frees, and the app never picks among them. So one new reply can put the plan over the budget, and another then takes its place. Even a free change may be left out, if those it frees need passes that the budget can't cover.
-- The director can't clear words that a student entered or saved themselves, so those keep the student out of every plan until they take them out. NOTES.md asks whether that should change.
+- The director can't clear words that a student entered or saved themselves, so those keep the student out of every plan until they take them out.
 - Cleared words aren't kept, and the reply doesn't show that it had any. To put them back, record them again.
 - A deletion belongs to the entry, and not to the person. If the director removes that entry, or a volunteer changes its name or number, pasting the school's list again adds a new entry for the student, which can be called.
 - A newcomer who is already listed under a different name, with a different number, isn't noticed, and can count twice. A pasted list only skips those with the same name and the same number.
+- Two entries that an earlier release saved with the same name and number still count twice, and nothing points them out.
 - The app takes staff's word for who is who. A volunteer can add a newcomer past the warning, and could mail a student's link to themselves and reply in their name. The director can undo a match, or remove an entry.
 - A deletion that an earlier release saved is a plain refusal, which staff can override. Going back to that release is refused once this one has saved a deletion.
 - Going back to a release that only had fixed costs is refused once a cost per group or a group size has been saved.
