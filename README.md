@@ -6,7 +6,7 @@ A night school in Recife asks its former students what keeps them away. This app
 - **Volunteers** are handed the next student to call, record the answers, and match people who reply online to the school's list, so that nobody counts twice.
 - **The director** prices up to ten obstacles, each with a fixed cost and a cost per group of students, and sets a budget. They see the best plan, whom each of its changes pays for, what one more change would add, what other budgets would do, and who to call back. On Replies, they can clear words from a call that aren't an obstacle, such as "nenhum".
 
-NOTES.md has the rules, and any question that's still open.
+NOTES.md has the rules.
 
 ## Starting it
 
@@ -95,6 +95,7 @@ Open http://127.0.0.1:8081, and sign in with those as the director. The first sc
 - Going back to a release that only had fixed costs is refused once a cost per group or a group size has been saved.
 - A volunteer can find out whether an email address has an account, by mailing a student's link to it.
 - A director can demote or disable any other director.
+- A matched student whose account is disabled can't delete their reply, and it goes on counting.
 - Stet's own messages about an amount, as when two directors change one at once, write it with a dot even in Portuguese.
 - The Portuguese hasn't been read by anyone at the school.
 
