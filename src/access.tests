@@ -5,17 +5,20 @@ import server/scenarios { TestClient, anonymous }
 import server/two_worlds
 import ../share/survey { Answers }
 import ./account { joined, signed_in }
-import ./main { play }
-import ./my_reply { delete_reply, open_survey, reply, replying }
-import ./newcomers { first_newcomer }
-import ./obstacles
-import ./plan
-import ./people { invited, volunteer }
-import ./phone_replies { recorded_answers, recording, take_call }
-import ./student_links { linked }
-import ./students { Contact, add_student }
 import ./call_queue
-import ./written_in { clearing }
+import ./helpers/actions {
+  add_student, clearing, delete_reply, first_newcomer, linked, note, per_group, priced,
+  recorded_answers, recording, reply, replying, take_call,
+}
+import ./main { play }
+import ./my_reply { open_survey }
+import ./newcomers
+import ./obstacles
+import ./people { invited, volunteer }
+import ./phone_replies
+import ./plan
+import ./student_links
+import ./students { Contact }
 
 // This fails if a user can see or change what's another's, or use what's only for staff. It finds
 // each export by itself.
@@ -110,8 +113,8 @@ test "only the director can tell what a change costs" with scenarios {
     _ = worlds.secretly_either(
       owner: director,
       outsiders: [copy bia, copy vera],
-      () => director.post_call(Server.obstacles.add(obstacles.per_group("Fare", 100, 50, 2))),
-      () => director.post_call(Server.obstacles.add(obstacles.priced("Fare", none))),
+      () => director.post_call(Server.obstacles.add(per_group("Fare", 100, 50, 2))),
+      () => director.post_call(Server.obstacles.add(priced("Fare", none))),
     )
     go_through_survey(bia, vera)
   })
@@ -197,7 +200,7 @@ fn set_up_users(name: Str) -> Customer {
 // Makes the writes that the request search can't find by itself.
 fn go_through_office_work(name: Str, director: TestClient, caller: TestClient) {
   entry = add_student(caller, "Friend of {name}", "3222-1000")
-  call_queue.note(caller, caller.send(Server.call_queue.next()), :no_answer)
+  note(caller, caller.send(Server.call_queue.next()), :no_answer)
   caller.send(Server.student_links.send(entry, "friend-{name}@example.com"))
   invitee = director.send(Server.students.one(entry)).account else panic("the link opens one")
   director.send(Server.newcomers.undo_match(invitee.id, entry))

@@ -2,24 +2,15 @@ import sim
 import tasks
 import test_tabs { css }
 import server/scenarios { TestClient, wait }
+import ./helpers/actions {
+  add_student, delete_reply, is_queue_empty, linked, mail_link, note, reply, take_call,
+}
 import ./main { play }
-import ./my_reply { delete_reply, open_survey, reply }
+import ./my_reply { open_survey }
 import ./people { volunteer }
-import ./phone_replies { take_call }
-import ./student_links { linked, mail_link }
-import ./students { Contact, add_student }
+import ./students { Contact }
 
 with scenarios
-
-pub fn noting(staff: TestClient, id: Str, miss: Miss) -> calls.ExportCall<()> {
-  Server.call_queue.note_miss(id, Seen.of(staff.send(Server.students.one(id)).status), miss)
-}
-
-pub fn note(staff: TestClient, id: Str, miss: Miss) { staff.send(noting(staff, id, miss)) }
-
-pub fn is_queue_empty(staff: TestClient) -> Bool {
-  staff.post_call(Server.call_queue.next()).contains("nobody to call right now")
-}
 
 test "a volunteer works through the list" with test_tabs {
   play(() => {

@@ -4,13 +4,11 @@ import server/scenarios { becomes_true }
 import ../share/survey { Answers }
 import ./account { joined, signed_in }
 import ./fare_school { fare_school }
+import ./helpers/actions { add_student, linked, recorded_answers, reply, saved_answers, take_call }
 import ./main { play }
-import ./my_reply { open_survey, reply, saved_answers }
-import ./people { volunteer }
-import ./phone_replies { recorded_answers, take_call }
-import ./student_links { linked }
-import ./students { add_student }
+import ./my_reply { open_survey }
 import ./obstacles
+import ./people { volunteer }
 
 with scenarios
 

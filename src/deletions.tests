@@ -3,21 +3,20 @@ import calls { Edit }
 import test_tabs { css }
 import server/scenarios { TestClient, becomes_true, kill, start, wait }
 import ./account { joined, signed_in }
-import ./call_queue { is_queue_empty, note, noting }
+import ./call_queue
+import ./helpers/actions {
+  add_student, delete_reply, first_newcomer, is_queue_empty, linked, note, noting, recorded_answers,
+  recording, replies_in_plan, reply, take_call,
+}
 import ./main { play }
-import ./my_reply { delete_reply, open_survey, reply }
-import ./newcomers { first_newcomer }
+import ./my_reply { open_survey }
+import ./newcomers
 import ./people { volunteer }
-import ./phone_replies { recorded_answers, recording, take_call }
-import ./plan
-import ./student_links { linked }
-import ./students { Contact, Status, add_student }
+import ./students { Contact, Status }
 
 with scenarios
 
 fn status(staff: TestClient, id: Str) -> Status { staff.send(Server.students.one(id)).status }
-
-pub fn replies_in_plan() -> Int { signed_in("director").send(Server.plan.report()).replied }
 
 test "nobody records or notes anything over a deletion, until the student replies again" {
   play(() => {

@@ -2,11 +2,11 @@
 import server/scenarios { TestClient }
 import ../share/survey { Reais }
 import ./account { joined, signed_in }
-import ./my_reply { reply }
-import ./newcomers { first_newcomer }
-import ./obstacles { per_group }
+import ./helpers/actions { first_newcomer, per_group, reply, set_budget_to }
+import ./newcomers
+import ./obstacles
 import ./people { volunteer }
-import ./plan { set_budget_to }
+import ./plan
 import ./students
 
 pub data FareSchool { director: TestClient, vera: TestClient, fare: Text }

@@ -2,14 +2,15 @@ import test_tabs { css }
 import server/scenarios { TestClient, becomes_true, kill, start }
 import ../share/survey { Amount }
 import ./account { joined, signed_in }
+import ./helpers/actions {
+  add_student, delete_reply, first_newcomer, names_paid_for, per_group, reply, reprice,
+  set_budget_to, take_call,
+}
+import ./helpers/screens { rows }
 import ./main { play }
-import ./my_reply { delete_reply, reply }
-import ./newcomers { first_newcomer }
-import ./obstacles { per_group, reprice }
+import ./newcomers
+import ./obstacles
 import ./people { volunteer }
-import ./phone_replies { take_call }
-import ./plan { rows, set_budget_to }
-import ./students { add_student }
 
 with scenarios
 
@@ -32,10 +33,6 @@ pub fn priced_school(budget: Amount) -> School {
   take_call(director, add_student(director, "Iara"), [])
   set_budget_to(director, budget)
   School { director, fare, care, later }
-}
-
-pub fn names_paid_for(director: TestClient, id: Str) -> List<Text> {
-  director.send(Server.head_counts.get(id)).students.map(it => Text(it.contact.name)).sorted()
 }
 
 // The plan's headline, each change with its head count and cost, and the total.

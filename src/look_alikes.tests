@@ -4,13 +4,14 @@ import tasks
 import test_tabs { css }
 import server/scenarios { TestClient, becomes_true, wait }
 import ./account { joined, signed_in }
-import ./deletions { replies_in_plan }
+import ./helpers/actions {
+  add_student, delete_reply, first_newcomer, linked, mail_link, replies_in_plan, reply,
+}
 import ./main { play }
-import ./my_reply { delete_reply, open_survey, reply }
-import ./newcomers { first_newcomer }
+import ./my_reply { open_survey }
+import ./newcomers
 import ./people { id_of, volunteer }
-import ./student_links { linked, mail_link }
-import ./students { add_student }
+import ./students
 
 with scenarios
 

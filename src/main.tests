@@ -1,4 +1,5 @@
-// Scenes run the real main on a simulated network, disk and clock. items.tests has examples.
+// Scenes run the real main on a simulated network, disk and clock. The helpers that they share are
+// in helpers/, and my_reply.tests has examples.
 import server/scenarios
 import ./account { joined }  // so that stet eval has it
 

@@ -4,19 +4,21 @@ import calls { Edit, Seen }
 import server/scenarios { TestClient, kill, start, wait }
 import ../share/survey { Answers, Reais }
 import ./account { joined, signed_in }
-import ./call_queue { Miss, is_queue_empty, note }
-import ./head_counts { names_paid_for }
+import ./call_queue { Miss }
+import ./head_counts
+import ./helpers/actions {
+  add_student, clearing, delete_reply, is_queue_empty, mail_link, names_paid_for, note, per_group,
+  recorded_answers, reply, reprice, saved_answers, set_budget_to, take_call,
+}
 import ./main { play }
-import ./my_reply { delete_reply, reply, saved_answers }
 import ./newcomers
-import ./obstacles { Details, per_group, reprice }
+import ./obstacles { Details }
 import ./people { volunteer }
-import ./phone_replies { recorded_answers, take_call }
-import ./plan { set_budget_to }
+import ./phone_replies
+import ./plan
 import ./results
 import ./student_links
-import ./students { Contact, Status, add_student }
-import ./written_in { clearing }
+import ./students { Contact, Status }
 
 with scenarios
 

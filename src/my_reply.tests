@@ -1,34 +1,11 @@
 import test_tabs { css }
 import server/scenarios { TestClient, becomes_true, kill, start, wait }
 import ./account { joined, signed_in }
+import ./helpers/actions { add_obstacle, reply, replying, saved_answers }
 import ./main { play }
-import ./obstacles { add_obstacle }
+import ./obstacles
 
 with scenarios
-
-pub fn replying(
-  student: TestClient,
-  ticked: [Text],
-  other: Str = "",
-) -> calls.ExportCall<Answers?> {
-  sheet = student.send(Server.my_reply.get()).sheet
-  Server.my_reply.save(
-    Seen.of(sheet.questions),
-    Edit.of(sheet.answers, some(Answers { ticked, other })),
-  )
-}
-
-pub fn reply(student: TestClient, ticked: [Text], other: Str = "") {
-  _ = student.send(replying(student, ticked, other))
-}
-
-pub fn saved_answers(student: TestClient) -> Answers? {
-  student.send(Server.my_reply.get()).sheet.answers
-}
-
-pub fn delete_reply(student: TestClient) {
-  student.send(Server.my_reply.delete(Seen.of(saved_answers(student))))
-}
 
 // Opens a survey about the fare and child care, and returns their ids.
 pub fn open_survey() -> (Text, Text) {

@@ -2,11 +2,10 @@
 import test_tabs { BrowserTab, css, role }
 import server/scenarios
 import ./fare_school { FareSchool, fare_school }
+import ./helpers/actions { add_student, mail_link, take_call }
 import ./main { play }
-import ./phone_replies { take_call }
-import ./student_links { mail_link }
-import ./students { add_student }
 import ./newcomers
+import ./students
 
 const there_are_more = "There are more. Type more of the name, or the number."
 

@@ -5,20 +5,17 @@ import test_tabs { css, open_tab }
 import server/scenarios { TestClient, anonymous, becomes_true }
 import ../share/survey { Answers }
 import ./account { join_by_form, joined, signed_in }
-import ./main { play }
-import ./my_reply { open_survey, reply, replying, saved_answers }
-import ./people { volunteer }
-import ./phone_replies { recorded_answers, recording, take_call }
-import ./reset
-import ./student_links { mail_link }
-import ./students { add_student }
 import ./call_queue
+import ./helpers/actions {
+  add_student, first_newcomer, mail_link, recorded_answers, reply, saved_answers, take_call,
+}
+import ./main { play }
+import ./my_reply { open_survey }
+import ./people { volunteer }
+import ./phone_replies
+import ./reset
 
 with scenarios
-
-pub fn first_newcomer(staff: TestClient) -> Text {
-  copy staff.send(Server.newcomers.list()).newcomers[0].account_id
-}
 
 fn statuses(staff: TestClient) -> List<students.Status> {
   staff.send(Server.students.list()).map(it => it.status)

@@ -3,32 +3,11 @@ import tasks
 import test_tabs { css }
 import server/scenarios { TestClient, wait }
 import ./account { joined, signed_in }
+import ./helpers/actions { add_obstacle, per_group, priced, reprice }
 import ./main { play }
 import ./people { volunteer }
 
 with scenarios
-
-pub fn add_obstacle(director: TestClient, name: Str, cost: Amount?) -> Text {
-  director.send(Server.obstacles.add(priced(name, cost)))
-}
-
-pub fn priced(name: Str, cost: Amount?) -> Details { Details { name, remedy: "Fix {name}", cost } }
-
-pub fn per_group(
-  name: Str,
-  cost: Amount?,
-  group_cost: Amount?,
-  size: GroupSize? = none,
-) -> Details {
-  Details { ..priced(name, cost), group_cost, group_size: size }
-}
-
-// Replaces the details of the obstacle that has this name.
-pub fn reprice(director: TestClient, details: Details) {
-  all = director.send(Server.obstacles.list())
-  listed = all.first_where(it => it.details.name == details.name) else panic("it's been added")
-  _ = director.send(Server.obstacles.update(listed.id, Edit.of(listed.details, details)))
-}
 
 test "the director adds an obstacle, and is told of a mistake" with test_tabs {
   play(() => {

@@ -3,32 +3,14 @@ import tasks
 import test_tabs { css }
 import server/scenarios { TestClient, wait }
 import ./account { joined }
+import ./helpers/actions {
+  add_student, linked, recorded_answers, recording, saved_answers, take_call,
+}
 import ./main { play }
-import ./my_reply { open_survey, saved_answers }
+import ./my_reply { open_survey }
 import ./people { volunteer }
-import ./student_links { linked }
-import ./students { add_student }
 
 with scenarios
-
-pub fn recording(
-  staff: TestClient,
-  student_id: Str,
-  ticked: [Text],
-  other: Str = "",
-) -> calls.ExportCall<Answers?> {
-  sheet = staff.send(Server.phone_replies.get(student_id)).sheet
-  change = Edit.of(sheet.answers, some(Answers { ticked, other }))
-  Server.phone_replies.record(student_id, Seen.of(sheet.questions), change)
-}
-
-pub fn take_call(staff: TestClient, student_id: Str, ticked: [Text], other: Str = "") {
-  _ = staff.send(recording(staff, student_id, ticked, other))
-}
-
-pub fn recorded_answers(staff: TestClient, student_id: Str) -> Answers? {
-  staff.send(Server.phone_replies.get(student_id)).sheet.answers
-}
 
 test "a volunteer records a call's answers, and another erases them" with test_tabs {
   play(() => {

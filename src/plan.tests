@@ -1,21 +1,17 @@
 import test_tabs { css }
 import server/scenarios { TestClient, becomes_true, kill, start }
 import ./account { joined, signed_in }
+import ./helpers/actions {
+  add_obstacle, add_student, first_newcomer, reply, set_budget_to, take_call,
+}
+import ./helpers/screens { rows }
 import ./main { play }
-import ./my_reply { reply }
-import ./newcomers { first_newcomer }
-import ./obstacles { add_obstacle }
+import ./newcomers
+import ./obstacles
 import ./people { volunteer }
-import ./phone_replies { take_call }
-import ./students { add_student }
+import ./students
 
 with scenarios
-
-pub fn set_budget_to(director: TestClient, budget: Amount) {
-  _ = director.send(
-    Server.plan.set_budget(Edit.of(director.send(Server.plan.report()).budget, budget))
-  )
-}
 
 // Nine students have replied, and one hasn't. Worked out by hand, the most that a sum can free is
 // 1 for nothing, 2 for R$100 (Start), 3 for R$300 (Fare), 5 for R$400 (Fare and Start), 6 for
@@ -217,10 +213,4 @@ test "an amount with a dot for its thousands is refused, and never taken for a s
     expect director.send(Server.plan.report()).budget == 650
     expect tab.has_text(css(".field-error"), "Escreva")
   })
-}
-
-// Each row of the table that's inside `selector`, with bars between its cells.
-pub fn rows(tab: test_tabs.BrowserTab, selector: Str, columns: Int) -> List<Text> {
-  cells = tab.texts(css("{selector} tbody :is(th, td)"))
-  List.filled_by(cells.size / columns, i => cells[i * columns..(i + 1) * columns].join(" | "))
 }

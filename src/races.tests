@@ -7,18 +7,19 @@ import tasks
 import server/scenarios { TestClient, anonymous }
 import ../share/survey { Answers }
 import ./account { joined, signed_in }
-import ./call_queue { noting }
 import ./fare_school { fare_school }
+import ./helpers/actions {
+  add_student, clearing, delete_reply, first_newcomer, linked, mail_link, noting, recorded_answers,
+  recording, reply, replying, saved_answers, take_call,
+}
 import ./main { play }
-import ./my_reply { delete_reply, open_survey, reply, replying, saved_answers }
-import ./newcomers { first_newcomer }
+import ./my_reply { open_survey }
+import ./newcomers
 import ./people { volunteer }
-import ./phone_replies { recorded_answers, recording, take_call }
 import ./reset
 import ./results
-import ./student_links { linked, mail_link }
-import ./students { add_student }
-import ./written_in { clearing }
+import ./student_links
+import ./students
 
 with scenarios
 

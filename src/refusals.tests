@@ -3,13 +3,14 @@ import calls { CallErrorKind }
 import messages
 import test_tabs { BrowserTab, css, open_tab }
 import server/scenarios { checkpoint }
-import ./account { joined, mailed_code, signed_in }
+import ./account { joined, mailed_code }
 import ./fare_school { fare_school }
+import ./helpers/actions { add_student }
 import ./main { play }
 import ./people { id_of }
 import ./plan
-import ./students { add_student }
 import ./student_links
+import ./students
 
 with scenarios
 

@@ -1,12 +1,12 @@
 import test_tabs
 import server/scenarios
 import ./account { signed_in }
+import ./helpers/actions { add_obstacle, add_student, take_call }
+import ./helpers/screens { rows }
 import ./main { play }
-import ./obstacles { add_obstacle }
+import ./obstacles
 import ./people { volunteer }
-import ./phone_replies { take_call }
-import ./plan { rows, sample_school }
-import ./students { add_student }
+import ./plan { sample_school }
 
 with scenarios
 

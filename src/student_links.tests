@@ -1,28 +1,17 @@
 import test_tabs { css }
 import server/scenarios { TestClient, anonymous, checkpoint }
 import ./account { Me, joined, mailed_code, signed_in }
+import ./helpers/actions {
+  add_student, linked, mail_link, recorded_answers, reply, saved_answers, take_call,
+}
 import ./main { play }
-import ./my_reply { open_survey, reply, saved_answers }
-import ./people { id_of, volunteer }
-import ./phone_replies { recorded_answers, take_call }
-import ./students { add_student }
+import ./my_reply { open_survey }
 import ./newcomers
+import ./people { id_of, volunteer }
 import ./reset
 import ./roles { Role }
 
 with scenarios
-
-pub fn mail_link(staff: TestClient, student_id: Str, name: Str) -> Text {
-  since = checkpoint()
-  staff.send(Server.student_links.send(student_id, "{name}@example.com"))
-  mailed_code(name, since)
-}
-
-// Returns a student who has followed the link for their entry.
-pub fn linked(staff: TestClient, student_id: Str, name: Str) -> TestClient {
-  anonymous().send(Server.reset.set_password(mail_link(staff, student_id, name), "a-password"))
-  signed_in(name)
-}
 
 test "a student sees what was recorded for them, and makes it their own" with test_tabs {
   play(() => {

@@ -3,19 +3,13 @@ import tasks
 import test_tabs { css }
 import server/scenarios { TestClient, anonymous, wait }
 import ./account { joined, signed_in }
+import ./call_queue
+import ./helpers/actions { add_student, take_call }
 import ./main { play }
 import ./my_reply { open_survey }
 import ./people { volunteer }
-import ./phone_replies { take_call }
-import ./call_queue
 
 with scenarios
-
-// Adds someone to the list, and returns their id there.
-pub fn add_student(staff: TestClient, name: Str, phone: Str = "") -> Text {
-  _ = staff.send(Server.students.add("{name} {phone}"))
-  copy (staff.send(Server.students.list()).last() else panic("one was just added")).id
-}
 
 test "a volunteer pastes a list, and nobody is listed twice" with test_tabs {
   play(() => {

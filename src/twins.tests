@@ -2,14 +2,15 @@
 import calls { Edit }
 import test_tabs { css }
 import server/scenarios { TestClient }
-import ./call_queue { is_queue_empty, note }
+import ./call_queue
 import ./fare_school { FareSchool, fare_school }
+import ./helpers/actions {
+  add_student, delete_reply, first_newcomer, is_queue_empty, note, take_call,
+}
 import ./main { play }
-import ./my_reply { delete_reply }
-import ./newcomers { first_newcomer }
+import ./newcomers
 import ./people { id_of }
-import ./phone_replies { take_call }
-import ./students { Added, Contact, add_student }
+import ./students { Added, Contact }
 
 with scenarios
 

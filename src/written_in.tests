@@ -1,22 +1,19 @@
 import test_tabs { BrowserTab, css, role }
 import server/scenarios { TestClient, anonymous, becomes_true, kill, start, wait }
 import ./account { joined, signed_in }
-import ./head_counts { names_paid_for }
+import ./helpers/actions {
+  add_obstacle, add_student, clearing, delete_reply, linked, names_paid_for, per_group,
+  recorded_answers, reply, saved_answers, set_budget_to, take_call,
+}
+import ./helpers/screens { rows }
 import ./main { play }
-import ./my_reply { delete_reply, reply, saved_answers }
-import ./obstacles { add_obstacle, per_group }
-import ./people { volunteer }
-import ./phone_replies { recorded_answers, take_call }
-import ./plan { rows, set_budget_to }
-import ./student_links { linked }
-import ./students { add_student }
 import ./newcomers
+import ./obstacles
+import ./people { volunteer }
+import ./phone_replies
+import ./plan
 
 with scenarios
-
-pub fn clearing(student_id: Str, words: Str) -> calls.ExportCall<()> {
-  Server.written_in.clear(student_id, Seen.of(Text(words)))
-}
 
 pub data School {
   director: TestClient,

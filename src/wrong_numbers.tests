@@ -2,10 +2,10 @@
 import calls { Edit }
 import test_tabs { css }
 import server/scenarios { kill, start }
-import ./call_queue { is_queue_empty, note }
 import ./fare_school { FareSchool, fare_school }
+import ./helpers/actions { add_student, is_queue_empty, note }
 import ./main { play }
-import ./students { Contact, add_student }
+import ./students { Contact }
 
 with scenarios
 
