@@ -7,8 +7,8 @@ import ../share/survey { Answers }
 import ./account { joined, signed_in }
 import ./call_queue
 import ./helpers/actions {
-  add_student, clearing, delete_reply, first_newcomer, linked, note, per_group, priced,
-  recorded_answers, recording, reply, replying, take_call,
+  add_student, clearing, correct, delete_reply, erase_call, first_newcomer, linked, match_newcomer,
+  note, per_group, priced, recording, remove_student, reply, replying, take_call,
 }
 import ./main { play }
 import ./my_reply { open_survey }
@@ -18,7 +18,7 @@ import ./people { invited, volunteer }
 import ./phone_replies
 import ./plan
 import ./student_links
-import ./students { Contact }
+import ./students
 
 // This fails if a user can see or change what's another's, or use what's only for staff. It finds
 // each export by itself.
@@ -137,19 +137,14 @@ test "only the director can tell what the budget is" with scenarios {
 // Makes the writes whose arguments two_worlds can't find by itself.
 fn go_through_survey(student: TestClient, staff: TestClient) {
   reply(student, [])
-  staff.send(Server.newcomers.match_to(first_newcomer(staff), add_student(staff, "Bia")))
+  match_newcomer(staff, add_student(staff, "Bia"))
   delete_reply(student)
   reply(joined("eva"), [])
   staff.send(Server.newcomers.add_to_list(first_newcomer(staff), []))
-  rename(staff, add_student(staff, "David", "3222-1000"), "Davi")
+  correct(staff, add_student(staff, "David", "3222-1000"), name: "Davi")
   davi = staff.send(Server.call_queue.next())
   take_call(staff, davi, [])
-  staff.send(Server.phone_replies.erase(davi, Seen.of(recorded_answers(staff, davi))))
-}
-
-fn rename(staff: TestClient, id: Str, name: Str) {
-  contact = staff.send(Server.students.one(id)).contact
-  _ = staff.send(Server.students.correct(id, Edit.of(contact, Contact { ..contact, name })))
+  erase_call(staff, davi)
 }
 
 fn play_with_survey(scene: fn()) {
@@ -179,7 +174,7 @@ fn set_up_users(name: Str) -> Customer {
   take_call(caller, add_student(caller, "Cousin of {name}"), [], "The job of {name}")
   mistaken = add_student(caller, "Neighbor of {name}")
   take_call(caller, mistaken, [])
-  caller.send(Server.phone_replies.erase(mistaken, Seen.of(recorded_answers(caller, mistaken))))
+  erase_call(caller, mistaken)
   polite = add_student(caller, "Aunt of {name}")
   take_call(caller, polite, [], "Thanks from {name}")
   go_through_office_work(name, director, caller)
@@ -205,5 +200,5 @@ fn go_through_office_work(name: Str, director: TestClient, caller: TestClient) {
   invitee = director.send(Server.students.one(entry)).account else panic("the link opens one")
   director.send(Server.newcomers.undo_match(invitee.id, entry))
   director.send(Server.people.withdraw(invitee.id))
-  director.send(Server.students.remove(Seen.of(director.send(Server.students.one(entry)))))
+  remove_student(director, entry)
 }

@@ -1,14 +1,13 @@
 import sim
 import tasks
 import test_tabs { css }
-import server/scenarios { TestClient, wait }
+import server/scenarios { wait }
 import ./helpers/actions {
-  add_student, delete_reply, is_queue_empty, linked, mail_link, note, reply, take_call,
+  add_student, correct, delete_reply, is_queue_empty, linked, mail_link, note, reply, take_call,
 }
 import ./main { play }
 import ./my_reply { open_survey }
 import ./people { volunteer }
-import ./students { Contact }
 
 with scenarios
 
@@ -80,11 +79,7 @@ test "a new number brings back a wrong one, but not someone who declined" {
     (vera, miss) = (volunteer("vera"), each(Miss.wrong_number, Miss.declined))
     ana = add_student(vera, "Ana", "3222-1000")
     note(vera, ana, miss)
-    change = calls.Edit.of(
-      Contact { name: "Ana", phone: "3222-1000" },
-      Contact { name: "Ana", phone: "3222-2000" },
-    )
-    _ = vera.send(Server.students.correct(ana, change))
+    correct(vera, ana, phone: "3222-2000")
     expect is_queue_empty(vera) == (miss is :declined)
   })
 }
@@ -94,11 +89,7 @@ test "a wrong number that's only spaced differently is still wrong" {
     vera = volunteer("vera")
     ana = add_student(vera, "Ana", "3222-1000")
     note(vera, ana, :wrong_number)
-    change = calls.Edit.of(
-      Contact { name: "Ana", phone: "3222-1000" },
-      Contact { name: "Ana", phone: "3222 1000" },
-    )
-    _ = vera.send(Server.students.correct(ana, change))
+    correct(vera, ana, phone: "3222 1000")
     expect is_queue_empty(vera)
   })
 }

@@ -4,7 +4,9 @@ import server/scenarios { becomes_true }
 import ../share/survey { Answers }
 import ./account { joined, signed_in }
 import ./fare_school { fare_school }
-import ./helpers/actions { add_student, linked, recorded_answers, reply, saved_answers, take_call }
+import ./helpers/actions {
+  add_student, linked, match_newcomer, recorded_answers, reply, saved_answers, take_call,
+}
 import ./main { play }
 import ./my_reply { open_survey }
 import ./obstacles
@@ -21,7 +23,7 @@ test "a student reads, changes and deletes her words after the last obstacle is 
     (school, ana) = (fare_school(), joined("ana"))
     entry = add_student(school.vera, "Ana")
     reply(ana, [], "minha mãe está doente")
-    school.match_newcomer(entry)
+    match_newcomer(school.vera, entry)
     school.director.send(Server.obstacles.set_asked(school.fare, false))
 
     phone = ana.open_tab("/")

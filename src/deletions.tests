@@ -1,18 +1,17 @@
 // What staff can and can't do about a student who has deleted their reply.
-import calls { Edit }
 import test_tabs { css }
 import server/scenarios { TestClient, becomes_true, kill, start, wait }
 import ./account { joined, signed_in }
 import ./call_queue
 import ./helpers/actions {
-  add_student, delete_reply, first_newcomer, is_queue_empty, linked, note, noting, recorded_answers,
-  recording, replies_in_plan, reply, take_call,
+  add_student, correct, delete_reply, first_newcomer, is_queue_empty, linked, match_newcomer, note,
+  noting, recorded_answers, recording, replies_in_plan, reply, take_call,
 }
 import ./main { play }
 import ./my_reply { open_survey }
 import ./newcomers
 import ./people { volunteer }
-import ./students { Contact, Status }
+import ./students { Status }
 
 with scenarios
 
@@ -25,7 +24,7 @@ test "nobody records or notes anything over a deletion, until the student replie
     stale = (recording(staff[0], entry, [copy fare]), noting(staff[0], entry, :no_answer))
     katia = joined("katia")
     reply(katia, [copy fare])
-    staff[0].send(Server.newcomers.match_to(first_newcomer(staff[0]), entry))
+    match_newcomer(staff[0], entry)
     delete_reply(katia)
     if each(false, true) {
       kill()
@@ -136,9 +135,7 @@ test "undoing a wrong match keeps a refusal or a wrong number that staff noted" 
     wait(96h)
     expect is_queue_empty(vera)
 
-    contact = vera.send(Server.students.one(ivo)).contact
-    change = Edit.of(contact, Contact { ..contact, phone: "3222-2001" })
-    _ = vera.send(Server.students.correct(ivo, change))
+    correct(vera, ivo, phone: "3222-2001")
     expect vera.send(Server.call_queue.next()) == ivo
   })
 }

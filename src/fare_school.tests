@@ -2,12 +2,10 @@
 import server/scenarios { TestClient }
 import ../share/survey { Reais }
 import ./account { joined, signed_in }
-import ./helpers/actions { first_newcomer, per_group, reply, set_budget_to }
-import ./newcomers
+import ./helpers/actions { per_group, reply, set_budget_to }
 import ./obstacles
 import ./people { volunteer }
 import ./plan
-import ./students
 
 pub data FareSchool { director: TestClient, vera: TestClient, fare: Text }
 
@@ -23,15 +21,6 @@ pub fn FareSchool.arrive(self, login: Str, name: Str, phone: Str) -> TestClient 
   newcomer = joined(login, phone, name)
   reply(newcomer, [copy @fare])
   newcomer
-}
-
-pub fn FareSchool.match_newcomer(self, entry: Str) {
-  @vera.send(Server.newcomers.match_to(first_newcomer(@vera), entry))
-}
-
-pub fn FareSchool.undo_match(self, entry: Str) {
-  matched = @director.send(Server.students.one(entry)).account else panic("it's been matched")
-  @director.send(Server.newcomers.undo_match(matched.id, entry))
 }
 
 // How many students the plan frees, and what it costs.

@@ -3,12 +3,11 @@ import server/scenarios { TestClient, becomes_true, kill, start }
 import ../share/survey { Amount }
 import ./account { joined, signed_in }
 import ./helpers/actions {
-  add_student, delete_reply, first_newcomer, names_paid_for, per_group, reply, reprice,
+  add_student, delete_reply, match_newcomer, names_paid_for, per_group, reply, reprice,
   set_budget_to, take_call,
 }
 import ./helpers/screens { rows }
 import ./main { play }
-import ./newcomers
 import ./obstacles
 import ./people { volunteer }
 
@@ -125,7 +124,7 @@ test "one more reply can put the plan over the budget, and another takes its pla
     tab.reload()
     expect plan_on(tab) == before
 
-    director.send(Server.newcomers.match_to(first_newcomer(director), entry))
+    match_newcomer(director, entry)
     tab.reload()
     expect plan_on(tab) == [
       "4 of 10 students could return",

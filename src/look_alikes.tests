@@ -5,7 +5,8 @@ import test_tabs { css }
 import server/scenarios { TestClient, becomes_true, wait }
 import ./account { joined, signed_in }
 import ./helpers/actions {
-  add_student, delete_reply, first_newcomer, linked, mail_link, replies_in_plan, reply,
+  add_student, delete_reply, first_newcomer, linked, mail_link, match_newcomer, replies_in_plan,
+  reply,
 }
 import ./main { play }
 import ./my_reply { open_survey }
@@ -29,7 +30,7 @@ test "a look-alike that has an account is shown, and adding past it asks first" 
     (_, vera) = (open_survey(), volunteer("vera"))
     entry = add_student(vera, "Ana Maria Souza", "81 99999-0003")
     _ = arrive("ana", "Ana Maria Souza")
-    vera.send(Server.newcomers.match_to(first_newcomer(vera), entry))
+    match_newcomer(vera, entry)
     _ = (arrive("ana2", "ANA SOUZA"), arrive("pedro", "Pedro Lima", "99999-0003"))
     _ = arrive("davi", "Davi Reis")
 
@@ -120,7 +121,7 @@ fn list_ana(staff: TestClient, standing: Standing, listed_phone: Str, own_phone:
     :followed_link => _ = linked(staff, entry, "ana")
     :replied | :deleted => {
       ana = arrive("ana", "Aninha", own_phone)
-      staff.send(Server.newcomers.match_to(first_newcomer(staff), entry))
+      match_newcomer(staff, entry)
       if standing is :deleted { delete_reply(ana) }
     }
   }

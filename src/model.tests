@@ -1,20 +1,20 @@
 // Takes generated steps on the real server and on a plain model of NOTES.md, and compares what
 // everyone is shown after each one.
-import calls { Edit, Seen }
+import calls
 import server/scenarios { TestClient, kill, start, wait }
 import ../share/survey { Answers, Reais }
 import ./account { joined, signed_in }
 import ./call_queue { Miss }
 import ./head_counts
 import ./helpers/actions {
-  add_student, clearing, delete_reply, is_queue_empty, mail_link, names_paid_for, note, per_group,
-  recorded_answers, reply, reprice, saved_answers, set_budget_to, take_call,
+  add_student, clearing, correct, delete_reply, erase_call, is_queue_empty, mail_link,
+  names_paid_for, note, per_group, recorded_answers, remove_student, reply, reprice, saved_answers,
+  set_budget_to, take_call, undo_match,
 }
 import ./main { play }
 import ./newcomers
 import ./obstacles { Details }
 import ./people { volunteer }
-import ./phone_replies
 import ./plan
 import ./results
 import ./student_links
@@ -299,16 +299,12 @@ fn School.take_step(edit self, step: Step) {
     :record_words(entry, ticks, words) =>
       take_call(@vera, @entry_ids[Int(entry)], @ids_of(ticks), words.text)
     :clear(entry, shown) => @director.send(clearing(@entry_ids[Int(entry)], shown.text))
-    :erase(entry) => {
-      id = @entry_ids[Int(entry)]
-      @vera.send(Server.phone_replies.erase(id, Seen.of(recorded_answers(@vera, id))))
-    }
+    :erase(entry) => erase_call(@vera, @entry_ids[Int(entry)])
     :note(entry, miss) => note(@vera, @entry_ids[Int(entry)], miss)
     :new_number(entry) => {
       listed = @director.send(Server.students.one(@entry_ids[Int(entry)]))
       phone = if listed.contact.phone == "3222-1000" { "3222-2000" } else { "3222-1000" }
-      change = Edit.of(listed.contact, Contact { name: entry.name, phone })
-      _ = @director.send(Server.students.correct(listed.id, change))
+      correct(@director, listed.id, phone: phone)
     }
     :match_to(account, entry) => {
       @vera.send(Server.newcomers.match_to(@account_ids[Int(account)], @entry_ids[Int(entry)]))
@@ -321,8 +317,7 @@ fn School.take_step(edit self, step: Step) {
       @director.send(Server.newcomers.undo_match(listed.account?.id else "", listed.id))
     }
     :remove_and_add(entry) => {
-      listed = @director.send(Server.students.one(@entry_ids[Int(entry)]))
-      @director.send(Server.students.remove(Seen.of(listed)))
+      remove_student(@director, @entry_ids[Int(entry)])
       @entry_ids[Int(entry)] = add_student(@vera, entry.name, "3222-1000")
     }
     :price(barrier, costs) => reprice(@director, details_of(barrier, costs))

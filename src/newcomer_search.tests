@@ -1,8 +1,8 @@
 // Searching the list for a newcomer who has no look-alike.
-import test_tabs { BrowserTab, css, role }
+import test_tabs { BrowserTab, role }
 import server/scenarios
 import ./fare_school { FareSchool, fare_school }
-import ./helpers/actions { add_student, mail_link, take_call }
+import ./helpers/actions { add_student, mail_link, match_newcomer, take_call }
 import ./main { play }
 import ./newcomers
 import ./students
@@ -104,7 +104,7 @@ fn fill_list(school: FareSchool) -> List<(Text, Text)> {
   ids = Listed.all.map(it => add_student(school.vera, it.line))
   _ = mail_link(school.vera, ids[Int(Listed.linked)], "ceica")
   _ = school.arrive("taken", "Maria", "")
-  school.match_newcomer(add_student(school.vera, "Maria João Souza Lima", "3333-1002"))
+  match_newcomer(school.vera, add_student(school.vera, "Maria João Souza Lima", "3333-1002"))
   _ = school.arrive("new", "Mariazinha", "")
   namesakes.map(it => (copy it, it.lower_ascii()))
     + Listed.all.map(it => (Text(it.line), Text(it.plain)))

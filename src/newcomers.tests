@@ -1,4 +1,4 @@
-import calls { Edit, Seen }
+import calls { Seen }
 import sim
 import tasks
 import test_tabs { css, open_tab }
@@ -7,7 +7,8 @@ import ../share/survey { Answers }
 import ./account { join_by_form, joined, signed_in }
 import ./call_queue
 import ./helpers/actions {
-  add_student, first_newcomer, mail_link, recorded_answers, reply, saved_answers, take_call,
+  add_student, correct, first_newcomer, mail_link, match_newcomer, recorded_answers, reply,
+  saved_answers, take_call,
 }
 import ./main { play }
 import ./my_reply { open_survey }
@@ -90,18 +91,17 @@ test "a volunteer can't read, overwrite, erase or get around a student's own rep
     desk.click("Child care")
     desk.set_network(:late_request(2s))
     desk.click("Save the answers")
-    vera.send(Server.newcomers.match_to(first_newcomer(vera), entry))
+    match_newcomer(vera, entry)
     expect becomes_true(10s, () => desk.has_text(css("body"), "has replied themselves"))
 
     expect recorded_answers(vera, entry) is none
     expect take_call(signed_in("director"), entry, [care]) fails e and e.kind is :forbidden
     expect vera.send(Server.phone_replies.erase(entry, Seen.of(none))) fails e
       and e.kind is :forbidden
-    renaming = Edit.of(Contact { name: "Ana", phone: "" }, Contact { name: "Eva", phone: "" })
-    expect vera.send(Server.students.correct(entry, renaming)) fails e and e.kind is :forbidden
+    expect correct(vera, entry, name: "Eva") fails e and e.kind is :forbidden
 
     reply(joined("impostor"), [])
-    expect vera.send(Server.newcomers.match_to(first_newcomer(vera), entry)) fails e
+    expect match_newcomer(vera, entry) fails e
       and e.message == "That student already has an account."
     expect saved_answers(ana) == Answers { ticked: [fare] }
   })

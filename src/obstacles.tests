@@ -1,7 +1,7 @@
 import sim
 import tasks
 import test_tabs { css }
-import server/scenarios { TestClient, wait }
+import server/scenarios { wait }
 import ./account { joined, signed_in }
 import ./helpers/actions { add_obstacle, per_group, priced, reprice }
 import ./main { play }

@@ -1,7 +1,7 @@
 import sim
 import tasks
 import test_tabs { css }
-import server/scenarios { TestClient, wait }
+import server/scenarios { wait }
 import ./account { joined }
 import ./helpers/actions {
   add_student, linked, recorded_answers, recording, saved_answers, take_call,

@@ -2,11 +2,10 @@ import test_tabs { css }
 import server/scenarios { TestClient, becomes_true, kill, start }
 import ./account { joined, signed_in }
 import ./helpers/actions {
-  add_obstacle, add_student, first_newcomer, reply, set_budget_to, take_call,
+  add_obstacle, add_student, match_newcomer, reply, set_budget_to, take_call,
 }
 import ./helpers/screens { rows }
 import ./main { play }
-import ./newcomers
 import ./obstacles
 import ./people { volunteer }
 import ./students
@@ -64,7 +63,7 @@ test "a newcomer only counts once they're matched, and then in place of their ca
     reply(joined("eva"), [])
     expect summary(director) == ("Fare Start", 5, 9)
     eva = copy director.send(Server.students.list())[4].id
-    director.send(Server.newcomers.match_to(first_newcomer(director), eva))
+    match_newcomer(director, eva)
     expect summary(director) == ("Fare Start", 6, 9)
   })
 }

@@ -4,7 +4,7 @@
 import calls { Seen }
 import sim
 import tasks
-import server/scenarios { TestClient, anonymous }
+import server/scenarios { anonymous }
 import ../share/survey { Answers }
 import ./account { joined, signed_in }
 import ./fare_school { fare_school }

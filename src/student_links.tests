@@ -1,8 +1,9 @@
 import test_tabs { css }
-import server/scenarios { TestClient, anonymous, checkpoint }
+import server/scenarios { anonymous, checkpoint }
 import ./account { Me, joined, mailed_code, signed_in }
 import ./helpers/actions {
-  add_student, linked, mail_link, recorded_answers, reply, saved_answers, take_call,
+  add_student, linked, mail_link, recorded_answers, remove_student, reply, saved_answers, take_call,
+  undo_match,
 }
 import ./main { play }
 import ./my_reply { open_survey }
@@ -83,15 +84,7 @@ test "a link that's followed after its match was undone, or its entry removed, s
     entry = add_student(director, "Ana")
     take_call(director, entry, [fare])
     code = mail_link(director, entry, "mal")
-    listed = director.send(Server.students.one(entry))
-    if each(true, false) {
-      director.send(
-        Server.newcomers.undo_match(listed.account?.id else panic("she was invited"), entry)
-      )
-    } else {
-      director.send(Server.students.remove(calls.Seen.of(listed)))
-    }
-
+    if each(true, false) { undo_match(director, entry) } else { remove_student(director, entry) }
     anonymous().send(Server.reset.set_password(code, "a-password"))
     seen = signed_in("mal").send(Server.my_reply.get())
     expect seen.sheet.answers is none and not seen.is_matched

@@ -1,7 +1,7 @@
 import sim
 import tasks
 import test_tabs { css }
-import server/scenarios { TestClient, anonymous, wait }
+import server/scenarios { anonymous }
 import ./account { joined, signed_in }
 import ./call_queue
 import ./helpers/actions { add_student, take_call }

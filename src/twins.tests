@@ -1,32 +1,27 @@
 // No two entries have the same name and number, whether that's an entry's own or its account's.
-import calls { Edit }
 import test_tabs { css }
-import server/scenarios { TestClient }
+import server/scenarios
 import ./call_queue
 import ./fare_school { FareSchool, fare_school }
 import ./helpers/actions {
-  add_student, delete_reply, first_newcomer, is_queue_empty, note, take_call,
+  add_student, correct, delete_reply, first_newcomer, is_queue_empty, match_newcomer, note,
+  take_call, undo_match,
 }
 import ./main { play }
 import ./newcomers
 import ./people { id_of }
-import ./students { Added, Contact }
+import ./students { Added }
 
 with scenarios
 
 const already_listed = "Someone with that name and number is already on the list."
-
-fn correct(staff: TestClient, id: Str, name: Str, phone: Str) {
-  was = staff.send(Server.students.one(id)).contact
-  _ = staff.send(Server.students.correct(id, Edit.of(was, Contact { name, phone })))
-}
 
 test "a pasted list skips a student whose number is their account's, even after a deletion" {
   play(() => {
     school = fare_school()
     entry = add_student(school.vera, "Gil Souza")
     gil = school.arrive("gil", "Gil Souza", "(81) 99876-5432")
-    school.match_newcomer(entry)
+    match_newcomer(school.vera, entry)
     lines = "GIL SOUZA, 9876-5432\nGil Souza\nRui Souza, (81) 99876-5432"
     expect school.vera.send(Server.students.add(lines)) == Added { added: 1, already_listed: 2 }
     expect school.best() == (1, 50)
@@ -46,12 +41,12 @@ test "an account's number is taken while it's matched, even if the list shows an
     ivo = add_student(school.vera, "Ivo Lima", "3222-1000")
     other = add_student(school.vera, "Ivo L")
     _ = school.arrive("ivo", "Ivo", "(81) 99876-0002")
-    school.match_newcomer(ivo)
+    match_newcomer(school.vera, ivo)
     expect school.vera.send(Server.students.add("Ivo Lima, 99876-0002")).added == 0
     expect correct(school.vera, other, "Ivo Lima", "99876-0002") fails e
       and e.message == already_listed
 
-    school.undo_match(ivo)
+    undo_match(school.director, ivo)
     correct(school.vera, other, "Ivo Lima", "99876-0002")
   })
 }
@@ -62,7 +57,7 @@ test "an entry isn't renamed to another's name if its account has that one's num
     _ = add_student(school.vera, "Ivo Lima", "99876-0002")
     other = add_student(school.vera, "Ivo L", "3222-1000")
     _ = school.arrive("ivo", "Ivo", "(81) 99876-0002")
-    school.match_newcomer(other)
+    match_newcomer(school.vera, other)
     expect correct(school.director, other, "Ivo Lima", "3222-1000") fails e
       and e.message == already_listed
   })
@@ -90,7 +85,7 @@ test "a newcomer isn't added with the name of an entry and the number of its acc
     school = fare_school()
     ivo = add_student(school.vera, "Ivo Lima", "3222-1000")
     _ = school.arrive("ivo", "Ivo", "(81) 99876-0002")
-    school.match_newcomer(ivo)
+    match_newcomer(school.vera, ivo)
     _ = school.arrive("ivo2", "IVO LIMA", "99876-0002")
     adding = Server.newcomers.add_to_list(first_newcomer(school.vera), [ivo])
     expect school.vera.send(adding) fails e and e.message == already_listed
@@ -194,7 +189,7 @@ fn take_step(school: FareSchool, step: Step) -> Bool {
       :correct(at, name, number) => correct(director, ids[at % ids.size], name.text, number.text)
       :match_to(joiner, at) =>
         director.send(Server.newcomers.match_to(id_of(director, joiner.name), ids[at % ids.size]))
-      :undo_match(at) => school.undo_match(ids[at % ids.size])
+      :undo_match(at) => undo_match(school.director, ids[at % ids.size])
     }
   } catch e {
     expect e.message == already_listed or e.message.contains("listed twice")

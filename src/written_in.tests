@@ -2,15 +2,14 @@ import test_tabs { BrowserTab, css, role }
 import server/scenarios { TestClient, anonymous, becomes_true, kill, start, wait }
 import ./account { joined, signed_in }
 import ./helpers/actions {
-  add_obstacle, add_student, clearing, delete_reply, linked, names_paid_for, per_group,
-  recorded_answers, reply, saved_answers, set_budget_to, take_call,
+  add_obstacle, add_student, clearing, delete_reply, erase_call, linked, names_paid_for, per_group,
+  recorded_answers, remove_student, reply, saved_answers, set_budget_to, take_call,
 }
 import ./helpers/screens { rows }
 import ./main { play }
 import ./newcomers
 import ./obstacles
 import ./people { volunteer }
-import ./phone_replies
 import ./plan
 
 with scenarios
@@ -111,10 +110,9 @@ test "clearing doesn't bring back a reply that's gone" {
   play(() => {
     School { director, vera, bia, .. } = polite_school()
     match each("erased", "deleted", "removed") {
-      "erased" => vera.send(Server.phone_replies.erase(bia, Seen.of(recorded_answers(vera, bia))))
+      "erased" => erase_call(vera, bia)
       "deleted" => delete_reply(linked(vera, bia, "bia"))
-      else =>
-        director.send(Server.students.remove(Seen.of(director.send(Server.students.one(bia)))))
+      else => remove_student(director, bia)
     }
 
     expect director.send(clearing(bia, "nenhum")) fails e and e.kind is :not_found
@@ -247,7 +245,7 @@ test "the director is refused if the reply changes during the question" with tes
     tab.click("Clear what Bia said")
     is_erased = each(false, true)
     if is_erased {
-      vera.send(Server.phone_replies.erase(bia, Seen.of(recorded_answers(vera, bia))))
+      erase_call(vera, bia)
     } else {
       take_call(vera, bia, [fare], "minha mãe está doente")
     }

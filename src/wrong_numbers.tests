@@ -1,11 +1,9 @@
 // Which number staff are given for a student whose listed one is wrong.
-import calls { Edit }
 import test_tabs { css }
 import server/scenarios { kill, start }
 import ./fare_school { FareSchool, fare_school }
-import ./helpers/actions { add_student, is_queue_empty, note }
+import ./helpers/actions { add_student, correct, is_queue_empty, match_newcomer, note, undo_match }
 import ./main { play }
-import ./students { Contact }
 
 with scenarios
 
@@ -22,7 +20,7 @@ fn find_gil(school: FareSchool) -> Text {
   gil = add_student(school.vera, "Gil Souza", "3222-1000")
   note(school.vera, gil, :wrong_number)
   _ = school.arrive("gil", "Gil Souza", "(81) 99876-5432")
-  school.match_newcomer(gil)
+  match_newcomer(school.vera, gil)
   gil
 }
 
@@ -36,7 +34,7 @@ test "an account's number stands in for a wrong one, until the match is undone" 
     }
 
     expect_everywhere(school, gil, given: "(81) 99876-5432", hidden: "3222-1000")
-    school.undo_match(gil)
+    undo_match(school.director, gil)
     desk = school.vera.open_tab("/students/{gil}")
     expect desk.is_visible("3222-1000") and desk.texts(css(".last-call .badge")) == ["Wrong number"]
     expect is_queue_empty(school.vera)
@@ -47,9 +45,7 @@ test "a wrong number that's corrected is given again" with test_tabs {
   play(() => {
     school = fare_school()
     gil = find_gil(school)
-    was = Contact { name: "Gil Souza", phone: "3222-1000" }
-    change = Edit.of(was, Contact { ..was, phone: "3222-2000" })
-    _ = school.director.send(Server.students.correct(gil, change))
+    correct(school.director, gil, phone: "3222-2000")
     expect_everywhere(school, gil, given: "3222-2000", hidden: "99876-5432")
   })
 }
@@ -59,7 +55,7 @@ test "a number that was never marked wrong is given, and not the account's" with
     school = fare_school()
     hugo = add_student(school.vera, "Hugo", "3222-1001")
     _ = school.arrive("hugo", "Hugo", "(81) 99876-0001")
-    school.match_newcomer(hugo)
+    match_newcomer(school.vera, hugo)
     expect_everywhere(school, hugo, given: "3222-1001", hidden: "99876-0001")
   })
 }

@@ -14,7 +14,7 @@ import ../plan
 import ../prices { GroupSize }
 import ../reset
 import ../student_links
-import ../students
+import ../students { Contact }
 import ../written_in
 
 // ## Obstacles and the budget
@@ -55,10 +55,31 @@ pub fn add_student(staff: TestClient, name: Str, phone: Str = "") -> Text {
   copy (staff.send(Server.students.list()).last() else panic("one was just added")).id
 }
 
+// Edits an entry's name, its number or both.
+pub fn correct(staff: TestClient, id: Str, name: Str? = none, phone: Str? = none) {
+  was = staff.send(Server.students.one(id)).contact
+  now = Contact { name: name else was.name, phone: phone else was.phone }
+  _ = staff.send(Server.students.correct(id, Edit.of(was, now)))
+}
+
+pub fn remove_student(director: TestClient, id: Str) {
+  director.send(Server.students.remove(Seen.of(director.send(Server.students.one(id)))))
+}
+
 pub fn first_newcomer(staff: TestClient) -> Text {
   copy staff.send(Server.newcomers.list()).newcomers[0].account_id
 }
 
+pub fn match_newcomer(staff: TestClient, student_id: Str) {
+  staff.send(Server.newcomers.match_to(first_newcomer(staff), student_id))
+}
+
+pub fn undo_match(director: TestClient, student_id: Str) {
+  matched = director.send(Server.students.one(student_id)).account else panic("it's been matched")
+  director.send(Server.newcomers.undo_match(matched.id, student_id))
+}
+
+// Returns the link's code.
 pub fn mail_link(staff: TestClient, student_id: Str, name: Str) -> Text {
   since = checkpoint()
   staff.send(Server.student_links.send(student_id, "{name}@example.com"))
@@ -90,6 +111,10 @@ pub fn take_call(staff: TestClient, student_id: Str, ticked: [Text], other: Str 
 
 pub fn recorded_answers(staff: TestClient, student_id: Str) -> Answers? {
   staff.send(Server.phone_replies.get(student_id)).sheet.answers
+}
+
+pub fn erase_call(staff: TestClient, student_id: Str) {
+  staff.send(Server.phone_replies.erase(student_id, Seen.of(recorded_answers(staff, student_id))))
 }
 
 pub fn noting(staff: TestClient, id: Str, miss: Miss) -> ExportCall<()> {
