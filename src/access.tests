@@ -10,8 +10,9 @@ import ./helpers/actions {
   add_student, clearing, correct, delete_reply, erase_call, first_newcomer, linked, match_newcomer,
   note, per_group, priced, recording, remove_student, reply, replying, take_call,
 }
+import ./helpers/schools { open_survey }
 import ./main { play }
-import ./my_reply { open_survey }
+import ./my_reply
 import ./newcomers
 import ./obstacles
 import ./people { invited, volunteer }

@@ -5,8 +5,8 @@ import server/scenarios { wait }
 import ./helpers/actions {
   add_student, correct, delete_reply, is_queue_empty, linked, mail_link, note, reply, take_call,
 }
+import ./helpers/schools { open_survey }
 import ./main { play }
-import ./my_reply { open_survey }
 import ./people { volunteer }
 
 with scenarios

@@ -7,8 +7,8 @@ import ./helpers/actions {
   add_student, correct, delete_reply, first_newcomer, is_queue_empty, linked, match_newcomer, note,
   noting, recorded_answers, recording, replies_in_plan, reply, take_call,
 }
+import ./helpers/schools { open_survey }
 import ./main { play }
-import ./my_reply { open_survey }
 import ./newcomers
 import ./people { volunteer }
 import ./students { Status }

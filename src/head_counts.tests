@@ -1,58 +1,22 @@
 import test_tabs { css }
-import server/scenarios { TestClient, becomes_true, kill, start }
-import ../share/survey { Amount }
-import ./account { joined, signed_in }
+import server/scenarios { becomes_true, kill, start }
+import ./account { joined }
 import ./helpers/actions {
   add_student, delete_reply, match_newcomer, names_paid_for, per_group, reply, reprice,
-  set_budget_to, take_call,
+  set_budget_to,
 }
-import ./helpers/screens { rows }
+import ./helpers/schools { School, group_cost_school }
+import ./helpers/screens { names_behind, plan_on, rows }
 import ./main { play }
 import ./obstacles
-import ./people { volunteer }
 
 with scenarios
-
-pub data School { director: TestClient, fare: Text, care: Text, later: Text }
-
-// Nine students have replied.
-pub fn priced_school(budget: Amount) -> School {
-  director = signed_in("director")
-  fare = director.send(Server.obstacles.add(per_group("Fare", none, 50)))
-  care = director.send(Server.obstacles.add(per_group("Child care", 200, 100, 2)))
-  later = director.send(Server.obstacles.add(per_group("Start", 120, none)))
-  take_call(director, add_student(director, "Ana", "3222-1000"), [copy fare])
-  take_call(director, add_student(director, "Bia"), [copy fare])
-  take_call(director, add_student(director, "Caio", "3222-3000"), [copy fare, copy later])
-  take_call(director, add_student(director, "Davi"), [copy later])
-  take_call(director, add_student(director, "Eva"), [copy care])
-  take_call(director, add_student(director, "Flor"), [copy care, copy fare])
-  take_call(director, add_student(director, "Gil"), [copy care, copy later])
-  take_call(director, add_student(director, "Hugo"), [copy fare], "saúde")
-  take_call(director, add_student(director, "Iara"), [])
-  set_budget_to(director, budget)
-  School { director, fare, care, later }
-}
-
-// The plan's headline, each change with its head count and cost, and the total.
-fn plan_on(tab: test_tabs.BrowserTab) -> List<Text> {
-  cells = tab.texts(css(".changes li :is(strong, .head-count, .made-up, .number)"))
-  changes = List.filled_by(cells.size / 4, i => cells[i * 4..(i + 1) * 4].join(" | "))
-  tab.texts(css(".night h2")) + changes + tab.texts(css(".total b"))
-}
-
-fn names_behind(tab: test_tabs.BrowserTab, head_count: Str) -> List<Text> {
-  tab.click(head_count)
-  names = tab.texts(css(".paid-for tbody a[href^='/']"))
-  tab.click("The plan")
-  names
-}
 
 // ## The plan
 
 test "the plan pays by the head, and one more change costs the whole rise" with test_tabs {
   play(() => {
-    tab = priced_school(100).director.open_tab("/plan")
+    tab = group_cost_school(100).director.open_tab("/plan")
     expect plan_on(tab) == [
       "3 of 9 students could return",
       "Fix Fare | For 2 students | 2 × R$50 per student | R$100",
@@ -73,7 +37,7 @@ test "the plan pays by the head, and one more change costs the whole rise" with 
 
 test "groups are rounded up, and their size outlasts a restart" with test_tabs {
   play(() => {
-    director = priced_school(719.99).director
+    director = group_cost_school(719.99).director
     tab = director.open_tab("/plan")
     expect plan_on(tab) == [
       "5 of 9 students could return",
@@ -114,7 +78,8 @@ test "groups are rounded up, and their size outlasts a restart" with test_tabs {
 
 test "one more reply can put the plan over the budget, and another takes its place" with test_tabs {
   play(() => {
-    School { director, fare, later, .. } = priced_school(270)
+    school = group_cost_school(270)
+    School { director, fare, .. } = school
     tab = director.open_tab("/plan")
     before = plan_on(tab)
     expect tab.texts(css(".changes strong")) == ["Fix Fare", "Fix Start"]
@@ -132,7 +97,7 @@ test "one more reply can put the plan over the budget, and another takes its pla
       "R$150",
     ]
     expect names_paid_for(director, fare) == ["Ana", "Bia", "João"]
-    expect names_paid_for(director, later).is_empty()
+    expect names_paid_for(director, school.obstacle("Start")).is_empty()
     expect rows(tab, ".additions", 4)[0] == "Fix Start | +2 | R$170 | R$50"
 
     delete_reply(joao)
@@ -142,7 +107,7 @@ test "one more reply can put the plan over the budget, and another takes its pla
 
 test "a free change is left out if the budget can't cover the passes" with test_tabs {
   play(() => {
-    director = priced_school(100).director
+    director = group_cost_school(100).director
     reprice(director, per_group("Start", 0, none))
     tab = director.open_tab("/plan")
     expect tab.is_visible("3 of 9 students could return")
@@ -159,7 +124,7 @@ test "a free change is left out if the budget can't cover the passes" with test_
 
 test "a cost per student can be blank, a billion or zero" with test_tabs {
   play(() => {
-    director = priced_school(720).director
+    director = group_cost_school(720).director
     without_fare: List<Text> = [
       "4 of 9 students could return",
       "Fix Child care | For 2 students | R$200 fixed + 1 × R$100 per group of 2 | R$300",
@@ -192,7 +157,7 @@ test "a cost per student can be blank, a billion or zero" with test_tabs {
 
 test "changes that tie on gain and rise are listed oldest first, and nobody needs no group" {
   play(() => {
-    director = priced_school(720).director
+    director = group_cost_school(720).director
     for details in [per_group("Meal", 9, 1), per_group("Van", 8, 99), per_group("Books", 8, none)] {
       _ = director.send(Server.obstacles.add(details))
     }
@@ -204,7 +169,7 @@ test "changes that tie on gain and rise are listed oldest first, and nobody need
 
 test "amounts with centavos are saved, and shown in each language's way" with test_tabs {
   play(() => {
-    director = priced_school(0).director
+    director = group_cost_school(0).director
     tab = director.open_tab("/plan?lang=pt-BR")
     tab.type("Orçamento em reais", "20000,50")
     tab.click("Aplicar")
@@ -238,7 +203,7 @@ test "amounts with centavos are saved, and shown in each language's way" with te
 
 test "a list has the students' numbers, and follows the plan while it's open" with test_tabs {
   play(() => {
-    School { director, fare, .. } = priced_school(100)
+    School { director, fare, .. } = group_cost_school(100)
     tab = director.open_tab("/plan/{fare}")
     expect tab.is_visible("Fix Fare")
       and tab.is_visible("The current plan pays for these 2 students.")
@@ -254,7 +219,7 @@ test "a list has the students' numbers, and follows the plan while it's open" wi
 
 test "a change that's off the survey has an empty list, and an unknown one has none" {
   play(() => {
-    School { director, fare, .. } = priced_school(720)
+    School { director, fare, .. } = group_cost_school(720)
     director.send(Server.obstacles.set_asked(fare, false))
     expect names_paid_for(director, fare).is_empty()
     expect names_paid_for(director, "unknown") fails e and e.kind is :not_found
@@ -263,8 +228,8 @@ test "a change that's off the survey has an empty list, and an unknown one has n
 
 test "only the director opens a list, or can tell that there is one" {
   play(() => {
-    fare = priced_school(100).fare
-    caller = if each(true, false) { joined("ana") } else { volunteer("vera") }
+    School { vera, fare, .. } = group_cost_school(100)
+    caller = if each(true, false) { joined("ana") } else { copy vera }
     for id in [fare, "unknown"] {
       expect names_paid_for(caller, id) fails e and e.kind is :forbidden
     }

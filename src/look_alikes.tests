@@ -3,36 +3,28 @@ import sim
 import tasks
 import test_tabs { css }
 import server/scenarios { TestClient, becomes_true, wait }
-import ./account { joined, signed_in }
 import ./helpers/actions {
   add_student, delete_reply, first_newcomer, linked, mail_link, match_newcomer, replies_in_plan,
-  reply,
 }
+import ./helpers/schools { School, fare_school }
 import ./main { play }
-import ./my_reply { open_survey }
 import ./newcomers
 import ./people { id_of, volunteer }
 import ./students
 
 with scenarios
 
-// Someone joins with this name and number, and replies.
-fn arrive(login: Str, name: Str, phone: Str = "") -> TestClient {
-  newcomer = joined(login, phone, name)
-  reply(newcomer, [])
-  newcomer
-}
-
 fn list_size(staff: TestClient) -> Int { staff.send(Server.students.list()).size }
 
 test "a look-alike that has an account is shown, and adding past it asks first" with test_tabs {
   play(() => {
-    (_, vera) = (open_survey(), volunteer("vera"))
+    school = fare_school()
+    vera = school.vera
     entry = add_student(vera, "Ana Maria Souza", "81 99999-0003")
-    _ = arrive("ana", "Ana Maria Souza")
+    _ = school.arrive("ana", "Ana Maria Souza")
     match_newcomer(vera, entry)
-    _ = (arrive("ana2", "ANA SOUZA"), arrive("pedro", "Pedro Lima", "99999-0003"))
-    _ = arrive("davi", "Davi Reis")
+    _ = (school.arrive("ana2", "ANA SOUZA"), school.arrive("pedro", "Pedro Lima", "99999-0003"))
+    _ = school.arrive("davi", "Davi Reis")
 
     desk = vera.open_tab("/newcomers")
     for name in ["ANA SOUZA", "Pedro Lima"] {
@@ -56,8 +48,9 @@ test "a look-alike that has an account is shown, and adding past it asks first" 
 
 test "an add is refused if a look-alike appeared before the screen caught up" with test_tabs {
   play(() => {
-    (_, vera, vito) = (open_survey(), volunteer("vera"), volunteer("vito"))
-    _ = arrive("davi", "Davi Reis")
+    school = fare_school()
+    (vera, vito) = (school.vera, volunteer("vito"))
+    _ = school.arrive("davi", "Davi Reis")
     desk = vera.open_tab("/newcomers")
     desk.set_network(:late_request(2s), only: "add_to_list")
     desk.click("Add Davi Reis to the list")
@@ -75,8 +68,9 @@ test "an add is refused if a look-alike appeared before the screen caught up" wi
 
 test "confirming doesn't cover a look-alike that appeared behind the question" with test_tabs {
   play(() => {
-    (_, vera) = (open_survey(), volunteer("vera"))
-    _ = (add_student(vera, "Davi Alves Reis"), arrive("davi", "Davi Reis"))
+    school = fare_school()
+    vera = school.vera
+    _ = (add_student(vera, "Davi Alves Reis"), school.arrive("davi", "Davi Reis"))
     desk = vera.open_tab("/newcomers")
     desk.click("Add Davi Reis to the list")
     _ = add_student(vera, "Davi Lima Reis")
@@ -94,8 +88,9 @@ test "confirming doesn't cover a look-alike that appeared behind the question" w
 
 test "of two look-alikes who are added at once, one is refused" (_order: sim.Seed) {
   play(() => {
-    (_, staff) = (open_survey(), [volunteer("vera"), volunteer("vito")])
-    _ = (arrive("ana", "Ana Maria Souza"), arrive("ana2", "ANA SOUZA"))
+    school = fare_school()
+    staff = [copy school.vera, volunteer("vito")]
+    _ = (school.arrive("ana", "Ana Maria Souza"), school.arrive("ana2", "ANA SOUZA"))
     waiting = staff[0].send(Server.newcomers.list()).newcomers
     replies = simulate(only: [], () => tasks.map_index(2, i => {
       staff[i].post_call(Server.newcomers.add_to_list(waiting[i].account_id, []))
@@ -108,20 +103,20 @@ test "of two look-alikes who are added at once, one is refused" (_order: sim.See
 type Standing = no_account | unused_link | disabled_link | followed_link | replied | deleted
 
 // Puts Ana on the list with that standing. A number for `own_phone` is only on her account.
-fn list_ana(staff: TestClient, standing: Standing, listed_phone: Str, own_phone: Str) {
-  entry = add_student(staff, "Ana Maria Souza", listed_phone)
+fn list_ana(school: School, standing: Standing, listed_phone: Str, own_phone: Str) {
+  School { director, vera, .. } = school
+  entry = add_student(vera, "Ana Maria Souza", listed_phone)
   match standing {
     :no_account => {}
-    :unused_link => _ = mail_link(staff, entry, "ana")
+    :unused_link => _ = mail_link(vera, entry, "ana")
     :disabled_link => {
-      _ = mail_link(staff, entry, "ana")
-      director = signed_in("director")
+      _ = mail_link(vera, entry, "ana")
       director.send(Server.people.set_disabled(id_of(director, "ana"), true))
     }
-    :followed_link => _ = linked(staff, entry, "ana")
+    :followed_link => _ = linked(vera, entry, "ana")
     :replied | :deleted => {
-      ana = arrive("ana", "Aninha", own_phone)
-      match_newcomer(staff, entry)
+      ana = school.arrive("ana", "Aninha", own_phone)
+      match_newcomer(vera, entry)
       if standing is :deleted { delete_reply(ana) }
     }
   }
@@ -131,9 +126,10 @@ test "whatever an entry's account, it's shown and asked about exactly if it look
     with test_tabs {
   set_time_limit(2m)
   play(() => {
-    (_, vera, standing) = (open_survey(), volunteer("vera"), each(Standing.all))
+    school = fare_school()
+    (vera, standing) = (school.vera, each(Standing.all))
     (listed_phone, own_phone) = each(("81 99999-0003", "3222-1000"), ("", "81 99999-0003"))
-    list_ana(vera, standing, listed_phone, own_phone)
+    list_ana(school, standing, listed_phone, own_phone)
     shows_number = listed_phone != "" or standing is :replied | :deleted
     (name, phone, is_alike) = each(
       ("ANA SOUZA", "3222-2000", true),
@@ -141,7 +137,7 @@ test "whatever an entry's account, it's shown and asked about exactly if it look
       ("Ana Maria", "3222-1000", false),
     )
 
-    _ = arrive("new", name, phone)
+    _ = school.arrive("new", name, phone)
     desk = vera.open_tab("/newcomers")
     may_match = standing is :no_account | :unused_link
     expect (desk.count(css(".likely button")) == 1) == (is_alike and may_match)
@@ -159,7 +155,8 @@ test "whatever an entry's account, it's shown and asked about exactly if it look
 
 test "the same name with the same number is refused, with no question" with test_tabs {
   play(() => {
-    (_, vera) = (open_survey(), volunteer("vera"))
+    school = fare_school()
+    vera = school.vera
     (standing, listed_phone, own_phone, phone) = each(
       (Standing.no_account, "81 99999-0003", "", "99999-0003"),
       (:replied, "81 99999-0003", "", "99999-0003"),
@@ -167,8 +164,8 @@ test "the same name with the same number is refused, with no question" with test
       (:replied, "", "81 99999-0003", ""),
     )
 
-    list_ana(vera, standing, listed_phone, own_phone)
-    _ = arrive("new", "ANA MARIA SOUZA", phone)
+    list_ana(school, standing, listed_phone, own_phone)
+    _ = school.arrive("new", "ANA MARIA SOUZA", phone)
     desk = vera.open_tab("/newcomers")
     desk.click("Add ANA MARIA SOUZA to the list")
     expect desk.has_text(css("body"), "Someone with that name and number is already on the list.")

@@ -257,7 +257,7 @@ fn Model.best(self) -> List<Barrier> {
 
 // ## The server
 
-data School {
+data RealServer {
   director: TestClient,
   vera: TestClient,
   students: List<TestClient>,
@@ -273,10 +273,10 @@ fn details_of(barrier: Barrier, costs: Costs) -> Details {
   per_group(barrier.name, fixed, each_group, costs.seats)
 }
 
-fn open_school(model: Model) -> School {
+fn set_up_server(model: Model) -> RealServer {
   (director, students) =
     (signed_in("director"), Person.all.map(it => joined(it.name, it.joined_with)))
-  School {
+  RealServer {
     vera: volunteer("vera"),
     account_ids: Person.all.map(person => people.id_of(director, person.name)),
     entry_ids: Person.all.map(it => add_student(director, it.name, "3222-1000")),
@@ -288,9 +288,11 @@ fn open_school(model: Model) -> School {
   }
 }
 
-fn School.ids_of(self, ticks: [Barrier]) -> List<Text> { ticks.map(it => @obstacle_ids[Int(it)]) }
+fn RealServer.ids_of(self, ticks: [Barrier]) -> List<Text> {
+  ticks.map(it => @obstacle_ids[Int(it)])
+}
 
-fn School.take_step(edit self, step: Step) {
+fn RealServer.take_step(edit self, step: Step) {
   match step {
     :reply(person, ticks) => reply(@students[Int(person)], @ids_of(ticks))
     :write_in(person) => reply(@students[Int(person)], [], "My health")
@@ -336,11 +338,11 @@ fn School.take_step(edit self, step: Step) {
   }
 }
 
-fn School.answers_of(self, said: Said?) -> Answers? {
+fn RealServer.answers_of(self, said: Said?) -> Answers? {
   said.map(it => Answers { ticked: @ids_of(it.ticked), other: it.other })
 }
 
-fn School.expect_to_match(self, model: Model) {
+fn RealServer.expect_to_match(self, model: Model) {
   for at, person in Person.all {
     expect saved_answers(@students[at]) == @answers_of(model.shown_to(person))
     call = if model.own_for(person) is none { model.entries[at].call } else { none }
@@ -401,7 +403,7 @@ fn School.expect_to_match(self, model: Model) {
 }
 
 // Every screen that gives a student's number gives the same one, and the saved one is left alone.
-fn School.expect_numbers_to_match(self, model: Model) {
+fn RealServer.expect_numbers_to_match(self, model: Model) {
   var given = List<Contact>()
   for at, id in @entry_ids {
     listed = @vera.send(Server.students.one(id))
@@ -424,7 +426,7 @@ fn School.expect_numbers_to_match(self, model: Model) {
 }
 
 // Once every pause is over, the queue hands out each student who may still be called, and no other.
-fn School.expect_queue_to_match(self, model: Model) {
+fn RealServer.expect_queue_to_match(self, model: Model) {
   wait(96h)
   due = Person.all.filter(it => model.status(it) is :not_called | :try_again | :link_sent)
   var called = List<Text>()
@@ -484,20 +486,20 @@ test "the server agrees with a plain model" (steps: Steps, opening: Opening) {
   set_time_limit(2m)
   play(() => {
     var model = Model {}
-    var school = open_school(model)
+    var real = set_up_server(model)
     for step in first_steps + opening.steps() + steps {
       if model.take_step(step) {
-        school.take_step(step)
+        real.take_step(step)
       } else if step is :clear(entry, _) {
-        expect school.take_step(step) fails e and model.explains(entry, e)
+        expect real.take_step(step) fails e and model.explains(entry, e)
       } else {
-        expect school.take_step(step) fails e and e.kind is :invalid | :forbidden
+        expect real.take_step(step) fails e and e.kind is :invalid | :forbidden
       }
 
-      school.expect_to_match(model)
-      school.expect_numbers_to_match(model)
+      real.expect_to_match(model)
+      real.expect_numbers_to_match(model)
     }
 
-    school.expect_queue_to_match(model)
+    real.expect_queue_to_match(model)
   })
 }

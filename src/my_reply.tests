@@ -2,16 +2,11 @@ import test_tabs { css }
 import server/scenarios { becomes_true, kill, start, wait }
 import ./account { joined, signed_in }
 import ./helpers/actions { add_obstacle, reply, replying, saved_answers }
+import ./helpers/schools { open_survey }
 import ./main { play }
 import ./obstacles
 
 with scenarios
-
-// Opens a survey about the fare and child care, and returns their ids.
-pub fn open_survey() -> (Text, Text) {
-  director = signed_in("director")
-  (add_obstacle(director, "Fare", 100), add_obstacle(director, "Child care", 200))
-}
 
 test "a student replies, changes their reply, and deletes it" with test_tabs {
   play(() => {

@@ -1,8 +1,8 @@
 // Searching the list for a newcomer who has no look-alike.
 import test_tabs { BrowserTab, role }
 import server/scenarios
-import ./fare_school { FareSchool, fare_school }
 import ./helpers/actions { add_student, mail_link, match_newcomer, take_call }
+import ./helpers/schools { School, fare_school }
 import ./main { play }
 import ./newcomers
 import ./students
@@ -15,7 +15,7 @@ fn offers(desk: BrowserTab, typed: Str) -> List<Text> {
 }
 
 // Adds students whose names have a middle word of their own, such as "Maria Bb Lima".
-fn add_namesakes(school: FareSchool, count: Int, first: Str, last: Str) {
+fn add_namesakes(school: School, count: Int, first: Str, last: Str) {
   lines =
     List.filled_by(count, i => "{first} {Char(u8(66 + i / 20))}{Char(u8(98 + i % 20))} {last}")
   _ = school.vera.send(Server.students.add(lines.join("\n")))
@@ -35,7 +35,8 @@ test "a student is found by any words of her name and number, and paid for once"
     expect offers(desk, typed) == ["Maria da Conceição Souza 3222-1002"]
     desk.click(role(:option))
     desk.click("Match")
-    expect school.vera.send(Server.newcomers.count()) == 0 and school.best() == (1, 50)
+    expect school.vera.send(Server.newcomers.count()) == 0
+      and school.summary() == "Fare frees 1 of 1 for 50.00"
   })
 }
 
@@ -43,7 +44,7 @@ test "a search that offers only some says that there are more" with scenarios, t
   play(() => {
     (school, count) = (fare_school(), each(20, 21, 30))
     add_namesakes(school, count, "Maria", "Lima")
-    _ = school.arrive("maria", "Mariazinha", "")
+    _ = school.arrive("maria", "Mariazinha")
     desk = school.vera.open_tab("/newcomers")
     expect offers(desk, "Maria").size == 20
     expect desk.is_visible(there_are_more) == (count > 20)
@@ -54,7 +55,7 @@ test "nobody is matched until an option is chosen" with scenarios, test_tabs {
   play(() => {
     school = fare_school()
     (_, lima) = (add_student(school.vera, "Gil Sá"), add_student(school.vera, "Gil Sá Lima"))
-    _ = school.arrive("gil", "Gilberto", "")
+    _ = school.arrive("gil", "Gilberto")
     desk = school.vera.open_tab("/newcomers")
     desk.type("Search the list", each("Gil Sá", "Gil Sá "))
     desk.press("enter")
@@ -98,14 +99,14 @@ type Words = List<Word> where 1 <= it.size <= 3
 type Searches = List<(Words, Gap)> where it.size <= 10
 
 // Returns the labels of the entries that can be matched, each with its plain form.
-fn fill_list(school: FareSchool) -> List<(Text, Text)> {
+fn fill_list(school: School) -> List<(Text, Text)> {
   add_namesakes(school, 22, "Maria", "Lima")
   namesakes = school.vera.send(Server.students.list()).map(it => Text(it.contact.name))
   ids = Listed.all.map(it => add_student(school.vera, it.line))
   _ = mail_link(school.vera, ids[Int(Listed.linked)], "ceica")
-  _ = school.arrive("taken", "Maria", "")
+  _ = school.arrive("taken", "Maria")
   match_newcomer(school.vera, add_student(school.vera, "Maria João Souza Lima", "3333-1002"))
-  _ = school.arrive("new", "Mariazinha", "")
+  _ = school.arrive("new", "Mariazinha")
   namesakes.map(it => (copy it, it.lower_ascii()))
     + Listed.all.map(it => (Text(it.line), Text(it.plain)))
 }

@@ -10,8 +10,8 @@ import ./helpers/actions {
   add_student, correct, first_newcomer, mail_link, match_newcomer, recorded_answers, reply,
   saved_answers, take_call,
 }
+import ./helpers/schools { open_survey }
 import ./main { play }
-import ./my_reply { open_survey }
 import ./people { volunteer }
 import ./phone_replies
 import ./reset

@@ -6,8 +6,8 @@ import ./account { joined }
 import ./helpers/actions {
   add_student, linked, recorded_answers, recording, saved_answers, take_call,
 }
+import ./helpers/schools { open_survey }
 import ./main { play }
-import ./my_reply { open_survey }
 import ./people { volunteer }
 
 with scenarios

@@ -1,87 +1,59 @@
 import test_tabs { css }
-import server/scenarios { TestClient, becomes_true, kill, start }
+import server/scenarios { becomes_true, kill, start }
 import ./account { joined, signed_in }
 import ./helpers/actions {
   add_obstacle, add_student, match_newcomer, reply, set_budget_to, take_call,
 }
+import ./helpers/schools { fare_school, fixed_cost_school }
 import ./helpers/screens { rows }
 import ./main { play }
 import ./obstacles
 import ./people { volunteer }
-import ./students
 
 with scenarios
 
-// Nine students have replied, and one hasn't. Worked out by hand, the most that a sum can free is
-// 1 for nothing, 2 for R$100 (Start), 3 for R$300 (Fare), 5 for R$400 (Fare and Start), 6 for
-// R$850 (all but Care), 7 for R$900 (Fare, Care and Start) and 8 for R$1,350 (all five). The budget
-// is R$650.
-pub fn sample_school() -> TestClient {
-  director = signed_in("director")
-  fare = add_obstacle(director, "Fare", 300)
-  meal = add_obstacle(director, "Meal", 250)
-  care = add_obstacle(director, "Care", 500)
-  time = add_obstacle(director, "Start", 100)
-  books = add_obstacle(director, "Books", 200)
-  take_call(director, add_student(director, "Ana", "3222-1000"), [copy fare])
-  take_call(director, add_student(director, "Bia"), [copy fare])
-  take_call(director, add_student(director, "Caio"), [copy fare, copy time])
-  take_call(director, add_student(director, "Davi"), [time])
-  take_call(director, add_student(director, "Eva"), [copy care])
-  take_call(director, add_student(director, "Flor"), [care, copy fare])
-  take_call(director, add_student(director, "Gil"), [meal, books])
-  take_call(director, add_student(director, "Hugo"), [fare], "My health")
-  take_call(director, add_student(director, "Iara"), [])
-  _ = add_student(director, "João")
-  set_budget_to(director, 650)
-  director
-}
-
-// The plan's obstacles, how many it frees, and how many have replied.
-fn summary(director: TestClient) -> (Text, Int, Int) {
-  Report { best, replied, .. } = director.send(Server.plan.report())
-  (best.changes.map(it => it.obstacle).join(" "), best.freed, replied)
-}
-
 test "the plan follows the budget to the centavo, and outlasts a restart" {
   play(() => {
-    director = sample_school()
-    set_budget_to(director, 849.99)
-    expect summary(director) == ("Fare Start", 5, 9)  // Fare and Care also free 5, but cost more.
-    set_budget_to(director, 850)
-    expect summary(director) == ("Fare Meal Start Books", 6, 9)
-    set_budget_to(director, 900)
+    school = fixed_cost_school()
+    set_budget_to(school.director, 849.99)
+
+    // Fare and Care also free 5, but cost more.
+    expect school.summary() == "Fare + Start frees 5 of 9 for 400.00"
+    set_budget_to(school.director, 850)
+    expect school.summary() == "Fare + Meal + Start + Books frees 6 of 9 for 850.00"
+    set_budget_to(school.director, 900)
     kill()
     start([])
-    expect summary(director) == ("Fare Care Start", 7, 9)
+    expect school.summary() == "Fare + Care + Start frees 7 of 9 for 900.00"
   })
 }
 
 test "a newcomer only counts once they're matched, and then in place of their call" {
   play(() => {
-    director = sample_school()
+    school = fixed_cost_school()
     reply(joined("eva"), [])
-    expect summary(director) == ("Fare Start", 5, 9)
-    eva = copy director.send(Server.students.list())[4].id
-    match_newcomer(director, eva)
-    expect summary(director) == ("Fare Start", 6, 9)
+    expect school.summary() == "Fare + Start frees 5 of 9 for 400.00"
+    match_newcomer(school.director, school.entry("Eva"))
+    expect school.summary() == "Fare + Start frees 6 of 9 for 400.00"
   })
 }
 
 test "taking an obstacle off the survey doesn't free those who ticked it" {
   play(() => {
-    director = sample_school()
-    director.send(Server.obstacles.set_asked(director.send(Server.obstacles.list())[0].id, false))
-    expect summary(director) == ("Meal Start Books", 3, 9)
+    school = fixed_cost_school()
+    school.director.send(Server.obstacles.set_asked(school.fare, false))
+    expect school.summary() == "Meal + Start + Books frees 3 of 9 for 550.00"
   })
 }
 
 test "an obstacle with no cost yet isn't taken for a free one" {
   play(() => {
-    director = signed_in("director")
+    school = fare_school()
+    director = school.director
+    set_budget_to(director, 0)
     take_call(director, add_student(director, "Ana"), [add_obstacle(director, "Rain", none)])
     take_call(director, add_student(director, "Bia"), [add_obstacle(director, "Start", 0)])
-    expect summary(director) == ("Start", 1, 2)
+    expect school.summary() == "Start frees 1 of 2 for 0.00"
   })
 }
 
@@ -97,7 +69,7 @@ test "only the director sees the plan, or sets the budget" {
 
 test "the page shows the plan, and where everyone stands under it" with test_tabs {
   play(() => {
-    tab = sample_school().open_tab("/")
+    tab = fixed_cost_school().director.open_tab("/")
     expect tab.texts(css(".best-plan h2"))
       == ["5 of 9 students could return", "Make these 2 changes"]
     expect tab.is_visible("That includes 1 who ticked no obstacle.")
@@ -112,7 +84,7 @@ test "the page shows the plan, and where everyone stands under it" with test_tab
 
 test "the page shows what one more change would add, and follows a new budget" with test_tabs {
   play(() => {
-    tab = sample_school().open_tab("/")
+    tab = fixed_cost_school().director.open_tab("/")
     expect rows(tab, ".additions", 4) == [
       "Fix Care | +2 | R$500 | R$250",
       "Fix Books | +0 | R$200 | R$0",
@@ -135,7 +107,7 @@ test "the page shows what one more change would add, and follows a new budget" w
 
 test "the page shows what other budgets would do" with test_tabs {
   play(() => {
-    expect rows(sample_school().open_tab("/"), ".other-budgets", 3) == [
+    expect rows(fixed_cost_school().director.open_tab("/"), ".other-budgets", 3) == [
       "R$0 | 1 | No change",
       "R$100 | 2 | Fix Start",
       "R$300 | 3 | Fix Fare",
@@ -152,7 +124,7 @@ test "the page says what the plan leaves out, as it happens" with test_tabs {
     tab = signed_in("director").open_tab("/")
     expect tab.is_visible("The plan appears with the first reply")
       and tab.count(css(".caveats")) == 0
-    _ = add_obstacle(sample_school(), "Rain", none)
+    _ = add_obstacle(fixed_cost_school().director, "Rain", none)
     reply(joined("ana"), [])
     expect becomes_true(
       5s,
@@ -167,7 +139,7 @@ test "the page says what the plan leaves out, as it happens" with test_tabs {
 
 test "in Portuguese, amounts are read and written with a decimal comma" with test_tabs {
   play(() => {
-    director = sample_school()
+    director = fixed_cost_school().director
     tab = director.open_tab("/")
     tab.click("Your menu")
     tab.click("Português")
@@ -205,7 +177,7 @@ test "in Portuguese, the budget's field keeps its comma, whoever saves it" with 
 test "an amount with a dot for its thousands is refused, and never taken for a small one"
     with test_tabs {
   play(() => {
-    director = sample_school()
+    director = fixed_cost_school().director
     tab = director.open_tab("/plan?lang=pt-BR")
     tab.type("Orçamento em reais", each("1.350,50", "1.350", "1.355", "20.000"))
     tab.click("Aplicar")

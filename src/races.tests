@@ -7,13 +7,13 @@ import tasks
 import server/scenarios { anonymous }
 import ../share/survey { Answers }
 import ./account { joined, signed_in }
-import ./fare_school { fare_school }
 import ./helpers/actions {
   add_student, clearing, delete_reply, first_newcomer, linked, mail_link, noting, recorded_answers,
   recording, reply, replying, saved_answers, take_call,
 }
+import ./helpers/schools { fare_school, open_survey }
 import ./main { play }
-import ./my_reply { open_survey }
+import ./my_reply
 import ./newcomers
 import ./people { volunteer }
 import ./reset
@@ -116,9 +116,11 @@ test "a student who is pasted as they're matched is listed once" (_order: sim.Se
     })
 
     if matched.status() == 200 {
-      expect pasted.added == 0 and school.best() == (1, 50)
+      expect pasted.added == 0 and school.summary() == "Fare frees 1 of 1 for 50.00"
     } else {
-      expect matched.contains("listed twice") and pasted.added == 1 and school.best() == (0, 0)
+      expect matched.contains("listed twice")
+        and pasted.added == 1
+        and school.summary() == "Nothing frees 0 of 0 for 0.00"
     }
   })
 }

@@ -4,8 +4,8 @@ import messages
 import test_tabs { BrowserTab, css, open_tab }
 import server/scenarios { checkpoint }
 import ./account { joined, mailed_code }
-import ./fare_school { fare_school }
 import ./helpers/actions { add_student }
+import ./helpers/schools { fare_school }
 import ./main { play }
 import ./people { id_of }
 import ./plan

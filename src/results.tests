@@ -2,17 +2,17 @@ import test_tabs
 import server/scenarios
 import ./account { signed_in }
 import ./helpers/actions { add_obstacle, add_student, take_call }
+import ./helpers/schools { fixed_cost_school }
 import ./helpers/screens { rows }
 import ./main { play }
 import ./obstacles
 import ./people { volunteer }
-import ./plan { sample_school }
 
 with scenarios
 
 test "the page counts each obstacle's ticks" with test_tabs {
   play(() => {
-    expect rows(sample_school().open_tab("/replies"), ".tallies", 3) == [
+    expect rows(fixed_cost_school().director.open_tab("/replies"), ".tallies", 3) == [
       "Fare In the plan | 5 | 2",
       "Care | 2 | 1",
       "Start In the plan | 2 | 1",
@@ -42,7 +42,7 @@ test "the page counts every obstacle, however many have been taken off" with tes
 
 test "the page says who could return, and what's left for the others" with test_tabs {
   play(() => {
-    expect rows(sample_school().open_tab("/replies"), ".outcomes", 4) == [
+    expect rows(fixed_cost_school().director.open_tab("/replies"), ".outcomes", 4) == [
       "Ana | 3222-1000 | Could return | ",
       "Bia |  | Could return | ",
       "Caio |  | Could return | ",
@@ -58,7 +58,7 @@ test "the page says who could return, and what's left for the others" with test_
 
 test "the plan links to just the students that it frees" with test_tabs {
   play(() => {
-    tab = sample_school().open_tab("/")
+    tab = fixed_cost_school().director.open_tab("/")
     tab.click("See who to call back")
     expect tab.texts(test_tabs.css(".outcomes tbody a")) == ["Ana", "Bia", "Caio", "Davi", "Iara"]
   })

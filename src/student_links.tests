@@ -5,8 +5,9 @@ import ./helpers/actions {
   add_student, linked, mail_link, recorded_answers, remove_student, reply, saved_answers, take_call,
   undo_match,
 }
+import ./helpers/schools { open_survey }
 import ./main { play }
-import ./my_reply { open_survey }
+import ./my_reply
 import ./newcomers
 import ./people { id_of, volunteer }
 import ./reset

@@ -5,8 +5,8 @@ import server/scenarios { anonymous }
 import ./account { joined, signed_in }
 import ./call_queue
 import ./helpers/actions { add_student, take_call }
+import ./helpers/schools { open_survey }
 import ./main { play }
-import ./my_reply { open_survey }
 import ./people { volunteer }
 
 with scenarios

@@ -2,11 +2,11 @@
 import test_tabs { css }
 import server/scenarios
 import ./call_queue
-import ./fare_school { FareSchool, fare_school }
 import ./helpers/actions {
   add_student, correct, delete_reply, first_newcomer, is_queue_empty, match_newcomer, note,
   take_call, undo_match,
 }
+import ./helpers/schools { School, fare_school }
 import ./main { play }
 import ./newcomers
 import ./people { id_of }
@@ -24,7 +24,7 @@ test "a pasted list skips a student whose number is their account's, even after 
     match_newcomer(school.vera, entry)
     lines = "GIL SOUZA, 9876-5432\nGil Souza\nRui Souza, (81) 99876-5432"
     expect school.vera.send(Server.students.add(lines)) == Added { added: 1, already_listed: 2 }
-    expect school.best() == (1, 50)
+    expect school.summary() == "Fare frees 1 of 1 for 50.00"
 
     delete_reply(gil)
     expect school.vera.send(Server.students.add("Gil Souza, (81) 99876-5432")).added == 0
@@ -76,7 +76,8 @@ test "a newcomer isn't matched past the entry that has the same name and their n
     expect school.vera.send(Server.newcomers.count()) == 1
 
     desk.click(css(".likely li:last-child button"))
-    expect school.vera.send(Server.newcomers.count()) == 0 and school.best() == (1, 50)
+    expect school.vera.send(Server.newcomers.count()) == 0
+      and school.summary() == "Fare frees 1 of 1 for 50.00"
   })
 }
 
@@ -178,7 +179,7 @@ fn after(list: [Entry], step: Step) -> List<Entry>? {
 }
 
 // Returns whether the server took the step.
-fn take_step(school: FareSchool, step: Step) -> Bool {
+fn take_step(school: School, step: Step) -> Bool {
   director = school.director
   ids = director.send(Server.students.list()).map(it => it.id)
   {

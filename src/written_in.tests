@@ -1,71 +1,35 @@
 import test_tabs { BrowserTab, css, role }
-import server/scenarios { TestClient, anonymous, becomes_true, kill, start, wait }
-import ./account { joined, signed_in }
+import server/scenarios { anonymous, becomes_true, kill, start, wait }
+import ./account { joined }
 import ./helpers/actions {
   add_obstacle, add_student, clearing, delete_reply, erase_call, linked, names_paid_for, per_group,
-  recorded_answers, remove_student, reply, saved_answers, set_budget_to, take_call,
+  recorded_answers, remove_student, reply, saved_answers, take_call,
 }
-import ./helpers/screens { rows }
+import ./helpers/schools { School, polite_school }
+import ./helpers/screens { names_behind, plan_on, rows }
 import ./main { play }
 import ./newcomers
 import ./obstacles
-import ./people { volunteer }
+import ./people
 import ./plan
 
 with scenarios
 
-pub data School {
-  director: TestClient,
-  vera: TestClient,
-  fare: Text,
-  later: Text,
-  bia: Text,
-  davi: Text,
-  flor: Text,
-}
-
-// Vera recorded six calls yesterday. The plan is Fare and Start, and frees Ana and Eva for R$170.
-pub fn polite_school() -> School {
-  (director, vera) = (signed_in("director"), volunteer("vera"))
-  fare = director.send(Server.obstacles.add(per_group("Fare", none, 50)))
-  later = add_obstacle(director, "Start", 120)
-  set_budget_to(director, 220)
-
-  _ = add_caller(vera, "Ana", [fare])
-  bia = add_caller(vera, "Bia", [fare], "nenhum")
-  _ = add_caller(vera, "Caio", [], "obrigado!")
-  davi = add_caller(vera, "Davi", [later], "saúde")
-  _ = add_caller(vera, "Eva", [later])
-  flor = add_caller(vera, "Flor", [fare], "nenhum")
-  wait(24h)
-  School { director, vera, fare, later, bia, davi, flor }
-}
-
-fn add_caller(staff: TestClient, name: Str, ticked: [Text], other: Str = "") -> Text {
-  id = add_student(staff, name)
-  take_call(staff, id, ticked, other)
-  id
-}
-
-// The plan's obstacles, how many it frees, and its total.
-fn summary(director: TestClient) -> Text {
-  best = director.send(Server.plan.report()).best
-  "{best.changes.map(it => it.obstacle).join(" and ")} frees {best.freed} for {best.cost}"
-}
-
-const at_first = "Fare and Start frees 2 for 170.00"
+const at_first = "Fare + Start frees 2 of 6 for 170.00"
 
 test "clearing takes out one student's words, and outlasts a restart" {
   play(() => {
-    School { director, vera, fare, bia, flor, .. } = polite_school()
-    expect summary(director) == at_first
+    school = polite_school()
+    School { director, vera, fare } = school
+    (bia, flor) = (school.entry("Bia"), school.entry("Flor"))
+    expect school.summary() == at_first
     director.send(clearing(bia, "nenhum"))
     if each(false, true) {
       kill()
       start([])
     }
 
-    expect summary(director) == "Fare and Start frees 3 for 220.00"
+    expect school.summary() == "Fare + Start frees 3 of 6 for 220.00"
     expect names_paid_for(director, fare) == ["Ana", "Bia"]
     expect recorded_answers(vera, bia) == Answers { ticked: [copy fare] }
     expect recorded_answers(vera, flor) == Answers { ticked: [fare], other: "nenhum" }
@@ -74,7 +38,9 @@ test "clearing takes out one student's words, and outlasts a restart" {
 
 test "only the director can clear words, and a refusal confirms no guess at them" {
   play(() => {
-    School { vera, later, davi, .. } = polite_school()
+    school = polite_school()
+    School { vera, .. } = school
+    (later, davi) = (school.obstacle("Start"), school.entry("Davi"))
     request = clearing(davi, each("saúde", "nenhum"))
     for caller in [copy vera, joined("ana"), linked(vera, davi, "davi")] {
       expect caller.send(request) fails e and e.kind is :forbidden
@@ -87,7 +53,9 @@ test "only the director can clear words, and a refusal confirms no guess at them
 
 test "words that the director wasn't shown aren't cleared" {
   play(() => {
-    School { director, vera, fare, bia, .. } = polite_school()
+    school = polite_school()
+    School { director, vera, fare } = school
+    bia = school.entry("Bia")
     words = each("minha mãe está doente", "Nenhum", "nenhum.")
     take_call(vera, bia, [copy fare], words)
     expect director.send(clearing(bia, each("nenhum", ""))) fails e
@@ -98,7 +66,9 @@ test "words that the director wasn't shown aren't cleared" {
 
 test "clearing keeps ticks that were changed since the words were shown" {
   play(() => {
-    School { director, vera, later, bia, .. } = polite_school()
+    school = polite_school()
+    School { director, vera, .. } = school
+    (later, bia) = (school.obstacle("Start"), school.entry("Bia"))
     take_call(vera, bia, [copy later], "nenhum")
     director.send(Server.obstacles.set_asked(later, each(true, false)))
     director.send(clearing(bia, "nenhum"))
@@ -108,7 +78,9 @@ test "clearing keeps ticks that were changed since the words were shown" {
 
 test "clearing doesn't bring back a reply that's gone" {
   play(() => {
-    School { director, vera, bia, .. } = polite_school()
+    school = polite_school()
+    School { director, vera, .. } = school
+    bia = school.entry("Bia")
     match each("erased", "deleted", "removed") {
       "erased" => erase_call(vera, bia)
       "deleted" => delete_reply(linked(vera, bia, "bia"))
@@ -122,11 +94,13 @@ test "clearing doesn't bring back a reply that's gone" {
 
 test "a student's own words aren't cleared, and nor are those of the call beneath them" {
   play(() => {
-    School { director, vera, fare, bia, .. } = polite_school()
+    school = polite_school()
+    School { director, vera, fare } = school
+    bia = school.entry("Bia")
     (student, hers) = (linked(vera, bia, "bia"), Answers { ticked: [fare], other: "nenhum" })
     reply(student, hers.ticked, hers.other)
     expect director.send(clearing(bia, "nenhum")) fails e and e.kind is :forbidden
-    expect saved_answers(student) == hers and summary(director) == at_first
+    expect saved_answers(student) == hers and school.summary() == at_first
 
     director.send(Server.newcomers.undo_match(people.id_of(director, "bia"), bia))
     expect recorded_answers(vera, bia) == hers
@@ -145,13 +119,10 @@ fn remaining_on(tab: BrowserTab) -> List<Text> {
   tab.texts(css(".outcomes tbody tr > :last-child"))
 }
 
-// The plan's headline, its changes and its total.
-fn plan_on(tab: BrowserTab) -> List<Text> { tab.texts(css(".night h2, .changes strong, .total b")) }
-
 test "the director is asked first, and can go back" with test_tabs {
   play(() => {
-    director = polite_school().director
-    tab = director.open_tab("/plan")
+    school = polite_school()
+    tab = school.director.open_tab("/plan")
     expect tab.texts(css(".legend b")) == ["2", "0", "0", "4"]
     tab.click("Replies")
     before: List<Text> = [
@@ -163,7 +134,7 @@ test "the director is asked first, and can go back" with test_tabs {
     expect tab.has_text(role(:dialog), "Clear what Bia said?")
     expect tab.has_text(role(:dialog), "“nenhum”") and not tab.has_text(role(:dialog), "every plan")
     tab.click("Go back")
-    expect remaining_on(tab) == before and summary(director) == at_first
+    expect remaining_on(tab) == before and school.summary() == at_first
 
     clear_on(tab, "Bia")
     if each(false, true) {
@@ -182,10 +153,14 @@ test "the director is asked first, and can go back" with test_tabs {
     ]
 
     tab.click("Plan")
-    expect plan_on(tab) == ["3 of 6 students could return", "Fix Fare", "Fix Start", "R$220"]
+    expect plan_on(tab) == [
+      "3 of 6 students could return",
+      "Fix Fare | For 2 students | 2 × R$50 per student | R$100",
+      "Fix Start | For 1 student | R$120 fixed | R$120",
+      "R$220",
+    ]
     expect tab.texts(css(".legend b")) == ["3", "0", "0", "3"]
-    tab.click("For 2 students: Fix Fare")
-    expect tab.texts(css(".paid-for tbody a[href^='/']")) == ["Ana", "Bia"]
+    expect names_behind(tab, "For 2 students: Fix Fare") == ["Ana", "Bia"]
   })
 }
 
@@ -198,7 +173,11 @@ test "every figure follows once two students' words are cleared" with test_tabs 
     expect remaining_on(tab) == ["", "", "“obrigado!” Clear", "Start · “saúde” Clear", "Start", ""]
 
     tab.click("Plan")
-    expect plan_on(tab) == ["3 of 6 students could return", "Fix Fare", "R$150"]
+    expect plan_on(tab) == [
+      "3 of 6 students could return",
+      "Fix Fare | For 3 students | 3 × R$50 per student | R$150",
+      "R$150",
+    ]
     expect rows(tab, ".additions", 4) == ["Fix Start | +1 | R$120 | R$50"]
     expect rows(tab, ".other-budgets", 3) == [
       "R$0 | 0 | No change",
@@ -218,7 +197,12 @@ test "the question says if a student will count under every plan" with test_tabs
     tab.click("Clear")
 
     tab.click("Plan")
-    expect plan_on(tab) == ["3 of 6 students could return", "Fix Fare", "Fix Start", "R$170"]
+    expect plan_on(tab) == [
+      "3 of 6 students could return",
+      "Fix Fare | For 1 student | 1 × R$50 per student | R$50",
+      "Fix Start | For 1 student | R$120 fixed | R$120",
+      "R$170",
+    ]
     expect tab.is_visible("That includes 1 who ticked no obstacle.")
   })
 }
@@ -240,7 +224,9 @@ test "a cleared reply keeps its ticks, its date, its author and what it was aske
 
 test "the director is refused if the reply changes during the question" with test_tabs {
   play(() => {
-    School { director, vera, fare, bia, .. } = polite_school()
+    school = polite_school()
+    School { director, vera, fare } = school
+    bia = school.entry("Bia")
     tab = director.open_tab("/replies")
     tab.click("Clear what Bia said")
     is_erased = each(false, true)
@@ -262,26 +248,30 @@ test "the director is refused if the reply changes during the question" with tes
       expect remaining_on(tab)[1] == "“minha mãe está doente” Clear"
     }
 
-    expect summary(director) == at_first
+    expect school.summary() == "Fare + Start frees 2 of {if is_erased { 5 } else { 6 }} for 170.00"
   })
 }
 
 test "words that are written again keep the student out, even if Clear is resent" with test_tabs {
   play(() => {
-    School { director, vera, fare, bia, .. } = polite_school()
+    school = polite_school()
+    School { director, vera, fare } = school
+    bia = school.entry("Bia")
     tab = director.open_tab("/replies")
     tab.set_network(each(:ok, :lost_reply(1)))
     clear_on(tab, "Bia")
     expect recorded_answers(vera, bia) == Answers { ticked: [copy fare] }
     take_call(vera, bia, [fare], "nenhum")
     wait(45s)
-    expect summary(director) == at_first and tab.is_visible("Clear what Bia said")
+    expect school.summary() == at_first and tab.is_visible("Clear what Bia said")
   })
 }
 
 test "words that a student entered have no Clear button, and Replies says why" with test_tabs {
   play(() => {
-    School { director, vera, fare, bia, .. } = polite_school()
+    school = polite_school()
+    School { director, vera, fare } = school
+    bia = school.entry("Bia")
     (student, tab) = (linked(vera, bia, "bia"), director.open_tab("/replies"))
     expect remaining_on(tab)[1] == "“nenhum” Clear"
     reply(student, [fare], "nenhum")
@@ -307,11 +297,12 @@ fn add_longest(school: School) {
 
     taken_off =
       director.send(Server.obstacles.add(obstacles.Details { ..priced, name: label[1..] }))
-    _ = add_caller(vera, letters.repeat(20).trim(), [id, copy taken_off], letters.repeat(60))
+    entry = add_student(vera, letters.repeat(20).trim())
+    take_call(vera, entry, [id, copy taken_off], letters.repeat(60))
     director.send(Server.obstacles.set_asked(taken_off, false))
   }
 
-  reply(linked(vera, school.flor, "flor"), [], "não")
+  reply(linked(vera, school.entry("Flor"), "flor"), [], "não")
 }
 
 test "in Portuguese, Obstacles and Replies fit a phone that's 360 pixels wide" with test_tabs {

@@ -1,13 +1,13 @@
 // Which number staff are given for a student whose listed one is wrong.
 import test_tabs { css }
 import server/scenarios { kill, start }
-import ./fare_school { FareSchool, fare_school }
 import ./helpers/actions { add_student, correct, is_queue_empty, match_newcomer, note, undo_match }
+import ./helpers/schools { School, fare_school }
 import ./main { play }
 
 with scenarios
 
-fn expect_everywhere(school: FareSchool, entry: Str, given: Str, hidden: Str) {
+fn expect_everywhere(school: School, entry: Str, given: Str, hidden: Str) {
   for address in ["/replies", "/plan/{school.fare}", "/students", "/students/{entry}"] {
     tab = school.director.open_tab(address)
     expect tab.has_text(css("main"), given) and not tab.has_text(css("main"), hidden)
@@ -16,7 +16,7 @@ fn expect_everywhere(school: FareSchool, entry: Str, given: Str, hidden: Str) {
 }
 
 // Gil's listed number is marked wrong, and he then joins with another and is matched.
-fn find_gil(school: FareSchool) -> Text {
+fn find_gil(school: School) -> Text {
   gil = add_student(school.vera, "Gil Souza", "3222-1000")
   note(school.vera, gil, :wrong_number)
   _ = school.arrive("gil", "Gil Souza", "(81) 99876-5432")
