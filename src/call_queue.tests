@@ -2,9 +2,7 @@ import sim
 import tasks
 import test_tabs { css }
 import server/scenarios { wait }
-import ./helpers/actions {
-  add_student, correct, delete_reply, is_queue_empty, linked, mail_link, note, reply, take_call,
-}
+import ./helpers/actions { add_student, correct, delete_reply, is_queue_empty, linked, mail_link, note, reply, take_call }
 import ./helpers/schools { open_survey }
 import ./main { play }
 import ./people { volunteer }

@@ -6,10 +6,7 @@ import server/scenarios { TestClient, anonymous, becomes_true }
 import ../share/survey { Answers }
 import ./account { join_by_form, joined, signed_in }
 import ./call_queue
-import ./helpers/actions {
-  add_student, correct, first_newcomer, mail_link, match_newcomer, recorded_answers, reply,
-  saved_answers, take_call,
-}
+import ./helpers/actions { add_student, correct, first_newcomer, mail_link, match_newcomer, recorded_answers, reply, saved_answers, take_call }
 import ./helpers/schools { open_survey }
 import ./main { play }
 import ./people { volunteer }

@@ -3,9 +3,7 @@ import tasks
 import test_tabs { css }
 import server/scenarios { wait }
 import ./account { joined }
-import ./helpers/actions {
-  add_student, linked, recorded_answers, recording, saved_answers, take_call,
-}
+import ./helpers/actions { add_student, linked, recorded_answers, recording, saved_answers, take_call }
 import ./helpers/schools { open_survey }
 import ./main { play }
 import ./people { volunteer }

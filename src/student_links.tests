@@ -1,10 +1,7 @@
 import test_tabs { css }
 import server/scenarios { anonymous, checkpoint }
 import ./account { Me, joined, mailed_code, signed_in }
-import ./helpers/actions {
-  add_student, linked, mail_link, recorded_answers, remove_student, reply, saved_answers, take_call,
-  undo_match,
-}
+import ./helpers/actions { add_student, linked, mail_link, recorded_answers, remove_student, reply, saved_answers, take_call, undo_match }
 import ./helpers/schools { open_survey }
 import ./main { play }
 import ./my_reply

@@ -1,6 +1,7 @@
 #!/usr/bin/env python3
 # Starts the built server on data from before there were costs per group. That release saved
-# lump_sums.zip, with the replies in src/head_counts.tests, three costs and a budget of R$650.
+# lump_sums.zip, with the replies of group_cost_school (src/helpers/schools.tests), three costs
+# and a budget of R$650.
 import pathlib, zipfile
 
 from built_server import signed_in_director
