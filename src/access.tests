@@ -6,7 +6,10 @@ import server/two_worlds
 import ../share/survey { Answers }
 import ./account { joined, signed_in }
 import ./call_queue
-import ./helpers/actions { add_student, clearing, correct, delete_reply, erase_call, first_newcomer, linked, match_newcomer, note, per_group, priced, recording, remove_student, reply, replying, take_call }
+import ./helpers/actions {
+  add_student, clearing, correct, delete_reply, erase_call, first_newcomer, linked, match_newcomer,
+  note, per_group, priced, recording, remove_student, reply, replying, take_call,
+}
 import ./helpers/schools { open_survey }
 import ./main { play }
 import ./my_reply

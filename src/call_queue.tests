@@ -2,8 +2,10 @@ import sim
 import tasks
 import test_tabs { css }
 import server/scenarios { wait }
-import ./helpers/actions { add_student, correct, delete_reply, is_queue_empty, linked, mail_link, note, reply, take_call }
-import ./helpers/schools { open_survey }
+import ./helpers/actions {
+  add_student, correct, delete_reply, is_queue_empty, linked, mail_link, note, reply, take_call,
+}
+import ./helpers/schools { fare_school, open_survey }
 import ./main { play }
 import ./people { volunteer }
 
@@ -69,6 +71,22 @@ test "someone who didn't answer comes round again two hours later, after those n
     bia = add_student(vera, "Bia", "3222-1000")
     expect volunteer("vito").send(Server.call_queue.next()) == bia
     expect vera.send(Server.call_queue.next()) == ana
+  })
+}
+
+test "of those who are due again, whoever was tried longest ago comes first" {
+  play(() => {
+    vera = fare_school().vera
+    (ana, bia) = (add_student(vera, "Ana", "3222-1000"), add_student(vera, "Bia", "3222-1001"))
+    note(vera, bia, :no_answer)
+    wait(10m)
+    note(vera, ana, :no_answer)
+    wait(3h)
+    caio = add_student(vera, "Caio", "3222-1002")
+    for due in [caio, bia, ana] {
+      expect vera.send(Server.call_queue.next()) == due
+      note(vera, due, :no_answer)
+    }
   })
 }
 

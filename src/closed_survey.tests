@@ -3,7 +3,9 @@ import test_tabs { css }
 import server/scenarios { becomes_true }
 import ../share/survey { Answers }
 import ./account { joined, signed_in }
-import ./helpers/actions { add_student, linked, match_newcomer, recorded_answers, reply, saved_answers, take_call }
+import ./helpers/actions {
+  add_student, linked, match_newcomer, recorded_answers, reply, saved_answers, take_call,
+}
 import ./helpers/schools { fare_school, open_survey }
 import ./main { play }
 import ./obstacles

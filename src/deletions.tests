@@ -3,7 +3,10 @@ import test_tabs { css }
 import server/scenarios { TestClient, becomes_true, kill, start, wait }
 import ./account { joined, signed_in }
 import ./call_queue
-import ./helpers/actions { add_student, correct, delete_reply, first_newcomer, is_queue_empty, linked, match_newcomer, note, noting, recorded_answers, recording, replies_in_plan, reply, take_call }
+import ./helpers/actions {
+  add_student, correct, delete_reply, first_newcomer, is_queue_empty, linked, match_newcomer, note,
+  noting, recorded_answers, recording, replies_in_plan, reply, take_call,
+}
 import ./helpers/schools { open_survey }
 import ./main { play }
 import ./newcomers

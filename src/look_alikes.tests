@@ -3,7 +3,9 @@ import sim
 import tasks
 import test_tabs { css }
 import server/scenarios { TestClient, becomes_true, wait }
-import ./helpers/actions { add_student, delete_reply, first_newcomer, linked, mail_link, match_newcomer, replies_in_plan }
+import ./helpers/actions {
+  add_student, delete_reply, first_newcomer, linked, mail_link, match_newcomer, replies_in_plan,
+}
 import ./helpers/schools { School, fare_school }
 import ./main { play }
 import ./newcomers

@@ -6,7 +6,11 @@ import ../share/survey { Answers, Reais }
 import ./account { joined, signed_in }
 import ./call_queue { Miss }
 import ./head_counts
-import ./helpers/actions { add_student, clearing, correct, delete_reply, erase_call, is_queue_empty, mail_link, names_paid_for, note, per_group, recorded_answers, remove_student, reply, reprice, saved_answers, set_budget_to, take_call, undo_match }
+import ./helpers/actions {
+  add_student, clearing, correct, delete_reply, erase_call, is_queue_empty, mail_link,
+  names_paid_for, note, per_group, recorded_answers, remove_student, reply, reprice, saved_answers,
+  set_budget_to, take_call, undo_match,
+}
 import ./main { play }
 import ./newcomers
 import ./obstacles { Details }

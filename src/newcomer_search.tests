@@ -51,6 +51,17 @@ test "a search that offers only some says that there are more" with scenarios, t
   })
 }
 
+test "the shortest names come first, and then those with no number" with scenarios, test_tabs {
+  play(() => {
+    school = fare_school()
+    lines = "Maria da Conceição Souza\nMaria Lima, 3222-1000\nMaria Lima\nMaria Sá"
+    _ = school.vera.send(Server.students.add(lines))
+    _ = school.arrive("maria", "Mariazinha")
+    expect offers(school.vera.open_tab("/newcomers"), "maria")
+      == ["Maria Sá", "Maria Lima", "Maria Lima 3222-1000", "Maria da Conceição Souza"]
+  })
+}
+
 test "nobody is matched until an option is chosen" with scenarios, test_tabs {
   play(() => {
     school = fare_school()

@@ -6,10 +6,13 @@ import server/scenarios { TestClient, anonymous, becomes_true }
 import ../share/survey { Answers }
 import ./account { join_by_form, joined, signed_in }
 import ./call_queue
-import ./helpers/actions { add_student, correct, first_newcomer, mail_link, match_newcomer, recorded_answers, reply, saved_answers, take_call }
-import ./helpers/schools { open_survey }
+import ./helpers/actions {
+  add_student, correct, first_newcomer, mail_link, match_newcomer, recorded_answers, reply,
+  saved_answers, take_call,
+}
+import ./helpers/schools { School, fare_school, open_survey }
 import ./main { play }
-import ./people { volunteer }
+import ./people { id_of, volunteer }
 import ./phone_replies
 import ./reset
 
@@ -157,5 +160,26 @@ test "a newcomer's number stands in for a missing one, but only while they're ma
     director.send(Server.newcomers.undo_match(mal, entry))
     expect director.send(Server.call_queue.next()) fails e and e.message.contains("nobody to call")
     expect director.send(Server.students.add("Ana")).already_listed == 1
+  })
+}
+
+test "a disabled account's reply still counts if it's matched, and otherwise stops waiting"
+    with test_tabs {
+  play(() => {
+    school = fare_school()
+    School { director, vera, .. } = school
+    _ = school.arrive("gil", "Gil")
+    match_newcomer(vera, add_student(vera, "Gil"))
+    _ = school.arrive("rosa", "Rosa")
+    for name in ["gil", "rosa"] {
+      director.send(Server.people.set_disabled(id_of(director, name), true))
+    }
+
+    expect school.summary() == "Fare frees 1 of 1 for 50.00"
+    expect vera.open_tab("/newcomers").is_visible("Nobody is waiting to be matched.")
+
+    director.send(Server.people.set_disabled(id_of(director, "rosa"), false))
+    expect vera.open_tab("/newcomers").texts(css(".newcomer h2")) == ["Rosa"]
+    expect school.summary() == "Fare frees 1 of 1 for 50.00"
   })
 }

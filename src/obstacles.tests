@@ -3,7 +3,8 @@ import tasks
 import test_tabs { css }
 import server/scenarios { wait }
 import ./account { joined, signed_in }
-import ./helpers/actions { add_obstacle, per_group, priced, reprice }
+import ./helpers/actions { add_obstacle, add_student, match_newcomer, per_group, priced, reprice }
+import ./helpers/schools { School, fare_school }
 import ./main { play }
 import ./people { volunteer }
 
@@ -172,5 +173,29 @@ test "taking an obstacle off makes room, and it only comes back while there's ro
     tab.click("Put No. 4 back")
     expect tab.has_text(css("body"), "The survey already has ten obstacles.")
     expect tab.count(css(".obstacles li")) == 10
+  })
+}
+
+test "a renamed obstacle keeps its ticks, and its new name is taken even while it's off"
+    with test_tabs {
+  play(() => {
+    school = fare_school()
+    School { director, vera, fare } = school
+    gil = school.arrive("gil", "Gil")
+    match_newcomer(vera, add_student(vera, "Gil"))
+    office = director.open_tab("/obstacles")
+    office.click("Edit Fare")
+    office.type("What keeps students away", "Bus fare")
+    office.click("Save")
+
+    phone = gil.open_tab("/reply")
+    expect phone.is_checked("Bus fare") and phone.count(css(".tick .badge")) == 0
+    office.click("Plan")
+    expect school.summary() == "Bus fare frees 1 of 1 for 50.00"
+    expect office.is_visible("1 of 1 student could return") and office.count(css(".caveats")) == 0
+
+    director.send(Server.obstacles.set_asked(fare, false))
+    expect add_obstacle(director, "BUS FARE", none) fails e
+      and e.message == "There's already an obstacle with that name."
   })
 }

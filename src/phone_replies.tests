@@ -1,12 +1,14 @@
 import sim
 import tasks
 import test_tabs { css }
-import server/scenarios { wait }
+import server/scenarios { becomes_true, wait }
 import ./account { joined }
-import ./helpers/actions { add_student, linked, recorded_answers, recording, saved_answers, take_call }
-import ./helpers/schools { open_survey }
+import ./helpers/actions {
+  add_student, linked, recorded_answers, recording, saved_answers, take_call,
+}
+import ./helpers/schools { fare_school, open_survey }
 import ./main { play }
-import ./people { volunteer }
+import ./people { id_of, volunteer }
 
 with scenarios
 
@@ -55,6 +57,20 @@ test "a student can't read, record or erase a call's answers" {
     expect ana.send(recording(vera, caio, [])) fails e and e.kind is :forbidden
     erasing = Server.phone_replies.erase(caio, Seen.of(recorded_answers(vera, caio)))
     expect ana.send(erasing) fails e and e.kind is :forbidden
+  })
+}
+
+test "a call's answers leave the page of a volunteer whose account is disabled" with test_tabs {
+  play(() => {
+    school = fare_school()
+    school.add_called("Bia", ["Fare"], "saúde")
+    desk = school.vera.open_tab("/students/{school.entry("Bia")}")
+    private = ["Bia", "Fare", "saúde"]
+    expect private.all(it => desk.screen().contains(it))
+
+    school.director.send(Server.people.set_disabled(id_of(school.director, "vera"), true))
+    expect becomes_true(10s, () => desk.is_visible("Your session has ended."))
+    expect desk.is_visible("Sign in") and not private.any(it => desk.screen().contains(it))
   })
 }
 

@@ -1,7 +1,9 @@
 import test_tabs { css }
 import server/scenarios { becomes_true, kill, start }
 import ./account { joined, signed_in }
-import ./helpers/actions { add_obstacle, add_student, match_newcomer, reply, set_budget_to, take_call }
+import ./helpers/actions {
+  add_obstacle, add_student, match_newcomer, reply, set_budget_to, take_call,
+}
 import ./helpers/schools { fare_school, fixed_cost_school }
 import ./helpers/screens { rows }
 import ./main { play }

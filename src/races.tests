@@ -7,7 +7,10 @@ import tasks
 import server/scenarios { anonymous }
 import ../share/survey { Answers }
 import ./account { joined, signed_in }
-import ./helpers/actions { add_student, clearing, delete_reply, first_newcomer, linked, mail_link, noting, recorded_answers, recording, reply, replying, saved_answers, take_call }
+import ./helpers/actions {
+  add_student, clearing, delete_reply, first_newcomer, linked, mail_link, noting, recorded_answers,
+  recording, reply, replying, saved_answers, take_call,
+}
 import ./helpers/schools { fare_school, open_survey }
 import ./main { play }
 import ./my_reply

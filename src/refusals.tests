@@ -42,6 +42,15 @@ test "a student who opens the list lands on their reply, and is still refused it
   })
 }
 
+test "a student stays at an address that has nothing, until they go to the start" with test_tabs {
+  play(() => {
+    (_, phone) = (fare_school(), joined("ana").open_tab("/nada?lang=pt-BR"))
+    expect phone.is_visible("Não há nada neste endereço.") and phone.address().starts_with("/nada")
+    phone.click("Ir para o início")
+    expect is_on_own_reply(phone)
+  })
+}
+
 test "a volunteer is refused the plan, and a link to invited staff, in Portuguese" with test_tabs {
   play(() => {
     school = fare_school()

@@ -1,8 +1,11 @@
-import test_tabs { css }
-import server/scenarios { anonymous, checkpoint }
-import ./account { Me, joined, mailed_code, signed_in }
-import ./helpers/actions { add_student, linked, mail_link, recorded_answers, remove_student, reply, saved_answers, take_call, undo_match }
-import ./helpers/schools { open_survey }
+import test_tabs { BrowserTab, css, open_tab }
+import server/scenarios { anonymous, checkpoint, wait }
+import ./account { Me, join_by_form, joined, mailed_code, signed_in }
+import ./helpers/actions {
+  add_student, linked, mail_link, recorded_answers, remove_student, reply, saved_answers, take_call,
+  undo_match,
+}
+import ./helpers/schools { fare_school, open_survey }
 import ./main { play }
 import ./my_reply
 import ./newcomers
@@ -44,6 +47,41 @@ test "a new link ends the one that went to the wrong address" {
     expect linked(vera, entry, "ana").send(Server.my_reply.get()).is_matched
     expect anonymous().send(Server.reset.set_password(wrong, "a-password")) fails e
       and e.kind is :invalid
+  })
+}
+
+fn set_password_at(code: Str) -> BrowserTab {
+  tab = open_tab("/reset#{code}")
+  tab.type("Password", "a-password")
+  tab.click("Set password")
+  tab
+}
+
+test "a link works after six days" with test_tabs {
+  play(() => {
+    vera = fare_school().vera
+    code = mail_link(vera, add_student(vera, "Ana"), "ana")
+    wait(24h * 6)
+    expect set_password_at(code).is_visible("Your password has been set.")
+    expect signed_in("ana").send(Server.my_reply.get()).is_matched
+  })
+}
+
+test "after eight days a link has expired, and its address can't join until it gets another"
+    with test_tabs {
+  play(() => {
+    vera = fare_school().vera
+    entry = add_student(vera, "Ana")
+    code = mail_link(vera, entry, "ana")
+    wait(24h * 8)
+    expect set_password_at(code).is_visible("This link has been used or has expired.")
+    phone = open_tab("/", browser: "phone")
+    join_by_form(phone, "ana", "")
+    expect phone.has_text(css("form"), "You've already been invited.")
+
+    expect set_password_at(mail_link(vera, entry, "ana")).is_visible("Your password has been set.")
+    expect signed_in("ana").send(Server.my_reply.get()).is_matched
+    expect vera.send(Server.students.one(entry)).account?.id == id_of(signed_in("director"), "ana")
   })
 }
 

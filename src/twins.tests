@@ -2,7 +2,10 @@
 import test_tabs { css }
 import server/scenarios
 import ./call_queue
-import ./helpers/actions { add_student, correct, delete_reply, first_newcomer, is_queue_empty, match_newcomer, note, take_call, undo_match }
+import ./helpers/actions {
+  add_student, correct, delete_reply, first_newcomer, is_queue_empty, match_newcomer, note,
+  take_call, undo_match,
+}
 import ./helpers/schools { School, fare_school }
 import ./main { play }
 import ./newcomers

@@ -4,6 +4,7 @@ import server/scenarios { kill, start }
 import ./helpers/actions { add_student, correct, is_queue_empty, match_newcomer, note, undo_match }
 import ./helpers/schools { School, fare_school }
 import ./main { play }
+import ./students
 
 with scenarios
 
@@ -57,5 +58,19 @@ test "a number that was never marked wrong is given, and not the account's" with
     _ = school.arrive("hugo", "Hugo", "(81) 99876-0001")
     match_newcomer(school.vera, hugo)
     expect_everywhere(school, hugo, given: "3222-1001", hidden: "99876-0001")
+  })
+}
+
+test "look-alikes go by the number that's given, but the wrong one is still taken" with test_tabs {
+  play(() => {
+    school = fare_school()
+    _ = find_gil(school)
+    _ = school.arrive("rosa", "Rosa Dias", "3222-1000")
+    _ = school.arrive("pedro", "Pedro Lima", "99876-5432")
+    desk = school.vera.open_tab("/newcomers")
+    expect desk.count(css(".newcomer")) == 2 and desk.count(css(".likely li")) == 1
+    pedro = css(".newcomer", showing: "Pedro Lima")
+    expect desk.has_text(pedro, "Gil Souza") and desk.has_text(pedro, "Already has an account")
+    expect school.vera.send(Server.students.add("Gil Souza, 3222-1000")).added == 0
   })
 }
