@@ -40,23 +40,25 @@ fn sample_state() -> State {
   sample
 }
 
-// The name of the first rule that an edit breaks.
-fn broken_by(user_id: Str, make_edit: fn(edit State)) -> Text? {
-  before = sample_state()
+fn tx_of(user_id: Str) -> saved_state.Tx {
+  saved_state.fake_tx(user_id, Moment.epoch(), role_of(user_id).rank())
+}
+
+// The name of the first rule that an edit of `before` breaks.
+fn broken_by(take tx: saved_state.Tx, before: State, make_edit: fn(edit State)) -> Text? {
   var after = copy before
-  var tx = saved_state.fake_tx(user_id, Moment.epoch(), role_of(user_id).rank())
   make_edit(edit after)
   saved_state.run_rules(before, after, edit tx)
   tx.broken_rule.map(error => "{error.text()}")
 }
 
 fn is_allowed(user_id: Str, make_edit: fn(edit State)) -> Bool {
-  broken_by(user_id, make_edit) is none
+  broken_by(tx_of(user_id), sample_state(), make_edit) is none
 }
 
 // Rules overlap, so a test says some words of the one that it means. Another could hide its loss.
 fn breaks(words: Str, user_id: Str, make_edit: fn(edit State)) -> Bool {
-  broken_by(user_id, make_edit)?.contains(words) == true
+  broken_by(tx_of(user_id), sample_state(), make_edit)?.contains(words) == true
 }
 
 test "only staff can set someone else's name" {
@@ -100,9 +102,7 @@ test "the survey never has more than ten obstacles" {
 test "a survey that already has eleven obstacles isn't let through" {
   var db = sample_state()
   add_obstacles(edit db, 10)
-  var tx = saved_state.fake_tx("dora", Moment.epoch(), Role.director.rank())
-  saved_state.run_rules(db, db, edit tx)
-  expect tx.broken_rule?.text() == "the survey has at most ten obstacles"
+  expect broken_by(tx_of("dora"), db, _ => {}) == "the survey has at most ten obstacles"
 }
 
 fn remove_caio(edit db: State) {
@@ -174,15 +174,14 @@ test "a refusal or a wrong number stands until a call's outcome or the number is
   before.students.put("eva", Student { contact: Contact { name: "Eva", phone: "3222-1000" } })
   before.attempts.put("eva", attempt_by("vera", outcome))
 
-  var after = copy before
-  after.students.put("eva", Student { contact: Contact { name: "Eva", phone } })
-  after.attempts.remove("eva")
-  if next is some(it) { after.attempts.put("eva", attempt_by("vera", it)) }
+  broken = broken_by(tx_of("vera"), before, db => {
+    db.students.put("eva", Student { contact: Contact { name: "Eva", phone } })
+    db.attempts.remove("eva")
+    if next is some(it) { db.attempts.put("eva", attempt_by("vera", it)) }
+  })
 
-  var tx = saved_state.fake_tx("vera", Moment.epoch(), Role.volunteer.rank())
-  saved_state.run_rules(before, after, edit tx)
   has_new_number = next is none and outcome is :wrong_number and phone == "3222-2000"
-  expect (tx.broken_rule is none) == (has_new_number or next == :no_answer)
+  expect (broken is none) == (has_new_number or next == :no_answer)
 }
 
 test "undoing a match leaves what staff noted alone" {
@@ -191,14 +190,13 @@ test "undoing a match leaves what staff noted alone" {
   var before = sample_state()
   before.attempts.put("bia-entry", copy noted)
 
-  var after = copy before
-  after.students.put("bia-entry", entry("Bia", none))
-  if next is none { after.attempts.remove("bia-entry") }
-  if next is some(it) and it != noted { after.attempts.put("bia-entry", it) }
+  broken = broken_by(tx_of("dora"), before, db => {
+    db.students.put("bia-entry", entry("Bia", none))
+    if next is none { db.attempts.remove("bia-entry") }
+    if next is some(it) and it != noted { db.attempts.put("bia-entry", it) }
+  })
 
-  var tx = saved_state.fake_tx("dora", Moment.epoch(), Role.director.rank())
-  saved_state.run_rules(before, after, edit tx)
-  expect (tx.broken_rule is none) == (next == noted)
+  expect (broken is none) == (next == noted)
 }
 
 test "only the director undoes a match, even of a student who hasn't replied" {
@@ -230,14 +228,11 @@ test "no entry is given another's name and number, whether that's its own or its
   was_listed = each(false, true)
   if was_listed { before.students.put("second", gil("3222-4000", "gil2")) }
 
-  var after = copy before
-  after.students.put("second", second)
-  var tx = saved_state.fake_tx("dora", Moment.epoch(), Role.director.rank())
-  saved_state.run_rules(before, after, edit tx)
+  broken = broken_by(tx_of("dora"), before, db => db.students.put("second", second))
   if before.phones.get("gil2") == "9876-5432" and not was_listed {
-    expect tx.broken_rule?.text() == "no entry is given another's name and number"
+    expect broken == "no entry is given another's name and number"
   } else {
-    expect tx.broken_rule is none
+    expect broken is none
   }
 }
 
@@ -259,14 +254,12 @@ test "a volunteer only replaces a match with another, and deletes the old accoun
 }
 
 test "only the director cuts off an account that still exists" {
-  var tx = saved_state.fake_tx("vera", Moment.epoch(), Role.volunteer.rank())
+  var tx = tx_of("vera")
   bia = members.add_account(edit tx, "bia@example.com", members.no_password(), database).to_member()
   var before = sample_state()
   before.students.put("bia-entry", entry("Bia", bia.id))
-  var after = copy before
-  replace_link(edit after)
-  saved_state.run_rules(before, after, edit tx)
-  expect tx.broken_rule?.text() == "only the director cuts off an account that still exists"
+  expect broken_by(tx, before, db => replace_link(edit db))
+    == "only the director cuts off an account that still exists"
 }
 
 test "a student's deletion is noted on their entry, and takes their call with it" {
