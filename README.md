@@ -36,7 +36,7 @@ Open http://127.0.0.1:8081, and sign in with those as the director. The first sc
 
 **Clearing words** (src/written_in.stet) is accepted exactly when three things hold: a director asks, the reply that counts for the student was taken by phone, and the request quotes its current words. That reply loses its words, and keeps its ticks, its date, who took it down and what it was asked about. No other reply, and nothing else in the school's data, changes. That the page sends the words that the director saw is only tested.
 
-**Whatever anyone changes** (src/state.stet):
+**Whatever anyone changes** (src/rules.stet):
 - Nobody but the student can enter, change or delete their own reply.
 - When a matched student deletes their reply, or the call that was recorded for them, their entry is left with no call, and is marked with a *deletion*. Deleting before they're matched does neither, so their call still counts.
 - While a deletion stands, nothing counts for that entry, nobody records a call or notes an outcome for it, and the queue doesn't hand it out. It ends exactly when the student replies again, or the director undoes the match or removes the entry.
@@ -100,7 +100,7 @@ Open http://127.0.0.1:8081, and sign in with those as the director. The first sc
 - The Portuguese hasn't been read by anyone at the school.
 
 ## Finding your way
-src/ is the server. Start at state.stet, which has the data and its rules, and then access.stet, prices.stet, best_choice.stet and planner.stet. site/src/ is the page, which starts at app.stet, and share/ has what both use. Each file of the page keeps its words in a `Say` table. After changing one, run `stet build`, and translate site/tmp/pt-BR.missing.json into site/catalogs/pt-BR.json.
+src/ is the server. Start at state.stet, which has the data, and then rules.stet, access.stet, prices.stet, best_choice.stet and planner.stet. site/src/ is the page, which starts at app.stet, and share/ has what both use. Each file of the page keeps its words in a `Say` table. After changing one, run `stet build`, and translate site/tmp/pt-BR.missing.json into site/catalogs/pt-BR.json.
 
 The page uses Stet's look, data tables, dialogs, toasts, menus, combobox and icons. It leaves the tabs widget, since each section has an address of its own; MultiSelect, since a student should see every obstacle without typing; and SearchableSelect, since its list has no place to say that there are more. The obstacles and the plan's changes are short lists, and not data tables. Stet has no chart part, so the windows and the bars are CSS.
 

@@ -1,4 +1,4 @@
-// These tests break each rule in `State.rules` on purpose. The mutations never do, so nothing else
+// These tests break each rule in rules.stet on purpose. The mutations never do, so nothing else
 // would notice if a rule were weakened or removed.
 
 // Dora is the director and Vera is a volunteer. Everyone else is a student.
@@ -21,6 +21,10 @@ fn reply_of(owner: Str, ticked: [Text]) -> Private<Reply> {
     author_id: owner,
     at: Moment.epoch(),
   })
+}
+
+fn attempt_by(caller_id: Str, outcome: CallOutcome) -> Attempt {
+  Attempt { outcome, caller_id, at: Moment.epoch() }
 }
 
 // Ana has replied herself, after a call. Caio has replied by phone. Bia has an account, and no
@@ -61,6 +65,8 @@ fn breaks(words: Str, user_id: Str, make_edit: fn(edit State)) -> Bool {
   broken_by(tx_of(user_id), sample_state(), make_edit)?.contains(words) == true
 }
 
+// ## Accounts
+
 test "only staff can set someone else's name" {
   expect is_allowed(each("ana", "vera"), db => db.names.put("ana", "Ana"))
   expect breaks("someone else's name", "bia", db => db.names.put("ana", "Ana"))
@@ -70,6 +76,8 @@ test "only its owner sets an account's phone number" {
   expect is_allowed("ana", db => db.phones.put("ana", "3222-1000"))
   expect breaks("phone number", "vera", db => db.phones.put("ana", "3222-1000"))
 }
+
+// ## The survey and its budget
 
 test "only the director changes the obstacles" {
   expect is_allowed("dora", db => db.obstacles.put("fare", obstacle("Rain")))
@@ -83,11 +91,6 @@ test "only the director changes the obstacles" {
 
 test "an obstacle is never deleted" {
   expect breaks("never deleted", "dora", db => db.obstacles.remove("fare"))
-}
-
-test "only the director sets the budget" {
-  expect is_allowed("dora", db => { db.budget = 5 })
-  expect breaks("the budget", "vera", db => { db.budget = 5 })
 }
 
 fn add_obstacles(edit db: State, count: Int) {
@@ -105,13 +108,16 @@ test "a survey that already has eleven obstacles isn't let through" {
   expect broken_by(tx_of("dora"), db, _ => {}) == "the survey has at most ten obstacles"
 }
 
+test "only the director sets the budget" {
+  expect is_allowed("dora", db => { db.budget = 5 })
+  expect breaks("the budget", "vera", db => { db.budget = 5 })
+}
+
+// ## The list
+
 fn remove_caio(edit db: State) {
   db.students.remove("caio")
   db.phone_replies.remove("caio")
-}
-
-test "a removed student's calls are deleted too" {
-  expect breaks("calls are deleted", "dora", db => db.students.remove("caio"))
 }
 
 test "only staff keep the list, and only the director removes from it" {
@@ -121,98 +127,10 @@ test "only staff keep the list, and only the director removes from it" {
   expect breaks("keep the list", "vera", db => remove_caio(edit db))
 }
 
-test "only a student can enter, change or delete their own reply" {
-  expect is_allowed("ana", db => db.own_replies.put("ana", reply_of("ana", [])))
-  other = each("bia", "vera", "dora")
-  expect breaks(
-    "enter, change or delete",
-    other,
-    db => db.own_replies.put("ana", reply_of("ana", [])),
-  )
-  expect breaks(
-    "enter, change or delete",
-    other,
-    db => db.own_replies.put("eva", reply_of("eva", [])),
-  )
-  expect breaks("enter, change or delete", other, db => db.own_replies.remove("ana"))
-}
-
 test "only the director changes the entry of a student who replied" {
   expect is_allowed("dora", db => db.students.put("ana-entry", entry("Ana", none)))
   expect not is_allowed("vera", db => db.students.put("ana-entry", entry("Ana", none)))
   expect breaks("who replied", "vera", db => db.students.put("ana-entry", entry("Eva", "ana")))
-}
-
-test "only staff record a call, and never over a student's own reply" {
-  expect is_allowed("vera", db => db.phone_replies.put("caio", reply_of("caio", [])))
-  expect breaks("record a call", "ana", db => db.phone_replies.put("caio", reply_of("caio", [])))
-  expect breaks("record a call", "ana", db => db.phone_replies.remove("caio"))
-  id = each("ana-entry", "nobody")
-  expect breaks(
-    "record a call",
-    each("vera", "dora"),
-    db => db.phone_replies.put(id, reply_of(id, [])),
-  )
-}
-
-test "only staff note an outcome, in their own name" {
-  caller_id = each("vera", "ana")
-  attempt = Attempt { outcome: :declined, caller_id, at: Moment.epoch() }
-  id = each("caio", "ana-entry")
-  expect is_allowed(caller_id, db => db.attempts.put(id, attempt)) == (caller_id == "vera")
-  expect breaks("an outcome", "dora", db => db.attempts.put("caio", attempt))
-}
-
-fn attempt_by(caller_id: Str, outcome: CallOutcome) -> Attempt {
-  Attempt { outcome, caller_id, at: Moment.epoch() }
-}
-
-test "a refusal or a wrong number stands until a call's outcome or the number is corrected" {
-  (outcome, phone) = (each(CallOutcome.declined, :wrong_number), each("3222 1000", "3222-2000"))
-  next: CallOutcome? = each(none, some(:calling), some(:link_sent), some(:no_answer))
-  var before = sample_state()
-  before.students.put("eva", Student { contact: Contact { name: "Eva", phone: "3222-1000" } })
-  before.attempts.put("eva", attempt_by("vera", outcome))
-
-  broken = broken_by(tx_of("vera"), before, db => {
-    db.students.put("eva", Student { contact: Contact { name: "Eva", phone } })
-    db.attempts.remove("eva")
-    if next is some(it) { db.attempts.put("eva", attempt_by("vera", it)) }
-  })
-
-  has_new_number = next is none and outcome is :wrong_number and phone == "3222-2000"
-  expect (broken is none) == (has_new_number or next == :no_answer)
-}
-
-test "undoing a match leaves what staff noted alone" {
-  noted = attempt_by("vera", each(CallOutcome.all))
-  next: Attempt? = each(none, some(attempt_by("dora", :no_answer)), some(copy noted))
-  var before = sample_state()
-  before.attempts.put("bia-entry", copy noted)
-
-  broken = broken_by(tx_of("dora"), before, db => {
-    db.students.put("bia-entry", entry("Bia", none))
-    if next is none { db.attempts.remove("bia-entry") }
-    if next is some(it) and it != noted { db.attempts.put("bia-entry", it) }
-  })
-
-  expect (broken is none) == (next == noted)
-}
-
-test "only the director undoes a match, even of a student who hasn't replied" {
-  account_id: Text? = each(none, some("eva"))
-  expect is_allowed("dora", db => db.students.put("bia-entry", entry("Bia", account_id)))
-  expect breaks(
-    "undoes a match",
-    "vera",
-    db => db.students.put("bia-entry", entry("Bia", account_id)),
-  )
-  expect is_allowed("vera", db => db.students.put("bia-entry", entry("Beatriz", "bia")))
-}
-
-test "a match leaves an entry's name and number alone" {
-  expect is_allowed("vera", db => db.students.put("caio", entry("Caio", "eva")))
-  expect breaks("number alone", "vera", db => db.students.put("caio", entry("Eva", "eva")))
 }
 
 fn gil(phone: Str, account_id: Text? = none) -> Student {
@@ -234,6 +152,23 @@ test "no entry is given another's name and number, whether that's its own or its
   } else {
     expect broken is none
   }
+}
+
+test "a removed student's calls are deleted too" {
+  expect breaks("calls are deleted", "dora", db => db.students.remove("caio"))
+}
+
+// ## Matches
+
+test "only the director undoes a match, even of a student who hasn't replied" {
+  account_id: Text? = each(none, some("eva"))
+  expect is_allowed("dora", db => db.students.put("bia-entry", entry("Bia", account_id)))
+  expect breaks(
+    "undoes a match",
+    "vera",
+    db => db.students.put("bia-entry", entry("Bia", account_id)),
+  )
+  expect is_allowed("vera", db => db.students.put("bia-entry", entry("Beatriz", "bia")))
 }
 
 fn replace_link(edit db: State) {
@@ -261,6 +196,95 @@ test "only the director cuts off an account that still exists" {
   expect broken_by(tx, before, db => replace_link(edit db))
     == "only the director cuts off an account that still exists"
 }
+
+test "a match leaves an entry's name and number alone" {
+  expect is_allowed("vera", db => db.students.put("caio", entry("Caio", "eva")))
+  expect breaks("number alone", "vera", db => db.students.put("caio", entry("Eva", "eva")))
+}
+
+test "undoing a match leaves what staff noted alone" {
+  noted = attempt_by("vera", each(CallOutcome.all))
+  next: Attempt? = each(none, some(attempt_by("dora", :no_answer)), some(copy noted))
+  var before = sample_state()
+  before.attempts.put("bia-entry", copy noted)
+
+  broken = broken_by(tx_of("dora"), before, db => {
+    db.students.put("bia-entry", entry("Bia", none))
+    if next is none { db.attempts.remove("bia-entry") }
+    if next is some(it) and it != noted { db.attempts.put("bia-entry", it) }
+  })
+
+  expect (broken is none) == (next == noted)
+}
+
+test "an account has at most one entry" {
+  expect is_allowed("dora", db => db.students.put("caio", entry("Caio", "eva")))
+  expect breaks("one entry", "dora", db => db.students.put("caio", entry("Caio", "ana")))
+}
+
+// ## Calls' outcomes
+
+test "only staff note an outcome, in their own name" {
+  caller_id = each("vera", "ana")
+  attempt = Attempt { outcome: :declined, caller_id, at: Moment.epoch() }
+  id = each("caio", "ana-entry")
+  expect is_allowed(caller_id, db => db.attempts.put(id, attempt)) == (caller_id == "vera")
+  expect breaks("an outcome", "dora", db => db.attempts.put("caio", attempt))
+}
+
+test "a refusal or a wrong number stands until a call's outcome or the number is corrected" {
+  (outcome, phone) = (each(CallOutcome.declined, :wrong_number), each("3222 1000", "3222-2000"))
+  next: CallOutcome? = each(none, some(:calling), some(:link_sent), some(:no_answer))
+  var before = sample_state()
+  before.students.put("eva", Student { contact: Contact { name: "Eva", phone: "3222-1000" } })
+  before.attempts.put("eva", attempt_by("vera", outcome))
+
+  broken = broken_by(tx_of("vera"), before, db => {
+    db.students.put("eva", Student { contact: Contact { name: "Eva", phone } })
+    db.attempts.remove("eva")
+    if next is some(it) { db.attempts.put("eva", attempt_by("vera", it)) }
+  })
+
+  has_new_number = next is none and outcome is :wrong_number and phone == "3222-2000"
+  expect (broken is none) == (has_new_number or next == :no_answer)
+}
+
+// ## Replies
+
+test "only a student can enter, change or delete their own reply" {
+  expect is_allowed("ana", db => db.own_replies.put("ana", reply_of("ana", [])))
+  other = each("bia", "vera", "dora")
+  expect breaks(
+    "enter, change or delete",
+    other,
+    db => db.own_replies.put("ana", reply_of("ana", [])),
+  )
+  expect breaks(
+    "enter, change or delete",
+    other,
+    db => db.own_replies.put("eva", reply_of("eva", [])),
+  )
+  expect breaks("enter, change or delete", other, db => db.own_replies.remove("ana"))
+}
+
+test "only staff record a call, and never over a student's own reply" {
+  expect is_allowed("vera", db => db.phone_replies.put("caio", reply_of("caio", [])))
+  expect breaks("record a call", "ana", db => db.phone_replies.put("caio", reply_of("caio", [])))
+  expect breaks("record a call", "ana", db => db.phone_replies.remove("caio"))
+  id = each("ana-entry", "nobody")
+  expect breaks(
+    "record a call",
+    each("vera", "dora"),
+    db => db.phone_replies.put(id, reply_of(id, [])),
+  )
+}
+
+test "a reply is saved under its owner" {
+  expect breaks("its owner", "ana", db => db.own_replies.put("ana", reply_of("bia", [])))
+  expect breaks("its owner", "vera", db => db.phone_replies.put("caio", reply_of("vera", [])))
+}
+
+// ## Deletions
 
 test "a student's deletion is noted on their entry, and takes their call with it" {
   (erases_call, is_noted) = (each(true, false), each(true, false))
@@ -308,14 +332,4 @@ test "an entry with a deletion is matched, and has no answers" {
   expect breaks(words, "ana", db => db.deletions.put("ana-entry", Moment.epoch()))
   expect breaks(words, "dora", db => db.students.put(id, entry("Katia", none)))
   expect breaks(words, "dora", db => db.students.remove(id))
-}
-
-test "an account has at most one entry" {
-  expect is_allowed("dora", db => db.students.put("caio", entry("Caio", "eva")))
-  expect breaks("one entry", "dora", db => db.students.put("caio", entry("Caio", "ana")))
-}
-
-test "a reply is saved under its owner" {
-  expect breaks("its owner", "ana", db => db.own_replies.put("ana", reply_of("bia", [])))
-  expect breaks("its owner", "vera", db => db.phone_replies.put("caio", reply_of("vera", [])))
 }
