@@ -5,7 +5,7 @@ import server/backend { Staff, Tx }
 import server/members
 import ../share/phones
 import ./access
-import ./state { database, Contact, State, Student, plain_name }
+import ./state { database, Contact, State, Student }
 import ./student_links
 import ./students
 import ./twins
@@ -16,7 +16,7 @@ pub data Unmatched { key id: Text, contact: Contact }
 // `contact` is as the list shows it. An entry that has an account can't be matched.
 pub data LookAlike { key id: Text, contact: Contact, has_account: Bool }
 
-// `is_listed` says that an entry has the same name and the same number, so they can't be added.
+// `is_listed` says that they'd have a twin, so they can't be added.
 pub data Newcomer {
   key account_id: Text,
   contact: Contact,
@@ -46,7 +46,7 @@ export query list(_: Staff) -> Matching {
     alike = Set.of(likenesses(contact).flat_map(it => positions.get(it) else []).sorted())
     Newcomer {
       account_id,
-      is_listed: is_listed(db, account_id),
+      is_listed: twins.is_listed(db, Student { contact, account_id }),
       contact,
       likely: alike.map(at => copy entries[at]),
     }
@@ -67,7 +67,7 @@ export mutation match_to(
   check_waiting(db, tx, account_id)
   student = students.find(db, student_id)
   student_links.make_room(edit db, edit tx, staff, student_id, student)
-  students.give_account(edit db, student_id, student, account_id)
+  student_links.give_account(edit db, student_id, student, account_id)
 }
 
 // `shown` has the ids of the entries that the volunteer was asked about, and took for other people.
@@ -89,15 +89,15 @@ export mutation add_to_list(
   }
 
   check_waiting(db, tx, account_id)
-  if is_listed(db, account_id) { fail students.already_listed() }
-  contact = contact_of(db, account_id)
-  if not look_alike_ids(db, contact).all(id => shown.has(id)) {
+  student = Student { contact: contact_of(db, account_id), account_id }
+  twins.check_addition(db, student)
+  if not look_alike_ids(db, student.contact).all(id => shown.has(id)) {
     fail calls.invalid(
       "Someone who looks like them has just appeared on the list. Please check, and try again."
     )
   }
 
-  db.students.insert(tx.new_id(), Student { contact, account_id })
+  db.students.insert(tx.new_id(), student)
 }
 
 fn look_alike_ids(db: State, contact: Contact) -> List<Text> {
@@ -109,11 +109,6 @@ fn look_alike_ids(db: State, contact: Contact) -> List<Text> {
   db.students.all().keys().filter(id => {
     db.students.get(id) is some(student) and look_alike(db.how_to_reach(id, student), contact)
   })
-}
-
-// Whether an entry has this newcomer's name and number.
-fn is_listed(db: State, account_id: Str) -> Bool {
-  not twins.ids_for(db, Student { contact: contact_of(db, account_id), account_id }).is_empty()
 }
 
 // The entry goes back to what staff noted for it, and to its call unless the account deleted that.
@@ -175,7 +170,7 @@ fn look_alike(a: Contact, b: Contact) -> Bool {
 }
 
 fn first_and_last(name: Str) -> Text {
-  plain = plain_name(name)
+  plain = twins.plain_name(name)
   words = plain.words().list()
   "{words.first() else ""} {words.last() else ""}"
 }

@@ -2,7 +2,6 @@
 // the reply is sent. rules.stet has the rules that every change follows.
 part rules
 
-import text_search
 import unicode
 import server/members
 import server/private_rows { Private }
@@ -49,13 +48,6 @@ pub ObstacleIndexes is store.Indexes<Text, Obstacle> {
 
 pub data Contact { name: UserName, phone: Phone }
 
-// Two entries with the same identity are taken for one person. A family may share a phone, so the
-// number isn't enough by itself.
-pub fn Contact.identity(self) -> Text { "{phones.local_part(@phone)} {plain_name(@name)}" }
-
-// A name without its capitals, its accents or any extra spaces.
-pub fn plain_name(name: Str) -> Text { text_search.fold(name).words().list().join(" ") }
-
 pub data PhoneIndexes { local_part: store.Index<Text> }
 
 pub PhoneIndexes is store.Indexes<Text, Phone> {
@@ -75,8 +67,8 @@ pub data StudentIndexes {
 
 pub StudentIndexes is store.Indexes<Text, Student> {
   fn add_keys(edit self, _id: Text, student: Student) {
-    @identity.add_unique(student.contact.identity())
-    @name.add(plain_name(student.contact.name))
+    @identity.add_unique(twins.identity(student.contact))
+    @name.add(twins.plain_name(student.contact.name))
     if student.account_id is some(account_id) { @account.add_unique(account_id) }
   }
 }

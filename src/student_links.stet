@@ -8,6 +8,7 @@ import ./account_mail
 import ./roles
 import ./state { database, Attempt, State, Student }
 import ./students
+import ./twins
 
 // Checking the mail settings needs a port, which a transaction can't use. So this returns `After`,
 // and Link's `save` is the transaction.
@@ -29,7 +30,7 @@ Link is backend.Change {
     }
 
     db.names.put(member.id, student.contact.name)
-    students.give_account(edit db, @student_id, student, member.id)
+    give_account(edit db, @student_id, student, member.id)
 
     // Noting the link would put them back in the queue, once its pause was over.
     if db.attempts.get(@student_id)?.outcome is some(:declined | :wrong_number) { return }
@@ -47,7 +48,7 @@ pub fn is_unclaimed(accounts: members.Members, student: Student) -> Bool {
     and roles.with_rank(member.role) is :student
 }
 
-// Call this before giving an entry an account. An unused link may have gone to the wrong address,
+// Call this before `give_account`. An unused link may have gone to the wrong address,
 // so it mustn't go on working.
 pub fn make_room(edit db: State, edit tx: Tx, staff: Staff, id: Str, student: Student) {
   // Nobody can reply or delete without following their link, but a proof can't see that.
@@ -58,4 +59,10 @@ pub fn make_room(edit db: State, edit tx: Tx, staff: Staff, id: Str, student: St
   earlier = student.account_id else return
   members.withdraw_invitation(edit tx, earlier, members.as_staff(staff), database)
   db.names.remove(earlier)
+}
+
+pub fn give_account(edit db: State, id: Str, student: Student, account_id: Text) {
+  matched = Student { ..student, account_id }
+  twins.check_match(db, id, matched)
+  db.students.put(id, matched)
 }

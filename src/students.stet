@@ -115,31 +115,15 @@ export mutation add(_: Staff, edit db: State, edit tx: Tx, lines: Text) -> Added
     }
 
     student = Student { contact }
-    if twins.ids_for(db, student).is_empty() {
+    if twins.is_listed(db, student) {
+      counts.already_listed += 1
+    } else {
       db.students.insert(tx.new_id(), student)
       counts.added += 1
-    } else {
-      counts.already_listed += 1
     }
   }
 
   counts
-}
-
-// Gives the entry `id` an account, and so also that account's number.
-pub fn give_account(edit db: State, id: Str, student: Student, account_id: Text) {
-  matched = Student { ..student, account_id }
-  if twins.would_gain_one(db, id, matched) {
-    fail calls.invalid(
-      "Another entry has that name and this person's number. They'd be listed twice."
-    )
-  }
-
-  db.students.put(id, matched)
-}
-
-pub fn already_listed() -> calls.CallError {
-  calls.invalid("Someone with that name and number is already on the list.")
 }
 
 export mutation correct(
@@ -153,10 +137,7 @@ export mutation correct(
   if not access.is_director(tx.role) { check_not_replied(db, student) }
   contact = change.over(student.contact)
   corrected = Student { ..student, contact }
-
-  // Even twins from an earlier release can't both have a number as their own.
-  holder = db.students.find(it => it.identity, contact.identity())?.0 else id
-  if holder != id or twins.would_gain_one(db, id, corrected) { fail already_listed() }
+  twins.check_edit(db, id, corrected)
   db.students.put(id, corrected)
   is_new_number = phones.digits(contact.phone) != phones.digits(student.contact.phone)
   if is_new_number and db.attempts.get(id)?.outcome == :wrong_number { db.attempts.remove(id) }

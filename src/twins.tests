@@ -14,7 +14,7 @@ import ./students { Added }
 
 with scenarios
 
-const already_listed = "Someone with that name and number is already on the list."
+const twin_refusal = "Someone with that name and number is already on the list."
 
 test "a pasted list skips a student whose number is their account's, even after a deletion" {
   play(() => {
@@ -44,7 +44,7 @@ test "an account's number is taken while it's matched, even if the list shows an
     match_newcomer(school.vera, ivo)
     expect school.vera.send(Server.students.add("Ivo Lima, 99876-0002")).added == 0
     expect correct(school.vera, other, "Ivo Lima", "99876-0002") fails e
-      and e.message == already_listed
+      and e.message == twin_refusal
 
     undo_match(school.director, ivo)
     correct(school.vera, other, "Ivo Lima", "99876-0002")
@@ -59,7 +59,7 @@ test "an entry isn't renamed to another's name if its account has that one's num
     _ = school.arrive("ivo", "Ivo", "(81) 99876-0002")
     match_newcomer(school.vera, other)
     expect correct(school.director, other, "Ivo Lima", "3222-1000") fails e
-      and e.message == already_listed
+      and e.message == twin_refusal
   })
 }
 
@@ -89,7 +89,7 @@ test "a newcomer isn't added with the name of an entry and the number of its acc
     match_newcomer(school.vera, ivo)
     _ = school.arrive("ivo2", "IVO LIMA", "99876-0002")
     adding = Server.newcomers.add_to_list(first_newcomer(school.vera), [ivo])
-    expect school.vera.send(adding) fails e and e.message == already_listed
+    expect school.vera.send(adding) fails e and e.message == twin_refusal
     expect school.vera.send(Server.newcomers.list()).newcomers[0].is_listed
   })
 }
@@ -193,7 +193,7 @@ fn take_step(school: School, step: Step) -> Bool {
       :undo_match(at) => undo_match(school.director, ids[at % ids.size])
     }
   } catch e {
-    expect e.message == already_listed or e.message.contains("listed twice")
+    expect e.message == twin_refusal or e.message.contains("listed twice")
     return false
   }
 
