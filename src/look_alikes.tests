@@ -16,6 +16,17 @@ with scenarios
 
 fn list_size(staff: TestClient) -> Int { staff.send(Server.students.list()).size }
 
+test "entries with the same phone, or the same first and last names, look alike" {
+  maria = Contact { name: "Maria José da Conceição", phone: "(81) 99876-5432" }
+  expect share_a_likeness(maria, Contact { name: "maria conceicao", phone: "" })
+  expect share_a_likeness(maria, Contact { name: "Zezé", phone: "998765432" })
+  expect not share_a_likeness(maria, Contact { name: "Maria José", phone: "3222-1000" })
+  expect not share_a_likeness(
+    Contact { name: "Ana", phone: "" },
+    Contact { name: "Bia", phone: "" },
+  )
+}
+
 test "a look-alike that has an account is shown, and adding past it asks first" with test_tabs {
   play(() => {
     school = fare_school()

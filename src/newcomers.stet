@@ -3,8 +3,8 @@
 import calls
 import server/backend { Staff, Tx }
 import server/members
-import ../share/phones
 import ./access
+import ./look_alikes { Entry, are_alike }
 import ./state { database, Contact, State, Student }
 import ./student_links
 import ./students
@@ -13,16 +13,8 @@ import ./twins
 // An entry that has no account yet, or only an unused link.
 pub data Unmatched { key id: Text, contact: Contact }
 
-// `contact` is as the list shows it. An entry that has an account can't be matched.
-pub data LookAlike { key id: Text, contact: Contact, has_account: Bool }
-
-// `is_listed` says that they'd have a twin, so they can't be added.
-pub data Newcomer {
-  key account_id: Text,
-  contact: Contact,
-  likely: List<LookAlike>,
-  is_listed: Bool,
-}
+// `likely` has their look-alikes. `is_listed` says that they'd have a twin, so they can't be added.
+pub data Newcomer { key account_id: Text, contact: Contact, likely: List<Entry>, is_listed: Bool }
 
 pub data Matching { newcomers: List<Newcomer>, unmatched: List<Unmatched> }
 
@@ -30,25 +22,20 @@ export query count(_: Staff) -> Int { waiting_ids(database.state(), database.mem
 
 export query list(_: Staff) -> Matching {
   (db, accounts) = (database.state(), database.members())
-  entries = db.students.all().to_list().map(((id, student)) => LookAlike {
+  entries = db.students.all().to_list().map(((id, student)) => Entry {
     id,
     contact: db.how_to_reach(id, student),
     has_account: not student_links.is_unclaimed(accounts, student),
   })
 
-  var positions = Map<Likeness, List<Int>>()
-  for at, entry in entries {
-    for likeness in likenesses(entry.contact) { positions.get_or_insert(likeness, []).push(at) }
-  }
-
+  index = look_alikes.Index(entries)
   newcomers = waiting_ids(db, accounts).map(account_id => {
     contact = contact_of(db, account_id)
-    alike = Set.of(likenesses(contact).flat_map(it => positions.get(it) else []).sorted())
     Newcomer {
       account_id,
+      likely: index.look_alikes_of(contact),
       is_listed: twins.is_listed(db, Student { contact, account_id }),
       contact,
-      likely: alike.map(at => copy entries[at]),
     }
   })
 
@@ -91,24 +78,8 @@ export mutation add_to_list(
   check_waiting(db, tx, account_id)
   student = Student { contact: contact_of(db, account_id), account_id }
   twins.check_addition(db, student)
-  if not look_alike_ids(db, student.contact).all(id => shown.has(id)) {
-    fail calls.invalid(
-      "Someone who looks like them has just appeared on the list. Please check, and try again."
-    )
-  }
-
+  look_alikes.check_all_shown(db, student.contact, shown)
   db.students.insert(tx.new_id(), student)
-}
-
-fn look_alike_ids(db: State, contact: Contact) -> List<Text> {
-  claim every id: Text {
-    result.has(id)
-      == (db.students.row(id) is some(student) and are_alike(db.how_to_reach(id, student), contact))
-  }
-
-  db.students.all().keys().filter(id => {
-    db.students.get(id) is some(student) and look_alike(db.how_to_reach(id, student), contact)
-  })
 }
 
 // The entry goes back to what staff noted for it, and to its call unless the account deleted that.
@@ -145,32 +116,4 @@ fn check_waiting(db: State, tx: Tx, account_id: Str) {
 fn contact_of(db: State, account_id: Str) -> Contact {
   name = db.names.get(account_id) else panic("every account has a name")
   Contact { name, phone: db.phones.get(account_id) else "" }
-}
-
-// The rule for two contacts. The code goes by `likenesses`, which can be looked up.
-spec fn are_alike(a: Contact, b: Contact) -> Bool {
-  have_numbers = not a.phone.is_blank() and not b.phone.is_blank()
-  first_and_last(a.name) == first_and_last(b.name)
-    or (have_numbers and phones.local_part(a.phone) == phones.local_part(b.phone))
-}
-
-// Two contacts look alike if they share one of these. People often leave out their middle names.
-type Likeness = name(Text) | phone(Text)
-
-fn likenesses(contact: Contact) -> List<Likeness> {
-  name = Likeness.name(first_and_last(contact.name))
-  if contact.phone.is_blank() { [name] } else { [name, :phone(phones.local_part(contact.phone))] }
-}
-
-fn look_alike(a: Contact, b: Contact) -> Bool {
-  claim result == are_alike(a, b)
-
-  theirs = likenesses(b)
-  likenesses(a).any(it => theirs.has(it))
-}
-
-fn first_and_last(name: Str) -> Text {
-  plain = twins.plain_name(name)
-  words = plain.words().list()
-  "{words.first() else ""} {words.last() else ""}"
 }

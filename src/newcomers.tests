@@ -22,14 +22,6 @@ fn statuses(staff: TestClient) -> List<students.Status> {
   staff.send(Server.students.list()).map(it => it.status)
 }
 
-test "entries with the same phone, or the same first and last names, look alike" {
-  maria = Contact { name: "Maria José da Conceição", phone: "(81) 99876-5432" }
-  expect look_alike(maria, Contact { name: "maria conceicao", phone: "" })
-  expect look_alike(maria, Contact { name: "Zezé", phone: "998765432" })
-  expect not look_alike(maria, Contact { name: "Maria José", phone: "3222-1000" })
-  expect not look_alike(Contact { name: "Ana", phone: "" }, Contact { name: "Bia", phone: "" })
-}
-
 test "a newcomer is told to wait, until a volunteer finds them on the list" with test_tabs {
   play(() => {
     (_, vera) = (open_survey(), volunteer("vera"))

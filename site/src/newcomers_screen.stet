@@ -6,7 +6,8 @@ import unicode
 import widgets/combobox
 import widgets/dialog
 import ../../src/account
-import ../../src/newcomers { LookAlike, Newcomer, Unmatched }
+import ../../src/look_alikes { Entry }
+import ../../src/newcomers { Newcomer, Unmatched }
 import ../../src/people
 import ../../src/students { Contact }
 import ./layout { Shell }
@@ -56,7 +57,7 @@ view NewcomersScreen() at "/newcomers" in Shell {
           <h2>{newcomer.contact.name}</h2>
           <p><PhoneLink phone={newcomer.contact.phone}/></p>
         </hgroup>
-        if not newcomer.likely.is_empty() { <LikelyMatches newcomer={newcomer}/> }
+        if not newcomer.likely.is_empty() { <LookAlikes newcomer={newcomer}/> }
         <SearchForm account_id={newcomer.account_id} unmatched={@unmatched}/>
         <div class="row">
           <button
@@ -72,7 +73,7 @@ view NewcomersScreen() at "/newcomers" in Shell {
   </main>
 }
 
-view LikelyMatches(newcomer: Newcomer) {
+view LookAlikes(newcomer: Newcomer) {
   <p class="muted">{say(:likely)}</p>
   <ul class="list likely">
     for student in newcomer.likely {
@@ -150,7 +151,7 @@ view SearchForm(account_id: Str, unmatched: [Unmatched]) {
   </form>
 }
 
-fn name_and_number(student: LookAlike) -> Text {
+fn name_and_number(student: Entry) -> Text {
   Contact { name, phone } = student.contact
   if phone.is_blank() { name } else { "{name}, {phone}" }
 }
@@ -158,7 +159,7 @@ fn name_and_number(student: LookAlike) -> Text {
 // The server is told just who was named, so it refuses if another appears while they're asked.
 // There's nothing to ask about someone who is already listed, since it refuses them anyway.
 fn add_to_list(newcomer: Newcomer) {
-  named: List<LookAlike> = if newcomer.is_listed { [] } else { copy newcomer.likely }
+  named: List<Entry> = if newcomer.is_listed { [] } else { copy newcomer.likely }
   is_confirmed = named.is_empty()
     or await dialog.confirm(
       say(:add_question(newcomer.contact.name)),
