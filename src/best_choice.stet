@@ -9,7 +9,7 @@ part proofs/best_choice
 import server/backend { Staff }
 import ../share/survey { Answers }
 import ./access { Respondent, counted }
-import ./planner { Change, Combination, Menu, Plan }
+import ./planner { Combination, Menu, MenuItem, Plan }
 import ./prices { Price }
 import ./roles { Role }
 import ./state { Obstacle, State }
@@ -46,7 +46,7 @@ pub spec fn cost_of(db: State, removed: [Text], id: Text) -> Int {
   prices.cost_for(price, head_count(db, removed, id))
 }
 
-pub spec fn price_of(db: State, removed: [Text]) -> Int {
+pub spec fn total_cost(db: State, removed: [Text]) -> Int {
   removed.sum(id => cost_of(db, removed, id))
 }
 
@@ -59,8 +59,9 @@ pub spec fn has_no_repeats(ids: [Text]) -> Bool {
 // Nothing that the budget can pay for frees more students, or as many for less.
 pub spec fn is_unbeaten(db: State, freed: Int, cost: Int, budget: Int) -> Bool {
   every other: List<Text> {
-    if (every id in other { saved_price(db, id) is not none }) and price_of(db, other) <= budget {
-      freed_by(db, other) < freed or (freed_by(db, other) == freed and price_of(db, other) >= cost)
+    if (every id in other { saved_price(db, id) is not none }) and total_cost(db, other) <= budget {
+      freed_by(db, other) < freed
+        or (freed_by(db, other) == freed and total_cost(db, other) >= cost)
     }
   }
 }
@@ -69,10 +70,10 @@ pub spec fn is_unbeaten(db: State, freed: Int, cost: Int, budget: Int) -> Bool {
 
 // It has each obstacle that can be removed, once and at its saved price, with the oldest first.
 pub spec fn is_menu(db: State, menu: Menu) -> Bool {
-  (every change in menu { saved_price(db, change.obstacle_id) == change.price })
+  (every item in menu { saved_price(db, item.obstacle_id) == item.price })
     and (every id: Text {
       if saved_price(db, id) is not none {
-        any change in menu { change.obstacle_id == id }
+        any item in menu { item.obstacle_id == id }
       }
     })
     and every later in 0..menu.size {
@@ -83,14 +84,14 @@ pub spec fn is_menu(db: State, menu: Menu) -> Bool {
 fn menu_of(db: State) -> Menu {
   claim is_menu(db, result)
 
-  var changes = List<Change>()
+  var items = List<MenuItem>()
   for (id, obstacle) in db.obstacles.all().to_list() {
     if obstacle.is_asked and obstacle.price() is some(price) {
-      changes.push(Change { obstacle_id: id, price })
+      items.push(MenuItem { obstacle_id: id, price })
     }
   }
 
-  changes
+  items
 }
 
 pub data Choice { respondents: List<Respondent>, replies: List<Answers>, menu: Menu, best: Plan }

@@ -8,15 +8,15 @@ import ./planner
 import ./roles { Role }
 import ./state { Contact, State }
 
-pub data Student { key id: Text, contact: Contact }
+pub data Recipient { key id: Text, contact: Contact }
 
 // `students` is empty if the change isn't in the plan.
-pub data PaidFor { remedy: Text, students: List<Student> }
+pub data PaidFor { remedy: Text, students: List<Recipient> }
 
-spec fn paid_for(db: State, best: Proposal, id: Text) -> List<Student> {
+spec fn paid_for(db: State, best: Proposal, id: Text) -> List<Recipient> {
   counted(db)
     .filter(it => is_paid_for(it.reply.answers, ids_of(best), id))
-    .map(it => Student { id: it.student_id, contact: it.contact })
+    .map(it => Recipient { id: it.student_id, contact: it.contact })
 }
 
 // `id` is the obstacle's.
@@ -35,7 +35,7 @@ export query get(staff: Staff, db: State, id: Text) -> PaidFor {
       answers = it.reply.answers
       answers.ticked.has(id) and planner.meets(best.chosen, planner.needs_of(answers, menu))
     })
-    .map(it => Student { id: it.student_id, contact: it.contact })
+    .map(it => Recipient { id: it.student_id, contact: it.contact })
   PaidFor { remedy: obstacle.remedy, students }
 }
 

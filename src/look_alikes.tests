@@ -111,13 +111,13 @@ test "of two look-alikes who are added at once, one is refused" (_order: sim.See
   })
 }
 
-type Standing = no_account | unused_link | disabled_link | followed_link | replied | deleted
+type AccountKind = no_account | unused_link | disabled_link | followed_link | replied | deleted
 
-// Puts Ana on the list with that standing. A number for `own_phone` is only on her account.
-fn list_ana(school: School, standing: Standing, listed_phone: Str, own_phone: Str) {
+// Puts Ana on the list with such an account. A number for `own_phone` is only on her account.
+fn list_ana(school: School, kind: AccountKind, listed_phone: Str, own_phone: Str) {
   School { director, vera, .. } = school
   entry = add_student(vera, "Ana Maria Souza", listed_phone)
-  match standing {
+  match kind {
     :no_account => {}
     :unused_link => _ = mail_link(vera, entry, "ana")
     :disabled_link => {
@@ -128,7 +128,7 @@ fn list_ana(school: School, standing: Standing, listed_phone: Str, own_phone: St
     :replied | :deleted => {
       ana = school.arrive("ana", "Aninha", own_phone)
       match_newcomer(vera, entry)
-      if standing is :deleted { delete_reply(ana) }
+      if kind is :deleted { delete_reply(ana) }
     }
   }
 }
@@ -138,10 +138,10 @@ test "whatever an entry's account, it's shown and asked about exactly if it look
   set_time_limit(2m)
   play(() => {
     school = fare_school()
-    (vera, standing) = (school.vera, each(Standing.all))
+    (vera, kind) = (school.vera, each(AccountKind.all))
     (listed_phone, own_phone) = each(("81 99999-0003", "3222-1000"), ("", "81 99999-0003"))
-    list_ana(school, standing, listed_phone, own_phone)
-    shows_number = listed_phone != "" or standing is :replied | :deleted
+    list_ana(school, kind, listed_phone, own_phone)
+    shows_number = listed_phone != "" or kind is :replied | :deleted
     (name, phone, is_alike) = each(
       ("ANA SOUZA", "3222-2000", true),
       ("Pedro Lima", "9999-0003", shows_number),
@@ -150,7 +150,7 @@ test "whatever an entry's account, it's shown and asked about exactly if it look
 
     _ = school.arrive("new", name, phone)
     desk = vera.open_tab("/newcomers")
-    may_match = standing is :no_account | :unused_link
+    may_match = kind is :no_account | :unused_link
     expect (desk.count(css(".likely button")) == 1) == (is_alike and may_match)
     expect (desk.count(css(".likely .badge")) == 1) == (is_alike and not may_match)
 
@@ -168,14 +168,14 @@ test "the same name with the same number is refused, with no question" with test
   play(() => {
     school = fare_school()
     vera = school.vera
-    (standing, listed_phone, own_phone, phone) = each(
-      (Standing.no_account, "81 99999-0003", "", "99999-0003"),
+    (kind, listed_phone, own_phone, phone) = each(
+      (AccountKind.no_account, "81 99999-0003", "", "99999-0003"),
       (:replied, "81 99999-0003", "", "99999-0003"),
       (:replied, "", "81 99999-0003", "99999-0003"),
       (:replied, "", "81 99999-0003", ""),
     )
 
-    list_ana(school, standing, listed_phone, own_phone)
+    list_ana(school, kind, listed_phone, own_phone)
     _ = school.arrive("new", "ANA MARIA SOUZA", phone)
     desk = vera.open_tab("/newcomers")
     desk.click("Add ANA MARIA SOUZA to the list")

@@ -37,9 +37,9 @@ table Words | text: Str {
   health    | "My health"
 }
 
-type Price = Int where 0 <= it <= 4
+type WholeReais = Int where 0 <= it <= 4
 type Seats = Int where 1 <= it <= 3
-data Costs { fixed: Price?, per_group: Price?, seats: Seats? }
+data Costs { fixed: WholeReais?, per_group: WholeReais?, seats: Seats? }
 
 type Step =
   | reply(Person, Ticks)
@@ -58,7 +58,7 @@ type Step =
   | price(Barrier, Costs)
   | toggle(Barrier)
   | take_all_off
-  | budget(Price)
+  | budget(WholeReais)
   | crash
 
 type Steps = List<Step> where it.size <= 20
@@ -266,7 +266,7 @@ data RealServer {
   obstacle_ids: List<Text>,
 }
 
-fn reais(price: Int) -> Reais { Reais.units(price * 100) }
+fn reais(whole: Int) -> Reais { Reais.units(whole * 100) }
 
 fn details_of(barrier: Barrier, costs: Costs) -> Details {
   (fixed, each_group) = (costs.fixed.map(it => reais(it)), costs.per_group.map(it => reais(it)))

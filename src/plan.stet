@@ -8,10 +8,10 @@ import server/backend { Staff, Tx }
 import ../share/survey { Amount, Answers, Reais, max_obstacles }
 import ./access { counted }
 import ./best_choice {
-  Choice, are_replies, freed_by, has_no_repeats, is_menu, is_unbeaten, price_of, saved_price,
-  stands_for,
+  Choice, are_replies, freed_by, has_no_repeats, is_menu, is_unbeaten, saved_price, stands_for,
+  total_cost,
 }
-import ./planner { Combination, Menu, Plan }
+import ./planner { Combination, Menu, MenuItem, Plan }
 import ./prices { Price }
 import ./roles { Role }
 import ./state { Obstacle, State }
@@ -71,7 +71,7 @@ pub spec fn is_best_for(db: State, proposal: Proposal, budget: Int) -> Bool {
       change.head_count == best_choice.head_count(db, ids_of(proposal), change.id)
     })
     and proposal.freed == freed_by(db, ids_of(proposal))
-    and proposal.cost.units == price_of(db, ids_of(proposal))
+    and proposal.cost.units == total_cost(db, ids_of(proposal))
     and proposal.cost.units == proposal.changes.sum(change => change.cost.units)
     and proposal.cost.units <= budget
     and is_unbeaten(db, proposal.freed, proposal.cost.units, budget)
@@ -99,8 +99,8 @@ spec fn is_addition_to(db: State, best: Proposal, addition: Addition) -> Bool {
     and db.obstacles.row(id)?.remedy == remedy
     and not ids_of(best).has(id)
     and gain == freed_by(db, larger) - best.freed
-    and rise.units == price_of(db, larger) - best.cost.units
-    and shortfall.units == max(0, price_of(db, larger) - db.budget.units)
+    and rise.units == total_cost(db, larger) - best.cost.units
+    and shortfall.units == max(0, total_cost(db, larger) - db.budget.units)
 }
 
 // The largest gain comes first, then the smallest rise, and then the oldest obstacle.
@@ -157,7 +157,7 @@ pub proof fn the_total_never_falls(db: State, best: Proposal, addition: Addition
     }
   }
 
-  prove price_of(db, removed) <= removed.sum(id => best_choice.cost_of(db, larger, id))
+  prove total_cost(db, removed) <= removed.sum(id => best_choice.cost_of(db, larger, id))
 }
 
 // ## Working them out
@@ -227,7 +227,7 @@ pub fn proposal(db: State, menu: Menu, plan: Plan) -> Proposal {
   claim shows(db, menu, plan, result)
 
   var changes = List<Change>()
-  for position, change in menu {
+  for position, item in menu {
     invariant changes.size <= position
     invariant every shown in changes {
       is_as_saved(db, shown)
@@ -247,9 +247,9 @@ pub fn proposal(db: State, menu: Menu, plan: Plan) -> Proposal {
       every earlier in 0..later { changes[earlier].id != changes[later].id }
     }
 
-    prove planner.position_of(menu, change.obstacle_id) == position
+    prove planner.position_of(menu, item.obstacle_id) == position
     if planner.includes(plan.chosen, position) {
-      changes.push(described(db, change, plan.head_counts[position]))
+      changes.push(described(db, item, plan.head_counts[position]))
     }
   }
 
@@ -289,7 +289,7 @@ fn additions(
 
   plans = planner.all_plans(replies, menu)
   var found = List<Addition>()
-  for position, change in menu {
+  for position, item in menu {
     invariant every addition in found { is_addition_to(db, best, addition) }
     invariant every addition in found {
       any earlier in menu[..position] { earlier.obstacle_id == addition.id }
@@ -304,16 +304,16 @@ fn additions(
       every j, b in found { i == j or a.id != b.id }
     }
 
-    prove planner.position_of(menu, change.obstacle_id) == position
+    prove planner.position_of(menu, item.obstacle_id) == position
     if planner.includes(chosen, position) { continue }
     larger = plans[planner.with_one_more(chosen, position)]
-    spec ids = ids_of(best) + [change.obstacle_id]
+    spec ids = ids_of(best) + [item.obstacle_id]
     prove has_no_repeats(ids) and stands_for(menu, larger.chosen, ids)
     proof best_choice.both_free_the_same(db, replies, menu, larger.chosen, ids)
     proof best_choice.both_cost_the_same(db, replies, menu, larger.chosen, ids)
     found.push(Addition {
-      id: change.obstacle_id,
-      remedy: obstacle_of(db, change).remedy,
+      id: item.obstacle_id,
+      remedy: obstacle_of(db, item).remedy,
       gain: larger.freed - best.freed,
       rise: Reais.units(larger.cost) - best.cost,
       shortfall: Reais.units(max(0, larger.cost - db.budget.units)),
@@ -323,19 +323,19 @@ fn additions(
   found.sorted_by(it => (-it.gain, it.rise, it.id[..]))
 }
 
-fn described(db: State, change: planner.Change, head_count: Size) -> Change {
-  Obstacle { name, remedy, .. } = obstacle_of(db, change)
+fn described(db: State, item: MenuItem, head_count: Size) -> Change {
+  Obstacle { name, remedy, .. } = obstacle_of(db, item)
   Change {
-    id: change.obstacle_id,
+    id: item.obstacle_id,
     remedy,
     obstacle: name,
-    price: change.price,
+    price: item.price,
     head_count,
-    groups: change.price.groups(head_count),
-    cost: Reais.units(change.price.centavos(head_count)),
+    groups: item.price.groups(head_count),
+    cost: Reais.units(item.price.centavos(head_count)),
   }
 }
 
-fn obstacle_of(db: State, change: planner.Change) -> Obstacle {
-  db.obstacles.get(change.obstacle_id) else panic("the menu is made of obstacles")
+fn obstacle_of(db: State, item: MenuItem) -> Obstacle {
+  db.obstacles.get(item.obstacle_id) else panic("the menu is made of obstacles")
 }

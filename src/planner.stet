@@ -4,12 +4,12 @@
 import ../share/survey { Answers, max_obstacles }
 import ./prices { Price }
 
-pub type Centavos = Int where 0 <= it <= 100_000_000_000
+pub type Budget = Int where 0 <= it <= 100_000_000_000  // in centavos
 
 // A change that the school could pay for, and the obstacle that it removes.
-pub data Change { obstacle_id: Text, price: Price }
+pub data MenuItem { obstacle_id: Text, price: Price }
 
-pub type Menu = List<Change> where it.size <= max_obstacles
+pub type Menu = List<MenuItem> where it.size <= max_obstacles
 
 // Some of a menu's changes, with a bit for each position.
 pub type Combination = u16
@@ -46,11 +46,11 @@ pub spec fn head_count(replies: [Answers], menu: Menu, chosen: Combination, posi
 }
 
 pub spec fn cost_at(replies: [Answers], menu: Menu, chosen: Combination, position: Int) -> Int {
-  change = menu.get(position) else return 0
-  prices.cost_for(change.price, head_count(replies, menu, chosen, position))
+  item = menu.get(position) else return 0
+  prices.cost_for(item.price, head_count(replies, menu, chosen, position))
 }
 
-pub spec fn price_of(replies: [Answers], menu: Menu, chosen: Combination) -> Int {
+pub spec fn total_cost(replies: [Answers], menu: Menu, chosen: Combination) -> Int {
   range_list(0, menu.size)
     .sum(at => if includes(chosen, at) { cost_at(replies, menu, chosen, at) } else { 0 })
 }
@@ -58,7 +58,7 @@ pub spec fn price_of(replies: [Answers], menu: Menu, chosen: Combination) -> Int
 // Its changes are on the menu, and its figures are theirs.
 pub spec fn is_true(plan: Plan, replies: [Answers], menu: Menu) -> Bool {
   plan.chosen < (1 << menu.size)
-    and plan.cost == price_of(replies, menu, plan.chosen)
+    and plan.cost == total_cost(replies, menu, plan.chosen)
     and plan.freed == freed_by(replies, menu, plan.chosen)
     and plan.head_counts.size == menu.size
     and every at, count in plan.head_counts { count == head_count(replies, menu, plan.chosen, at) }
@@ -78,8 +78,8 @@ pub spec fn is_as_good(plan: Plan, freed: Int, cost: Int, chosen: Combination) -
 
 pub spec fn is_best(plan: Plan, replies: [Answers], menu: Menu, budget: Int) -> Bool {
   is_true(plan, replies, menu) and plan.cost <= budget and every other: Combination {
-    if other < (1 << menu.size) and price_of(replies, menu, other) <= budget {
-      is_as_good(plan, freed_by(replies, menu, other), price_of(replies, menu, other), other)
+    if other < (1 << menu.size) and total_cost(replies, menu, other) <= budget {
+      is_as_good(plan, freed_by(replies, menu, other), total_cost(replies, menu, other), other)
     }
   }
 }
@@ -96,10 +96,10 @@ pub fn position_of(menu: Menu, id: Str) -> Int? {
   claim if result is some(position) {
     0 <= position < menu.size and menu[position].obstacle_id == id
   } else {
-    every change in menu { change.obstacle_id != id }
+    every item in menu { item.obstacle_id != id }
   }
 
-  menu.find_where(change => change.obstacle_id == id)
+  menu.find_where(item => item.obstacle_id == id)
 }
 
 // The changes that a student needs, or none if even the whole menu wouldn't be enough.
@@ -160,11 +160,11 @@ fn plan_of(replies: [Answers], menu: Menu, freed: [Int], chosen: Combination) ->
   claim result.chosen == chosen and is_true(result, replies, menu)
 
   var cost = 0, head_counts = List<Size>()
-  for position, change in menu {
+  for position, item in menu {
     proof head_count_is_the_loss(replies, menu, chosen, position)
     count = freed[chosen] - freed[without(chosen, position)]
     head_counts.push(count)
-    if includes(chosen, position) { cost += change.price.centavos(count) }
+    if includes(chosen, position) { cost += item.price.centavos(count) }
   }
 
   Plan { chosen, cost, freed: freed[chosen], head_counts }
@@ -234,17 +234,17 @@ fn best_within(plans: [Plan], budget: Int) -> Plan? {
   best
 }
 
-pub fn best_plan(replies: [Answers], menu: Menu, budget: Centavos) -> Plan {
+pub fn best_plan(replies: [Answers], menu: Menu, budget: Budget) -> Plan {
   // The plan's figures are true, and the school can pay for it.
   claim result.freed == freed_by(replies, menu, result.chosen)
-  claim result.cost == price_of(replies, menu, result.chosen) and result.cost <= budget
+  claim result.cost == total_cost(replies, menu, result.chosen) and result.cost <= budget
 
   // Nothing affordable frees more students, or as many for less.
   claim every other: Combination {
-    if other < (1 << menu.size) and price_of(replies, menu, other) <= budget {
+    if other < (1 << menu.size) and total_cost(replies, menu, other) <= budget {
       freed_by(replies, menu, other) < result.freed
         or (freed_by(replies, menu, other) == result.freed
-          and price_of(replies, menu, other) >= result.cost)
+          and total_cost(replies, menu, other) >= result.cost)
     }
   }
 

@@ -6,7 +6,7 @@ const letters = "abcdefghijk"
 fn letter(position: Int) -> Text { "{Char(letters[position])}" }
 
 fn menu_of(all_prices: [Price]) -> Menu {
-  List.filled_by(all_prices.size, i => Change { obstacle_id: letter(i), price: all_prices[i] })
+  List.filled_by(all_prices.size, i => MenuItem { obstacle_id: letter(i), price: all_prices[i] })
 }
 
 // The costs are in centavos.

@@ -13,9 +13,9 @@ import ./students
 import ./written_in
 
 // A refusal could give a secret away too.
-type Outcome<T, E> = replied(T) | refused(E)
+type Response<T, E> = replied(T) | refused(E)
 
-fn outcome<T, E>(ask: fn() -> T fails E) -> Outcome<T, E> {
+fn response_to<T, E>(ask: fn() -> T fails E) -> Response<T, E> {
   :replied(ask() catch failure { return :refused(failure) })
 }
 
@@ -29,14 +29,14 @@ pub fn a_student_sees_no_other_reply(
   claim result
 
   if account_id == user.id { return proof_only(true) }
-  before = outcome(() => my_reply.get(user, db))
+  before = response_to(() => my_reply.get(user, db))
   if other is some(reply) {
     db.own_replies.put(account_id, reply)
   } else {
     db.own_replies.remove(account_id)
   }
 
-  after = outcome(() => my_reply.get(user, db))
+  after = response_to(() => my_reply.get(user, db))
   proof_only(identical(before, after))
 }
 
@@ -50,14 +50,14 @@ pub fn a_student_sees_no_other_call(
   claim result
 
   if db.students.get(student_id)?.account_id == user.id { return proof_only(true) }
-  before = outcome(() => my_reply.get(user, db))
+  before = response_to(() => my_reply.get(user, db))
   if other is some(reply) {
     db.phone_replies.put(student_id, reply)
   } else {
     db.phone_replies.remove(student_id)
   }
 
-  after = outcome(() => my_reply.get(user, db))
+  after = response_to(() => my_reply.get(user, db))
   proof_only(identical(before, after))
 }
 
@@ -75,13 +75,13 @@ pub fn a_volunteer_sees_nothing_entered(
 
   if not db.own_replies.has(account_id) { return proof_only(true) }
   before = (
-    outcome(() => phone_replies.get(staff, db, student_id)),
-    outcome(() => students.one(staff, db, now, student_id)),
+    response_to(() => phone_replies.get(staff, db, student_id)),
+    response_to(() => students.one(staff, db, now, student_id)),
   )
   db.own_replies.put(account_id, other)
   after = (
-    outcome(() => phone_replies.get(staff, db, student_id)),
-    outcome(() => students.one(staff, db, now, student_id)),
+    response_to(() => phone_replies.get(staff, db, student_id)),
+    response_to(() => students.one(staff, db, now, student_id)),
   )
   proof_only(identical(before, after))
 }
@@ -97,14 +97,18 @@ pub fn the_list_shows_nothing_entered(
   claim result
 
   if not db.own_replies.has(account_id) { return proof_only(true) }
-  before = outcome(() => students.list(staff, db, now))
+  before = response_to(() => students.list(staff, db, now))
   db.own_replies.put(account_id, other)
-  after = outcome(() => students.list(staff, db, now))
+  after = response_to(() => students.list(staff, db, now))
   proof_only(identical(before, after))
 }
 
 // How a mutation would end, without keeping its edits.
-fn dry_run<T, E>(db: State, tx: Tx, mutate: fn(edit State, edit Tx) -> T fails E) -> Outcome<T, E> {
+fn dry_run<T, E>(
+  db: State,
+  tx: Tx,
+  mutate: fn(edit State, edit Tx) -> T fails E,
+) -> Response<T, E> {
   var draft = copy db, draft_tx = copy tx
 
   // allow(lost-edit): only the reply is wanted

@@ -15,8 +15,8 @@ pub data Tally { key id: Text, obstacle: Text, ticked: Int, only_obstacle: Int, 
 
 pub Tally is fields.Fields
 
-// `remaining` names what they ticked that the plan doesn't remove.
-pub data Outcome {
+// Where the plan leaves a student. `remaining` names what they ticked that it doesn't remove.
+pub data Standing {
   key student_id: Text,
   contact: Contact,
   can_return: Bool,
@@ -26,29 +26,30 @@ pub data Outcome {
   is_own: Bool,  // They entered the reply themselves, so only they can change it.
 }
 
-pub data Results { tallies: List<Tally>, outcomes: List<Outcome> }
+// `outcomes` has a standing for each reply that counts.
+pub data Results { tallies: List<Tally>, outcomes: List<Standing> }
 
 // ## What the lists mean
 
-spec fn is_outcome_of(
+spec fn is_standing_of(
   db: State,
   respondent: Respondent,
   removed: [Text],
-  outcome: Outcome,
+  standing: Standing,
 ) -> Bool {
   answers = respondent.reply.answers
-  outcome.student_id == respondent.student_id
-    and outcome.contact == respondent.contact
-    and outcome.can_return == is_freed(answers, removed)
-    and outcome.other == answers.other
-    and outcome.has_ticks == (answers.ticked.size > 0)
-    and outcome.is_own == respondent.is_own
-    and (every name in outcome.remaining {
+  standing.student_id == respondent.student_id
+    and standing.contact == respondent.contact
+    and standing.can_return == is_freed(answers, removed)
+    and standing.other == answers.other
+    and standing.has_ticks == (answers.ticked.size > 0)
+    and standing.is_own == respondent.is_own
+    and (every name in standing.remaining {
       any id in answers.ticked { not removed.has(id) and db.obstacles.row(id)?.name == name }
     })
     and every id in answers.ticked {
       if not removed.has(id) and db.obstacles.row(id) is some(saved) {
-        outcome.remaining.has(saved.name)
+        standing.remaining.has(saved.name)
       }
     }
 }
@@ -73,8 +74,8 @@ spec fn are_tallies(db: State, removed: [Text], tallies: [Tally]) -> Bool {
 
 spec fn are_results_of(db: State, best: Proposal, results: Results) -> Bool {
   results.outcomes.size == counted(db).size
-    and (every at, outcome in results.outcomes {
-      is_outcome_of(db, counted(db)[at], ids_of(best), outcome)
+    and (every at, standing in results.outcomes {
+      is_standing_of(db, counted(db)[at], ids_of(best), standing)
     })
     and are_tallies(db, ids_of(best), results.tallies)
 }
@@ -92,14 +93,14 @@ export query get(staff: Staff, db: State) -> Results {
   Choice { respondents, menu, best, .. } = best_choice.work_out(db, staff)
   shown = plan.proposal(db, menu, best)
   tallies = tallies_of(db, respondents, shown)
-  outcomes = respondents.map(it => outcome_of(it, menu, best.chosen, tallies))
-  prove every at, outcome in outcomes {
-    is_outcome_of(db, respondents[at], ids_of(shown), outcome)
+  standings = respondents.map(it => standing_of(it, menu, best.chosen, tallies))
+  prove every at, standing in standings {
+    is_standing_of(db, respondents[at], ids_of(shown), standing)
   } by {
-    the_outcome_is_right(db, respondents[at], menu, best.chosen, ids_of(shown), tallies)
+    the_standing_is_right(db, respondents[at], menu, best.chosen, ids_of(shown), tallies)
   }
 
-  Results { tallies, outcomes }
+  Results { tallies, outcomes: standings }
 }
 
 // The harm to avoid is calling back more students, or fewer, than the plan says could return.
@@ -108,14 +109,14 @@ pub proof fn the_screens_agree(db: State, best: Proposal, results: Results) {
   claim results.outcomes.count(it => it.can_return) == best.freed
 }
 
-fn outcome_of(
+fn standing_of(
   respondent: Respondent,
   menu: Menu,
   chosen: Combination,
   tallies: [Tally],
-) -> Outcome {
+) -> Standing {
   answers = respondent.reply.answers
-  Outcome {
+  Standing {
     student_id: respondent.student_id,
     contact: respondent.contact,
     can_return: planner.meets(chosen, planner.needs_of(answers, menu)),

@@ -3,7 +3,7 @@ import fields
 import icons { Icon }
 import messages
 import extra/data_table
-import ../../src/head_counts { Student }
+import ../../src/head_counts { Recipient }
 import ./layout { Shell }
 import ./parts { PhoneLink }
 
@@ -21,7 +21,7 @@ data Row { id: Text, name: Text, phone: Text }
 
 Row is fields.Fields
 
-fn Row.new(student: Student) -> Row {
+fn Row.new(student: Recipient) -> Row {
   Row { id: student.id, name: student.contact.name, phone: student.contact.phone }
 }
 

@@ -4,7 +4,7 @@ import fields
 import messages
 import extra/data_table { FilterOption, Query }
 import widgets/dialog
-import ../../src/results { Outcome, Tally }
+import ../../src/results { Standing, Tally }
 import ../../src/written_in
 import ./layout { Shell }
 import ./parts { Bar }
@@ -44,12 +44,12 @@ view ResultsScreen(edit filter: Text = "") at "/replies" in Shell {
   <title>{say(:title)}</title>
   <main class="flow">
     <hgroup><h1>{say(:title)}</h1><p>{say(:introduction)}</p></hgroup>
-    <Outcomes outcomes={@found.outcomes} filter={edit @filter}/>
+    <Standings standings={@found.outcomes} filter={edit @filter}/>
     <Tallies tallies={@found.tallies}/>
   </main>
 }
 
-data OutcomeRow {
+data StandingRow {
   id: Text,
   name: Text,
   phone: Text,
@@ -60,27 +60,27 @@ data OutcomeRow {
   is_own: Bool,
 }
 
-OutcomeRow is fields.Fields
+StandingRow is fields.Fields
 
-fn OutcomeRow.new(outcome: Outcome) -> OutcomeRow {
-  var remaining = copy outcome.remaining
-  if not outcome.other.is_empty() { remaining.push("“{outcome.other}”") }
-  OutcomeRow {
-    id: outcome.student_id,
-    name: outcome.contact.name,
-    phone: outcome.contact.phone,
-    can_return: outcome.can_return,
+fn StandingRow.new(standing: Standing) -> StandingRow {
+  var remaining = copy standing.remaining
+  if not standing.other.is_empty() { remaining.push("“{standing.other}”") }
+  StandingRow {
+    id: standing.student_id,
+    name: standing.contact.name,
+    phone: standing.contact.phone,
+    can_return: standing.can_return,
     remaining: remaining.join(" · "),
-    words: outcome.other,
-    has_ticks: outcome.has_ticks,
-    is_own: outcome.is_own,
+    words: standing.other,
+    has_ticks: standing.has_ticks,
+    is_own: standing.is_own,
   }
 }
 
 // The filter is kept in the address, so that the plan can link to those whom it frees.
-view Outcomes(outcomes: [Outcome], edit filter: Text) {
+view Standings(standings: [Standing], edit filter: Text) {
   var query = Query {}
-  var clearing: OutcomeRow? = none  // A copy, so the question stays if its row changes or goes.
+  var clearing: StandingRow? = none  // A copy, so the question stays if its row changes or goes.
   live verdicts = [
     FilterOption { value: "true", label: say(:can_return) },
     FilterOption { value: "false", label: say(:kept_away) },
@@ -91,7 +91,7 @@ view Outcomes(outcomes: [Outcome], edit filter: Text) {
     data_table.column("can_return", say(:under_plan), options: @verdicts),
     data_table.column("remaining", say(:remaining), cell_class: "wrap"),
   ]
-  live rows = outcomes.map(outcome => OutcomeRow(outcome))
+  live rows = standings.map(standing => StandingRow(standing))
   live table = data_table.table(
     @rows,
     row => row.id,
@@ -102,7 +102,7 @@ view Outcomes(outcomes: [Outcome], edit filter: Text) {
   )
 
   // The question closes first, so that after a refusal the director sees what's there now.
-  action clear(row: OutcomeRow) {
+  action clear(row: StandingRow) {
     overlap if running
 
     @clearing = none
@@ -132,7 +132,7 @@ view Outcomes(outcomes: [Outcome], edit filter: Text) {
   </div>
 }
 
-view WrittenIn(row: OutcomeRow, on.clear) {
+view WrittenIn(row: StandingRow, on.clear) {
   <div class="written-in">
     <span>"{row.remaining} "</span>
     if row.is_own {
@@ -145,7 +145,7 @@ view WrittenIn(row: OutcomeRow, on.clear) {
   </div>
 }
 
-view ClearDialog(row: OutcomeRow, on.close, on.agree) {
+view ClearDialog(row: StandingRow, on.close, on.agree) {
   <dialog.AlertDialog
     class="clearing"
     aria-label={say(:clear_question(row.name))}

@@ -34,7 +34,7 @@ pub proof fn both_pay_for_the_same(
 }
 
 // What the menu's changes that are among `ids` cost, in a plan that removes `removed`.
-spec fn part_of_price(db: State, menu: Menu, removed: [Text], ids: [Text]) -> Int {
+spec fn part_of_total(db: State, menu: Menu, removed: [Text], ids: [Text]) -> Int {
   range_list(0, menu.size).sum(at => share_at(db, menu, removed, ids, at))
 }
 
@@ -47,8 +47,8 @@ proof fn the_order_does_not_matter(db: State, menu: Menu, removed: [Text], ids: 
   require is_menu(db, menu)
 
   spec listed = ids.sum(id => cost_of(db, removed, id))
-  claim part_of_price(db, menu, removed, ids) <= listed
-  claim if has_no_repeats(ids) { part_of_price(db, menu, removed, ids) == listed }
+  claim part_of_total(db, menu, removed, ids) <= listed
+  claim if has_no_repeats(ids) { part_of_total(db, menu, removed, ids) == listed }
 
   last = ids.last() else return
   rest = ids[..ids.size - 1]
@@ -79,9 +79,9 @@ pub proof fn both_cost_the_same(
   removed: [Text],
 ) {
   require are_replies(db, replies), is_menu(db, menu), stands_for(menu, chosen, removed)
-  claim planner.price_of(replies, menu, chosen) <= price_of(db, removed)
+  claim planner.total_cost(replies, menu, chosen) <= total_cost(db, removed)
   claim if has_no_repeats(removed) {
-    planner.price_of(replies, menu, chosen) == price_of(db, removed)
+    planner.total_cost(replies, menu, chosen) == total_cost(db, removed)
   }
 
   the_order_does_not_matter(db, menu, removed, removed)
@@ -120,9 +120,9 @@ pub proof fn the_best_is_unbeaten(
   claim is_unbeaten(db, best.freed, best.cost, budget)
 
   prove every other: List<Text> {
-    if (every id in other { saved_price(db, id) is not none }) and price_of(db, other) <= budget {
+    if (every id in other { saved_price(db, id) is not none }) and total_cost(db, other) <= budget {
       freed_by(db, other) < best.freed
-        or (freed_by(db, other) == best.freed and price_of(db, other) >= best.cost)
+        or (freed_by(db, other) == best.freed and total_cost(db, other) >= best.cost)
     }
   } by {
     every_list_is_tried(db, menu, other)

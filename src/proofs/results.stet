@@ -1,7 +1,7 @@
 // A lemma for the claim about who to call back.
 part of results
 
-proof fn the_outcome_is_right(
+proof fn the_standing_is_right(
   db: State,
   respondent: Respondent,
   menu: Menu,
@@ -12,7 +12,7 @@ proof fn the_outcome_is_right(
   require best_choice.stands_for(menu, chosen, removed),
     are_tallies(db, removed, tallies),
     counted(db).has(respondent)
-  claim if outcome_of(respondent, menu, chosen, tallies) returns outcome {
-    is_outcome_of(db, respondent, removed, outcome)
+  claim if standing_of(respondent, menu, chosen, tallies) returns standing {
+    is_standing_of(db, respondent, removed, standing)
   }
 }
