@@ -11,7 +11,7 @@ import ./best_choice {
   Choice, are_replies, freed_by, has_no_repeats, is_menu, is_unbeaten, saved_price, stands_for,
   total_cost,
 }
-import ./planner { Combination, Menu, MenuItem, Plan }
+import ./planner { Combination, Menu, MenuItem, Plan, just_below }
 import ./prices { Price }
 import ./roles { Role }
 import ./state { Obstacle, State }
@@ -84,11 +84,7 @@ spec fn is_ladder(db: State, rows: [Proposal]) -> Bool {
       rows[at - 1].cost < rows[at].cost and rows[at - 1].freed < rows[at].freed
     })
     and every at, row in rows {
-      is_best_for(
-        db,
-        row,
-        if rows.get(at + 1) is some(next) { next.cost.units - 1 } else { Int.max_value() },
-      )
+      is_best_for(db, row, just_below(rows.get(at + 1)?.cost.units))
     }
 }
 
@@ -263,14 +259,9 @@ fn other_budgets(db: State, replies: [Answers], menu: Menu) -> List<Proposal> {
   steps = planner.ladder(replies, menu)
   rows = steps.map(step => proposal(db, menu, step))
   prove every at, row in rows {
-    is_best_for(
-      db,
-      row,
-      if rows.get(at + 1) is some(next) { next.cost.units - 1 } else { Int.max_value() },
-    )
+    is_best_for(db, row, just_below(rows.get(at + 1)?.cost.units))
   } by {
-    spec limit = if steps.get(at + 1) is some(next) { next.cost - 1 } else { Int.max_value() }
-    the_best_is_shown(db, replies, menu, steps[at], row, limit)
+    the_best_is_shown(db, replies, menu, steps[at], row, just_below(steps.get(at + 1)?.cost))
   }
 
   rows

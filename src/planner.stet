@@ -235,19 +235,6 @@ fn best_within(plans: [Plan], budget: Int) -> Plan? {
 }
 
 pub fn best_plan(replies: [Answers], menu: Menu, budget: Budget) -> Plan {
-  // The plan's figures are true, and the school can pay for it.
-  claim result.freed == freed_by(replies, menu, result.chosen)
-  claim result.cost == total_cost(replies, menu, result.chosen) and result.cost <= budget
-
-  // Nothing affordable frees more students, or as many for less.
-  claim every other: Combination {
-    if other < (1 << menu.size) and total_cost(replies, menu, other) <= budget {
-      freed_by(replies, menu, other) < result.freed
-        or (freed_by(replies, menu, other) == result.freed
-          and total_cost(replies, menu, other) >= result.cost)
-    }
-  }
-
   claim is_best(result, replies, menu, budget)
 
   plans = all_plans(replies, menu)
@@ -265,6 +252,11 @@ pub fn with_one_more(chosen: Combination, position: Int) -> Combination {
   chosen | (1 << position)
 }
 
+// The largest budget that can't pay `cost`. With no cost to stay under, it's the largest of all.
+pub spec fn just_below(cost: Int?) -> Int {
+  if cost is some(centavos) { centavos - 1 } else { Int.max_value() }
+}
+
 // Every plan that's the best for some budget, from the cheapest up.
 pub fn ladder(replies: [Answers], menu: Menu) -> List<Plan> {
   // It starts from nothing, and each step costs more and frees more than the one before.
@@ -275,12 +267,7 @@ pub fn ladder(replies: [Answers], menu: Menu) -> List<Plan> {
 
   // A step is the best plan for every budget from its own cost up to the next step's.
   claim every at, step in result {
-    is_best(
-      step,
-      replies,
-      menu,
-      if result.get(at + 1) is some(next) { next.cost - 1 } else { Int.max_value() },
-    )
+    is_best(step, replies, menu, just_below(result.get(at + 1)?.cost))
   }
 
   plans = all_plans(replies, menu)
@@ -288,15 +275,9 @@ pub fn ladder(replies: [Answers], menu: Menu) -> List<Plan> {
   prove every plan in plans { plan.cost >= 0 }
   var steps = List<Plan>(), budget = Int.max_value()
   while best_within(plans, budget) is some(best) {
-    invariant budget == if steps.last() is some(last) { last.cost - 1 } else { Int.max_value() }
+    invariant budget == just_below(steps.last()?.cost)
     invariant every at, step in steps {
-      step.cost >= 0
-        and is_best(
-          step,
-          replies,
-          menu,
-          if at > 0 { steps[at - 1].cost - 1 } else { Int.max_value() },
-        )
+      step.cost >= 0 and is_best(step, replies, menu, just_below(steps.get(at - 1)?.cost))
     }
 
     invariant every at in 1..steps.size { steps[at].freed < steps[at - 1].freed }
