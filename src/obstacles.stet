@@ -24,6 +24,11 @@ fn Details.new(saved: Obstacle) -> Details {
   Details { name, remedy, cost, group_cost, group_size }
 }
 
+fn Details.to_obstacle(self, is_asked: Bool) -> Obstacle {
+  Details { name, remedy, cost, group_cost, group_size } = self
+  Obstacle { name, remedy, cost, group_cost, group_size, is_asked }
+}
+
 spec fn is_saved_as(sent: Details, saved: Obstacle) -> Bool {
   saved.name == sent.name
     and saved.remedy == sent.remedy
@@ -53,8 +58,7 @@ export mutation add(_: Staff, edit db: State, edit tx: Tx, details: Details) -> 
   id = tx.new_id()
   check_room(db)
   check_name_is_free(db, id, details.name)
-  Details { name, remedy, cost, group_cost, group_size } = details
-  db.obstacles.insert(id, Obstacle { name, remedy, cost, group_cost, group_size })
+  db.obstacles.insert(id, details.to_obstacle(is_asked: true))
   id
 }
 
@@ -77,8 +81,7 @@ export mutation update(
   saved = find(db, id)
   details = change.over(Details(saved))
   check_name_is_free(db, id, details.name)
-  Details { name, remedy, cost, group_cost, group_size } = details
-  db.obstacles.put(id, Obstacle { ..saved, name, remedy, cost, group_cost, group_size })
+  db.obstacles.put(id, details.to_obstacle(saved.is_asked))
   details
 }
 
