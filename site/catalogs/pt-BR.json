@@ -44,16 +44,16 @@
   "site/src/additions.Say.none_left: The plan already has every change that has a cost.": "O plano já inclui todas as mudanças com custo informado.",
   "site/src/additions.Say.shortfall: Extra money needed": "Dinheiro que falta",
   "site/src/additions.Say.title: What one more change would add": "O que mais uma mudança traria",
-  "site/src/answer_fields.Say.discard: Discard them": "Descartar",
-  "site/src/answer_fields.Say.go_back: Go back": "Voltar",
-  "site/src/answer_fields.Say.new: New": "Novo",
-  "site/src/answer_fields.Say.not_open: The survey isn't open yet. The director is still writing the questions.": "A pesquisa ainda não abriu. A direção está escrevendo as perguntas.",
-  "site/src/answer_fields.Say.nothing: Nothing is in the way": "Nada impede",
-  "site/src/answer_fields.Say.nothing_detail: No obstacle is ticked, so the school will take this to mean that coming back is already possible.": "Nenhum obstáculo foi marcado, então a escola vai entender que já é possível voltar.",
-  "site/src/answer_fields.Say.nothing_question: Is nothing in the way?": "Nada impede a volta?",
-  "site/src/answer_fields.Say.other: Something else that isn't listed": "Outro motivo que não está na lista",
-  "site/src/answer_fields.Say.other_hint: Leave this blank unless it would still be in the way once everything above was solved.": "Só preencha se isso continuar impedindo a volta mesmo com tudo acima resolvido.",
-  "site/src/answer_fields.Say.unsaved: These answers haven't been saved. Leave without them?": "Estas respostas não foram salvas. Sair sem salvar?",
+  "site/src/answers_form.Say.discard: Discard them": "Descartar",
+  "site/src/answers_form.Say.go_back: Go back": "Voltar",
+  "site/src/answers_form.Say.new: New": "Novo",
+  "site/src/answers_form.Say.not_open: The survey isn't open yet. The director is still writing the questions.": "A pesquisa ainda não abriu. A direção está escrevendo as perguntas.",
+  "site/src/answers_form.Say.nothing: Nothing is in the way": "Nada impede",
+  "site/src/answers_form.Say.nothing_detail: No obstacle is ticked, so the school will take this to mean that coming back is already possible.": "Nenhum obstáculo foi marcado, então a escola vai entender que já é possível voltar.",
+  "site/src/answers_form.Say.nothing_question: Is nothing in the way?": "Nada impede a volta?",
+  "site/src/answers_form.Say.other: Something else that isn't listed": "Outro motivo que não está na lista",
+  "site/src/answers_form.Say.other_hint: Leave this blank unless it would still be in the way once everything above was solved.": "Só preencha se isso continuar impedindo a volta mesmo com tudo acima resolvido.",
+  "site/src/answers_form.Say.unsaved: These answers haven't been saved. Leave without them?": "Estas respostas não foram salvas. Sair sem salvar?",
   "site/src/app.Say.go_home: Go to the start": "Ir para o início",
   "site/src/best_plan.Say.already_free: That includes {count} who ticked no obstacle.": "Isso inclui {count, plural, one {# que não marcou} other {# que não marcaram}} nenhum obstáculo.",
   "site/src/best_plan.Say.call_back: See who to call back": "Ver quem chamar de volta",

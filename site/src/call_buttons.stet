@@ -5,7 +5,7 @@ import messages
 import router
 import ../../src/call_queue { Miss }
 import ../../src/students { Listed }
-import ./answer_fields { confirm_if_unsaved }
+import ./answers_form { confirm_if_unsaved }
 import ./student_forms { SendLinkButton }
 
 table Say      | text: Literal? {

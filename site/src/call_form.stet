@@ -1,13 +1,8 @@
 // The form that a volunteer fills in for a student during a call.
-import calls
-import editing { Draft }
 import locale
 import messages
-import widgets/dialog
-import widgets/toasts
-import ../../share/survey { Answers }
 import ../../src/phone_replies { PhoneReply }
-import ./answer_fields { AnswerFields, confirm_if_empty, form_id }
+import ./answers_form { AnswersForm, Wording }
 
 table Say                         | text: Literal? {
   recorded(name: Text, day: Text) | `Recorded by {name} on {day}.`
@@ -23,20 +18,21 @@ table Say                         | text: Literal? {
 Say is translated
 
 pub view CallForm(student_id: Str, reply: PhoneReply, my_name: Str) {
-  var draft = Draft.of(reply.sheet.answers)
-  live decision = calls.deciding_on(reply.sheet.questions)
+  live wording = Wording {
+    legend: say(:legend),
+    save: say(:save),
+    saved: say(:saved),
+    delete: say(:erase_answers),
+    delete_question: say(:erase_question),
+    delete_accept: say(:erase),
+  }
 
-  <form
-    id={form_id}
-    edits={edit @draft}
+  <AnswersForm
     key={student_id}
-    data-never-store=""
-    on.submit={
-      if await confirm_if_empty(@draft.value()) {
-        await Server.phone_replies.record(student_id, @decision.seen, form)
-        toasts.show(say(:saved), kind: :success)
-      }
-    }
+    sheet={reply.sheet}
+    wording={@wording}
+    on.save={_ = await Server.phone_replies.record(student_id, value.questions, value.change)}
+    on.delete={await Server.phone_replies.erase(student_id, value)}
   >
     if reply.recorded is some(recorded) {
       <p class="alert success">
@@ -45,29 +41,5 @@ pub view CallForm(student_id: Str, reply: PhoneReply, my_name: Str) {
     } else {
       <p class="script">{say(:script(my_name))}</p>
     }
-    <AnswerFields legend={say(:legend)} asked={reply.sheet.questions} answers={edit @draft}/>
-    <div class="row">
-      <button class="primary">{say(:save)}</button>
-      if reply.recorded is not none {
-        <EraseButton student_id={student_id} answers={reply.sheet.answers}/>
-      }
-    </div>
-  </form>
-}
-
-view EraseButton(student_id: Str, answers: Answers?) {
-  live decision = calls.deciding_on(answers)
-
-  <button
-    type="button"
-    class="ghost end"
-    on.click={
-      if await dialog.confirm(say(:erase_question), accept: say(:erase), is_destructive: true) {
-        await Server.phone_replies.erase(student_id, @decision.seen)
-        form.reset()  // The form would keep whatever was being edited.
-      }
-    }
-  >
-    {say(:erase_answers)}
-  </button>
+  </AnswersForm>
 }

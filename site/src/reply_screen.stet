@@ -1,14 +1,9 @@
 // Where a student says what keeps them away.
-import calls
-import editing { Draft }
 import locale
 import messages
-import widgets/dialog
-import widgets/toasts
-import ../../share/survey { Answers }
 import ../../src/my_reply { MyReply }
 import ../../src/questions { Sheet }
-import ./answer_fields { AnswerFields, NotOpenYet, confirm_if_empty, form_id }
+import ./answers_form { AnswersForm, NotOpenYet, Wording }
 import ./layout { Shell }
 
 table Say              | text: Literal? {
@@ -51,51 +46,21 @@ view ReplyStatus(mine: MyReply) {
 }
 
 view ReplyForm(sheet: Sheet) {
-  var draft = Draft.of(sheet.answers)
-  live decision = calls.deciding_on(sheet.questions)
+  live wording = Wording {
+    legend: say(:legend),
+    save: say(if sheet.answers is none { :send } else { :save }),
+    saved: say(:saved),
+    delete: say(:delete_reply),
+    delete_question: say(:delete_question),
+    delete_detail: say(:delete_detail),
+    delete_accept: say(:delete),
+    footnote: say(:privacy),
+  }
 
-  // A student may be on a borrowed phone, so their ticks aren't kept on it.
-  <form
-    id={form_id}
-    edits={edit @draft}
-    key={1}
-    data-never-store=""
-    on.submit={
-      if await confirm_if_empty(@draft.value()) {
-        await Server.my_reply.save(@decision.seen, form)
-        toasts.show(say(:saved), kind: :success)
-      }
-    }
-  >
-    <AnswerFields legend={say(:legend)} asked={sheet.questions} answers={edit @draft}/>
-    <div class="row">
-      <button class="primary">
-        {say(if sheet.answers is none { :send } else { :save })}
-      </button>
-      if sheet.answers is not none { <DeleteButton answers={sheet.answers}/> }
-    </div>
-    <small class="muted">{say(:privacy)}</small>
-  </form>
-}
-
-view DeleteButton(answers: Answers?) {
-  live decision = calls.deciding_on(answers)
-
-  <button
-    type="button"
-    class="ghost end"
-    on.click={
-      if await dialog.confirm(
-        say(:delete_question),
-        detail: say(:delete_detail),
-        accept: say(:delete),
-        is_destructive: true,
-      ) {
-        await Server.my_reply.delete(@decision.seen)
-        form.reset()  // The form would keep whatever was being edited.
-      }
-    }
-  >
-    {say(:delete_reply)}
-  </button>
+  <AnswersForm
+    sheet={sheet}
+    wording={@wording}
+    on.save={_ = await Server.my_reply.save(value.questions, value.change)}
+    on.delete={await Server.my_reply.delete(value)}
+  />
 }

@@ -9,7 +9,7 @@ import ../../src/account
 import ../../src/newcomers
 import ../../src/phone_replies
 import ../../src/students { Account, Listed }
-import ./answer_fields { NotOpenYet }
+import ./answers_form { NotOpenYet }
 import ./call_buttons { CallActions }
 import ./call_form { CallForm }
 import ./layout { Shell }
