@@ -98,12 +98,15 @@
   "site/src/layout.Say.your_account: Your account": "Sua conta",
   "site/src/layout.Say.your_menu: Your menu": "Seu menu",
   "site/src/layout.Say.your_reply: Your reply": "Sua resposta",
+  "site/src/newcomer_search.Say.choose: Choose one of the options.": "Escolha uma das opções.",
+  "site/src/newcomer_search.Say.match_chosen: Match": "Vincular",
+  "site/src/newcomer_search.Say.more: There are more. Type more of the name, or the number.": "Há mais resultados. Digite mais do nome, ou o telefone.",
+  "site/src/newcomer_search.Say.search: Search the list": "Buscar na lista",
   "site/src/newcomers_screen.Say.add: Add to the list": "Incluir na lista",
   "site/src/newcomers_screen.Say.add_anyway: Add as someone else": "Incluir como outra pessoa",
   "site/src/newcomers_screen.Say.add_detail: The list already has: {students}. A family may share a phone, but if this is the same person, they'd be counted twice.": "A lista já tem: {students}. Uma família pode usar o mesmo telefone, mas, se for a mesma pessoa, ela seria contada duas vezes.",
   "site/src/newcomers_screen.Say.add_one: Add {name} to the list": "Incluir {name} na lista",
   "site/src/newcomers_screen.Say.add_question: Add {name} as someone else?": "Incluir {name} como outra pessoa?",
-  "site/src/newcomers_screen.Say.choose: Choose one of the options.": "Escolha uma das opções.",
   "site/src/newcomers_screen.Say.disable: Disable": "Desativar",
   "site/src/newcomers_screen.Say.disable_detail: Their reply won't count. You can enable the account again under Accounts.": "A resposta dessa pessoa não vai contar. Você pode reativar a conta em Contas.",
   "site/src/newcomers_screen.Say.disable_question: Disable the account of {name}?": "Desativar a conta de {name}?",
@@ -111,12 +114,9 @@
   "site/src/newcomers_screen.Say.has_account: Already has an account": "Já tem uma conta",
   "site/src/newcomers_screen.Say.introduction: These people have replied online. Each reply counts once you've found its author on the list, so that nobody is counted twice.": "Estas pessoas responderam pelo site. Cada resposta passa a contar quando você encontra a pessoa na lista, para ninguém ser contado duas vezes.",
   "site/src/newcomers_screen.Say.likely: They may be on the list as:": "Pode estar na lista como:",
-  "site/src/newcomers_screen.Say.match_chosen: Match": "Vincular",
   "site/src/newcomers_screen.Say.match_one: {newcomer} is {student}": "{newcomer} é {student}",
-  "site/src/newcomers_screen.Say.more: There are more. Type more of the name, or the number.": "Há mais resultados. Digite mais do nome, ou o telefone.",
   "site/src/newcomers_screen.Say.nobody: Nobody is waiting to be matched.": "Ninguém está esperando para ser vinculado.",
   "site/src/newcomers_screen.Say.same_person: Same person": "É a mesma pessoa",
-  "site/src/newcomers_screen.Say.search: Search the list": "Buscar na lista",
   "site/src/newcomers_screen.Say.title: Newcomers": "Cadastros",
   "site/src/newcomers_screen.Say.turn_away: Not a former student": "Não é ex-aluno",
   "site/src/obstacle_forms.Say.cost: Fixed cost in reais": "Custo fixo em reais",

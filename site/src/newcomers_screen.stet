@@ -1,16 +1,13 @@
 // Where staff match the people who have replied online to the school's list.
-import calls
 import messages
-import text_search
-import unicode
-import widgets/combobox
 import widgets/dialog
 import ../../src/account
 import ../../src/look_alikes { Entry }
-import ../../src/newcomers { Newcomer, Unmatched }
+import ../../src/newcomers { Newcomer }
 import ../../src/people
 import ../../src/students { Contact }
 import ./layout { Shell }
+import ./newcomer_search { SearchForm, SearchList }
 import ./parts { PhoneLink }
 
 table Say                                  | text: Literal? {
@@ -21,10 +18,6 @@ table Say                                  | text: Literal? {
   same_person                              | `Same person`
   match_one(newcomer: Text, student: Text) | `{newcomer} is {student}`
   has_account                              | `Already has an account`
-  search                                   | `Search the list`
-  more                                     | `There are more. Type more of the name, or the number.`
-  choose                                   | `Choose one of the options.`
-  match_chosen                             | `Match`
   add                                      | `Add to the list`
   add_one(name: Text)                      | `Add {name} to the list`
   add_question(name: Text)                 | `Add {name} as someone else?`
@@ -42,10 +35,7 @@ Say is translated
 view NewcomersScreen() at "/newcomers" in Shell {
   live me = await Server.account.me()
   live matching = await Server.newcomers.list()
-
-  // More typing can narrow a search to a long name, but not to a short one, so those come first.
-  live unmatched =
-    @matching.unmatched.sorted_by(it => (it.contact.name.size, it.contact.phone.size))
+  live search_list = SearchList(@matching.unmatched)
 
   <title>{say(:title)}</title>
   <main class="flow narrow">
@@ -58,7 +48,7 @@ view NewcomersScreen() at "/newcomers" in Shell {
           <p><PhoneLink phone={newcomer.contact.phone}/></p>
         </hgroup>
         if not newcomer.likely.is_empty() { <LookAlikes newcomer={newcomer}/> }
-        <SearchForm account_id={newcomer.account_id} unmatched={@unmatched}/>
+        <SearchForm account_id={newcomer.account_id} list={@search_list}/>
         <div class="row">
           <button
             aria-label={say(:add_one(newcomer.contact.name))}
@@ -93,62 +83,6 @@ view LookAlikes(newcomer: Newcomer) {
       </li>
     }
   </ul>
-}
-
-const max_options = 20
-
-// Every newcomer has a search of their own, so this stops as soon as it has one too many.
-fn first_matches(unmatched: [Unmatched], typed: Str) -> List<combobox.Option> {
-  words = unicode.words(typed).map(word => text_search.fold(word))
-  var found = List<combobox.Option>()
-  for entry in unmatched {
-    label: Text = "{entry.contact.name} {entry.contact.phone}"
-    folded = text_search.fold(label)
-    if words.all(word => folded.contains(word)) {
-      found.push(combobox.Option { value: entry.id, label })
-    }
-
-    if found.size > max_options { break }
-  }
-
-  found
-}
-
-// SearchableSelect has no place in its list to say that there are more, and the list would cover
-// anything beside the field.
-view SearchForm(account_id: Str, unmatched: [Unmatched]) {
-  var typed = ""
-  var picked: Text? = none
-  live found = first_matches(unmatched, @typed)
-
-  fn match_chosen() {
-    chosen = @found.first_where(it => it.value == @picked or it.label == @typed.trim())
-      else fail calls.invalid(say(:choose), field: "search")
-
-    // allow(unchecked-edit): The field starts blank, and a match only replaces an unused link.
-    await Server.newcomers.match_to(account_id, chosen.value)
-  }
-
-  <form class="row" on.submit={await match_chosen()}>
-    <div>
-      <combobox.Combobox
-        name="search"
-        aria-label={say(:search)}
-        placeholder={say(:search)}
-        text={@typed}
-        options={@found[..min(@found.size, max_options)]}
-        on.input={(@typed, @picked) = (value, none)}
-        on.pick={(@typed, @picked) = (value.label, value.value)}
-        required
-      >
-        view heading(_, at) {
-          if at == 0 and @found.size > max_options { <p class="muted more">{say(:more)}</p> }
-        }
-        view row(option) { {option.label} }
-      </combobox.Combobox>
-    </div>
-    <button>{say(:match_chosen)}</button>
-  </form>
 }
 
 fn name_and_number(student: Entry) -> Text {
