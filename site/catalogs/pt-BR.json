@@ -81,6 +81,14 @@
   "site/src/call_form.Say.save: Save the answers": "Salvar as respostas",
   "site/src/call_form.Say.saved: The answers have been saved.": "As respostas foram salvas.",
   "site/src/call_form.Say.script: “Hello, this is {name}, from the night school. We'd like to know what would bring you back. May I read you a short list?”": "“Olá, aqui é {name}, da escola noturna. A gente queria saber o que faria você voltar. Posso ler uma lista rapidinho?”",
+  "site/src/clear_words.Say.by_ticks_alone: They'll then count by their ticks alone.": "Daí em diante, vale só o que essa pessoa marcou.",
+  "site/src/clear_words.Say.clear: Clear": "Apagar",
+  "site/src/clear_words.Say.clear_detail: “{words}” will be taken out of their reply, which can't be undone.": "O texto “{words}” vai sair da resposta, e não dá para desfazer.",
+  "site/src/clear_words.Say.clear_one: Clear what {name} said": "Apagar o que {name} disse",
+  "site/src/clear_words.Say.clear_question: Clear what {name} said?": "Apagar o que {name} disse?",
+  "site/src/clear_words.Say.go_back: Go back": "Voltar",
+  "site/src/clear_words.Say.own_words: The student entered this, so only they can change it.": "Foi o próprio aluno que enviou, então só ele pode mudar.",
+  "site/src/clear_words.Say.ticked_nothing: They ticked nothing, so they'll count as able to return under every plan.": "Essa pessoa não marcou nada, então vai contar como alguém que pode voltar em qualquer plano.",
   "site/src/head_count_screen.Say.back: The plan": "O plano",
   "site/src/head_count_screen.Say.name: Name": "Nome",
   "site/src/head_count_screen.Say.nobody: Nobody is paid for.": "Nenhum aluno é atendido.",
@@ -213,13 +221,7 @@
   "site/src/reset_screens.Say.sign_in: Sign in with it": "Entrar com ela",
   "site/src/results_screen.Say.by_obstacle: By obstacle": "Por obstáculo",
   "site/src/results_screen.Say.by_student: By student": "Por aluno",
-  "site/src/results_screen.Say.by_ticks_alone: They'll then count by their ticks alone.": "Daí em diante, vale só o que essa pessoa marcou.",
   "site/src/results_screen.Say.can_return: Could return": "Pode voltar",
-  "site/src/results_screen.Say.clear: Clear": "Apagar",
-  "site/src/results_screen.Say.clear_detail: “{words}” will be taken out of their reply, which can't be undone.": "O texto “{words}” vai sair da resposta, e não dá para desfazer.",
-  "site/src/results_screen.Say.clear_one: Clear what {name} said": "Apagar o que {name} disse",
-  "site/src/results_screen.Say.clear_question: Clear what {name} said?": "Apagar o que {name} disse?",
-  "site/src/results_screen.Say.go_back: Go back": "Voltar",
   "site/src/results_screen.Say.in_plan: In the plan": "No plano",
   "site/src/results_screen.Say.introduction: Where the current plan leaves each student who has replied.": "Como fica, com o plano atual, cada aluno que respondeu.",
   "site/src/results_screen.Say.kept_away: Still kept away": "Ainda não pode",
@@ -227,11 +229,9 @@
   "site/src/results_screen.Say.no_replies: No replies count yet.": "Nenhuma resposta conta ainda.",
   "site/src/results_screen.Say.obstacle: Obstacle": "Obstáculo",
   "site/src/results_screen.Say.only_obstacle: The only obstacle for": "Único obstáculo de",
-  "site/src/results_screen.Say.own_words: The student entered this, so only they can change it.": "Foi o próprio aluno que enviou, então só ele pode mudar.",
   "site/src/results_screen.Say.phone: Phone": "Telefone",
   "site/src/results_screen.Say.remaining: Still in the way": "O que ainda impede",
   "site/src/results_screen.Say.ticked: Ticked by": "Marcado por",
-  "site/src/results_screen.Say.ticked_nothing: They ticked nothing, so they'll count as able to return under every plan.": "Essa pessoa não marcou nada, então vai contar como alguém que pode voltar em qualquer plano.",
   "site/src/results_screen.Say.title: Replies": "Respostas",
   "site/src/results_screen.Say.under_plan: Under the plan": "Com o plano",
   "site/src/sign_in.Say.as_visitor: Continue as a visitor": "Continuar como visitante",

@@ -1,39 +1,29 @@
 // What the students have said, by student and by obstacle.
-import calls { Seen }
 import fields
 import messages
 import extra/data_table { FilterOption, Query }
-import widgets/dialog
 import ../../src/results { Standing, Tally }
-import ../../src/written_in
+import ./clear_words { ClearQuestion, WrittenIn }
 import ./layout { Shell }
 import ./parts { Bar }
 
-table Say                    | text: Literal? {
-  title                      | `Replies`
-  introduction               | `Where the current plan leaves each student who has replied.`
-  by_student                 | `By student`
-  name                       | `Name`
-  phone                      | `Phone`
-  under_plan                 | `Under the plan`
-  remaining                  | `Still in the way`
-  can_return                 | `Could return`
-  kept_away                  | `Still kept away`
-  no_replies                 | `No replies count yet.`
-  clear                      | `Clear`
-  clear_one(name: Text)      | `Clear what {name} said`
-  clear_question(name: Text) | `Clear what {name} said?`
-  clear_detail(words: Text)  | `“{words}” will be taken out of their reply, which can't be undone.`
-  by_ticks_alone             | `They'll then count by their ticks alone.`
-  ticked_nothing             | `They ticked nothing, so they'll count as able to return under every plan.`
-  go_back                    | `Go back`
-  own_words                  | `The student entered this, so only they can change it.`
-  by_obstacle                | `By obstacle`
-  obstacle                   | `Obstacle`
-  ticked                     | `Ticked by`
-  only_obstacle              | `The only obstacle for`
-  in_plan                    | `In the plan`
-  no_obstacles               | `The survey has no obstacles yet.`
+table Say       | text: Literal? {
+  title         | `Replies`
+  introduction  | `Where the current plan leaves each student who has replied.`
+  by_student    | `By student`
+  name          | `Name`
+  phone         | `Phone`
+  under_plan    | `Under the plan`
+  remaining     | `Still in the way`
+  can_return    | `Could return`
+  kept_away     | `Still kept away`
+  no_replies    | `No replies count yet.`
+  by_obstacle   | `By obstacle`
+  obstacle      | `Obstacle`
+  ticked        | `Ticked by`
+  only_obstacle | `The only obstacle for`
+  in_plan       | `In the plan`
+  no_obstacles  | `The survey has no obstacles yet.`
 }
 
 Say is translated
@@ -49,16 +39,8 @@ view ResultsScreen(edit filter: Text = "") at "/replies" in Shell {
   </main>
 }
 
-data StandingRow {
-  id: Text,
-  name: Text,
-  phone: Text,
-  can_return: Bool,
-  remaining: Text,
-  words: Text,
-  has_ticks: Bool,
-  is_own: Bool,
-}
+// `remaining` is its column's text, which the table sorts and searches by.
+data StandingRow { id: Text, name: Text, phone: Text, can_return: Bool, remaining: Text }
 
 StandingRow is fields.Fields
 
@@ -71,16 +53,15 @@ fn StandingRow.new(standing: Standing) -> StandingRow {
     phone: standing.contact.phone,
     can_return: standing.can_return,
     remaining: remaining.join(" · "),
-    words: standing.other,
-    has_ticks: standing.has_ticks,
-    is_own: standing.is_own,
   }
 }
 
 // The filter is kept in the address, so that the plan can link to those whom it frees.
 view Standings(standings: [Standing], edit filter: Text) {
   var query = Query {}
-  var clearing: StandingRow? = none  // A copy, so the question stays if its row changes or goes.
+  var to_clear: Standing? = none
+  live with_words =
+    Map.of(standings.filter(it => not it.other.is_empty()), it => (it.student_id, it))
   live verdicts = [
     FilterOption { value: "true", label: say(:can_return) },
     FilterOption { value: "false", label: say(:kept_away) },
@@ -101,16 +82,6 @@ view Standings(standings: [Standing], edit filter: Text) {
     on.query: (@filter, @query) = (value.filter, value),
   )
 
-  // The question closes first, so that after a refusal the director sees what's there now.
-  action clear(row: StandingRow) {
-    overlap if running
-
-    @clearing = none
-
-    // allow(unchecked-edit): these are the very words that the question quoted
-    await Server.written_in.clear(row.id, Seen.of(row.words))
-  }
-
   <div class="stack outcomes">
     <data_table.DataTable table={@table} label={say(:by_student)} empty={say(:no_replies)}>
       view cell(row, field) {
@@ -118,49 +89,15 @@ view Standings(standings: [Standing], edit filter: Text) {
           "name" => <a href="/students/{row.id}">{row.name}</a>
           "can_return" if row.can_return => <span class="badge success">{say(:can_return)}</span>
           "can_return" => <span class="badge">{say(:kept_away)}</span>
-          "remaining" if not row.words.is_empty() => <WrittenIn
-            row={row}
-            on.clear={@clearing = row}
-          />
+          "remaining" if @with_words.get(row.id) is some(standing) => {
+            <WrittenIn text={row.remaining} standing={standing} on.clear={@to_clear = standing}/>
+          }
           else => "{@table.cell_text(row, field)}"
         }
       }
     </data_table.DataTable>
-    if @clearing is some(row) {
-      <ClearDialog row={row} on.close={@clearing = none} on.agree={clear(row)}/>
-    }
+    <ClearQuestion about={edit @to_clear}/>
   </div>
-}
-
-view WrittenIn(row: StandingRow, on.clear) {
-  <div class="written-in">
-    <span>"{row.remaining} "</span>
-    if row.is_own {
-      <small class="muted">{say(:own_words)}</small>
-    } else {
-      <button class="small" aria-label={say(:clear_one(row.name))} on.click={on.clear()}>
-        {say(:clear)}
-      </button>
-    }
-  </div>
-}
-
-view ClearDialog(row: StandingRow, on.close, on.agree) {
-  <dialog.AlertDialog
-    class="clearing"
-    aria-label={say(:clear_question(row.name))}
-    on.close={on.close()}
-  >
-    <h2>{say(:clear_question(row.name))}</h2>
-    <p>{say(:clear_detail(row.words))}</p>
-    <p>
-      {say(if row.has_ticks { :by_ticks_alone } else { :ticked_nothing })}
-    </p>
-    <footer>
-      <button on.click={on.close()}>{say(:go_back)}</button>
-      <button class="danger" on.click={on.agree()}>{say(:clear)}</button>
-    </footer>
-  </dialog.AlertDialog>
 }
 
 view Tallies(tallies: List<Tally>) {
