@@ -8,7 +8,7 @@ import ../../src/account
 import ./layout { Layout }
 import ./account_screen
 import ./head_count_screen
-import ./home_screen
+import ./home_screen { home_of }
 import ./newcomers_screen
 import ./obstacles_screen
 import ./people_screen
@@ -42,14 +42,14 @@ view ErrorPage(error: CallError) at else in Layout {
   }
 }
 
-// Staff send students whichever address they have open, so a student goes on to their own reply.
+// Staff send students whichever address they have open, so a student goes on to their own screen.
 view Forbidden(error: CallError) {
   live me = Server.account.me()
 
   task forward {
     run while @me?.role == :student
 
-    router.replace("/reply")
+    router.replace(home_of(:student))
   }
 
   if @me?.role is some(:volunteer | :director) or @me.failure is not none {
