@@ -1,16 +1,14 @@
 #!/usr/bin/env python3
-# Fills the built server with 10,000 students and 200 newcomers, and times each screen's query.
-# Every open screen runs its queries again after each change, so none may take much longer than
-# listing the students does. That comparison holds on a slow machine too. Pasting the list again has
-# to add nobody. Then all 10,000 reply, and the plan has to take under a second, and be right to the
-# centavo at the highest prices. Last, they all get the longest words, and the director clears a few.
-import random, re, time
+# Times the built server on a school with ten obstacles, 10,000 students and 200 newcomers. That's
+# filled once, and each check starts from its own copy of the data.
+import random, re, shutil, time
 from concurrent.futures import ThreadPoolExecutor
 from decimal import Decimal
 
 from built_server import PASSWORD, Client, signed_in_director, wait_for
 
 STUDENTS, NEWCOMERS, MOST_TIMES_SLOWER = 10_000, 200, 30
+HIGHEST_PRICE = ("999999999.99", "999999999.99", [1] * 10)
 
 
 def contact(i):
@@ -39,12 +37,49 @@ def join_and_reply(i):
     student.call("my_reply/save", seen=questions, change={"was": None, "now": answers})
 
 
-def check_screens(director):
+def fill_school(director):
     for i in range(10):
         director.call("obstacles/add", details={"name": f"No. {i}", "remedy": "Fix it", "cost": "1"})
+    director.send("plan/set_budget", change={"was": "0", "now": "20000.50"})
     director.call("students/add", lines=WHOLE_LIST)
     list(ThreadPoolExecutor(4).map(join_and_reply, range(NEWCOMERS)))
 
+
+def record_calls(director, words=""):
+    """Records a call for everyone on the list, and returns each student's ticks by their id."""
+    ids = [it["id"] for it in director.call("obstacles/list")]
+    students = [it["id"] for it in director.call("students/list")]
+    assert len(students) == STUDENTS
+
+    # Every set of ticks comes up, and most students have few.
+    rng = random.Random(1)
+    ticks = {
+        student: {id for at, id in enumerate(ids) if (i >> at & 1 if i < 1024 else rng.random() < 0.3)}
+        for i, student in enumerate(students)
+    }
+    questions = director.call("phone_replies/get", student_id=students[0])["sheet"]["questions"]
+
+    def record(student):
+        change = {"was": None, "now": {"ticked": list(ticks[student]), "other": words}}
+        director.send("phone_replies/record", student_id=student, seen=questions, change=change)
+
+    list(ThreadPoolExecutor(16).map(record, students))
+    return ticks
+
+
+def set_prices(director, fixed, per_group, sizes):
+    """Gives every obstacle these costs, and returns each one's group size by its id."""
+    size_of = {}
+    for it, size in zip(director.call("obstacles/list"), sizes):
+        now = {**it["details"], "cost": fixed, "group_cost": per_group, "group_size": size}
+        director.send("obstacles/update", id=it["id"], change={"was": it["details"], "now": now})
+        size_of[it["id"]] = size
+    return size_of
+
+
+# Every open screen runs its queries again after each change, so none may take much longer than
+# listing the students does. That comparison holds on a slow machine too.
+def check_screens(director):
     newcomers = director.call("newcomers/list")["newcomers"]
     assert len(newcomers) == NEWCOMERS
     assert all([entry["contact"] for entry in it["likely"]] == [it["contact"]] for it in newcomers)
@@ -69,57 +104,28 @@ def check_screens(director):
 
 def check_pasting_again(director):
     # Half the newcomers are matched to an entry with another number, so only their account has theirs.
-    matches = []
     for newcomer in director.call("newcomers/list")["newcomers"][::2]:
         [entry] = newcomer["likely"]
         change = {"was": entry["contact"], "now": {**entry["contact"], "phone": "3222-1000"}}
         director.send("students/correct", id=entry["id"], change=change)
         director.send("newcomers/match_to", account_id=newcomer["account_id"], student_id=entry["id"])
-        matches.append((newcomer["account_id"], entry["id"]))
 
     assert director.call("students/add", lines=WHOLE_LIST) == {"added": 0, "already_listed": STUDENTS}
     taken = director.best_time("students/add", lines=WHOLE_LIST)
     print(f"Pasting the list again took {taken * 1000:.0f} ms")
     assert taken < 1, "pasting is too slow"
-    for account_id, student_id in matches:
-        director.send("newcomers/undo_match", account_id=account_id, student_id=student_id)
 
 
+# The plan has to be right to the centavo, even at the highest prices.
 def check_full_plan(director):
-    obstacles = director.call("obstacles/list")
-    ids = [it["id"] for it in obstacles]
-    students = [it["id"] for it in director.call("students/list") if it["status"] == "not_called"]
-    assert len(students) == STUDENTS
-
-    # Every set of ticks comes up, and most students have few.
-    rng = random.Random(1)
-    ticks = {
-        student: {id for at, id in enumerate(ids) if (i >> at & 1 if i < 1024 else rng.random() < 0.3)}
-        for i, student in enumerate(students)
-    }
-    questions = director.call("phone_replies/get", student_id=students[0])["sheet"]["questions"]
-
-    def record(student):
-        change = {"was": None, "now": {"ticked": list(ticks[student]), "other": ""}}
-        director.send("phone_replies/record", student_id=student, seen=questions, change=change)
-
-    list(ThreadPoolExecutor(16).map(record, students))
-    for newcomer in director.call("students/list"):
-        if newcomer["status"] == "replied_online":
-            director.send("students/remove", seen=director.call("students/one", id=newcomer["id"]))
-
-    director.send("plan/set_budget", change={"was": "0", "now": "20000.50"})
-    for fixed, per_group, sizes in [("200.10", "4.31", range(1, 11)), ("999999999.99", "999999999.99", [1] * 10)]:
-        size_of = dict(zip(ids, sizes))
-        for it in director.call("obstacles/list"):
-            now = {**it["details"], "cost": fixed, "group_cost": per_group, "group_size": size_of[it["id"]]}
-            director.send("obstacles/update", id=it["id"], change={"was": it["details"], "now": now})
-
+    ticks = record_calls(director)
+    for fixed, per_group, sizes in [("200.10", "4.31", range(1, 11)), HIGHEST_PRICE]:
+        size_of = set_prices(director, fixed, per_group, sizes)
         report = director.call("plan/report")
         assert report["replied"] == STUDENTS
         for plan in [report["best"], *report["other_budgets"][::20], report["other_budgets"][-1]]:
             removed = {change["id"] for change in plan["changes"]}
-            freed = [student for student in students if ticks[student] <= removed]
+            freed = [student for student in ticks if ticks[student] <= removed]
             total = 0
             for change in plan["changes"]:
                 paid_for = {student for student in freed if change["id"] in ticks[student]}
@@ -131,21 +137,17 @@ def check_full_plan(director):
                     assert sorted(it["id"] for it in listed) == sorted(paid_for)
             assert (plan["freed"], Decimal(plan["cost"])) == (len(freed), total)
 
-        for path, arguments in [("plan/report", {}), ("results/get", {}), ("head_counts/get", {"id": ids[0]})]:
+        first = {"id": next(iter(size_of))}
+        for path, arguments in [("plan/report", {}), ("results/get", {}), ("head_counts/get", first)]:
             taken = director.best_time(path, **arguments)
             print(f"With {STUDENTS} replies, {path} took {taken * 1000:.0f} ms")
             assert taken < 1, f"{path} is too slow"
 
 
 def check_clearing(director):
-    students, words = [it["id"] for it in director.call("students/list")], "ã" * 300
-
-    def write_in(student):
-        sheet = director.call("phone_replies/get", student_id=student)["sheet"]
-        change = {"was": sheet["answers"], "now": {**sheet["answers"], "other": words}}
-        director.send("phone_replies/record", student_id=student, seen=sheet["questions"], change=change)
-
-    list(ThreadPoolExecutor(16).map(write_in, students))
+    words = "ã" * 300
+    students = list(record_calls(director, words))
+    set_prices(director, *HIGHEST_PRICE)
     cleared, times = students[::1500], []
     for student in cleared:
         start = time.monotonic()
@@ -160,7 +162,11 @@ def check_clearing(director):
 
 
 with signed_in_director() as director:
-    check_screens(director)
-    check_pasting_again(director)
-    check_full_plan(director)
-    check_clearing(director)
+    fill_school(director)
+shutil.move("data", "filled")
+
+for check in [check_screens, check_pasting_again, check_full_plan, check_clearing]:
+    shutil.copytree("filled", "data")
+    with signed_in_director() as director:
+        check(director)
+    shutil.rmtree("data")
