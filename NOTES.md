@@ -1,7 +1,5 @@
 # Notes
 
-SPEC.md and README.md give the survey's main rules and the app's limits, which aren't repeated here.
-
 ## Rules that must always hold
 ### Who may see and do what
 - A visitor can only join, sign in or reset a password.
