@@ -287,7 +287,8 @@ fn goes_with_deletion(after: State, tx: Tx, student_id: Str, student: Student) -
   student.account_id == tx.user_id and after.deletions.has(student_id)
 }
 
-fn deletion_invariants(before: State, after: State, edit checks: Checks) {
+// It's inline so that a proof can get from this guard to `is_valid`, for the rows at a start.
+inline fn deletion_invariants(before: State, after: State, edit checks: Checks) {
   State { students, own_replies, phone_replies, deletions, .. } = after
   are_respected = deletions.all_changes(before.deletions, (id, _, _) => after.respects_deletion(id))
     and students.all_changes(before.students, (id, _, _) => after.respects_deletion(id))
